@@ -1,0 +1,46 @@
+fn readings(text: Str) -> List<Reading> { parse(text)[0].marks.map(mark => mark.reading) }
+
+expect readings("a.  1") == [:clear('A'), :clear(' '), :clear('1')]
+expect readings(" A\n\n  B ") == [:clear('A'), :clear(' '), :clear('B')]
+expect readings("(c/G/c)(e)") == [:doubtful(['C', 'G']), :doubtful(['E'])]
+expect readings("[1]") == [:gap(1, 2)]
+expect readings("[3]") == [:gap(2, 4)]
+expect readings("[12]") == [:gap(9, 15)]
+expect readings("[2-5]??") == [:gap(4, 7)]
+expect readings("?[...][3]") == [:open_gap]
+
+test "a file has any number of stones, and comments" {
+  stones = parse("\u{feff}# A survey\n== A 1\r\nX\n==B\n== C\nÉ[3]?Y")
+  expect stones.map(stone => (stone.label, stone.marks.size)) == [("A 1", 1), ("B", 0), ("C", 3)]
+  expect stones[2].marks[1].place == Place { line: 6, column: 2, end: 6 }
+  expect parse("# Nothing yet\n").is_empty()
+}
+
+test "a mistake is reported with its place" {
+  (text, mistake) = each(
+    ("[3", Mistake.unclosed),
+    ("(C", Mistake.unclosed),
+    ("]", Mistake.unopened),
+    ("[ohn]", Mistake.bad_gap),
+    ("...", Mistake.bad_gap),
+    ("__", Mistake.bad_gap),
+    ("[]", Mistake.bad_gap),
+    ("[0]", Mistake.bad_gap),
+    ("[100]", Mistake.bad_gap),
+    ("[99999999999999999999]", Mistake.bad_gap),
+    ("[5-2]", Mistake.bad_gap),
+    ("(CG)", Mistake.bad_choice),
+    ("(C/)", Mistake.bad_choice),
+    ("(C?)", Mistake.bad_choice),
+    ("Ж", Mistake.foreign),
+    ("\u{fffd}", Mistake.foreign),
+  )
+
+  expect parse("== A\nJÖ{text}") fails BadTranscription { line: 2, column: 3, mistake }
+}
+
+expect parse("==") fails BadTranscription { line: 1, column: 1, mistake: :no_label }
+
+test "any text is read or refused" (text: Text) {
+  _ = parse(text) catch _ { [] }
+}

@@ -1,0 +1,48 @@
+// headstone [STONES]
+import cli
+import io
+import system
+import ./inscription
+
+// Checks transcriptions of worn headstones.
+data Options {
+  stones: cli.File?,  // the transcriptions, which are otherwise read from standard input
+}
+
+Options is cli.Cli { stones as "STONES" }
+
+// What stops a run: an input that can't be understood, or a file that can't be read or written.
+type Failure = bad_input(Text) | io_failed(Text)
+
+// Returns a file's name for messages, and its text.
+fn read_text(file: cli.File?) -> (Text, Text) {
+  name: Text = file?.text() else "standard input"
+  bytes = io.reader_or_stdin(file?.path()).read_all() catch e { fail Failure.io_failed("{e}") }
+  (name, bytes.into_text() else fail Failure.bad_input("{name}: this isn't UTF-8 text"))
+}
+
+fn run(options: Options) {
+  (name, text) = read_text(options.stones)
+  stones = inscription.parse(text) catch e {
+    fail Failure.bad_input("{name}:{e.line}:{e.column}: {e.mistake.message}")
+  }
+
+  if stones.is_empty() { fail Failure.bad_input("{name}: there's no inscription") }
+  for stone in stones { Console.print("== {stone.label}") }
+}
+
+fn report_error(exit_code: u8, message: Str) -> u8 {
+  io.report(exit_code, "headstone: {system.unquoted_line(message)}")
+}
+
+fn main() -> u8 {
+  options = cli.read<Options>("headstone") catch e { return cli.report(e) }
+  run(options) catch failure {
+    return match failure {
+      :bad_input(message) => report_error(1, message)
+      :io_failed(message) => report_error(2, message)
+    }
+  }
+
+  0
+}

@@ -1,15 +1,17 @@
-// headstone [STONES]
+// headstone REGISTER [STONES]
 import cli
 import io
 import system
-import ./inscription
+import ./inscription { Stone }
+import ./register { Entry }
 
-// Checks transcriptions of worn headstones.
+// Suggests whose stone each worn inscription is, from a burial register.
 data Options {
-  stones: cli.File?,  // the transcriptions, which are otherwise read from standard input
+  register: cli.File,  // a CSV file with the columns given, surname and died
+  stones: cli.File?,   // the transcriptions, which are otherwise read from standard input
 }
 
-Options is cli.Cli { stones as "STONES" }
+Options is cli.Cli { register as "REGISTER", stones as "STONES" }
 
 // What stops a run: an input that can't be understood, or a file that can't be read or written.
 type Failure = bad_input(Text) | io_failed(Text)
@@ -21,14 +23,26 @@ fn read_text(file: cli.File?) -> (Text, Text) {
   (name, bytes.into_text() else fail Failure.bad_input("{name}: this isn't UTF-8 text"))
 }
 
-fn run(options: Options) {
-  (name, text) = read_text(options.stones)
+fn read_register(file: cli.File) -> List<Entry> {
+  (name, text) = read_text(file)
+  register.parse(text) catch e { fail Failure.bad_input("{name}:{e.line}: {e.message}") }
+}
+
+fn read_stones(file: cli.File?) -> List<Stone> {
+  (name, text) = read_text(file)
   stones = inscription.parse(text) catch e {
     fail Failure.bad_input("{name}:{e.line}:{e.column}: {e.mistake.message}")
   }
 
   if stones.is_empty() { fail Failure.bad_input("{name}: there's no inscription") }
-  for stone in stones { Console.print("== {stone.label}") }
+  stones
+}
+
+fn run(options: Options) {
+  entries = read_register(options.register)
+  for stone in read_stones(options.stones) {
+    Console.print("== {stone.label}: {entries.size} to compare")
+  }
 }
 
 fn report_error(exit_code: u8, message: Str) -> u8 {

@@ -1,0 +1,146 @@
+// The ways in which a mason might have worded an entry. They multiply into millions, so they're
+// kept as a row of slots. A wording takes one phrase from each slot, or leaves the slot out.
+import ./abbreviations
+import ./alphabet { Symbol, spell }
+import ./register { Date, Entry }
+
+pub type Cost = Int where 0 <= it <= 24
+
+// The slots, in the order in which they stand on a stone. A wording pays `used` for taking a phrase
+// and `unused` for taking none. It pays `detour` if other text stands just before the phrase.
+//
+// A phrase has to earn its `used` from letters that were read, which keeps guesses out of the gaps.
+// A birth costs a little more than a death, so that a date on its own is taken for the death.
+pub table Role    | used: Cost | unused: Cost | detour: Cost {
+  opening         | 10         | 0            | 0
+  given           | 0          | 12           | 4
+  surname         | 0          | 24           | 12
+  born            | 6          | 0            | 4
+  birth_day       | 6          | 0            | 4
+  birth_month     | 6          | 0            | 4
+  birth_day_after | 6          | 0            | 4
+  birth_year      | 6          | 0            | 4
+  died            | 5          | 0            | 4
+  death_day       | 4          | 0            | 4
+  death_month     | 4          | 0            | 4
+  death_day_after | 4          | 0            | 4
+  death_year      | 3          | 0            | 4
+  aged            | 5          | 0            | 4
+  age             | 4          | 0            | 4
+  years           | 6          | 0            | 4
+}
+
+pub type Phrase = List<Symbol> where it.size > 0
+
+// The phrases for each Role, by its position.
+pub data Wordings { slots: List<List<Phrase>> } where slots.size == Role.all.size
+
+pub fn Wordings.phrases(self, role: Role) -> [Phrase] { @slots[Int(role)] }
+
+// The words that any stone might have, whoever lies under it.
+pub fn Wordings.of_nobody() -> Wordings {
+  Wordings { slots: Role.all.map(role => phrases_of(stock_words(role))) }
+}
+
+pub fn Wordings.of(entry: Entry) -> Wordings {
+  Wordings { slots: Role.all.map(role => phrases_of(stock_words(role) + own_words(entry, role))) }
+}
+
+fn phrases_of(texts: [Text]) -> List<Phrase> {
+  var phrases = List<Phrase>()
+  for text in texts {
+    phrases.push_unique(text.bytes.map(byte => Symbol.of(byte) else panic("words are in symbols")))
+  }
+
+  phrases
+}
+
+fn stock_words(role: Role) -> List<Text> {
+  match role {
+    :opening => [
+      "IN MEMORY OF",
+      "IN LOVING MEMORY OF",
+      "SACRED TO THE MEMORY OF",
+      "HERE LIES",
+      "HERE LIETH THE BODY OF",
+    ]
+    :born => ["BORN"]
+    :died => ["DIED", "WHO DIED", "WHO DEPARTED THIS LIFE"]
+    :aged => ["AGED", "AGE", "AET"]
+    :years => ["YEARS", "YRS"]
+    else => []
+  }
+}
+
+fn own_words(entry: Entry, role: Role) -> List<Text> {
+  match role {
+    :given => given_forms(alphabet.text_of(entry.given))
+    :surname => surname_forms(alphabet.text_of(entry.surname))
+    :birth_day => day_forms(entry.born, is_before_month: true)
+    :birth_month => month_forms(entry.born)
+    :birth_day_after => day_forms(entry.born, is_before_month: false)
+    :birth_year => birth_year_forms(entry)
+    :death_day => day_forms(entry.died, is_before_month: true)
+    :death_month => month_forms(entry.died)
+    :death_day_after => day_forms(entry.died, is_before_month: false)
+    :death_year => year_forms(entry.died)
+    :age => if entry.age is some(age) { ["{age}", ordinal(age + 1)] } else { [] }
+    :opening | :born | :died | :aged | :years => []
+  }
+}
+
+// The first name may be whole, shortened or an initial. The others may be whole, initials or
+// absent.
+fn given_forms(given: Str) -> List<Text> {
+  if given.is_empty() { return [] }
+
+  (first, others) = given.cut(' ')
+  var firsts: List<Text> = [first]
+  for short in abbreviations.of_given_name(first).words() { firsts.push(short) }
+  firsts.push(first[..1])
+
+  middle = others else return firsts
+  initials = middle.words().map(name => "{name[..1]}").join(" ")
+  firsts.flat_map(name => ["{name} {middle}", "{name} {initials}", "{name}"])
+}
+
+fn surname_forms(surname: Str) -> List<Text> {
+  if surname.strip_prefix("MC") is some(rest) { return [surname, "MAC{rest}"] }
+  if surname.strip_prefix("MAC") is some(rest) { return [surname, "MC{rest}"] }
+  if surname.strip_prefix("SAINT ") is some(rest) { return [surname, "ST {rest}"] }
+  [surname]
+}
+
+fn day_forms(date: Date?, is_before_month: Bool) -> List<Text> {
+  day = date?.day else return []
+  var forms: List<Text> = ["{day}", ordinal(day)]
+  if is_before_month { forms.extend(["{ordinal(day)} OF", "{ordinal(day)} DAY OF"]) }
+  forms
+}
+
+fn month_forms(date: Date?) -> List<Text> {
+  month = date?.month else return []
+  abbreviations.month_spellings[month - 1].words().map(word => "{word}")
+}
+
+fn birth_year_forms(entry: Entry) -> List<Text> {
+  if entry.born is some(born) { return year_forms(born) }
+  (earliest, latest) = entry.birth_years() else return []
+  ["{latest}", "{earliest}"]
+}
+
+// A date that's all in numbers is one phrase, or its day and month would match any stray digit.
+fn year_forms(date: Date) -> List<Text> {
+  (some(day), some(month)) = (date.day, date.month) else return ["{date.year}"]
+  ["{date.year}", "{day} {month} {date.year}", "{month} {day} {date.year}"]
+}
+
+fn ordinal(number: Int) -> Text {
+  if number % 100 is 11..=13 { return "{number}TH" }
+  match number % 10 {
+    1 => "{number}ST"
+    2 => "{number}ND"
+    3 => "{number}RD"
+    else => "{number}TH"
+  }
+}

@@ -1,0 +1,36 @@
+import ./plain
+import ./samples { Piece, Word }
+
+type FewWords = List<(Role, Word)> where it.size <= 6
+type FewPieces = List<Piece> where it.size <= 12
+
+test "the score is the plain version's" (pieces: FewPieces, words: FewWords) {
+  stone = Profile.of(samples.stone_of(pieces))
+  expect score(stone, samples.wordings_of(words)) == plain.score(stone, samples.wordings_of(words))
+}
+
+fn name_score(transcription: Str, name: Str) -> Int {
+  score(Profile.of(samples.marks(transcription)), Wordings.of(samples.entry("{name},,1843,")))
+}
+
+test "scores that were worked out by hand" {
+  expect name_score("JOHN FOX", "John,Fox") == 7 * 8
+  expect name_score("JNO FOX", "John,Fox") == 6 * 8
+  expect name_score("JOHN EOX", "John,Fox") == 6 * 8
+  expect name_score("JOHN BOX", "John,Fox") == 6 * 8 - 12
+  expect name_score("JOHN (E/F)?X", "John,Fox") == 5 * 8 + 6
+  expect name_score("JOHN FOX 1843", "John,Fox") == 11 * 8 - 3
+  expect name_score("OUR DEAR JOHN FOX RIP", "John,Fox") == 7 * 8
+  expect name_score("ANN WIFE OF JOHN FOX", "Ann,Fox") == 6 * 8 - 12
+  expect name_score("", "John,Fox") == -12 - 24
+}
+
+test "a gap's width tells names apart, unless it's unknown" {
+  expect name_score("E[8] FOX", "Elizabeth,Fox") > name_score("E[8] FOX", "Emma,Fox")
+  expect name_score("E[2] FOX", "Eva,Fox") > name_score("E[2] FOX", "Ernestine,Fox")
+  expect name_score("E[...] FOX", "Eva,Fox") == name_score("E[...] FOX", "Ernestine,Fox")
+}
+
+test "a name inside a longer one earns nothing" {
+  expect name_score("HANNAH FOX", "Ann,Fox") <= name_score("[6] FOX", "Ann,Fox")
+}

@@ -1,0 +1,94 @@
+// Turns a stone's marks into the numbers that an alignment adds up. The stone becomes a row of
+// cells, each with room for one symbol, and there's a seam before, between and after them.
+import ./alphabet { Symbol }
+import ./inscription { Mark, Reading }
+import ./wordings { Cost }
+
+// What a clearly read letter earns if the wording has it. Other scores are set against this.
+pub const letter_points = 8
+
+// What it costs to have a wrong letter, or one too many or too few.
+pub const mistake_cost = 12
+
+// Symbols that weather alike, such as an E that loses its foot and becomes an F.
+const look_alike_groups =
+  "CGOQ0 DO EF EL FP BPR IJLT1 IY HN MN UV VW VY KR KX S5 B8 Z2 0689 358 56 17 14"
+
+pub data Cell {
+  fits: [i8; 64],  // What each symbol earns here, by its `code`.
+  skip: Cost,      // The cost of passing over this cell in the middle of a phrase.
+  can_part: Bool,  // Whether this can be the space between two phrases.
+  mark: Size,      // The mark that this cell is part of.
+}
+
+pub data Seam {
+  extra: Cost,  // The cost of a symbol that's put here, with no cell of its own.
+  edge: Cost,   // The cost of starting or ending a phrase here.
+}
+
+pub data Profile { cells: List<Cell>, seams: List<Seam> } where seams.size == cells.size + 1
+
+pub fn code(symbol: Symbol) -> u8 { symbol - ' ' }
+
+pub fn Cell.fit(self, symbol: Symbol) -> Int { @fits[Int(code(symbol))] }
+
+pub fn Profile.of(marks: [Mark]) -> Profile {
+  var cells = List<Cell>()
+  for index, mark in marks { cells.append(cells_of(mark.reading, index)) }
+
+  seams = List.filled_by(cells.size + 1, at => {
+    left = cells.get(at - 1).map(cell => marks[cell.mark].reading)
+    right = cells.get(at).map(cell => marks[cell.mark].reading)
+    Seam { extra: extra_cost(left), edge: min(edge_cost(left), edge_cost(right)) }
+  })
+
+  Profile { cells, seams }
+}
+
+// A gap has a cell for each letter that it may hold. Any symbol fits there, but earns nothing, and
+// the cells beyond its least width are free to skip.
+fn cells_of(reading: Reading, mark: Size) -> List<Cell> {
+  lost = Cell { fits: [0; 64], skip: 0, can_part: true, mark }
+  match reading {
+    :clear(' ') => [Cell { fits: fits_of([' '], 2, 0), skip: 4, can_part: true, mark }]
+    :clear(symbol) => [
+      Cell { fits: fits_of([symbol], letter_points, 0), skip: mistake_cost, can_part: false, mark },
+    ]
+    :doubtful(choices) => [
+      Cell {
+        fits: fits_of(choices, if choices.size <= 2 { 6 } else { 4 }, -2),
+        skip: 8,
+        can_part: false,
+        mark,
+      },
+    ]
+    :gap(least, most) =>
+      List.filled_by(most, at => Cell { ..lost, skip: if at < least { 3 } else { 0 } })
+    :open_gap => [lost]
+  }
+}
+
+fn fits_of(choices: [Symbol], if_same: i8, if_alike: i8) -> [i8; 64] {
+  var fits = [i8(-mistake_cost); 64]
+  for group in look_alike_groups.words() {
+    if not choices.any(choice => group.has(choice)) { continue }
+    for byte in group.bytes { fits[Int(code(byte))] = if_alike }
+  }
+
+  for choice in choices { fits[Int(code(choice))] = if_same }
+  fits
+}
+
+// A gap's width is rough, so it's cheap to put more letters in it than were counted.
+table extra_cost(left: Reading?) -> Cost {
+  some(:open_gap)  => 0
+  some(:gap(_, _)) => 4
+  else             => mistake_cost
+}
+
+// Phrases should start and end where words do. A gap may hide such a place.
+table edge_cost(neighbor: Reading?) -> Cost {
+  none or some(:clear(' '))           => 0
+  some(:gap(_, _)) or some(:open_gap) => 2
+  else                                => mistake_cost
+}

@@ -3,7 +3,10 @@ import cli
 import io
 import system
 import ./inscription { Stone }
+import ./lanes { Bank }
+import ./profile { Profile }
 import ./register { Entry }
+import ./wordings { Wordings }
 
 // Suggests whose stone each worn inscription is, from a burial register.
 data Options {
@@ -40,8 +43,12 @@ fn read_stones(file: cli.File?) -> List<Stone> {
 
 fn run(options: Options) {
   entries = read_register(options.register)
-  for stone in read_stones(options.stones) {
-    Console.print("== {stone.label}: {entries.size} to compare")
+  stones = read_stones(options.stones)
+  bank = Bank.new(entries.size, at => Wordings.of(entries[at]))
+  for stone in stones {
+    Console.print("== {stone.label}")
+    scores = bank.scores(Profile.of(stone.marks))
+    if scores.find_max_by(score => score) is some(best) { Console.print(entries[best].name) }
   }
 }
 

@@ -9,7 +9,7 @@ fn with_tool(scene: fn()) {
 test "it lists the stones, or says what's wrong" with scenarios {
   with_tool(() => {
     expect run_command("register", input: "== A1\nJO[2]")
-      == CommandResult { stdout: "== A1: 1 to compare\n" }
+      == CommandResult { stdout: "== A1\nJohn Smith\n" }
     expect run_command("register", input: "JO]") == CommandResult {
       exit_code: 1,
       stderr: "headstone: standard input:1:3: this bracket wasn't opened\n",

@@ -14,11 +14,13 @@ pub const mistake_cost = 12
 const look_alike_groups =
   "CGOQ0 DO EF EL FP BPR IJLT1 IY HN MN UV VW VY KR KX S5 B8 Z2 0689 358 56 17 14"
 
+pub type Fit = i8 where -24 <= it <= 24
+
 pub data Cell {
-  fits: [i8; 64],  // What each symbol earns here, by its `code`.
-  skip: Cost,      // The cost of passing over this cell in the middle of a phrase.
-  can_part: Bool,  // Whether this can be the space between two phrases.
-  mark: Size,      // The mark that this cell is part of.
+  fits: [Fit; 64],  // What each symbol earns here, by its `code`.
+  skip: Cost,       // The cost of passing over this cell in the middle of a phrase.
+  can_part: Bool,   // Whether this can be the space between two phrases.
+  mark: Size,       // The mark that this cell is part of.
 }
 
 pub data Seam {
@@ -68,8 +70,8 @@ fn cells_of(reading: Reading, mark: Size) -> List<Cell> {
   }
 }
 
-fn fits_of(choices: [Symbol], if_same: i8, if_alike: i8) -> [i8; 64] {
-  var fits = [i8(-mistake_cost); 64]
+fn fits_of(choices: [Symbol], if_same: Fit, if_alike: Fit) -> [Fit; 64] {
+  var fits: [Fit; 64] = [-mistake_cost; 64]
   for group in look_alike_groups.words() {
     if not choices.any(choice => group.has(choice)) { continue }
     for byte in group.bytes { fits[Int(code(byte))] = if_alike }

@@ -1,0 +1,68 @@
+import ./alphabet
+import ./plain
+import ./samples { Piece, Word }
+
+type FewWords = List<(Role, Word)> where it.size <= 5
+type FewEntries = List<FewWords> where it.size <= 6
+type FewPieces = List<Piece> where it.size <= 12
+
+fn lane_scores(stone: Profile, register: [Wordings]) -> List<Int> {
+  Bank.new(register.size, at => register[at]).scores(stone)
+}
+
+test "every lane has the plain version's score" (pieces: FewPieces, entries: FewEntries) {
+  stone = Profile.of(samples.stone_of(pieces))
+  register = entries.map(words => samples.wordings_of(words))
+  expect lane_scores(stone, register) == register.map(wordings => plain.score(stone, wordings))
+}
+
+// Real entries have too many wordings for the plain version, so these use align.stet.
+fn expect_same_scores(transcription: Str, register: [Wordings]) {
+  stone = Profile.of(samples.marks(transcription))
+  expect lane_scores(stone, register) == register.map(wordings => align.score(stone, wordings))
+}
+
+test "entries of every shape share a batch" {
+  rows = [
+    "William Henry,McKay,1790-09-22,1843-12-03,53",
+    "Jo,Ng,,1843,",
+    ",Featherstonehaugh,1843-01,1843-02,0",
+    "Elizabeth,Saint John,,1901-05-31,101",
+  ]
+
+  expect_same_scores(
+    each(
+      "",
+      "[...]",
+      "IN MEM[3] OF W? H M(A/R)CK[2] B 22.9.1790 DIED DEC 3RD [4] AGED 5?",
+      "[30]NG",
+    ),
+    List.filled_by(lanes + 3, at => Wordings.of(samples.entry(rows[at % rows.size]))),
+  )
+}
+
+test "scores come back in the register's order, from any batch and any group" {
+  size = each(0, 1, lanes, lanes + 1, group_size + lanes + 1)
+  register = List.filled_by(size, at => {
+    samples.wordings_of([(Role.all[at % 3], Word.all[at % 5]), (:age, Word.all[at % 7 % 5])])
+  })
+
+  expect_same_scores("FE EFZ E?9", register)
+}
+
+fn only_surname(size: Size) -> Wordings {
+  var slots = samples.wordings_of([]).slots
+  slots[Int(Role.surname)].push(alphabet.spell("E".repeat(size)))
+  Wordings { slots }
+}
+
+test "the lowest scores fit the lanes, and longer wordings leave them" {
+  register = [max_lane_symbols, 3, max_lane_symbols + 1, 6000].map(size => only_surname(size))
+  expect Bank.new(4, at => register[at]).oversized.map(entry => entry.0) == [2, 3]
+  expect_same_scores(each("X", "EEE[...]", "EE[2]E"), register)
+}
+
+test "the highest scores fit the lanes" {
+  stone = Profile.of(samples.marks("E".repeat(max_lane_symbols)))
+  expect lane_scores(stone, [only_surname(max_lane_symbols)]) == [8 * max_lane_symbols - 12]
+}

@@ -1,0 +1,155 @@
+// Finds the dates that were read clearly on a stone. This doesn't use any alignment, since an
+// alignment is free to pass over a date that doesn't suit it.
+import ./abbreviations
+import ./inscription { Mark }
+
+pub type Event = birth | death | either
+
+// The parts of one date that were read clearly. It covers the marks from `first` up to `end`.
+pub data ClearDate {
+  day: Int? = none,
+  month: Int? = none,
+  year: Int? = none,
+  can_swap: Bool = false,  // 3.4.1843 may be in March or in April.
+  event: Event = :either,
+  first: Size = 0,
+  end: Size = 0,
+}
+
+// A run of clear letters, a run of clear digits, or a worn mark, which has no text.
+// `is_whole` is false if wear touches it, so that it may be part of something longer.
+data Token { text: Text, is_whole: Bool, first: Size, end: Size }
+
+const fillers = "ST ND RD TH THE DAY OF"
+const death_words = "DIED DEPARTED DECEASED OB OBIT OBIIT ASLEEP KILLED DROWNED"
+const age_words = "AGED AGE AET"
+
+pub fn find(marks: [Mark]) -> List<ClearDate> {
+  tokens = tokens_of(marks).filter(token => not fillers.words().has(token.text))
+  var dates = List<ClearDate>(), event = Event.either, at: Size = 0
+  while at < tokens.size {
+    if date_at(tokens, at) is some((date, size)) {
+      dates.push(ClearDate {
+        ..date,
+        event,
+        first: tokens[at].first,
+        end: tokens[at + size - 1].end,
+      })
+
+      if date.year is not none { event = :either }
+      at += size
+    } else {
+      event = event_after(tokens, at, event)
+      at += 1
+    }
+  }
+
+  List.filled_by(dates.size, index => {
+    date = dates[index]
+    ClearDate { ..date, event: event_by_position(date, dates[index + 1..], marks[date.end..]) }
+  })
+}
+
+fn tokens_of(marks: [Mark]) -> List<Token> {
+  var tokens = List<Token>()
+  for at, mark in marks {
+    if mark.is_space() { continue }
+    :clear(symbol) = mark.reading else {
+      if edit tokens.last() is some(last) and last.end == at { last.is_whole = false }
+      tokens.push(Token { text: "", is_whole: false, first: at, end: at + 1 })
+      continue
+    }
+
+    if edit tokens.last() is some(last)
+        and last.end == at
+        and not last.text.is_empty()
+        and last.is_number() == symbol.is_digit() {
+      last.text.push(symbol)
+      last.end = at + 1
+    } else {
+      is_whole = at == 0 or not marks[at - 1].is_worn()
+      tokens.push(Token { text: "{Char(symbol)}", is_whole, first: at, end: at + 1 })
+    }
+  }
+
+  tokens
+}
+
+fn Token.is_number(self) -> Bool { @text.get(0) is some(first) and first.is_digit() }
+
+fn Token.day(self) -> Int? {
+  if @is_whole and @text.size <= 2 and @text.to_int() is some(day) and 1 <= day <= 31 {
+    day
+  } else {
+    none
+  }
+}
+
+fn Token.month(self) -> Int? {
+  1 + try abbreviations.month_spellings.find_where(words => words.words().has(@text))
+}
+
+fn Token.year(self) -> Int? {
+  if @text.size == 4 { @text.to_int() } else { none }
+}
+
+// Returns the date that starts at this token, and how many tokens it takes.
+fn date_at(tokens: [Token], at: Size) -> (ClearDate, Size)? {
+  if tokens[at].year() is some(year) { return (ClearDate { year }, 1) }
+  if at > 0 and tokens[at].is_number() and age_words.words().has(tokens[at - 1].text) {
+    return none
+  }
+
+  (date, size) = try day_and_month(tokens[at..])
+  if tokens.get(at + size)?.year() is some(year) { return (ClearDate { ..date, year }, size + 1) }
+  if date.can_swap { none } else { (date, size) }
+}
+
+fn day_and_month(tokens: [Token]) -> (ClearDate, Size)? {
+  [first, second, ..] = tokens else return none
+  if first.day() is some(day) {
+    if second.month() is some(month) { return (ClearDate { day, month }, 2) }
+    return (ClearDate { day, month: try second.day(), can_swap: true }, 2)
+  }
+
+  // Without a day before it, a word has to earn its place as a month. MAR[1] may be MARY, and in
+  // ANN MAY 3 JUNE the day belongs to June.
+  month = try first.month()
+  if not first.is_whole and first.text.size <= 3 { return none }
+  if second.day() is some(day) {
+    return if tokens.get(2)?.month() is none { (ClearDate { day, month }, 2) } else { none }
+  }
+
+  next = try tokens[1..].first_where(token => not token.text.is_empty())
+  if next.is_number() { (ClearDate { month }, 1) } else { none }
+}
+
+// Which event the next date belongs to, going by the words up to this token.
+fn event_after(tokens: [Token], at: Size, event: Event) -> Event {
+  token = tokens[at]
+  if token.text == "BORN" { return :birth }
+  if death_words.words().has(token.text) { return :death }
+
+  // B and D may also be initials, or part of A.D.
+  is_before_date = at + 1 < tokens.size and date_at(tokens, at + 1) is not none
+  if token.is_whole and is_before_date and tokens.get(at - 1)?.text != "A" {
+    if token.text == "B" { return :birth }
+    if token.text == "D" { return :death }
+  }
+
+  // Wear after BORN may hide both the birth and the word DIED.
+  if token.text.is_empty() and event == :birth { :either } else { event }
+}
+
+// Of two dates without labels, the first is the birth. One that nothing can follow is the death.
+fn event_by_position(date: ClearDate, later: [ClearDate], rest: [Mark]) -> Event {
+  if date.event != :either { return date.event }
+  if later.any(other => other.event == :birth) { return :either }
+
+  is_repeated = later.any(other => {
+    (date.year is not none and other.year is not none)
+      or (date.month is not none and other.month is not none)
+  })
+
+  if is_repeated { :birth } else if rest.any(mark => mark.is_worn()) { :either } else { :death }
+}

@@ -1,0 +1,56 @@
+import ./samples
+
+fn part(number: Int?) -> Text {
+  if number is some(known) { "{known}" } else { "_" }
+}
+
+fn found(transcription: Str) -> Text {
+  find(samples.marks(transcription))
+    .map(date => "{date.event.name} {part(date.day)}/{part(date.month)}/{part(date.year)}")
+    .join(", ")
+}
+
+test "dates are found in the usual forms" {
+  expect found(
+    each(
+      "died 3 April 1843",
+      "the 3rd day of Apr. 1843",
+      "APRIL 3RD, 1843",
+      "3.4.1843",
+      "3APR1843",
+      "ANN MAY 3 APRIL 1843",
+      "AGED 21 APRIL 3 1843",
+      "3 APR 1843 MAY SHE REST",
+    )
+  ) == "death 3/4/1843"
+}
+
+test "only the parts that were clearly read count" {
+  expect found("?3 APRIL 1843") == "death _/4/1843"
+  expect found("(3/8) APRIL 1843") == "death _/4/1843"
+  expect found("DIED 3 APRIL 18[2]") == "death 3/4/_"
+  expect found("DIED APRIL 18[2]") == "death _/4/_"
+  expect found("DIED 3 APR[2] 1843") == "death 3/4/_, death _/_/1843"
+  expect found("DIED APRIL [2] 1843") == "death _/4/_, death _/_/1843"
+  expect found("MAR? 1843") == "death _/_/1843"
+  expect found("DIED[4]1843[9]") == "death _/_/1843"
+  expect found(each("184(3/8)", "18?3", "JUNE SMITH", "AGED 3 4", "PLOT 18430", "")) == ""
+}
+
+test "words and position say which is the birth" {
+  expect found("BORN AT YORK A.D. 1790") == "birth _/_/1790"
+  expect found("d. 1843 b. 1790") == "death _/_/1843, birth _/_/1790"
+  expect found("1790 - 1843") == "birth _/_/1790, death _/_/1843"
+  expect found("3 MAY 17[2] - 5 JUNE 1843") == "birth 3/5/_, death 5/6/1843"
+  expect found("1790 - [4]") == "either _/_/1790"
+  expect found("BORN 17[2] D[3] 1843") == "death _/_/1843"
+  expect found("JOHN B SMITH 1843") == "death _/_/1843"
+}
+
+test "a clear year is found, whatever stands around it" (
+  before: List<samples.Piece>,
+  after: List<samples.Piece>,
+) {
+  text = "{before.map(piece => piece.text).join("")} 1843 {after.map(piece => piece.text).join("")}"
+  expect find(samples.marks(text)).any(date => date.year == 1843)
+}

@@ -59,3 +59,129 @@ fn advance(stone: Profile, edit column: [Int], symbol: Symbol) {
     column[at + 1] = max(paired, max(diagonal - stone.seams[at + 1].extra, column[at] - cell.skip))
   }
 }
+
+// What the best wording does at one point of the stone.
+pub type Step =
+  | paired(Role, Symbol)  // A cell holds this symbol.
+  | added(Role, Symbol)   // This symbol has no cell.
+  | dropped(Role)         // A cell inside a phrase holds none of its symbols.
+  | parting               // A cell is the space between two phrases.
+  | aside                 // A cell is outside the wording.
+
+// `steps[i]` has the steps for mark i's cells, and for symbols that are added just after them.
+// `leading` has those that are added before the first mark.
+pub data Alignment { score: Int, leading: List<Step>, steps: List<List<Step>> }
+
+pub fn Step.role(self) -> Role? {
+  match self {
+    :paired(role, _) | :added(role, _) | :dropped(role) => role
+    :parting | :aside => none
+  }
+}
+
+// Walks back from the best score to find the wording that earned it. Where it makes no difference
+// to the score, a slot is left out, so that as little as possible is guessed.
+pub fn trace_best(stone: Profile, wordings: Wordings) -> Alignment {
+  columns = slot_columns(stone, wordings)
+  last = columns[Role.all.size]
+  score = best_of(last)
+
+  var walk = Walk { at: stone.cells.size }
+  walk.pass_to(last.find(score) else panic("the best score is in its column"), :aside)
+  for index, role in reverse Role.all {
+    before = columns[index]
+    target = columns[index + 1][walk.at]
+    if target == before[walk.at] - role.unused { continue }
+
+    start = start_column(stone, before, role)
+    walk.through_slot(stone, start, role, wordings.phrases(role), target)
+    walk.to_previous_phrase(stone, before, role, start[walk.at])
+  }
+
+  walk.pass_to(0, :aside)
+  walk.into_alignment(stone, score)
+}
+
+// A walk from the stone's end to its start. Each step is kept with the seam at which it ends.
+type Walk { at: Size, steps: List<(Size, Step)> = [] }
+
+fn Walk.cross_cell(edit self, step: Step) {
+  @steps.push((@at, step))
+  @at -= 1
+}
+
+fn Walk.pass_to(edit self, seam: Size, step: Step) {
+  for _ in seam..@at { @cross_cell(step) }
+}
+
+fn Walk.through_slot(
+  edit self,
+  stone: Profile,
+  start: [Int],
+  role: Role,
+  phrases: [Phrase],
+  target: Int,
+) {
+  for phrase in phrases {
+    var columns: List<List<Int>> = [start]
+    for index, symbol in phrase {
+      columns.push(columns[index])
+      advance(stone, edit columns[index + 1], symbol)
+    }
+
+    if columns[phrase.size][@at] - stone.seams[@at].edge == target {
+      for index, symbol in reverse phrase {
+        @through_symbol(stone, columns[index], columns[index + 1], role, symbol)
+      }
+
+      return
+    }
+  }
+
+  panic("one of the slot's phrases earned its score")
+}
+
+fn Walk.through_symbol(
+  edit self,
+  stone: Profile,
+  before: [Int],
+  after: [Int],
+  role: Role,
+  symbol: Symbol,
+) {
+  for _ in 0..=@at {
+    if @at > 0 and after[@at] == before[@at - 1] + stone.cells[@at - 1].fit(symbol) {
+      return @cross_cell(:paired(role, symbol))
+    }
+
+    if after[@at] == before[@at] - stone.seams[@at].extra {
+      return @steps.push((@at, :added(role, symbol)))
+    }
+
+    @cross_cell(:dropped(role))
+  }
+}
+
+fn Walk.to_previous_phrase(edit self, stone: Profile, before: [Int], role: Role, started: Int) {
+  reached = started + stone.seams[@at].edge + role.used
+  if @at > 0 and stone.cells[@at - 1].can_part and before[@at - 1] == reached {
+    @cross_cell(:parting)
+  } else if before[@at] != reached {
+    end = before[..@at].find(reached + role.detour) else panic("the phrase followed a detour")
+    @pass_to(end, :aside)
+  }
+}
+
+fn Walk.into_alignment(self, stone: Profile, score: Int) -> Alignment {
+  mark_count = if stone.cells.last() is some(cell) { cell.mark + 1 } else { 0 }
+  var alignment = Alignment { score, leading: [], steps: List.filled(mark_count, List<Step>()) }
+  for (seam, step) in reverse @steps {
+    if seam == 0 {
+      alignment.leading.push(step)
+    } else {
+      alignment.steps[stone.cells[seam - 1].mark].push(step)
+    }
+  }
+
+  alignment
+}

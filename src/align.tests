@@ -34,3 +34,43 @@ test "a gap's width tells names apart, unless it's unknown" {
 test "a name inside a longer one earns nothing" {
   expect name_score("HANNAH FOX", "Ann,Fox") <= name_score("[6] FOX", "Ann,Fox")
 }
+
+test "the traced steps spell a real wording, cover every cell and add up to the score" (
+  pieces: List<Piece>,
+  words: List<(Role, Word)>,
+) {
+  stone = Profile.of(samples.stone_of(pieces))
+  choices = samples.wordings_of(words)
+  alignment = trace_best(stone, choices)
+  steps = alignment.leading + alignment.steps.flat_map(of_mark => of_mark)
+
+  var total = 0, at: Size = 0, spelled = List.filled(Role.all.size, List<Symbol>())
+  for index, step in steps {
+    if step.role() is some(role) and steps.get(index - 1)?.role() != role {
+      is_detour = steps.get(index - 1) == :aside and spelled.any(phrase => not phrase.is_empty())
+      total -= stone.seams[at].edge + if is_detour { role.detour } else { 0 }
+    }
+
+    match step {
+      :paired(_, symbol) => total += stone.cells[at].fit(symbol)
+      :added(_, _) => total -= stone.seams[at].extra
+      :dropped(_) => total -= stone.cells[at].skip
+      :parting => expect stone.cells[at].can_part
+      :aside => {}
+    }
+
+    if step is :paired(role, symbol) | :added(role, symbol) { spelled[Int(role)].push(symbol) }
+    if step is not :added(_, _) { at += 1 }
+    if step.role() is some(role) and steps.get(index + 1)?.role() != role {
+      total -= stone.seams[at].edge
+    }
+  }
+
+  for index, role in Role.all {
+    expect spelled[index].is_empty()
+      or choices.phrases(role).any(phrase => phrase == spelled[index])
+    total -= if spelled[index].is_empty() { role.unused } else { role.used }
+  }
+
+  expect (at, total, alignment.score) == (stone.cells.size, score(stone, choices), total)
+}

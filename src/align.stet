@@ -150,12 +150,13 @@ fn Walk.through_symbol(
   symbol: Symbol,
 ) {
   for _ in 0..=@at {
-    if @at > 0 and after[@at] == before[@at - 1] + stone.cells[@at - 1].fit(symbol) {
-      return @cross_cell(:paired(role, symbol))
-    }
-
+    // This is tried first, so that a gap of unknown width is left open for the earlier phrases.
     if after[@at] == before[@at] - stone.seams[@at].extra {
       return @steps.push((@at, :added(role, symbol)))
+    }
+
+    if after[@at] == before[@at - 1] + stone.cells[@at - 1].fit(symbol) {
+      return @cross_cell(:paired(role, symbol))
     }
 
     @cross_cell(:dropped(role))

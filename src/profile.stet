@@ -48,11 +48,12 @@ pub fn Profile.of(marks: [Mark]) -> Profile {
 }
 
 // A gap has a cell for each letter that it may hold. Any symbol fits there, but earns nothing, and
-// the cells beyond its least width are free to skip.
+// the cells beyond its least width are free to skip. A gap of unknown width is one cell, and any
+// number of symbols and phrases can be added at the seam after it.
 fn cells_of(reading: Reading, mark: Size) -> List<Cell> {
   lost = Cell { fits: [0; 64], skip: 0, can_part: true, mark }
   match reading {
-    :clear(' ') => [Cell { fits: fits_of([' '], 2, 0), skip: 4, can_part: true, mark }]
+    :clear(' ') => [Cell { fits: fits_of([' '], 2, 0), skip: 8, can_part: true, mark }]
     :clear(symbol) => [
       Cell { fits: fits_of([symbol], letter_points, 0), skip: mistake_cost, can_part: false, mark },
     ]
@@ -66,7 +67,7 @@ fn cells_of(reading: Reading, mark: Size) -> List<Cell> {
     ]
     :gap(least, most) =>
       List.filled_by(most, at => Cell { ..lost, skip: if at < least { 3 } else { 0 } })
-    :open_gap => [lost]
+    :open_gap => [Cell { ..lost, can_part: false }]
   }
 }
 

@@ -16,11 +16,13 @@ pub table Role    | used: Cost | unused: Cost | detour: Cost {
   given           | 0          | 12           | 4
   surname         | 0          | 24           | 12
   born            | 6          | 0            | 4
+  birth_numbers   | 12         | 0            | 4
   birth_day       | 6          | 0            | 4
   birth_month     | 6          | 0            | 4
   birth_day_after | 6          | 0            | 4
   birth_year      | 6          | 0            | 4
   died            | 5          | 0            | 4
+  death_numbers   | 10         | 0            | 4
   death_day       | 4          | 0            | 4
   death_month     | 4          | 0            | 4
   death_day_after | 4          | 0            | 4
@@ -76,14 +78,16 @@ fn own_words(entry: Entry, role: Role) -> List<Text> {
   match role {
     :given => given_forms(alphabet.text_of(entry.given))
     :surname => surname_forms(alphabet.text_of(entry.surname))
+    :birth_numbers => number_forms(entry.born)
     :birth_day => day_forms(entry.born, is_before_month: true)
     :birth_month => month_forms(entry.born)
     :birth_day_after => day_forms(entry.born, is_before_month: false)
     :birth_year => birth_year_forms(entry)
+    :death_numbers => number_forms(entry.died)
     :death_day => day_forms(entry.died, is_before_month: true)
     :death_month => month_forms(entry.died)
     :death_day_after => day_forms(entry.died, is_before_month: false)
-    :death_year => year_forms(entry.died)
+    :death_year => ["{entry.died.year}"]
     :age => if entry.age is some(age) { ["{age}", ordinal(age + 1)] } else { [] }
     :opening | :born | :died | :aged | :years => []
   }
@@ -124,15 +128,15 @@ fn month_forms(date: Date?) -> List<Text> {
 }
 
 fn birth_year_forms(entry: Entry) -> List<Text> {
-  if entry.born is some(born) { return year_forms(born) }
+  if entry.born is some(born) { return ["{born.year}"] }
   (earliest, latest) = entry.birth_years() else return []
   ["{latest}", "{earliest}"]
 }
 
-// A date that's all in numbers is one phrase, or its day and month would match any stray digit.
-fn year_forms(date: Date) -> List<Text> {
-  (some(day), some(month)) = (date.day, date.month) else return ["{date.year}"]
-  ["{date.year}", "{day} {month} {date.year}", "{month} {day} {date.year}"]
+// The 27.3 of 27.3.1843. It's one phrase, or its month would match any stray digit.
+fn number_forms(date: Date?) -> List<Text> {
+  (some(day), some(month)) = (date?.day, date?.month) else return []
+  ["{day} {month}", "{month} {day}", "{day.zero_pad(2)} {month.zero_pad(2)}"]
 }
 
 fn ordinal(number: Int) -> Text {

@@ -12,7 +12,7 @@ expect forms("A,Mac,,1843,", :surname) == "MAC,MC"
 expect forms("A,B,,1843-09-22,", :death_day) == "22,22ND,22ND OF,22ND DAY OF"
 expect forms("A,B,,1843-09-12,", :death_day_after) == "12,12TH"
 expect forms("A,B,,1843-09,", :death_month) == "SEPTEMBER,SEP,SEPT,SEPR"
-expect forms("A,B,,1843-09-12,", :death_year) == "1843,12 9 1843,9 12 1843"
+expect forms("A,B,,1843-09-12,", :death_numbers) == "12 9,9 12,12 09"
 expect forms("A,B,1790-05,1843,52", :birth_year) == "1790"
 expect forms("A,B,,1843,52", :birth_year) == "1791,1790"
 expect forms("A,B,,1843,52", :age) == "52,53RD"

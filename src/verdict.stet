@@ -1,0 +1,121 @@
+// Chooses the candidates to show for a stone, and says how far to trust them.
+import ./align { Alignment }
+import ./conflicts { contradicts }
+import ./dates { ClearDate }
+import ./inscription { Mark }
+import ./profile { Profile, letter_points, mistake_cost }
+import ./register { Entry }
+import ./wordings { Role, Wordings }
+
+// Entries within this many points of the best are its rivals. One slip of a volunteer's could
+// make up that much.
+pub const usual_margin = mistake_cost
+pub type Margin = Int where it >= usual_margin
+
+// The points that an entry needs, beyond what the stock words earn, to be worth naming at all, and
+// to be a confident match.
+const points_to_name = 3 * letter_points
+const points_to_trust = 8 * letter_points
+
+pub data Candidate {
+  index: Size,  // The entry's position in the register.
+  alignment: Alignment,
+  conflict: ClearDate?,
+}
+
+pub type Verdict = nobody | rivals | contradicted | thin_evidence | confident
+
+pub data Finding { verdict: Verdict, candidates: List<Candidate> }
+
+// `scores` has each entry's alignment score.
+pub fn judge(marks: [Mark], entries: [Entry], scores: [Int], margin: Margin) -> Finding {
+  require scores.size == entries.size
+
+  // A confident match is one entry, which no clear date contradicts and no other entry is close to.
+  claim if result.verdict == :confident { result.candidates.size == 1 }
+  claim if result.verdict == :confident {
+    every date in dates.find(marks) { not contradicts(date, entries[result.candidates[0].index]) }
+  }
+
+  claim if result.verdict == :confident {
+    every other in 0..scores.size {
+      other == result.candidates[0].index
+        or scores[other] < scores[result.candidates[0].index] - margin
+    }
+  }
+
+  // If anyone is shown, so is every entry that's within the margin of the best.
+  claim (result.verdict == :nobody) == result.candidates.is_empty()
+  claim if result.verdict != :nobody {
+    every index in 0..scores.size {
+      if is_near_best(scores, index, margin) {
+        any shown in result.candidates { shown.index == index }
+      }
+    }
+  }
+
+  stone = Profile.of(marks)
+  clear_dates = dates.find(marks)
+  base = base_score(stone)
+  is_possible = entries.map(entry => not clear_dates.any(date => contradicts(date, entry)))
+  shown = shortlist(scores, is_possible, base + points_to_name, margin)
+  candidates = shown.map(index => Candidate {
+    index,
+    alignment: traced(stone, entries[index], scores[index]),
+    conflict: clear_dates.first_where(date => contradicts(date, entries[index])),
+  })
+
+  verdict: Verdict = match shown {
+    [] => :nobody
+    [only] if not is_possible[only] => :contradicted
+    [only] if scores[only] < base + points_to_trust => :thin_evidence
+    [_] => :confident
+    else => :rivals
+  }
+
+  Finding { verdict, candidates }
+}
+
+spec fn is_near_best(scores: [Int], index: Int, margin: Int) -> Bool {
+  0 <= index < scores.size and every score in scores { score - scores[index] <= margin }
+}
+
+// Returns the entries that are close to the best, from the highest score down. If a date
+// contradicts the best, the best of those that are still possible is shown too, with its own
+// rivals.
+fn shortlist(scores: [Int], is_possible: [Bool], least: Int, margin: Margin) -> List<Size> {
+  require is_possible.size == scores.size
+  claim result.is_empty() == every score in scores { score < least }
+  claim every index in result { index < scores.size }
+  claim if not result.is_empty() {
+    every index in 0..scores.size {
+      if is_near_best(scores, index, margin) { result.has(index) }
+    }
+  }
+
+  best = scores.max() else return []
+  if best < least { return [] }
+
+  everyone: List<Size> = List.filled_by(scores.size, index => index)
+  best_possible = everyone.filter(index => is_possible[index]).map(index => scores[index]).max()
+  shown = everyone.filter(index => {
+    best - scores[index] <= margin
+      or (is_possible[index]
+        and best_possible is some(top)
+        and top >= least
+        and top - scores[index] <= margin)
+  })
+
+  shown.sorted_by(index => -scores[index])
+}
+
+// What the stone's stock words earn for anyone whose name is lost in a gap.
+fn base_score(stone: Profile) -> Int {
+  align.score(stone, Wordings.of_nobody()) + Role.given.unused + Role.surname.unused
+}
+
+fn traced(stone: Profile, entry: Entry, score: Int) -> Alignment {
+  alignment = align.trace_best(stone, Wordings.of(entry))
+  if alignment.score != score { panic("the lanes and align.stet give the same score") }
+  alignment
+}

@@ -1,0 +1,54 @@
+import ./lanes { Bank }
+import ./samples
+
+// Returns the verdict, and the positions of the entries that are shown.
+fn outcome(
+  transcription: Str,
+  rows: [Str],
+  margin: Margin = usual_margin,
+) -> (Verdict, List<Size>) {
+  entries = rows.map(row => samples.entry(row))
+  marks = samples.marks(transcription)
+  scores = Bank.new(entries.size, at => Wordings.of(entries[at])).scores(Profile.of(marks))
+  finding = judge(marks, entries, scores, margin)
+  (finding.verdict, finding.candidates.map(candidate => candidate.index))
+}
+
+const father = "John,Smith,,1843-03-27,67"
+const son = "John,Smith,,1871-06-02,60"
+const mother = "Ann,Smith,,1850-01-09,70"
+
+expect outcome("JO[2] SM?TH DIED 18?3", [son, father, mother]) == (:confident, [1])
+expect outcome("JO[2] SM?TH DIED 18[2]", [son, father, mother]) == (:rivals, [0, 1])
+expect outcome("JOHN SMITH", [father, father]) == (:rivals, [0, 1])
+expect outcome("JOHN SMITH DIED 27 MARCH 1848", [father, mother]) == (:contradicted, [0])
+expect outcome("J[3] SM[3]", [father]) == (:thin_evidence, [0])
+expect outcome("JOHN SMITH", []) == (:nobody, [])
+
+test "stock words and gaps name nobody" {
+  stone = each(
+    "",
+    "[...]",
+    "[40]",
+    "SACRED TO THE MEMORY OF [12] WHO DIED [9] AGED [2] YEARS",
+    "PETER QUICK",
+  )
+  expect outcome(stone, [father, son, mother]) == (:nobody, [])
+}
+
+test "a wider margin brings in more rivals" {
+  expect outcome("JOHN SMITH 1843", [mother, son, father]) == (:confident, [2])
+  expect outcome("JOHN SMITH 1843", [mother, son, father], 30) == (:rivals, [2, 1])
+  expect outcome("JOHN SMITH 1843", [mother, son, father], Int.max_value()) == (:rivals, [2, 1, 0])
+}
+
+test "a contradicted entry doesn't hide one that's still possible" {
+  husband = "Christopher,Smith,,1871,"
+  expect outcome("ANN WIFE OF CHRISTOPHER SMITH 1850", [mother, husband]) == (:rivals, [1, 0])
+}
+
+test "a rival is one that's up to the margin behind" {
+  expect shortlist([87, 100, 88, 100], [true; 4], 100, 12) == [1, 3, 2]
+  expect shortlist([87, 100], [true; 2], 101, 12).is_empty()
+  expect shortlist([50, 100, 38, 37, 49], [true, false, true, true, false], 50, 12) == [1, 0, 2]
+}

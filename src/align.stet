@@ -79,6 +79,11 @@ pub fn Step.role(self) -> Role? {
   }
 }
 
+// The symbol that the wording has where the stone has one letter.
+pub fn paired_symbol(steps: [Step]) -> Symbol? {
+  if steps.first() is some(:paired(_, symbol)) { symbol } else { none }
+}
+
 // Walks back from the best score to find the wording that earned it. Where it makes no difference
 // to the score, a slot is left out, so that as little as possible is guessed.
 pub fn trace_best(stone: Profile, wordings: Wordings) -> Alignment {

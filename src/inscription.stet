@@ -32,6 +32,25 @@ pub data BadTranscription { line: Int, column: Int, mistake: Mistake }
 pub fn Mark.is_worn(self) -> Bool { @reading is not :clear(_) }
 pub fn Mark.is_space(self) -> Bool { @reading is :clear(' ') }
 
+// The symbols that were seen here. A gap has none.
+pub fn Mark.choices(self) -> List<Symbol> {
+  match @reading {
+    :clear(symbol) => [symbol]
+    :doubtful(choices) => choices
+    :gap(_, _) | :open_gap => []
+  }
+}
+
+// The marks' clear symbols, with a ? for each worn one.
+pub fn outline(marks: [Mark]) -> Text {
+  var text = ""
+  for mark in marks {
+    text.push(if mark.reading is :clear(symbol) { symbol } else { '?' })
+  }
+
+  text
+}
+
 pub fn parse(text: Str) -> List<Stone> {
   var stones = List<Stone>()
   for index, line in text.trim_prefix("\u{feff}").lines() {

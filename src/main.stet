@@ -1,4 +1,4 @@
-// headstone REGISTER [STONES]
+// headstone REGISTER [STONES] [--margin N]
 import cli
 import io
 import system
@@ -6,12 +6,15 @@ import ./inscription { Stone }
 import ./lanes { Bank }
 import ./profile { Profile }
 import ./register { Entry }
+import ./report
+import ./verdict { Margin }
 import ./wordings { Wordings }
 
 // Suggests whose stone each worn inscription is, from a burial register.
 data Options {
   register: cli.File,  // a CSV file with the columns given, surname and died
-  stones: cli.File?,   // the transcriptions, which are otherwise read from standard input
+  stones: cli.File?,  // the transcriptions, which are otherwise read from standard input
+  margin: Margin = verdict.usual_margin,  // show entries within N points of the best
 }
 
 Options is cli.Cli { register as "REGISTER", stones as "STONES" }
@@ -46,10 +49,12 @@ fn run(options: Options) {
   stones = read_stones(options.stones)
   bank = Bank.new(entries.size, at => Wordings.of(entries[at]))
   for stone in stones {
-    Console.print("== {stone.label}")
     scores = bank.scores(Profile.of(stone.marks))
-    if scores.find_max_by(score => score) is some(best) { Console.print(entries[best].name) }
+    finding = verdict.judge(stone.marks, entries, scores, options.margin)
+    Console.print(report.of_stone(stone, entries, finding))
   }
+
+  Console.print(report.legend)
 }
 
 fn report_error(exit_code: u8, message: Str) -> u8 {

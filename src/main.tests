@@ -1,22 +1,51 @@
 // These tests run the real main on a simulated machine.
-import server/scenarios { CommandResult, run_command }
+import server/scenarios { CommandResult, run_command, write_file }
+
+const demo_register: [u8] = embed "../demo/register.csv"
+const demo_stones: [u8] = embed "../demo/stones.txt"
+const demo_output: [u8] = embed "../demo/expected.txt"
 
 fn with_tool(scene: fn()) {
-  files = [("register", "given,surname,died\nJohn,Smith,1843"), ("bad", "given,surname,died\nA,B,")]
-  scenarios.run(main, autostart: false, files: files.map(x => (x.0, x.1.bytes)), scene)
+  files = [("register", demo_register), ("stones", demo_stones)]
+  scenarios.run(main, autostart: false, files: files, scene)
 }
 
-test "it lists the stones, or says what's wrong" with scenarios {
-  with_tool(() => {
-    expect run_command("register", input: "== A1\nJO[2]")
-      == CommandResult { stdout: "== A1\nJohn Smith\n" }
-    expect run_command("register", input: "JO]") == CommandResult {
-      exit_code: 1,
-      stderr: "headstone: standard input:1:3: this bracket wasn't opened\n",
-    }
+fn refusal(exit_code: u8, message: Str) -> CommandResult {
+  CommandResult { exit_code, stderr: "headstone: {message}\n" }
+}
 
-    expect run_command("bad")
-      == CommandResult { exit_code: 1, stderr: "headstone: bad:2: died needs at least a year\n" }
-    expect run_command("x").exit_code == 2
+test "the demo" with scenarios {
+  with_tool(() => {
+    expect run_command("register stones") == CommandResult { stdout: demo_output.utf8_lossy() }
+  })
+}
+
+test "the margin can be widened, but not narrowed" with scenarios {
+  with_tool(() => {
+    stone = "JOHN MARSH DIED 1843"
+    expect run_command("register", input: stone).stdout.contains("Confident match")
+    expect run_command("register --margin 30", input: stone).stdout.contains("between 2 candidates")
+    expect run_command("register --margin 11", input: stone).exit_code == 2
+  })
+}
+
+test "bad input is refused before anything is printed" with scenarios {
+  with_tool(() => {
+    write_file("bad", "given,surname,died\nA,B,")
+    write_file("binary", [u8(0xff)])
+    expect run_command("bad stones") == refusal(1, "bad:2: died needs at least a year")
+    expect run_command("register binary") == refusal(1, "binary: this isn't UTF-8 text")
+    expect run_command("register") == refusal(1, "standard input: there's no inscription")
+    expect run_command("register", input: "JOHN\n== B\nJO]")
+      == refusal(1, "standard input:3:3: this bracket wasn't opened")
+    expect run_command("x") == refusal(2, "\"x\": no such file or folder")
+  })
+}
+
+test "a file can't send control codes to the terminal" with scenarios {
+  with_tool(() => {
+    write_file("odd", "id,given,surname,died\n\u{1b}[2J,\"John\nB\",Smith,1843")
+    output = run_command("odd", input: "== \u{1b}[2J\nJOHN SMITH 1843").stdout
+    expect output.contains("John\u{fffd}B Smith") and not output.contains("\u{1b}")
   })
 }

@@ -82,6 +82,11 @@ fn fits_of(choices: [Symbol], if_same: Fit, if_alike: Fit) -> [Fit; 64] {
   fits
 }
 
+// Whether a symbol is one of these, or could have weathered into one.
+pub fn can_be_read_as(symbol: Symbol, choices: [Symbol]) -> Bool {
+  fits_of(choices, 0, 0)[Int(code(symbol))] == 0
+}
+
 // A gap's width is rough, so it's cheap to put more letters in it than were counted.
 table extra_cost(left: Reading?) -> Cost {
   some(:open_gap)  => 0

@@ -78,7 +78,7 @@ fn add_note(edit text: List<u8>, note: Str) {
 
 // What's printed in brackets for a mark. An empty note is left out.
 fn notes(mark: Mark, steps: [Step]) -> List<Text> {
-  wanted = paired_symbol(steps)
+  wanted = align.paired_symbol(steps)
   match mark.reading {
     :clear(symbol) => [correction([symbol], wanted), addition(steps)]
     :doubtful(choices) => {
@@ -95,11 +95,6 @@ fn notes(mark: Mark, steps: [Step]) -> List<Text> {
     }
     :gap(_, _) | :open_gap => [gap_filling(steps)]
   }
-}
-
-// The symbol that the wording has where the stone has one letter.
-pub fn paired_symbol(steps: [Step]) -> Symbol? {
-  if steps.first() is some(:paired(_, symbol)) { symbol } else { none }
 }
 
 fn correction(read: [Symbol], wanted: Symbol?) -> Text {

@@ -2,6 +2,7 @@
 import ./align { Alignment }
 import ./conflicts { contradicts }
 import ./dates { ClearDate }
+import ./doubts { Doubt }
 import ./inscription { Mark }
 import ./profile { Profile, letter_points, mistake_cost }
 import ./register { Entry }
@@ -23,7 +24,7 @@ pub data Candidate {
   conflict: ClearDate?,
 }
 
-pub type Verdict = nobody | rivals | contradicted | thin_evidence | confident
+pub type Verdict = nobody | rivals | contradicted | doubtful(Doubt) | confident
 
 pub data Finding { verdict: Verdict, candidates: List<Candidate> }
 
@@ -68,8 +69,11 @@ pub fn judge(marks: [Mark], entries: [Entry], scores: [Int], margin: Margin) -> 
   verdict: Verdict = match shown {
     [] => :nobody
     [only] if not is_possible[only] => :contradicted
-    [only] if scores[only] < base + points_to_trust => :thin_evidence
-    [_] => :confident
+    [only] if scores[only] < base + points_to_trust => :doubtful(:little_read)
+    [only] => match doubts.find(marks, clear_dates, entries[only], candidates[0].alignment) {
+      some(doubt) => :doubtful(doubt)
+      none => :confident
+    }
     else => :rivals
   }
 

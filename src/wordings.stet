@@ -64,6 +64,7 @@ fn stock_words(role: Role) -> List<Text> {
       "IN LOVING MEMORY OF",
       "SACRED TO THE MEMORY OF",
       "HERE LIES",
+      "HERE RESTS",
       "HERE LIETH THE BODY OF",
     ]
     :born => ["BORN"]
@@ -88,7 +89,7 @@ fn own_words(entry: Entry, role: Role) -> List<Text> {
     :death_month => month_forms(entry.died)
     :death_day_after => day_forms(entry.died, is_before_month: false)
     :death_year => ["{entry.died.year}"]
-    :age => if entry.age is some(age) { ["{age}", ordinal(age + 1)] } else { [] }
+    :age => age_forms(entry)
     :opening | :born | :died | :aged | :years => []
   }
 }
@@ -137,6 +138,17 @@ fn birth_year_forms(entry: Entry) -> List<Text> {
 fn number_forms(date: Date?) -> List<Text> {
   (some(day), some(month)) = (date?.day, date?.month) else return []
   ["{day} {month}", "{month} {day}", "{day.zero_pad(2)} {month.zero_pad(2)}"]
+}
+
+// Someone who is 67 is in their 68th year.
+fn age_forms(entry: Entry) -> List<Text> {
+  if entry.age is some(age) { return ["{age}", ordinal(age + 1)] }
+  years = entry.died.year - (entry.born else return []).year
+  if years > 0 {
+    ["{years}", "{years - 1}", ordinal(years), ordinal(years + 1)]
+  } else {
+    []
+  }
 }
 
 fn ordinal(number: Int) -> Text {

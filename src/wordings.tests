@@ -16,6 +16,7 @@ expect forms("A,B,,1843-09-12,", :death_numbers) == "12 9,9 12,12 09"
 expect forms("A,B,1790-05,1843,52", :birth_year) == "1790"
 expect forms("A,B,,1843,52", :birth_year) == "1791,1790"
 expect forms("A,B,,1843,52", :age) == "52,53RD"
+expect forms("A,B,1790,1843,", :age) == "53,52,53RD,54TH"
 expect forms("A,B,,1843,", :birth_year) == ""
 
 test "every entry has the stock words, so they favor nobody" (role: Role) {

@@ -1,7 +1,9 @@
 #!/bin/sh
 set -e
-# Tries the built program, $PROGRAM, in an empty folder.
+# Runs the demo through the built program, $PROGRAM, from a file and from a pipe.
 
-printf 'given,surname,died\nJohn,Smith,1843\n' > register.csv
-printf '== A1\nJO[2]\n' | "$PROGRAM" register.csv > out
-grep -q '== A1' out
+demo=$(dirname "$0")/../demo
+"$PROGRAM" "$demo/register.csv" "$demo/stones.txt" > out
+diff "$demo/expected.txt" out
+cat "$demo/stones.txt" | "$PROGRAM" "$demo/register.csv" > out
+diff "$demo/expected.txt" out

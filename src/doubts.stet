@@ -1,0 +1,122 @@
+// Reasons not to trust an entry that has no rival. The true owner may be missing from the register,
+// and then the best entry can be far ahead and still be wrong.
+import ./align { Alignment, Step }
+import ./dates { ClearDate }
+import ./inscription { Mark, outline }
+import ./profile
+import ./register { Entry }
+import ./wordings { Role }
+
+pub table Doubt | reason: Str {
+  little_read   | "too little was read"
+  name_unread   | "too little of the name was read"
+  name_differs  | "the name isn't quite what was read"
+  relative      | "the name may be a relative's"
+  stray_number  | "the entry doesn't account for a number on the stone"
+}
+
+const kinships =
+  "WIFE HUSBAND WIDOW RELICT CONSORT SON DAUGHTER DAU CHILD MOTHER FATHER SISTER BROTHER"
+
+pub fn find(marks: [Mark], clear_dates: [ClearDate], entry: Entry, alignment: Alignment) -> Doubt? {
+  steps = alignment.steps
+  given = stretch_of(steps, :given) else return :name_unread
+  surname = stretch_of(steps, :surname) else return :name_unread
+
+  if count_read(marks, steps, given) == 0 { return :name_unread }
+  if 2 * count_read(marks, steps, surname) < entry.surname.size { return :name_unread }
+  if not alignment.leading.is_empty() and not is_gap(marks[0]) { return :name_differs }
+  if differs(marks, steps, given) or differs(marks, steps, surname) { return :name_differs }
+
+  // MARY ANN SMITH isn't Mary Jane Smith, but MARY WIFE OF JOHN SMITH may be.
+  between = outline(marks[min(given.end, surname.first)..surname.first])
+  if between.bytes.any(byte => byte.is_letter()) and not between.words().any(is_kinship) {
+    return :name_differs
+  }
+
+  if outline(marks[..given.first]).words().list() is [.., word, "OF"] and is_kinship(word) {
+    return :relative
+  }
+
+  if has_stray_number(marks, steps, clear_dates, entry) { :stray_number } else { none }
+}
+
+fn is_kinship(word: Str) -> Bool { kinships.words().has(word) }
+fn is_gap(mark: Mark) -> Bool { mark.reading is :gap(_, _) | :open_gap }
+fn is_letter(mark: Mark) -> Bool { not is_gap(mark) and not mark.is_space() }
+
+// The marks that a phrase touches, from `first` up to `end`.
+data Stretch { role: Role, first: Size, end: Size }
+
+fn stretch_of(steps: [List<Step>], role: Role) -> Stretch? {
+  first = try steps.find_where(of_mark => of_mark.any(step => step.role() == role))
+  last = try steps.find_last_where(of_mark => of_mark.any(step => step.role() == role))
+  Stretch { role, first, end: last + 1 }
+}
+
+fn count_read(marks: [Mark], steps: [List<Step>], stretch: Stretch) -> Int {
+  var count = 0
+  for at in stretch.first..stretch.end {
+    if is_letter(marks[at]) and is_as_read(marks[at], steps[at]) { count += 1 }
+  }
+
+  count
+}
+
+// Whether the wording has what was read at this mark, or one of its alternatives.
+fn is_as_read(mark: Mark, steps: [Step]) -> Bool {
+  align.paired_symbol(steps) is some(symbol) and mark.choices().has(symbol)
+}
+
+// Weather can explain a letter that looks like another, but not one that's unlike it, missing or
+// left over. Those may be the difference between two names, as in JOAN and JOHN.
+fn differs(marks: [Mark], steps: [List<Step>], stretch: Stretch) -> Bool {
+  if marks.get(stretch.first - 1) is some(mark)
+      and is_letter(mark)
+      and steps[stretch.first - 1].has(:aside) {
+    return true
+  }
+
+  if marks.get(stretch.end) is some(mark) and is_letter(mark) and steps[stretch.end].has(:aside) {
+    return true
+  }
+
+  for at in stretch.first..stretch.end {
+    if is_gap(marks[at]) { continue }
+    for step in steps[at] {
+      match step {
+        :paired(_, symbol) => if not profile.can_be_read_as(symbol, marks[at].choices()) {
+          return true
+        }
+        :added(_, symbol) => if symbol != ' ' { return true }
+        :dropped(_) => if is_letter(marks[at]) { return true }
+        :parting | :aside => {}
+      }
+    }
+  }
+
+  false
+}
+
+// Clear dates have their own rule. This catches the rest, such as the wrong age or century.
+fn has_stray_number(
+  marks: [Mark],
+  steps: [List<Step>],
+  clear_dates: [ClearDate],
+  entry: Entry,
+) -> Bool {
+  var is_in_age = false
+  for at, mark in marks {
+    // An age can't be checked if the register has neither an age nor a birth.
+    if steps[at].any(step => step.role() == :aged) { is_in_age = entry.birth_years() is none }
+    if mark.is_space() and not steps[at - 1].any(step => step.role() == :aged) { is_in_age = false }
+
+    is_digit = not is_gap(mark) and mark.choices().all(symbol => symbol.is_digit())
+    is_in_date = clear_dates.any(date => date.first <= at < date.end)
+    if is_digit and not is_in_date and not is_in_age and not is_as_read(mark, steps[at]) {
+      return true
+    }
+  }
+
+  false
+}

@@ -17,3 +17,11 @@ DIED FEB 21 1790
 
 == Fragment
 [...] MEMORY [...]
+
+== Under the ivy
+TH[4] [2]LE
+DIED [9] 1832
+
+== Footstone
+[5]RET M[4]
+1801 - 1866

@@ -25,7 +25,7 @@ pub fn find(marks: [Mark], clear_dates: [ClearDate], entry: Entry, alignment: Al
 
   if count_read(marks, steps, given) == 0 { return :name_unread }
   if 2 * count_read(marks, steps, surname) < entry.surname.size { return :name_unread }
-  if not alignment.leading.is_empty() and not is_gap(marks[0]) { return :name_differs }
+  if not alignment.leading.is_empty() and not marks[0].is_gap() { return :name_differs }
   if differs(marks, steps, given) or differs(marks, steps, surname) { return :name_differs }
 
   // MARY ANN SMITH isn't Mary Jane Smith, but MARY WIFE OF JOHN SMITH may be.
@@ -42,8 +42,7 @@ pub fn find(marks: [Mark], clear_dates: [ClearDate], entry: Entry, alignment: Al
 }
 
 fn is_kinship(word: Str) -> Bool { kinships.words().has(word) }
-fn is_gap(mark: Mark) -> Bool { mark.reading is :gap(_, _) | :open_gap }
-fn is_letter(mark: Mark) -> Bool { not is_gap(mark) and not mark.is_space() }
+fn is_letter(mark: Mark) -> Bool { not mark.is_gap() and not mark.is_space() }
 
 // The marks that a phrase touches, from `first` up to `end`.
 data Stretch { role: Role, first: Size, end: Size }
@@ -82,7 +81,7 @@ fn differs(marks: [Mark], steps: [List<Step>], stretch: Stretch) -> Bool {
   }
 
   for at in stretch.first..stretch.end {
-    if is_gap(marks[at]) { continue }
+    if marks[at].is_gap() { continue }
     for step in steps[at] {
       match step {
         :paired(_, symbol) => if not profile.can_be_read_as(symbol, marks[at].choices()) {
@@ -111,7 +110,7 @@ fn has_stray_number(
     if steps[at].any(step => step.role() == :aged) { is_in_age = entry.birth_years() is none }
     if mark.is_space() and not steps[at - 1].any(step => step.role() == :aged) { is_in_age = false }
 
-    is_digit = not is_gap(mark) and mark.choices().all(symbol => symbol.is_digit())
+    is_digit = not mark.is_gap() and mark.choices().all(symbol => symbol.is_digit())
     is_in_date = clear_dates.any(date => date.first <= at < date.end)
     if is_digit and not is_in_date and not is_in_age and not is_as_read(mark, steps[at]) {
       return true

@@ -16,7 +16,11 @@ pub data Place { line: Int, column: Int, end: Int }
 
 pub data Mark { reading: Reading, place: Place }
 
-pub data Stone { label: Text, marks: List<Mark> = [] }
+pub data Stone {
+  label: Text,
+  marks: List<Mark> = [],
+  lines: Map<Int, List<Char>> = Map(),  // The transcription's lines, by their numbers.
+}
 
 pub table Mistake | message: Str {
   unclosed        | "this bracket isn't closed on its line"
@@ -30,6 +34,7 @@ pub table Mistake | message: Str {
 pub data BadTranscription { line: Int, column: Int, mistake: Mistake }
 
 pub fn Mark.is_worn(self) -> Bool { @reading is not :clear(_) }
+pub fn Mark.is_gap(self) -> Bool { @reading is :gap(_, _) | :open_gap }
 pub fn Mark.is_space(self) -> Bool { @reading is :clear(' ') }
 
 // The symbols that were seen here. A gap has none.
@@ -76,6 +81,7 @@ pub fn parse(text: Str) -> List<Stone> {
 }
 
 fn Stone.add_line(edit self, chars: [Char], line: Int) {
+  @lines[line] = chars.map(char => if char.is_space() { ' ' } else { char })
   var at: Size = 0
   while at < chars.size {
     (readings, size) = read_next(chars[at..]) catch mistake {
@@ -138,7 +144,7 @@ fn read_next(chars: [Char]) -> (List<Reading>, Size) {
   }
 }
 
-fn text_in(chars: [Char]) -> Text { chars.map(char => "{char}").join("") }
+pub fn text_in(chars: [Char]) -> Text { chars.map(char => "{char}").join("") }
 
 fn read_gap(text: Str) -> Reading? {
   if text.trim() is "..." | "…" { return :open_gap }

@@ -1,7 +1,9 @@
 // Words a finding for the person at the terminal.
+import unicode
 import ./inscription { Mark, Stone }
 import ./register { Entry }
 import ./restore
+import ./spots { Outcome, Spot }
 import ./verdict { Candidate, Finding }
 
 pub const legend = """
@@ -13,6 +15,12 @@ pub fn of_stone(stone: Stone, entries: [Entry], finding: Finding) -> Text {
   var text = "== {stone.label}\n{headline(finding)}\n"
   for candidate in finding.candidates {
     text.add(of_candidate(stone.marks, entries[candidate.index], candidate))
+  }
+
+  if spots.choose(stone.marks, finding) is some(spot) {
+    text.add(of_spot(stone, entries, spot))
+  } else if finding.verdict is :rivals {
+    text.add("  No spot on the stone would tell them apart.\n")
   }
 
   text
@@ -38,6 +46,47 @@ fn of_candidate(marks: [Mark], entry: Entry, candidate: Candidate) -> Text {
   if candidate.conflict is some(date) {
     read = inscription.outline(marks[date.first..date.end])
     text.add("    Contradicted: the stone clearly reads {read}.\n")
+  }
+
+  text
+}
+
+// Quotes the line of the transcription, and underlines the spot.
+fn of_spot(stone: Stone, entries: [Entry], spot: Spot) -> Text {
+  start = stone.marks[spot.first].place
+  last = stone.marks[spot.last].place
+  line = stone.lines.get(start.line) else panic("a stone keeps the lines of its marks")
+  end = if last.line == start.line { last.end - 1 } else { line.size }
+  indent = " ".repeat(width_of(line[..start.column - 1]))
+  underline = "^".repeat(width_of(line[start.column - 1..end]))
+
+  var text = "  Look again at line {start.line}, column {start.column}:\n"
+  text.add("    {inscription.text_in(line).trim_end()}\n    {indent}{underline}\n")
+  match spot.purpose {
+    :tell_apart(outcomes) => text.add(of_outcomes(outcomes, entries))
+    :check_date => text.add(
+      "    If this was read correctly, the register is wrong or the stone is someone else's.\n"
+    )
+    :confirm(letters) => text.add("    [{letters.lower_ascii()}] would support the candidate.\n")
+    :explore => text.add("    Any letter or digit from this gap could help.\n")
+  }
+
+  text
+}
+
+fn width_of(chars: [Char]) -> Int { chars.sum(char => unicode.char_width(char)) }
+
+// The candidates have all been listed already, so a long list is cut short here.
+fn of_outcomes(outcomes: [Outcome], entries: [Entry]) -> Text {
+  var text = ""
+  for outcome in outcomes.first_items(6) {
+    ids = outcome.entries.first_items(4).map(index => entries[index].id).join(", ")
+    more = if outcome.entries.size > 4 { " and {outcome.entries.size - 4} more" } else { "" }
+    text.add("    [{outcome.text.lower_ascii()}] would point to {ids}{more}.\n")
+  }
+
+  if outcomes.size > 6 {
+    text.add("    Other readings would point to other candidates.\n")
   }
 
   text

@@ -57,6 +57,9 @@ fn phrases_of(texts: [Text]) -> List<Phrase> {
   phrases
 }
 
+// Whether this slot is the same for every entry.
+pub fn Role.is_stock(self) -> Bool { not stock_words(self).is_empty() }
+
 fn stock_words(role: Role) -> List<Text> {
   match role {
     :opening => [

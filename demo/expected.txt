@@ -35,9 +35,9 @@ No candidate: too little of what was read fits any entry.
 == Under the ivy
 Undecided between 2 candidates.
   B06: Thomas Cole, born 5 May 1790, died 19 August 1832, aged 42 (score 84)
-    TH[omas] [co]LE DIED [19th of] 1832
+    TH[omas] [co]LE DIED [...] 1832
   B07: Thomas Gale, died 3 September 1832, aged 19 (score 84)
-    TH[omas] [ga]LE DIED [3rd day of] 1832
+    TH[omas] [ga]LE DIED [september] 1832
   Look again at line 22, column 7:
     TH[4] [2]LE
           ^^^

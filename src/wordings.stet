@@ -83,14 +83,12 @@ fn own_words(entry: Entry, role: Role) -> List<Text> {
     :given => given_forms(alphabet.text_of(entry.given))
     :surname => surname_forms(alphabet.text_of(entry.surname))
     :birth_numbers => number_forms(entry.born)
-    :birth_day => day_forms(entry.born, is_before_month: true)
+    :birth_day | :birth_day_after => day_forms(entry.born)
     :birth_month => month_forms(entry.born)
-    :birth_day_after => day_forms(entry.born, is_before_month: false)
     :birth_year => birth_year_forms(entry)
     :death_numbers => number_forms(entry.died)
-    :death_day => day_forms(entry.died, is_before_month: true)
+    :death_day | :death_day_after => day_forms(entry.died)
     :death_month => month_forms(entry.died)
-    :death_day_after => day_forms(entry.died, is_before_month: false)
     :death_year => ["{entry.died.year}"]
     :age => age_forms(entry)
     :opening | :born | :died | :aged | :years => []
@@ -119,16 +117,17 @@ fn surname_forms(surname: Str) -> List<Text> {
   [surname]
 }
 
-fn day_forms(date: Date?, is_before_month: Bool) -> List<Text> {
+fn day_forms(date: Date?) -> List<Text> {
   day = date?.day else return []
-  var forms: List<Text> = ["{day}", ordinal(day)]
-  if is_before_month { forms.extend(["{ordinal(day)} OF", "{ordinal(day)} DAY OF"]) }
-  forms
+  ["{day}", ordinal(day)]
 }
 
+// The forms with OF include the day, so that neither half is restored without the other.
 fn month_forms(date: Date?) -> List<Text> {
   month = date?.month else return []
-  abbreviations.month_spellings[month - 1].words().map(word => "{word}")
+  forms = abbreviations.month_spellings[month - 1].words().map(word => "{word}")
+  day = date?.day else return forms
+  forms + ["{ordinal(day)} OF {forms[0]}", "{ordinal(day)} DAY OF {forms[0]}"]
 }
 
 fn birth_year_forms(entry: Entry) -> List<Text> {

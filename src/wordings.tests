@@ -9,7 +9,8 @@ expect forms("Mary Jo B,Fox,,1843,", :given) == "MARY JO B,MARY J B,MARY,M JO B,
 expect forms(",Fox,,1843,", :given) == ""
 expect forms("A,McKay,,1843,", :surname) == "MCKAY,MACKAY"
 expect forms("A,Mac,,1843,", :surname) == "MAC,MC"
-expect forms("A,B,,1843-09-22,", :death_day) == "22,22ND,22ND OF,22ND DAY OF"
+expect forms("A,B,,1843-09-22,", :death_day) == "22,22ND"
+expect forms("A,B,,1843-05-01,", :death_month) == "MAY,1ST OF MAY,1ST DAY OF MAY"
 expect forms("A,B,,1843-09-12,", :death_day_after) == "12,12TH"
 expect forms("A,B,,1843-09,", :death_month) == "SEPTEMBER,SEP,SEPT,SEPR"
 expect forms("A,B,,1843-09-12,", :death_numbers) == "12 9,9 12,12 09"

@@ -2,6 +2,7 @@
 // alignment is free to pass over a date that doesn't suit it.
 import ./abbreviations
 import ./inscription { Mark }
+import ./roman
 
 pub type Event = birth | death | either
 
@@ -89,8 +90,10 @@ fn Token.month(self) -> Int? {
   1 + try abbreviations.month_spellings.find_where(words => words.words().has(@text))
 }
 
+// Four digits are a whole year even if wear touches them, but a Roman numeral may have gone on.
 fn Token.year(self) -> Int? {
-  if @text.size == 4 { @text.to_int() } else { none }
+  if @is_number() and @text.size == 4 { return @text.to_int() }
+  if @is_whole { roman.read_year(@text) } else { none }
 }
 
 // Returns the date that starts at this token, and how many tokens it takes.

@@ -18,6 +18,7 @@ test "dates are found in the usual forms" {
       "APRIL 3RD, 1843",
       "3.4.1843",
       "3APR1843",
+      "3 APRIL MDCCCXLIII",
       "ANN MAY 3 APRIL 1843",
       "AGED 21 APRIL 3 1843",
       "3 APR 1843 MAY SHE REST",
@@ -34,7 +35,8 @@ test "only the parts that were clearly read count" {
   expect found("DIED APRIL [2] 1843") == "death _/4/_, death _/_/1843"
   expect found("MAR? 1843") == "death _/_/1843"
   expect found("DIED[4]1843[9]") == "death _/_/1843"
-  expect found(each("184(3/8)", "18?3", "JUNE SMITH", "AGED 3 4", "PLOT 18430", "")) == ""
+  expect found(each("184(3/8)", "18?3", "MDCCC[3]", "JUNE SMITH", "AGED 3 4", "PLOT 18430", ""))
+    == ""
 }
 
 test "words and position say which is the birth" {

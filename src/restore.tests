@@ -17,6 +17,7 @@ expect restored("[...]MITH 27.?.1843") == "[john s]MITH 27 [3] 1843"
 
 expect restored("J(O/C)HN SM(A/E)TH (R/P)IP") == "J[o]HN SM[a/e=i]TH [r/p]IP"
 expect restored("JOHN SMYTH 1848") == "JOHN SMY[=i]TH 1848[=3]"
+expect restored("JOHN SMITH MDCC[3]III") == "JOHN SMITH MDCC[cxl]III"
 expect restored("JOHN SMTH") == "JOHN SM[+i]TH"
 expect restored("OHN SMITH") == "[+j]OHN SMITH"
 expect restored("JOHN SMITH [30]") == "JOHN SMITH [...]"

@@ -3,6 +3,7 @@
 import ./abbreviations
 import ./alphabet { Symbol, spell }
 import ./register { Date, Entry }
+import ./roman
 
 pub type Cost = Int where 0 <= it <= 24
 
@@ -89,7 +90,7 @@ fn own_words(entry: Entry, role: Role) -> List<Text> {
     :death_numbers => number_forms(entry.died)
     :death_day | :death_day_after => day_forms(entry.died)
     :death_month => month_forms(entry.died)
-    :death_year => ["{entry.died.year}"]
+    :death_year => year_forms(entry.died)
     :age => age_forms(entry)
     :opening | :born | :died | :aged | :years => []
   }
@@ -130,8 +131,10 @@ fn month_forms(date: Date?) -> List<Text> {
   forms + ["{ordinal(day)} OF {forms[0]}", "{ordinal(day)} DAY OF {forms[0]}"]
 }
 
+fn year_forms(date: Date) -> List<Text> { ["{date.year}", roman.write(date.year)] }
+
 fn birth_year_forms(entry: Entry) -> List<Text> {
-  if entry.born is some(born) { return ["{born.year}"] }
+  if entry.born is some(born) { return year_forms(born) }
   (earliest, latest) = entry.birth_years() else return []
   ["{latest}", "{earliest}"]
 }

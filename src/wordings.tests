@@ -14,7 +14,7 @@ expect forms("A,B,,1843-05-01,", :death_month) == "MAY,1ST OF MAY,1ST DAY OF MAY
 expect forms("A,B,,1843-09-12,", :death_day_after) == "12,12TH"
 expect forms("A,B,,1843-09,", :death_month) == "SEPTEMBER,SEP,SEPT,SEPR"
 expect forms("A,B,,1843-09-12,", :death_numbers) == "12 9,9 12,12 09"
-expect forms("A,B,1790-05,1843,52", :birth_year) == "1790"
+expect forms("A,B,1790-05,1843,52", :birth_year) == "1790,MDCCXC"
 expect forms("A,B,,1843,52", :birth_year) == "1791,1790"
 expect forms("A,B,,1843,52", :age) == "52,53RD"
 expect forms("A,B,1790,1843,", :age) == "53,52,53RD,54TH"

@@ -1,0 +1,48 @@
+#!/usr/bin/env python3
+"""Runs the built program on made-up cemeteries, and checks it against the stones' true owners."""
+import os
+import random
+import re
+import subprocess
+import sys
+import time
+
+sys.dont_write_bytecode = True
+import cemetery
+
+
+def survey(seed, entries, known, strangers):
+    """Returns (owner, is confident, candidates) for `known` stones whose owners are in the
+    register, and then for `strangers` whose owners aren't."""
+    rng = random.Random(seed)
+    people = [cemetery.person(rng, number) for number in range(entries + strangers)]
+    cemetery.write_register("register.csv", people[:entries])
+    cemetery.write_stones("stones.txt", rng, people[:known] + people[entries:])
+
+    start = time.monotonic()
+    command = [os.environ["PROGRAM"], "register.csv", "stones.txt"]
+    output = subprocess.run(command, check=True, capture_output=True, text=True).stdout
+    print(f"{known + strangers} stones against {entries} entries: {time.monotonic() - start:.1f} s")
+
+    results = [
+        (block.split("\n")[0], "\nConfident match" in block, re.findall(r"^  (P\d+):", block, re.M))
+        for block in re.split(r"^== ", output, flags=re.M)[1:]
+    ]
+    assert len(results) == known + strangers
+    return results[:known], results[known:]
+
+
+def check(known, strangers, least_shown, least_confident):
+    shown = sum(owner in candidates for owner, _, candidates in known)
+    right = sum(sure and candidates == [owner] for owner, sure, candidates in known)
+    wrong = [owner for owner, sure, candidates in known + strangers if sure and candidates != [owner]]
+    print(f"of {len(known)} owners, {shown} were shown and {right} were confident matches")
+    print(f"confident but wrong, counting {len(strangers)} strangers: {wrong}")
+    assert shown >= least_shown * len(known)
+    assert right >= least_confident * len(known)
+    assert len(wrong) <= (len(known) + len(strangers)) // 100
+
+
+# A parish churchyard, and then a city's cemetery.
+check(*survey(1, 2_000, known=1_000, strangers=500), least_shown=0.97, least_confident=0.5)
+check(*survey(2, 100_000, known=50, strangers=0), least_shown=0.9, least_confident=0.3)

@@ -29,7 +29,7 @@ pub fn find(marks: [Mark]) -> List<ClearDate> {
   tokens = tokens_of(marks).filter(token => not fillers.words().has(token.text))
   var dates = List<ClearDate>(), event = Event.either, at: Size = 0
   while at < tokens.size {
-    if date_at(tokens, at) is some((date, size)) {
+    if (date_at(tokens, at) else lone_month_at(tokens, at, event)) is some((date, size)) {
       dates.push(ClearDate {
         ..date,
         event,
@@ -63,7 +63,7 @@ fn tokens_of(marks: [Mark]) -> List<Token> {
 
     if edit tokens.last() is some(last)
         and last.end == at
-        and not last.text.is_empty()
+        and not last.is_worn()
         and last.is_number() == symbol.is_digit() {
       last.text.push(symbol)
       last.end = at + 1
@@ -76,6 +76,7 @@ fn tokens_of(marks: [Mark]) -> List<Token> {
   tokens
 }
 
+fn Token.is_worn(self) -> Bool { @text.is_empty() }
 fn Token.is_number(self) -> Bool { @text.get(0) is some(first) and first.is_digit() }
 
 fn Token.day(self) -> Int? {
@@ -123,8 +124,21 @@ fn day_and_month(tokens: [Token]) -> (ClearDate, Size)? {
     return if tokens.get(2)?.month() is none { (ClearDate { day, month }, 2) } else { none }
   }
 
-  next = try tokens[1..].first_where(token => not token.text.is_empty())
+  next = try tokens[1..].first_where(token => not token.is_worn())
   if next.is_number() { (ClearDate { month }, 1) } else { none }
+}
+
+// A month whose day and year are both lost, as in DIED [2] JUNE [4].
+fn lone_month_at(tokens: [Token], at: Size, event: Event) -> (ClearDate, Size)? {
+  month = try tokens[at].month()
+  can_start = event != :either or tokens.get(at - 1)?.is_worn() == true
+  can_end = if tokens.get(at + 1) is some(next) {
+    next.is_worn() or age_words.words().has(next.text)
+  } else {
+    true
+  }
+
+  if tokens[at].is_whole and can_start and can_end { (ClearDate { month }, 1) } else { none }
 }
 
 // Which event the next date belongs to, going by the words up to this token.
@@ -141,7 +155,7 @@ fn event_after(tokens: [Token], at: Size, event: Event) -> Event {
   }
 
   // Wear after BORN may hide both the birth and the word DIED.
-  if token.text.is_empty() and event == :birth { :either } else { event }
+  if token.is_worn() and event == :birth { :either } else { event }
 }
 
 // Of two dates without labels, the first is the birth. One that nothing can follow is the death.

@@ -33,6 +33,8 @@ test "only the parts that were clearly read count" {
   expect found("DIED APRIL 18[2]") == "death _/4/_"
   expect found("DIED 3 APR[2] 1843") == "death 3/4/_, death _/_/1843"
   expect found("DIED APRIL [2] 1843") == "death _/4/_, death _/_/1843"
+  expect found(each("DIED JUNE [4]", "DIED IN JUNE AGED 9", "D[3] JUNE")) == "death _/6/_"
+  expect found(each("ANN MAY [4]", "DIED [9] MAY SHE REST", "[4] MAR?")) == ""
   expect found("MAR? 1843") == "death _/_/1843"
   expect found("DIED[4]1843[9]") == "death _/_/1843"
   expect found(each("184(3/8)", "18?3", "MDCCC[3]", "JUNE SMITH", "AGED 3 4", "PLOT 18430", ""))

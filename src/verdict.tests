@@ -53,3 +53,26 @@ test "a rival is one that's up to the margin behind" {
   expect shortlist([87, 100], [true; 2], 101, 12).is_empty()
   expect shortlist([50, 100, 38, 37, 49], [true, false, true, true, false], 50, 12) == [1, 0, 2]
 }
+
+// Each of these differs from the father's death in one part that's clear.
+table WrongDate      | text: Str {
+  year               | "27 MARCH 1848"
+  month              | "27TH DAY OF MAY 1843"
+  day                | "MAR 21ST 1843"
+  numbers            | "27.8.1843"
+  numbers_year_first | "1843-03-21"
+  roman              | "MDCCCXLII"
+  only_year          | "[8]1842"
+  only_day           | "21 [5] 1843"
+  only_month         | "[2] JUNE [4]"
+  worn_year          | "21 MARCH 18[2]"
+  century            | "27 MARCH 17[2]"
+}
+
+test "a wrong date is never a confident match, however well the rest fits" {
+  wrong = each(WrongDate.all)
+  label = each("", "DIED", "D[3]")
+  rest = each("", "AGED 67 YEARS", "[...]")
+  expect outcome("JOHN SMITH {label} 27 MARCH 1843 {rest}", [father]) == (:confident, [0])
+  expect outcome("JOHN SMITH {label} {wrong.text} {rest}", [father]).0 != :confident
+}

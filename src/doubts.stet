@@ -1,6 +1,7 @@
 // Reasons not to trust an entry that has no rival. The true owner may be missing from the register,
 // and then the best entry can be far ahead and still be wrong.
 import ./align { Alignment, Step }
+import ./alphabet
 import ./dates { ClearDate }
 import ./inscription { Mark, outline }
 import ./profile
@@ -18,7 +19,13 @@ pub table Doubt | reason: Str {
 const kinships =
   "WIFE HUSBAND WIDOW RELICT CONSORT SON DAUGHTER DAU CHILD MOTHER FATHER SISTER BROTHER"
 
-pub fn find(marks: [Mark], clear_dates: [ClearDate], entry: Entry, alignment: Alignment) -> Doubt? {
+pub fn find(
+  marks: [Mark],
+  clear_dates: [ClearDate],
+  entry: Entry,
+  alignment: Alignment,
+  register: [Entry],
+) -> Doubt? {
   steps = alignment.steps
   given = stretch_of(steps, :given) else return :name_unread
   surname = stretch_of(steps, :surname) else return :name_unread
@@ -34,11 +41,16 @@ pub fn find(marks: [Mark], clear_dates: [ClearDate], entry: Entry, alignment: Al
     return :name_differs
   }
 
-  if outline(marks[..given.first]).words().list() is [.., word, "OF"] and is_kinship(word) {
-    return :relative
-  }
+  // Nor is MARY ANN SMITH Ann Smith, though any other word may come before her name.
+  before = outline(marks[..given.first])
+  if before.words().last() is some(word) and is_given_name(word, register) { return :name_differs }
+  if before.words().list() is [.., word, "OF"] and is_kinship(word) { return :relative }
 
   if has_stray_number(marks, steps, clear_dates, entry) { :stray_number } else { none }
+}
+
+fn is_given_name(word: Str, register: [Entry]) -> Bool {
+  word.size > 1 and register.any(entry => alphabet.text_of(entry.given).cut(' ').0 == word)
 }
 
 fn is_kinship(word: Str) -> Bool { kinships.words().has(word) }

@@ -5,7 +5,8 @@ import ./wordings { Wordings }
 fn doubt(transcription: Str, row: Str = "John,Smith,,1843-03-27,67") -> Doubt? {
   marks = samples.marks(transcription)
   entry = samples.entry(row)
-  find(marks, dates.find(marks), entry, align.trace_best(Profile.of(marks), Wordings.of(entry)))
+  alignment = align.trace_best(Profile.of(marks), Wordings.of(entry))
+  find(marks, dates.find(marks), entry, alignment, [entry, samples.entry("Paul,Fox,,1800,")])
 }
 
 test "wear alone raises no doubt" {
@@ -14,6 +15,7 @@ test "wear alone raises no doubt" {
     "J[3] SM?T(H/N) DIED 27 [5] 18?3 AGED 6?",
     "JNO SMLTH",
     "JOHNSMITH",
+    "OUR DEAR JOHN SMITH",
     "JOHN SON OF PETER SMITH",
     "IN MEMORY OF JOHN SMITH 1776 - 1843",
   )
@@ -33,6 +35,7 @@ test "another name isn't taken for wear" {
     "JOHN SMITTH",
     "OHN SMITH",
     "JOHN PAUL SMITH",
+    "PAUL JOHN SMITH",
   )
   expect doubt(stone) == :name_differs
 }

@@ -70,7 +70,13 @@ pub fn judge(marks: [Mark], entries: [Entry], scores: [Int], margin: Margin) -> 
     [] => :nobody
     [only] if not is_possible[only] => :contradicted
     [only] if scores[only] < base + points_to_trust => :doubtful(:little_read)
-    [only] => match doubts.find(marks, clear_dates, entries[only], candidates[0].alignment) {
+    [only] => match doubts.find(
+      marks,
+      clear_dates,
+      entries[only],
+      candidates[0].alignment,
+      entries,
+    ) {
       some(doubt) => :doubtful(doubt)
       none => :confident
     }

@@ -1,13 +1,13 @@
 == By the yew
 Confident match.
-  B01: Elizabeth Thackeray, died 27 March 1843, aged 67 (score 275)
+  B01: Elizabeth Thackeray, died 27 March 1843, aged 67 (score 280)
     IN MEM[ory] OF [e]LIZTH THA[c]K[eray] WHO D[ied] MAR 27 18[4]3 AGED 6[7] YEARS
 
 == North wall
 Undecided between 2 candidates.
-  B03: John Marsh, died 14 June 1843, aged 61 (score 94)
+  B03: John Marsh, died 14 June 1843, aged 61 (score 96)
     JO[hn] MA[r]SH DIED 18[43]
-  B04: John Marsh, died 30 January 1871, aged 58 (score 94)
+  B04: John Marsh, died 30 January 1871, aged 58 (score 96)
     JO[hn] MA[r]SH DIED 18[71]
   Look again at line 11, column 8:
     DIED 18[2]
@@ -17,7 +17,7 @@ Undecided between 2 candidates.
 
 == Fallen slab
 Not confident: a date contradicts the only candidate.
-  B09: Hannah Fell, died 21 February 1799, aged 33 (score 208)
+  B09: Hannah Fell, died 21 February 1799, aged 33 (score 210)
     HERE LIES HANNAH E[=f]ELL DIED FEB 21 1790[=9]
     Contradicted: the stone clearly reads FEB 21 1790.
   Look again at line 16, column 6:
@@ -34,9 +34,9 @@ No candidate: too little of what was read fits any entry.
 
 == Under the ivy
 Undecided between 2 candidates.
-  B06: Thomas Cole, born 5 May 1790, died 19 August 1832, aged 42 (score 84)
+  B06: Thomas Cole, born 5 May 1790, died 19 August 1832, aged 42 (score 86)
     TH[omas] [co]LE DIED [...] 1832
-  B07: Thomas Gale, died 3 September 1832, aged 19 (score 84)
+  B07: Thomas Gale, died 3 September 1832, aged 19 (score 86)
     TH[omas] [ga]LE DIED [september] 1832
   Look again at line 22, column 7:
     TH[4] [2]LE
@@ -46,7 +46,7 @@ Undecided between 2 candidates.
 
 == Footstone
 Not confident: too little of the name was read.
-  B08: Margaret McKay, born 1801, died December 1866 (score 87)
+  B08: Margaret McKay, born 1801, died December 1866 (score 89)
     [marga]RET M[ckay] 1801 1866
   Look again at line 26, column 9:
     [5]RET M[4]

@@ -19,7 +19,7 @@ test "scores that were worked out by hand" {
   expect name_score("JOHN EOX", "John,Fox") == 6 * 8
   expect name_score("JOHN BOX", "John,Fox") == 6 * 8 - 12
   expect name_score("JOHN (E/F)?X", "John,Fox") == 5 * 8 + 6
-  expect name_score("JOHN FOX 1843", "John,Fox") == 11 * 8 - 3
+  expect name_score("JOHN FOX 1843", "John,Fox") == 11 * 8 - 1
   expect name_score("OUR DEAR JOHN FOX RIP", "John,Fox") == 7 * 8
   expect name_score("ANN WIFE OF JOHN FOX", "Ann,Fox") == 6 * 8 - 12
   expect name_score("", "John,Fox") == -12 - 24

@@ -24,7 +24,7 @@ test "the margin can be widened, but not narrowed" with scenarios {
   with_tool(() => {
     stone = "JOHN MARSH DIED 1843"
     expect run_command("register", input: stone).stdout.contains("Confident match")
-    expect run_command("register --margin 30", input: stone).stdout.contains("between 2 candidates")
+    expect run_command("register --margin 31", input: stone).stdout.contains("between 2 candidates")
     expect run_command("register --margin 11", input: stone).exit_code == 2
   })
 }

@@ -39,7 +39,7 @@ test "stock words and gaps name nobody" {
 
 test "a wider margin brings in more rivals" {
   expect outcome("JOHN SMITH 1843", [mother, son, father]) == (:confident, [2])
-  expect outcome("JOHN SMITH 1843", [mother, son, father], 30) == (:rivals, [2, 1])
+  expect outcome("JOHN SMITH 1843", [mother, son, father], 31) == (:rivals, [2, 1])
   expect outcome("JOHN SMITH 1843", [mother, son, father], Int.max_value()) == (:rivals, [2, 1, 0])
 }
 

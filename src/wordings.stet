@@ -27,9 +27,9 @@ pub table Role    | used: Cost | unused: Cost | detour: Cost {
   death_day       | 4          | 0            | 4
   death_month     | 4          | 0            | 4
   death_day_after | 4          | 0            | 4
-  death_year      | 3          | 0            | 4
+  death_year      | 1          | 0            | 4
   aged            | 5          | 0            | 4
-  age             | 4          | 0            | 4
+  age             | 1          | 0            | 4
   years           | 6          | 0            | 4
 }
 

@@ -20,7 +20,7 @@ pub fn of_stone(stone: Stone, entries: [Entry], finding: Finding) -> Text {
   if spots.choose(stone.marks, finding) is some(spot) {
     text.add(of_spot(stone, entries, spot))
   } else if finding.verdict is :rivals {
-    text.add("  No spot on the stone would tell them apart.\n")
+    text.add("  Nothing on the stone is likely to tell them apart.\n")
   }
 
   text

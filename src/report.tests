@@ -1,0 +1,66 @@
+import ./align
+import ./profile { Profile }
+import ./samples
+import ./wordings { Wordings }
+
+table Scrap    | text: Str {
+  john         | "JOHN"
+  initial      | "J"
+  smith        | "SMITH"
+  end_of_smith | "ITH"
+  wife         | " WIFE OF "
+  died         | " DIED "
+  born         | " B. "
+  aged         | " AGED "
+  month        | "MARCH"
+  day          | "27"
+  century      | "18"
+  year         | "1843"
+  doubtful     | "(3/8)"
+  accent       | "É"
+  space        | "\t"
+  new_line     | "\n"
+  one_lost     | "?"
+  some_lost    | "[4]"
+  any_lost     | "[...]"
+}
+
+const rows: [Str; 4] = [
+  "John,Smith,,1843-03-27,27", "John,Smith,1827,1848,", "J,O,,1827-03,", ",Smith,,1843,",
+]
+
+fn printed(transcription: Str, entries: [Entry]) -> Text {
+  stone = inscription.parse("== A\n{transcription}")[0]
+  scores = entries.map(entry => align.score(Profile.of(stone.marks), Wordings.of(entry)))
+  of_stone(stone, entries, verdict.judge(stone.marks, entries, scores, verdict.usual_margin))
+}
+
+fn without_brackets(line: Str) -> Text {
+  line.split('[').map(part => "{part.cut(']').1 else part}").join("")
+}
+
+test "each candidate is printed with just the clear letters outside brackets" (
+  scraps: List<Scrap>,
+  size: u8,
+) {
+  transcription = scraps.map(scrap => scrap.text).join("")
+  clear = inscription.outline(samples.marks(transcription)).replace("?", "")
+  text = printed(transcription, rows[..1 + size % 4].map(row => samples.entry(row)))
+  lines = text.lines()
+  for at, line in lines {
+    if line.contains("(score ") { expect without_brackets(lines[at + 1]) == "    {clear}" }
+  }
+}
+
+test "every rival is printed, however many there are" {
+  entries = List.filled_by(40, at => samples.entry("John,Smith,,{1800 + at / 5},"))
+  text = printed("JOHN SMITH DIED 180?", entries)
+  expect text.count("(score ") == 40
+  expect text.contains("    [0] would point to line 2, line 2, line 2, line 2 and 1 more.\n")
+  expect text.ends_with("    Other readings would point to other candidates.\n")
+}
+
+test "the underline allows for tabs and accents, and stops at the line's end" {
+  text = printed("JOHN SMITH\nE\u{301}\t27 MAY\n1843", [samples.entry(rows[0])])
+  expect text.contains("line 3, column 4:\n    E\u{301} 27 MAY\n      ^^^^^^\n")
+}

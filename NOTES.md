@@ -19,3 +19,38 @@ SPEC.md is a brief, so these were decided here. Each leans toward doubt over a w
 4. If the best candidate has close rivals, I see all of them, and none is called confident.
 5. A transcription or a register row that can't be understood is refused, with its line. It's never
    guessed at or skipped.
+
+## Other rules
+Wordings
+- A wording has an opening such as IN MEMORY OF, the given names, the surname, the birth, the death
+  and the age, in that order. Any part may be missing, and other text may stand between them.
+- Given names may be shortened (WM, ELIZTH) or be initials, and middle names may be left out. MC and
+  MAC stand for each other. Dates may be in words or numbers, and years in Roman numerals.
+- If the register has only one of the birth and the age, the other is worked out, to within a year.
+- A gap of about n letters may be 1 + n/6 wider or narrower for free, and more at a small cost.
+
+Dates
+- A year is clear if all of it was read. A day needs its month, and no wear touching it.
+- BORN, DIED and similar words say which event a date is. Otherwise the first of two is the birth,
+  and a last one with no wear after it is the death. Any other has to fit the death, or a birth that
+  the register gives or implies.
+- 3.4.1843 fits both March and April.
+- A surname such as May or March is taken for a month if a year follows it directly.
+- `died` is the day of death. If a register gives the burial, give only its month or year.
+
+Candidates
+- Nobody is named unless the best entry earns 24 points beyond the stock words, and a confident match
+  needs 64.
+- If a date contradicts the best entry, the best that isn't contradicted is shown too, with its own
+  uncontradicted rivals, if it earns those 24 points. A contradicted entry still counts as a rival.
+- A confident match needs a letter of the given name and half of the surname, with no letter that
+  weather can't explain, no other given name before it, and no WIFE OF or the like before it.
+- It also has to account for every digit outside the clear dates, except for an age that the
+  register can't check.
+- The spot to look at is the worn one that parts the most pairs of rivals. For a lone candidate it's
+  the contradicting date, or the spot that hides most of a name. A confident match gets none.
+
+Input
+- A row needs a surname and a year of death from 1000 to 9999. An age is whole years, up to 150, and
+  a birth can't follow the death. A row without an id is called by its line.
+- `...`, `…` and `_` outside brackets are refused, since they're probably meant as gaps.

@@ -1,3 +1,78 @@
 # Worn Headstone Reader
 
-Suggests whose stone it is, from the few letters that can still be read and a burial register.
+Suggests whose stone it is, from the few letters that can still be read and a burial register. It
+aligns each inscription with every wording that each entry might have, prints the candidates with
+their restored text, and says which spot to look at again.
+
+    stet build -o tmp/headstone
+    tmp/headstone demo/register.csv demo/stones.txt
+    echo 'JO[2] MA(P/R)SH DIED 18[2]' | tmp/headstone demo/register.csv
+
+The last of those prints this, and then a key to the brackets:
+
+    == unnamed stone
+    Undecided between 2 candidates.
+      B03: John Marsh, died 14 June 1843, aged 61 (score 96)
+        JO[hn] MA[r]SH DIED 18[43]
+      B04: John Marsh, died 30 January 1871, aged 58 (score 96)
+        JO[hn] MA[r]SH DIED 18[71]
+      Look again at line 1, column 24:
+        JO[2] MA(P/R)SH DIED 18[2]
+                               ^^^
+        [43] would point to B03.
+        [71] would point to B04.
+
+It exits with 1 for a mistake in either file, and with 2 for a wrong option or an unreadable file.
+
+## Transcribing
+Write the stone line by line. Case, accents and punctuation don't matter.
+
+| Write | For |
+|-|-|
+| `== North wall` | the start of a stone, and its name |
+| `# mossy` | a comment, on a line of its own |
+| `(C/G)`, `(C)` | one doubtful letter or digit, with its alternatives |
+| `?` | exactly one lost letter |
+| `[4]` | a gap about 4 letters wide, counting spaces |
+| `[2-6]` | a gap 2 to 6 letters wide |
+| `[...]` | a gap of unknown width, a broken edge, or a gap wider than 99 |
+
+The register is a CSV file with the columns `given`, `surname` and `died`, and optionally `id`,
+`born` and `age`. Dates look like `1843-03-27`, `1843-03` or `1843`. Other columns are ignored.
+
+## Reading the answer
+Only what's outside brackets was clearly read. `[ohn]` is restored from the register or from common
+wording, `[...]` is unexplained, `[c/g]` is still in doubt, `E[=f]` was read as E where the wording
+has F, and `[+e]` is in the wording but not on the stone.
+
+A clear letter that matches earns 8 points, one that weathers alike (E and F, 3 and 8) earns none,
+and a wrong one costs 12. Every entry within 12 points of the best is shown. `--margin 30` shows
+more, and makes a confident match harder. A match is confident only if it has no rival, no clear date
+contradicts it, and enough was read. NOTES.md has the details.
+
+## How sure it is
+Proved:
+- Outside its brackets, restored text has exactly the symbols that were clearly read, in order.
+  Reading them from the transcription, and what goes inside the brackets, are only tested.
+- A confident match is a single entry, which none of the clear dates that were found contradicts.
+  Finding the dates, and telling a birth from a death, are only tested.
+- These always contradict an entry: a year after its death, a year that's neither of its two
+  recorded ones, and a death with another year, month or day. The day and month of an all-number
+  date such as 3.4.1843, and the other rules for births, are only tested.
+- If any candidate is chosen, so is every entry that scores within the margin of the best, and then
+  none is confident unless it's the only one. That a good match is chosen at all, and that every
+  candidate is printed, are only tested.
+
+Tested, and not proved:
+- The vector scores equal a plain version's, which spells out every wording. That's tested on
+  generated stones and small sets of wordings. Real entries have too many wordings to spell out, so
+  they're compared with a scalar aligner, which is tested against the same plain version. On every
+  run, each candidate's score is also checked against that aligner before it's printed.
+- The other reasons for doubt, and the choice of a spot.
+- Accuracy, on a made-up parish of 2,000 (test/survey.py). For 1,000 worn stones, the owner was
+  always among the candidates, about 60% were confident matches, and none of those was wrong. Of
+  500 stones whose owners weren't in the register, 4 were confidently given to someone similar. The
+  scores haven't been tuned on real stones.
+
+The aligner runs 32 entries side by side in 16-bit lanes, on all cores. On four cores with AVX-512,
+a stone takes under 0.1 s against 100,000 entries, after half a second to prepare the register.

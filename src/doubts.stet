@@ -57,12 +57,12 @@ fn is_kinship(word: Str) -> Bool { kinships.words().has(word) }
 fn is_letter(mark: Mark) -> Bool { not mark.is_gap() and not mark.is_space() }
 
 // The marks that a phrase touches, from `first` up to `end`.
-data Stretch { role: Role, first: Size, end: Size }
+data Stretch { first: Size, end: Size }
 
 fn stretch_of(steps: [List<Step>], role: Role) -> Stretch? {
   first = try steps.find_where(of_mark => of_mark.any(step => step.role() == role))
   last = try steps.find_last_where(of_mark => of_mark.any(step => step.role() == role))
-  Stretch { role, first, end: last + 1 }
+  Stretch { first, end: last + 1 }
 }
 
 fn count_read(marks: [Mark], steps: [List<Step>], stretch: Stretch) -> Int {

@@ -1,5 +1,7 @@
 #!/usr/bin/env python3
-"""Runs the built program on made-up cemeteries, and checks it against the stones' true owners."""
+"""Runs the built program on made-up cemeteries, and checks it against the stones' true owners.
+
+This takes seconds on an optimized build, and minutes on a development one."""
 import os
 import random
 import re
@@ -32,17 +34,18 @@ def survey(seed, entries, known, strangers):
     return results[:known], results[known:]
 
 
-def check(known, strangers, least_shown, least_confident):
+def check(known, strangers, least_confident):
     shown = sum(owner in candidates for owner, _, candidates in known)
     right = sum(sure and candidates == [owner] for owner, sure, candidates in known)
     wrong = [owner for owner, sure, candidates in known + strangers if sure and candidates != [owner]]
     print(f"of {len(known)} owners, {shown} were shown and {right} were confident matches")
     print(f"confident but wrong, counting {len(strangers)} strangers: {wrong}")
-    assert shown >= least_shown * len(known)
+    assert shown == len(known)
     assert right >= least_confident * len(known)
-    assert len(wrong) <= (len(known) + len(strangers)) // 100
+    assert right == sum(sure for _, sure, _ in known)
+    assert len(wrong) <= len(strangers) // 100
 
 
 # A parish churchyard, and then a city's cemetery.
-check(*survey(1, 2_000, known=1_000, strangers=500), least_shown=0.97, least_confident=0.5)
-check(*survey(2, 100_000, known=50, strangers=0), least_shown=0.9, least_confident=0.3)
+check(*survey(1, 2_000, known=1_000, strangers=500), least_confident=0.5)
+check(*survey(2, 100_000, known=50, strangers=0), least_confident=0.3)

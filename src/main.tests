@@ -49,3 +49,53 @@ test "a file can't send control codes to the terminal" with scenarios {
     expect output.contains("John\u{fffd}B Smith") and not output.contains("\u{1b}")
   })
 }
+
+const parish = """
+  id,given,surname,born,died,age
+  A1,Nathaniel,Pemberton,,1799-12-30,55
+  A2,Harriet,Underwood,,1851-09-04,67
+  A3,John,Marsh,,1843-06-14,61
+  """
+
+fn expect_report(stones: Str, expected: Str) {
+  with_tool(() => {
+    write_file("parish", parish)
+    expect run_command("parish", input: stones)
+      == CommandResult { stdout: "{expected}\n\n{report.legend}\n" }
+  })
+}
+
+test "a shortened month contradicts an entry" with scenarios {
+  stones = """
+    == One
+    NATHANIEL PEMBERTON
+    DIED SEPTR 30 1799
+    == Two
+    NATHANIEL PEMBERTON
+    DIED 30TH FEBRY 1799
+    """
+
+  expected = """
+    == One
+    Not confident: a date contradicts the only candidate.
+      A1: Nathaniel Pemberton, died 30 December 1799, aged 55 (score 210)
+        NATHANIEL PEMBERTON DIED SEPTR 30 1799
+        Contradicted: the stone clearly reads SEPTR 30 1799.
+      Look again at line 3, column 6:
+        DIED SEPTR 30 1799
+             ^^^^^^^^^^^^^
+        If this was read correctly, the register is wrong or the stone is someone else's.
+
+    == Two
+    Not confident: a date contradicts the only candidate.
+      A1: Nathaniel Pemberton, died 30 December 1799, aged 55 (score 226)
+        NATHANIEL PEMBERTON DIED 30TH FEBRY 1799
+        Contradicted: the stone clearly reads 30TH FEBRY 1799.
+      Look again at line 6, column 6:
+        DIED 30TH FEBRY 1799
+             ^^^^^^^^^^^^^^^
+        If this was read correctly, the register is wrong or the stone is someone else's.
+    """
+
+  expect_report(stones, expected)
+}

@@ -31,6 +31,8 @@ Wordings
 
 Dates
 - A year is clear if all of it was read. A day needs its month, and no wear touching it.
+- A month that wear touches is clear only in a spelling that wordings use, such as SEPT, and not in
+  a rarer one, such as SEPTR.
 - BORN, DIED and similar words say which event a date is. Otherwise the first of two is the birth,
   and a last one with no wear after it is the death. Any other has to fit the death, or a birth that
   the register gives or implies.

@@ -40,6 +40,18 @@ Write the stone line by line. Case, accents and punctuation don't matter.
 The register is a CSV file with the columns `given`, `surname` and `died`, and optionally `id`,
 `born` and `age`. Dates look like `1843-03-27`, `1843-03` or `1843`. Other columns are ignored.
 
+## Dates
+A date is held against an entry if it's written in one of these ways. Any other way isn't, though a
+part such as its year may still be read, and a digit that the entry can't explain raises a doubt.
+
+| Part | Ways of writing it |
+|-|-|
+| Date | `30 JUNE 1799`, `JUNE 30 1799`, `30.6.1799`, `6.30.1799`, `JUNE 1799`, `30 JUNE`, `JUNE 30`, `1799`, or a month with only wear or an age after it, as in `DIED JUNE [4]` |
+| Day | `1` to `31`, or `1ST` to `31ST` |
+| Month | its first three letters and then any of its others in order, as in `JAN`, `JANRY`, `DECEMB` and `OCTOBER`, or `APL` |
+| Year | four digits, or Roman numerals after 1500 |
+| Between the parts | `THE`, `OF` and `DAY` |
+
 ## Reading the answer
 Only what's outside brackets was clearly read. `[ohn]` is restored from the register or from common
 wording, `[...]` is unexplained, `[c/g]` is still in doubt, `E[=f]` was read as E where the wording

@@ -1,5 +1,6 @@
 // The short forms that masons used. Each text here is a list of words.
 
+// Each month's full name comes first.
 pub const month_spellings: [Str; 12] = [
   "JANUARY JAN JANY",
   "FEBRUARY FEB FEBY",

@@ -1,7 +1,7 @@
 // Finds the dates that were read clearly on a stone. This doesn't use any alignment, since an
 // alignment is free to pass over a date that doesn't suit it.
-import ./abbreviations
 import ./inscription { Mark }
+import ./months
 import ./roman
 
 pub type Event = birth | death | either
@@ -87,8 +87,10 @@ fn Token.day(self) -> Int? {
   }
 }
 
+// A rarer spelling that wear touches may be a piece of another word, as MARH is of MARHAM.
 fn Token.month(self) -> Int? {
-  1 + try abbreviations.month_spellings.find_where(words => words.words().has(@text))
+  month = try months.spellings.get(@text)
+  if @is_whole or months.is_usual(@text) { month } else { none }
 }
 
 // Four digits are a whole year even if wear touches them, but a Roman numeral may have gone on.

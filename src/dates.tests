@@ -41,6 +41,12 @@ test "only the parts that were clearly read count" {
     == ""
 }
 
+test "only a month's usual spellings count if wear touches them" {
+  expect found("DIED 3 SEPTR 1843") == "death 3/9/1843"
+  expect found("DIED 3 SEPT[2] 1843") == "death 3/9/_, death _/_/1843"
+  expect found(each("DIED 3 SEPTR[2] 1843", "DIED 3 ?SEPTR 1843")) == "death _/_/1843"
+}
+
 test "words and position say which is the birth" {
   expect found("BORN AT YORK A.D. 1790") == "birth _/_/1790"
   expect found("d. 1843 b. 1790") == "death _/_/1843, birth _/_/1790"

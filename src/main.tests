@@ -99,3 +99,100 @@ test "a shortened month contradicts an entry" with scenarios {
 
   expect_report(stones, expected)
 }
+
+test "a day in words contradicts an entry" with scenarios {
+  stones = """
+    == One
+    NATHANIEL PEMBERTON
+    DIED THE FIRST OF JUNE IN THE YEAR OF OUR LORD 1799
+    == Two
+    NATHANIEL PEMBERTON
+    DIED DECEMBER THE TWENTY-SECOND 1799
+    """
+
+  expected = """
+    == One
+    Not confident: a date contradicts the only candidate.
+      A1: Nathaniel Pemberton, died 30 December 1799, aged 55 (score 198)
+        NATHANIEL PEMBERTON DIED THE FIRST OF JUNE IN THE YEAR OF OUR LORD 1799
+        Contradicted: the stone clearly reads FIRST OF JUNE IN THE YEAR OF OUR LORD 1799.
+      Look again at line 3, column 10:
+        DIED THE FIRST OF JUNE IN THE YEAR OF OUR LORD 1799
+                 ^^^^^^^^^^^^^^^^^^^^^^^^^^^^^^^^^^^^^^^^^^
+        If this was read correctly, the register is wrong or the stone is someone else's.
+
+    == Two
+    Not confident: a date contradicts the only candidate.
+      A1: Nathaniel Pemberton, died 30 December 1799, aged 55 (score 258)
+        NATHANIEL PEMBERTON DIED DECEMBER THE TWENTY SECOND 1799
+        Contradicted: the stone clearly reads DECEMBER THE TWENTY SECOND 1799.
+      Look again at line 6, column 6:
+        DIED DECEMBER THE TWENTY-SECOND 1799
+             ^^^^^^^^^^^^^^^^^^^^^^^^^^^^^^^
+        If this was read correctly, the register is wrong or the stone is someone else's.
+    """
+
+  expect_report(stones, expected)
+}
+
+test "a date with YE or A.D. in it contradicts an entry" with scenarios {
+  stones = """
+    == One
+    NATHANIEL PEMBERTON
+    DIED JUNE YE 30TH 1799
+    == Two
+    NATHANIEL PEMBERTON
+    DIED IN JUNE A.D. 1799
+    """
+
+  expected = """
+    == One
+    Not confident: a date contradicts the only candidate.
+      A1: Nathaniel Pemberton, died 30 December 1799, aged 55 (score 226)
+        NATHANIEL PEMBERTON DIED JUNE YE 30TH 1799
+        Contradicted: the stone clearly reads JUNE YE 30TH 1799.
+      Look again at line 3, column 6:
+        DIED JUNE YE 30TH 1799
+             ^^^^^^^^^^^^^^^^^
+        If this was read correctly, the register is wrong or the stone is someone else's.
+
+    == Two
+    Not confident: a date contradicts the only candidate.
+      A1: Nathaniel Pemberton, died 30 December 1799, aged 55 (score 198)
+        NATHANIEL PEMBERTON DIED IN JUNE A D 1799
+        Contradicted: the stone clearly reads JUNE A D 1799.
+      Look again at line 6, column 9:
+        DIED IN JUNE A.D. 1799
+                ^^^^^^^^^^^^^^
+        If this was read correctly, the register is wrong or the stone is someone else's.
+    """
+
+  expect_report(stones, expected)
+}
+
+test "an entry's own date may be shortened or written out" with scenarios {
+  stones = """
+    == One
+    HARRIET UNDERWOOD
+    DIED SEPTR 4 1851
+    == Two
+    HARRIET UNDERWOOD
+    HIS FIRST WIFE
+    DIED SEPTEMBER YE 4TH A.D. 1851
+    MAY SHE REST IN PEACE
+    """
+
+  expected = """
+    == One
+    Confident match.
+      A2: Harriet Underwood, died 4 September 1851, aged 67 (score 206)
+        HARRIET UNDERWOOD DIED SEPTR 4 1851
+
+    == Two
+    Confident match.
+      A2: Harriet Underwood, died 4 September 1851, aged 67 (score 262)
+        HARRIET UNDERWOOD HIS FIRST WIFE DIED SEPTEMBER YE 4TH A D 1851 MAY SHE REST IN PEACE
+    """
+
+  expect_report(stones, expected)
+}

@@ -2,6 +2,7 @@
 // are kept apart from the program's own lists, so that a gap in those shows.
 import time { Day, Month }
 import ./align
+import ./conflicts
 import ./dates
 import ./inscription { Mark }
 import ./profile { Profile }
@@ -24,26 +25,75 @@ fn shortened(month: Month, kept: u8) -> Text {
   word
 }
 
+const day_names = """
+  FIRST SECOND THIRD FOURTH FIFTH SIXTH SEVENTH EIGHTH NINTH TENTH ELEVENTH TWELFTH THIRTEENTH
+  FOURTEENTH FIFTEENTH SIXTEENTH SEVENTEENTH EIGHTEENTH NINETEENTH TWENTIETH TWENTY-FIRST
+  TWENTY-SECOND TWENTY-THIRD TWENTY-FOURTH TWENTY-FIFTH TWENTY-SIXTH TWENTY-SEVENTH TWENTY-EIGHTH
+  TWENTY-NINTH THIRTIETH THIRTY-FIRST
+  """
+
+type DayStyle = digits | suffixed | words | two_lines | one_word
+
+fn day_text(day: Day, style: DayStyle) -> Text {
+  name = day_names.words().list()[day - 1]
+  match style {
+    :digits => "{day}"
+    :suffixed => "{day}{name.last_bytes(2)}"
+    :words => name
+    :two_lines => name.replace("-", "\n")
+    :one_word => name.replace("-", "")
+  }
+}
+
+table Link    | text: Str {
+  space       | " "
+  comma       | ", "
+  new_line    | "\n"
+  the         | " THE "
+  day_of      | " DAY OF "
+  ye          | " YE "
+  ad          | " AD "
+  a_d         | " A.D. "
+  anno_domini | " ANNO DOMINI "
+  in_the_year | " IN THE YEAR "
+  in_ye_year  | " IN YE YEAR "
+  our_lord    | " IN THE YEAR OF\nOUR LORD "
+}
+
 table Layout    | text: Str {
-  day_first     | "<day> <month> <year>"
-  month_first   | "<month> <day>, <year>"
-  no_day        | "<month> <year>"
-  no_year       | "<day> <month>"
-  no_year_after | "<month> <day>"
+  day_first     | "<day>+<month>&<year>"
+  month_first   | "<month>+<day>&<year>"
+  no_day        | "<month>&<year>"
+  no_year       | "<day>+<month>"
+  no_year_after | "<month>+<day>"
   only_month    | "<month>"
 }
 
-data Carving { day: Day, month: Month, kept: u8, layout: Layout }
+data Carving {
+  day: Day,
+  style: DayStyle,
+  month: Month,
+  kept: u8,
+  is_roman: Bool,
+  layout: Layout,
+  links: (Link, Link),
+}
 
 fn Carving.text(self) -> Text {
   @layout.text
-    .replace("<day>", "{@day}")
+    .replace("<day>", day_text(@day, @style))
     .replace("<month>", shortened(@month, @kept))
-    .replace("<year>", "1799")
+    .replace("<year>", if @is_roman { "MDCCXCIX" } else { "1799" })
+    .replace("+", @links.0.text)
+    .replace("&", @links.1.text)
+}
+
+fn dying(died: Date) -> Entry {
+  Entry { ..samples.entry("Nathaniel,Pemberton,,1799,55"), died }
 }
 
 fn judged(marks: [Mark], died: Date) -> Finding {
-  entry = Entry { ..samples.entry("Nathaniel,Pemberton,,1799,55"), died }
+  entry = dying(died)
   score = align.score(Profile.of(marks), Wordings.of(entry))
   verdict.judge(marks, [entry], [score], verdict.usual_margin)
 }
@@ -83,6 +133,27 @@ test "every shortening of a month is read as that month" {
     for kept in 0..64 {
       found = dates.find(stone("{shortened(month, u8(kept))} 1799"))
       expect found.map(date => date.month) == [month]
+    }
+  }
+}
+
+test "every day is read in every style" {
+  style = each(DayStyle.all)
+  for day in 1..=31 {
+    found = dates.find(stone("THE {day_text(day, style)} OF JUNE 1799"))
+    expect found.map(date => date.day) == [day]
+  }
+}
+
+test "what's left of a worn day is never held against its owner" {
+  day = each(2, 13, 21, 24, 31)
+  name = day_text(day, :words)
+  for first in 0..name.size {
+    for end in first + 1..=name.size {
+      worn = "{name[..first]}[{end - first}]{name[end..]}"
+      found = dates.find(stone("THE {worn} OF JUNE 1799"))
+      entry = dying(Date { year: 1799, month: 6, day })
+      expect not found.any(date => conflicts.contradicts(date, entry))
     }
   }
 }

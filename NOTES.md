@@ -15,10 +15,12 @@ SPEC.md is a brief, so these were decided here. Each leans toward doubt over a w
 1. The fast alignment gives every entry exactly the score that a plain one would.
 2. I can always tell a restored letter from one that was read, and nothing that was clearly read is
    changed or left out.
-3. If a clearly read date contradicts an entry, I'm never told that it's a confident match.
+3. If a clearly read date contradicts an entry, in any form that README.md lists, I'm never told
+   that it's a confident match.
 4. If the best candidate has close rivals, I see all of them, and none is called confident.
 5. A transcription or a register row that can't be understood is refused, with its line. It's never
    guessed at or skipped.
+6. An entry's own date, in any form that README.md lists, is never held against it.
 
 ## Other rules
 Wordings
@@ -30,14 +32,18 @@ Wordings
 - A gap of about n letters may be 1 + n/6 wider or narrower for free, and more at a small cost.
 
 Dates
-- A year is clear if all of it was read. A day needs its month, and no wear touching it.
+- A year is clear if all of it was read. A day needs its month, and no wear touching it, except
+  after the end of 1ST or FIRST.
+- If the wear before FIRST to NINTH could be TWENTY or THIRTY, going by its letters and its width,
+  the day fits those readings too. So `[6] FIRST OF MAY` fits the 1st, the 21st and the 31st.
 - A month that wear touches is clear only in a spelling that wordings use, such as SEPT, and not in
   a rarer one, such as SEPTR.
 - BORN, DIED and similar words say which event a date is. Otherwise the first of two is the birth,
   and a last one with no wear after it is the death. Any other has to fit the death, or a birth that
   the register gives or implies.
 - 3.4.1843 fits both March and April.
-- A surname such as May or March is taken for a month if a year follows it directly.
+- A surname such as May or March is taken for a month if a year or a day follows it, directly or
+  after words that are passed over, as in ANN MAY A.D. 1843 and ANN MAY THIRD DAUGHTER.
 - `died` is the day of death. If a register gives the burial, give only its month or year.
 
 Candidates

@@ -47,10 +47,10 @@ part such as its year may still be read, and a digit that the entry can't explai
 | Part | Ways of writing it |
 |-|-|
 | Date | `30 JUNE 1799`, `JUNE 30 1799`, `30.6.1799`, `6.30.1799`, `JUNE 1799`, `30 JUNE`, `JUNE 30`, `1799`, or a month with only wear or an age after it, as in `DIED JUNE [4]` |
-| Day | `1` to `31`, or `1ST` to `31ST` |
+| Day | `1` to `31`, `1ST` to `31ST`, or `FIRST` to `THIRTY-FIRST`, with or without the hyphen |
 | Month | its first three letters and then any of its others in order, as in `JAN`, `JANRY`, `DECEMB` and `OCTOBER`, or `APL` |
 | Year | four digits, or Roman numerals after 1500 |
-| Between the parts | `THE`, `OF` and `DAY` |
+| Between the parts | `THE` or `YE`, `OF`, `DAY`, `AD`, `A.D.`, `ANNO DOMINI`, `IN THE YEAR` and `IN THE YEAR OF OUR LORD` |
 
 ## Reading the answer
 Only what's outside brackets was clearly read. `[ohn]` is restored from the register or from common
@@ -70,7 +70,8 @@ Proved:
   Finding the dates, and telling a birth from a death, are only tested.
 - These always contradict an entry: a year after its death, a year that's neither of its two
   recorded ones, and a death with another year, month or day. The day and month of an all-number
-  date such as 3.4.1843, and the other rules for births, are only tested.
+  date such as 3.4.1843, which days `[6] FIRST` may be, and the other rules for births, are only
+  tested.
 - If any candidate is chosen, so is every entry that scores within the margin of the best, and then
   none is confident unless it's the only one. That a good match is chosen at all, and that every
   candidate is printed, are only tested.

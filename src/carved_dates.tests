@@ -88,6 +88,12 @@ fn Carving.text(self) -> Text {
     .replace("&", @links.1.text)
 }
 
+// A quote that ends with a day such as 1ST stops at its last digit.
+fn Carving.quoted(self) -> Text {
+  text = inscription.outline(samples.marks(@text()))
+  if @layout == :no_year_after and @style == :suffixed { text[..text.size - 2] } else { text }
+}
+
 fn dying(died: Date) -> Entry {
   Entry { ..samples.entry("Nathaniel,Pemberton,,1799,55"), died }
 }
@@ -116,7 +122,7 @@ fn check_verdicts(carving: Carving, other: Date) {
     expect finding.verdict == :contradicted
     expect finding.candidates[0].conflict.map(
       date => inscription.outline(marks[date.first..date.end])
-    ) == inscription.outline(samples.marks(carving.text()))
+    ) == carving.quoted()
   }
 }
 

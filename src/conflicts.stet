@@ -11,11 +11,13 @@ pub fn contradicts(date: ClearDate, entry: Entry) -> Bool {
     if year != born.year and year != entry.died.year { result }
   }
 
-  // A death with the wrong year, month or day never passes.
+  // A death with the wrong year, month or day never passes, unless wear may hide part of that day.
   claim if date.event == :death and date.year is some(year) and year != entry.died.year { result }
   claim if date.event == :death and not date.can_swap {
     (if date.month is some(read) and entry.died.month is some(month) and read != month { result })
-      and (if date.day is some(read) and entry.died.day is some(day) and read != day { result })
+      and (if date.day is some(read) and entry.died.day is some(day) and read != day {
+        result or date.other_days.has(day)
+      })
   }
 
   // The register's own date of death is never held against it.
@@ -36,7 +38,8 @@ pub fn contradicts(date: ClearDate, entry: Entry) -> Bool {
 }
 
 fn agrees(date: ClearDate, recorded: Date) -> Bool {
-  as_written = can_equal(date.month, recorded.month) and can_equal(date.day, recorded.day)
+  day_fits = can_equal(date.day, recorded.day) or date.other_days.any(day => recorded.day == day)
+  as_written = can_equal(date.month, recorded.month) and day_fits
   swapped = can_equal(date.day, recorded.month) and can_equal(date.month, recorded.day)
   can_equal(date.year, recorded.year) and (as_written or (date.can_swap and swapped))
 }

@@ -18,6 +18,10 @@ test "dates that fit" {
     ("1790 - 18[2]", ",1843,53"),
     ("5 MAY 17[2] - [12]", "1790-05-05,1843-03,"),
     ("184(8/9)", ",1843,"),
+    ("[6] FIRST OF MAY", ",1843-05-01,"),
+    ("[6] FIRST OF MAY", ",1843-05-21,"),
+    ("DI[...] FIRST OF MAY", ",1843-05-31,"),
+    ("TW(E/F)NTY-SECOND OF MAY", ",1843-05-22,"),
   )
 
   expect not is_contradicted(transcription, known)
@@ -41,6 +45,13 @@ test "dates that contradict" {
     ("BORN 1843", "1790,1843,"),
     ("BORN 1850", ",1843,"),
     ("1841 [...]", ",1843,"),
+    ("FIRST OF MAY", ",1843-05-21,"),
+    ("DIED [3] FIRST OF MAY", ",1843-05-21,"),
+    ("[6] 1ST OF MAY", ",1843-05-21,"),
+    ("[6] FIRST OF MAY", ",1843-05-30,"),
+    ("[6] FIRST OF MAY", ",1843-06-21,"),
+    ("[6] TENTH OF MAY", ",1843-05-30,"),
+    ("TWEN?Y-FIRST OF MAY", ",1843-05-31,"),
   )
 
   expect is_contradicted(transcription, known)

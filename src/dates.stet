@@ -2,6 +2,7 @@
 // alignment is free to pass over a date that doesn't suit it.
 import ./inscription { Mark }
 import ./months
+import ./ordinals
 import ./roman
 
 pub type Event = birth | death | either
@@ -9,6 +10,7 @@ pub type Event = birth | death | either
 // The parts of one date that were read clearly. It covers the marks from `first` up to `end`.
 pub data ClearDate {
   day: Int? = none,
+  other_days: List<Int> = [],  // [6] FIRST may be what's left of the 21st or the 31st.
   month: Int? = none,
   year: Int? = none,
   can_swap: Bool = false,  // 3.4.1843 may be in March or in April.
@@ -21,17 +23,21 @@ pub data ClearDate {
 // `is_whole` is false if wear touches it, so that it may be part of something longer.
 data Token { text: Text, is_whole: Bool, first: Size, end: Size }
 
-const fillers = "ST ND RD TH THE DAY OF"
+// These are passed over. Phrases are written without their fillers, and tried in order.
+const fillers = "ST ND RD TH THE YE DAY OF AD"
+const filler_phrases: [Str; 4] = ["IN YEAR OUR LORD", "IN YEAR", "ANNO DOMINI", "A D"]
+
 const death_words = "DIED DEPARTED DECEASED OB OBIT OBIIT ASLEEP KILLED DROWNED"
 const age_words = "AGED AGE AET"
 
 pub fn find(marks: [Mark]) -> List<ClearDate> {
-  tokens = tokens_of(marks).filter(token => not fillers.words().has(token.text))
+  tokens = without_fillers(with_ordinals_joined(tokens_of(marks)))
   var dates = List<ClearDate>(), event = Event.either, at: Size = 0
   while at < tokens.size {
     if (date_at(tokens, at) else lone_month_at(tokens, at, event)) is some((date, size)) {
       dates.push(ClearDate {
         ..date,
+        other_days: ordinals.with_lost_tens(marks[..tokens[at].first], tokens[at].text),
         event,
         first: tokens[at].first,
         end: tokens[at + size - 1].end,
@@ -56,7 +62,11 @@ fn tokens_of(marks: [Mark]) -> List<Token> {
   for at, mark in marks {
     if mark.is_space() { continue }
     :clear(symbol) = mark.reading else {
-      if edit tokens.last() is some(last) and last.end == at { last.is_whole = false }
+      // Wear after FIRST can't make it another day, any more than wear after 1ST can.
+      if edit tokens.last() is some(last) and last.end == at and not last.is_ordinal() {
+        last.is_whole = false
+      }
+
       tokens.push(Token { text: "", is_whole: false, first: at, end: at + 1 })
       continue
     }
@@ -76,15 +86,50 @@ fn tokens_of(marks: [Mark]) -> List<Token> {
   tokens
 }
 
+// Makes one token of TWENTY and FIRST.
+fn with_ordinals_joined(tokens: [Token]) -> List<Token> {
+  var joined = List<Token>()
+  for token in tokens {
+    if edit joined.last() is some(last)
+        and not last.is_worn()
+        and token.is_ordinal()
+        and ordinals.read(last.text + token.text) is not none {
+      last.text += token.text
+      last.end = token.end
+    } else {
+      joined.push(token)
+    }
+  }
+
+  joined
+}
+
+fn without_fillers(tokens: [Token]) -> List<Token> {
+  words = tokens.filter(token => not fillers.words().has(token.text))
+  var kept = List<Token>(), at: Size = 0
+  while at < words.size {
+    if filler_phrases.first_where(phrase => starts_with(words[at..], phrase)) is some(phrase) {
+      at += phrase.words().count()
+    } else {
+      kept.push(words[at])
+      at += 1
+    }
+  }
+
+  kept
+}
+
+fn starts_with(tokens: [Token], phrase: Str) -> Bool {
+  tokens.first_items(phrase.words().count()).map(token => token.text).join(" ") == phrase
+}
+
 fn Token.is_worn(self) -> Bool { @text.is_empty() }
 fn Token.is_number(self) -> Bool { @text.get(0) is some(first) and first.is_digit() }
+fn Token.is_ordinal(self) -> Bool { ordinals.read(@text) is not none }
 
 fn Token.day(self) -> Int? {
-  if @is_whole and @text.size <= 2 and @text.to_int() is some(day) and 1 <= day <= 31 {
-    day
-  } else {
-    none
-  }
+  day = try if @text.size <= 2 { @text.to_int() } else { ordinals.read(@text) }
+  if @is_whole and 1 <= day <= 31 { day } else { none }
 }
 
 // A rarer spelling that wear touches may be a piece of another word, as MARH is of MARHAM.
@@ -127,7 +172,8 @@ fn day_and_month(tokens: [Token]) -> (ClearDate, Size)? {
   }
 
   next = try tokens[1..].first_where(token => not token.is_worn())
-  if next.is_number() { (ClearDate { month }, 1) } else { none }
+  is_day_or_year = next.is_number() or next.is_ordinal() or next.year() is not none
+  if is_day_or_year { (ClearDate { month }, 1) } else { none }
 }
 
 // A month whose day and year are both lost, as in DIED [2] JUNE [4].
@@ -149,7 +195,7 @@ fn event_after(tokens: [Token], at: Size, event: Event) -> Event {
   if token.text == "BORN" { return :birth }
   if death_words.words().has(token.text) { return :death }
 
-  // B and D may also be initials, or part of A.D.
+  // B and D may also be initials, or part of an abbreviation such as A.B.
   is_before_date = at + 1 < tokens.size and date_at(tokens, at + 1) is not none
   if token.is_whole and is_before_date and tokens.get(at - 1)?.text != "A" {
     if token.text == "B" { return :birth }

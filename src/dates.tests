@@ -26,6 +26,8 @@ test "dates are found in the usual forms" {
   ) == "death 3/4/1843"
 }
 
+expect found(each("JUNE MDCCXCIX", "JUNE IN THE YEAR MDCCXCIX")) == "death _/6/1799"
+
 test "only the parts that were clearly read count" {
   expect found("?3 APRIL 1843") == "death _/4/1843"
   expect found("(3/8) APRIL 1843") == "death _/4/1843"
@@ -47,8 +49,24 @@ test "only a month's usual spellings count if wear touches them" {
   expect found(each("DIED 3 SEPTR[2] 1843", "DIED 3 ?SEPTR 1843")) == "death _/_/1843"
 }
 
+test "a day in words counts where one in digits would" {
+  expect found(each("JUNE 1ST[2]", "JUNE FIRST[2]")) == "either 1/6/_"
+  expect found(each("?1ST JUNE 1843", "?FIRST JUNE 1843", "?TWENTY-FIRST JUNE 1843"))
+    == "death _/6/1843"
+  expect found(each("32ND JUNE 1843", "THIRTY-SECOND JUNE 1843")) == "death _/6/1843"
+  expect found(each("DIED JUNE [3] 1ST", "DIED JUNE [3] FIRST")) == "death _/6/_"
+  expect found(each("ANN MAY 3RD JUNE", "ANN MAY THE THIRD OF JUNE")) == "death 3/6/_"
+  expect found(each("HIS FIRST WIFE", "IN HIS TWENTY-SECOND YEAR", "THE FIRST")) == ""
+}
+
+test "an age isn't part of a day in words" {
+  expect found(each("AGED TWENTY THE FIRST OF JUNE", "YEAR OF HIS AGE THE FIRST OF JUNE"))
+    == "death 1/6/_"
+}
+
 test "words and position say which is the birth" {
   expect found("BORN AT YORK A.D. 1790") == "birth _/_/1790"
+  expect found("b. A.D. 1790") == "birth _/_/1790"
   expect found("d. 1843 b. 1790") == "death _/_/1843, birth _/_/1790"
   expect found("1790 - 1843") == "birth _/_/1790, death _/_/1843"
   expect found("3 MAY 17[2] - 5 JUNE 1843") == "birth 3/5/_, death 5/6/1843"

@@ -196,3 +196,82 @@ test "an entry's own date may be shortened or written out" with scenarios {
 
   expect_report(stones, expected)
 }
+
+test "a worn month that can't be the entry's raises a doubt" with scenarios {
+  stones = """
+    == One
+    NATHANIEL PEMBERTON
+    DIED ?ANUARY 30 1799
+    == Two
+    NATHANIEL PEMBERTON
+    DIED JANU[3] 30 1799
+    == Three
+    NATHANIEL PEMBERTON
+    DIED JU(N/H)E 30 1799
+    """
+
+  expected = """
+    == One
+    Not confident: a worn month doesn't fit the entry.
+      A1: Nathaniel Pemberton, died 30 December 1799, aged 55 (score 210)
+        NATHANIEL PEMBERTON DIED [...]ANUARY 30 1799
+      Look again at line 3, column 6:
+        DIED ?ANUARY 30 1799
+             ^^^^^^^
+        If this is a month, the register is wrong or the stone is someone else's.
+
+    == Two
+    Not confident: a worn month doesn't fit the entry.
+      A1: Nathaniel Pemberton, died 30 December 1799, aged 55 (score 210)
+        NATHANIEL PEMBERTON DIED JANU[...] 30 1799
+      Look again at line 6, column 6:
+        DIED JANU[3] 30 1799
+             ^^^^^^^
+        If this is a month, the register is wrong or the stone is someone else's.
+
+    == Three
+    Not confident: a worn month doesn't fit the entry.
+      A1: Nathaniel Pemberton, died 30 December 1799, aged 55 (score 210)
+        NATHANIEL PEMBERTON DIED JU[n/h]E 30 1799
+      Look again at line 9, column 6:
+        DIED JU(N/H)E 30 1799
+             ^^^^^^^^
+        If this is a month, the register is wrong or the stone is someone else's.
+    """
+
+  expect_report(stones, expected)
+}
+
+test "a worn word that may be the entry's month or name raises none" with scenarios {
+  stones = """
+    == One
+    NATHANIEL PEMBERTON
+    DIED [3]EMBER 30 1799
+    == Two
+    JOHN MAR[2] 1843
+    AGED 61
+    == Three
+    NATHANIEL PEMBERTON
+    BORN ?ANUARY 1744
+    DIED 1799
+    """
+
+  expected = """
+    == One
+    Confident match.
+      A1: Nathaniel Pemberton, died 30 December 1799, aged 55 (score 250)
+        NATHANIEL PEMBERTON DIED [dec]EMBER 30 1799
+
+    == Two
+    Confident match.
+      A3: John Marsh, died 14 June 1843, aged 61 (score 129)
+        JOHN MAR[sh] 1843 AGED 61
+
+    == Three
+    Confident match.
+      A1: Nathaniel Pemberton, died 30 December 1799, aged 55 (score 250)
+        NATHANIEL PEMBERTON BORN [...]ANUARY 1744 DIED 1799
+    """
+
+  expect_report(stones, expected)
+}

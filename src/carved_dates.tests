@@ -79,10 +79,12 @@ data Carving {
   links: (Link, Link),
 }
 
-fn Carving.text(self) -> Text {
+fn Carving.text(self) -> Text { @with_month(shortened(@month, @kept)) }
+
+fn Carving.with_month(self, word: Str) -> Text {
   @layout.text
     .replace("<day>", day_text(@day, @style))
-    .replace("<month>", shortened(@month, @kept))
+    .replace("<month>", word)
     .replace("<year>", if @is_roman { "MDCCXCIX" } else { "1799" })
     .replace("+", @links.0.text)
     .replace("&", @links.1.text)
@@ -160,6 +162,66 @@ test "what's left of a worn day is never held against its owner" {
       found = dates.find(stone("THE {worn} OF JUNE 1799"))
       entry = dying(Date { year: 1799, month: 6, day })
       expect not found.any(date => conflicts.contradicts(date, entry))
+    }
+  }
+}
+
+// What has become of one letter. A doubtful one may also be an A, an L or an N.
+type Wear = kept | doubtful(Rival) | lost | in_wide_gap
+type Rival = a | l | n
+
+fn worn_letter(letter: u8, wear: Wear) -> Text {
+  match wear {
+    :kept => "{Char(letter)}"
+    :doubtful(rival) => "({Char(letter)}/{rival.name})"
+    :lost => "?"
+    :in_wide_gap => "[3]"
+  }
+}
+
+// A plain version of whether a worn word could be this month. It tries every shortening, and keeps
+// a list of how many of its letters the marks so far may stand for.
+fn could_be(word: [Mark], month: Month) -> Bool {
+  var spellings = List.filled_by(64, kept => shortened(month, u8(kept)))
+  if month == 4 { spellings.push("APL") }
+  spellings.any(spelling => {
+    var counts: List<Int> = [0]
+    for mark in word {
+      counts = List.filled_by(spelling.size + 1, count => count).filter(count => {
+        if mark.is_gap() { return counts.any(earlier => earlier <= count) }
+        counts.has(count - 1) and mark.choices().any(letter => letter == spelling[count - 1])
+      })
+    }
+
+    counts.has(spelling.size)
+  })
+}
+
+test "three clear letters of a month rule out each month that it can't be, and no other" (
+  carving: Carving,
+  wear: [(u8, Wear); 3],
+  month: Month,
+) {
+  var word = ""
+  for at, letter in shortened(carving.month, ~carving.kept).bytes {
+    word.add(worn_letter(letter, wear.first_where(spot => spot.0 % 9 == at)?.1 else :kept))
+  }
+
+  letters = samples.marks(word)
+  marks = stone(carving.with_month(word))
+  is_ruled_out = letters.count(mark => not mark.is_worn()) >= 3 and not could_be(letters, month)
+  own = Date { year: 1799, month: carving.month, day: carving.day }
+  expect judged(marks, own).verdict == :confident
+  expect (judged(marks, Date { ..own, month }).verdict != :confident) == is_ruled_out
+}
+
+test "a gap that runs from a month into its day isn't held against its owner" {
+  date = each("21 DECEMBER", "DECEMBER 21")
+  own = Date { year: 1799, month: 12, day: 21 }
+  for first in 0..date.size {
+    for end in first + 1..=date.size {
+      marks = stone("{date[..first]}[{end - first}]{date[end..]} 1799")
+      expect judged(marks, own).verdict == :confident
     }
   }
 }

@@ -8,6 +8,13 @@ SPEC.md is a brief, so these were decided here. Each leans toward doubt over a w
 - **Whose date is it?** Every clear date on a stone is held against the entry, even if it's a
   spouse's or the day when the stone was put up. So a family stone has to be transcribed as one
   inscription for each person, or it's never a confident match.
+- **What else may a worn month's gap hide?** It's taken to hold only letters of the month, so
+  `BORN [12]ECEMBER 30 1799` is tried as a birth, and is doubted even if the gap hides DIED. But a
+  digit that the gap touches is no clear day, or `3[2]ECEMBER` would count against a death on the
+  30th. There, rule 6 comes before rule 7.
+- **Should a worn day in words count?** It doesn't, and a month just before one isn't read as a date
+  either. So only the year of `JUNE THE THIRT[4] 1799` is checked. This one doesn't lean toward
+  doubt, since the owner asked for just one rule about worn words.
 - **Which languages?** Wordings are English, and letters are Latin. A name in another script is
   refused, and not silently dropped.
 
@@ -21,6 +28,7 @@ SPEC.md is a brief, so these were decided here. Each leans toward doubt over a w
 5. A transcription or a register row that can't be understood is refused, with its line. It's never
    guessed at or skipped.
 6. An entry's own date, in any form that README.md lists, is never held against it.
+7. A worn month that can't be the entry's, by README.md's rule, never leaves a match confident.
 
 ## Other rules
 Wordings
@@ -38,6 +46,9 @@ Dates
   the day fits those readings too. So `[6] FIRST OF MAY` fits the 1st, the 21st and the 31st.
 - A month that wear touches is clear only in a spelling that wordings use, such as SEPT, and not in
   a rarer one, such as SEPTR.
+- A worn word could be a month in any spelling that a clear one may have, and a gap in it may be no
+  letters at all. It's part of the name only if all its letters are. An apostrophe doesn't end it,
+  and a doubtful digit does.
 - BORN, DIED and similar words say which event a date is. Otherwise the first of two is the birth,
   and a last one with no wear after it is the death. Any other has to fit the death, or a birth that
   the register gives or implies.
@@ -56,7 +67,9 @@ Candidates
 - It also has to account for every digit outside the clear dates, except for an age that the
   register can't check.
 - The spot to look at is the worn one that parts the most pairs of rivals. For a lone candidate it's
-  the contradicting date, or the spot that hides most of a name. A confident match gets none.
+  the contradicting date, the first worn month that doesn't fit, or the spot that hides most of a
+  name. A confident match gets none.
+- A worn month is only reported if there's no other reason for doubt.
 
 Input
 - A row needs a surname and a year of death from 1000 to 9999. An age is whole years, up to 150, and

@@ -52,6 +52,10 @@ part such as its year may still be read, and a digit that the entry can't explai
 | Year | four digits, or Roman numerals after 1500 |
 | Between the parts | `THE` or `YE`, `OF`, `DAY`, `AD`, `A.D.`, `ANNO DOMINI`, `IN THE YEAR` and `IN THE YEAR OF OUR LORD` |
 
+A worn word such as `?ANUARY` is never a clear month. But if it has three clear letters, isn't part of
+the entry's name and could be a month, and every month that it could be would contradict the entry
+there, the match isn't confident. For this, a gap is any number of letters.
+
 ## Reading the answer
 Only what's outside brackets was clearly read. `[ohn]` is restored from the register or from common
 wording, `[...]` is unexplained, `[c/g]` is still in doubt, `E[=f]` was read as E where the wording
@@ -60,7 +64,7 @@ has F, and `[+e]` is in the wording but not on the stone.
 A clear letter that matches earns 8 points, one that weathers alike (E and F, 3 and 8) earns none,
 and a wrong one costs 12. Every entry within 12 points of the best is shown. `--margin 30` shows
 more, and makes a confident match harder. A match is confident only if it has no rival, no clear date
-contradicts it, and enough was read. NOTES.md has the details.
+contradicts it, no worn month rules it out, and enough was read. NOTES.md has the details.
 
 ## How sure it is
 Proved:
@@ -68,6 +72,8 @@ Proved:
   Reading them from the transcription, and what goes inside the brackets, are only tested.
 - A confident match is a single entry, which none of the clear dates that were found contradicts.
   Finding the dates, and telling a birth from a death, are only tested.
+- A confident match has no word that was judged to be a worn month that can't be the entry's.
+  Splitting the stone into words, and judging each, are only tested.
 - These always contradict an entry: a year after its death, a year that's neither of its two
   recorded ones, and a death with another year, month or day. The day and month of an all-number
   date such as 3.4.1843, which days `[6] FIRST` may be, and the other rules for births, are only
@@ -81,6 +87,8 @@ Tested, and not proved:
   generated stones and small sets of wordings. Real entries have too many wordings to spell out, so
   they're compared with a scalar aligner, which is tested against the same plain version. On every
   run, each candidate's score is also checked against that aligner before it's printed.
+- Dates drawn in the forms above, with the month clear or worn, fit their owner and rule out other
+  entries. Dates that are all numbers are only tested by examples.
 - The other reasons for doubt, and the choice of a spot.
 - Accuracy, on a made-up parish of 2,000 (test/survey.py). For 1,000 worn stones, the owner was
   always among the candidates, about 60% were confident matches, and none of those was wrong. Of

@@ -4,6 +4,7 @@ import time { Day, Month }
 import ./align
 import ./conflicts
 import ./dates
+import ./doubts
 import ./inscription { Mark }
 import ./profile { Profile }
 import ./register { Date, Entry }
@@ -197,6 +198,13 @@ fn could_be(word: [Mark], month: Month) -> Bool {
   })
 }
 
+// A day of one digit beside a worn month may earn too little to be aligned, and is then doubted.
+fn has_stray_number(marks: [Mark], died: Date) -> Bool {
+  entry = dying(died)
+  alignment = align.trace_best(Profile.of(marks), Wordings.of(entry))
+  doubts.find(marks, dates.find(marks), entry, alignment, [entry]) == :stray_number
+}
+
 test "three clear letters of a month rule out each month that it can't be, and no other" (
   carving: Carving,
   wear: [(u8, Wear); 3],
@@ -211,8 +219,10 @@ test "three clear letters of a month rule out each month that it can't be, and n
   marks = stone(carving.with_month(word))
   is_ruled_out = letters.count(mark => not mark.is_worn()) >= 3 and not could_be(letters, month)
   own = Date { year: 1799, month: carving.month, day: carving.day }
-  expect judged(marks, own).verdict == :confident
-  expect (judged(marks, Date { ..own, month }).verdict != :confident) == is_ruled_out
+  other = Date { ..own, month }
+  expect (judged(marks, own).verdict == :confident) == not has_stray_number(marks, own)
+  expect (judged(marks, other).verdict == :confident)
+    == not (is_ruled_out or has_stray_number(marks, other))
 }
 
 test "a gap that runs from a month into its day isn't held against its owner" {

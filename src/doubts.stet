@@ -122,9 +122,8 @@ fn has_stray_number(
     if steps[at].any(step => step.role() == :aged) { is_in_age = entry.birth_years() is none }
     if mark.is_space() and not steps[at - 1].any(step => step.role() == :aged) { is_in_age = false }
 
-    is_digit = not mark.is_gap() and mark.choices().all(symbol => symbol.is_digit())
     is_in_date = clear_dates.any(date => date.first <= at < date.end)
-    if is_digit and not is_in_date and not is_in_age and not is_as_read(mark, steps[at]) {
+    if mark.is_digit() and not is_in_date and not is_in_age and not is_as_read(mark, steps[at]) {
       return true
     }
   }

@@ -37,6 +37,11 @@ pub fn Mark.is_worn(self) -> Bool { @reading is not :clear(_) }
 pub fn Mark.is_gap(self) -> Bool { @reading is :gap(_, _) | :open_gap }
 pub fn Mark.is_space(self) -> Bool { @reading is :clear(' ') }
 
+// Whether this is a digit, even if it's doubtful which.
+pub fn Mark.is_digit(self) -> Bool {
+  not @is_gap() and @choices().all(symbol => symbol.is_digit())
+}
+
 // The symbols that were seen here. A gap has none.
 pub fn Mark.choices(self) -> List<Symbol> {
   match @reading {

@@ -1,5 +1,7 @@
 // The words that are read as months. Wordings only use the usual ones, in abbreviations.stet.
 import ./abbreviations
+import ./alphabet { Symbol }
+import ./inscription { Mark }
 
 // Every spelling, with its month's number.
 pub const spellings: Map<Text, Int> = all_spellings()
@@ -15,14 +17,39 @@ fn all_spellings() -> Map<Text, Int> {
 }
 
 // The name's first three letters, and then any of its others, in order.
-fn shortenings(name: Str) -> List<Text> {
-  var words: List<Text> = [name[..3]]
-  for letter in name[3..].chars { words += words.map(word => "{word}{letter}") }
+fn shortenings(full: Str) -> List<Text> {
+  var words: List<Text> = [full[..3]]
+  for letter in full[3..].chars { words += words.map(word => "{word}{letter}") }
   words
 }
 
 pub fn is_usual(word: Str) -> Bool {
   abbreviations.month_spellings.any(usual => usual.words().has(word))
+}
+
+pub fn name(month: Int) -> List<Symbol> {
+  full = abbreviations.month_spellings[month - 1].cut(' ').0
+  full.bytes.map(byte => Symbol.of(byte) else panic("months are in symbols"))
+}
+
+// The months that a worn word could be.
+pub fn that_fit(word: [Mark]) -> List<Int> {
+  var found = List<Int>()
+  for spelling, month in spellings {
+    if fits(word, spelling) { found.push_unique(month) }
+  }
+
+  found
+}
+
+// A gap may be any number of letters, whatever its width.
+fn fits(word: [Mark], letters: [u8]) -> Bool {
+  mark = word.first() else return letters.is_empty()
+  if mark.is_gap() and fits(word[1..], letters) { return true }
+
+  letter = letters.first() else return false
+  if mark.is_gap() { return fits(word, letters[1..]) }
+  mark.choices().any(choice => choice == letter) and fits(word[1..], letters[1..])
 }
 
 expect shortenings("MARCH") == ["MAR", "MARC", "MARH", "MARCH"]

@@ -32,6 +32,7 @@ fn headline(finding: Finding) -> Text {
     :rivals => "Undecided between {finding.candidates.size} candidates."
     :contradicted => "Not confident: a date contradicts the only candidate."
     :doubtful(doubt) => "Not confident: {doubt.reason}."
+    :worn_month(_) => "Not confident: a worn month doesn't fit the entry."
     :confident => "Confident match."
   }
 }
@@ -67,6 +68,8 @@ fn of_spot(stone: Stone, entries: [Entry], spot: Spot) -> Text {
     :check_date => text.add(
       "    If this was read correctly, the register is wrong or the stone is someone else's.\n"
     )
+    :check_month =>
+      text.add("    If this is a month, the register is wrong or the stone is someone else's.\n")
     :confirm(letters) => text.add("    [{letters.lower_ascii()}] would support the candidate.\n")
     :explore => text.add("    Any letter or digit from this gap could help.\n")
   }

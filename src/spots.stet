@@ -11,6 +11,7 @@ pub data Outcome { text: Text, entries: List<Size> }
 pub type Purpose =
   | tell_apart(List<Outcome>)  // The candidates expect different things here.
   | check_date                 // This date contradicts the only candidate.
+  | check_month                // As a month, this worn word would contradict the only candidate.
   | confirm(Text)              // The only candidate leans on this restoration.
   | explore                    // No candidate can say all that was in this gap.
 
@@ -27,6 +28,7 @@ pub fn choose(marks: [Mark], finding: Finding) -> Spot? {
       last: date.end - 1,
       purpose: :check_date,
     })
+    :worn_month(word) => Spot { first: word.first, last: word.end - 1, purpose: :check_month }
     :doubtful(_) => most_restored(marks, candidates[0]) else widest_unexplained(marks, candidates)
     :nobody => widest_unexplained(marks, candidates)
   }

@@ -31,6 +31,7 @@ expect spot("JOHN COLE 184(3/8)", johns) == (14, apart(["3", "8"]))
 expect spot("[3] J[3] COLE [20]", johns) == (15, :explore)
 expect spot("J?HN COLE", johns) is none
 expect spot("JOHN COLE 3 MAY 1790", johns[..1]) == (11, :check_date)
+expect spot("JOHN COLE ?UNE 17[2] ?ULY 18[2]", ["John,Cole,1780-05,1843-05,"]) == (11, :check_month)
 expect spot("IN M[5] OF J?HN C[3] 1843", johns[..1]) == (18, :confirm("OLE"))
 expect spot("[5]RET C[3] 1843", ["Margaret,Cole,,1843,"]) == (9, :confirm("OLE"))
 expect spot("J?HN COLE 1843", johns[..1]) is none

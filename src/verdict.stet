@@ -7,6 +7,7 @@ import ./inscription { Mark }
 import ./profile { Profile, letter_points, mistake_cost }
 import ./register { Entry }
 import ./wordings { Role, Wordings }
+import ./worn_months { Word, is_misfit }
 
 // Entries within this many points of the best are its rivals. One slip of a volunteer's could
 // make up that much.
@@ -24,7 +25,7 @@ pub data Candidate {
   conflict: ClearDate?,
 }
 
-pub type Verdict = nobody | rivals | contradicted | doubtful(Doubt) | confident
+pub type Verdict = nobody | rivals | contradicted | doubtful(Doubt) | worn_month(Word) | confident
 
 pub data Finding { verdict: Verdict, candidates: List<Candidate> }
 
@@ -42,6 +43,18 @@ pub fn judge(marks: [Mark], entries: [Entry], scores: [Int], margin: Margin) -> 
     every other in 0..scores.size {
       other == result.candidates[0].index
         or scores[other] < scores[result.candidates[0].index] - margin
+    }
+  }
+
+  // Nor does its stone have a worn month that can't be the entry's.
+  claim if result.verdict == :confident {
+    every word in worn_months.words(marks) {
+      not is_misfit(
+        marks,
+        word,
+        entries[result.candidates[0].index],
+        result.candidates[0].alignment,
+      )
     }
   }
 
@@ -78,12 +91,18 @@ pub fn judge(marks: [Mark], entries: [Entry], scores: [Int], margin: Margin) -> 
       entries,
     ) {
       some(doubt) => :doubtful(doubt)
-      none => :confident
+      none => by_worn_months(marks, entries[only], candidates[0].alignment)
     }
     else => :rivals
   }
 
   Finding { verdict, candidates }
+}
+
+// The last test of a match that's otherwise confident.
+fn by_worn_months(marks: [Mark], entry: Entry, alignment: Alignment) -> Verdict {
+  misfit = worn_months.words(marks).first_where(word => is_misfit(marks, word, entry, alignment))
+  if misfit is some(word) { :worn_month(word) } else { :confident }
 }
 
 spec fn is_near_best(scores: [Int], index: Int, margin: Int) -> Bool {

@@ -24,6 +24,7 @@ expect outcome("JOHN SMITH", [father, father]) == (:rivals, [0, 1])
 expect outcome("JOHN SMITH DIED 27 MARCH 1848", [father, mother]) == (:contradicted, [0])
 expect outcome("J[3] SM[3]", [father]) == (:doubtful(:little_read), [0])
 expect outcome("JOAN SMITH DIED 27 MARCH 1843", [father]) == (:doubtful(:name_differs), [0])
+expect outcome("JOAN SMITH DIED 27 ?PRIL 1843", [father]) == (:doubtful(:name_differs), [0])
 expect outcome("JOHN SMITH", []) == (:nobody, [])
 
 test "stock words and gaps name nobody" {

@@ -1,0 +1,69 @@
+// Finds a worn word that looks like a month, but can't be one that fits the entry.
+import ./align { Alignment, Step }
+import ./conflicts { contradicts }
+import ./dates { ClearDate }
+import ./inscription { Mark }
+import ./months
+import ./register { Entry }
+
+const least_clear_letters = 3
+
+// The marks from `first` up to `end`, which are letters and gaps.
+pub data Word { first: Size, end: Size }
+
+pub fn words(marks: [Mark]) -> List<Word> {
+  var found = List<Word>()
+  for at, mark in marks {
+    if mark.is_space() or mark.is_digit() { continue }
+    if edit found.last() is some(last) and last.end == at {
+      last.end = at + 1
+    } else {
+      found.push(Word { first: at, end: at + 1 })
+    }
+  }
+
+  found
+}
+
+pub fn is_misfit(marks: [Mark], word: Word, entry: Entry, alignment: Alignment) -> Bool {
+  letters = marks[word.first..word.end]
+  clear_count = letters.count(mark => not mark.is_worn())
+  if clear_count < least_clear_letters or clear_count == letters.size { return false }
+  if is_in_name(letters, alignment.steps[word.first..word.end]) { return false }
+
+  possible = months.that_fit(letters)
+  not possible.is_empty()
+    and possible.all(
+      month => date_with(marks, word, month) is some(date) and contradicts(date, entry)
+    )
+}
+
+// Only the letters decide, since a gap may hold both the end of a name and what follows it.
+fn is_in_name(letters: [Mark], steps: [List<Step>]) -> Bool {
+  for at, mark in letters {
+    is_named = steps[at].any(step => step.role() is some(:given | :surname))
+    if not mark.is_gap() and not is_named { return false }
+  }
+
+  true
+}
+
+// The date that the word would be part of, if it were clearly read as this month.
+fn date_with(marks: [Mark], word: Word, month: Int) -> ClearDate? {
+  name = months.name(month).map(letter => Mark { ..marks[word.first], reading: :clear(letter) })
+  found = dates.find(marks[..word.first] + name + marks[word.end..])
+  date = try found.first_where(date => date.first <= word.first < date.end)
+
+  // A day that a gap touches still isn't clear. The 3 of 3[2]ECEMBER may have been 30.
+  (edge, neighbor) = if date.first < word.first {
+    (marks[word.first], marks.get(word.first - 1))
+  } else {
+    (marks[word.end - 1], marks.get(word.end))
+  }
+
+  if edge.is_gap() and neighbor?.is_digit() == true {
+    ClearDate { ..date, day: none }
+  } else {
+    date
+  }
+}

@@ -64,6 +64,12 @@ test "an age isn't part of a day in words" {
     == "death 1/6/_"
 }
 
+test "the words beside a date don't take its day or its month" {
+  expect found("DIED JUNE {each("4", "THE FOURTH")} MAY SHE REST") == "death 4/6/_"
+  expect found("JOHN SMITH THE {each("3RD", "THIRD")} JUNE 4 1843") == "death 4/6/1843"
+  expect found(each("DIED 4 MAY SHE WAS GOOD", "ANN MARCH 4 MAY AGED 9")) == "death 4/5/_"
+}
+
 test "words and position say which is the birth" {
   expect found("BORN AT YORK A.D. 1790") == "birth _/_/1790"
   expect found("b. A.D. 1790") == "birth _/_/1790"

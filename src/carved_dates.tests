@@ -235,3 +235,43 @@ test "a gap that runs from a month into its day isn't held against its owner" {
     }
   }
 }
+
+table Epithet | text: Str {
+  senior      | "SENR"
+  third       | "THE THIRD"
+  regiment    | "OF THE 4TH"
+  age         | "AGED 21"
+  year_of_age | "IN THE YEAR OF HIS AGE THE FIFTY-SIXTH"
+}
+
+table Epitaph | text: Str {
+  age         | "AGED 21"
+  year_of_age | "IN HIS TWENTY-SECOND YEAR"
+  rest        | "MAY HE REST IN PEACE"
+  soul        | "MAY HER SOUL REST"
+  mercy       | "MAY THE LORD HAVE MERCY"
+  blessing    | "MAY GOD BLESS HIM"
+}
+
+// The day, month and year of each date that's found.
+fn parts(text: Str) -> List<(Int?, Int?, Int?)> {
+  dates.find(samples.marks("NATHANIEL PEMBERTON\n{text}"))
+    .map(date => (date.day, date.month, date.year))
+}
+
+test "a whole date reads the same whatever stands before it" (
+  carving: Carving,
+  epithet: Epithet,
+  is_day_first: Bool,
+) {
+  date = Carving { ..carving, layout: if is_day_first { :day_first } else { :month_first } }.text()
+  expect parts("{epithet.text}\n{date}") == [(carving.day, carving.month, 1799)]
+}
+
+test "a date with a day or a year reads the same whatever follows it" (
+  carving: Carving,
+  epitaph: Epitaph,
+) {
+  if carving.layout == :only_month { return }
+  expect parts("DIED {carving.text()}\n{epitaph.text}") == parts("DIED {carving.text()}")
+}

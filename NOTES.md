@@ -52,6 +52,10 @@ Dates
 - BORN, DIED and similar words say which event a date is. Otherwise the first of two is the birth,
   and a last one with no wear after it is the death. Any other has to fit the death, or a birth that
   the register gives or implies.
+- A day between two months belongs to the second, unless that's the MAY of MAY SHE REST or the like.
+  A month between two days takes the second if a year follows, and otherwise the first.
+- A day in words is read even where it ends a longer number, so TWO AND TWENTIETH is the 20th. It's
+  never taken for an age.
 - 3.4.1843 fits both March and April.
 - A surname such as May or March is taken for a month if a year or a day follows it, directly or
   after words that are passed over, as in ANN MAY A.D. 1843 and ANN MAY THIRD DAUGHTER.

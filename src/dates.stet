@@ -29,6 +29,7 @@ const filler_phrases: [Str; 4] = ["IN YEAR OUR LORD", "IN YEAR", "ANNO DOMINI", 
 
 const death_words = "DIED DEPARTED DECEASED OB OBIT OBIIT ASLEEP KILLED DROWNED"
 const age_words = "AGED AGE AET"
+const wish_words = "HE SHE THEY HIS HER THEIR GOD LORD"
 
 pub fn find(marks: [Mark]) -> List<ClearDate> {
   tokens = without_fillers(with_ordinals_joined(tokens_of(marks)))
@@ -159,6 +160,13 @@ fn date_at(tokens: [Token], at: Size) -> (ClearDate, Size)? {
 fn day_and_month(tokens: [Token]) -> (ClearDate, Size)? {
   [first, second, ..] = tokens else return none
   if first.day() is some(day) {
+    // In THE THIRD JUNE 4 1843, June has a day of its own.
+    if second.month() is not none
+        and tokens.get(2)?.day() is not none
+        and tokens.get(3)?.year() is not none {
+      return none
+    }
+
     if second.month() is some(month) { return (ClearDate { day, month }, 2) }
     return (ClearDate { day, month: try second.day(), can_swap: true }, 2)
   }
@@ -168,12 +176,18 @@ fn day_and_month(tokens: [Token]) -> (ClearDate, Size)? {
   month = try first.month()
   if not first.is_whole and first.text.size <= 3 { return none }
   if second.day() is some(day) {
-    return if tokens.get(2)?.month() is none { (ClearDate { day, month }, 2) } else { none }
+    is_before_month = tokens.get(2)?.month() is not none and not is_wish(tokens[2..])
+    return if is_before_month { none } else { (ClearDate { day, month }, 2) }
   }
 
   next = try tokens[1..].first_where(token => not token.is_worn())
   is_day_or_year = next.is_number() or next.is_ordinal() or next.year() is not none
   if is_day_or_year { (ClearDate { month }, 1) } else { none }
+}
+
+// Whether these begin like MAY SHE REST, whose MAY isn't a month.
+fn is_wish(tokens: [Token]) -> Bool {
+  tokens is [first, second, ..] and first.text == "MAY" and wish_words.words().has(second.text)
 }
 
 // A month whose day and year are both lost, as in DIED [2] JUNE [4].

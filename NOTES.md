@@ -1,7 +1,7 @@
 # Notes
 
 ## Open questions
-SPEC.md is a brief, so these were decided here. Each leans toward doubt over a wrong name.
+SPEC.md is a brief, so these were decided here. Most lean toward doubt over a wrong name.
 
 - **How close is a close rival?** Within a fixed margin of the best score. A user can widen the
   margin, but can't narrow it.
@@ -15,6 +15,9 @@ SPEC.md is a brief, so these were decided here. Each leans toward doubt over a w
 - **Should a worn day in words count?** It doesn't, and a month just before one isn't read as a date
   either. So only the year of `JUNE THE THIRT[4] 1799` is checked. This one doesn't lean toward
   doubt, since the owner asked for just one rule about worn words.
+- **Is May a surname or a month?** A surname such as May or March is taken for a month if a year or
+  a day follows it, directly or after words that are passed over. So ANN MAY A.D. 1843 and ANN MAY
+  THIRD DAUGHTER can contradict Ann May's own entry.
 - **Which languages?** Wordings are English, and letters are Latin. A name in another script is
   refused, and not silently dropped.
 
@@ -57,8 +60,6 @@ Dates
 - A day in words is read even where it ends a longer number, so TWO AND TWENTIETH is the 20th. It's
   never taken for an age.
 - 3.4.1843 fits both March and April.
-- A surname such as May or March is taken for a month if a year or a day follows it, directly or
-  after words that are passed over, as in ANN MAY A.D. 1843 and ANN MAY THIRD DAUGHTER.
 - `died` is the day of death. If a register gives the burial, give only its month or year.
 
 Candidates

@@ -46,15 +46,18 @@ part such as its year may still be read, and a digit that the entry can't explai
 
 | Part | Ways of writing it |
 |-|-|
-| Date | `30 JUNE 1799`, `JUNE 30 1799`, `30.6.1799`, `6.30.1799`, `JUNE 1799`, `30 JUNE`, `JUNE 30`, `1799`, or a month with only wear or an age after it, as in `DIED JUNE [4]` |
+| Date | `30 JUNE 1799`, `JUNE 30 1799`, `30.6.1799`, `6.30.1799`, `JUNE 1799`, `30 JUNE`, `JUNE 30`, `1799`, or a month by itself between `DIED` and wear, `AGED` or the end, as in `DIED JUNE [4]` |
 | Day | `1` to `31`, `1ST` to `31ST`, or `FIRST` to `THIRTY-FIRST`, with or without the hyphen |
 | Month | its first three letters and then any of its others in order, as in `JAN`, `JANRY`, `DECEMB` and `OCTOBER`, or `APL` |
 | Year | four digits, or Roman numerals after 1500 |
 | Between the parts | `THE` or `YE`, `OF`, `DAY`, `AD`, `A.D.`, `ANNO DOMINI`, `IN THE YEAR` and `IN THE YEAR OF OUR LORD` |
 
-A worn word such as `?ANUARY` is never a clear month. But if it has three clear letters, isn't part of
-the entry's name and could be a month, and every month that it could be would contradict the entry
-there, the match isn't confident. For this, a gap is any number of letters.
+Digits straight after `AGED`, `AGE` or `AET` are an age, and never a day.
+
+A worn word such as `?ANUARY` isn't a clear month. But if it has at least three clear letters, isn't
+part of the entry's name and could be a month, and every month that it could be would contradict the
+entry there, the match isn't confident. For this, a doubtful letter is any of its alternatives, and
+a gap is any number of letters.
 
 ## Reading the answer
 Only what's outside brackets was clearly read. `[ohn]` is restored from the register or from common

@@ -78,9 +78,9 @@ Proved:
 - A confident match has no word that was judged to be a worn month that can't be the entry's.
   Splitting the stone into words, and judging each, are only tested.
 - These always contradict an entry: a year after its death, a year that's neither of its two
-  recorded ones, and a death with another year, month or day. The day and month of an all-number
-  date such as 3.4.1843, which days `[6] FIRST` may be, and the other rules for births, are only
-  tested.
+  recorded ones, and a death with another year, month or day, unless wear may hide the rest of that
+  day, as in `[6] FIRST`. Finding which days that may be, the day and month of an all-number date
+  such as 3.4.1843, and the other rules for births, are only tested.
 - If any candidate is chosen, so is every entry that scores within the margin of the best, and then
   none is confident unless it's the only one. That a good match is chosen at all, and that every
   candidate is printed, are only tested.
@@ -90,8 +90,8 @@ Tested, and not proved:
   generated stones and small sets of wordings. Real entries have too many wordings to spell out, so
   they're compared with a scalar aligner, which is tested against the same plain version. On every
   run, each candidate's score is also checked against that aligner before it's printed.
-- Dates drawn in the forms above, with the month clear or worn, fit their owner and rule out other
-  entries. Dates that are all numbers are only tested by examples.
+- Dates drawn in the forms above, with the month clear or worn, never contradict their owner, and
+  rule out other entries as described. All-number dates are only tested by examples.
 - The other reasons for doubt, and the choice of a spot.
 - Accuracy, on a made-up parish of 2,000 (test/survey.py). For 1,000 worn stones, the owner was
   always among the candidates, about 60% were confident matches, and none of those was wrong. Of

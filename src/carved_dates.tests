@@ -7,7 +7,7 @@ import ./dates
 import ./doubts
 import ./inscription { Mark }
 import ./profile { Profile }
-import ./register { Date, Entry }
+import ./register { Date, Entry, Register }
 import ./samples
 import ./verdict { Finding }
 import ./wordings { Wordings }
@@ -97,14 +97,17 @@ fn Carving.quoted(self) -> Text {
   if @layout == :no_year_after and @style == :suffixed { text[..text.size - 2] } else { text }
 }
 
-fn dying(died: Date) -> Entry {
-  Entry { ..samples.entry("Nathaniel,Pemberton,,1799,55"), died }
+// The date is set afterward, since a file can't have a drawn one such as 31 June.
+fn register_with(died: Date) -> Register {
+  register.with_death(samples.register_of(["Nathaniel,Pemberton,,1799,55"]), 0, died)
 }
+
+fn dying(died: Date) -> Entry { register_with(died).entry(0) }
 
 fn judged(marks: [Mark], died: Date) -> Finding {
   entry = dying(died)
   score = align.score(Profile.of(marks), Wordings.of(entry))
-  verdict.judge(marks, [entry], [score], verdict.usual_margin)
+  verdict.judge(marks, register_with(died), [score], verdict.usual_margin)
 }
 
 fn stone(date: Str) -> List<Mark> { samples.marks("NATHANIEL PEMBERTON\nDIED {date}") }
@@ -162,7 +165,7 @@ test "what's left of a worn day is never held against its owner" {
       worn = "{name[..first]}[{end - first}]{name[end..]}"
       found = dates.find(stone("THE {worn} OF JUNE 1799"))
       entry = dying(Date { year: 1799, month: 6, day })
-      expect not found.any(date => conflicts.contradicts(date, entry))
+      expect not found.any(date => conflicts.contradicts(date, entry.life))
     }
   }
 }
@@ -202,7 +205,7 @@ fn could_be(word: [Mark], month: Month) -> Bool {
 fn has_stray_number(marks: [Mark], died: Date) -> Bool {
   entry = dying(died)
   alignment = align.trace_best(Profile.of(marks), Wordings.of(entry))
-  doubts.find(marks, dates.find(marks), entry, alignment, [entry]) == :stray_number
+  doubts.find(marks, dates.find(marks), entry, alignment, register_with(died)) == :stray_number
 }
 
 test "three clear letters of a month rule out each month that it can't be, and no other" (

@@ -1,39 +1,39 @@
 // Decides whether a clearly read date contradicts an entry.
 import ./dates { ClearDate }
-import ./register { Date, Entry }
+import ./register { Date, Life }
 
-pub fn contradicts(date: ClearDate, entry: Entry) -> Bool {
+pub fn contradicts(date: ClearDate, life: Life) -> Bool {
   // No stone bears a year after its owner's death.
-  claim if date.year is some(year) and year > entry.died.year { result }
+  claim if date.year is some(year) and year > life.died.year { result }
 
   // A year that's neither of the register's two never passes, whichever event it's taken for.
-  claim if date.year is some(year) and entry.born is some(born) {
-    if year != born.year and year != entry.died.year { result }
+  claim if date.year is some(year) and life.born is some(born) {
+    if year != born.year and year != life.died.year { result }
   }
 
   // A death with the wrong year, month or day never passes, unless wear may hide part of that day.
-  claim if date.event == :death and date.year is some(year) and year != entry.died.year { result }
+  claim if date.event == :death and date.year is some(year) and year != life.died.year { result }
   claim if date.event == :death and not date.can_swap {
-    (if date.month is some(read) and entry.died.month is some(month) and read != month { result })
-      and (if date.day is some(read) and entry.died.day is some(day) and read != day {
+    (if date.month is some(read) and life.died.month is some(month) and read != month { result })
+      and (if date.day is some(read) and life.died.day is some(day) and read != day {
         result or date.other_days.has(day)
       })
   }
 
   // The register's own date of death is never held against it.
   claim if date.event != :birth
-      and date.year == entry.died.year
-      and date.month == entry.died.month
-      and date.day == entry.died.day {
+      and date.year == life.died.year
+      and date.month == life.died.month
+      and date.day == life.died.day {
     not result
   }
 
-  if date.year is some(year) and year > entry.died.year { return true }
+  if date.year is some(year) and year > life.died.year { return true }
   match date.event {
-    :death => not agrees(date, entry.died)
-    :birth => not can_be_birth(date, entry)
-    :either => not agrees(date, entry.died)
-      and not (can_be_birth(date, entry) and is_birth_recorded(date, entry))
+    :death => not agrees(date, life.died)
+    :birth => not can_be_birth(date, life)
+    :either => not agrees(date, life.died)
+      and not (can_be_birth(date, life) and is_birth_recorded(date, life))
   }
 }
 
@@ -49,18 +49,14 @@ fn can_equal(read: Int?, recorded: Int?) -> Bool {
   read is none or recorded is none or read == recorded
 }
 
-fn can_be_birth(date: ClearDate, entry: Entry) -> Bool {
-  if entry.born is some(born) { return agrees(date, born) }
-  (some(year), some((earliest, latest))) = (date.year, entry.birth_years()) else return true
+fn can_be_birth(date: ClearDate, life: Life) -> Bool {
+  if life.born is some(born) { return agrees(date, born) }
+  (some(year), some((earliest, latest))) = (date.year, life.birth_years()) else return true
   earliest <= year <= latest
 }
 
 // Almost any date could be a birth that the register doesn't record. So a date that isn't known to
 // be a birth only passes as one if the register has something to check it by.
-fn is_birth_recorded(date: ClearDate, entry: Entry) -> Bool {
-  if date.year is not none {
-    entry.birth_years() is not none
-  } else {
-    entry.born?.month is not none
-  }
+fn is_birth_recorded(date: ClearDate, life: Life) -> Bool {
+  if date.year is not none { life.birth_years() is not none } else { life.born?.month is not none }
 }

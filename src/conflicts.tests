@@ -3,7 +3,7 @@ import ./samples
 // `known` has the columns born, died and age.
 fn is_contradicted(transcription: Str, known: Str) -> Bool {
   entry = samples.entry("John,Smith,{known}")
-  dates.find(samples.marks(transcription)).any(date => contradicts(date, entry))
+  dates.find(samples.marks(transcription)).any(date => contradicts(date, entry.life))
 }
 
 test "dates that fit" {

@@ -1,11 +1,10 @@
 // Reasons not to trust an entry that has no rival. The true owner may be missing from the register,
 // and then the best entry can be far ahead and still be wrong.
 import ./align { Alignment, Step }
-import ./alphabet
 import ./dates { ClearDate }
 import ./inscription { Mark, outline }
 import ./profile
-import ./register { Entry }
+import ./register { Entry, Register }
 import ./wordings { Role }
 
 pub table Doubt | reason: Str {
@@ -24,7 +23,7 @@ pub fn find(
   clear_dates: [ClearDate],
   entry: Entry,
   alignment: Alignment,
-  register: [Entry],
+  register: Register,
 ) -> Doubt? {
   steps = alignment.steps
   given = stretch_of(steps, :given) else return :name_unread
@@ -49,8 +48,8 @@ pub fn find(
   if has_stray_number(marks, steps, clear_dates, entry) { :stray_number } else { none }
 }
 
-fn is_given_name(word: Str, register: [Entry]) -> Bool {
-  word.size > 1 and register.any(entry => alphabet.text_of(entry.given).cut(' ').0 == word)
+fn is_given_name(word: Str, register: Register) -> Bool {
+  word.size > 1 and register.given_names.any(name => name.starts_with_word(word))
 }
 
 fn is_kinship(word: Str) -> Bool { kinships.words().has(word) }
@@ -119,7 +118,7 @@ fn has_stray_number(
   var is_in_age = false
   for at, mark in marks {
     // An age can't be checked if the register has neither an age nor a birth.
-    if steps[at].any(step => step.role() == :aged) { is_in_age = entry.birth_years() is none }
+    if steps[at].any(step => step.role() == :aged) { is_in_age = entry.life.birth_years() is none }
     if mark.is_space() and not steps[at - 1].any(step => step.role() == :aged) { is_in_age = false }
 
     is_in_date = clear_dates.any(date => date.first <= at < date.end)

@@ -6,7 +6,7 @@ fn doubt(transcription: Str, row: Str = "John,Smith,,1843-03-27,67") -> Doubt? {
   marks = samples.marks(transcription)
   entry = samples.entry(row)
   alignment = align.trace_best(Profile.of(marks), Wordings.of(entry))
-  find(marks, dates.find(marks), entry, alignment, [entry, samples.entry("Paul,Fox,,1800,")])
+  find(marks, dates.find(marks), entry, alignment, samples.register_of([row, "Paul,Fox,,1800,"]))
 }
 
 test "wear alone raises no doubt" {

@@ -5,7 +5,7 @@ import system
 import ./inscription { Stone }
 import ./lanes { Bank }
 import ./profile { Profile }
-import ./register { Entry }
+import ./register { Register }
 import ./report
 import ./verdict { Margin }
 import ./wordings { Wordings }
@@ -29,7 +29,7 @@ fn read_text(file: cli.File?) -> (Text, Text) {
   (name, bytes.into_text() else fail Failure.bad_input("{name}: this isn't UTF-8 text"))
 }
 
-fn read_register(file: cli.File) -> List<Entry> {
+fn read_register(file: cli.File) -> Register {
   (name, text) = read_text(file)
   register.parse(text) catch e { fail Failure.bad_input("{name}:{e.line}: {e.message}") }
 }
@@ -47,7 +47,7 @@ fn read_stones(file: cli.File?) -> List<Stone> {
 fn run(options: Options) {
   entries = read_register(options.register)
   stones = read_stones(options.stones)
-  bank = Bank.new(entries.size, at => Wordings.of(entries[at]))
+  bank = Bank.new(entries.rows.size, at => Wordings.of(entries.entry(at)))
   for stone in stones {
     scores = bank.scores(Profile.of(stone.marks))
     finding = verdict.judge(stone.marks, entries, scores, options.margin)

@@ -1,7 +1,9 @@
 // Reads the burial register, which is a CSV file with a row for each person.
 import csv
+import parallel
 import printf
 import time { Day, Month }
+import csv/split
 import ./alphabet { Symbol }
 
 pub type Year = Int where 1000 <= it <= 9999
@@ -10,14 +12,32 @@ pub type Age = Int where 0 <= it <= 150
 // Old registers often give only the year, or the year and the month.
 pub data Date { year: Year, month: Month? = none, day: Day? = none }
 
+pub data Life { born: Date? = none, died: Date, age: Age? = none }
+
 pub data Entry {
   id: Text,
   name: Text,           // The name as the register writes it.
   given: List<Symbol>,  // This is empty for someone whose given name wasn't recorded.
   surname: List<Symbol>,
-  born: Date? = none,
-  died: Date,
-  age: Age? = none,
+  life: Life,
+}
+
+// A given name or a surname, as it's printed and as it's compared.
+pub data Name { text: Text, symbols: List<Symbol> }
+
+// A Date in four bytes, with 0 for each part that's missing.
+pub data PackedDate { year: u16 = 0, month: u8 = 0, day: u8 = 0 }
+
+// An Entry without its id. The names are positions in the register's lists.
+pub data Row { given: u32, surname: u32, born: PackedDate, died: PackedDate, age: u8? }
+
+// Most names come up many times, so each is kept once.
+pub type Register {
+  pub readonly rows: List<Row> = [],
+  pub readonly given_names: List<Name> = [],
+  pub readonly surnames: List<Name> = [],
+  ids: Text = "",
+  id_ends: List<Size> = [],
 }
 
 pub data BadRegister { line: Int, message: Text }
@@ -29,80 +49,222 @@ pub fn Date.text(self) -> Text {
 }
 
 // The years in which this person can have been born, if the register gives a birth or an age.
-pub fn Entry.birth_years(self) -> (Int, Int)? {
+pub fn Life.birth_years(self) -> (Int, Int)? {
   if @born is some(born) { return (born.year, born.year) }
   age = try @age
   (@died.year - age - 1, @died.year - age)
 }
 
-pub fn parse(text: Str) -> List<Entry> {
-  read_rows(text) catch csv.ParseError(e) {
-    fail BadRegister { line: e.line, message: "{e.kind.message()}" }
+pub fn Name.starts_with_word(self, word: [u8]) -> Bool {
+  size = @symbols.find(' ') else @symbols.size
+  size == word.size and every at in 0..size { @symbols[at] == word[at] }
+}
+
+fn PackedDate.of(date: Date?) -> PackedDate {
+  known = date else return PackedDate {}
+  PackedDate { year: u16(known.year), month: u8(known.month else 0), day: u8(known.day else 0) }
+}
+
+fn PackedDate.unpacked(self) -> Date? {
+  Date { year: try Year.of(@year), month: Month.of(@month), day: Day.of(@day) }
+}
+
+pub fn Row.life(self) -> Life {
+  Life {
+    born: @born.unpacked(),
+    died: @died.unpacked() else panic("every row has a death"),
+    age: @age.map(years => Age(years)),
   }
 }
 
-fn read_rows(text: Str) -> List<Entry> {
-  var reader = csv.named_reader(text, ',')
-  reader.rename_columns(name => name.trim().lower_ascii())
-  for column in ["given", "surname", "died"] {
-    if not reader.names.any(name => name == column) {
-      fail BadRegister { line: 1, message: "there's no column called {column}" }
+pub fn Register.id(self, index: Size) -> Str {
+  @ids[if index == 0 { 0 } else { @id_ends[index - 1] }..@id_ends[index]]
+}
+
+pub fn Register.life(self, index: Size) -> Life { @rows[index].life() }
+
+pub fn Register.entry(self, index: Size) -> Entry {
+  row = @rows[index]
+  given = @given_names[row.given]
+  surname = @surnames[row.surname]
+  Entry {
+    id: @id(index),
+    name: "{given.text} {surname.text}".trim(),
+    given: given.symbols,
+    surname: surname.symbols,
+    life: row.life(),
+  }
+}
+
+// Where each column stands in a row.
+data Columns { id: Size?, given: Size, surname: Size, born: Size?, died: Size, age: Size? }
+
+// The file is read in parts of about `part_size` bytes, on all cores.
+pub fn parse(text: Str, part_size: Size = 1 << 16) -> Register {
+  require part_size > 0
+
+  (columns, width) = read_header(text)
+  header_start = text.size - text.trim_prefix("\u{feff}").trim_start().size
+  ends = split.split_offsets(text.bytes, part_size).filter(end => end > header_start) + [text.size]
+
+  // Each later part gets a header with no names, so that its reader checks the rows' widths.
+  blank_header = "{",".repeat(width - 1)}\n"
+  var lines_before: List<Int> = [0]
+  for at in 1..ends.size {
+    start = if at == 1 { 0 } else { ends[at - 2] }
+    lines_before.push(lines_before[at - 1] + text[start..ends[at - 1]].count("\n"))
+  }
+
+  join(parallel.filled_by(ends.size, at => if at == 0 {
+    read_part(text[..ends[0]], columns, 0)
+  } else {
+    read_part(blank_header + text[ends[at - 1]..ends[at]], columns, lines_before[at] - 1)
+  }))
+}
+
+fn read_header(text: Str) -> (Columns, Size) {
+  names = {
+    var reader = csv.named_reader(text, ',')
+    reader.rename_columns(name => name.trim().lower_ascii())
+    reader.names
+  } catch e {
+    fail bad_csv(e, 0)
+  }
+
+  columns = Columns {
+    id: names.find("id"),
+    given: required(names, "given"),
+    surname: required(names, "surname"),
+    born: names.find("born"),
+    died: required(names, "died"),
+    age: names.find("age"),
+  }
+
+  (columns, names.size)
+}
+
+fn required(names: [Text], column: Str) -> Size {
+  names.find_where(name => name == column)
+    else fail BadRegister { line: 1, message: "there's no column called {column}" }
+}
+
+fn bad_csv(error: csv.ParseError, lines_before: Int) -> BadRegister {
+  BadRegister { line: lines_before + error.line, message: "{error.kind.message()}" }
+}
+
+// Names, with their positions by how the file writes them.
+type NameList { names: List<Name> = [], positions: Map<Text, u32> = Map() }
+
+fn NameList.add(edit self, written: Str, take name: Name) -> u32 {
+  position = u32(@names.size)
+  @positions[written] = position
+  @names.push(name)
+  position
+}
+
+fn NameList.read(edit self, written: Str, column: Str, line: Int) -> u32 {
+  if @positions.get(written) is some(position) { return position }
+  symbols = alphabet.spell(written) catch e {
+    fail bad_cell(line, column, "has '{e.char}', which isn't a Latin letter")
+  }
+
+  @add(written, Name { text: printf.replace_control_chars(written), symbols })
+}
+
+// Adds another list's names, and returns where each of them now is.
+fn NameList.merge(edit self, other: NameList) -> List<u32> {
+  other.positions.map((written, at) => @positions.get(written) else @add(written, other.names[at]))
+}
+
+// Some of the file's rows, with lists of just their own names.
+type Part {
+  rows: List<Row> = [],
+  given_names: NameList = NameList {},
+  surnames: NameList = NameList {},
+  ids: Text = "",
+  id_ends: List<Size> = [],
+}
+
+fn read_part(text: Str, columns: Columns, lines_before: Int) -> Part {
+  var part = Part {}
+  {
+    var reader = csv.named_reader(text, ',')
+    while reader.next() {
+      if reader.row.all(cell => cell.is_blank()) { continue }
+      part.add_row(reader.row, columns, lines_before + reader.line)
     }
+  } catch csv.ParseError(e) {
+    fail bad_csv(e, lines_before)
   }
 
-  var entries = List<Entry>()
-  while reader.next() {
-    if not reader.row.all(cell => cell.is_blank()) { entries.push(read_entry(reader)) }
-  }
-
-  entries
+  part
 }
 
-fn read_entry(row: csv.Reader) -> Entry {
-  id = cell(row, "id")
-  entry = Entry {
-    id: if id.is_empty() { "line {row.line}" } else { printf.replace_control_chars(id) },
-    name: printf.replace_control_chars("{cell(row, "given")} {cell(row, "surname")}".trim()),
-    given: read_name(row, "given"),
-    surname: read_name(row, "surname"),
-    born: read_date(row, "born"),
-    died: read_date(row, "died") else fail bad_cell(row, "died", "needs at least a year"),
-    age: read_age(row),
+fn Part.add_row(edit self, cells: [Text], columns: Columns, line: Int) {
+  given = @given_names.read(cell(cells, columns.given), "given", line)
+  surname = @surnames.read(cell(cells, columns.surname), "surname", line)
+  born = read_date(cell(cells, columns.born), "born", line)
+  died = read_date(cell(cells, columns.died), "died", line)
+    else fail bad_cell(line, "died", "needs at least a year")
+  age = read_age(cell(cells, columns.age), line)
+  if @surnames.names[surname].symbols.is_empty() { fail bad_cell(line, "surname", "is empty") }
+  if born is some(birth) and is_after(birth, died) {
+    fail bad_cell(line, "born", "is after the death")
   }
 
-  if entry.surname.is_empty() { fail bad_cell(row, "surname", "is empty") }
-  if entry.born is some(born) and is_after(born, entry.died) {
-    fail bad_cell(row, "born", "is after the death")
+  @rows.push(Row { given, surname, born: PackedDate.of(born), died: PackedDate.of(died), age })
+  id = cell(cells, columns.id)
+  if id.is_empty() {
+    @ids.add("line {line}")
+  } else if id.bytes.all(byte => ' ' <= byte <= '~') {
+    @ids.add(id)
+  } else {
+    @ids.add(printf.replace_control_chars(id))
   }
 
-  entry
+  @id_ends.push(@ids.size)
+}
+
+fn join(take parts: List<Part>) -> Register {
+  var register = Register {}, given_names = NameList {}, surnames = NameList {}
+  size = parts.sum(part => part.rows.size)
+  register.rows.reserve_exact(size)
+  register.id_ends.reserve_exact(size)
+  for part in take parts {
+    given_at = given_names.merge(part.given_names)
+    surname_at = surnames.merge(part.surnames)
+    for row in part.rows {
+      register.rows.push(Row {
+        ..row,
+        given: given_at[row.given],
+        surname: surname_at[row.surname],
+      })
+    }
+
+    for end in part.id_ends { register.id_ends.push(register.ids.size + end) }
+    register.ids.add(part.ids)
+  }
+
+  Register { ..register, given_names: given_names.names, surnames: surnames.names }
 }
 
 // A column that's left out is read as empty.
-fn cell(row: csv.Reader, column: Str) -> Str { (row.get(column) else "").trim() }
+fn cell(cells: [Text], column: Size?) -> Str { cells[column else return ""].trim() }
 
-fn bad_cell(row: csv.Reader, column: Str, problem: Str) -> BadRegister {
-  BadRegister { line: row.line, message: "{column} {problem}" }
+fn bad_cell(line: Int, column: Str, problem: Str) -> BadRegister {
+  BadRegister { line, message: "{column} {problem}" }
 }
 
-fn read_name(row: csv.Reader, column: Str) -> List<Symbol> {
-  alphabet.spell(cell(row, column)) catch e {
-    fail bad_cell(row, column, "has '{e.char}', which isn't a Latin letter")
-  }
-}
-
-fn read_age(row: csv.Reader) -> Age? {
-  text = cell(row, "age")
+fn read_age(text: Str, line: Int) -> u8? {
   if text.is_empty() { return none }
-  if text.parse_digits(10) is some(number) and Age.of(number) is some(age) { return age }
-  fail bad_cell(row, "age", "isn't a whole number of years from 0 to 150")
+  if text.parse_digits(10) is some(number) and Age.of(number) is some(age) { return u8(age) }
+  fail bad_cell(line, "age", "isn't a whole number of years from 0 to 150")
 }
 
-fn read_date(row: csv.Reader, column: Str) -> Date? {
-  text = cell(row, column)
+fn read_date(text: Str, column: Str, line: Int) -> Date? {
   if text.is_empty() { return none }
   date = parse_date(text)
-    else fail bad_cell(row, column, "isn't a date such as 1843-03-27, 1843-03 or 1843")
+    else fail bad_cell(line, column, "isn't a date such as 1843-03-27, 1843-03 or 1843")
   date
 }
 

@@ -1,30 +1,42 @@
 const header = "given,surname,born,died,age\n"
 
+fn entries_of(text: Str, part_size: Size = 1 << 16) -> List<Entry> {
+  register = parse(text, part_size)
+  List.filled_by(register.rows.size, at => register.entry(at))
+}
+
+pub fn with_death(take register: Register, index: Size, died: Date) -> Register {
+  var rows = register.rows
+  rows[index].died = PackedDate.of(died)
+  Register { ..register, rows }
+}
+
 test "columns are found by name, and others are ignored" {
-  entries =
-    parse("Plot, Surname ,DIED,given,id\n7,O'Neill,1843-03,\"Zoë, Ann\",B1\n,,,,\n8,Fox,1850,,")
+  entries = entries_of(
+    "Plot, Surname ,DIED,given,id\n7,O'Neill,1843-03,\"Zoë, Ann\",B1\n,,,,\n8,Fox,1850,,"
+  )
   expect entries == [
     Entry {
       id: "B1",
       name: "Zoë, Ann O'Neill",
       given: alphabet.spell("ZOE ANN"),
       surname: alphabet.spell("ONEILL"),
-      died: Date { year: 1843, month: 3 },
+      life: Life { died: Date { year: 1843, month: 3 } },
     },
     Entry {
       id: "line 4",
       name: "Fox",
       given: [],
       surname: ['F', 'O', 'X'],
-      died: Date { year: 1850 },
+      life: Life { died: Date { year: 1850 } },
     },
   ]
 }
 
 test "a birth is known from its date, or else from the age" {
-  entries = parse("{header}A,B,1700-02-29,1743,40\nA,B,,1743,40\nA,B,,1743,")
-  expect entries.map(entry => entry.birth_years()) == [(1700, 1700), (1702, 1703), none]
-  expect entries[0].born?.text() == "29 February 1700"
+  entries = entries_of("{header}A,B,1700-02-29,1743,40\nA,B,,1743,40\nA,B,,1743,")
+  expect entries.map(entry => entry.life.birth_years()) == [(1700, 1700), (1702, 1703), none]
+  expect entries[0].life.born?.text() == "29 February 1700"
 }
 
 test "a bad row is refused, with its line" {
@@ -47,11 +59,49 @@ test "a bad row is refused, with its line" {
   expect parse("{header}A,B,1843-03,1843,0\n{row}") fails BadRegister { line: 3, .. }
   _ = parse("{header}{row}") catch e {
     expect e.message.starts_with(start)
-    []
+    Register {}
   }
 }
 
 expect parse("given,surname\n") fails BadRegister {
   line: 1,
   message: "there's no column called died",
+}
+
+table Line     | text: Str {
+  plain        | "John,Fox,,1843-03-27,67\n"
+  same_surname | " Ann ,Fox,1790,1850,\r\n"
+  quoted       | "\"Zoë\nAnn\",\"O\"\"Neill\",,1843-03,\n"
+  marked       | "\u{feff},,,,\n"
+  blank        | "\n"
+  blank_cells  | ",, ,,\n"
+}
+
+table Fault    | text: Str {
+  short        | "A,B\n"
+  long         | "A,B,,1843,,\n"
+  unended      | "A,B,,1843,"
+  stray_quote  | "A\"B,C,,1843,\n"
+  stray_return | "A\rB,C,,1843,\n"
+  marked_name  | "\u{feff}A,B,,1843,\n"
+  bad_date     | "A,B,,43,\n"
+}
+
+fn outcome(text: Str, part_size: Size) -> (List<Entry>, BadRegister?) {
+  (entries_of(text, part_size) catch e { return ([], e) }, none)
+}
+
+test "a file reads the same in parts as it does whole" (
+  blank_lines: u8,
+  before: List<Line>,
+  fault: Fault?,
+  after: List<Line>,
+  part_size: u8,
+) {
+  text = "\n".repeat(blank_lines % 8)
+    + header
+    + before.map(line => line.text).join("")
+    + (fault?.text else "")
+    + after.map(line => line.text).join("")
+  expect outcome(text, 1 + part_size % 64) == outcome(text, text.size + 1)
 }

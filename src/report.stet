@@ -1,7 +1,7 @@
 // Words a finding for the person at the terminal.
 import unicode
 import ./inscription { Mark, Stone }
-import ./register { Entry }
+import ./register { Entry, Register }
 import ./restore
 import ./spots { Outcome, Spot }
 import ./verdict { Candidate, Finding }
@@ -11,14 +11,14 @@ pub const legend = """
   [=a] is what the register has in place of the letter before, and [+a] is missing on the stone.
   """
 
-pub fn of_stone(stone: Stone, entries: [Entry], finding: Finding) -> Text {
+pub fn of_stone(stone: Stone, register: Register, finding: Finding) -> Text {
   var text = "== {stone.label}\n{headline(finding)}\n"
   for candidate in finding.candidates {
-    text.add(of_candidate(stone.marks, entries[candidate.index], candidate))
+    text.add(of_candidate(stone.marks, register.entry(candidate.index), candidate))
   }
 
   if spots.choose(stone.marks, finding) is some(spot) {
-    text.add(of_spot(stone, entries, spot))
+    text.add(of_spot(stone, register, spot))
   } else if finding.verdict is :rivals {
     text.add("  Nothing on the stone is likely to tell them apart.\n")
   }
@@ -39,9 +39,9 @@ fn headline(finding: Finding) -> Text {
 
 fn of_candidate(marks: [Mark], entry: Entry, candidate: Candidate) -> Text {
   var text = "  {entry.id}: {entry.name}"
-  if entry.born is some(born) { text.add(", born {born.text()}") }
-  text.add(", died {entry.died.text()}")
-  if entry.age is some(age) { text.add(", aged {age}") }
+  if entry.life.born is some(born) { text.add(", born {born.text()}") }
+  text.add(", died {entry.life.died.text()}")
+  if entry.life.age is some(age) { text.add(", aged {age}") }
   text.add(" (score {candidate.alignment.score})\n")
   text.add("    {restore.restored_text(marks, candidate.alignment).utf8_lossy()}\n")
   if candidate.conflict is some(date) {
@@ -53,7 +53,7 @@ fn of_candidate(marks: [Mark], entry: Entry, candidate: Candidate) -> Text {
 }
 
 // Quotes the line of the transcription, and underlines the spot.
-fn of_spot(stone: Stone, entries: [Entry], spot: Spot) -> Text {
+fn of_spot(stone: Stone, register: Register, spot: Spot) -> Text {
   start = stone.marks[spot.first].place
   last = stone.marks[spot.last].place
   line = stone.lines.get(start.line) else panic("a stone keeps the lines of its marks")
@@ -64,7 +64,7 @@ fn of_spot(stone: Stone, entries: [Entry], spot: Spot) -> Text {
   var text = "  Look again at line {start.line}, column {start.column}:\n"
   text.add("    {inscription.text_in(line).trim_end()}\n    {indent}{underline}\n")
   match spot.purpose {
-    :tell_apart(outcomes) => text.add(of_outcomes(outcomes, entries))
+    :tell_apart(outcomes) => text.add(of_outcomes(outcomes, register))
     :check_date => text.add(
       "    If this was read correctly, the register is wrong or the stone is someone else's.\n"
     )
@@ -80,10 +80,10 @@ fn of_spot(stone: Stone, entries: [Entry], spot: Spot) -> Text {
 fn width_of(chars: [Char]) -> Int { chars.sum(char => unicode.char_width(char)) }
 
 // The candidates have all been listed already, so a long list is cut short here.
-fn of_outcomes(outcomes: [Outcome], entries: [Entry]) -> Text {
+fn of_outcomes(outcomes: [Outcome], register: Register) -> Text {
   var text = ""
   for outcome in outcomes.first_items(6) {
-    ids = outcome.entries.first_items(4).map(index => entries[index].id).join(", ")
+    ids = outcome.entries.first_items(4).map(index => register.id(index)).join(", ")
     more = if outcome.entries.size > 4 { " and {outcome.entries.size - 4} more" } else { "" }
     text.add("    [{outcome.text.lower_ascii()}] would point to {ids}{more}.\n")
   }

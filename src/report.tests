@@ -29,9 +29,12 @@ const rows: [Str; 4] = [
   "John,Smith,,1843-03-27,27", "John,Smith,1827,1848,", "J,O,,1827-03,", ",Smith,,1843,",
 ]
 
-fn printed(transcription: Str, entries: [Entry]) -> Text {
+fn printed(transcription: Str, entries: Register) -> Text {
   stone = inscription.parse("== A\n{transcription}")[0]
-  scores = entries.map(entry => align.score(Profile.of(stone.marks), Wordings.of(entry)))
+  scores = List.filled_by(entries.rows.size, at => {
+    align.score(Profile.of(stone.marks), Wordings.of(entries.entry(at)))
+  })
+
   of_stone(stone, entries, verdict.judge(stone.marks, entries, scores, verdict.usual_margin))
 }
 
@@ -45,7 +48,7 @@ test "each candidate is printed with just the clear letters outside brackets" (
 ) {
   transcription = scraps.map(scrap => scrap.text).join("")
   clear = inscription.outline(samples.marks(transcription)).replace("?", "")
-  text = printed(transcription, rows[..1 + size % 4].map(row => samples.entry(row)))
+  text = printed(transcription, samples.register_of(rows[..1 + size % 4]))
   lines = text.lines()
   for at, line in lines {
     if line.contains("(score ") { expect without_brackets(lines[at + 1]) == "    {clear}" }
@@ -53,14 +56,14 @@ test "each candidate is printed with just the clear letters outside brackets" (
 }
 
 test "every rival is printed, however many there are" {
-  entries = List.filled_by(40, at => samples.entry("John,Smith,,{1800 + at / 5},"))
-  text = printed("JOHN SMITH DIED 180?", entries)
+  johns = List.filled_by(40, at => "John,Smith,,{1800 + at / 5},")
+  text = printed("JOHN SMITH DIED 180?", samples.register_of([johns.join("\n")]))
   expect text.count("(score ") == 40
-  expect text.contains("    [0] would point to line 2, line 2, line 2, line 2 and 1 more.\n")
+  expect text.contains("    [0] would point to line 2, line 3, line 4, line 5 and 1 more.\n")
   expect text.ends_with("    Other readings would point to other candidates.\n")
 }
 
 test "the underline allows for tabs and accents, and stops at the line's end" {
-  text = printed("JOHN SMITH\nE\u{301}\t27 MAY\n1843", [samples.entry(rows[0])])
+  text = printed("JOHN SMITH\nE\u{301}\t27 MAY\n1843", samples.register_of(rows[..1]))
   expect text.contains("line 3, column 4:\n    E\u{301} 27 MAY\n      ^^^^^^\n")
 }

@@ -1,11 +1,15 @@
 // Helpers that the tests share.
 import ./alphabet
 import ./inscription { Mark }
-import ./register { Entry }
+import ./register { Entry, Register }
 import ./wordings { Phrase, Role, Wordings }
 
-// Takes a row with the columns given, surname, born, died and age.
-pub fn entry(row: Str) -> Entry { register.parse("given,surname,born,died,age\n{row}")[0] }
+// Takes rows with the columns given, surname, born, died and age.
+pub fn register_of(rows: [Str]) -> Register {
+  register.parse("given,surname,born,died,age\n{rows.join("\n")}")
+}
+
+pub fn entry(row: Str) -> Entry { register_of([row]).entry(0) }
 
 pub fn marks(transcription: Str) -> List<Mark> {
   inscription.parse("== test\n{transcription}")[0].marks

@@ -7,7 +7,8 @@ fn spot(transcription: Str, rows: [Str]) -> (Int, Purpose)? {
   entries = rows.map(row => samples.entry(row))
   marks = samples.marks(transcription)
   scores = entries.map(entry => align.score(Profile.of(marks), Wordings.of(entry)))
-  chosen = try choose(marks, verdict.judge(marks, entries, scores, verdict.usual_margin))
+  chosen =
+    try choose(marks, verdict.judge(marks, samples.register_of(rows), scores, verdict.usual_margin))
   (marks[chosen.first].place.column, chosen.purpose)
 }
 

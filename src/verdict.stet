@@ -5,7 +5,7 @@ import ./dates { ClearDate }
 import ./doubts { Doubt }
 import ./inscription { Mark }
 import ./profile { Profile, letter_points, mistake_cost }
-import ./register { Entry }
+import ./register { Entry, Life, Register }
 import ./wordings { Role, Wordings }
 import ./worn_months { Word, is_misfit }
 
@@ -30,13 +30,15 @@ pub type Verdict = nobody | rivals | contradicted | doubtful(Doubt) | worn_month
 pub data Finding { verdict: Verdict, candidates: List<Candidate> }
 
 // `scores` has each entry's alignment score.
-pub fn judge(marks: [Mark], entries: [Entry], scores: [Int], margin: Margin) -> Finding {
-  require scores.size == entries.size
+pub fn judge(marks: [Mark], register: Register, scores: [Int], margin: Margin) -> Finding {
+  require scores.size == register.rows.size
 
   // A confident match is one entry, which no clear date contradicts and no other entry is close to.
   claim if result.verdict == :confident { result.candidates.size == 1 }
   claim if result.verdict == :confident {
-    every date in dates.find(marks) { not contradicts(date, entries[result.candidates[0].index]) }
+    every date in dates.find(marks) {
+      not contradicts(date, register.life(result.candidates[0].index))
+    }
   }
 
   claim if result.verdict == :confident {
@@ -52,7 +54,7 @@ pub fn judge(marks: [Mark], entries: [Entry], scores: [Int], margin: Margin) -> 
       not is_misfit(
         marks,
         word,
-        entries[result.candidates[0].index],
+        register.life(result.candidates[0].index),
         result.candidates[0].alignment,
       )
     }
@@ -71,12 +73,12 @@ pub fn judge(marks: [Mark], entries: [Entry], scores: [Int], margin: Margin) -> 
   stone = Profile.of(marks)
   clear_dates = dates.find(marks)
   base = base_score(stone)
-  is_possible = entries.map(entry => not clear_dates.any(date => contradicts(date, entry)))
+  is_possible = register.rows.map(row => not clear_dates.any(date => contradicts(date, row.life())))
   shown = shortlist(scores, is_possible, base + points_to_name, margin)
   candidates = shown.map(index => Candidate {
     index,
-    alignment: traced(stone, entries[index], scores[index]),
-    conflict: clear_dates.first_where(date => contradicts(date, entries[index])),
+    alignment: traced(stone, register.entry(index), scores[index]),
+    conflict: clear_dates.first_where(date => contradicts(date, register.life(index))),
   })
 
   verdict: Verdict = match shown {
@@ -86,12 +88,12 @@ pub fn judge(marks: [Mark], entries: [Entry], scores: [Int], margin: Margin) -> 
     [only] => match doubts.find(
       marks,
       clear_dates,
-      entries[only],
+      register.entry(only),
       candidates[0].alignment,
-      entries,
+      register,
     ) {
       some(doubt) => :doubtful(doubt)
-      none => by_worn_months(marks, entries[only], candidates[0].alignment)
+      none => by_worn_months(marks, register.life(only), candidates[0].alignment)
     }
     else => :rivals
   }
@@ -100,8 +102,8 @@ pub fn judge(marks: [Mark], entries: [Entry], scores: [Int], margin: Margin) -> 
 }
 
 // The last test of a match that's otherwise confident.
-fn by_worn_months(marks: [Mark], entry: Entry, alignment: Alignment) -> Verdict {
-  misfit = worn_months.words(marks).first_where(word => is_misfit(marks, word, entry, alignment))
+fn by_worn_months(marks: [Mark], life: Life, alignment: Alignment) -> Verdict {
+  misfit = worn_months.words(marks).first_where(word => is_misfit(marks, word, life, alignment))
   if misfit is some(word) { :worn_month(word) } else { :confident }
 }
 

@@ -10,7 +10,7 @@ fn outcome(
   entries = rows.map(row => samples.entry(row))
   marks = samples.marks(transcription)
   scores = Bank.new(entries.size, at => Wordings.of(entries[at])).scores(Profile.of(marks))
-  finding = judge(marks, entries, scores, margin)
+  finding = judge(marks, samples.register_of(rows), scores, margin)
   (finding.verdict, finding.candidates.map(candidate => candidate.index))
 }
 

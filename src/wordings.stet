@@ -83,14 +83,14 @@ fn own_words(entry: Entry, role: Role) -> List<Text> {
   match role {
     :given => given_forms(alphabet.text_of(entry.given))
     :surname => surname_forms(alphabet.text_of(entry.surname))
-    :birth_numbers => number_forms(entry.born)
-    :birth_day | :birth_day_after => day_forms(entry.born)
-    :birth_month => month_forms(entry.born)
+    :birth_numbers => number_forms(entry.life.born)
+    :birth_day | :birth_day_after => day_forms(entry.life.born)
+    :birth_month => month_forms(entry.life.born)
     :birth_year => birth_year_forms(entry)
-    :death_numbers => number_forms(entry.died)
-    :death_day | :death_day_after => day_forms(entry.died)
-    :death_month => month_forms(entry.died)
-    :death_year => year_forms(entry.died)
+    :death_numbers => number_forms(entry.life.died)
+    :death_day | :death_day_after => day_forms(entry.life.died)
+    :death_month => month_forms(entry.life.died)
+    :death_year => year_forms(entry.life.died)
     :age => age_forms(entry)
     :opening | :born | :died | :aged | :years => []
   }
@@ -134,8 +134,8 @@ fn month_forms(date: Date?) -> List<Text> {
 fn year_forms(date: Date) -> List<Text> { ["{date.year}", roman.write(date.year)] }
 
 fn birth_year_forms(entry: Entry) -> List<Text> {
-  if entry.born is some(born) { return year_forms(born) }
-  (earliest, latest) = entry.birth_years() else return []
+  if entry.life.born is some(born) { return year_forms(born) }
+  (earliest, latest) = entry.life.birth_years() else return []
   ["{latest}", "{earliest}"]
 }
 
@@ -147,8 +147,8 @@ fn number_forms(date: Date?) -> List<Text> {
 
 // Someone who is 67 is in their 68th year.
 fn age_forms(entry: Entry) -> List<Text> {
-  if entry.age is some(age) { return ["{age}", ordinal(age + 1)] }
-  years = entry.died.year - (entry.born else return []).year
+  if entry.life.age is some(age) { return ["{age}", ordinal(age + 1)] }
+  years = entry.life.died.year - (entry.life.born else return []).year
   if years > 0 {
     ["{years}", "{years - 1}", ordinal(years), ordinal(years + 1)]
   } else {

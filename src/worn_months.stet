@@ -4,7 +4,7 @@ import ./conflicts { contradicts }
 import ./dates { ClearDate }
 import ./inscription { Mark }
 import ./months
-import ./register { Entry }
+import ./register { Life }
 
 const least_clear_letters = 3
 
@@ -25,7 +25,7 @@ pub fn words(marks: [Mark]) -> List<Word> {
   found
 }
 
-pub fn is_misfit(marks: [Mark], word: Word, entry: Entry, alignment: Alignment) -> Bool {
+pub fn is_misfit(marks: [Mark], word: Word, life: Life, alignment: Alignment) -> Bool {
   letters = marks[word.first..word.end]
   clear_count = letters.count(mark => not mark.is_worn())
   if clear_count < least_clear_letters or clear_count == letters.size { return false }
@@ -34,7 +34,7 @@ pub fn is_misfit(marks: [Mark], word: Word, entry: Entry, alignment: Alignment) 
   possible = months.that_fit(letters)
   not possible.is_empty()
     and possible.all(
-      month => date_with(marks, word, month) is some(date) and contradicts(date, entry)
+      month => date_with(marks, word, month) is some(date) and contradicts(date, life)
     )
 }
 

@@ -8,7 +8,7 @@ fn misfits(transcription: Str, born: Str = "") -> Text {
   entry = samples.entry("John,Marsh,{born},1843-06-14,61")
   alignment = align.trace_best(Profile.of(marks), Wordings.of(entry))
   words(marks)
-    .filter(word => is_misfit(marks, word, entry, alignment))
+    .filter(word => is_misfit(marks, word, entry.life, alignment))
     .map(word => inscription.outline(marks[word.first..word.end]))
     .join(" ")
 }

@@ -10,6 +10,7 @@ pub data Foreign { char: Char }
 // Spells one character as a mason might have cut it: in capitals, and without accents. Punctuation
 // parts words, except for an apostrophe, which stands inside a name such as O'Brien.
 pub fn spell_char(char: Char) -> List<Symbol> {
+  if char is 'A'..='Z' | 'a'..='z' | '0'..='9' { return [u8(Int(char)).upper_ascii()] }
   if char is '\'' | '’' | 'ʼ' { return [] }
 
   // These stand for lost letters, so it would be a guess to take them as a break between words.

@@ -75,7 +75,7 @@ fn count_read(marks: [Mark], steps: [List<Step>], stretch: Stretch) -> Int {
 
 // Whether the wording has what was read at this mark, or one of its alternatives.
 fn is_as_read(mark: Mark, steps: [Step]) -> Bool {
-  align.paired_symbol(steps) is some(symbol) and mark.choices().has(symbol)
+  align.paired_symbol(steps) is some(symbol) and mark.shows(symbol)
 }
 
 // Weather can explain a letter that looks like another, but not one that's unlike it, missing or

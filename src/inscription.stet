@@ -16,11 +16,11 @@ pub data Place { line: Int, column: Int, end: Int }
 
 pub data Mark { reading: Reading, place: Place }
 
-pub data Stone {
-  label: Text,
-  marks: List<Mark> = [],
-  lines: Map<Int, List<Char>> = Map(),  // The transcription's lines, by their numbers.
-}
+// One stone's lines, from its == onward. It's kept like this until it's needed, since its marks
+// take far more room.
+pub data Transcript { first_line: Int, lines: List<Str> }
+
+pub data Stone { label: Text, marks: List<Mark> = [] }
 
 pub table Mistake | message: Str {
   unclosed        | "this bracket isn't closed on its line"
@@ -39,7 +39,20 @@ pub fn Mark.is_space(self) -> Bool { @reading is :clear(' ') }
 
 // Whether this is a digit, even if it's doubtful which.
 pub fn Mark.is_digit(self) -> Bool {
-  not @is_gap() and @choices().all(symbol => symbol.is_digit())
+  match @reading {
+    :clear(symbol) => symbol.is_digit()
+    :doubtful(choices) => choices.all(symbol => symbol.is_digit())
+    :gap(_, _) | :open_gap => false
+  }
+}
+
+// Whether this symbol was seen here, for sure or as one of the alternatives.
+pub fn Mark.shows(self, symbol: u8) -> Bool {
+  match @reading {
+    :clear(seen) => seen == symbol
+    :doubtful(choices) => choices.any(choice => choice == symbol)
+    :gap(_, _) | :open_gap => false
+  }
 }
 
 // The symbols that were seen here. A gap has none.
@@ -61,46 +74,65 @@ pub fn outline(marks: [Mark]) -> Text {
   text
 }
 
-pub fn parse(text: Str) -> List<Stone> {
-  var stones = List<Stone>()
+// Cuts a file into its stones.
+pub fn transcripts(text: Str) -> List<Transcript> {
+  var found = List<Transcript>()
   for index, line in text.trim_prefix("\u{feff}").lines() {
-    if line.is_blank() or line.trim().starts_with("#") { continue }
-    if line.trim().strip_prefix("==") is some(label) {
+    if label_in(line) is not none or (found.is_empty() and not is_passed_over(line)) {
+      found.push(Transcript { first_line: index + 1, lines: [] })
+    }
+
+    if edit found.last() is some(last) { last.lines.push(line) }
+  }
+
+  found
+}
+
+fn label_in(line: Str) -> Str? { line.trim().strip_prefix("==") }
+fn is_passed_over(line: Str) -> Bool { line.is_blank() or line.trim().starts_with("#") }
+
+pub fn Transcript.parse(self) -> Stone {
+  var stone = Stone { label: "unnamed stone" }
+  stone.marks.reserve(@lines.sum(line => line.size + 1))
+  for index, line in @lines {
+    if label_in(line) is some(label) {
       if label.is_blank() {
-        fail BadTranscription { line: index + 1, column: 1, mistake: :no_label }
+        fail BadTranscription { line: @first_line + index, column: 1, mistake: :no_label }
       }
 
-      stones.push(Stone { label: printf.replace_control_chars(label.trim()) })
+      stone.label = printf.replace_control_chars(label.trim())
+    } else if not is_passed_over(line) {
+      stone.add_line(line, @first_line + index)
+    }
+  }
+
+  if stone.marks.last() is some(last) and last.is_space() { stone.marks.pop() }
+  stone
+}
+
+// A line, by its number in the file, with one character for each column.
+pub fn Transcript.line(self, number: Int) -> List<Char> {
+  @lines[number - @first_line].char_list().map(char => if char.is_space() { ' ' } else { char })
+}
+
+fn Stone.add_line(edit self, text: Str, line: Int) {
+  var at: Size = 0, column = 1
+  while at < text.size {
+    // Most of a stone is plain letters, which never merge with the mark before them.
+    if Symbol.of(text[at].upper_ascii()) is some(symbol) and symbol != ' ' {
+      @marks.push(Mark { reading: :clear(symbol), place: Place { line, column, end: column + 1 } })
+      (at, column) = (at + 1, column + 1)
       continue
     }
 
-    if stones.is_empty() { stones.push(Stone { label: "unnamed stone" }) }
-    stones[stones.size - 1].add_line(line.char_list(), index + 1)
-  }
-
-  for edit stone in stones {
-    if stone.marks.last() is some(last) and last.is_space() { stone.marks.pop() }
-  }
-
-  stones
-}
-
-fn Stone.add_line(edit self, chars: [Char], line: Int) {
-  @lines[line] = chars.map(char => if char.is_space() { ' ' } else { char })
-  var at: Size = 0
-  while at < chars.size {
-    (readings, size) = read_next(chars[at..]) catch mistake {
-      fail BadTranscription { line, column: at + 1, mistake }
+    notation = @add_notation(text[at..], line, column) catch mistake {
+      fail BadTranscription { line, column, mistake }
     }
 
-    for reading in readings {
-      @add(reading, Place { line, column: at + 1, end: at + size + 1 })
-    }
-
-    at += size
+    (at, column) = (at + notation.size, column + notation.char_count())
   }
 
-  @add(:clear(' '), Place { line, column: at + 1, end: at + 2 })
+  @add(:clear(' '), Place { line, column, end: column + 1 })
 }
 
 // Gaps that touch, as in ???, become one gap, and a run of spaces becomes one space.
@@ -127,29 +159,32 @@ fn merged(first: Reading, second: Reading) -> Reading? {
   }
 }
 
-// Returns what the first piece of notation says, and how many characters it takes.
-fn read_next(chars: [Char]) -> (List<Reading>, Size) {
-  match chars[0] {
-    '?' => ([:gap(1, 1)], 1)
-    '[' => {
-      close = chars.find(']') else fail Mistake.unclosed
-      ([read_gap(text_in(chars[1..close])) else fail Mistake.bad_gap], close + 1)
-    }
-    '(' => {
-      close = chars.find(')') else fail Mistake.unclosed
-      ([read_choice(text_in(chars[1..close])) else fail Mistake.bad_choice], close + 1)
-    }
+// Adds what the first piece of notation says, and returns that piece.
+fn Stone.add_notation(edit self, text: Str, line: Int, column: Int) -> Str {
+  (char, size) = text.decode_char(0) else panic("text is UTF-8")
+  notation = match char {
+    '[' => text[..=text.find(']') else fail Mistake.unclosed]
+    '(' => text[..=text.find(')') else fail Mistake.unclosed]
+    else => text[..size]
+  }
+
+  place = Place { line, column, end: column + notation.char_count() }
+  match char {
+    ' ' => @add(:clear(' '), place)
+    '?' => @add(:gap(1, 1), place)
+    '[' => @add(read_gap(notation[1..notation.size - 1]) else fail Mistake.bad_gap, place)
+    '(' => @add(read_choice(notation[1..notation.size - 1]) else fail Mistake.bad_choice, place)
     ']' | ')' => fail Mistake.unopened
     '…' | '_' => fail Mistake.bad_gap
-    '.' if chars.get(1) == '.' => fail Mistake.bad_gap
+    '.' if text.starts_with("..") => fail Mistake.bad_gap
     else => {
-      symbols = alphabet.spell_char(chars[0]) catch _ { fail Mistake.foreign }
-      (symbols.map(symbol => Reading.clear(symbol)), 1)
+      symbols = alphabet.spell_char(char) catch _ { fail Mistake.foreign }
+      for symbol in symbols { @add(:clear(symbol), place) }
     }
   }
-}
 
-pub fn text_in(chars: [Char]) -> Text { chars.map(char => "{char}").join("") }
+  notation
+}
 
 fn read_gap(text: Str) -> Reading? {
   if text.trim() is "..." | "…" { return :open_gap }

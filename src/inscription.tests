@@ -1,3 +1,5 @@
+fn parse(text: Str) -> List<Stone> { transcripts(text).map(transcript => transcript.parse()) }
+
 fn readings(text: Str) -> List<Reading> { parse(text)[0].marks.map(mark => mark.reading) }
 
 expect readings("a.  1") == [:clear('A'), :clear(' '), :clear('1')]

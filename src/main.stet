@@ -1,14 +1,19 @@
 // headstone REGISTER [STONES] [--margin N]
 import cli
+import cores
 import io
+import parallel
 import system
-import ./inscription { Stone }
+import ./inscription { Transcript }
 import ./lanes { Bank }
 import ./profile { Profile }
 import ./register { Register }
 import ./report
 import ./verdict { Margin }
 import ./wordings { Wordings }
+
+// A core takes this many stones at a time.
+const stones_per_job = 8
 
 // Suggests whose stone each worn inscription is, from a burial register.
 data Options {
@@ -34,27 +39,42 @@ fn read_register(file: cli.File) -> Register {
   register.parse(text) catch e { fail Failure.bad_input("{name}:{e.line}: {e.message}") }
 }
 
-fn read_stones(file: cli.File?) -> List<Stone> {
-  (name, text) = read_text(file)
-  stones = inscription.parse(text) catch e {
+// Every stone is checked before anything is printed.
+fn check_stones(name: Str, transcripts: [Transcript]) {
+  if transcripts.is_empty() { fail Failure.bad_input("{name}: there's no inscription") }
+  _ = parallel.map(transcripts, transcript => transcript.parse().marks.size) catch e {
     fail Failure.bad_input("{name}:{e.line}:{e.column}: {e.mistake.message}")
   }
-
-  if stones.is_empty() { fail Failure.bad_input("{name}: there's no inscription") }
-  stones
 }
 
 fn run(options: Options) {
   entries = read_register(options.register)
-  stones = read_stones(options.stones)
+  (name, text) = read_text(options.stones)
+  transcripts = inscription.transcripts(text)
+  check_stones(name, transcripts)
+
   bank = Bank.new(entries.rows.size, at => Wordings.of(entries.entry(at)))
-  for stone in stones {
-    scores = bank.scores(Profile.of(stone.marks))
-    finding = verdict.judge(stone.marks, entries, scores, options.margin)
-    Console.print(report.of_stone(stone, entries, finding))
-  }
+  _ = cores.fold(
+    transcripts.chunks(stones_per_job).list(),
+    :in_order,
+    0,
+    job => reports_on(job, entries, bank, options.margin),
+    (edit _, take reports) => Stdout.write(reports),
+  )
 
   Console.print(report.legend)
+}
+
+fn reports_on(transcripts: [Transcript], entries: Register, bank: Bank, margin: Margin) -> Text {
+  var reports = ""
+  for transcript in transcripts {
+    stone = transcript.parse() catch _ { panic("the stones were checked") }
+    scores = bank.scores(Profile.of(stone.marks))
+    finding = verdict.judge(stone.marks, entries, scores, margin)
+    reports.add("{report.of_stone(transcript, stone, entries, finding)}\n")
+  }
+
+  reports
 }
 
 fn report_error(exit_code: u8, message: Str) -> u8 {

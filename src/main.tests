@@ -275,3 +275,14 @@ test "a worn word that may be the entry's month or name raises none" with scenar
 
   expect_report(stones, expected)
 }
+
+test "reports come in the stones' order, and a late mistake stops them all" with scenarios {
+  with_tool(() => {
+    labels = List.filled_by(3 * stones_per_job + 1, at => "== {at}")
+    stones = labels.map(label => "{label}\nJOHN MARSH\n").join("")
+    output = run_command("register", input: stones).stdout
+    expect output.lines().filter(line => line.starts_with("==")).join(",") == labels.join(",")
+    expect run_command("register", input: "{stones}==\n]")
+      == refusal(1, "standard input:{2 * labels.size + 1}:1: write the stone's name after ==")
+  })
+}

@@ -49,7 +49,7 @@ fn fits(word: [Mark], letters: [u8]) -> Bool {
 
   letter = letters.first() else return false
   if mark.is_gap() { return fits(word, letters[1..]) }
-  mark.choices().any(choice => choice == letter) and fits(word[1..], letters[1..])
+  mark.shows(letter) and fits(word[1..], letters[1..])
 }
 
 expect shortenings("MARCH") == ["MAR", "MARC", "MARH", "MARCH"]

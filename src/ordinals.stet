@@ -47,7 +47,6 @@ fn can_end_with(marks: [Mark], text: [u8]) -> Bool {
 
       false
     }
-    :clear(_) | :doubtful(_) => mark.choices().any(choice => choice == symbol)
-      and can_end_with(earlier, text[..text.size - 1])
+    :clear(_) | :doubtful(_) => mark.shows(symbol) and can_end_with(earlier, text[..text.size - 1])
   }
 }

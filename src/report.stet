@@ -1,6 +1,6 @@
 // Words a finding for the person at the terminal.
 import unicode
-import ./inscription { Mark, Stone }
+import ./inscription { Mark, Stone, Transcript }
 import ./register { Entry, Register }
 import ./restore
 import ./spots { Outcome, Spot }
@@ -11,14 +11,19 @@ pub const legend = """
   [=a] is what the register has in place of the letter before, and [+a] is missing on the stone.
   """
 
-pub fn of_stone(stone: Stone, register: Register, finding: Finding) -> Text {
+pub fn of_stone(
+  transcript: Transcript,
+  stone: Stone,
+  register: Register,
+  finding: Finding,
+) -> Text {
   var text = "== {stone.label}\n{headline(finding)}\n"
   for candidate in finding.candidates {
     text.add(of_candidate(stone.marks, register.entry(candidate.index), candidate))
   }
 
   if spots.choose(stone.marks, finding) is some(spot) {
-    text.add(of_spot(stone, register, spot))
+    text.add(of_spot(transcript, stone, register, spot))
   } else if finding.verdict is :rivals {
     text.add("  Nothing on the stone is likely to tell them apart.\n")
   }
@@ -53,16 +58,16 @@ fn of_candidate(marks: [Mark], entry: Entry, candidate: Candidate) -> Text {
 }
 
 // Quotes the line of the transcription, and underlines the spot.
-fn of_spot(stone: Stone, register: Register, spot: Spot) -> Text {
+fn of_spot(transcript: Transcript, stone: Stone, register: Register, spot: Spot) -> Text {
   start = stone.marks[spot.first].place
   last = stone.marks[spot.last].place
-  line = stone.lines.get(start.line) else panic("a stone keeps the lines of its marks")
+  line = transcript.line(start.line)
   end = if last.line == start.line { last.end - 1 } else { line.size }
   indent = " ".repeat(width_of(line[..start.column - 1]))
   underline = "^".repeat(width_of(line[start.column - 1..end]))
 
   var text = "  Look again at line {start.line}, column {start.column}:\n"
-  text.add("    {inscription.text_in(line).trim_end()}\n    {indent}{underline}\n")
+  text.add("    {text_of(line).trim_end()}\n    {indent}{underline}\n")
   match spot.purpose {
     :tell_apart(outcomes) => text.add(of_outcomes(outcomes, register))
     :check_date => text.add(
@@ -74,6 +79,12 @@ fn of_spot(stone: Stone, register: Register, spot: Spot) -> Text {
     :explore => text.add("    Any letter or digit from this gap could help.\n")
   }
 
+  text
+}
+
+fn text_of(chars: [Char]) -> Text {
+  var text = ""
+  for char in chars { text.push_char(char) }
   text
 }
 

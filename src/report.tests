@@ -30,12 +30,19 @@ const rows: [Str; 4] = [
 ]
 
 fn printed(transcription: Str, entries: Register) -> Text {
-  stone = inscription.parse("== A\n{transcription}")[0]
+  file = "== A\n{transcription}"
+  transcript = inscription.transcripts(file)[0]
+  stone = transcript.parse()
   scores = List.filled_by(entries.rows.size, at => {
     align.score(Profile.of(stone.marks), Wordings.of(entries.entry(at)))
   })
 
-  of_stone(stone, entries, verdict.judge(stone.marks, entries, scores, verdict.usual_margin))
+  of_stone(
+    transcript,
+    stone,
+    entries,
+    verdict.judge(stone.marks, entries, scores, verdict.usual_margin),
+  )
 }
 
 fn without_brackets(line: Str) -> Text {

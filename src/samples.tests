@@ -12,7 +12,7 @@ pub fn register_of(rows: [Str]) -> Register {
 pub fn entry(row: Str) -> Entry { register_of([row]).entry(0) }
 
 pub fn marks(transcription: Str) -> List<Mark> {
-  inscription.parse("== test\n{transcription}")[0].marks
+  inscription.transcripts("== test\n{transcription}")[0].parse().marks
 }
 
 // Generated stones and wordings use few symbols, so that they often match. E and F look alike.

@@ -41,6 +41,11 @@ pub fn spell(text: Str) -> List<Symbol> {
   symbols
 }
 
+// For a text that's already spelled in symbols.
+pub fn symbols_of(text: Str) -> List<Symbol> {
+  text.bytes.map(byte => Symbol.of(byte) else panic("the text is in symbols"))
+}
+
 pub fn text_of(symbols: [Symbol]) -> Text {
   var text = ""
   for symbol in symbols { text.push(symbol) }

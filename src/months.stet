@@ -28,8 +28,7 @@ pub fn is_usual(word: Str) -> Bool {
 }
 
 pub fn name(month: Int) -> List<Symbol> {
-  full = abbreviations.month_spellings[month - 1].cut(' ').0
-  full.bytes.map(byte => Symbol.of(byte) else panic("months are in symbols"))
+  alphabet.symbols_of(abbreviations.month_spellings[month - 1].cut(' ').0)
 }
 
 // The months that a worn word could be.

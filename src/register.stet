@@ -65,7 +65,7 @@ fn PackedDate.of(date: Date?) -> PackedDate {
   PackedDate { year: u16(known.year), month: u8(known.month else 0), day: u8(known.day else 0) }
 }
 
-fn PackedDate.unpacked(self) -> Date? {
+pub fn PackedDate.unpacked(self) -> Date? {
   Date { year: try Year.of(@year), month: Month.of(@month), day: Day.of(@day) }
 }
 

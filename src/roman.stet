@@ -19,8 +19,10 @@ const numerals: [(Str, Int); 13] = [
 pub fn write(year: Int) -> Text {
   var text = "", rest = year
   for (letters, value) in numerals {
-    text.add(letters.repeat(rest / value))
-    rest %= value
+    while rest >= value {
+      text.add(letters)
+      rest -= value
+    }
   }
 
   text

@@ -50,3 +50,47 @@ pub fn wordings_of(words: [(Role, Word)]) -> Wordings {
 
   Wordings { slots }
 }
+
+// Generated people have few names and dates, so that they're often rivals.
+pub table Given | text: Str {
+  john          | "John"
+  joan          | "Joan"
+  mary_ann      | "Mary Ann"
+  initials      | "J B"
+  many          | "Elizabeth Margaret Mary Charlotte"
+  unrecorded    | ""
+}
+
+pub table Surname | text: Str {
+  marsh           | "Marsh"
+  march           | "March"
+  fox             | "Fox"
+  mckay           | "McKay"
+  saint           | "Saint John"
+  long            | "Featherstonehaugh-Cholmondeley"
+}
+
+pub table Day | text: Str {
+  unknown     | ""
+  only_month  | "-03"
+  third       | "-03-03"
+  late        | "-03-27"
+  september   | "-09-22"
+  december    | "-12-12"
+}
+
+pub data Person { given: Given, surname: Surname, born: Day?, died: Day, year: u8, age: u8? }
+
+pub fn Person.death_year(self) -> Int { 1838 + @year % 12 }
+pub fn Person.birth_year(self) -> Int { @death_year() - 1 - (@age else 70) % 80 }
+
+pub fn register_with(people: [Person]) -> Register {
+  rows = people.map(person => {
+    born = if person.born is some(day) { "{person.birth_year()}{day.text}" } else { "" }
+    died = "{person.death_year()}{person.died.text}"
+    age = if person.age is some(years) { "{years % 80}" } else { "" }
+    "{person.given.text},{person.surname.text},{born},{died},{age}"
+  })
+
+  register_of([rows.join("\n")])
+}

@@ -1,8 +1,8 @@
 // The ways in which a mason might have worded an entry. They multiply into millions, so they're
 // kept as a row of slots. A wording takes one phrase from each slot, or leaves the slot out.
 import ./abbreviations
-import ./alphabet { Symbol, spell }
-import ./register { Date, Entry }
+import ./alphabet { Symbol }
+import ./register { Date, Entry, Life }
 import ./roman
 
 pub type Cost = Int where 0 <= it <= 24
@@ -40,117 +40,134 @@ pub data Wordings { slots: List<List<Phrase>> } where slots.size == Role.all.siz
 
 pub fn Wordings.phrases(self, role: Role) -> [Phrase] { @slots[Int(role)] }
 
+// The phrases that are any of these heads and then any of these tails. A tail has its own space.
+pub data Family { heads: List<Text>, tails: List<Text> = [""] }
+
 // The words that any stone might have, whoever lies under it.
 pub fn Wordings.of_nobody() -> Wordings {
-  Wordings { slots: Role.all.map(role => phrases_of(stock_words(role))) }
+  Wordings { slots: Role.all.map(role => phrases_of(stock_forms(role))) }
 }
 
 pub fn Wordings.of(entry: Entry) -> Wordings {
-  Wordings { slots: Role.all.map(role => phrases_of(stock_words(role) + own_words(entry, role))) }
+  Wordings { slots: Role.all.map(role => phrases_of(forms_of(entry, role))) }
 }
 
-fn phrases_of(texts: [Text]) -> List<Phrase> {
+fn phrases_of(families: [Family]) -> List<Phrase> {
   var phrases = List<Phrase>()
-  for text in texts {
-    phrases.push_unique(text.bytes.map(byte => Symbol.of(byte) else panic("words are in symbols")))
+  for family in families {
+    for head in family.heads {
+      for tail in family.tails { phrases.push_unique(alphabet.symbols_of(head + tail)) }
+    }
   }
 
   phrases
 }
 
 // Whether this slot is the same for every entry.
-pub fn Role.is_stock(self) -> Bool { not stock_words(self).is_empty() }
+pub fn Role.is_stock(self) -> Bool { self is :opening | :born | :died | :aged | :years }
 
-fn stock_words(role: Role) -> List<Text> {
+pub fn stock_forms(role: Role) -> List<Family> {
   match role {
-    :opening => [
+    :opening => any_of([
       "IN MEMORY OF",
       "IN LOVING MEMORY OF",
       "SACRED TO THE MEMORY OF",
       "HERE LIES",
       "HERE RESTS",
       "HERE LIETH THE BODY OF",
-    ]
-    :born => ["BORN"]
-    :died => ["DIED", "WHO DIED", "WHO DEPARTED THIS LIFE"]
-    :aged => ["AGED", "AGE", "AET"]
-    :years => ["YEARS", "YRS"]
+    ])
+    :born => any_of(["BORN"])
+    :died => any_of(["DIED", "WHO DIED", "WHO DEPARTED THIS LIFE"])
+    :aged => any_of(["AGED", "AGE", "AET"])
+    :years => any_of(["YEARS", "YRS"])
     else => []
   }
 }
 
-fn own_words(entry: Entry, role: Role) -> List<Text> {
+fn any_of(take heads: List<Text>) -> List<Family> { [Family { heads }] }
+
+fn forms_of(entry: Entry, role: Role) -> List<Family> {
+  life = entry.life
   match role {
-    :given => given_forms(alphabet.text_of(entry.given))
-    :surname => surname_forms(alphabet.text_of(entry.surname))
-    :birth_numbers => number_forms(entry.life.born)
-    :birth_day | :birth_day_after => day_forms(entry.life.born)
-    :birth_month => month_forms(entry.life.born)
-    :birth_year => birth_year_forms(entry)
-    :death_numbers => number_forms(entry.life.died)
-    :death_day | :death_day_after => day_forms(entry.life.died)
-    :death_month => month_forms(entry.life.died)
-    :death_year => year_forms(entry.life.died)
-    :age => age_forms(entry)
-    :opening | :born | :died | :aged | :years => []
+    :given => given_forms(entry.given)
+    :surname => surname_forms(entry.surname)
+    :birth_numbers => number_forms(life.born)
+    :birth_day | :birth_day_after => day_forms(life.born)
+    :birth_month => month_forms(life.born)
+    :birth_year => birth_year_forms(life)
+    :death_numbers => number_forms(life.died)
+    :death_day | :death_day_after => day_forms(life.died)
+    :death_month => month_forms(life.died)
+    :death_year => year_forms(life.died)
+    :age => age_forms(life)
+    :opening | :born | :died | :aged | :years => stock_forms(role)
   }
 }
 
 // The first name may be whole, shortened or an initial. The others may be whole, initials or
 // absent.
-fn given_forms(given: Str) -> List<Text> {
-  if given.is_empty() { return [] }
+pub fn given_forms(symbols: [Symbol]) -> List<Family> {
+  if symbols.is_empty() { return [] }
 
+  given = alphabet.text_of(symbols)
   (first, others) = given.cut(' ')
-  var firsts: List<Text> = [first]
-  for short in abbreviations.of_given_name(first).words() { firsts.push(short) }
-  firsts.push(first[..1])
+  var heads: List<Text> = [first]
+  for short in abbreviations.of_given_name(first).words() { heads.push(short) }
+  heads.push_unique(first[..1])
 
-  middle = others else return firsts
-  initials = middle.words().map(name => "{name[..1]}").join(" ")
-  firsts.flat_map(name => ["{name} {middle}", "{name} {initials}", "{name}"])
+  middle = others else return any_of(heads)
+  var tails: List<Text> = [" {middle}"], initials = ""
+  for name in middle.words() { initials.add(" {name[..1]}") }
+  tails.push_unique(initials)
+  tails.push("")
+  [Family { heads, tails }]
 }
 
-fn surname_forms(surname: Str) -> List<Text> {
-  if surname.strip_prefix("MC") is some(rest) { return [surname, "MAC{rest}"] }
-  if surname.strip_prefix("MAC") is some(rest) { return [surname, "MC{rest}"] }
-  if surname.strip_prefix("SAINT ") is some(rest) { return [surname, "ST {rest}"] }
-  [surname]
+pub fn surname_forms(symbols: [Symbol]) -> List<Family> {
+  surname = alphabet.text_of(symbols)
+  if surname.strip_prefix("MC") is some(rest) { return any_of([surname, "MAC{rest}"]) }
+  if surname.strip_prefix("MAC") is some(rest) { return any_of([surname, "MC{rest}"]) }
+  if surname.strip_prefix("SAINT ") is some(rest) { return any_of([surname, "ST {rest}"]) }
+  any_of([surname])
 }
 
-fn day_forms(date: Date?) -> List<Text> {
+pub fn day_forms(date: Date?) -> List<Family> {
   day = date?.day else return []
-  ["{day}", ordinal(day)]
+  any_of(["{day}", ordinal(day)])
 }
 
 // The forms with OF include the day, so that neither half is restored without the other.
-fn month_forms(date: Date?) -> List<Text> {
+pub fn month_forms(date: Date?) -> List<Family> {
   month = date?.month else return []
-  forms = abbreviations.month_spellings[month - 1].words().map(word => "{word}")
-  day = date?.day else return forms
-  forms + ["{ordinal(day)} OF {forms[0]}", "{ordinal(day)} DAY OF {forms[0]}"]
+  heads = abbreviations.month_spellings[month - 1].words().map(word => "{word}")
+  day = date?.day else return any_of(heads)
+  with_day = Family { heads: [ordinal(day)], tails: [" OF {heads[0]}", " DAY OF {heads[0]}"] }
+  [Family { heads }, with_day]
 }
 
-fn year_forms(date: Date) -> List<Text> { ["{date.year}", roman.write(date.year)] }
+pub fn year_forms(date: Date) -> List<Family> { any_of(["{date.year}", roman.write(date.year)]) }
 
-fn birth_year_forms(entry: Entry) -> List<Text> {
-  if entry.life.born is some(born) { return year_forms(born) }
-  (earliest, latest) = entry.life.birth_years() else return []
-  ["{latest}", "{earliest}"]
+pub fn birth_year_forms(life: Life) -> List<Family> {
+  if life.born is some(born) { return year_forms(born) }
+  (earliest, latest) = life.birth_years() else return []
+  any_of(["{latest}", "{earliest}"])
 }
 
 // The 27.3 of 27.3.1843. It's one phrase, or its month would match any stray digit.
-fn number_forms(date: Date?) -> List<Text> {
+pub fn number_forms(date: Date?) -> List<Family> {
   (some(day), some(month)) = (date?.day, date?.month) else return []
-  ["{day} {month}", "{month} {day}", "{day.zero_pad(2)} {month.zero_pad(2)}"]
+  var forms: List<Family> = [Family { heads: ["{day}"], tails: [" {month}"] }]
+  forms.push_unique(Family { heads: ["{month}"], tails: [" {day}"] })
+  forms.push_unique(Family { heads: [day.zero_pad(2)], tails: [" {month.zero_pad(2)}"] })
+  forms
 }
 
 // Someone who is 67 is in their 68th year.
-fn age_forms(entry: Entry) -> List<Text> {
-  if entry.life.age is some(age) { return ["{age}", ordinal(age + 1)] }
-  years = entry.life.died.year - (entry.life.born else return []).year
+pub fn age_forms(life: Life) -> List<Family> {
+  if life.age is some(age) { return any_of(["{age}", ordinal(age + 1)]) }
+  years = life.died.year - (life.born else return []).year
   if years > 0 {
-    ["{years}", "{years - 1}", ordinal(years), ordinal(years + 1)]
+    any_of(["{years}", "{years - 1}", ordinal(years), ordinal(years + 1)])
   } else {
     []
   }

@@ -1,0 +1,186 @@
+// Every phrase of a register's wordings, kept once. Entries share most of their phrases, so an
+// entry needs only a few keys, each of which picks its choices for one or more slots.
+import ./alphabet { Symbol }
+import ./profile
+import ./register { PackedDate, Register, Row }
+import ./wordings { Family, Role }
+
+// A name with a longer phrase than this is left out, and its entries are `oversized`. The other
+// slots add under 200 symbols, so every wording here has under 1,000, which is what lanes.stet
+// needs.
+pub const longest_phrase = 400
+
+// No symbol has this code. It fills a lane whose phrase has ended, or that has no phrase.
+pub const padding: u8 = 63
+
+// The parts of an entry that decide its phrases. Every entry has the same key for `stock`.
+pub type Field = given | surname | birth_day | birth_year | death_day | death_year | age | stock
+
+pub type Keys = [u32; 8]
+
+pub table field_of(role: Role) -> Field {
+  :given      => :given
+  :surname    => :surname
+  :birth_numbers or :birth_day or :birth_month or :birth_day_after => :birth_day
+  :birth_year => :birth_year
+  :death_numbers or :death_day or :death_month or :death_day_after => :death_day
+  :death_year => :death_year
+  :age        => :age
+  :opening or :born or :died or :aged or :years => :stock
+}
+
+// A phrase's symbols start at `4 * first_quad`, and their codes at `first_quad`. Phrase 0 is empty.
+pub data Spelling { first_quad: u32, size: u32 }
+
+pub data Span { first: u32, end: u32 }
+
+pub type Lexicon {
+  pub readonly symbols: List<Symbol> = [' '; 4],
+  pub readonly quads: List<u32> = [0x0101_0101 * u32(padding)],  // Four codes, lowest byte first.
+  pub readonly phrases: List<Spelling> = [Spelling { first_quad: 0, size: 0 }],
+  pub readonly choices: List<Span> = [],  // The phrases that one key offers for one slot.
+  pub readonly choices_by_role: [Span; 18] = [Span { first: 0, end: 0 }; 18],
+  days: Numbering = Numbering.new(),
+  birth_years: Numbering = Numbering.new(),
+  death_years: Numbering = Numbering.new(),
+  ages: Numbering = Numbering.new(),
+}
+
+// Gives keys from 0 to the values that come up, so that tables by key have no holes.
+type Numbering { keys: List<u16>, size: u16 }
+
+const unnumbered: u16 = 0xffff
+
+fn Numbering.new() -> Numbering { Numbering { keys: [], size: 0 } }
+
+// Returns whether the value is new.
+fn Numbering.add(edit self, value: Size) -> Bool {
+  if value >= @keys.size { @keys.grow_to(value + 1, unnumbered) }
+  if @keys[value] != unnumbered { return false }
+  @keys[value] = @size
+  @size += 1
+  true
+}
+
+// Rows that have the same one of these values have the same phrases for its field.
+fn day_value(date: PackedDate) -> Size { 32 * Int(date.month) + date.day }
+
+fn birth_year_value(row: Row) -> Size {
+  if row.born.year != 0 { return 2 * Int(row.born.year) }
+  if row.age is some(age) { 2 * (Int(row.died.year) - age) + 1 } else { 0 }
+}
+
+fn age_value(row: Row) -> Size {
+  if row.age is some(age) { return 2 * Int(age) + 1 }
+  if row.born.year != 0 { 2 * (Int(row.died.year) - row.born.year) } else { 0 }
+}
+
+pub fn Lexicon.keys(self, row: Row) -> Keys {
+  [
+    row.given,
+    row.surname,
+    @days.keys[day_value(row.born)],
+    @birth_years.keys[birth_year_value(row)],
+    @days.keys[day_value(row.died)],
+    @death_years.keys[row.died.year],
+    @ages.keys[age_value(row)],
+    0,
+  ]
+}
+
+pub fn Lexicon.choice(self, keys: Keys, role: Role) -> Size {
+  Int(@choices_by_role[Int(role)].first) + keys[Int(field_of(role))]
+}
+
+pub fn Lexicon.symbols_of(self, phrase: u32) -> [Symbol] {
+  spelling = @phrases[phrase]
+  @symbols[4 * Int(spelling.first_quad)..][..spelling.size]
+}
+
+// Every entry has a surname, and only a given name may be missing.
+pub fn Lexicon.is_oversized(self, register: Register, row: Row) -> Bool {
+  @is_left_out(:surname, row.surname)
+    or (@is_left_out(:given, row.given) and not register.given_names[row.given].symbols.is_empty())
+}
+
+fn Lexicon.is_left_out(self, role: Role, key: u32) -> Bool {
+  phrases = @choices[@choices_by_role[Int(role)].first + key]
+  phrases.first == phrases.end
+}
+
+pub fn Lexicon.of(register: Register) -> Lexicon {
+  var lexicon = Lexicon {}, days = List<PackedDate>()
+  var births = List<Row>(), deaths = List<Row>(), ages = List<Row>()
+  for row in register.rows {
+    if lexicon.days.add(day_value(row.born)) { days.push(row.born) }
+    if lexicon.days.add(day_value(row.died)) { days.push(row.died) }
+    if lexicon.birth_years.add(birth_year_value(row)) { births.push(row) }
+    if lexicon.death_years.add(row.died.year) { deaths.push(row) }
+    if lexicon.ages.add(age_value(row)) { ages.push(row) }
+  }
+
+  for role in Role.all {
+    if role.is_stock() { lexicon.add_choices([role], [role], wordings.stock_forms) }
+  }
+
+  lexicon.add_choices([:given], register.given_names, name => wordings.given_forms(name.symbols))
+  lexicon.add_choices([:surname], register.surnames, name => wordings.surname_forms(name.symbols))
+  lexicon.add_choices([:birth_numbers, :death_numbers], days, day => {
+    wordings.number_forms(day.unpacked())
+  })
+
+  lexicon.add_choices([:birth_day, :birth_day_after, :death_day, :death_day_after], days, day => {
+    wordings.day_forms(day.unpacked())
+  })
+
+  lexicon.add_choices([:birth_month, :death_month], days, day => {
+    wordings.month_forms(day.unpacked())
+  })
+
+  lexicon.add_choices([:birth_year], births, row => wordings.birth_year_forms(row.life()))
+  lexicon.add_choices([:death_year], deaths, row => wordings.year_forms(row.life().died))
+  lexicon.add_choices([:age], ages, row => wordings.age_forms(row.life()))
+  lexicon
+}
+
+// Adds a choice for each key of a field, which all of these slots use.
+fn Lexicon.add_choices<T>(edit self, roles: [Role], keys: [T], forms_of: fn(T) -> List<Family>) {
+  first = u32(@choices.size)
+  for key in keys { @add_choice(forms_of(key)) }
+  for role in roles {
+    @choices_by_role[Int(role)] = Span { first, end: u32(@choices.size) }
+  }
+}
+
+fn Lexicon.add_choice(edit self, families: [Family]) {
+  first = u32(@phrases.size)
+  if families.all(family => longest(family.heads) + longest(family.tails) <= longest_phrase) {
+    for family in families {
+      for head in family.heads {
+        for tail in family.tails { @add_phrase(head, tail) }
+      }
+    }
+  }
+
+  @choices.push(Span { first, end: u32(@phrases.size) })
+}
+
+fn longest(texts: [Text]) -> Size { texts.max_by(text => text.size)?.size else 0 }
+
+fn Lexicon.add_phrase(edit self, head: Str, tail: Str) {
+  first = @symbols.size
+  for byte in head.bytes { @symbols.push(byte) }
+  for byte in tail.bytes { @symbols.push(byte) }
+  end = @symbols.size
+  @phrases.push(Spelling { first_quad: u32(@quads.size), size: u32(end - first) })
+  for at in first..end by 4 {
+    var quad: u32 = 0
+    for k in 0..4 {
+      quad |= u32(if at + k < end { profile.code(@symbols[at + k]) } else { padding }) << (8 * k)
+    }
+
+    @quads.push(quad)
+  }
+
+  @symbols.grow_to(4 * @quads.size, ' ')
+}

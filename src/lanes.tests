@@ -1,4 +1,7 @@
+import ./align
 import ./alphabet
+import ./search
+import ./wordings { Wordings }
 import ./plain
 import ./samples { Piece, Word }
 
@@ -7,7 +10,8 @@ type FewEntries = List<FewWords> where it.size <= 6
 type FewPieces = List<Piece> where it.size <= 12
 
 fn lane_scores(stone: Profile, register: [Wordings]) -> List<Int> {
-  Bank.new(register.size, at => register[at]).scores(stone)
+  keys = List.filled_by(register.size, at => [u32(at); 8])
+  search.lane_scores(stone, lexicon.of_wordings(register), keys)
 }
 
 test "every lane has the plain version's score" (pieces: FewPieces, entries: FewEntries) {
@@ -41,8 +45,8 @@ test "entries of every shape share a batch" {
   )
 }
 
-test "scores come back in the register's order, from any batch and any group" {
-  size = each(0, 1, lanes, lanes + 1, group_size + lanes + 1)
+test "scores come back in the register's order, from any batch" {
+  size = each(0, 1, lanes, lanes + 1, 1057)
   register = List.filled_by(size, at => {
     samples.wordings_of([(Role.all[at % 3], Word.all[at % 5]), (:age, Word.all[at % 7 % 5])])
   })
@@ -50,19 +54,21 @@ test "scores come back in the register's order, from any batch and any group" {
   expect_same_scores("FE EFZ E?9", register)
 }
 
-fn only_surname(size: Size) -> Wordings {
+// The longest wording that the lanes can be given.
+fn longest() -> Wordings {
   var slots = samples.wordings_of([]).slots
-  slots[Int(Role.surname)].push(alphabet.spell("E".repeat(size)))
+  for (role, size) in [(Role.given, 400), (Role.surname, 400), (Role.age, 200)] {
+    slots[Int(role)].push(alphabet.spell("E".repeat(size)))
+  }
+
   Wordings { slots }
 }
 
-test "the lowest scores fit the lanes, and longer wordings leave them" {
-  register = [max_lane_symbols, 3, max_lane_symbols + 1, 6000].map(size => only_surname(size))
-  expect Bank.new(4, at => register[at]).oversized.map(entry => entry.0) == [2, 3]
-  expect_same_scores(each("X", "EEE[...]", "EE[2]E"), register)
+test "the lowest scores fit the lanes" {
+  expect_same_scores(each("X", "EEE[...]", "EE[2]E"), [longest(), samples.wordings_of([])])
 }
 
 test "the highest scores fit the lanes" {
-  stone = Profile.of(samples.marks("E".repeat(max_lane_symbols)))
-  expect lane_scores(stone, [only_surname(max_lane_symbols)]) == [8 * max_lane_symbols - 12]
+  stone = Profile.of(samples.marks([400, 400, 200].map(size => "E".repeat(size)).join(" ")))
+  expect lane_scores(stone, [longest()]) == [8 * 1000 - 1]
 }

@@ -31,3 +31,15 @@ test "the slots besides the names add under 200 symbols" {
   own = Wordings.of(samples.entry(",A,3888-09-22,9888-09-22,"))
   expect own.slots.sum(phrases => phrases.map(phrase => phrase.size).max() else 0) < 200
 }
+
+// A lexicon in which every key of entry i is i, so that any slot can hold any phrases.
+pub fn of_wordings(entries: [Wordings]) -> Lexicon {
+  var lexicon = Lexicon {}
+  for role in Role.all {
+    lexicon.add_choices([role], entries, entry => [
+      Family { heads: entry.phrases(role).map(phrase => alphabet.text_of(phrase)) },
+    ])
+  }
+
+  lexicon
+}

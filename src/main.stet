@@ -5,12 +5,12 @@ import io
 import parallel
 import system
 import ./inscription { Transcript }
-import ./lanes { Bank }
+import ./lexicon { Lexicon }
 import ./profile { Profile }
 import ./register { Register }
 import ./report
+import ./search
 import ./verdict { Margin }
-import ./wordings { Wordings }
 
 // A core takes this many stones at a time.
 const stones_per_job = 8
@@ -53,23 +53,28 @@ fn run(options: Options) {
   transcripts = inscription.transcripts(text)
   check_stones(name, transcripts)
 
-  bank = Bank.new(entries.rows.size, at => Wordings.of(entries.entry(at)))
+  lexicon = Lexicon.of(entries)
   _ = cores.fold(
     transcripts.chunks(stones_per_job).list(),
     :in_order,
     0,
-    job => reports_on(job, entries, bank, options.margin),
+    job => reports_on(job, entries, lexicon, options.margin),
     (edit _, take reports) => Stdout.write(reports),
   )
 
   Console.print(report.legend)
 }
 
-fn reports_on(transcripts: [Transcript], entries: Register, bank: Bank, margin: Margin) -> Text {
+fn reports_on(
+  transcripts: [Transcript],
+  entries: Register,
+  lexicon: Lexicon,
+  margin: Margin,
+) -> Text {
   var reports = ""
   for transcript in transcripts {
     stone = transcript.parse() catch _ { panic("the stones were checked") }
-    scores = bank.scores(Profile.of(stone.marks))
+    scores = search.scores(Profile.of(stone.marks), entries, lexicon)
     finding = verdict.judge(stone.marks, entries, scores, margin)
     reports.add("{report.of_stone(transcript, stone, entries, finding)}\n")
   }

@@ -1,5 +1,6 @@
-import ./lanes { Bank }
+import ./lexicon { Lexicon }
 import ./samples
+import ./search
 
 // Returns the verdict, and the positions of the entries that are shown.
 fn outcome(
@@ -7,10 +8,10 @@ fn outcome(
   rows: [Str],
   margin: Margin = usual_margin,
 ) -> (Verdict, List<Size>) {
-  entries = rows.map(row => samples.entry(row))
+  register = samples.register_of(rows)
   marks = samples.marks(transcription)
-  scores = Bank.new(entries.size, at => Wordings.of(entries[at])).scores(Profile.of(marks))
-  finding = judge(marks, samples.register_of(rows), scores, margin)
+  scores = search.scores(Profile.of(marks), register, Lexicon.of(register))
+  finding = judge(marks, register, scores, margin)
   (finding.verdict, finding.candidates.map(candidate => candidate.index))
 }
 

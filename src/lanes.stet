@@ -3,7 +3,8 @@
 //
 // A symbol changes a score by at most 24, and a slot by at most 4 * 24. So a wording from the
 // lexicon stays within 26,000 of zero, and the wrapping operators below never wrap.
-import ./lexicon { Lexicon, padding }
+import ./lexicon { Lexicon }
+import ./pieces { padding }
 import ./profile { Fit, Profile }
 import ./wordings { Role }
 
@@ -16,6 +17,8 @@ pub const unreached: i16 = -30_000
 // slot needn't be touched if no phrase is worth trying in it. These are the costs that are left
 // out.
 pub const unused_costs = Role.all.sum(role => Int(role.unused))
+
+pub fn phrase_cost(role: Role) -> i16 { i16(role.used) - i16(role.unused) }
 
 pub type Row = [i16; lanes]
 
@@ -125,7 +128,7 @@ fn Aligner.make_room(edit self, surface: Surface) {
 inline fn begin_slot(sites: [Site], role: Role, best: [Row], edit start: [Row]) {
   require best.size == sites.size, start.size == sites.size
 
-  cost = i16(role.used) - i16(role.unused)
+  cost = phrase_cost(role)
   detour = i16(role.detour)
   var best_so_far = [unreached; lanes], previous = [unreached; lanes]
   for at, site in sites {
@@ -163,17 +166,18 @@ inline fn advance<n>(
     }
   }
 
+  edit by_kind = fits[..kinds.size]
   for index, kind in kinds {
     for r in 0..n {
       var found = [i8(0); lanes]
       for k in 0..lanes { found[k] = kind[Int(codes[r][k] & 63)] }
-      for k in 0..lanes { fits[index][r][k] = i16(found[k]) }
+      for k in 0..lanes { by_kind[index][r][k] = i16(found[k]) }
     }
   }
 
   var left = [[unreached; lanes]; n], corner = [unreached; lanes]
   for at, site in sites {
-    fit = fits[site.kind]
+    fit = by_kind[site.kind]
     var above = before[at], diagonal = corner
     corner = above
     for r in 0..n {

@@ -1,6 +1,7 @@
 // Every phrase of a register's wordings, kept once. Entries share most of their phrases, so an
 // entry needs only a few keys, each of which picks its choices for one or more slots.
 import ./alphabet { Symbol }
+import ./pieces { Collector, Lead, Node, Pieces, Sum, padding }
 import ./profile
 import ./register { PackedDate, Register, Row }
 import ./wordings { Family, Role }
@@ -9,9 +10,6 @@ import ./wordings { Family, Role }
 // slots add under 200 symbols, so every wording here has under 1,000, which is what lanes.stet
 // needs.
 pub const longest_phrase = 400
-
-// No symbol has this code. It fills a lane whose phrase has ended, or that has no phrase.
-pub const padding: u8 = 63
 
 // The parts of an entry that decide its phrases. Every entry has the same key for `stock`.
 pub type Field = given | surname | birth_day | birth_year | death_day | death_year | age | stock
@@ -30,16 +28,19 @@ pub table field_of(role: Role) -> Field {
 }
 
 // A phrase's symbols start at `4 * first_quad`, and their codes at `first_quad`. Phrase 0 is empty.
-pub data Spelling { first_quad: u32, size: u32 }
+pub data Spelling { first_quad: u32, size: u32, head: Node, tail: Node }
 
 pub data Span { first: u32, end: u32 }
 
 pub type Lexicon {
   pub readonly symbols: List<Symbol> = [' '; 4],
   pub readonly quads: List<u32> = [0x0101_0101 * u32(padding)],  // Four codes, lowest byte first.
-  pub readonly phrases: List<Spelling> = [Spelling { first_quad: 0, size: 0 }],
+  pub readonly phrases: List<Spelling> = [Spelling { first_quad: 0, size: 0, head: 0, tail: 0 }],
   pub readonly choices: List<Span> = [],  // The phrases that one key offers for one slot.
   pub readonly choices_by_role: [Span; 18] = [Span { first: 0, end: 0 }; 18],
+  pub readonly pieces: Pieces = Pieces {},
+  pub readonly families: List<Sum> = [],  // A choice, with the best head and tail of one family.
+  collector: Collector = Collector.new(),
   days: Numbering = Numbering.new(),
   birth_years: Numbering = Numbering.new(),
   death_years: Numbering = Numbering.new(),
@@ -140,25 +141,27 @@ pub fn Lexicon.of(register: Register) -> Lexicon {
   lexicon.add_choices([:birth_year], births, row => wordings.birth_year_forms(row.life()))
   lexicon.add_choices([:death_year], deaths, row => wordings.year_forms(row.life().died))
   lexicon.add_choices([:age], ages, row => wordings.age_forms(row.life()))
+  lexicon.finish()
   lexicon
 }
+
+fn Lexicon.finish(edit self) { @pieces = replace(edit @collector, Collector.new()).finish() }
 
 // Adds a choice for each key of a field, which all of these slots use.
 fn Lexicon.add_choices<T>(edit self, roles: [Role], keys: [T], forms_of: fn(T) -> List<Family>) {
   first = u32(@choices.size)
-  for key in keys { @add_choice(forms_of(key)) }
+  lead: Lead = if roles == [:given] { :opening } else { :slot }
+  for key in keys { @add_choice(lead, forms_of(key)) }
   for role in roles {
     @choices_by_role[Int(role)] = Span { first, end: u32(@choices.size) }
   }
 }
 
-fn Lexicon.add_choice(edit self, families: [Family]) {
+fn Lexicon.add_choice(edit self, lead: Lead, families: [Family]) {
   first = u32(@phrases.size)
   if families.all(family => longest(family.heads) + longest(family.tails) <= longest_phrase) {
     for family in families {
-      for head in family.heads {
-        for tail in family.tails { @add_phrase(head, tail) }
-      }
+      if not family.heads.is_empty() { @add_family(lead, family) }
     }
   }
 
@@ -167,12 +170,31 @@ fn Lexicon.add_choice(edit self, families: [Family]) {
 
 fn longest(texts: [Text]) -> Size { texts.max_by(text => text.size)?.size else 0 }
 
-fn Lexicon.add_phrase(edit self, head: Str, tail: Str) {
+fn Lexicon.add_family(edit self, lead: Lead, family: Family) {
+  heads = family.heads.map(head => @collector.node(lead, head))
+  tails = family.tails.map(tail => @collector.node(:piece, tail))
+  for head_at, head in family.heads {
+    for tail_at, tail in family.tails {
+      @phrases.push(Spelling {
+        first_quad: u32(@quads.size),
+        size: u32(head.size + tail.size),
+        head: heads[head_at],
+        tail: tails[tail_at],
+      })
+
+      @add_symbols(head, tail)
+    }
+  }
+
+  first = @collector.best_of(heads)
+  @families.push(Sum { to: u32(@choices.size), first, second: @collector.best_of(tails) })
+}
+
+fn Lexicon.add_symbols(edit self, head: Str, tail: Str) {
   first = @symbols.size
   for byte in head.bytes { @symbols.push(byte) }
   for byte in tail.bytes { @symbols.push(byte) }
   end = @symbols.size
-  @phrases.push(Spelling { first_quad: u32(@quads.size), size: u32(end - first) })
   for at in first..end by 4 {
     var quad: u32 = 0
     for k in 0..4 {

@@ -41,5 +41,6 @@ pub fn of_wordings(entries: [Wordings]) -> Lexicon {
     ])
   }
 
+  lexicon.finish()
   lexicon
 }

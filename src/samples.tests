@@ -94,3 +94,59 @@ pub fn register_with(people: [Person]) -> Register {
 
   register_of([rows.join("\n")])
 }
+
+pub table Opening | text: Str {
+  nothing         | ""
+  in_memory       | "IN MEMORY OF"
+  sacred          | "SACRED TO THE MEMORY OF"
+  other           | "OUR DEAR"
+}
+
+pub table Layout | text: Str {
+  in_words       | "DIED <day> <month> <year> AGED <age> YEARS"
+  with_of        | "WHO DEPARTED THIS LIFE <day>TH DAY OF <month> <year>"
+  in_numbers     | "B <day>.3.<birth> D 3.<day>.<year>"
+  with_birth     | "BORN <month> <birth> DIED <month> <day> <year>"
+  only_years     | "<birth> <year>"
+  in_numerals    | "MDCCCXLIII AET <age>"
+  undated        | "MAY HE REST"
+}
+
+// What has become of a stretch of the stone.
+pub table Wear | text: Str | width: Size {
+  one_lost     | "?"       | 1
+  few_lost     | "[3]"     | 3
+  misjudged    | "[4]"     | 7
+  many_lost    | "[14]"    | 14
+  broken       | "[...]"   | 9
+  doubtful     | "(3/O)"   | 1
+  misread      | "8"       | 1
+  missed       | ""        | 1
+}
+
+pub data Carving { opening: Opening, layout: Layout, day: u8, wear: List<(u8, Wear)> }
+
+// A worn stone that may be this person's.
+pub fn stone_for(person: Person, carving: Carving) -> List<Mark> {
+  (day, month) = [(3, "MARCH"), (27, "MAR"), (22, "SEPTEMBER"), (12, "DECR")][carving.day % 4]
+  dates = carving.layout.text
+    .replace("<day>", "{day}")
+    .replace("<month>", month)
+    .replace("<year>", "{person.death_year()}")
+    .replace("<birth>", "{person.birth_year()}")
+    .replace("<age>", "{(person.age else 70) % 80}")
+  text = "{carving.opening.text} {person.given.text} {person.surname.text} {dates}"
+
+  var worn = "", at: Size = 0
+  while at < text.size {
+    if carving.wear.first_where(spot => spot.0 % text.size == at) is some((_, wear)) {
+      worn.add(wear.text)
+      at += wear.width
+    } else {
+      worn.push(text[at])
+      at += 1
+    }
+  }
+
+  marks(worn)
+}

@@ -1,0 +1,37 @@
+// Aligns the stock words alone, as if the stone were nobody's.
+import ./lanes { Aligner, Bundle, Row, Surface, lanes }
+import ./lexicon { Lexicon }
+import ./wordings { Role }
+
+// These have a score for each seam.
+pub data Stock {
+  opening: List<i16>,  // The column after the opening, which is the same for every entry.
+  earned: List<i16>,   // The most that the stock words can earn up to here.
+}
+
+// What the stock words earn for anyone whose name is lost in a gap.
+pub fn Stock.score(self) -> Int { @earned[@earned.size - 1] }
+
+pub simd fn Stock.of(surface: Surface, lexicon: Lexicon, edit aligner: Aligner) -> Stock {
+  var column = List<Row>.filled(surface.sites.size, [0; lanes])
+  var scores = List.filled(column.size, i16(0)), opening = List<i16>()
+  for role in Role.all {
+    if not role.is_stock() { continue }
+
+    // With only one wording to align, each of a slot's phrases can have a lane.
+    phrases = lexicon.choices[lexicon.choice([0; 8], role)]
+    var bundle: Bundle = [0; lanes]
+    for phrase in phrases.first..phrases.end { bundle[phrase - phrases.first] = phrase }
+    aligner.add_slot(surface, lexicon, role, [bundle], phrases.end - phrases.first, 0, edit column)
+    for at, edit row in column {
+      var best = row[0]
+      for k in 0..lanes { best = max(best, row[k]) }
+      (scores[at], row) = (best, [best; lanes])
+    }
+
+    if role == :opening { opening = scores }
+  }
+
+  for at in 1..scores.size { scores[at] = max(scores[at], scores[at - 1]) }
+  Stock { opening, earned: scores }
+}

@@ -104,11 +104,7 @@ fn register_with(died: Date) -> Register {
 
 fn dying(died: Date) -> Entry { register_with(died).entry(0) }
 
-fn judged(marks: [Mark], died: Date) -> Finding {
-  entry = dying(died)
-  score = align.score(Profile.of(marks), Wordings.of(entry))
-  verdict.judge(marks, register_with(died), [score], verdict.usual_margin)
-}
+fn judged(marks: [Mark], died: Date) -> Finding { samples.finding(marks, register_with(died)) }
 
 fn stone(date: Str) -> List<Mark> { samples.marks("NATHANIEL PEMBERTON\nDIED {date}") }
 

@@ -2,6 +2,10 @@
 import ./dates { ClearDate }
 import ./register { Date, Life }
 
+pub fn is_possible(clear_dates: [ClearDate], life: Life) -> Bool {
+  not clear_dates.any(date => contradicts(date, life))
+}
+
 pub fn contradicts(date: ClearDate, life: Life) -> Bool {
   // No stone bears a year after its owner's death.
   claim if date.year is some(year) and year > life.died.year { result }

@@ -1,6 +1,5 @@
 import ./align
 import ./alphabet
-import ./search
 import ./wordings { Wordings }
 import ./plain
 import ./samples { Piece, Word }
@@ -10,8 +9,29 @@ type FewEntries = List<FewWords> where it.size <= 6
 type FewPieces = List<Piece> where it.size <= 12
 
 fn lane_scores(stone: Profile, register: [Wordings]) -> List<Int> {
-  keys = List.filled_by(register.size, at => [u32(at); 8])
-  search.lane_scores(stone, lexicon.of_wordings(register), keys)
+  lexicon = lexicon.of_wordings(register)
+  surface = Surface.of(stone)
+  var aligner = Aligner.new(), scores = List<Int>()
+  for first in 0..register.size by lanes {
+    width = min(lanes, register.size - first)
+    var column = List<Row>.filled(surface.sites.size, [0; lanes])
+    for role in Role.all {
+      var bundles = List<Bundle>()
+      for lane in 0..width {
+        span = lexicon.choices[lexicon.choice([u32(first + lane); 8], role)]
+        bundles.grow_to(span.end - span.first, [0; lanes])
+        for phrase in span.first..span.end { bundles[phrase - span.first][lane] = phrase }
+      }
+
+      aligner.add_slot(surface, lexicon, role, bundles, width, 0, edit column)
+    }
+
+    for lane in 0..width {
+      scores.push((column.map(row => row[lane]).max() else 0) - unused_costs)
+    }
+  }
+
+  scores
 }
 
 test "every lane has the plain version's score" (pieces: FewPieces, entries: FewEntries) {

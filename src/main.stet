@@ -5,11 +5,9 @@ import io
 import parallel
 import system
 import ./inscription { Transcript }
-import ./lexicon { Lexicon }
-import ./profile { Profile }
 import ./register { Register }
 import ./report
-import ./search
+import ./search { Catalog, Searcher }
 import ./verdict { Margin }
 
 // A core takes this many stones at a time.
@@ -53,30 +51,24 @@ fn run(options: Options) {
   transcripts = inscription.transcripts(text)
   check_stones(name, transcripts)
 
-  lexicon = Lexicon.of(entries)
+  catalog = Catalog.of(entries)
   _ = cores.fold(
     transcripts.chunks(stones_per_job).list(),
     :in_order,
     0,
-    job => reports_on(job, entries, lexicon, options.margin),
+    job => reports_on(job, catalog, options.margin),
     (edit _, take reports) => Stdout.write(reports),
   )
 
   Console.print(report.legend)
 }
 
-fn reports_on(
-  transcripts: [Transcript],
-  entries: Register,
-  lexicon: Lexicon,
-  margin: Margin,
-) -> Text {
-  var reports = ""
+fn reports_on(transcripts: [Transcript], catalog: Catalog, margin: Margin) -> Text {
+  var reports = "", searcher = Searcher.new()
   for transcript in transcripts {
     stone = transcript.parse() catch _ { panic("the stones were checked") }
-    scores = search.scores(Profile.of(stone.marks), entries, lexicon)
-    finding = verdict.judge(stone.marks, entries, scores, margin)
-    reports.add("{report.of_stone(transcript, stone, entries, finding)}\n")
+    finding = searcher.finding(catalog, stone.marks, margin)
+    reports.add("{report.of_stone(transcript, stone, catalog.register, finding)}\n")
   }
 
   reports

@@ -1,7 +1,4 @@
-import ./align
-import ./profile { Profile }
 import ./samples
-import ./wordings { Wordings }
 
 table Scrap    | text: Str {
   john         | "JOHN"
@@ -33,16 +30,7 @@ fn printed(transcription: Str, entries: Register) -> Text {
   file = "== A\n{transcription}"
   transcript = inscription.transcripts(file)[0]
   stone = transcript.parse()
-  scores = List.filled_by(entries.rows.size, at => {
-    align.score(Profile.of(stone.marks), Wordings.of(entries.entry(at)))
-  })
-
-  of_stone(
-    transcript,
-    stone,
-    entries,
-    verdict.judge(stone.marks, entries, scores, verdict.usual_margin),
-  )
+  of_stone(transcript, stone, entries, samples.finding(stone.marks, entries))
 }
 
 fn without_brackets(line: Str) -> Text {

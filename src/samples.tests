@@ -2,6 +2,8 @@
 import ./alphabet
 import ./inscription { Mark }
 import ./register { Entry, Register }
+import ./search { Catalog, Searcher }
+import ./verdict { Finding, Margin }
 import ./wordings { Phrase, Role, Wordings }
 
 // Takes rows with the columns given, surname, born, died and age.
@@ -13,6 +15,15 @@ pub fn entry(row: Str) -> Entry { register_of([row]).entry(0) }
 
 pub fn marks(transcription: Str) -> List<Mark> {
   inscription.transcripts("== test\n{transcription}")[0].parse().marks
+}
+
+pub fn finding(
+  marks: [Mark],
+  register: Register,
+  margin: Margin = verdict.usual_margin,
+) -> Finding {
+  var searcher = Searcher.new()
+  searcher.finding(Catalog.of(register), marks, margin)
 }
 
 // Generated stones and wordings use few symbols, so that they often match. E and F look alike.

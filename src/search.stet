@@ -1,46 +1,164 @@
-// Scores a stone against a whole register.
+// Finds the entries that may be shown for a stone. Every entry gets a bound, and they're scored
+// from the highest bound down, until no bound that's left is within the margin of the best score.
 import ./align
-import ./lanes { Aligner, Bundle, Row, Surface, lanes, unused_costs }
-import ./lexicon { Keys, Lexicon }
+import ./batch { Batch, Course, Runner }
+import ./conflicts
+import ./dates
+import ./inscription { Mark }
+import ./lanes { Aligner, lanes }
+import ./lexicon { Lexicon }
 import ./profile { Profile }
 import ./register { Register }
+import ./relay { Relay, Scored }
+import ./sieve { Shortfalls, Sieve }
+import ./verdict { Finding, Margin, Match }
 import ./wordings { Role, Wordings }
 
-// Returns each entry's score, in the register's order.
-pub fn scores(stone: Profile, register: Register, lexicon: Lexicon) -> List<Int> {
-  var scores = lane_scores(stone, lexicon, register.rows.map(row => lexicon.keys(row)))
-  for index, row in register.rows {
-    if lexicon.is_oversized(register, row) {
-      scores[index] = align.score(stone, Wordings.of(register.entry(index)))
-    }
-  }
+// These only affect the time that a search takes. Entries are picked in bands of bounds, and the
+// first few are tried roughly, to get a floor for the rest.
+const band_width = 6
+const enough_to_try = 4
+const rough_beam = 8
 
-  scores
+// A register that's ready to be searched.
+pub type Catalog { pub readonly register: Register, lexicon: Lexicon, sieve: Sieve }
+
+pub fn Catalog.of(take register: Register) -> Catalog {
+  lexicon = Lexicon.of(register)
+  sieve = Sieve.of(register, lexicon)
+  Catalog { register, lexicon, sieve }
 }
 
-pub fn lane_scores(stone: Profile, lexicon: Lexicon, entries: [Keys]) -> List<Int> {
-  surface = Surface.of(stone)
-  var aligner = Aligner.new(), scores = List<Int>(), bundles = List<Bundle>()
-  for batch in entries.chunks(lanes) {
-    var column = List<Row>.filled(surface.sites.size, [0; lanes])
-    for role in Role.all {
-      bundles.clear()
-      for lane, keys in batch {
-        span = lexicon.choices[lexicon.choice(keys, role)]
-        bundles.grow_to(span.end - span.first, [0; lanes])
-        for phrase in span.first..span.end { bundles[phrase - span.first][lane] = phrase }
-      }
+// Room to work in, which can be used for one stone after another.
+pub type Searcher { aligner: Aligner, relay: Relay, batch: Batch }
 
-      aligner.add_slot(surface, lexicon, role, bundles, batch.size, 0, edit column)
-    }
+pub fn Searcher.new() -> Searcher {
+  Searcher { aligner: Aligner.new(), relay: Relay.new(), batch: Batch.new() }
+}
 
-    var top = copy column[0]
-    for row in column {
-      for k in 0..lanes { top[k] = max(top[k], row[k]) }
-    }
+data Query {
+  catalog: read Catalog,
+  stone: read Profile,
+  course: read Course,
+  shortfalls: read Shortfalls,
+  least: Int,  // Nobody is shown unless someone has this score.
+  margin: Margin,
+}
 
-    for lane in 0..batch.size { scores.push(top[lane] - unused_costs) }
+pub fn Searcher.finding(edit self, catalog: Catalog, marks: [Mark], margin: Margin) -> Finding {
+  stone = Profile.of(marks)
+  course = Course.of(stone, catalog.lexicon, edit @aligner)
+  shortfalls = catalog.sieve.shortfalls(course.bounds)
+  base = course.stock.score()
+  query = Query { catalog, stone, course, shortfalls, least: base + verdict.points_to_name, margin }
+
+  clear_dates = dates.find(marks)
+  var found = @near_best(query, [])
+  if found.max_by(entry => entry.alignment.score) is some(best)
+      and not is_possible(query, clear_dates, best.index) {
+    found.append(@near_best(query, clear_dates))
   }
 
-  scores
+  found.sort_by_int(entry => entry.index)
+  found.dedup_by(entry => entry.index)
+  verdict.judge(marks, clear_dates, catalog.register, base, found, margin)
+}
+
+fn is_possible(query: Query, clear_dates: [dates.ClearDate], index: Size) -> Bool {
+  conflicts.is_possible(clear_dates, query.catalog.register.life(index))
+}
+
+// Of the entries that none of these dates contradicts, returns those within the margin of the best,
+// or none if the best has too low a score.
+fn Searcher.near_best(edit self, query: Query, clear_dates: [dates.ClearDate]) -> List<Match> {
+  var scored = List<Scored>()
+  for index in query.catalog.sieve.oversized {
+    if is_possible(query, clear_dates, index) {
+      scored.push(Scored { index, score: align.score(query.stone, wordings_of(query, index)) })
+    }
+  }
+
+  // The score that the best is known to have, or else needs.
+  var best = highest(scored, query.least)
+  var picked = List<u32>(), has_tried = false
+  var high = query.shortfalls.highest(), width = band_width
+  while high >= max(best - query.margin, query.shortfalls.lowest()) {
+    low = max(high - width + 1, max(best - query.margin, query.shortfalls.lowest()))
+    earlier = picked.size
+    query.catalog.sieve.pick(query.shortfalls, low, high, edit picked)
+    if not clear_dates.is_empty() {
+      picked.retain(index => is_possible(query, clear_dates, index))
+    }
+
+    high = low - 1
+    width = if picked.size - earlier < lanes { 2 * width } else { band_width }
+
+    if not has_tried and (picked.size >= enough_to_try or earlier > 0) {
+      best = max(best, @rough_best(query, picked.first_items(lanes)))
+      has_tried = true
+    }
+
+    if picked.size > lanes {
+      best = @score_all(query, picked, best, edit scored)
+      picked.clear()
+    }
+  }
+
+  best = @score_all(query, picked, best, edit scored)
+  if not scored.any(entry => entry.score >= query.least) { return [] }
+  scored.retain(entry => entry.score >= best - query.margin)
+  scored.map(entry => {
+    alignment = align.trace_best(query.stone, wordings_of(query, entry.index))
+    if alignment.score != entry.score { panic("the lanes and align.stet give the same score") }
+    Match { index: entry.index, alignment }
+  })
+}
+
+fn highest(scored: [Scored], so_far: Int) -> Int {
+  max(scored.max_by(entry => entry.score)?.score else so_far, so_far)
+}
+
+fn wordings_of(query: Query, index: Size) -> Wordings {
+  Wordings.of(query.catalog.register.entry(index))
+}
+
+fn runner_for(query: Query, index: u32, floor: Int) -> Runner {
+  keys = query.catalog.lexicon.keys(query.catalog.register.rows[index])
+  query.course.runner(index, keys, floor)
+}
+
+// Returns a score that one of these entries is sure to reach.
+fn Searcher.rough_best(edit self, query: Query, entries: [u32]) -> Int {
+  @batch.start(query.course, entries.map(index => runner_for(query, index, query.least)))
+  for role in Role.all[1..] {
+    @batch.add_slot(query.course, role, edit @aligner, rough_beam)
+  }
+
+  @batch.scores()[..entries.size].max() else panic("there's an entry to try")
+}
+
+// Adds those entries that may be within the margin of the best, and returns the best score so far.
+fn Searcher.score_all(
+  edit self,
+  query: Query,
+  entries: [u32],
+  best_before: Int,
+  edit scored: List<Scored>,
+) -> Int {
+  var best = best_before, runners = List<Runner>()
+  for part in entries.chunks(16 * lanes) {
+    runners.clear()
+    for index in part {
+      runner = runner_for(query, index, best - query.margin)
+      if not runner.is_out() { runners.push(runner) }
+    }
+
+    earlier = scored.size
+    @relay.add(query.course, runners, edit @aligner, edit scored)
+    best = highest(scored[earlier..], best)
+  }
+
+  earlier = scored.size
+  @relay.finish(query.course, edit @aligner, edit scored)
+  highest(scored[earlier..], best)
 }

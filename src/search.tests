@@ -1,9 +1,61 @@
-import ./samples
+import ./samples { Carving, Person }
+
+// The plain version, which aligns every entry a number at a time.
+fn plain_finding(marks: [Mark], register: Register, margin: Margin) -> Finding {
+  stone = Profile.of(marks)
+  base = align.score(stone, Wordings.of_nobody()) + Role.given.unused + Role.surname.unused
+  everyone = List.filled_by(register.rows.size, index => Match {
+    index,
+    alignment: align.trace_best(stone, Wordings.of(register.entry(index))),
+  })
+
+  verdict.judge(marks, dates.find(marks), register, base, everyone, margin)
+}
+
+fn expect_plain_findings(stones: [List<Mark>], register: Register, margin: Margin) {
+  catalog = Catalog.of(register)
+  var searcher = Searcher.new()
+  for marks in stones {
+    expect searcher.finding(catalog, marks, margin) == plain_finding(marks, register, margin)
+  }
+}
+
+type FewPeople = List<Person> where it.size <= 8
+
+test "a search finds what aligning every entry does" (
+  owner: Person,
+  others: FewPeople,
+  carvings: [Carving; 2],
+  is_registered: Bool,
+  widening: u8?,
+) {
+  register = samples.register_with(if is_registered { others + [owner] } else { others })
+  stones = carvings.map(carving => samples.stone_for(owner, carving))
+  expect_plain_findings(stones, register, verdict.usual_margin + (widening else 0))
+}
+
+test "so it does when hundreds are close" {
+  given = ["John", "Joan", "Mary Ann", "James"]
+  rows = List.filled_by(150, at => {
+    born = if at % 3 == 0 { "{1770 + at % 7}-03-{1 + at % 28}" } else { "" }
+    died = "{1838 + at % 11}-{1 + at % 5}-{1 + at % 9}"
+    "{given[at % 4]},{["Marsh", "March", "Fox"][at / 50]},{born},{died},{60 + at % 13}"
+  })
+
+  (transcription, margin) = each(
+    ("J[3] MAR[2] D[3] [2] MAR[2] 184?", verdict.usual_margin),
+    ("IN MEMORY OF [9]RSH 177? [3]3", 30),
+    ("JOAN MARSH DIED 2 FEB 1840", verdict.usual_margin),
+    ("J[3] FOX 1843", Int.max_value()),
+  )
+
+  register = samples.register_of([rows.join("\n")])
+  expect_plain_findings([samples.marks(transcription)], register, margin)
+}
 
 test "a name that's too long for the lanes is scored too" {
   rows = [400, 3, 401, 6000].map(size => ",{"E".repeat(size)},,1843,")
   register = samples.register_of([rows.join("\n")])
-  stone = Profile.of(samples.marks(each("X", "EEE[...]", "EE[2]E")))
-  expect scores(stone, register, Lexicon.of(register))
-    == List.filled_by(4, at => align.score(stone, Wordings.of(register.entry(at))))
+  stone = samples.marks(each("X 1843", "EEE[...]", "EE[2]E"))
+  expect_plain_findings([stone], register, Int.max_value())
 }

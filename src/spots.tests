@@ -1,14 +1,9 @@
-import ./profile { Profile }
 import ./samples
-import ./wordings { Wordings }
 
 // Returns the column at which the spot starts, and why it was chosen.
 fn spot(transcription: Str, rows: [Str]) -> (Int, Purpose)? {
-  entries = rows.map(row => samples.entry(row))
   marks = samples.marks(transcription)
-  scores = entries.map(entry => align.score(Profile.of(marks), Wordings.of(entry)))
-  chosen =
-    try choose(marks, verdict.judge(marks, samples.register_of(rows), scores, verdict.usual_margin))
+  chosen = try choose(marks, samples.finding(marks, samples.register_of(rows)))
   (marks[chosen.first].place.column, chosen.purpose)
 }
 

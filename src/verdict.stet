@@ -4,9 +4,8 @@ import ./conflicts { contradicts }
 import ./dates { ClearDate }
 import ./doubts { Doubt }
 import ./inscription { Mark }
-import ./profile { Profile, letter_points, mistake_cost }
-import ./register { Entry, Life, Register }
-import ./wordings { Role, Wordings }
+import ./profile { letter_points, mistake_cost }
+import ./register { Life, Register }
 import ./worn_months { Word, is_misfit }
 
 // Entries within this many points of the best are its rivals. One slip of a volunteer's could
@@ -16,7 +15,7 @@ pub type Margin = Int where it >= usual_margin
 
 // The points that an entry needs, beyond what the stock words earn, to be worth naming at all, and
 // to be a confident match.
-const points_to_name = 3 * letter_points
+pub const points_to_name = 3 * letter_points
 const points_to_trust = 8 * letter_points
 
 pub data Candidate {
@@ -29,11 +28,22 @@ pub type Verdict = nobody | rivals | contradicted | doubtful(Doubt) | worn_month
 
 pub data Finding { verdict: Verdict, candidates: List<Candidate> }
 
-// `scores` has each entry's alignment score.
-pub fn judge(marks: [Mark], register: Register, scores: [Int], margin: Margin) -> Finding {
-  require scores.size == register.rows.size
+// An entry that a search has found, with its best wording.
+pub data Match { index: Size, alignment: Alignment }
 
-  // A confident match is one entry, which no clear date contradicts and no other entry is close to.
+// `matches` has the entries that may be shown, in the register's order, and it may have others too.
+// `base` is what the stone's stock words earn for anyone whose name is lost in a gap.
+pub fn judge(
+  marks: [Mark],
+  clear_dates: [ClearDate],
+  register: Register,
+  base: Int,
+  take matches: List<Match>,
+  margin: Margin,
+) -> Finding {
+  proved require clear_dates == dates.find(marks)
+
+  // A confident match is one entry, which no clear date contradicts and no other match is close to.
   claim if result.verdict == :confident { result.candidates.size == 1 }
   claim if result.verdict == :confident {
     every date in dates.find(marks) {
@@ -42,9 +52,9 @@ pub fn judge(marks: [Mark], register: Register, scores: [Int], margin: Margin) -
   }
 
   claim if result.verdict == :confident {
-    every other in 0..scores.size {
-      other == result.candidates[0].index
-        or scores[other] < scores[result.candidates[0].index] - margin
+    every other in old matches {
+      other.index == result.candidates[0].index
+        or other.alignment.score < result.candidates[0].alignment.score - margin
     }
   }
 
@@ -60,45 +70,48 @@ pub fn judge(marks: [Mark], register: Register, scores: [Int], margin: Margin) -
     }
   }
 
-  // If anyone is shown, so is every entry that's within the margin of the best.
+  // If anyone is shown, so is every match that's within the margin of the best.
   claim (result.verdict == :nobody) == result.candidates.is_empty()
   claim if result.verdict != :nobody {
-    every index in 0..scores.size {
-      if is_near_best(scores, index, margin) {
-        any shown in result.candidates { shown.index == index }
+    every at in 0..(old matches).size {
+      if is_near_best(scores_of(old matches), at, margin) {
+        any shown in result.candidates { shown.index == (old matches)[at].index }
       }
     }
   }
 
-  stone = Profile.of(marks)
-  clear_dates = dates.find(marks)
-  base = base_score(stone)
-  is_possible = register.rows.map(row => not clear_dates.any(date => contradicts(date, row.life())))
+  scores = scores_of(matches)
+  is_possible = matches.map(entry => conflicts.is_possible(clear_dates, register.life(entry.index)))
   shown = shortlist(scores, is_possible, base + points_to_name, margin)
-  candidates = shown.map(index => Candidate {
-    index,
-    alignment: traced(stone, register.entry(index), scores[index]),
-    conflict: clear_dates.first_where(date => contradicts(date, register.life(index))),
+  candidates = shown.map(at => Candidate {
+    index: matches[at].index,
+    alignment: matches[at].alignment,
+    conflict: clear_dates.first_where(date => contradicts(date, register.life(matches[at].index))),
   })
 
   verdict: Verdict = match shown {
     [] => :nobody
     [only] if not is_possible[only] => :contradicted
     [only] if scores[only] < base + points_to_trust => :doubtful(:little_read)
-    [only] => match doubts.find(
-      marks,
-      clear_dates,
-      register.entry(only),
-      candidates[0].alignment,
-      register,
-    ) {
-      some(doubt) => :doubtful(doubt)
-      none => by_worn_months(marks, register.life(only), candidates[0].alignment)
-    }
+    [_] => of_only(marks, clear_dates, register, candidates[0])
     else => :rivals
   }
 
   Finding { verdict, candidates }
+}
+
+fn scores_of(matches: [Match]) -> List<Int> { matches.map(entry => entry.alignment.score) }
+
+fn of_only(
+  marks: [Mark],
+  clear_dates: [ClearDate],
+  register: Register,
+  only: Candidate,
+) -> Verdict {
+  match doubts.find(marks, clear_dates, register.entry(only.index), only.alignment, register) {
+    some(doubt) => :doubtful(doubt)
+    none => by_worn_months(marks, register.life(only.index), only.alignment)
+  }
 }
 
 // The last test of a match that's otherwise confident.
@@ -138,15 +151,4 @@ fn shortlist(scores: [Int], is_possible: [Bool], least: Int, margin: Margin) -> 
   })
 
   shown.sorted_by(index => -scores[index])
-}
-
-// What the stone's stock words earn for anyone whose name is lost in a gap.
-fn base_score(stone: Profile) -> Int {
-  align.score(stone, Wordings.of_nobody()) + Role.given.unused + Role.surname.unused
-}
-
-fn traced(stone: Profile, entry: Entry, score: Int) -> Alignment {
-  alignment = align.trace_best(stone, Wordings.of(entry))
-  if alignment.score != score { panic("the lanes and align.stet give the same score") }
-  alignment
 }

@@ -1,6 +1,4 @@
-import ./lexicon { Lexicon }
 import ./samples
-import ./search
 
 // Returns the verdict, and the positions of the entries that are shown.
 fn outcome(
@@ -8,10 +6,7 @@ fn outcome(
   rows: [Str],
   margin: Margin = usual_margin,
 ) -> (Verdict, List<Size>) {
-  register = samples.register_of(rows)
-  marks = samples.marks(transcription)
-  scores = search.scores(Profile.of(marks), register, Lexicon.of(register))
-  finding = judge(marks, register, scores, margin)
+  finding = samples.finding(samples.marks(transcription), samples.register_of(rows), margin)
   (finding.verdict, finding.candidates.map(candidate => candidate.index))
 }
 

@@ -68,9 +68,20 @@ pub type Step =
   | parting               // A cell is the space between two phrases.
   | aside                 // A cell is outside the wording.
 
-// `steps[i]` has the steps for mark i's cells, and for symbols that are added just after them.
-// `leading` has those that are added before the first mark.
-pub data Alignment { score: Int, leading: List<Step>, steps: List<List<Step>> }
+// The steps in their order on the stone. `starts` says where each mark's begin, and then where the
+// last one's end.
+pub data Alignment { score: Int, steps: List<Step>, starts: List<u32> }
+
+// The steps for a mark's cells, and for symbols that are added just after them.
+pub fn Alignment.at(self, mark: Size) -> [Step] { @steps[@starts[mark]..@starts[mark + 1]] }
+
+// The steps for symbols that are added before the first mark.
+pub fn Alignment.leading(self) -> [Step] { @steps[..@starts[0]] }
+
+// The steps for each mark.
+pub fn Alignment.by_mark(self) -> List<[Step]> {
+  List.filled_by(@starts.size - 1, mark => @at(mark))
+}
 
 pub fn Step.role(self) -> Role? {
   match self {
@@ -179,15 +190,15 @@ fn Walk.to_previous_phrase(edit self, stone: Profile, before: [Int], role: Role,
 }
 
 fn Walk.into_alignment(self, stone: Profile, score: Int) -> Alignment {
-  mark_count = if stone.cells.last() is some(cell) { cell.mark + 1 } else { 0 }
-  var alignment = Alignment { score, leading: [], steps: List.filled(mark_count, List<Step>()) }
+  var alignment = Alignment { score, steps: [], starts: [] }
   for (seam, step) in reverse @steps {
-    if seam == 0 {
-      alignment.leading.push(step)
-    } else {
-      alignment.steps[stone.cells[seam - 1].mark].push(step)
+    if seam > 0 and stone.cells[seam - 1].mark == alignment.starts.size {
+      alignment.starts.push(u32(alignment.steps.size))
     }
+
+    alignment.steps.push(step)
   }
 
+  alignment.starts.push(u32(alignment.steps.size))
   alignment
 }

@@ -42,7 +42,7 @@ test "the traced steps spell a real wording, cover every cell and add up to the 
   stone = Profile.of(samples.stone_of(pieces))
   choices = samples.wordings_of(words)
   alignment = trace_best(stone, choices)
-  steps = alignment.leading + alignment.steps.flat_map(of_mark => of_mark)
+  steps = alignment.leading() + alignment.by_mark().flat_map(of_mark => copy of_mark)
 
   var total = 0, at: Size = 0, spelled = List.filled(Role.all.size, List<Symbol>())
   for index, step in steps {

@@ -25,13 +25,13 @@ pub fn find(
   alignment: Alignment,
   register: Register,
 ) -> Doubt? {
-  steps = alignment.steps
+  steps = alignment.by_mark()
   given = stretch_of(steps, :given) else return :name_unread
   surname = stretch_of(steps, :surname) else return :name_unread
 
   if count_read(marks, steps, given) == 0 { return :name_unread }
   if 2 * count_read(marks, steps, surname) < entry.surname.size { return :name_unread }
-  if not alignment.leading.is_empty() and not marks[0].is_gap() { return :name_differs }
+  if not alignment.leading().is_empty() and not marks[0].is_gap() { return :name_differs }
   if differs(marks, steps, given) or differs(marks, steps, surname) { return :name_differs }
 
   // MARY ANN SMITH isn't Mary Jane Smith, but MARY WIFE OF JOHN SMITH may be.
@@ -58,13 +58,13 @@ fn is_letter(mark: Mark) -> Bool { not mark.is_gap() and not mark.is_space() }
 // The marks that a phrase touches, from `first` up to `end`.
 data Stretch { first: Size, end: Size }
 
-fn stretch_of(steps: [List<Step>], role: Role) -> Stretch? {
+fn stretch_of(steps: [[Step]], role: Role) -> Stretch? {
   first = try steps.find_where(of_mark => of_mark.any(step => step.role() == role))
   last = try steps.find_last_where(of_mark => of_mark.any(step => step.role() == role))
   Stretch { first, end: last + 1 }
 }
 
-fn count_read(marks: [Mark], steps: [List<Step>], stretch: Stretch) -> Int {
+fn count_read(marks: [Mark], steps: [[Step]], stretch: Stretch) -> Int {
   var count = 0
   for at in stretch.first..stretch.end {
     if is_letter(marks[at]) and is_as_read(marks[at], steps[at]) { count += 1 }
@@ -80,7 +80,7 @@ fn is_as_read(mark: Mark, steps: [Step]) -> Bool {
 
 // Weather can explain a letter that looks like another, but not one that's unlike it, missing or
 // left over. Those may be the difference between two names, as in JOAN and JOHN.
-fn differs(marks: [Mark], steps: [List<Step>], stretch: Stretch) -> Bool {
+fn differs(marks: [Mark], steps: [[Step]], stretch: Stretch) -> Bool {
   if marks.get(stretch.first - 1) is some(mark)
       and is_letter(mark)
       and steps[stretch.first - 1].has(:aside) {
@@ -111,7 +111,7 @@ fn differs(marks: [Mark], steps: [List<Step>], stretch: Stretch) -> Bool {
 // Clear dates have their own rule. This catches the rest, such as the wrong age or century.
 fn has_stray_number(
   marks: [Mark],
-  steps: [List<Step>],
+  steps: [[Step]],
   clear_dates: [ClearDate],
   entry: Entry,
 ) -> Bool {

@@ -12,12 +12,12 @@ pub fn restored_text(marks: [Mark], alignment: Alignment) -> List<u8> {
   claim not ends_in_bracket(result)
 
   var text = List<u8>()
-  add_note(edit text, addition(alignment.leading))
+  add_note(edit text, addition(alignment.leading()))
   for at, mark in marks {
     invariant not ends_in_bracket(text) and unbracketed(text) == clearly_read(marks[..at])
 
     if mark.reading is :clear(symbol) { add_byte(edit text, symbol) }
-    for note in notes(mark, alignment.steps[at]) {
+    for note in notes(mark, alignment.at(at)) {
       invariant not ends_in_bracket(text) and unbracketed(text) == clearly_read(marks[..at + 1])
 
       add_note(edit text, note)

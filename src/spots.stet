@@ -53,7 +53,7 @@ fn most_telling(marks: [Mark], candidates: [Candidate]) -> Spot? {
 fn outcomes_at(mark: Mark, at: Size, candidates: [Candidate]) -> List<Outcome> {
   var groups = Map<Text, List<Size>>()
   for candidate in candidates {
-    if expected(mark, candidate.alignment.steps[at]) is some(text) {
+    if expected(mark, candidate.alignment.at(at)) is some(text) {
       groups.get_or_insert(text, []).push(candidate.index)
     }
   }
@@ -81,7 +81,7 @@ const padding = ascii_set(" .")
 
 // The worn spot that hides the largest share of a name, or else the most of the entry's letters.
 fn most_restored(marks: [Mark], candidate: Candidate) -> Spot? {
-  roles = candidate.alignment.steps.map(steps => own_roles(steps))
+  roles = candidate.alignment.by_mark().map(steps => own_roles(steps))
   given_size = roles.sum(here => here.count(role => role == :given))
   surname_size = roles.sum(here => here.count(role => role == :surname))
   ranks = List.filled_by(marks.size, at => {
@@ -97,7 +97,7 @@ fn most_restored(marks: [Mark], candidate: Candidate) -> Spot? {
 
   at = try ranks.find_max_by(rank => rank)
   if ranks[at] == (0, 0) { return none }
-  text = try expected(marks[at], candidate.alignment.steps[at])
+  text = try expected(marks[at], candidate.alignment.at(at))
   Spot { first: at, last: at, purpose: :confirm(text) }
 }
 
@@ -113,7 +113,7 @@ fn widest_unexplained(marks: [Mark], candidates: [Candidate]) -> Spot? {
   gaps = List.filled_by(marks.size, at => at).filter(at => {
     marks[at].is_gap()
       and (candidates.is_empty()
-        or candidates.any(candidate => candidate.alignment.steps[at].has(:aside)))
+        or candidates.any(candidate => candidate.alignment.at(at).has(:aside)))
   })
 
   at = try gaps.max_by(at => if marks[at].reading is :gap(_, most) {

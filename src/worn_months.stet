@@ -1,5 +1,5 @@
 // Finds a worn word that looks like a month, but can't be one that fits the entry.
-import ./align { Alignment, Step }
+import ./align { Alignment }
 import ./conflicts { contradicts }
 import ./dates { ClearDate }
 import ./inscription { Mark }
@@ -29,7 +29,7 @@ pub fn is_misfit(marks: [Mark], word: Word, life: Life, alignment: Alignment) ->
   letters = marks[word.first..word.end]
   clear_count = letters.count(mark => not mark.is_worn())
   if clear_count < least_clear_letters or clear_count == letters.size { return false }
-  if is_in_name(letters, alignment.steps[word.first..word.end]) { return false }
+  if is_in_name(marks, word, alignment) { return false }
 
   possible = months.that_fit(letters)
   not possible.is_empty()
@@ -39,10 +39,10 @@ pub fn is_misfit(marks: [Mark], word: Word, life: Life, alignment: Alignment) ->
 }
 
 // Only the letters decide, since a gap may hold both the end of a name and what follows it.
-fn is_in_name(letters: [Mark], steps: [List<Step>]) -> Bool {
-  for at, mark in letters {
-    is_named = steps[at].any(step => step.role() is some(:given | :surname))
-    if not mark.is_gap() and not is_named { return false }
+fn is_in_name(marks: [Mark], word: Word, alignment: Alignment) -> Bool {
+  for at in word.first..word.end {
+    is_named = alignment.at(at).any(step => step.role() is some(:given | :surname))
+    if not marks[at].is_gap() and not is_named { return false }
   }
 
   true

@@ -81,20 +81,25 @@ pub simd fn Batch.take_over(edit self, other: Batch, arrivals: [(u8, Runner)]) {
   }
 }
 
-// A `beam` gives up on whatever is more than that far behind a runner's best so far. That's
-// quicker, but it may give any entry less than its score.
+// To go `roughly` is to give up on whatever is more than `beam` behind a runner's best so far.
+// That's quicker, but it may give any entry less than its score.
+pub type Pace = roughly | exactly | traced
+
+const beam = 8
+
 pub simd fn Batch.add_slot(
   edit self,
   course: Course,
   role: Role,
   edit aligner: Aligner,
-  beam: Int = no_beam,
+  pace: Pace = :exactly,
 ) {
   var needs = [i16(32_767); lanes], count: Size = 0
   for lane, edit runner in @runners {
     if runner.is_out() { continue }
 
-    slack = min(Int(runner.peak) - runner.need, beam)
+    slack =
+      min(Int(runner.peak) - runner.need, if pace == :roughly { beam } else { Int.max_value() })
     needs[lane] = i16(max(runner.peak - slack, unreached))
     choice = course.lexicon.choice(runner.keys, role)
     most = course.bounds.of_slot(choice, role)
@@ -117,6 +122,7 @@ pub simd fn Batch.add_slot(
     @bundles[..count],
     width,
     @from,
+    pace == :traced,
     edit @column,
   )
   for edit bundle in @bundles[..count] { bundle = [0; lanes] }
@@ -124,8 +130,6 @@ pub simd fn Batch.add_slot(
   peaks = peaks_of(@column[@from..], earned[@from..])
   for lane, edit runner in @runners { runner.peak = peaks[lane] }
 }
-
-pub const no_beam = 1 << 32
 
 // Gives a lane the phrases that may gain at least `least`, in their order, and returns their
 // number.
@@ -174,4 +178,20 @@ pub simd fn Batch.scores(self) -> Row {
   }
 
   top
+}
+
+// The first seam at which each lane has its score.
+pub simd fn Batch.ends(self) -> [u32; lanes] {
+  var top = [unreached; lanes], ends = [u32(0); lanes]
+  for at in @from..@column.size {
+    row = @column[at]
+    seam = u32(at)
+    for k in 0..lanes {
+      ends[k] = if row[k] > top[k] { seam } else { ends[k] }
+    }
+
+    for k in 0..lanes { top[k] = max(top[k], row[k]) }
+  }
+
+  ends
 }

@@ -3,9 +3,12 @@
 //
 // A symbol changes a score by at most 24, and a slot by at most 4 * 24. So a wording from the
 // lexicon stays within 26,000 of zero, and the wrapping operators below never wrap.
+import hint
+import masks
 import ./lexicon { Lexicon }
 import ./pieces { padding }
 import ./profile { Fit, Profile }
+import ./trail { Move, Start, Trail }
 import ./wordings { Role }
 
 pub const lanes = 32
@@ -30,7 +33,12 @@ pub data Site { kind: u32 = 0, skip: i16 = 0, can_part: Bool = false, extra: i16
 
 // A stone, as the lanes read it. Most of its cells have the same fits as another, so a symbol is
 // looked up once for each kind of cell.
-pub type Surface { pub readonly sites: List<Site>, pub readonly kinds: List<[Fit; 64]> }
+pub type Surface {
+  pub readonly sites: List<Site>,
+  pub readonly kinds: List<[Fit; 64]>,
+  pub readonly marks: List<u32>,  // The mark that each cell is part of.
+  pub readonly mark_count: Size,
+}
 
 pub fn Surface.of(stone: Profile) -> Surface {
   var sites = List<Site>(), kinds: List<[Fit; 64]> = [with_padding([0; 64])]
@@ -47,7 +55,8 @@ pub fn Surface.of(stone: Profile) -> Surface {
     sites.push(site)
   }
 
-  Surface { sites, kinds }
+  marks = stone.cells.map(cell => u32(cell.mark))
+  Surface { sites, kinds, marks, mark_count: marks.last().map(last => Int(last) + 1) else 0 }
 }
 
 // Padding leaves a lane as it was, without a test in the loop: it's free at a seam, and in a cell
@@ -59,6 +68,7 @@ fn with_padding(take fits: [Fit; 64]) -> [Fit; 64] {
 
 // Room for the columns inside a slot.
 pub type Aligner {
+  pub trail: Trail = Trail.new(),
   start: List<Row> = [],
   column: List<Row> = [],
   spare: List<Row> = [],
@@ -68,7 +78,8 @@ pub type Aligner {
 pub fn Aligner.new() -> Aligner { Aligner {} }
 
 // Turns the column before a slot into the one after it. Only the first `width` lanes have phrases,
-// and none of those starts before the seam `from`.
+// and none of those starts before the seam `from`. If it `is_traced`, the slot is added to the
+// trail.
 pub simd fn Aligner.add_slot(
   edit self,
   surface: Surface,
@@ -77,6 +88,7 @@ pub simd fn Aligner.add_slot(
   bundles: [Bundle],
   width: Size,
   from: Size,
+  is_traced: Bool,
   edit column: [Row],
 ) {
   require width <= lanes, column.size == surface.sites.size
@@ -84,8 +96,14 @@ pub simd fn Aligner.add_slot(
   sites = surface.sites[from..]
   edit best = column[from..]
   @make_room(surface)
-  begin_slot(sites, role, best, edit @start[..sites.size])
+  if is_traced { @trail.begin_slot(role, from) }
+
+  trail_size = if is_traced { sites.size } else { 0 }
+  edit starts = @trail.starts.next(trail_size, Start { parted: 0, joined: 0, is_high: 0 })
+  begin_slot(sites, role, best, edit @start[..sites.size], is_traced, edit starts)
   for bundle in bundles {
+    if is_traced { @trail.begin_bundle(bundle) }
+
     var first_quads = [u32(0); lanes], sizes = [u32(0); lanes], longest: u32 = 0
     for k in 0..width {
       spelling = lexicon.phrases[bundle[k]]
@@ -102,15 +120,35 @@ pub simd fn Aligner.add_slot(
       swap(edit @column, edit @spare)
       before = if done == 0 { @start[..sites.size] } else { @spare[..sites.size] }
       edit after = @column[..sites.size]
-      match longest - done {
-        1 => advance<1>(sites, surface.kinds, quads, before, edit after, edit @fits)
-        2 => advance<2>(sites, surface.kinds, quads, before, edit after, edit @fits)
-        3 => advance<3>(sites, surface.kinds, quads, before, edit after, edit @fits)
-        else => advance<4>(sites, surface.kinds, quads, before, edit after, edit @fits)
+      count = Int(longest) - done
+      edit moves = @trail.moves.next(trail_size, [Move { added: 0, paired: 0 }; 4])
+      if is_traced {
+        add_symbols<1>(
+          surface.kinds,
+          sites,
+          quads,
+          count,
+          before,
+          edit after,
+          edit @fits,
+          edit moves,
+        )
+      } else {
+        add_symbols<0>(
+          surface.kinds,
+          sites,
+          quads,
+          count,
+          before,
+          edit after,
+          edit @fits,
+          edit moves,
+        )
       }
     }
 
-    end_phrase(sites, bundle, @column[..sites.size], edit best)
+    edit wins = @trail.wins.next(trail_size, 0)
+    end_phrase(sites, bundle, @column[..sites.size], edit best, is_traced, edit wins)
   }
 }
 
@@ -125,8 +163,17 @@ fn Aligner.make_room(edit self, surface: Surface) {
 }
 
 // Works out where the slot's phrases can start.
-inline fn begin_slot(sites: [Site], role: Role, best: [Row], edit start: [Row]) {
-  require best.size == sites.size, start.size == sites.size
+inline fn begin_slot(
+  sites: [Site],
+  role: Role,
+  best: [Row],
+  edit start: [Row],
+  is_traced: Bool,
+  edit trail: [Start],
+) {
+  require best.size == sites.size,
+    start.size == sites.size,
+    not is_traced or trail.size == sites.size
 
   cost = phrase_cost(role)
   detour = i16(role.detour)
@@ -136,26 +183,57 @@ inline fn begin_slot(sites: [Site], role: Role, best: [Row], edit start: [Row]) 
 
     // If this cell can't be a space, crossing it is made worse than a detour, so it's never chosen.
     parting = if site.can_part { 0 } else { detour + 1 }
-    var reached = [i16(0); lanes]
+    var reached = [i16(0); lanes], parted = [i16(0); lanes]
     for k in 0..lanes {
-      best_so_far[k] = max(best_so_far[k], here[k])
-      reached[k] = max(max(here[k], previous[k] -% parting), best_so_far[k] -% detour)
+      parted[k] = previous[k] -% parting
+      reached[k] = max(max(here[k], parted[k]), best_so_far[k] -% detour)
+    }
+
+    if is_traced {
+      trail[at] = Start {
+        parted: masks.bitmask_x32(k => reached[k] == parted[k]),
+        joined: masks.bitmask_x32(k => reached[k] == here[k]),
+        is_high: masks.bitmask_x32(k => here[k] > best_so_far[k]),
+      }
     }
 
     for k in 0..lanes { start[at][k] = reached[k] -% (site.edge +% cost) }
+    for k in 0..lanes { best_so_far[k] = max(best_so_far[k], here[k]) }
     previous = here
   }
 }
 
-// Adds the first n symbols of each lane's quad to its phrase, in one pass over the stone.
-inline fn advance<n>(
-  sites: [Site],
+// Adds up to four symbols of each lane's quad to its phrase. `traced` is 1 or 0.
+simd fn add_symbols<traced>(
   kinds: [[Fit; 64]],
+  sites: [Site],
+  quads: [u32; lanes],
+  count: Int,
+  before: [Row],
+  edit after: [Row],
+  edit fits: [[Row; 4]],
+  edit trail: [[Move; 4]],
+) {
+  hint.no_inline()
+  match count {
+    1 => advance<1, traced>(kinds, sites, quads, before, edit after, edit fits, edit trail)
+    2 => advance<2, traced>(kinds, sites, quads, before, edit after, edit fits, edit trail)
+    3 => advance<3, traced>(kinds, sites, quads, before, edit after, edit fits, edit trail)
+    else => advance<4, traced>(kinds, sites, quads, before, edit after, edit fits, edit trail)
+  }
+}
+
+// Adds n symbols in one pass over the stone.
+inline fn advance<n, traced>(
+  kinds: [[Fit; 64]],
+  sites: [Site],
   quads: [u32; lanes],
   before: [Row],
   edit after: [Row],
   edit fits: [[Row; 4]],
+  edit trail: [[Move; 4]],
 ) {
+  require traced == 0 or trail.size == sites.size
   require n <= 4, before.size == sites.size, after.size == sites.size, fits.size >= kinds.size
 
   var codes = [[u8(0); lanes]; n], is_symbol = [[i16(0); lanes]; n]
@@ -181,10 +259,18 @@ inline fn advance<n>(
     var above = before[at], diagonal = corner
     corner = above
     for r in 0..n {
-      var here = [i16(0); lanes]
+      var paired = [i16(0); lanes], added = [i16(0); lanes], here = [i16(0); lanes]
       for k in 0..lanes {
-        placed = max(diagonal[k] +% fit[r][k], above[k] -% (site.extra & is_symbol[r][k]))
-        here[k] = max(placed, left[r][k] -% site.skip)
+        paired[k] = diagonal[k] +% fit[r][k]
+        added[k] = above[k] -% (site.extra & is_symbol[r][k])
+        here[k] = max(max(paired[k], added[k]), left[r][k] -% site.skip)
+      }
+
+      if traced == 1 {
+        trail[at][r] = Move {
+          added: masks.bitmask_x32(k => here[k] == added[k]),
+          paired: masks.bitmask_x32(k => here[k] == paired[k]),
+        }
       }
 
       diagonal = left[r]
@@ -196,8 +282,17 @@ inline fn advance<n>(
   }
 }
 
-inline fn end_phrase(sites: [Site], bundle: Bundle, ended: [Row], edit best: [Row]) {
-  require ended.size == sites.size, best.size == sites.size
+inline fn end_phrase(
+  sites: [Site],
+  bundle: Bundle,
+  ended: [Row],
+  edit best: [Row],
+  is_traced: Bool,
+  edit wins: [u32],
+) {
+  require ended.size == sites.size,
+    best.size == sites.size,
+    not is_traced or wins.size == sites.size
 
   // A lane that has no phrase is held down to the lowest score, so it keeps what it had.
   var ceiling = [i16(0); lanes]
@@ -206,11 +301,10 @@ inline fn end_phrase(sites: [Site], bundle: Bundle, ended: [Row], edit best: [Ro
   }
 
   for at, site in sites {
-    var row = best[at]
-    for k in 0..lanes {
-      row[k] = max(row[k], min(ended[at][k] -% site.edge, ceiling[k]))
-    }
-
+    var row = best[at], score = [i16(0); lanes]
+    for k in 0..lanes { score[k] = min(ended[at][k] -% site.edge, ceiling[k]) }
+    if is_traced { wins[at] = masks.bitmask_x32(k => score[k] > row[k]) }
+    for k in 0..lanes { row[k] = max(row[k], score[k]) }
     best[at] = row
   }
 }

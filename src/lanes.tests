@@ -23,7 +23,7 @@ fn lane_scores(stone: Profile, register: [Wordings]) -> List<Int> {
         for phrase in span.first..span.end { bundles[phrase - span.first][lane] = phrase }
       }
 
-      aligner.add_slot(surface, lexicon, role, bundles, width, 0, edit column)
+      aligner.add_slot(surface, lexicon, role, bundles, width, 0, false, edit column)
     }
 
     for lane in 0..width {

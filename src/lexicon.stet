@@ -6,10 +6,10 @@ import ./profile
 import ./register { PackedDate, Register, Row }
 import ./wordings { Family, Role }
 
-// A name with a longer phrase than this is left out, and its entries are `oversized`. The other
-// slots add under 200 symbols, so every wording here has under 1,000, which is what lanes.stet
-// needs.
-pub const longest_phrase = 400
+// No wording here has more symbols than this, so that its scores fit the lanes. A name that has a
+// longer phrase is left out, and its entries are `oversized`. The other slots add under 200.
+pub const longest_wording = 1000
+const longest_phrase = (longest_wording - 200) / 2
 
 // The parts of an entry that decide its phrases. Every entry has the same key for `stock`.
 pub type Field = given | surname | birth_day | birth_year | death_day | death_year | age | stock

@@ -5,7 +5,7 @@ import ./batch { Batch, Course, Runner }
 import ./conflicts
 import ./dates
 import ./inscription { Mark }
-import ./lanes { Aligner, lanes }
+import ./lanes { Aligner, lanes, unreached }
 import ./lexicon { Lexicon }
 import ./profile { Profile }
 import ./register { Register }
@@ -18,7 +18,6 @@ import ./wordings { Role, Wordings }
 // first few are tried roughly, to get a floor for the rest.
 const band_width = 6
 const enough_to_try = 4
-const rough_beam = 8
 
 // A register that's ready to be searched.
 pub type Catalog { pub readonly register: Register, lexicon: Lexicon, sieve: Sieve }
@@ -71,15 +70,17 @@ fn is_possible(query: Query, clear_dates: [dates.ClearDate], index: Size) -> Boo
 // Of the entries that none of these dates contradicts, returns those within the margin of the best,
 // or none if the best has too low a score.
 fn Searcher.near_best(edit self, query: Query, clear_dates: [dates.ClearDate]) -> List<Match> {
-  var scored = List<Scored>()
-  for index in query.catalog.sieve.oversized {
-    if is_possible(query, clear_dates, index) {
-      scored.push(Scored { index, score: align.score(query.stone, wordings_of(query, index)) })
-    }
-  }
+  var found = List<Match>(), scored = List<Scored>()
 
   // The score that the best is known to have, or else needs.
-  var best = highest(scored, query.least)
+  var best = query.least
+  for index in query.catalog.sieve.oversized {
+    if not is_possible(query, clear_dates, index) { continue }
+    alignment = align.trace_best(query.stone, Wordings.of(query.catalog.register.entry(index)))
+    best = max(best, alignment.score)
+    found.push(Match { index, alignment })
+  }
+
   var picked = List<u32>(), has_tried = false
   var high = query.shortfalls.highest(), width = band_width
   while high >= max(best - query.margin, query.shortfalls.lowest()) {
@@ -104,22 +105,21 @@ fn Searcher.near_best(edit self, query: Query, clear_dates: [dates.ClearDate]) -
     }
   }
 
-  best = @score_all(query, picked, best, edit scored)
-  if not scored.any(entry => entry.score >= query.least) { return [] }
-  scored.retain(entry => entry.score >= best - query.margin)
-  scored.map(entry => {
-    alignment = align.trace_best(query.stone, wordings_of(query, entry.index))
-    if alignment.score != entry.score { panic("the lanes and align.stet give the same score") }
-    Match { index: entry.index, alignment }
-  })
+  // The last few are traced as they're scored, and come first, since they may raise the best.
+  var runners = picked.map(index => runner_for(query, index, best - query.margin))
+  for entry in scored {
+    if entry.score >= best - query.margin {
+      runners.push(runner_for(query, u32(entry.index), entry.score))
+    }
+  }
+
+  for part in runners.chunks(lanes) { best = @trace_all(query, part, best, edit found) }
+  found.retain(entry => entry.alignment.score >= best - query.margin)
+  if found.any(entry => entry.alignment.score >= query.least) { found } else { [] }
 }
 
 fn highest(scored: [Scored], so_far: Int) -> Int {
   max(scored.max_by(entry => entry.score)?.score else so_far, so_far)
-}
-
-fn wordings_of(query: Query, index: Size) -> Wordings {
-  Wordings.of(query.catalog.register.entry(index))
 }
 
 fn runner_for(query: Query, index: u32, floor: Int) -> Runner {
@@ -130,9 +130,7 @@ fn runner_for(query: Query, index: u32, floor: Int) -> Runner {
 // Returns a score that one of these entries is sure to reach.
 fn Searcher.rough_best(edit self, query: Query, entries: [u32]) -> Int {
   @batch.start(query.course, entries.map(index => runner_for(query, index, query.least)))
-  for role in Role.all[1..] {
-    @batch.add_slot(query.course, role, edit @aligner, rough_beam)
-  }
+  for role in Role.all[1..] { @batch.add_slot(query.course, role, edit @aligner, :roughly) }
 
   @batch.scores()[..entries.size].max() else panic("there's an entry to try")
 }
@@ -161,4 +159,37 @@ fn Searcher.score_all(
   earlier = scored.size
   @relay.finish(query.course, edit @aligner, edit scored)
   highest(scored[earlier..], best)
+}
+
+// Adds those runners that are within the margin of the best, and returns the best score so far.
+fn Searcher.trace_all(
+  edit self,
+  query: Query,
+  runners: [Runner],
+  best_before: Int,
+  edit found: List<Match>,
+) -> Int {
+  course = query.course
+  @aligner.trail.rewind()
+  @batch.start(course, runners)
+  for role in Role.all[1..] { @batch.add_slot(course, role, edit @aligner, :traced) }
+
+  scores = @batch.scores()
+  ends = @batch.ends()
+  best = max(best_before, scores[..runners.size].max() else unreached)
+  for lane, runner in runners {
+    if scores[lane] < best - query.margin { continue }
+    alignment = @aligner.trail.trace(
+      course.surface,
+      course.lexicon,
+      course.stock.opening_lanes,
+      lane,
+      ends[lane],
+      scores[lane],
+    )
+
+    found.push(Match { index: runner.index, alignment })
+  }
+
+  best
 }

@@ -1,20 +1,25 @@
 // Aligns the stock words alone, as if the stone were nobody's.
+import masks
 import ./lanes { Aligner, Bundle, Row, Surface, lanes }
 import ./lexicon { Lexicon }
 import ./wordings { Role }
 
 // These have a score for each seam.
 pub data Stock {
-  opening: List<i16>,  // The column after the opening, which is the same for every entry.
-  earned: List<i16>,   // The most that the stock words can earn up to here.
+  opening: List<i16>,       // The column after the opening, which is the same for every entry.
+  opening_lanes: List<u8>,  // The first of its phrases to have that score.
+  earned: List<i16>,        // The most that the stock words can earn up to here.
 }
 
 // What the stock words earn for anyone whose name is lost in a gap.
 pub fn Stock.score(self) -> Int { @earned[@earned.size - 1] }
 
+// Begins the aligner's trail afresh, with the opening.
 pub simd fn Stock.of(surface: Surface, lexicon: Lexicon, edit aligner: Aligner) -> Stock {
   var column = List<Row>.filled(surface.sites.size, [0; lanes])
   var scores = List.filled(column.size, i16(0)), opening = List<i16>()
+  var opening_lanes = List<u8>()
+  aligner.trail.clear()
   for role in Role.all {
     if not role.is_stock() { continue }
 
@@ -22,10 +27,15 @@ pub simd fn Stock.of(surface: Surface, lexicon: Lexicon, edit aligner: Aligner) 
     phrases = lexicon.choices[lexicon.choice([0; 8], role)]
     var bundle: Bundle = [0; lanes]
     for phrase in phrases.first..phrases.end { bundle[phrase - phrases.first] = phrase }
-    aligner.add_slot(surface, lexicon, role, [bundle], phrases.end - phrases.first, 0, edit column)
+    width = phrases.end - phrases.first
+    aligner.add_slot(surface, lexicon, role, [bundle], width, 0, role == :opening, edit column)
     for at, edit row in column {
       var best = row[0]
       for k in 0..lanes { best = max(best, row[k]) }
+      if role == :opening {
+        opening_lanes.push(u8(masks.bitmask_x32(k => row[k] == best).trailing_zeros()))
+      }
+
       (scores[at], row) = (best, [best; lanes])
     }
 
@@ -33,5 +43,5 @@ pub simd fn Stock.of(surface: Surface, lexicon: Lexicon, edit aligner: Aligner) 
   }
 
   for at in 1..scores.size { scores[at] = max(scores[at], scores[at - 1]) }
-  Stock { opening, earned: scores }
+  Stock { opening, opening_lanes, earned: scores }
 }

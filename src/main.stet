@@ -63,12 +63,13 @@ fn run(options: Options) {
   Console.print(report.legend)
 }
 
-fn reports_on(transcripts: [Transcript], catalog: Catalog, margin: Margin) -> Text {
-  var reports = "", searcher = Searcher.new()
+fn reports_on(transcripts: [Transcript], catalog: Catalog, margin: Margin) -> List<u8> {
+  var reports = List<u8>(), searcher = Searcher.new()
   for transcript in transcripts {
     stone = transcript.parse() catch _ { panic("the stones were checked") }
     finding = searcher.finding(catalog, stone.marks, margin)
-    reports.add("{report.of_stone(transcript, stone, catalog.register, finding)}\n")
+    report.add_stone(edit reports, transcript, stone, catalog.register, finding)
+    reports.push('\n')
   }
 
   reports

@@ -42,12 +42,6 @@ pub type Register {
 
 pub data BadRegister { line: Int, message: Text }
 
-pub fn Date.text(self) -> Text {
-  month = @month else return "{@year}"
-  month_and_year = "{time.month_names[month - 1]} {@year}"
-  if @day is some(day) { "{day} {month_and_year}" } else { month_and_year }
-}
-
 // The years in which this person can have been born, if the register gives a birth or an age.
 pub fn Life.birth_years(self) -> (Int, Int)? {
   if @born is some(born) { return (born.year, born.year) }

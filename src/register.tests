@@ -36,7 +36,7 @@ test "columns are found by name, and others are ignored" {
 test "a birth is known from its date, or else from the age" {
   entries = entries_of("{header}A,B,1700-02-29,1743,40\nA,B,,1743,40\nA,B,,1743,")
   expect entries.map(entry => entry.life.birth_years()) == [(1700, 1700), (1702, 1703), none]
-  expect entries[0].life.born?.text() == "29 February 1700"
+  expect entries[0].life.born == Date { year: 1700, month: 2, day: 29 }
 }
 
 test "a bad row is refused, with its line" {

@@ -1,7 +1,8 @@
 // Words a finding for the person at the terminal.
+import time
 import unicode
 import ./inscription { Mark, Stone, Transcript }
-import ./register { Entry, Register }
+import ./register { Date, Register }
 import ./restore
 import ./spots { Outcome, Spot }
 import ./verdict { Candidate, Finding }
@@ -11,24 +12,21 @@ pub const legend = """
   [=a] is what the register has in place of the letter before, and [+a] is missing on the stone.
   """
 
-pub fn of_stone(
+pub fn add_stone(
+  edit out: List<u8>,
   transcript: Transcript,
   stone: Stone,
   register: Register,
   finding: Finding,
-) -> Text {
-  var text = "== {stone.label}\n{headline(finding)}\n"
-  for candidate in finding.candidates {
-    text.add(of_candidate(stone.marks, register.entry(candidate.index), candidate))
-  }
+) {
+  out.extend("== {stone.label}\n{headline(finding)}\n")
+  for candidate in finding.candidates { add_candidate(edit out, stone.marks, register, candidate) }
 
   if spots.choose(stone.marks, finding) is some(spot) {
-    text.add(of_spot(transcript, stone, register, spot))
+    out.extend(of_spot(transcript, stone, register, spot))
   } else if finding.verdict is :rivals {
-    text.add("  Nothing on the stone is likely to tell them apart.\n")
+    out.extend("  Nothing on the stone is likely to tell them apart.\n")
   }
-
-  text
 }
 
 fn headline(finding: Finding) -> Text {
@@ -42,19 +40,48 @@ fn headline(finding: Finding) -> Text {
   }
 }
 
-fn of_candidate(marks: [Mark], entry: Entry, candidate: Candidate) -> Text {
-  var text = "  {entry.id}: {entry.name}"
-  if entry.life.born is some(born) { text.add(", born {born.text()}") }
-  text.add(", died {entry.life.died.text()}")
-  if entry.life.age is some(age) { text.add(", aged {age}") }
-  text.add(" (score {candidate.alignment.score})\n")
-  text.add("    {restore.restored_text(marks, candidate.alignment).utf8_lossy()}\n")
-  if candidate.conflict is some(date) {
-    read = inscription.outline(marks[date.first..date.end])
-    text.add("    Contradicted: the stone clearly reads {read}.\n")
+fn add_candidate(edit out: List<u8>, marks: [Mark], register: Register, candidate: Candidate) {
+  row = register.rows[candidate.index]
+  given = register.given_names[row.given].text
+  out.extend("  ")
+  out.extend(register.id(candidate.index))
+  out.extend(": ")
+  out.extend(given)
+  if not given.is_empty() { out.push(' ') }
+  out.extend(register.surnames[row.surname].text)
+
+  life = row.life()
+  if life.born is some(born) { add_date(edit out, ", born ", born) }
+  add_date(edit out, ", died ", life.died)
+  if life.age is some(age) {
+    out.extend(", aged ")
+    out.extend_number(age, 10)
   }
 
-  text
+  out.extend(" (score ")
+  out.extend_number(candidate.alignment.score, 10)
+  out.extend(")\n    ")
+  out.extend(restore.restored_text(marks, candidate.alignment))
+  out.push('\n')
+  if candidate.conflict is some(date) {
+    read = inscription.outline(marks[date.first..date.end])
+    out.extend("    Contradicted: the stone clearly reads {read}.\n")
+  }
+}
+
+inline fn add_date(edit out: List<u8>, label: Str, date: Date) {
+  out.extend(label)
+  if date.month is some(month) {
+    if date.day is some(day) {
+      out.extend_number(day, 10)
+      out.push(' ')
+    }
+
+    out.extend(time.month_names[month - 1])
+    out.push(' ')
+  }
+
+  out.extend_number(date.year, 10)
 }
 
 // Quotes the line of the transcription, and underlines the spot.

@@ -30,7 +30,9 @@ fn printed(transcription: Str, entries: Register) -> Text {
   file = "== A\n{transcription}"
   transcript = inscription.transcripts(file)[0]
   stone = transcript.parse()
-  of_stone(transcript, stone, entries, samples.finding(stone.marks, entries))
+  var out = List<u8>()
+  add_stone(edit out, transcript, stone, entries, samples.finding(stone.marks, entries))
+  out.utf8_lossy()
 }
 
 fn without_brackets(line: Str) -> Text {
@@ -61,4 +63,16 @@ test "every rival is printed, however many there are" {
 test "the underline allows for tabs and accents, and stops at the line's end" {
   text = printed("JOHN SMITH\nE\u{301}\t27 MAY\n1843", samples.register_of(rows[..1]))
   expect text.contains("line 3, column 4:\n    E\u{301} 27 MAY\n      ^^^^^^\n")
+}
+
+test "an entry is printed with just the parts that the register has" {
+  (row, line) = each(
+    (
+      "John,Smith,1700-02-29,1743-03,43",
+      "John Smith, born 29 February 1700, died March 1743, aged 43",
+    ),
+    (",Smith,,1743,", "Smith, died 1743"),
+  )
+
+  expect printed("JOHN SMITH 1743", samples.register_of([row])).contains("  line 2: {line} (score ")
 }

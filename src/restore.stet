@@ -2,6 +2,7 @@
 import ./align { Alignment, Step }
 import ./alphabet { Symbol }
 import ./inscription { Mark }
+import ./wordings { Role }
 
 // A byte that can't open or close a bracket.
 type NoteByte = u8 where it != '[' and it != ']' and it < 128
@@ -12,15 +13,26 @@ pub fn restored_text(marks: [Mark], alignment: Alignment) -> List<u8> {
   claim not ends_in_bracket(result)
 
   var text = List<u8>()
-  add_note(edit text, addition(alignment.leading()))
+  text.reserve(2 * alignment.steps.size)
+  add_additions(edit text, alignment.leading())
   for at, mark in marks {
     invariant not ends_in_bracket(text) and unbracketed(text) == clearly_read(marks[..at])
 
-    if mark.reading is :clear(symbol) { add_byte(edit text, symbol) }
-    for note in notes(mark, alignment.at(at)) {
-      invariant not ends_in_bracket(text) and unbracketed(text) == clearly_read(marks[..at + 1])
+    steps = alignment.at(at)
+    match mark.reading {
+      :clear(symbol) => {
+        add_byte(edit text, symbol)
+        if align.paired_symbol(steps) is some(wanted) and wanted != symbol {
+          add_note(edit text, ['=', wanted])
+        }
 
-      add_note(edit text, note)
+        if steps.size > 1 { add_additions(edit text, steps) }
+      }
+      :doubtful(choices) => {
+        add_choices(edit text, choices, align.paired_symbol(steps))
+        add_additions(edit text, steps)
+      }
+      :gap(_, _) | :open_gap => add_filling(edit text, steps)
     }
   }
 
@@ -61,69 +73,94 @@ fn add_byte(edit text: List<u8>, byte: u8) {
   text.push(byte)
 }
 
-fn add_note(edit text: List<u8>, note: Str) {
+fn add_inside(edit text: List<u8>, byte: u8) {
+  proved require ends_in_bracket(text)
+  claim ends_in_bracket(text) and unbracketed(text) == unbracketed(old text)
+
+  add_byte(edit text, NoteByte.of(byte.lower_ascii()) else panic("a note has no brackets"))
+}
+
+fn add_note(edit text: List<u8>, note: [u8]) {
   proved require not ends_in_bracket(text)
   claim not ends_in_bracket(text) and unbracketed(text) == unbracketed(old text)
 
-  if note.is_empty() { return }
   add_byte(edit text, '[')
-  for byte in note.bytes {
-    invariant ends_in_bracket(text) and unbracketed(text) == unbracketed(old text)
+  for byte in note { add_inside(edit text, byte) }
+  add_byte(edit text, ']')
+}
 
-    add_byte(edit text, NoteByte.of(byte.lower_ascii()) else panic("a note has no brackets"))
+// A doubtful letter is the one that the wording has, or else all of its alternatives.
+fn add_choices(edit text: List<u8>, choices: [Symbol], wanted: Symbol?) {
+  proved require not ends_in_bracket(text)
+  claim not ends_in_bracket(text) and unbracketed(text) == unbracketed(old text)
+
+  if wanted is some(symbol) and choices.has(symbol) { return add_note(edit text, [symbol]) }
+
+  add_byte(edit text, '[')
+  for at, choice in choices {
+    if at > 0 { add_inside(edit text, '/') }
+    add_inside(edit text, choice)
+  }
+
+  if wanted is some(symbol) {
+    add_inside(edit text, '=')
+    add_inside(edit text, symbol)
   }
 
   add_byte(edit text, ']')
 }
 
-// What's printed in brackets for a mark. An empty note is left out.
-fn notes(mark: Mark, steps: [Step]) -> List<Text> {
-  wanted = align.paired_symbol(steps)
-  match mark.reading {
-    :clear(symbol) => [correction([symbol], wanted), addition(steps)]
-    :doubtful(choices) => {
-      kept = if wanted is some(symbol) and choices.has(symbol) {
-        choices.filter(choice => choice == symbol)
-      } else {
-        choices
-      }
+fn add_additions(edit text: List<u8>, steps: [Step]) {
+  proved require not ends_in_bracket(text)
+  claim not ends_in_bracket(text) and unbracketed(text) == unbracketed(old text)
 
-      [
-        kept.map(choice => "{Char(choice)}").join("/") + correction(choices, wanted),
-        addition(steps),
-      ]
-    }
-    :gap(_, _) | :open_gap => [gap_filling(steps)]
-  }
-}
+  if not steps.any(step => step is :added(_, _)) { return }
 
-fn correction(read: [Symbol], wanted: Symbol?) -> Text {
-  if wanted is some(symbol) and not read.has(symbol) { "={Char(symbol)}" } else { "" }
-}
-
-fn addition(steps: [Step]) -> Text {
-  var added = ""
+  add_byte(edit text, '[')
+  add_inside(edit text, '+')
   for step in steps {
-    if step is :added(_, symbol) { added.push(symbol) }
+    if step is :added(_, symbol) { add_inside(edit text, symbol) }
   }
 
-  if added.is_empty() { "" } else { "+{added}" }
+  add_byte(edit text, ']')
 }
 
-// The letters that the wording puts in a gap, with ... for any part that it doesn't account for.
-pub fn gap_filling(steps: [Step]) -> Text {
-  var filling = ""
-  for at, step in steps {
+fn add_filling(edit text: List<u8>, steps: [Step]) {
+  proved require not ends_in_bracket(text)
+  claim not ends_in_bracket(text) and unbracketed(text) == unbracketed(old text)
+
+  add_byte(edit text, '[')
+  fill_gap(steps, byte => add_inside(edit text, byte))
+  add_byte(edit text, ']')
+}
+
+// Passes on the letters that the wording puts in a gap, with ... for any part that it doesn't
+// account for.
+pub inline fn fill_gap(steps: [Step], add: fn(u8)) {
+  var previous: Role? = none, is_empty = true, is_after_dots = false
+  for step in steps {
     match step {
       :paired(role, symbol) | :added(role, symbol) => {
-        if steps.get(at - 1)?.role() is some(previous) and previous != role { filling.push(' ') }
-        filling.push(symbol)
+        if previous is some(other) and other != role { add(' ') }
+        add(symbol)
+        (previous, is_empty, is_after_dots) = (role, false, false)
       }
-      :parting => filling.push(' ')
-      :aside => if not filling.ends_with("...") { filling.add("...") }
-      :dropped(_) => {}
+      :parting => {
+        add(' ')
+        (previous, is_empty, is_after_dots) = (none, false, false)
+      }
+      :aside => {
+        if not is_after_dots {
+          for _ in 0..3 { add('.') }
+        }
+
+        (previous, is_empty, is_after_dots) = (none, false, true)
+      }
+      :dropped(role) => previous = role
     }
   }
 
-  if filling.is_empty() { "..." } else { filling }
+  if is_empty {
+    for _ in 0..3 { add('.') }
+  }
 }

@@ -37,13 +37,31 @@ pub fn choose(marks: [Mark], finding: Finding) -> Spot? {
 // The spot that tells the most pairs of candidates apart. A clear letter is only chosen if no worn
 // spot would help, since it's unlikely to read differently the second time.
 fn most_telling(marks: [Mark], candidates: [Candidate]) -> Spot? {
-  var best: Spot? = none, best_rank = (false, 0)
+  at = try (most_telling_of(marks, true, candidates) else most_telling_of(marks, false, candidates))
+  Spot { first: at, last: at, purpose: :tell_apart(outcomes_at(marks[at], at, candidates)) }
+}
+
+// The first of the best among the worn marks, or among the clear ones.
+fn most_telling_of(marks: [Mark], is_worn: Bool, candidates: [Candidate]) -> Size? {
+  all_pairs = candidates.size * (candidates.size - 1) / 2
+  var best: Size? = none, best_pairs = 0
+  var counts = Map<List<u8>, Int>(), text = List<u8>()
   for at, mark in marks {
-    outcomes = outcomes_at(mark, at, candidates)
-    rank = (mark.is_worn(), pairs_told_apart(outcomes))
-    if outcomes.size > 1 and rank > best_rank {
-      (best, best_rank) = (Spot { first: at, last: at, purpose: :tell_apart(outcomes) }, rank)
+    if mark.is_worn() != is_worn { continue }
+
+    // Each candidate is told apart from those before it that expect something else.
+    var total = 0, pairs = 0
+    counts.clear()
+    for candidate in candidates {
+      write_expected(mark, candidate.alignment.at(at), edit text)
+      if text.is_empty() { continue }
+      edit same = counts.get_or_insert(text, 0)
+      pairs += total - same
+      (total, same) = (total + 1, same + 1)
     }
+
+    if pairs > best_pairs { (best, best_pairs) = (at, pairs) }
+    if pairs == all_pairs { break }
   }
 
   best
@@ -51,33 +69,30 @@ fn most_telling(marks: [Mark], candidates: [Candidate]) -> Spot? {
 
 // Groups the candidates by what they expect here, with the best candidate's group first.
 fn outcomes_at(mark: Mark, at: Size, candidates: [Candidate]) -> List<Outcome> {
-  var groups = Map<Text, List<Size>>()
+  var groups = Map<List<u8>, List<Size>>(), text = List<u8>()
   for candidate in candidates {
-    if expected(mark, candidate.alignment.at(at)) is some(text) {
-      groups.get_or_insert(text, []).push(candidate.index)
-    }
+    write_expected(mark, candidate.alignment.at(at), edit text)
+    if not text.is_empty() { groups.get_or_insert(text, []).push(candidate.index) }
   }
 
-  groups.map((text, entries) => Outcome { text, entries })
+  groups.map((bytes, entries) => Outcome { text: bytes.utf8_lossy(), entries })
 }
 
-fn pairs_told_apart(outcomes: [Outcome]) -> Int {
-  total = outcomes.sum(outcome => outcome.entries.size)
-  outcomes.sum(outcome => outcome.entries.size * (total - outcome.entries.size)) / 2
-}
-
-// What a wording has at this mark, if it has anything.
-fn expected(mark: Mark, steps: [Step]) -> Text? {
-  text: Text = if mark.is_gap() {
-    restore.gap_filling(steps).trim_chars(padding)
-  } else {
-    "{Char(try align.paired_symbol(steps))}".trim()
+// Sets `text` to what a wording has at this mark, which may be nothing.
+inline fn write_expected(mark: Mark, steps: [Step], edit text: List<u8>) {
+  text.clear()
+  if mark.is_gap() {
+    restore.fill_gap(steps, byte => if not (text.is_empty() and is_padding(byte)) {
+      text.push(byte)
+    })
+  } else if align.paired_symbol(steps) is some(symbol) {
+    text.push(symbol)
   }
 
-  if text.is_empty() { none } else { text }
+  while text.last() is some(byte) and is_padding(byte) { text.pop() }
 }
 
-const padding = ascii_set(" .")
+fn is_padding(byte: u8) -> Bool { byte is ' ' | '.' }
 
 // The worn spot that hides the largest share of a name, or else the most of the entry's letters.
 fn most_restored(marks: [Mark], candidate: Candidate) -> Spot? {
@@ -97,8 +112,13 @@ fn most_restored(marks: [Mark], candidate: Candidate) -> Spot? {
 
   at = try ranks.find_max_by(rank => rank)
   if ranks[at] == (0, 0) { return none }
-  text = try expected(marks[at], candidate.alignment.at(at))
-  Spot { first: at, last: at, purpose: :confirm(text) }
+  var text = List<u8>()
+  write_expected(marks[at], candidate.alignment.at(at), edit text)
+  if text.is_empty() {
+    none
+  } else {
+    Spot { first: at, last: at, purpose: :confirm(text.utf8_lossy()) }
+  }
 }
 
 // The role of each symbol that comes from the entry, and not from the stock words.

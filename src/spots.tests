@@ -1,4 +1,4 @@
-import ./samples
+import ./samples { Carving, Person }
 
 // Returns the column at which the spot starts, and why it was chosen.
 fn spot(transcription: Str, rows: [Str]) -> (Int, Purpose)? {
@@ -32,3 +32,34 @@ expect spot("IN M[5] OF J?HN C[3] 1843", johns[..1]) == (18, :confirm("OLE"))
 expect spot("[5]RET C[3] 1843", ["Margaret,Cole,,1843,"]) == (9, :confirm("OLE"))
 expect spot("J?HN COLE 1843", johns[..1]) is none
 expect spot("[2] RIP [9]", johns) == (9, :explore)
+
+// The plain version, which compares every pair of candidates at every mark.
+fn plain_most_telling(marks: [Mark], candidates: [Candidate]) -> Size? {
+  var best: Size? = none, best_rank = (false, 0), text = List<u8>()
+  for at, mark in marks {
+    var texts = List<List<u8>>()
+    for candidate in candidates {
+      write_expected(mark, candidate.alignment.at(at), edit text)
+      if not text.is_empty() { texts.push(text) }
+    }
+
+    pairs = texts.sum(one => texts.count(other => other != one)) / 2
+    if pairs > 0 and (mark.is_worn(), pairs) > best_rank {
+      (best, best_rank) = (at, (mark.is_worn(), pairs))
+    }
+  }
+
+  best
+}
+
+type FewPeople = List<Person> where it.size <= 8
+
+test "the most telling spot is the plain version's" (
+  owner: Person,
+  others: FewPeople,
+  carving: Carving,
+) {
+  marks = samples.stone_for(owner, carving)
+  candidates = samples.finding(marks, samples.register_with([owner] + others), 1000).candidates
+  expect most_telling(marks, candidates)?.first == plain_most_telling(marks, candidates)
+}

@@ -87,7 +87,7 @@ pub type Pace = roughly | exactly | traced
 
 const beam = 8
 
-pub simd fn Batch.add_slot(
+pub fn Batch.add_slot(
   edit self,
   course: Course,
   role: Role,
@@ -110,9 +110,7 @@ pub simd fn Batch.add_slot(
   if count == 0 { return }
 
   earned = course.stock.earned
-  while @from < @column.size and not any_reaches(@column[@from], earned[@from], needs) {
-    @from += 1
-  }
+  @from += seams_out_of_reach(@column[@from..], earned[@from..], needs)
 
   width = @runners.size
   aligner.add_slot(
@@ -155,11 +153,20 @@ inline fn add_phrases(
   count
 }
 
-inline fn any_reaches(scores: Row, earned: i16, needs: Row) -> Bool {
-  masks.bitmask_x32(k => scores[k] -% earned >= needs[k]) != 0
+// Counts the seams before the first at which any lane has the lead that it needs.
+simd fn seams_out_of_reach(column: [Row], earned: [i16], needs: Row) -> Size {
+  require earned.size == column.size
+
+  for at, row in column {
+    var leads = [i16(0); lanes]
+    for k in 0..lanes { leads[k] = row[k] -% earned[at] }
+    if masks.bitmask_x32(k => leads[k] >= needs[k]) != 0 { return at }
+  }
+
+  column.size
 }
 
-inline fn peaks_of(column: [Row], earned: [i16]) -> Row {
+simd fn peaks_of(column: [Row], earned: [i16]) -> Row {
   require earned.size == column.size
 
   var peaks = [unreached; lanes]

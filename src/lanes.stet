@@ -80,7 +80,7 @@ pub fn Aligner.new() -> Aligner { Aligner {} }
 // Turns the column before a slot into the one after it. Only the first `width` lanes have phrases,
 // and none of those starts before the seam `from`. If it `is_traced`, the slot is added to the
 // trail.
-pub simd fn Aligner.add_slot(
+pub fn Aligner.add_slot(
   edit self,
   surface: Surface,
   lexicon: Lexicon,
@@ -163,7 +163,7 @@ fn Aligner.make_room(edit self, surface: Surface) {
 }
 
 // Works out where the slot's phrases can start.
-inline fn begin_slot(
+simd fn begin_slot(
   sites: [Site],
   role: Role,
   best: [Row],
@@ -282,7 +282,7 @@ inline fn advance<n, traced>(
   }
 }
 
-inline fn end_phrase(
+simd fn end_phrase(
   sites: [Site],
   bundle: Bundle,
   ended: [Row],

@@ -1,84 +1,48 @@
 // Takes up to 32 entries through the slots together, and skips the work that can't bring an entry
-// up to its floor. An entry that reaches its floor gets its exact score, since nothing is skipped
+// up to a floor. An entry that reaches the floor gets its exact score, since nothing is skipped
 // on any way of reaching it. Any other may get less than its score.
 import masks
-import ./bounds { Bounds }
-import ./lanes { Aligner, Bundle, Row, Surface, lanes, unreached, unused_costs }
-import ./lexicon { Keys, Lexicon }
-import ./profile { Profile }
-import ./stock { Stock }
+import ./course { Course, Runner }
+import ./lanes { Aligner, Bundle, Row, lanes, unreached, unused_costs }
+import ./lexicon { Keys }
 import ./wordings { Role }
 
-// What's worked out once for a stone, for all of its entries.
-pub data Course { lexicon: read Lexicon, surface: Surface, stock: Stock, bounds: Bounds }
-
-pub fn Course.of(stone: Profile, lexicon: Lexicon, edit aligner: Aligner) -> Course {
-  surface = Surface.of(stone)
-  stock = Stock.of(surface, lexicon, edit aligner)
-  bounds = Bounds.of(surface, stock, lexicon)
-  Course { lexicon, surface, stock, bounds }
-}
-
-// An entry, part of the way through its slots. Its lead at a seam is its score there less what the
-// stock words earn. `peak` is its highest lead, and `need` is the lead at which the bounds of its
-// later slots would just bring it to its floor.
-pub data Runner { keys: Keys, index: u32, need: i32, peak: i16 = 0 }
-
-// Starts an entry after the opening.
-pub fn Course.runner(self, index: u32, keys: Keys, floor: Int) -> Runner {
-  Runner { keys, index, need: i32(max(floor, unreached) - @bounds.common - @bounds.of_entry(keys)) }
-}
-
-pub fn Runner.is_out(self) -> Bool { @peak < @need }
+// An entry's lead at a seam is its score there less what the stock words earn. `need` is the lead
+// at which the bounds of its later slots would just bring it to the floor.
+data Member { keys: Keys, need: Int }
 
 pub type Batch {
-  pub readonly runners: List<Runner> = [],
+  members: List<Member> = [],
   column: List<Row> = [],
-  from: Size = 0,  // No runner has the lead that it needs before this seam.
+  peaks: Row = [0; lanes],  // Each entry's highest lead.
+  from: Size = 0,           // No entry has the lead that it needs before this seam.
   bundles: List<Bundle> = [],
 }
 
 pub fn Batch.new() -> Batch { Batch {} }
 
-pub fn Batch.clear(edit self) { @runners.clear() }
-
-pub simd fn Batch.start(edit self, course: Course, runners: [Runner]) {
+// Takes new runners through all the slots after the opening.
+pub fn Batch.run(
+  edit self,
+  course: Course,
+  runners: [Runner],
+  floor: Int,
+  pace: Pace,
+  edit aligner: Aligner,
+) {
   require runners.size <= lanes
 
-  @runners.clear()
-  @runners.extend(runners)
+  @members.clear()
+  for runner in runners {
+    most = course.bounds.common + course.bounds.of_entry(runner.keys)
+    @members.push(Member { keys: runner.keys, need: max(floor, unreached) - most })
+  }
+
   @column.clear()
   for score in course.stock.opening { @column.push([score; lanes]) }
-  @from = 0
-}
-
-// Adds runners that go on from the given lanes of another batch.
-pub simd fn Batch.take_over(edit self, other: Batch, arrivals: [(u8, Runner)]) {
-  require @runners.size + arrivals.size <= lanes
-
-  if @runners.is_empty() {
-    @column.truncate(other.column.size)
-    @column.grow_to(other.column.size, [0; lanes])
-    @from = other.from
-  }
-
-  var sources = [u16(0); lanes], is_new = [i16(0); lanes]
-  for (lane, runner) in arrivals {
-    (sources[@runners.size], is_new[@runners.size]) = (lane, -1)
-    @runners.push(runner)
-  }
-
-  @from = min(@from, other.from)
-  edit column = @column[..other.column.size]
-  for at, row in other.column {
-    var moved = [i16(0); lanes], kept = column[at]
-    for k in 0..lanes { moved[k] = row[Int(sources[k] & 31)] }
-    for k in 0..lanes {
-      kept[k] = if is_new[k] != 0 { moved[k] } else { kept[k] }
-    }
-
-    column[at] = kept
-  }
+  (@peaks, @from) = ([0; lanes], 0)
+  if pace == :traced { aligner.trail.rewind() }
+  for role in Role.all[1..] { @add_slot(course, role, pace, edit aligner) }
 }
 
 // To go `roughly` is to give up on whatever is more than `beam` behind a runner's best so far.
@@ -87,23 +51,16 @@ pub type Pace = roughly | exactly | traced
 
 const beam = 8
 
-pub fn Batch.add_slot(
-  edit self,
-  course: Course,
-  role: Role,
-  edit aligner: Aligner,
-  pace: Pace = :exactly,
-) {
+fn Batch.add_slot(edit self, course: Course, role: Role, pace: Pace, edit aligner: Aligner) {
   var needs = [i16(32_767); lanes], count: Size = 0
-  for lane, edit runner in @runners {
-    if runner.is_out() { continue }
+  for lane, edit member in @members {
+    slack = min(@peaks[lane] - member.need, if pace == :roughly { beam } else { Int.max_value() })
+    if slack < 0 { continue }
 
-    slack =
-      min(Int(runner.peak) - runner.need, if pace == :roughly { beam } else { Int.max_value() })
-    needs[lane] = i16(max(runner.peak - slack, unreached))
-    choice = course.lexicon.choice(runner.keys, role)
+    needs[lane] = i16(max(@peaks[lane] - slack, unreached))
+    choice = course.lexicon.choice(member.keys, role)
     most = course.bounds.of_slot(choice, role)
-    runner.need += i32(most)
+    member.need += most
     count = max(count, add_phrases(course, choice, role, most - slack, lane, edit @bundles))
   }
 
@@ -112,7 +69,7 @@ pub fn Batch.add_slot(
   earned = course.stock.earned
   @from += seams_out_of_reach(@column[@from..], earned[@from..], needs)
 
-  width = @runners.size
+  width = @members.size
   aligner.add_slot(
     course.surface,
     course.lexicon,
@@ -125,8 +82,7 @@ pub fn Batch.add_slot(
   )
   for edit bundle in @bundles[..count] { bundle = [0; lanes] }
 
-  peaks = peaks_of(@column[@from..], earned[@from..])
-  for lane, edit runner in @runners { runner.peak = peaks[lane] }
+  @peaks = peaks_of(@column[@from..], earned[@from..])
 }
 
 // Gives a lane the phrases that may gain at least `least`, in their order, and returns their

@@ -1,5 +1,5 @@
 import ./align
-import ./lanes { Aligner }
+import ./lanes { Aligner, Surface }
 import ./profile { Profile }
 import ./register { Register }
 import ./samples { Carving, Person }
@@ -12,7 +12,7 @@ fn entry_bounds(stone: Profile, register: Register) -> List<Int> {
   stock = Stock.of(surface, lexicon, edit aligner)
   expect stock.score() == align.score(stone, Wordings.of_nobody()) + unused_costs
 
-  bounds = Bounds.of(surface, stock, lexicon)
+  bounds = Bounds.of(byte_lanes.priced_sites(surface, stock), stock, lexicon)
   register.rows.map(row => bounds.common + bounds.of_entry(lexicon.keys(row)))
 }
 

@@ -1,5 +1,6 @@
 // The pieces that phrases are made of, such as WM, 27TH and " OF MARCH". There are far fewer of
 // them than there are phrases, so every one can be aligned with every stone (bounds.stet).
+import ./byte_lanes { Codes, most_symbols, width }
 import ./profile
 
 // Each piece, and each set of pieces, is a node that has a gain on a given stone.
@@ -11,16 +12,11 @@ pub const nothing: Node = 0
 // No symbol has this code. It fills a lane whose piece has ended.
 pub const padding: u8 = 63
 
-pub const panel_width = 64
-
-// A longer text is cut into several pieces, so that what a piece earns fits in a byte.
-pub const longest_piece = 22
-
 // What comes before a piece: the opening, any slot, or the first part of its own phrase.
 pub type Lead = opening | slot | piece
 
 // Pieces side by side. Item i of `codes` has every piece's i-th symbol.
-pub data Panel { lead: Lead, nodes: List<Node>, codes: List<[u8; panel_width]> }
+pub data Panel { lead: Lead, nodes: List<Node>, codes: List<Codes> }
 
 // The gain of `to` is the highest of its sums. A sum comes after those for its parts.
 pub data Sum { to: u32, first: Node, second: Node }
@@ -41,12 +37,13 @@ fn Collector.new_node(edit self) -> Node {
   u32(@node_count - 1)
 }
 
+// A long text is cut into several pieces, so that what each earns fits in a byte.
 pub fn Collector.node(edit self, lead: Lead, text: Str) -> Node {
   if text.is_empty() { return nothing }
 
-  var node = @short_node(lead, text.first_bytes(longest_piece))
-  for at in longest_piece..text.size by longest_piece {
-    second = @short_node(:piece, text[at..].first_bytes(longest_piece))
+  var node = @short_node(lead, text.first_bytes(most_symbols))
+  for at in most_symbols..text.size by most_symbols {
+    second = @short_node(:piece, text[at..].first_bytes(most_symbols))
     to = @new_node()
     @sums.push(Sum { to, first: node, second })
     node = to
@@ -79,8 +76,8 @@ pub fn Collector.finish(take self) -> Pieces {
     // Pieces of about the same size share a panel, so that little of it is padding.
     var pieces = @by_lead[Int(lead)].entry_list()
     pieces.sort_by_int(piece => -piece.key.size)
-    for members in pieces.chunks(panel_width) {
-      var codes = List.filled(members[0].key.size, [padding; panel_width])
+    for members in pieces.chunks(width) {
+      var codes = List.filled(members[0].key.size, [padding; width])
       for lane, piece in members {
         for at, byte in piece.key.bytes { codes[at][lane] = profile.code(byte) }
       }

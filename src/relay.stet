@@ -1,11 +1,12 @@
-// Scores many entries, most of which will fall short. The slots are run in legs, and after each the
-// entries that can still reach their floors are gathered into full batches for the next.
-import ./batch { Batch, Course, Runner }
-import ./lanes { Aligner, lanes }
-import ./lexicon { Field }
+// Tightens the bounds of many entries, most of which will fall short of a floor. The slots are run
+// in legs, and after each the entries that can still reach it are gathered into full heats for the
+// next.
+import ./byte_lanes { width }
+import ./course { Course, Runner }
+import ./heat { Heat, Scratch }
+import ./lexicon { Field, field_of }
+import ./stencils { Stencils, too_long }
 import ./wordings { Role }
-
-pub data Scored { index: Size, score: Int }
 
 // The first slot of each leg after the given name's. A leg ends where many entries drop out, or
 // before slots that many have no phrases for.
@@ -22,116 +23,142 @@ fn roles_of(leg: Size) -> [Role] {
   Role.all[Int(leg_starts[leg])..end]
 }
 
-// The batch that's being filled for each leg.
-pub type Relay { waiting: List<Batch>, given_names: Batch }
+pub data Race { course: read Course, stencils: read Stencils, floor: Int }
 
-pub fn Relay.new() -> Relay {
-  Relay { waiting: leg_starts.map(_ => Batch.new()), given_names: Batch.new() }
+// Runners, with the lanes that they leave.
+data Handover { lanes: List<u8> = [], runners: List<Runner> = [] }
+
+inline fn Handover.add(edit self, lane: Size, runner: Runner) {
+  @lanes.push(u8(lane))
+  @runners.push(runner)
 }
 
-// Starts the runners off. Each one that reaches its floor is added to `finished`, now or later.
-// Neighbors that have the same given name share a lane for it.
-pub fn Relay.add(
-  edit self,
-  course: Course,
-  runners: [Runner],
-  edit aligner: Aligner,
-  edit finished: List<Scored>,
-) {
-  var first: Size = 0, leaders = List<Runner>(), arrivals = List<(u8, Runner)>()
-  while first < runners.size {
+fn Handover.clear(edit self) {
+  @lanes.clear()
+  @runners.clear()
+}
+
+// `heat` is being filled. The others are room for its runners as they go to the next leg, or past
+// it.
+data Leg {
+  heat: Heat = Heat.new(),
+  to_next: Handover = Handover {},
+  past_next: Handover = Handover {},
+}
+
+pub type Relay {
+  given_names: Leg = Leg {},
+  legs: List<Leg> = leg_starts.map(_ => Leg {}),
+  scratch: Scratch = Scratch.new(),
+}
+
+pub fn Relay.new() -> Relay { Relay {} }
+
+// Starts the runners off. Each that may reach the floor is added to `finished`, now or later, with
+// a bound that's nearly always its score. Neighbors that have the same given name share a lane for
+// it.
+pub fn Relay.add(edit self, race: Race, runners: [Runner], edit finished: List<Runner>) {
+  var at: Size = 0, leaders = List<Runner>()
+  edit heat = @given_names.heat
+  edit waiting = @given_names.past_next
+  edit going_on = @given_names.to_next
+  while at < runners.size {
     leaders.clear()
-    arrivals.clear()
-    for runner in runners[first..] {
-      if edit leaders.last() is some(leader) and given_of(leader) == given_of(runner) {
-        leader.need = min(leader.need, runner.need)
-      } else if leaders.size < lanes {
+    waiting.clear()
+    for runner in runners[at..] {
+      if count_of(race, runner, :given) == too_long
+          or count_of(race, runner, :surname) == too_long {
+        finished.push(runner)
+      } else if edit leaders.last() is some(leader) and given_of(leader) == given_of(runner) {
+        leader.bound = max(leader.bound, runner.bound)
+        waiting.add(leaders.size - 1, runner)
+      } else if leaders.size < width {
+        waiting.add(leaders.size, runner)
         leaders.push(runner)
       } else {
         break
       }
 
-      arrivals.push((u8(leaders.size - 1), runner))
+      at += 1
     }
 
-    first += arrivals.size
-    @given_names.start(course, leaders)
-    @given_names.add_slot(course, :given, edit aligner)
-    for edit arrival in arrivals {
-      leader = @given_names.runners[arrival.0]
-      arrival.1.peak = leader.peak
-      arrival.1.need += leader.need - leaders[arrival.0].need
+    heat.start(race.course, leaders)
+    heat.add_slot(race.course, :given, race.stencils.for_slot(:given), race.floor, edit @scratch)
+    going_on.clear()
+    for index, runner in waiting.runners {
+      lane = waiting.lanes[index]
+      bound = runner.bound + (heat.runners[lane].bound - leaders[lane].bound)
+      if bound >= race.floor { going_on.add(lane, Runner { ..runner, bound }) }
     }
 
-    arrivals.retain(arrival => not arrival.1.is_out())
-    pass_on(course, @given_names, arrivals, edit @waiting, edit aligner, edit finished)
+    pass_on(race, heat, going_on, edit @legs, edit @scratch, edit finished)
   }
 }
 
 fn given_of(runner: Runner) -> u32 { runner.keys[Int(Field.given)] }
 
-// Runs the batches that aren't full.
-pub fn Relay.finish(edit self, course: Course, edit aligner: Aligner, edit finished: List<Scored>) {
-  for leg in 0..leg_starts.size {
-    if not @waiting[leg].runners.is_empty() {
-      run_leg(course, edit @waiting[leg..], edit aligner, edit finished)
+inline fn count_of(race: Race, runner: Runner, role: Role) -> u8 {
+  race.stencils.for_slot(role).counts[runner.keys[Int(field_of(role))]]
+}
+
+// Runs the heats that aren't full.
+pub fn Relay.finish(edit self, race: Race, edit finished: List<Runner>) {
+  for leg in 0..@legs.size {
+    if not @legs[leg].heat.runners.is_empty() {
+      run_leg(race, edit @legs[leg..], edit @scratch, edit finished)
     }
   }
 }
 
 // Hands runners to the first of the remaining legs, and runs it whenever it's full.
 fn pass_on(
-  course: Course,
-  from: Batch,
-  arrivals: [(u8, Runner)],
-  edit legs: [Batch],
-  edit aligner: Aligner,
-  edit finished: List<Scored>,
+  race: Race,
+  from: Heat,
+  handover: Handover,
+  edit legs: [Leg],
+  edit scratch: Scratch,
+  edit finished: List<Runner>,
 ) {
   var done: Size = 0
-  while done < arrivals.size {
-    fitting = arrivals[done..].first_items(lanes - legs[0].runners.size)
-    legs[0].take_over(from, fitting)
-    done += fitting.size
-    if legs[0].runners.size == lanes { run_leg(course, edit legs, edit aligner, edit finished) }
+  while done < handover.runners.size {
+    end = min(handover.runners.size, done + width - legs[0].heat.runners.size)
+    legs[0].heat.take_over(from, handover.lanes[done..end], handover.runners[done..end])
+    done = end
+    if legs[0].heat.runners.size == width { run_leg(race, edit legs, edit scratch, edit finished) }
   }
 }
 
-// Runs the first of the remaining legs, and empties its batch.
-fn run_leg(course: Course, edit legs: [Batch], edit aligner: Aligner, edit finished: List<Scored>) {
-  leg = leg_starts.size - legs.size
-  for role in roles_of(leg) { legs[0].add_slot(course, role, edit aligner) }
+// Runs the first of the remaining legs, and empties its heat.
+fn run_leg(race: Race, edit legs: [Leg], edit scratch: Scratch, edit finished: List<Runner>) {
+  number = leg_starts.size - legs.size
+  for role in roles_of(number) {
+    legs[0].heat.add_slot(race.course, role, race.stencils.for_slot(role), race.floor, edit scratch)
+  }
 
   if legs.size == 1 {
-    scores = legs[0].scores()
-    for lane, runner in legs[0].runners {
-      if not runner.is_out() {
-        finished.push(Scored { index: runner.index, score: scores[lane] })
-      }
+    legs[0].heat.finish(race.course)
+    for runner in legs[0].heat.runners {
+      if runner.bound >= race.floor { finished.push(runner) }
     }
   } else {
-    var to_next = List<(u8, Runner)>(), past_next = List<(u8, Runner)>()
-    to_next.reserve(lanes)
-    past_next.reserve(lanes)
-    for lane, runner in legs[0].runners {
-      if runner.is_out() { continue }
-      if legs.size == 2 or has_phrases(course, runner, roles_of(leg + 1)) {
-        to_next.push((u8(lane), runner))
-      } else {
-        past_next.push((u8(lane), runner))
-      }
-    }
-
-    pass_on(course, legs[0], to_next, edit legs[1..], edit aligner, edit finished)
-    pass_on(course, legs[0], past_next, edit legs[2..], edit aligner, edit finished)
+    sort_out(race, leg_starts[number + 1] == :birth_numbers, edit legs[0])
+    pass_on(race, legs[0].heat, legs[0].to_next, edit legs[1..], edit scratch, edit finished)
+    pass_on(race, legs[0].heat, legs[0].past_next, edit legs[2..], edit scratch, edit finished)
   }
 
-  legs[0].clear()
+  legs[0].heat.clear()
 }
 
-fn has_phrases(course: Course, runner: Runner, roles: [Role]) -> Bool {
-  roles.any(role => {
-    phrases = course.lexicon.choices[course.lexicon.choice(runner.keys, role)]
-    phrases.first != phrases.end
-  })
+// Most entries have no month of birth, and so have nothing for the slots of its day either.
+fn sort_out(race: Race, is_birth_next: Bool, edit leg: Leg) {
+  leg.to_next.clear()
+  leg.past_next.clear()
+  for lane, runner in leg.heat.runners {
+    if runner.bound < race.floor { continue }
+    if is_birth_next and count_of(race, runner, :birth_month) == 0 {
+      leg.past_next.add(lane, runner)
+    } else {
+      leg.to_next.add(lane, runner)
+    }
+  }
 }

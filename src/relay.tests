@@ -1,61 +1,73 @@
 import ./align
-import ./lexicon { Keys, Lexicon }
-import ./plain
+import ./lanes { Aligner }
+import ./lexicon { Lexicon }
 import ./profile { Profile }
-import ./samples { Carving, Person, Piece, Word }
+import ./register { Register }
+import ./samples { Carving, Person }
 import ./wordings { Wordings }
 
-// Each entry that reaches the floor has to finish with its score. Any other that finishes has to
-// get less than the floor.
-fn expect_scores(stone: Profile, lexicon: Lexicon, entries: [(Keys, Int)], floor: Int) {
-  var aligner = Aligner.new(), relay = Relay.new(), finished = List<Scored>()
+// Runs each entry many times, so that heats fill up at every leg. Returns each run's score, and the
+// bound that it finished with. The floor is `margin` below the first entry's score.
+fn runs(stone: Profile, register: Register, margin: Int) -> List<(Int, Int?)> {
+  lexicon = Lexicon.of(register)
+  stencils = Stencils.of(lexicon)
+  var aligner = Aligner.new(), relay = Relay.new(), finished = List<Runner>()
   course = Course.of(stone, lexicon, edit aligner)
-  runners = List.filled_by(entries.size, at => course.runner(u32(at), entries[at].0, floor))
-  relay.add(course, runners, edit aligner, edit finished)
-  relay.finish(course, edit aligner, edit finished)
-
-  expected = List.filled_by(entries.size, index => Scored { index, score: entries[index].1 })
-  expect finished.filter(entry => entry.score >= floor).sorted_by(entry => entry.index)
-    == expected.filter(entry => entry.score >= floor)
-}
-
-type FewWords = List<(Role, Word)> where it.size <= 4
-type FewEntries = List<FewWords> where 1 <= it.size <= 6
-type FewPieces = List<Piece> where it.size <= 12
-
-test "every entry that reaches the floor has the plain version's score" (
-  pieces: FewPieces,
-  opening: Word,
-  entries: FewEntries,
-  margin: u8,
-) {
-  stone = Profile.of(samples.stone_of(pieces))
-  register = entries.map(words => {
-    samples.wordings_of(words.filter(word => word.0 != :opening) + [(Role.opening, opening)])
+  scores =
+    List.filled_by(register.rows.size, at => align.score(stone, Wordings.of(register.entry(at))))
+  entries = List.filled_by(2 * width + 9, at => at * at / 7 % scores.size)
+  runners = List.filled_by(entries.size, at => {
+    course.runner(u32(at), lexicon.keys(register.rows[entries[at]]))
   })
 
-  scored = List.filled_by(register.size, at => ([u32(at); 8], plain.score(stone, register[at])))
-  floor = scored[0].1 - margin % 16
-  expect_scores(stone, lexicon.of_wordings(register), scored, floor)
+  race = Race { course, stencils, floor: scores[0] - margin }
+  relay.add(race, runners, edit finished)
+  relay.finish(race, edit finished)
+  expect Set.of(finished.map(runner => runner.index)).size == finished.size
+  List.filled_by(
+    entries.size,
+    at => (
+      scores[entries[at]],
+      finished.first_where(runner => runner.index == at).map(runner => Int(runner.bound)),
+    ),
+  )
 }
 
 type FewPeople = List<Person> where it.size <= 6
 
-// Each person is run many times, so that batches fill up at every leg.
-test "entries drop out at any leg, and the rest keep their scores" (
+test "every entry that reaches the floor finishes, with a bound on its score" (
   owner: Person,
   others: FewPeople,
   carving: Carving,
   margin: u8,
 ) {
-  register = samples.register_with([owner] + others)
-  lexicon = Lexicon.of(register)
   stone = Profile.of(samples.stone_for(owner, carving))
-  people = List.filled_by(
-    register.rows.size,
-    at => (lexicon.keys(register.rows[at]), align.score(stone, Wordings.of(register.entry(at)))),
-  )
+  results = runs(stone, samples.register_with([owner] + others), margin)
+  for (score, bound) in results {
+    if score >= results[0].0 - margin { expect bound is some(most) and most >= score }
+  }
+}
 
-  scored = List.filled_by(2 * lanes + 9, at => people[at * at / 7 % people.size])
-  expect_scores(stone, lexicon, scored, people[0].1 - margin)
+test "on an ordinary stone, the bounds are the scores, and the rest drop out" {
+  stone = Profile.of(samples.marks("IN MEM[3] OF J[3] MAR[2] DIED [2] MAR[2] 184? AGED 6?"))
+  register = samples.register_of([
+    "John,Marsh,,1843-03-27,67",
+    "Joan,March,1780-03-03,1848-03-03,",
+    "Mary Ann,Marsh,,1843-03-27,67",
+    "John,Marsh,1843-03-27,1905,62",
+    "John,Fox,,1843-03-27,67",
+  ])
+
+  results = runs(stone, register, 12)
+  for (score, bound) in results {
+    expect bound == if score >= results[0].0 - 12 { score } else { none }
+  }
+}
+
+test "the highest leads fit in a byte" {
+  name = "E".repeat(each(byte_lanes.most_symbols, byte_lanes.most_symbols + 1))
+  stone = Profile.of(samples.marks("{name} {name}"))
+  for (score, bound) in runs(stone, samples.register_of(["{name},{name},,1843,"]), 0) {
+    expect bound is some(most) and most >= score
+  }
 }

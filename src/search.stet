@@ -1,18 +1,20 @@
 // Finds the entries that may be shown for a stone. Every entry gets a bound, and they're scored
 // from the highest bound down, until no bound that's left is within the margin of the best score.
 import ./align
-import ./batch { Batch, Course, Runner }
+import ./batch { Batch, Pace }
 import ./conflicts
+import ./course { Course, Runner }
 import ./dates
 import ./inscription { Mark }
 import ./lanes { Aligner, lanes, unreached }
 import ./lexicon { Lexicon }
 import ./profile { Profile }
 import ./register { Register }
-import ./relay { Relay, Scored }
+import ./relay { Race, Relay }
 import ./sieve { Shortfalls, Sieve }
+import ./stencils { Stencils }
 import ./verdict { Finding, Margin, Match }
-import ./wordings { Role, Wordings }
+import ./wordings { Wordings }
 
 // These only affect the time that a search takes. Entries are picked in bands of bounds, and the
 // first few are tried roughly, to get a floor for the rest.
@@ -20,12 +22,18 @@ const band_width = 6
 const enough_to_try = 4
 
 // A register that's ready to be searched.
-pub type Catalog { pub readonly register: Register, lexicon: Lexicon, sieve: Sieve }
+pub type Catalog {
+  pub readonly register: Register,
+  lexicon: Lexicon,
+  stencils: Stencils,
+  sieve: Sieve,
+}
 
 pub fn Catalog.of(take register: Register) -> Catalog {
   lexicon = Lexicon.of(register)
   sieve = Sieve.of(register, lexicon)
-  Catalog { register, lexicon, sieve }
+  stencils = Stencils.of(lexicon)
+  Catalog { register, lexicon, stencils, sieve }
 }
 
 // Room to work in, which can be used for one stone after another.
@@ -70,7 +78,7 @@ fn is_possible(query: Query, clear_dates: [dates.ClearDate], index: Size) -> Boo
 // Of the entries that none of these dates contradicts, returns those within the margin of the best,
 // or none if the best has too low a score.
 fn Searcher.near_best(edit self, query: Query, clear_dates: [dates.ClearDate]) -> List<Match> {
-  var found = List<Match>(), scored = List<Scored>()
+  var found = List<Match>()
 
   // The score that the best is known to have, or else needs.
   var best = query.least
@@ -81,99 +89,85 @@ fn Searcher.near_best(edit self, query: Query, clear_dates: [dates.ClearDate]) -
     found.push(Match { index, alignment })
   }
 
-  var picked = List<u32>(), has_tried = false
+  var picked = List<u32>(), waiting = List<Runner>(), finished = List<Runner>(), has_tried = false
   var high = query.shortfalls.highest(), width = band_width
   while high >= max(best - query.margin, query.shortfalls.lowest()) {
     low = max(high - width + 1, max(best - query.margin, query.shortfalls.lowest()))
-    earlier = picked.size
+    picked.clear()
     query.catalog.sieve.pick(query.shortfalls, low, high, edit picked)
-    if not clear_dates.is_empty() {
-      picked.retain(index => is_possible(query, clear_dates, index))
-    }
-
     high = low - 1
-    width = if picked.size - earlier < lanes { 2 * width } else { band_width }
 
-    if not has_tried and (picked.size >= enough_to_try or earlier > 0) {
-      best = max(best, @rough_best(query, picked.first_items(lanes)))
+    earlier = waiting.size
+    add_runners(query, clear_dates, picked, edit waiting)
+    width = if waiting.size - earlier < lanes { 2 * width } else { band_width }
+    if not has_tried and (waiting.size >= enough_to_try or earlier > 0) {
+      best = @improved(query, best, waiting.first_items(lanes), :roughly)
       has_tried = true
     }
 
-    if picked.size > lanes {
-      best = @score_all(query, picked, best, edit scored)
-      picked.clear()
+    if waiting.size > lanes {
+      best = @narrow(query, best, waiting, edit finished)
+      waiting.clear()
     }
   }
 
   // The last few are traced as they're scored, and come first, since they may raise the best.
-  var runners = picked.map(index => runner_for(query, index, best - query.margin))
-  for entry in scored {
-    if entry.score >= best - query.margin {
-      runners.push(runner_for(query, u32(entry.index), entry.score))
-    }
-  }
-
-  for part in runners.chunks(lanes) { best = @trace_all(query, part, best, edit found) }
+  waiting.append(finished)
+  waiting.retain(runner => runner.bound >= best - query.margin)
+  for part in waiting.chunks(lanes) { best = @trace_all(query, best, part, edit found) }
   found.retain(entry => entry.alignment.score >= best - query.margin)
   if found.any(entry => entry.alignment.score >= query.least) { found } else { [] }
 }
 
-fn highest(scored: [Scored], so_far: Int) -> Int {
-  max(scored.max_by(entry => entry.score)?.score else so_far, so_far)
+fn add_runners(
+  query: Query,
+  clear_dates: [dates.ClearDate],
+  picked: [u32],
+  edit runners: List<Runner>,
+) {
+  rows = query.catalog.register.rows[..]
+  for at, index in picked {
+    if picked.get(at + 16) is some(later) { rows.prefetch(later) }
+    if clear_dates.is_empty() or is_possible(query, clear_dates, index) {
+      runners.push(query.course.runner(index, query.catalog.lexicon.keys(rows[index])))
+    }
+  }
 }
 
-fn runner_for(query: Query, index: u32, floor: Int) -> Runner {
-  keys = query.catalog.lexicon.keys(query.catalog.register.rows[index])
-  query.course.runner(index, keys, floor)
+// Returns a score that the best is sure to have, which is higher than before if one of these has
+// it.
+fn Searcher.improved(edit self, query: Query, best: Int, runners: [Runner], pace: Pace) -> Int {
+  @batch.run(query.course, runners, best + 1, pace, edit @aligner)
+  max(best, @batch.scores()[..runners.size].max() else unreached)
 }
 
-// Returns a score that one of these entries is sure to reach.
-fn Searcher.rough_best(edit self, query: Query, entries: [u32]) -> Int {
-  @batch.start(query.course, entries.map(index => runner_for(query, index, query.least)))
-  for role in Role.all[1..] { @batch.add_slot(query.course, role, edit @aligner, :roughly) }
-
-  @batch.scores()[..entries.size].max() else panic("there's an entry to try")
-}
-
-// Adds those entries that may be within the margin of the best, and returns the best score so far.
-fn Searcher.score_all(
+// Adds those runners that may be within the margin of the best, and returns the best score so far.
+fn Searcher.narrow(
   edit self,
   query: Query,
-  entries: [u32],
-  best_before: Int,
-  edit scored: List<Scored>,
+  best: Int,
+  runners: [Runner],
+  edit finished: List<Runner>,
 ) -> Int {
-  var best = best_before, runners = List<Runner>()
-  for part in entries.chunks(16 * lanes) {
-    runners.clear()
-    for index in part {
-      runner = runner_for(query, index, best - query.margin)
-      if not runner.is_out() { runners.push(runner) }
-    }
+  earlier = finished.size
+  race = Race { course: query.course, stencils: query.catalog.stencils, floor: best - query.margin }
+  @relay.add(race, runners, edit finished)
+  @relay.finish(race, edit finished)
 
-    earlier = scored.size
-    @relay.add(query.course, runners, edit @aligner, edit scored)
-    best = highest(scored[earlier..], best)
-  }
-
-  earlier = scored.size
-  @relay.finish(query.course, edit @aligner, edit scored)
-  highest(scored[earlier..], best)
+  top = finished[earlier..].max_by(runner => runner.bound) else return best
+  if top.bound > best { @improved(query, best, [top], :exactly) } else { best }
 }
 
 // Adds those runners that are within the margin of the best, and returns the best score so far.
 fn Searcher.trace_all(
   edit self,
   query: Query,
-  runners: [Runner],
   best_before: Int,
+  runners: [Runner],
   edit found: List<Match>,
 ) -> Int {
   course = query.course
-  @aligner.trail.rewind()
-  @batch.start(course, runners)
-  for role in Role.all[1..] { @batch.add_slot(course, role, edit @aligner, :traced) }
-
+  @batch.run(course, runners, best_before - query.margin, :traced, edit @aligner)
   scores = @batch.scores()
   ends = @batch.ends()
   best = max(best_before, scores[..runners.size].max() else unreached)

@@ -1,4 +1,5 @@
 import ./samples { Carving, Person }
+import ./wordings { Role }
 
 // The plain version, which aligns every entry a number at a time.
 fn plain_finding(marks: [Mark], register: Register, margin: Margin) -> Finding {

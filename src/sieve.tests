@@ -1,3 +1,4 @@
+import ./byte_lanes
 import ./lanes { Aligner, Surface }
 import ./profile { Profile }
 import ./samples { Carving, Person }
@@ -9,7 +10,8 @@ fn expect_plain_picks(stone: Profile, register: Register, step: Int) {
   sieve = Sieve.of(register, lexicon)
   surface = Surface.of(stone)
   var aligner = Aligner.new()
-  bounds = Bounds.of(surface, Stock.of(surface, lexicon, edit aligner), lexicon)
+  stock = Stock.of(surface, lexicon, edit aligner)
+  bounds = Bounds.of(byte_lanes.priced_sites(surface, stock), stock, lexicon)
   shortfalls = sieve.shortfalls(bounds)
   plain = register.rows.map(row => {
     max(bounds.common + bounds.of_entry(lexicon.keys(row)), shortfalls.lowest())

@@ -1,0 +1,227 @@
+// Takes up to 64 entries through some slots together, in bytes, and lowers each one's bound as it
+// turns out that its phrases can't all do their best.
+import masks
+import ./byte_lanes { Codes, Leads, PricedSite, leads_of, lowest, width, zero }
+import ./course { Course, Runner }
+import ./lexicon { field_of }
+import ./pieces { padding }
+import ./stencils { Stencil }
+import ./wordings { Role }
+import ./lanes
+
+// A runner's bound goes with its highest lead in the column, which is in `peaks`.
+pub type Heat {
+  pub readonly runners: List<Runner> = [],
+  column: List<Leads> = [],
+  peaks: Leads = leads_of(0),
+  from: Size = 0,  // No runner can reach the floor from before this seam.
+}
+
+// Room for the columns inside a slot.
+pub type Scratch { start: List<Leads> = [], column: List<Leads> = [], spare: List<Leads> = [] }
+
+pub fn Scratch.new() -> Scratch { Scratch {} }
+pub fn Heat.new() -> Heat { Heat {} }
+pub fn Heat.clear(edit self) { @runners.clear() }
+
+// Starts runners after the opening.
+pub simd fn Heat.start(edit self, course: Course, runners: [Runner]) {
+  require runners.size <= width
+
+  @runners.clear()
+  @runners.extend(runners)
+  @column.clear()
+  for at, score in course.stock.opening { @column.push(leads_of(score - course.stock.earned[at])) }
+  (@peaks, @from) = (leads_of(0), 0)
+}
+
+// Adds runners that go on from the given lanes of another heat.
+pub simd fn Heat.take_over(edit self, other: Heat, lanes: [u8], runners: [Runner]) {
+  require lanes.size == runners.size, @runners.size + runners.size <= width
+
+  first = @runners.size
+  if first == 0 {
+    @column.clear()
+    @column.grow_to(other.column.size, [lowest; width])
+    @from = other.from
+  }
+
+  var sources = [u8(255); width]
+  sources[first..first + lanes.size].copy_from(lanes)
+  @runners.extend(runners)
+  @from = min(@from, other.from)
+  @peaks = moved(other.peaks, sources, @peaks)
+  arriving = other.column[other.from..]
+  edit column = @column[other.from..][..arriving.size]
+  for at, leads in arriving { column[at] = moved(leads, sources, column[at]) }
+}
+
+inline fn moved(from: Leads, sources: [u8; width], kept: Leads) -> Leads {
+  var found = [i8(0); width]
+  for k in 0..width { found[k] = from[Int(sources[k] & 63)] }
+  for k in 0..width {
+    found[k] = if sources[k] == 255 { kept[k] } else { found[k] }
+  }
+
+  found
+}
+
+pub fn Heat.add_slot(
+  edit self,
+  course: Course,
+  role: Role,
+  stencil: Stencil,
+  floor: Int,
+  edit scratch: Scratch,
+) {
+  field = Int(field_of(role))
+  gains = course.bounds.of_choices(stencil.choices)
+  cost = lanes.phrase_cost(role)
+  var offsets = [u32(0); width], ceilings = [lowest; width], needs = [i8(127); width], count: u8 = 0
+  for lane, edit runner in @runners {
+    slack = runner.bound - max(floor, lanes.unreached)
+    if slack < 0 { continue }
+
+    key = runner.keys[field]
+    most = max(gains[key] - cost, 0)
+    runner.bound -= most
+    needs[lane] = i8(max(zero - slack, lowest))
+    offsets[lane] = (key + 1) * u32(stencil.stride)
+    ceilings[lane] = if stencil.counts[key] == 0 { lowest } else { 127 }
+    count = max(count, stencil.counts[key])
+  }
+
+  if count == 0 { return }
+
+  @from += rebase(@peaks, needs, edit @column[@from..])
+  sites = course.priced_sites[@from..]
+  scratch.make_room(sites.size)
+  edit best = @column[@from..]
+  begin_slot(sites, role, ceilings, best, edit scratch.start[..sites.size])
+  for bundle in stencil.bundles[..count] {
+    add_bundle(
+      sites,
+      stencil.quads[bundle.first..],
+      bundle.end - bundle.first,
+      offsets,
+      edit scratch,
+      edit best,
+    )
+  }
+
+  @peaks = peaks_of(best)
+  for lane, edit runner in @runners { runner.bound += i16(@peaks[lane]) - zero }
+}
+
+// Ends the wordings. The prices of the cells after a wording were counted, but it can't earn them.
+pub simd fn Heat.finish(edit self, course: Course) {
+  var ends = [lowest; width]
+  for at in @from..@column.size {
+    unearned = i8(min(course.stock.score() - course.stock.earned[at], 127))
+    leads = @column[at]
+    for k in 0..width { ends[k] = max(ends[k], leads[k].saturating_sub(unearned)) }
+  }
+
+  for lane, edit runner in @runners { runner.bound += i16(ends[lane]) - @peaks[lane] }
+}
+
+fn Scratch.make_room(edit self, size: Size) {
+  if @start.size >= size { return }
+  @start.grow_to(size, leads_of(0))
+  @column.grow_to(size, leads_of(0))
+  @spare.grow_to(size, leads_of(0))
+}
+
+// Moves each lane's peak to `zero`, which leaves room for a phrase above it. Returns the number of
+// seams before the first at which any lane then has the lead that it needs.
+simd fn rebase(peaks: Leads, needs: Leads, edit column: [Leads]) -> Size {
+  for edit leads in column {
+    var row = leads
+    for k in 0..width {
+      row[k] = row[k].saturating_sub(peaks[k]).saturating_add(zero)
+    }
+
+    leads = row
+  }
+
+  for at, leads in column {
+    if masks.bitmask_x64(k => leads[k] >= needs[k]) != 0 { return at }
+  }
+
+  column.size
+}
+
+// Works out where the slot's phrases can start. A lane that has none is held down by its ceiling.
+simd fn begin_slot(
+  sites: [PricedSite],
+  role: Role,
+  ceilings: Leads,
+  best: [Leads],
+  edit start: [Leads],
+) {
+  require best.size == sites.size, start.size == sites.size
+
+  cost = i8(lanes.phrase_cost(role))
+  detour = i8(role.detour)
+  var best_so_far = [lowest; width], previous = [lowest; width]
+  for at, site in sites {
+    here = best[at]
+    parting = site.price + if site.can_part { 0 } else { detour }
+    entry = site.edge + cost
+    var reached = [i8(0); width]
+    for k in 0..width {
+      best_so_far[k] = max(best_so_far[k].saturating_sub(site.price), here[k])
+      near = max(here[k], previous[k].saturating_sub(parting))
+      reached[k] = max(near, best_so_far[k].saturating_sub(detour))
+      reached[k] = min(reached[k].saturating_sub(entry), ceilings[k])
+    }
+
+    (start[at], previous) = (reached, here)
+  }
+}
+
+// Tries one phrase in each lane. It's in up to `size` quads, from the lane's offset.
+simd fn add_bundle(
+  sites: [PricedSite],
+  quads: [u32],
+  size: Size,
+  offsets: [u32; width],
+  edit scratch: Scratch,
+  edit best: [Leads],
+) {
+  var codes = codes_at(quads, offsets)
+  for done in 1..=size {
+    next = if done < size { codes_at(quads[done..], offsets) } else { [[padding; width]; 4] }
+    swap(edit scratch.column, edit scratch.spare)
+    before = if done == 1 { scratch.start[..sites.size] } else { scratch.spare[..sites.size] }
+    if is_blank(next[0]) {
+      count =
+        1 + Int(not is_blank(codes[1])) + Int(not is_blank(codes[2])) + Int(not is_blank(codes[3]))
+      return byte_lanes.end_into(sites, codes[..count], before, edit best)
+    }
+
+    byte_lanes.go_on(sites, codes, before, edit scratch.column[..sites.size])
+    codes = next
+  }
+}
+
+inline fn codes_at(quads: [u32], offsets: [u32; width]) -> [Codes; 4] {
+  var found = [u32(0); width], codes = [[u8(0); width]; 4]
+  for k in 0..width { found[k] = quads[offsets[k]] }
+  for r in 0..4 {
+    for k in 0..width { codes[r][k] = u8.wrap(found[k] >> (8 * r)) }
+  }
+
+  codes
+}
+
+inline fn is_blank(codes: Codes) -> Bool { masks.bitmask_x64(k => codes[k] != padding) == 0 }
+
+simd fn peaks_of(column: [Leads]) -> Leads {
+  var peaks = [lowest; width]
+  for leads in column {
+    for k in 0..width { peaks[k] = max(peaks[k], leads[k]) }
+  }
+
+  peaks
+}

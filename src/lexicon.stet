@@ -76,17 +76,35 @@ fn age_value(row: Row) -> Size {
   if row.born.year != 0 { 2 * (Int(row.died.year) - row.born.year) } else { 0 }
 }
 
-pub fn Lexicon.keys(self, row: Row) -> Keys {
+pub inline fn Lexicon.key(self, row: Row, field: Field) -> u32 {
+  match field {
+    :given => row.given
+    :surname => row.surname
+    :birth_day => @days.keys[day_value(row.born)]
+    :birth_year => @birth_years.keys[birth_year_value(row)]
+    :death_day => @days.keys[day_value(row.died)]
+    :death_year => @death_years.keys[row.died.year]
+    :age => @ages.keys[age_value(row)]
+    :stock => 0
+  }
+}
+
+pub inline fn Lexicon.keys(self, row: Row) -> Keys {
   [
-    row.given,
-    row.surname,
-    @days.keys[day_value(row.born)],
-    @birth_years.keys[birth_year_value(row)],
-    @days.keys[day_value(row.died)],
-    @death_years.keys[row.died.year],
-    @ages.keys[age_value(row)],
-    0,
+    @key(row, :given),
+    @key(row, :surname),
+    @key(row, :birth_day),
+    @key(row, :birth_year),
+    @key(row, :death_day),
+    @key(row, :death_year),
+    @key(row, :age),
+    @key(row, :stock),
   ]
+}
+
+pub fn Lexicon.key_count(self, field: Field) -> Size {
+  role = Role.all.first_where(role => field_of(role) == field) else panic("each field has a slot")
+  @choices_by_role[Int(role)].end - @choices_by_role[Int(role)].first
 }
 
 pub fn Lexicon.choice(self, keys: Keys, role: Role) -> Size {

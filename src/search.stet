@@ -1,5 +1,6 @@
 // Finds the entries that may be shown for a stone. Every entry gets a bound, and they're scored
 // from the highest bound down, until no bound that's left is within the margin of the best score.
+import parallel
 import ./align
 import ./batch { Batch, Pace }
 import ./conflicts
@@ -27,13 +28,19 @@ pub type Catalog {
   lexicon: Lexicon,
   stencils: Stencils,
   sieve: Sieve,
+  oversized: List<Size>,  // The entries that are left to align.stet.
 }
 
 pub fn Catalog.of(take register: Register) -> Catalog {
   lexicon = Lexicon.of(register)
-  sieve = Sieve.of(register, lexicon)
-  stencils = Stencils.of(lexicon)
-  Catalog { register, lexicon, stencils, sieve }
+  (stencils, sieve) =
+    parallel.both_complete(() => Stencils.of(lexicon), () => Sieve.of(register, lexicon))
+  var oversized = List<Size>()
+  for index, row in register.rows {
+    if lexicon.is_oversized(register, row) { oversized.push(index) }
+  }
+
+  Catalog { register, lexicon, stencils, sieve, oversized }
 }
 
 // Room to work in, which can be used for one stone after another.
@@ -82,7 +89,7 @@ fn Searcher.near_best(edit self, query: Query, clear_dates: [dates.ClearDate]) -
 
   // The score that the best is known to have, or else needs.
   var best = query.least
-  for index in query.catalog.sieve.oversized {
+  for index in query.catalog.oversized {
     if not is_possible(query, clear_dates, index) { continue }
     alignment = align.trace_best(query.stone, Wordings.of(query.catalog.register.entry(index)))
     best = max(best, alignment.score)
@@ -125,12 +132,14 @@ fn add_runners(
   picked: [u32],
   edit runners: List<Runner>,
 ) {
-  rows = query.catalog.register.rows[..]
+  catalog = query.catalog
+  rows = catalog.register.rows[..]
+  has_oversized = not catalog.oversized.is_empty()
   for at, index in picked {
     if picked.get(at + 16) is some(later) { rows.prefetch(later) }
-    if clear_dates.is_empty() or is_possible(query, clear_dates, index) {
-      runners.push(query.course.runner(index, query.catalog.lexicon.keys(rows[index])))
-    }
+    if not clear_dates.is_empty() and not is_possible(query, clear_dates, index) { continue }
+    if has_oversized and catalog.lexicon.is_oversized(catalog.register, rows[index]) { continue }
+    runners.push(query.course.runner(index, catalog.lexicon.keys(rows[index])))
   }
 }
 

@@ -1,10 +1,9 @@
 // Adds up every entry's bound, 64 entries at a time, and picks out those whose bounds are high.
 import arrays
-import hint
 import masks
 import parallel
 import ./bounds { Bounds }
-import ./lexicon { Keys, Lexicon }
+import ./lexicon { Field, Lexicon }
 import ./register { Register }
 
 // A vector can look up this many keys at once, in a page of a table that has this many.
@@ -13,147 +12,177 @@ const width = 64
 type Bytes64 = [u8; width]
 
 // Beyond this many pages, it's quicker to look keys up one at a time.
-const most_pages = 32
+const most_pages = 48
 
-// Every field but the stock words'.
-const field_count = 7
-
-// One field's keys for a block of entries: which page each is on, after the first, and where on it.
+// A block's keys: which page each is on, and where on it.
 data Strip { pages: Bytes64, places: Bytes64 }
 
-type Lookup = paged(first: u32, count: u32) | scattered(Box<[u32; width]>)
+// A block's keys, which are all within a page's width of the first.
+data Run { first: Size, places: Bytes64 }
 
-data Block { strips: [Strip; field_count], lookups: [Lookup; field_count] }
+// One field's keys, for each block of entries.
+type Column = sorted(List<Run>) | paged(List<Strip>) | listed(List<[u32; width]>)
 
-// The entries are sorted by name, so that a block's names are on few pages, and so that those which
-// are picked out together often have the same given name.
-pub type Sieve { order: List<u32>, blocks: List<Block>, pub readonly oversized: List<Size> }
+// The entries are sorted by name, so that those which are picked out together often have the same
+// given name.
+pub type Sieve { order: List<u32>, columns: List<Column> }
 
 pub fn Sieve.of(register: Register, lexicon: Lexicon) -> Sieve {
-  var order = List<u32>(), oversized = List<Size>()
-  order.reserve_exact(register.rows.size)
-  for index, row in register.rows {
-    if lexicon.is_oversized(register, row) { oversized.push(index) } else { order.push(u32(index)) }
-  }
+  rows = register.rows[..]
+  order = sorted_by_key(rows.size, register.given_names.size, index => rows[index].given)
 
-  order = sorted_by_key(order, register.surnames.size, index => register.rows[index].surname)
-  order = sorted_by_key(order, register.given_names.size, index => register.rows[index].given)
-  blocks = parallel.filled_by(order.size.ceil_div(width), block => {
-    // The last block is filled up with copies of its last entry.
-    members = order[block * width..].first_items(width)
-    var keys: [Keys; width] = [[0; 8]; width]
-    for k in 0..width {
-      keys[k] = lexicon.keys(register.rows[members[min(k, members.size - 1)]])
+  // The stock words' field has only one key.
+  fields = Field.all.filter(field => field != :stock)
+  columns = parallel.map(fields, field => {
+    keys = rows.map(row => lexicon.key(row, field))
+    if field == :given {
+      Column.sorted(by_block(order, keys, block => Run {
+        first: block[0],
+        places: arrays.map(block, key => u8(key - block[0])),
+      }))
+    } else if lexicon.key_count(field) <= most_pages * width {
+      Column.paged(by_block(order, keys, block => Strip {
+        pages: arrays.map(block, key => u8(key / width)),
+        places: arrays.map(block, key => u8(key % width)),
+      }))
+    } else {
+      Column.listed(by_block(order, keys, block => block))
     }
-
-    Block.of(keys)
   })
 
-  Sieve { order, blocks, oversized }
+  Sieve { order, columns }
 }
 
-// A counting sort.
-fn sorted_by_key(items: [u32], key_count: Size, key_of: fn(u32) -> u32) -> List<u32> {
-  var places = List.filled(key_count + 1, 0), sorted = List.filled(items.size, u32(0))
-  for item in items { places[Int(key_of(item)) + 1] += 1 }
+// The last block is filled up with copies of its last entry.
+inline fn by_block<T: Owned>(order: [u32], keys: [u32], pack: fn([u32; width]) -> T) -> List<T> {
+  List.filled_by(order.size.ceil_div(width), at => {
+    members = order[at * width..].first_items(width)
+    var block = [keys[members[members.size - 1]]; width]
+    for k, index in members { block[k] = keys[index] }
+    pack(block)
+  })
+}
+
+// A counting sort of the positions up to `size`.
+fn sorted_by_key(size: Size, key_count: Size, key_of: fn(Size) -> u32) -> List<u32> {
+  var places = List.filled(key_count + 1, 0), sorted = List.filled(size, u32(0))
+  for index in 0..size { places[Int(key_of(index)) + 1] += 1 }
   for key in 1..key_count { places[key] += places[key - 1] }
-  for item in items {
-    edit place = places[key_of(item)]
-    sorted[place] = item
+  for index in 0..size {
+    edit place = places[key_of(index)]
+    sorted[place] = u32(index)
     place += 1
   }
 
   sorted
 }
 
-fn Block.of(entries: [Keys; width]) -> Block {
-  var block = Block {
-    strips: [Strip { pages: [0; width], places: [0; width] }; field_count],
-    lookups: [Lookup.paged(0, 1); field_count],
-  }
-
-  for field in 0..field_count {
-    keys = arrays.map(entries, keys => keys[field])
-    first = (keys.min() else 0) / width
-    count = (keys.max() else 0) / width - first + 1
-    if count > most_pages {
-      block.lookups[field] = :scattered(Box.of(keys))
-      continue
-    }
-
-    block.lookups[field] = :paged(first, count)
-    block.strips[field] = Strip {
-      pages: arrays.map(keys, key => u8(key / width - first)),
-      places: arrays.map(keys, key => u8(key % width)),
-    }
-  }
-
-  block
-}
-
 // How far each entry's bound is below `top`, in the sieve's order. A shortfall of over 255 is kept
 // as 255, which leaves it a bound.
 pub type Shortfalls { top: Int, least: u8, blocks: List<Bytes64> }
 
-pub simd fn Sieve.shortfalls(self, bounds: Bounds) -> Shortfalls {
-  var top = bounds.common, tables = List<(Size, List<Bytes64>)>()
-  for field, gains in bounds.by_key {
-    most = gains.max() else 0
+pub fn Sieve.shortfalls(self, bounds: Bounds) -> Shortfalls {
+  var top = bounds.common + bounds.by_key[Int(Field.stock)][0]
+  var sums = List<Bytes64>.filled(@order.size.ceil_div(width), [0; width]), table = List<u8>()
+  for field, column in @columns {
+    most = fill_table(bounds.by_key[field], edit table)
     top += most
 
     // A field can be passed over if nothing on the stone tells its keys apart.
-    if gains.min() != gains.max() { tables.push((field, shortfall_table(gains, most))) }
-  }
-
-  var blocks = List<Bytes64>(), least = [u8(255); width]
-  blocks.reserve_exact(@blocks.size)
-  for block in @blocks {
-    var sums = [u8(0); width]
-    for (field, pages) in tables {
-      found = look_up(block.lookups[field], block.strips[field], pages)
-      for k in 0..width { sums[k] = sums[k].saturating_add(found[k]) }
-    }
-
-    for k in 0..width { least[k] = min(least[k], sums[k]) }
-    blocks.push(sums)
-  }
-
-  Shortfalls { top, least: least.min() else 0, blocks }
-}
-
-inline fn shortfall_table(gains: [i16], most: i16) -> List<Bytes64> {
-  var pages = List<Bytes64>.filled(gains.size.ceil_div(width), [0; width])
-  for at, edit page in pages {
-    on_page = gains[at * width..].first_items(width)
-    for k, gain in on_page { page[k] = u8.wrap(min(most -% gain, 255)) }
-  }
-
-  pages
-}
-
-inline fn look_up(lookup: Lookup, strip: Strip, table: [Bytes64]) -> Bytes64 {
-  var found = [u8(0); width]
-  match lookup {
-    :paged(first, count) => {
-      var pages = strip.pages
-      for page in table[first..][..count] {
-        var here = [u8(0); width]
-        for k in 0..width { here[k] = page[Int(strip.places[k] & 63)] }
-        for k in 0..width {
-          found[k] = if pages[k] == 0 { here[k] } else { found[k] }
-          pages[k] = pages[k] -% 1
-        }
+    if most == 0 { continue }
+    match column {
+      :sorted(runs) => add_runs(runs, table, edit sums)
+      :paged(strips) => add_strips(strips, table[..table.size - width], edit sums)
+      :listed(blocks) => for at, keys in blocks {
+        for k, key in keys { sums[at][k] = sums[at][k].saturating_add(table[key]) }
       }
     }
-    :scattered(keys) => found = look_up_each(keys.value, table)
   }
 
-  found
+  Shortfalls { top, least: least_of(sums), blocks: sums }
 }
 
-fn look_up_each(keys: [u32; width], table: [Bytes64]) -> Bytes64 {
-  hint.no_inline()
-  arrays.map(keys, key => table[key / width][key % width])
+// Sets `table` to how far each gain is below the highest, and returns that. The table has whole
+// pages, and one to spare for a run that starts near its end.
+simd fn fill_table(gains: [i16], edit table: List<u8>) -> i16 {
+  var most: i16 = 0
+  for gain in gains { most = max(most, gain) }
+
+  table.clear()
+  table.grow_to(gains.size.round_up(width) + width, 0)
+  edit used = table[..gains.size]
+  for at, gain in gains { used[at] = u8.wrap(min(most -% gain, 255)) }
+  most
+}
+
+simd fn add_runs(runs: [Run], table: [u8], edit sums: [Bytes64]) {
+  require sums.size == runs.size
+
+  for at, run in runs {
+    page = page_at(table, run.first)
+    var found = [u8(0); width]
+    for k in 0..width { found[k] = page[Int(run.places[k] & 63)] }
+    add(found, edit sums[at])
+  }
+}
+
+simd fn add_strips(strips: [Strip], table: [u8], edit sums: [Bytes64]) {
+  page_count = table.size / width
+  for first in 0..page_count by 8 {
+    match page_count - first {
+      1 | 2 => add_pages<2>(strips, table, first, edit sums)
+      3 => add_pages<3>(strips, table, first, edit sums)
+      4 => add_pages<4>(strips, table, first, edit sums)
+      5 | 6 => add_pages<6>(strips, table, first, edit sums)
+      else => add_pages<8>(strips, table, first, edit sums)
+    }
+  }
+}
+
+// Adds the items for the keys that are on n pages from the first. Those pages stay in registers.
+inline fn add_pages<n>(strips: [Strip], table: [u8], first: Size, edit sums: [Bytes64]) {
+  require sums.size == strips.size
+
+  var pages = [[u8(0); width]; n], numbers = [[u8(0); width]; n]
+  for p in 0..n {
+    if (first + p) * width < table.size { pages[p] = page_at(table, (first + p) * width) }
+    numbers[p] = [u8(first + p); width]
+  }
+
+  for at, strip in strips {
+    var found = [u8(0); width]
+    for p in 0..n {
+      page = pages[p]
+      for k in 0..width {
+        item = page[Int(strip.places[k] & 63)]
+        found[k] = if strip.pages[k] == numbers[p][k] { item } else { found[k] }
+      }
+    }
+
+    add(found, edit sums[at])
+  }
+}
+
+inline fn page_at(table: [u8], start: Size) -> Bytes64 {
+  items = table[start..][..width]
+  var page = [u8(0); width]
+  for k in 0..width { page[k] = items[k] }
+  page
+}
+
+inline fn add(found: Bytes64, edit sums: Bytes64) {
+  var total = sums
+  for k in 0..width { total[k] = total[k].saturating_add(found[k]) }
+  sums = total
+}
+
+simd fn least_of(blocks: [Bytes64]) -> u8 {
+  var least = [u8(255); width]
+  for block in blocks {
+    for k in 0..width { least[k] = min(least[k], block[k]) }
+  }
+
+  least.min() else 0
 }
 
 // No entry's bound is above the first of these, or below the second.

@@ -38,13 +38,16 @@ test "just the entries with those bounds are picked" (
 }
 
 test "keys may be on several pages, or on too many to try each" {
-  size = each(width, 3 * width + 1, (most_pages + 2) * width)
-  rows = List.filled_by(size, at => "{["Ann", "Jo"][Int(at % 50 == 0)]},A{at},,{1700 + at % 200},")
+  size = each(width, 3 * width + 1, 5 * width, 9 * width, most_pages * width + 1)
+  rows = List.filled_by(
+    size,
+    at => "{if at % 5 == 0 { "Jo" } else { "Ann {at % 150}" }},A{at},,{1700 + at % 200},",
+  )
   register = samples.register_of([rows.join("\n")])
   expect_plain_picks(Profile.of(samples.marks("JO A1?0 18?0")), register, 16)
 
   sieve = Sieve.of(register, Lexicon.of(register))
-  expect sieve.blocks.any(block => block.lookups[1] is :scattered(_)) == (size > most_pages * width)
+  expect (sieve.columns[Int(Field.surname)] is :listed(_)) == (size > most_pages * width)
 }
 
 test "a bound that's far below the top is still picked, last" {

@@ -34,7 +34,7 @@ pub fn Batch.run(
 
   @members.clear()
   for runner in runners {
-    most = course.bounds.common + course.bounds.of_entry(runner.keys)
+    most = course.bounds.common + course.bounds.of_slots(runner.keys)
     @members.push(Member { keys: runner.keys, need: max(floor, unreached) - most })
   }
 

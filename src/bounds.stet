@@ -21,6 +21,9 @@ pub type Bounds {
   pub readonly by_key: List<List<i16>>,  // What each key of each field can add to the stock score.
   by_node: List<i16>,
   by_choice: List<i16>,
+
+  // By field and key, how far `by_key` has been lowered from the sum of its slots' bounds.
+  pub readonly overlaps: List<List<i16>> = Field.all.map(_ => List<i16>()),
   pub readonly common: Int,  // What every entry's bound starts from.
 }
 
@@ -61,6 +64,23 @@ simd fn add_slot_gains(gains: [i16], cost: i16, edit sums: [i16]) {
 pub fn Bounds.of_entry(self, keys: Keys) -> Int {
   var sum = 0
   for field in 0..keys.size { sum += @by_key[field][keys[field]] }
+  sum
+}
+
+// Lowers a field's bounds to these, which are for all of its slots together.
+pub fn Bounds.tighten(edit self, field: Field, gains: [i16]) {
+  edit sums = @by_key[Int(field)]
+  @overlaps[Int(field)] = List.filled_by(sums.size, key => max(sums[key] - gains[key], 0))
+  for key, overlap in @overlaps[Int(field)] { sums[key] -= overlap }
+}
+
+// The sum of an entry's bounds for each slot after the opening, which is no less than `of_entry`.
+pub fn Bounds.of_slots(self, keys: Keys) -> Int {
+  var sum = @of_entry(keys)
+  for field, overlaps in @overlaps {
+    if not overlaps.is_empty() { sum += overlaps[keys[field]] }
+  }
+
   sum
 }
 

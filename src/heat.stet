@@ -24,14 +24,14 @@ pub fn Scratch.new() -> Scratch { Scratch {} }
 pub fn Heat.new() -> Heat { Heat {} }
 pub fn Heat.clear(edit self) { @runners.clear() }
 
-// Starts runners after the opening.
-pub simd fn Heat.start(edit self, course: Course, runners: [Runner]) {
+// Starts runners with the same lead at each seam as each other. The highest has to be 0.
+pub inline fn Heat.start(edit self, course: Course, runners: [Runner], lead_at: fn(Size) -> Int) {
   require runners.size <= width
 
   @runners.clear()
   @runners.extend(runners)
   @column.clear()
-  for at, score in course.stock.opening { @column.push(leads_of(score - course.stock.earned[at])) }
+  for at in 0..course.priced_sites.size { @column.push(leads_of(lead_at(at))) }
   (@peaks, @from) = (leads_of(0), 0)
 }
 
@@ -77,14 +77,18 @@ pub fn Heat.add_slot(
   field = Int(field_of(role))
   gains = course.bounds.of_choices(stencil.choices)
   cost = lanes.phrase_cost(role)
+
+  // Once a field's first slot is run, its others are back to their own bounds.
+  is_first = field_of(Role.all[Int(role) - 1]) != field_of(role)
+  overlaps = course.bounds.overlaps[field].first_items(if is_first { gains.size } else { 0 })
   var offsets = [u32(0); width], ceilings = [lowest; width], needs = [i8(127); width], count: u8 = 0
   for lane, edit runner in @runners {
     slack = runner.bound - max(floor, lanes.unreached)
     if slack < 0 { continue }
 
     key = runner.keys[field]
-    most = max(gains[key] - cost, 0)
-    runner.bound -= most
+    runner.bound -= max(gains[key] - cost, 0)
+    if not overlaps.is_empty() { runner.bound += overlaps[key] }
     needs[lane] = i8(max(zero - slack, lowest))
     offsets[lane] = (key + 1) * u32(stencil.stride)
     ceilings[lane] = if stencil.counts[key] == 0 { lowest } else { 127 }

@@ -82,7 +82,8 @@ pub fn Relay.add(edit self, race: Race, runners: [Runner], edit finished: List<R
       at += 1
     }
 
-    heat.start(race.course, leaders)
+    stock = race.course.stock
+    heat.start(race.course, leaders, seam => stock.opening[seam] - stock.earned[seam])
     heat.add_slot(race.course, :given, race.stencils.for_slot(:given), race.floor, edit @scratch)
     going_on.clear()
     for index, runner in waiting.runners {
@@ -100,6 +101,37 @@ fn given_of(runner: Runner) -> u32 { runner.keys[Int(Field.given)] }
 inline fn count_of(race: Race, runner: Runner, role: Role) -> u8 {
   race.stencils.for_slot(role).counts[runner.keys[Int(field_of(role))]]
 }
+
+const death_day_roles: [Role; 4] = [:death_numbers, :death_day, :death_month, :death_day_after]
+
+// Tightens the bounds for each day of the year, by running its four slots together. Apart, each of
+// them can count the same digits.
+pub fn Relay.tighten_days(edit self, edit course: Course, stencils: Stencils) {
+  sums = course.bounds.by_key[Int(Field.death_day)]
+  days =
+    List.filled_by(sums.size, key => Runner { keys: [u32(key); 8], index: 0, bound: sums[key] })
+  var gains = List<i16>()
+  edit heat = @given_names.heat
+  for part in days.chunks(width) {
+    heat.start(course, part, _ => 0)
+    for role in death_day_roles {
+      heat.add_slot(course, role, stencils.for_slot(role), Int.min_value(), edit @scratch)
+    }
+
+    for day in heat.runners { gains.push(day.bound) }
+  }
+
+  course.bounds.tighten(:death_day, gains)
+  course.bounds.tighten(:birth_day, gains.map(gain => max(gain - birth_premium, 0)))
+}
+
+// A birth has the same phrases as a death, and each costs at least this much more.
+const birth_premium = 2
+
+expect death_day_roles.all(death => {
+  birth = Role.all[Int(death) - Int(Role.death_numbers) + Int(Role.birth_numbers)]
+  birth.used >= death.used + birth_premium and birth.detour >= death.detour
+})
 
 // Runs the heats that aren't full.
 pub fn Relay.finish(edit self, race: Race, edit finished: List<Runner>) {

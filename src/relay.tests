@@ -8,11 +8,18 @@ import ./wordings { Wordings }
 
 // Runs each entry many times, so that heats fill up at every leg. Returns each run's score, and the
 // bound that it finished with. The floor is `margin` below the first entry's score.
-fn runs(stone: Profile, register: Register, margin: Int) -> List<(Int, Int?)> {
+fn runs(
+  stone: Profile,
+  register: Register,
+  margin: Int,
+  is_tightened: Bool = false,
+) -> List<(Int, Int?)> {
   lexicon = Lexicon.of(register)
   stencils = Stencils.of(lexicon)
   var aligner = Aligner.new(), relay = Relay.new(), finished = List<Runner>()
-  course = Course.of(stone, lexicon, edit aligner)
+  var course = Course.of(stone, lexicon, edit aligner)
+  if is_tightened { relay.tighten_days(edit course, stencils) }
+
   scores =
     List.filled_by(register.rows.size, at => align.score(stone, Wordings.of(register.entry(at))))
   entries = List.filled_by(2 * width + 9, at => at * at / 7 % scores.size)
@@ -40,9 +47,10 @@ test "every entry that reaches the floor finishes, with a bound on its score" (
   others: FewPeople,
   carving: Carving,
   margin: u8,
+  is_tightened: Bool,
 ) {
   stone = Profile.of(samples.stone_for(owner, carving))
-  results = runs(stone, samples.register_with([owner] + others), margin)
+  results = runs(stone, samples.register_with([owner] + others), margin, is_tightened)
   for (score, bound) in results {
     if score >= results[0].0 - margin { expect bound is some(most) and most >= score }
   }
@@ -70,4 +78,18 @@ test "the highest leads fit in a byte" {
   for (score, bound) in runs(stone, samples.register_of(["{name},{name},,1843,"]), 0) {
     expect bound is some(most) and most >= score
   }
+}
+
+test "a day is only counted once in a tightened bound" {
+  stone = Profile.of(samples.marks("JOHN FOX DIED 27 MARCH"))
+  register = samples.register_of(["John,Fox,,1843-03-27,"])
+  lexicon = Lexicon.of(register)
+  var aligner = Aligner.new(), relay = Relay.new()
+  var course = Course.of(stone, lexicon, edit aligner)
+  keys = lexicon.keys(register.rows[0])
+  score = align.score(stone, Wordings.of(register.entry(0)))
+  expect course.runner(0, keys).bound > score
+
+  relay.tighten_days(edit course, Stencils.of(lexicon))
+  expect course.runner(0, keys).bound == score
 }

@@ -44,17 +44,19 @@ pub fn Catalog.of(take register: Register) -> Catalog {
 }
 
 // Room to work in, which can be used for one stone after another.
-pub type Searcher { aligner: Aligner, relay: Relay, batch: Batch }
+pub type Searcher { aligner: Aligner, relay: Relay, batch: Batch, many: Int }
 
-pub fn Searcher.new() -> Searcher {
-  Searcher { aligner: Aligner.new(), relay: Relay.new(), batch: Batch.new() }
+// It tightens a stone's bounds if more than `many` entries would otherwise be scored.
+pub fn Searcher.new(many: Int = 600) -> Searcher {
+  Searcher { aligner: Aligner.new(), relay: Relay.new(), batch: Batch.new(), many }
 }
 
 data Query {
   catalog: read Catalog,
-  stone: read Profile,
-  course: read Course,
-  shortfalls: read Shortfalls,
+  stone: Profile,
+  course: Course,
+  shortfalls: Shortfalls,
+  is_tightened: Bool = false,
   least: Int,  // Nobody is shown unless someone has this score.
   margin: Margin,
 }
@@ -64,13 +66,20 @@ pub fn Searcher.finding(edit self, catalog: Catalog, marks: [Mark], margin: Marg
   course = Course.of(stone, catalog.lexicon, edit @aligner)
   shortfalls = catalog.sieve.shortfalls(course.bounds)
   base = course.stock.score()
-  query = Query { catalog, stone, course, shortfalls, least: base + verdict.points_to_name, margin }
+  var query = Query {
+    catalog,
+    stone,
+    course,
+    shortfalls,
+    least: base + verdict.points_to_name,
+    margin,
+  }
 
   clear_dates = dates.find(marks)
-  var found = @near_best(query, [])
+  var found = @near_best(edit query, [])
   if found.max_by(entry => entry.alignment.score) is some(best)
       and not is_possible(query, clear_dates, best.index) {
-    found.append(@near_best(query, clear_dates))
+    found.append(@near_best(edit query, clear_dates))
   }
 
   found.sort_by_int(entry => entry.index)
@@ -84,7 +93,7 @@ fn is_possible(query: Query, clear_dates: [dates.ClearDate], index: Size) -> Boo
 
 // Of the entries that none of these dates contradicts, returns those within the margin of the best,
 // or none if the best has too low a score.
-fn Searcher.near_best(edit self, query: Query, clear_dates: [dates.ClearDate]) -> List<Match> {
+fn Searcher.near_best(edit self, edit query: Query, clear_dates: [dates.ClearDate]) -> List<Match> {
   var found = List<Match>()
 
   // The score that the best is known to have, or else needs.
@@ -110,6 +119,11 @@ fn Searcher.near_best(edit self, query: Query, clear_dates: [dates.ClearDate]) -
     if not has_tried and (waiting.size >= enough_to_try or earlier > 0) {
       best = @improved(query, best, waiting.first_items(lanes), :roughly)
       has_tried = true
+      if not query.is_tightened and query.shortfalls.count_from(best - query.margin) > @many {
+        @tighten(edit query)
+        waiting.clear()
+        (high, width) = (query.shortfalls.highest(), band_width)
+      }
     }
 
     if waiting.size > lanes {
@@ -124,6 +138,12 @@ fn Searcher.near_best(edit self, query: Query, clear_dates: [dates.ClearDate]) -
   for part in waiting.chunks(lanes) { best = @trace_all(query, best, part, edit found) }
   found.retain(entry => entry.alignment.score >= best - query.margin)
   if found.any(entry => entry.alignment.score >= query.least) { found } else { [] }
+}
+
+fn Searcher.tighten(edit self, edit query: Query) {
+  @relay.tighten_days(edit query.course, query.catalog.stencils)
+  query.shortfalls = query.catalog.sieve.shortfalls(query.course.bounds)
+  query.is_tightened = true
 }
 
 fn add_runners(

@@ -15,9 +15,11 @@ fn plain_finding(marks: [Mark], register: Register, margin: Margin) -> Finding {
 
 fn expect_plain_findings(stones: [List<Mark>], register: Register, margin: Margin) {
   catalog = Catalog.of(register)
-  var searcher = Searcher.new()
+  var usual = Searcher.new(), tightening = Searcher.new(many: 0)
   for marks in stones {
-    expect searcher.finding(catalog, marks, margin) == plain_finding(marks, register, margin)
+    expected = plain_finding(marks, register, margin)
+    expect usual.finding(catalog, marks, margin) == expected
+    expect tightening.finding(catalog, marks, margin) == expected
   }
 }
 

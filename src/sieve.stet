@@ -189,6 +189,19 @@ simd fn least_of(blocks: [Bytes64]) -> u8 {
 pub fn Shortfalls.highest(self) -> Int { @top - @least }
 pub fn Shortfalls.lowest(self) -> Int { @top - 255 }
 
+// About how many entries have a bound of at least `low`.
+pub simd fn Shortfalls.count_from(self, low: Int) -> Int {
+  if low > @highest() { return 0 }
+
+  most = u8(@top - max(low, @lowest()))
+  var count = 0
+  for block in @blocks {
+    count += masks.bitmask_x64(k => block[k] <= most).count_ones()
+  }
+
+  count
+}
+
 // Adds the positions in the register of the entries whose bounds are from `low` to `high`.
 pub simd fn Sieve.pick(self, shortfalls: Shortfalls, low: Int, high: Int, edit found: List<u32>) {
   require shortfalls.lowest() <= low <= high <= shortfalls.highest()

@@ -52,15 +52,28 @@ fn run(options: Options) {
   check_stones(name, transcripts)
 
   catalog = Catalog.of(entries)
+  jobs = transcripts.chunks(stones_per_job).list()
   _ = cores.fold(
-    transcripts.chunks(stones_per_job).list(),
-    :in_order,
-    0,
-    job => reports_on(job, catalog, options.margin),
-    (edit _, take reports) => Stdout.write(reports),
+    List.filled_by(jobs.size, number => number),
+    :any_order,
+    Printer {},
+    number => (number, reports_on(jobs[number], catalog, options.margin)),
+    (edit printer, take done) => printer.add(done.0, take done.1),
   )
 
   Console.print(report.legend)
+}
+
+// Prints the jobs' reports in order. One stone can take as long as hundreds of others, so the cores
+// don't wait for it, and the reports that overtake it are held here.
+type Printer { next: Int = 0, early: Map<Int, List<u8>> = Map() }
+
+fn Printer.add(edit self, number: Int, take reports: List<u8>) {
+  @early[number] = reports
+  while @early.swap_remove(@next) is some(ready) {
+    Stdout.write(ready)
+    @next += 1
+  }
 }
 
 fn reports_on(transcripts: [Transcript], catalog: Catalog, margin: Margin) -> List<u8> {

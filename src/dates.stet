@@ -24,11 +24,21 @@ pub data ClearDate {
 data Token { text: Text, is_whole: Bool, first: Size, end: Size }
 
 // These are passed over. Phrases are written without their fillers, and tried in order.
-const fillers = "ST ND RD TH THE YE DAY OF AD"
-const filler_phrases: [Str; 4] = ["IN YEAR OUR LORD", "IN YEAR", "ANNO DOMINI", "A D"]
+fn is_filler(word: Str) -> Bool {
+  word is "ST" | "ND" | "RD" | "TH" | "THE" | "YE" | "DAY" | "OF" | "AD"
+}
 
-const death_words = "DIED DEPARTED DECEASED OB OBIT OBIIT ASLEEP KILLED DROWNED"
-const age_words = "AGED AGE AET"
+const filler_phrases: List<List<Text>> = ["IN YEAR OUR LORD", "IN YEAR", "ANNO DOMINI", "A D"].map(
+  phrase => phrase.words().map(word => "{word}")
+)
+
+fn is_death_word(word: Str) -> Bool {
+  word is "DIED" | "DEPARTED" | "DECEASED" | "OB" | "OBIT" | "OBIIT" | "ASLEEP" | "KILLED"
+    | "DROWNED"
+}
+
+fn is_age_word(word: Str) -> Bool { word is "AGED" | "AGE" | "AET" }
+
 const wish_words = "HE SHE THEY HIS HER THEIR GOD LORD"
 
 pub fn find(marks: [Mark]) -> List<ClearDate> {
@@ -60,6 +70,7 @@ pub fn find(marks: [Mark]) -> List<ClearDate> {
 
 fn tokens_of(marks: [Mark]) -> List<Token> {
   var tokens = List<Token>()
+  tokens.reserve(marks.size)
   for at, mark in marks {
     if mark.is_space() { continue }
     :clear(symbol) = mark.reading else {
@@ -88,9 +99,10 @@ fn tokens_of(marks: [Mark]) -> List<Token> {
 }
 
 // Makes one token of TWENTY and FIRST.
-fn with_ordinals_joined(tokens: [Token]) -> List<Token> {
+fn with_ordinals_joined(take tokens: List<Token>) -> List<Token> {
   var joined = List<Token>()
-  for token in tokens {
+  joined.reserve(tokens.size)
+  for token in take tokens {
     if edit joined.last() is some(last)
         and not last.is_worn()
         and token.is_ordinal()
@@ -105,23 +117,24 @@ fn with_ordinals_joined(tokens: [Token]) -> List<Token> {
   joined
 }
 
-fn without_fillers(tokens: [Token]) -> List<Token> {
-  words = tokens.filter(token => not fillers.words().has(token.text))
-  var kept = List<Token>(), at: Size = 0
-  while at < words.size {
-    if filler_phrases.first_where(phrase => starts_with(words[at..], phrase)) is some(phrase) {
-      at += phrase.words().count()
+fn without_fillers(take tokens: List<Token>) -> List<Token> {
+  tokens.retain(token => not is_filler(token.text))
+  var kept: Size = 0, at: Size = 0
+  while at < tokens.size {
+    if filler_phrases.first_where(phrase => starts_with(tokens[at..], phrase)) is some(phrase) {
+      at += phrase.size
     } else {
-      kept.push(words[at])
-      at += 1
+      tokens.swap(kept, at)
+      (kept, at) = (kept + 1, at + 1)
     }
   }
 
-  kept
+  tokens.truncate(kept)
+  tokens
 }
 
-fn starts_with(tokens: [Token], phrase: Str) -> Bool {
-  tokens.first_items(phrase.words().count()).map(token => token.text).join(" ") == phrase
+fn starts_with(tokens: [Token], phrase: [Text]) -> Bool {
+  tokens.size >= phrase.size and every at in 0..phrase.size { tokens[at].text == phrase[at] }
 }
 
 fn Token.is_worn(self) -> Bool { @text.is_empty() }
@@ -135,7 +148,7 @@ fn Token.day(self) -> Int? {
 
 // A rarer spelling that wear touches may be a piece of another word, as MARH is of MARHAM.
 fn Token.month(self) -> Int? {
-  month = try months.spellings.get(@text)
+  month = try months.read(@text)
   if @is_whole or months.is_usual(@text) { month } else { none }
 }
 
@@ -148,9 +161,7 @@ fn Token.year(self) -> Int? {
 // Returns the date that starts at this token, and how many tokens it takes.
 fn date_at(tokens: [Token], at: Size) -> (ClearDate, Size)? {
   if tokens[at].year() is some(year) { return (ClearDate { year }, 1) }
-  if at > 0 and tokens[at].is_number() and age_words.words().has(tokens[at - 1].text) {
-    return none
-  }
+  if at > 0 and tokens[at].is_number() and is_age_word(tokens[at - 1].text) { return none }
 
   (date, size) = try day_and_month(tokens[at..])
   if tokens.get(at + size)?.year() is some(year) { return (ClearDate { ..date, year }, size + 1) }
@@ -195,7 +206,7 @@ fn lone_month_at(tokens: [Token], at: Size, event: Event) -> (ClearDate, Size)? 
   month = try tokens[at].month()
   can_start = event != :either or tokens.get(at - 1)?.is_worn() == true
   can_end = if tokens.get(at + 1) is some(next) {
-    next.is_worn() or age_words.words().has(next.text)
+    next.is_worn() or is_age_word(next.text)
   } else {
     true
   }
@@ -207,7 +218,7 @@ fn lone_month_at(tokens: [Token], at: Size, event: Event) -> (ClearDate, Size)? 
 fn event_after(tokens: [Token], at: Size, event: Event) -> Event {
   token = tokens[at]
   if token.text == "BORN" { return :birth }
-  if death_words.words().has(token.text) { return :death }
+  if is_death_word(token.text) { return :death }
 
   // B and D may also be initials, or part of an abbreviation such as A.B.
   is_before_date = at + 1 < tokens.size and date_at(tokens, at + 1) is not none

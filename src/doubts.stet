@@ -49,7 +49,7 @@ pub fn find(
 }
 
 fn is_given_name(word: Str, register: Register) -> Bool {
-  word.size > 1 and register.given_names.any(name => name.starts_with_word(word))
+  word.size > 1 and register.first_names.has(word)
 }
 
 fn is_kinship(word: Str) -> Bool { kinships.words().has(word) }
@@ -95,7 +95,8 @@ fn differs(marks: [Mark], steps: [[Step]], stretch: Stretch) -> Bool {
     if marks[at].is_gap() { continue }
     for step in steps[at] {
       match step {
-        :paired(_, symbol) => if not profile.can_be_read_as(symbol, marks[at].choices()) {
+        :paired(_, symbol) => if not marks[at].shows(symbol)
+            and not profile.can_be_read_as(symbol, marks[at].choices()) {
           return true
         }
         :added(_, symbol) => if symbol != ' ' { return true }
@@ -115,16 +116,19 @@ fn has_stray_number(
   clear_dates: [ClearDate],
   entry: Entry,
 ) -> Bool {
+  has_no_age = entry.life.birth_years() is none
   var is_in_age = false
   for at, mark in marks {
     // An age can't be checked if the register has neither an age nor a birth.
-    if steps[at].any(step => step.role() == :aged) { is_in_age = entry.life.birth_years() is none }
-    if mark.is_space() and not steps[at - 1].any(step => step.role() == :aged) { is_in_age = false }
+    if has_no_age and steps[at].any(step => step.role() == :aged) { is_in_age = true }
+    if is_in_age and mark.is_space() and not steps[at - 1].any(step => step.role() == :aged) {
+      is_in_age = false
+    }
+
+    if not mark.is_digit() or is_in_age { continue }
 
     is_in_date = clear_dates.any(date => date.first <= at < date.end)
-    if mark.is_digit() and not is_in_date and not is_in_age and not is_as_read(mark, steps[at]) {
-      return true
-    }
+    if not is_in_date and not is_as_read(mark, steps[at]) { return true }
   }
 
   false

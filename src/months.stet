@@ -4,7 +4,12 @@ import ./alphabet { Symbol }
 import ./inscription { Mark }
 
 // Every spelling, with its month's number.
-pub const spellings: Map<Text, Int> = all_spellings()
+const spellings: Map<Text, Int> = all_spellings()
+
+const by_month: List<List<Text>> =
+  List.filled_by(12, index => spellings.keys().filter(word => spellings[word] == index + 1))
+
+const full_names: List<Text> = abbreviations.month_spellings.map(usual => "{usual.cut(' ').0}")
 
 fn all_spellings() -> Map<Text, Int> {
   var months = Map<Text, Int>()
@@ -23,19 +28,27 @@ fn shortenings(full: Str) -> List<Text> {
   words
 }
 
+// No spelling is shorter than three letters.
+pub fn read(word: Str) -> Int? {
+  if word.size < 3 { none } else { spellings.get(word) }
+}
+
 pub fn is_usual(word: Str) -> Bool {
   abbreviations.month_spellings.any(usual => usual.words().has(word))
 }
 
-pub fn name(month: Int) -> List<Symbol> {
-  alphabet.symbols_of(abbreviations.month_spellings[month - 1].cut(' ').0)
-}
+pub fn name(month: Int) -> List<Symbol> { alphabet.symbols_of(full_names[month - 1]) }
 
 // The months that a worn word could be.
 pub fn that_fit(word: [Mark]) -> List<Int> {
   var found = List<Int>()
-  for spelling, month in spellings {
-    if fits(word, spelling) { found.push_unique(month) }
+  for month in 1..=12 {
+    // Few months have all of a word's letters, and the others needn't be tried.
+    if word.all(
+      mark => mark.is_gap() or full_names[month - 1].bytes.any(letter => mark.shows(letter))
+    ) and by_month[month - 1].any(spelling => fits(word, spelling)) {
+      found.push(month)
+    }
   }
 
   found
@@ -52,5 +65,5 @@ fn fits(word: [Mark], letters: [u8]) -> Bool {
 }
 
 expect shortenings("MARCH") == ["MAR", "MARC", "MARH", "MARCH"]
-expect spellings.get(each("APRIL", "APRL", "APL")) == 4
-expect spellings.get(each("MARY", "JANE", "DECD", "JANYR", "JUNEE", "JNY", "JU", "")) is none
+expect read(each("APRIL", "APRL", "APL")) == 4
+expect read(each("MARY", "JANE", "DECD", "JANYR", "JUNEE", "JNY", "JU", "")) is none

@@ -24,10 +24,14 @@ fn all_numbers() -> Map<Text, Int> {
   all
 }
 
-pub fn read(word: Str) -> Int? { numbers.get(word) }
+pub fn read(word: Str) -> Int? {
+  // This saves looking most words up.
+  if word.last_bytes(2) is "ST" | "ND" | "RD" | "TH" { numbers.get(word) } else { none }
+}
 
 // What else an ordinal may be, if wear just before it may hide TWENTY or THIRTY.
 pub fn with_lost_tens(before: [Mark], word: Str) -> List<Int> {
+  if read(word) is none { return [] }
   tens.filter_map(((prefix, _)) => {
     number = try read(prefix + word)
     if can_end_with(before, "{prefix} ") { number } else { none }

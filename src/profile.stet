@@ -1,5 +1,6 @@
 // Turns a stone's marks into the numbers that an alignment adds up. The stone becomes a row of
 // cells, each with room for one symbol, and there's a seam before, between and after them.
+import masks
 import ./alphabet { Symbol }
 import ./inscription { Mark, Reading }
 import ./wordings { Cost }
@@ -36,12 +37,14 @@ pub fn Cell.fit(self, symbol: Symbol) -> Int { @fits[Int(code(symbol))] }
 
 pub fn Profile.of(marks: [Mark]) -> Profile {
   var cells = List<Cell>()
-  for index, mark in marks { cells.append(cells_of(mark.reading, index)) }
+  cells.reserve(marks.sum(mark => if mark.reading is :gap(_, most) { most } else { 1 }))
+  for index, mark in marks { add_cells(edit cells, mark.reading, index) }
 
   seams = List.filled_by(cells.size + 1, at => {
-    left = cells.get(at - 1).map(cell => marks[cell.mark].reading)
-    right = cells.get(at).map(cell => marks[cell.mark].reading)
-    Seam { extra: extra_cost(left), edge: min(edge_cost(left), edge_cost(right)) }
+    right = if cells.get(at) is some(cell) { edge_cost(marks[cell.mark].reading) } else { 0 }
+    before = cells.get(at - 1) else return Seam { extra: mistake_cost, edge: 0 }
+    left = marks[before.mark].reading
+    Seam { extra: extra_cost(left), edge: min(edge_cost(left), right) }
   })
 
   Profile { cells, seams }
@@ -50,32 +53,51 @@ pub fn Profile.of(marks: [Mark]) -> Profile {
 // A gap has a cell for each letter that it may hold. Any symbol fits there, but earns nothing, and
 // the cells beyond its least width are free to skip. A gap of unknown width is one cell, and any
 // number of symbols and phrases can be added at the seam after it.
-fn cells_of(reading: Reading, mark: Size) -> List<Cell> {
+fn add_cells(edit cells: List<Cell>, reading: Reading, mark: Size) {
   lost = Cell { fits: [0; 64], skip: 0, can_part: true, mark }
   match reading {
-    :clear(' ') => [Cell { fits: fits_of([' '], 2, 0), skip: 8, can_part: true, mark }]
-    :clear(symbol) => [
-      Cell { fits: fits_of([symbol], letter_points, 0), skip: mistake_cost, can_part: false, mark },
-    ]
-    :doubtful(choices) => [
-      Cell {
-        fits: fits_of(choices, if choices.size <= 2 { 6 } else { 4 }, -2),
-        skip: 8,
-        can_part: false,
-        mark,
-      },
-    ]
-    :gap(least, most) =>
-      List.filled_by(most, at => Cell { ..lost, skip: if at < least { 3 } else { 0 } })
-    :open_gap => [Cell { ..lost, can_part: false }]
+    :clear(' ') => cells.push(Cell { fits: fits_of([' '], 2, 0), skip: 8, can_part: true, mark })
+    :clear(symbol) => cells.push(Cell {
+      fits: clear_fits[Int(code(symbol))],
+      skip: mistake_cost,
+      can_part: false,
+      mark,
+    })
+    :doubtful(choices) => cells.push(Cell {
+      fits: fits_of(choices, if choices.size <= 2 { 6 } else { 4 }, -2),
+      skip: 8,
+      can_part: false,
+      mark,
+    })
+    :gap(least, most) => for at in 0..most {
+      cells.push(Cell { ..lost, skip: if at < least { 3 } else { 0 } })
+    }
+    :open_gap => cells.push(Cell { ..lost, can_part: false })
   }
 }
 
+// For each symbol's code, a bit for the code of each symbol that's in a group with it.
+const look_alikes: List<u64> = List.filled_by(64, own => {
+  var bits: u64 = 0
+  for group in look_alike_groups.words() {
+    if not group.bytes.any(byte => code(byte) == own) { continue }
+    for byte in group.bytes { bits |= u64(1) << code(byte) }
+  }
+
+  bits
+})
+
+const clear_fits: List<[Fit; 64]> =
+  List.filled_by(64, own => { fits_of([Symbol.of(own + ' ') else ' '], letter_points, 0) })
+
 fn fits_of(choices: [Symbol], if_same: Fit, if_alike: Fit) -> [Fit; 64] {
   var fits: [Fit; 64] = [-mistake_cost; 64]
-  for group in look_alike_groups.words() {
-    if not choices.any(choice => group.has(choice)) { continue }
-    for byte in group.bytes { fits[Int(code(byte))] = if_alike }
+  for choice in choices {
+    var alike = look_alikes[Int(code(choice))]
+    while alike != 0 {
+      fits[masks.first_set_bit(alike)] = if_alike
+      alike = masks.clear_first_set_bit(alike)
+    }
   }
 
   for choice in choices { fits[Int(code(choice))] = if_same }
@@ -84,19 +106,21 @@ fn fits_of(choices: [Symbol], if_same: Fit, if_alike: Fit) -> [Fit; 64] {
 
 // Whether a symbol is one of these, or could have weathered into one.
 pub fn can_be_read_as(symbol: Symbol, choices: [Symbol]) -> Bool {
-  fits_of(choices, 0, 0)[Int(code(symbol))] == 0
+  choices.any(
+    choice => choice == symbol or (look_alikes[Int(code(choice))] >> code(symbol)) & 1 == 1
+  )
 }
 
 // A gap's width is rough, so it's cheap to put more letters in it than were counted.
-table extra_cost(left: Reading?) -> Cost {
-  some(:open_gap)  => 0
-  some(:gap(_, _)) => 4
-  else             => mistake_cost
+table extra_cost(left: Reading) -> Cost {
+  :open_gap  => 0
+  :gap(_, _) => 4
+  else       => mistake_cost
 }
 
-// Phrases should start and end where words do. A gap may hide such a place.
-table edge_cost(neighbor: Reading?) -> Cost {
-  none or some(:clear(' '))           => 0
-  some(:gap(_, _)) or some(:open_gap) => 2
-  else                                => mistake_cost
+// Phrases should start and end where words do, or the stone does. A gap may hide such a place.
+table edge_cost(neighbor: Reading) -> Cost {
+  :clear(' ')             => 0
+  :gap(_, _) or :open_gap => 2
+  else                    => mistake_cost
 }

@@ -36,6 +36,7 @@ pub type Register {
   pub readonly rows: List<Row> = [],
   pub readonly given_names: List<Name> = [],
   pub readonly surnames: List<Name> = [],
+  pub readonly first_names: Set<Text> = Set(),  // The first word of each given name, in symbols.
   ids: Text = "",
   id_ends: List<Size> = [],
 }
@@ -47,11 +48,6 @@ pub fn Life.birth_years(self) -> (Int, Int)? {
   if @born is some(born) { return (born.year, born.year) }
   age = try @age
   (@died.year - age - 1, @died.year - age)
-}
-
-pub fn Name.starts_with_word(self, word: [u8]) -> Bool {
-  size = @symbols.find(' ') else @symbols.size
-  size == word.size and every at in 0..size { @symbols[at] == word[at] }
 }
 
 fn PackedDate.of(date: Date?) -> PackedDate {
@@ -237,6 +233,12 @@ fn join(take parts: List<Part>) -> Register {
 
     for end in part.id_ends { register.id_ends.push(register.ids.size + end) }
     register.ids.add(part.ids)
+  }
+
+  for name in given_names.names {
+    register.first_names.add(
+      alphabet.text_of(name.symbols[..name.symbols.find(' ') else name.symbols.size])
+    )
   }
 
   Register { ..register, given_names: given_names.names, surnames: surnames.names }

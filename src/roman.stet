@@ -16,6 +16,8 @@ const numerals: [(Str, Int); 13] = [
   ("I", 1),
 ]
 
+const digits = ascii_set("MDCLXVI")
+
 pub fn write(year: Int) -> Text {
   var text = "", rest = year
   for (letters, value) in numerals {
@@ -31,6 +33,8 @@ pub fn write(year: Int) -> Text {
 // Also reads the longer forms that masons liked, such as IIII. Words that are as likely to be
 // something else aren't years: MD for a doctor, MIX, and MCC as the start of a name.
 pub fn read_year(word: Str) -> Int? {
+  if word.is_empty() or word.skip(0, digits) < word.size { return none }
+
   var year = 0, rest = word
   for (letters, value) in numerals {
     for _ in 0..4 {

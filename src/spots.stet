@@ -96,18 +96,19 @@ fn is_padding(byte: u8) -> Bool { byte is ' ' | '.' }
 
 // The worn spot that hides the largest share of a name, or else the most of the entry's letters.
 fn most_restored(marks: [Mark], candidate: Candidate) -> Spot? {
-  roles = candidate.alignment.by_mark().map(steps => own_roles(steps))
-  given_size = roles.sum(here => here.count(role => role == :given))
-  surname_size = roles.sum(here => here.count(role => role == :surname))
+  steps = candidate.alignment.steps
+  given_size = steps.count(step => own_role(step) == :given)
+  surname_size = steps.count(step => own_role(step) == :surname)
   ranks = List.filled_by(marks.size, at => {
     if not marks[at].is_worn() { return (0, 0) }
-    percent = roles[at].sum(role => match role {
-      :given => 100 / given_size
-      :surname => 100 / surname_size
+    here = candidate.alignment.at(at)
+    percent = here.sum(step => match own_role(step) {
+      some(:given) => 100 / given_size
+      some(:surname) => 100 / surname_size
       else => 0
     })
 
-    (percent, roles[at].size)
+    (percent, here.count(step => own_role(step) is not none))
   })
 
   at = try ranks.find_max_by(rank => rank)
@@ -121,12 +122,12 @@ fn most_restored(marks: [Mark], candidate: Candidate) -> Spot? {
   }
 }
 
-// The role of each symbol that comes from the entry, and not from the stock words.
-fn own_roles(steps: [Step]) -> List<Role> {
-  steps.filter_map(step => match step {
+// The role of a symbol that comes from the entry, and not from the stock words.
+fn own_role(step: Step) -> Role? {
+  match step {
     :paired(role, _) | :added(role, _) if not role.is_stock() => role
     else => none
-  })
+  }
 }
 
 fn widest_unexplained(marks: [Mark], candidates: [Candidate]) -> Spot? {

@@ -4,6 +4,7 @@ import cores
 import io
 import parallel
 import system
+import ./desk { Desk, Jobs }
 import ./inscription { Transcript }
 import ./register { Register }
 import ./report
@@ -11,7 +12,7 @@ import ./search { Catalog, Searcher }
 import ./verdict { Margin }
 
 // A core takes this many stones at a time.
-const stones_per_job = 8
+const stones_per_job = 4
 
 // Suggests whose stone each worn inscription is, from a burial register.
 data Options {
@@ -53,39 +54,27 @@ fn run(options: Options) {
 
   catalog = Catalog.of(entries)
   jobs = transcripts.chunks(stones_per_job).list()
-  _ = cores.fold(
-    List.filled_by(jobs.size, number => number),
-    :any_order,
-    Printer {},
-    number => (number, reports_on(jobs[number], catalog, options.margin)),
-    (edit printer, take done) => printer.add(done.0, take done.1),
-  )
+  with Jobs = Desk.new(jobs.size) {
+    cores.each(min(min(cores.count(), jobs.size), 256), _ => work(jobs, catalog, options.margin))
+  }
 
   Console.print(report.legend)
 }
 
-// Prints the jobs' reports in order. One stone can take as long as hundreds of others, so the cores
-// don't wait for it, and the reports that overtake it are held here.
-type Printer { next: Int = 0, early: Map<Int, List<u8>> = Map() }
+// Reports on one job after another, until there are none left.
+fn work(jobs: [[Transcript]], catalog: Catalog, margin: Margin) {
+  var searcher = Searcher.new(), reports = List<u8>()
+  while Jobs.take_next() is some(number) {
+    reports.clear()
+    for transcript in jobs[number] {
+      stone = transcript.parse() catch _ { panic("the stones were checked") }
+      finding = searcher.finding(catalog, stone.marks, margin)
+      report.add_stone(edit reports, transcript, stone, catalog.register, finding)
+      reports.push('\n')
+    }
 
-fn Printer.add(edit self, number: Int, take reports: List<u8>) {
-  @early[number] = reports
-  while @early.swap_remove(@next) is some(ready) {
-    Stdout.write(ready)
-    @next += 1
+    Jobs.hand_in(number, reports)
   }
-}
-
-fn reports_on(transcripts: [Transcript], catalog: Catalog, margin: Margin) -> List<u8> {
-  var reports = List<u8>(), searcher = Searcher.new()
-  for transcript in transcripts {
-    stone = transcript.parse() catch _ { panic("the stones were checked") }
-    finding = searcher.finding(catalog, stone.marks, margin)
-    report.add_stone(edit reports, transcript, stone, catalog.register, finding)
-    reports.push('\n')
-  }
-
-  reports
 }
 
 fn report_error(exit_code: u8, message: Str) -> u8 {

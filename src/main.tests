@@ -286,10 +286,3 @@ test "reports come in the stones' order, and a late mistake stops them all" with
       == refusal(1, "standard input:{2 * labels.size + 1}:1: write the stone's name after ==")
   })
 }
-
-test "reports that come early wait for their turn" (order: [u8; 5]) {
-  var printer = Printer {}
-  numbers = [0, 1, 2, 3, 4].sorted_by(number => order[number])
-  for number in numbers { printer.add(number, [u8(number)]) }
-  expect Stdout.write.calls.map(call => call.args.data[0]) == [0, 1, 2, 3, 4]
-}

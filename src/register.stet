@@ -71,6 +71,9 @@ pub fn Register.id(self, index: Size) -> Str {
   @ids[if index == 0 { 0 } else { @id_ends[index - 1] }..@id_ends[index]]
 }
 
+// Readies the ids of entries that are about to be printed, so that their waits for memory overlap.
+pub fn Register.prefetch_id(self, index: Size) { @ids.bytes.prefetch(@id_ends[index] - 1) }
+
 pub fn Register.life(self, index: Size) -> Life { @rows[index].life() }
 
 pub fn Register.entry(self, index: Size) -> Entry {

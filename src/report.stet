@@ -20,6 +20,7 @@ pub fn add_stone(
   finding: Finding,
 ) {
   out.extend("== {stone.label}\n{headline(finding)}\n")
+  for candidate in finding.candidates { register.prefetch_id(candidate.index) }
   for candidate in finding.candidates { add_candidate(edit out, stone.marks, register, candidate) }
 
   if spots.choose(stone.marks, finding) is some(spot) {

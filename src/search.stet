@@ -102,7 +102,7 @@ fn Searcher.near_best(edit self, edit query: Query, clear_dates: [dates.ClearDat
     if not is_possible(query, clear_dates, index) { continue }
     alignment = align.trace_best(query.stone, Wordings.of(query.catalog.register.entry(index)))
     best = max(best, alignment.score)
-    found.push(Match { index, alignment })
+    found.push(Match { index, alignment: Frozen.of(alignment) })
   }
 
   var picked = List<u32>(), waiting = List<Runner>(), finished = List<Runner>(), has_tried = false
@@ -211,7 +211,7 @@ fn Searcher.trace_all(
       scores[lane],
     )
 
-    found.push(Match { index: runner.index, alignment })
+    found.push(Match { index: runner.index, alignment: Frozen.of(alignment) })
   }
 
   best

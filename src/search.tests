@@ -7,7 +7,7 @@ fn plain_finding(marks: [Mark], register: Register, margin: Margin) -> Finding {
   base = align.score(stone, Wordings.of_nobody()) + Role.given.unused + Role.surname.unused
   everyone = List.filled_by(register.rows.size, index => Match {
     index,
-    alignment: align.trace_best(stone, Wordings.of(register.entry(index))),
+    alignment: Frozen.of(align.trace_best(stone, Wordings.of(register.entry(index)))),
   })
 
   verdict.judge(marks, dates.find(marks), register, base, everyone, margin)

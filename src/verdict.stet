@@ -20,7 +20,7 @@ const points_to_trust = 8 * letter_points
 
 pub data Candidate {
   index: Size,  // The entry's position in the register.
-  alignment: Alignment,
+  alignment: Frozen<Alignment>,
   conflict: ClearDate?,
 }
 
@@ -29,7 +29,7 @@ pub type Verdict = nobody | rivals | contradicted | doubtful(Doubt) | worn_month
 pub data Finding { verdict: Verdict, candidates: List<Candidate> }
 
 // An entry that a search has found, with its best wording.
-pub data Match { index: Size, alignment: Alignment }
+pub data Match { index: Size, alignment: Frozen<Alignment> }
 
 // `matches` has the entries that may be shown, in the register's order, and it may have others too.
 // `base` is what the stone's stock words earn for anyone whose name is lost in a gap.
@@ -38,7 +38,7 @@ pub fn judge(
   clear_dates: [ClearDate],
   register: Register,
   base: Int,
-  take matches: List<Match>,
+  matches: [Match],
   margin: Margin,
 ) -> Finding {
   proved require clear_dates == dates.find(marks)
@@ -52,7 +52,7 @@ pub fn judge(
   }
 
   claim if result.verdict == :confident {
-    every other in old matches {
+    every other in matches {
       other.index == result.candidates[0].index
         or other.alignment.score < result.candidates[0].alignment.score - margin
     }
@@ -73,9 +73,9 @@ pub fn judge(
   // If anyone is shown, so is every match that's within the margin of the best.
   claim (result.verdict == :nobody) == result.candidates.is_empty()
   claim if result.verdict != :nobody {
-    every at in 0..(old matches).size {
-      if is_near_best(scores_of(old matches), at, margin) {
-        any shown in result.candidates { shown.index == (old matches)[at].index }
+    every at in 0..matches.size {
+      if is_near_best(scores_of(matches), at, margin) {
+        any shown in result.candidates { shown.index == matches[at].index }
       }
     }
   }

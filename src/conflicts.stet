@@ -6,7 +6,21 @@ pub fn is_possible(clear_dates: [ClearDate], life: Life) -> Bool {
   not clear_dates.any(date => contradicts(date, life))
 }
 
+// Whether this contradicts everyone who died in this year.
+pub fn rules_out_year(date: ClearDate, died: Int) -> Bool {
+  date.year is some(year) and (year > died or (date.event == :death and year != died))
+}
+
+// Whether this contradicts everyone who died on this day, in any year.
+pub fn rules_out_day(date: ClearDate, month: Int?, day: Int?) -> Bool {
+  date.event == :death and not agrees_in_day(date, month, day)
+}
+
 pub fn contradicts(date: ClearDate, life: Life) -> Bool {
+  // A search can pass over these without trying them.
+  claim if rules_out_year(date, life.died.year) { result }
+  claim if rules_out_day(date, life.died.month, life.died.day) { result }
+
   // No stone bears a year after its owner's death.
   claim if date.year is some(year) and year > life.died.year { result }
 
@@ -42,10 +56,14 @@ pub fn contradicts(date: ClearDate, life: Life) -> Bool {
 }
 
 fn agrees(date: ClearDate, recorded: Date) -> Bool {
-  day_fits = can_equal(date.day, recorded.day) or date.other_days.any(day => recorded.day == day)
-  as_written = can_equal(date.month, recorded.month) and day_fits
-  swapped = can_equal(date.day, recorded.month) and can_equal(date.month, recorded.day)
-  can_equal(date.year, recorded.year) and (as_written or (date.can_swap and swapped))
+  can_equal(date.year, recorded.year) and agrees_in_day(date, recorded.month, recorded.day)
+}
+
+fn agrees_in_day(date: ClearDate, month: Int?, day: Int?) -> Bool {
+  day_fits = can_equal(date.day, day) or date.other_days.any(other => day == other)
+  as_written = can_equal(date.month, month) and day_fits
+  swapped = can_equal(date.day, month) and can_equal(date.month, day)
+  as_written or (date.can_swap and swapped)
 }
 
 // A part that either side lacks contradicts nothing.

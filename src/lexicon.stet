@@ -3,7 +3,7 @@
 import ./alphabet { Symbol }
 import ./pieces { Collector, Lead, Node, Pieces, Sum, padding }
 import ./profile
-import ./register { PackedDate, Register, Row }
+import ./register { Date, PackedDate, Register, Row }
 import ./wordings { Family, Role }
 
 // No wording here has more symbols than this, so that its scores fit the lanes. A name that has a
@@ -40,6 +40,8 @@ pub type Lexicon {
   pub readonly choices_by_role: [Span; 18] = [Span { first: 0, end: 0 }; 18],
   pub readonly pieces: Pieces = Pieces {},
   pub readonly families: List<Sum> = [],  // A choice, with the best head and tail of one family.
+  pub readonly day_samples: List<Date?> = [],  // A date for each key of the fields for days.
+  pub readonly death_year_samples: List<Int> = [],
   collector: Collector = Collector.new(),
   days: Numbering = Numbering.new(),
   birth_years: Numbering = Numbering.new(),
@@ -159,6 +161,8 @@ pub fn Lexicon.of(register: Register) -> Lexicon {
   lexicon.add_choices([:birth_year], births, row => wordings.birth_year_forms(row.life()))
   lexicon.add_choices([:death_year], deaths, row => wordings.year_forms(row.life().died))
   lexicon.add_choices([:age], ages, row => wordings.age_forms(row.life()))
+  lexicon.day_samples = days.map(day => day.unpacked())
+  lexicon.death_year_samples = deaths.map(row => Int(row.died.year))
   lexicon.finish()
   lexicon
 }

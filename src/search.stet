@@ -5,10 +5,10 @@ import ./align
 import ./batch { Batch, Pace }
 import ./conflicts
 import ./course { Course, Runner }
-import ./dates
+import ./dates { ClearDate }
 import ./inscription { Mark }
 import ./lanes { Aligner, lanes, unreached }
-import ./lexicon { Lexicon }
+import ./lexicon { Field, Lexicon }
 import ./profile { Profile }
 import ./register { Register }
 import ./relay { Race, Relay }
@@ -55,7 +55,6 @@ data Query {
   catalog: read Catalog,
   stone: Profile,
   course: Course,
-  shortfalls: Shortfalls,
   is_tightened: Bool = false,
   least: Int,  // Nobody is shown unless someone has this score.
   margin: Margin,
@@ -64,16 +63,8 @@ data Query {
 pub fn Searcher.finding(edit self, catalog: Catalog, marks: [Mark], margin: Margin) -> Finding {
   stone = Profile.of(marks)
   course = Course.of(stone, catalog.lexicon, edit @aligner)
-  shortfalls = catalog.sieve.shortfalls(course.bounds)
   base = course.stock.score()
-  var query = Query {
-    catalog,
-    stone,
-    course,
-    shortfalls,
-    least: base + verdict.points_to_name,
-    margin,
-  }
+  var query = Query { catalog, stone, course, least: base + verdict.points_to_name, margin }
 
   clear_dates = dates.find(marks)
   var found = @near_best(edit query, [])
@@ -87,13 +78,39 @@ pub fn Searcher.finding(edit self, catalog: Catalog, marks: [Mark], margin: Marg
   verdict.judge(marks, clear_dates, catalog.register, base, found, margin)
 }
 
-fn is_possible(query: Query, clear_dates: [dates.ClearDate], index: Size) -> Bool {
+fn is_possible(query: Query, clear_dates: [ClearDate], index: Size) -> Bool {
   conflicts.is_possible(clear_dates, query.catalog.register.life(index))
+}
+
+// A gain that puts an entry at the bottom of the sieve.
+const ruled_out: i16 = -1000
+
+// Most of the entries that these dates contradict can be told by their keys alone.
+fn sift(query: Query, clear_dates: [ClearDate]) -> Shortfalls {
+  bounds = query.course.bounds
+  if clear_dates.is_empty() {
+    return query.catalog.sieve.shortfalls(bounds.common, bounds.by_key)
+  }
+
+  var by_key = copy bounds.by_key
+  for key, year in query.catalog.lexicon.death_year_samples {
+    if clear_dates.any(date => conflicts.rules_out_year(date, year)) {
+      by_key[Int(Field.death_year)][key] = ruled_out
+    }
+  }
+
+  for key, died in query.catalog.lexicon.day_samples {
+    if clear_dates.any(date => conflicts.rules_out_day(date, died?.month, died?.day)) {
+      by_key[Int(Field.death_day)][key] = ruled_out
+    }
+  }
+
+  query.catalog.sieve.shortfalls(bounds.common, by_key)
 }
 
 // Of the entries that none of these dates contradicts, returns those within the margin of the best,
 // or none if the best has too low a score.
-fn Searcher.near_best(edit self, edit query: Query, clear_dates: [dates.ClearDate]) -> List<Match> {
+fn Searcher.near_best(edit self, edit query: Query, clear_dates: [ClearDate]) -> List<Match> {
   var found = List<Match>()
 
   // The score that the best is known to have, or else needs.
@@ -105,12 +122,13 @@ fn Searcher.near_best(edit self, edit query: Query, clear_dates: [dates.ClearDat
     found.push(Match { index, alignment: Frozen.of(alignment) })
   }
 
+  var shortfalls = sift(query, clear_dates)
   var picked = List<u32>(), waiting = List<Runner>(), finished = List<Runner>(), has_tried = false
-  var high = query.shortfalls.highest(), width = band_width
-  while high >= max(best - query.margin, query.shortfalls.lowest()) {
-    low = max(high - width + 1, max(best - query.margin, query.shortfalls.lowest()))
+  var high = shortfalls.highest(), width = band_width
+  while high >= max(best - query.margin, shortfalls.lowest()) {
+    low = max(high - width + 1, max(best - query.margin, shortfalls.lowest()))
     picked.clear()
-    query.catalog.sieve.pick(query.shortfalls, low, high, edit picked)
+    query.catalog.sieve.pick(shortfalls, low, high, edit picked)
     high = low - 1
 
     earlier = waiting.size
@@ -119,10 +137,11 @@ fn Searcher.near_best(edit self, edit query: Query, clear_dates: [dates.ClearDat
     if not has_tried and (waiting.size >= enough_to_try or earlier > 0) {
       best = @improved(query, best, waiting.first_items(lanes), :roughly)
       has_tried = true
-      if not query.is_tightened and query.shortfalls.count_from(best - query.margin) > @many {
-        @tighten(edit query)
+      if not query.is_tightened and shortfalls.count_from(best - query.margin) > @many {
+        @relay.tighten_days(edit query.course, query.catalog.stencils)
+        (shortfalls, query.is_tightened) = (sift(query, clear_dates), true)
         waiting.clear()
-        (high, width) = (query.shortfalls.highest(), band_width)
+        (high, width) = (shortfalls.highest(), band_width)
       }
     }
 
@@ -140,18 +159,7 @@ fn Searcher.near_best(edit self, edit query: Query, clear_dates: [dates.ClearDat
   if found.any(entry => entry.alignment.score >= query.least) { found } else { [] }
 }
 
-fn Searcher.tighten(edit self, edit query: Query) {
-  @relay.tighten_days(edit query.course, query.catalog.stencils)
-  query.shortfalls = query.catalog.sieve.shortfalls(query.course.bounds)
-  query.is_tightened = true
-}
-
-fn add_runners(
-  query: Query,
-  clear_dates: [dates.ClearDate],
-  picked: [u32],
-  edit runners: List<Runner>,
-) {
+fn add_runners(query: Query, clear_dates: [ClearDate], picked: [u32], edit runners: List<Runner>) {
   catalog = query.catalog
   rows = catalog.register.rows[..]
   has_oversized = not catalog.oversized.is_empty()

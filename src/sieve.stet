@@ -2,7 +2,6 @@
 import arrays
 import masks
 import parallel
-import ./bounds { Bounds }
 import ./lexicon { Field, Lexicon }
 import ./register { Register }
 
@@ -81,15 +80,16 @@ fn sorted_by_key(size: Size, key_count: Size, key_of: fn(Size) -> u32) -> List<u
 // as 255, which leaves it a bound.
 pub type Shortfalls { top: Int, least: u8, blocks: List<Bytes64> }
 
-pub fn Sieve.shortfalls(self, bounds: Bounds) -> Shortfalls {
-  var top = bounds.common + bounds.by_key[Int(Field.stock)][0]
+// An entry's bound is `common` plus the gain for its key in each field.
+pub fn Sieve.shortfalls(self, common: Int, by_key: [List<i16>]) -> Shortfalls {
+  var top = common + by_key[Int(Field.stock)][0]
   var sums = List<Bytes64>.filled(@order.size.ceil_div(width), [0; width]), table = List<u8>()
   for field, column in @columns {
-    most = fill_table(bounds.by_key[field], edit table)
+    most = fill_table(by_key[field], edit table)
     top += most
 
     // A field can be passed over if nothing on the stone tells its keys apart.
-    if most == 0 { continue }
+    if table.all(shortfall => shortfall == 0) { continue }
     match column {
       :sorted(runs) => add_runs(runs, table, edit sums)
       :paged(strips) => add_strips(strips, table[..table.size - width], edit sums)
@@ -105,7 +105,7 @@ pub fn Sieve.shortfalls(self, bounds: Bounds) -> Shortfalls {
 // Sets `table` to how far each gain is below the highest, and returns that. The table has whole
 // pages, and one to spare for a run that starts near its end.
 simd fn fill_table(gains: [i16], edit table: List<u8>) -> i16 {
-  var most: i16 = 0
+  var most = gains.first() else 0
   for gain in gains { most = max(most, gain) }
 
   table.clear()

@@ -1,3 +1,4 @@
+import ./bounds { Bounds }
 import ./byte_lanes
 import ./lanes { Aligner, Surface }
 import ./profile { Profile }
@@ -12,7 +13,7 @@ fn expect_plain_picks(stone: Profile, register: Register, step: Int) {
   var aligner = Aligner.new()
   stock = Stock.of(surface, lexicon, edit aligner)
   bounds = Bounds.of(byte_lanes.priced_sites(surface, stock), stock, lexicon)
-  shortfalls = sieve.shortfalls(bounds)
+  shortfalls = sieve.shortfalls(bounds.common, bounds.by_key)
   plain = register.rows.map(row => {
     max(bounds.common + bounds.of_entry(lexicon.keys(row)), shortfalls.lowest())
   })

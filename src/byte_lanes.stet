@@ -53,31 +53,39 @@ const reduced = 2
 
 // Adds four symbols to each phrase.
 pub simd fn go_on(sites: [PricedSite], codes: [Codes], before: [Leads], edit after: [Leads]) {
-  _ = advance<4, stored>(sites, codes, before, edit after)
+  _ = advance<4, stored>(sites, codes, [127; width], before, edit after)
 }
 
-// Ends each phrase with one to four symbols, and raises `best` wherever it does better.
-pub simd fn end_into(sites: [PricedSite], codes: [Codes], before: [Leads], edit best: [Leads]) {
-  _ = end<merged>(sites, codes, before, edit best)
+// Ends each phrase with one to four symbols, and raises `best` wherever it does better. A lane that
+// has no phrase is held down by its ceiling.
+pub simd fn end_into(
+  sites: [PricedSite],
+  codes: [Codes],
+  ceilings: Leads,
+  before: [Leads],
+  edit best: [Leads],
+) {
+  _ = end<merged>(sites, codes, ceilings, before, edit best)
 }
 
 // Ends each phrase with one to four symbols, and returns its best lead at any seam.
 pub simd fn end_anywhere(sites: [PricedSite], codes: [Codes], before: [Leads]) -> Leads {
   var unused = List<Leads>()
-  end<reduced>(sites, codes, before, edit unused)
+  end<reduced>(sites, codes, [127; width], before, edit unused)
 }
 
 inline fn end<output>(
   sites: [PricedSite],
   codes: [Codes],
+  ceilings: Leads,
   before: [Leads],
   edit after: [Leads],
 ) -> Leads {
   match codes.size {
-    1 => advance<1, output>(sites, codes, before, edit after)
-    2 => advance<2, output>(sites, codes, before, edit after)
-    3 => advance<3, output>(sites, codes, before, edit after)
-    else => advance<4, output>(sites, codes, before, edit after)
+    1 => advance<1, output>(sites, codes, ceilings, before, edit after)
+    2 => advance<2, output>(sites, codes, ceilings, before, edit after)
+    3 => advance<3, output>(sites, codes, ceilings, before, edit after)
+    else => advance<4, output>(sites, codes, ceilings, before, edit after)
   }
 }
 
@@ -85,6 +93,7 @@ inline fn end<output>(
 inline fn advance<n, output>(
   sites: [PricedSite],
   codes: [Codes],
+  ceilings: Leads,
   before: [Leads],
   edit after: [Leads],
 ) -> Leads {
@@ -122,7 +131,10 @@ inline fn advance<n, output>(
     }
 
     if output == merged { best = after[at] }
-    for k in 0..width { best[k] = max(best[k], above[k].saturating_sub(site.edge)) }
+    for k in 0..width {
+      best[k] = max(best[k], min(above[k].saturating_sub(site.edge), ceilings[k]))
+    }
+
     if output == merged { after[at] = best }
   }
 

@@ -9,27 +9,41 @@ import ./stencils { Stencil }
 import ./wordings { Role }
 import ./lanes
 
-// A runner's bound goes with its highest lead in the column, which is in `peaks`.
+// A runner's own bound is the one that it arrived with. The one in `bounds` goes with its highest
+// lead in the column, which is in `peaks`.
 pub type Heat {
   pub readonly runners: List<Runner> = [],
+  pub readonly bounds: [i16; width] = [no_runner; width],
   column: List<Leads> = [],
   peaks: Leads = leads_of(0),
   from: Size = 0,  // No runner can reach the floor from before this seam.
 }
+
+// The bound of an empty lane, which is below any floor.
+const no_runner: i16 = lanes.unreached - 1
 
 // Room for the columns inside a slot.
 pub type Scratch { start: List<Leads> = [], column: List<Leads> = [], spare: List<Leads> = [] }
 
 pub fn Scratch.new() -> Scratch { Scratch {} }
 pub fn Heat.new() -> Heat { Heat {} }
-pub fn Heat.clear(edit self) { @runners.clear() }
+
+pub fn Heat.clear(edit self) {
+  @runners.clear()
+  @bounds = [no_runner; width]
+}
+
+fn Heat.add_runners(edit self, runners: [Runner]) {
+  for at, runner in runners { @bounds[@runners.size + at] = runner.bound }
+  @runners.extend(runners)
+}
 
 // Starts runners with the same lead at each seam as each other. The highest has to be 0.
 pub inline fn Heat.start(edit self, course: Course, runners: [Runner], lead_at: fn(Size) -> Int) {
   require runners.size <= width
 
-  @runners.clear()
-  @runners.extend(runners)
+  @clear()
+  @add_runners(runners)
   @column.clear()
   for at in 0..course.priced_sites.size { @column.push(leads_of(lead_at(at))) }
   (@peaks, @from) = (leads_of(0), 0)
@@ -48,7 +62,7 @@ pub simd fn Heat.take_over(edit self, other: Heat, lanes: [u8], runners: [Runner
 
   var sources = [u8(255); width]
   sources[first..first + lanes.size].copy_from(lanes)
-  @runners.extend(runners)
+  @add_runners(runners)
   @from = min(@from, other.from)
   @peaks = moved(other.peaks, sources, @peaks)
   arriving = other.column[other.from..]
@@ -66,7 +80,7 @@ inline fn moved(from: Leads, sources: [u8; width], kept: Leads) -> Leads {
   found
 }
 
-pub fn Heat.add_slot(
+pub simd fn Heat.add_slot(
   edit self,
   course: Course,
   role: Role,
@@ -76,45 +90,55 @@ pub fn Heat.add_slot(
 ) {
   field = Int(field_of(role))
   gains = course.bounds.of_choices(stencil.choices)
-  cost = lanes.phrase_cost(role)
-
-  // Once a field's first slot is run, its others are back to their own bounds.
-  is_first = field_of(Role.all[Int(role) - 1]) != field_of(role)
-  overlaps = course.bounds.overlaps[field].first_items(if is_first { gains.size } else { 0 })
-  var offsets = [u32(0); width], ceilings = [lowest; width], needs = [i8(127); width], count: u8 = 0
-  for lane, edit runner in @runners {
-    slack = runner.bound - max(floor, lanes.unreached)
-    if slack < 0 { continue }
-
+  var keys = [u32(0); width], spent = [i16(0); width]
+  for lane, runner in @runners.first_items(width) {
     key = runner.keys[field]
-    runner.bound -= max(gains[key] - cost, 0)
-    if not overlaps.is_empty() { runner.bound += overlaps[key] }
-    needs[lane] = i8(max(zero - slack, lowest))
-    offsets[lane] = (key + 1) * u32(stencil.stride)
-    ceilings[lane] = if stencil.counts[key] == 0 { lowest } else { 127 }
-    count = max(count, stencil.counts[key])
+    (keys[lane], spent[lane]) = (key, gains[key])
   }
 
-  if count == 0 { return }
+  cost = lanes.phrase_cost(role)
+  for k in 0..width { spent[k] = max(spent[k] -% cost, 0) }
+
+  // Once a field's first slot is run, its others are back to their own bounds.
+  overlaps = course.bounds.overlaps[field]
+  if not overlaps.is_empty() and field_of(Role.all[Int(role) - 1]) != field_of(role) {
+    for lane in 0..@runners.size { spent[lane] -= overlaps[keys[lane]] }
+  }
+
+  // A lane whose runner is out gets the stencil's blank quads, and keeps its bound.
+  least = i16(max(floor, lanes.unreached))
+  var offsets = [u32(0); width], needs = [i8(0); width], bounds = @bounds
+  for k in 0..width {
+    offsets[k] = if bounds[k] >= least { (keys[k] +% 1) *% stencil.stride } else { 0 }
+  }
+
+  for k in 0..width {
+    need = max(least.saturating_sub(bounds[k]), i16(lowest) - zero)
+    needs[k] = i8.wrap(min(need, 1) +% zero)
+  }
 
   @from += rebase(@peaks, needs, edit @column[@from..])
   sites = course.priced_sites[@from..]
   scratch.make_room(sites.size)
   edit best = @column[@from..]
-  begin_slot(sites, role, ceilings, best, edit scratch.start[..sites.size])
-  for bundle in stencil.bundles[..count] {
-    add_bundle(
-      sites,
-      stencil.quads[bundle.first..],
-      bundle.end - bundle.first,
-      offsets,
-      edit scratch,
-      edit best,
-    )
+  begin_slot(sites, role, best, edit scratch.start[..sites.size])
+  for bundle in stencil.bundles {
+    quads = stencil.quads[bundle.first..]
+    if not add_bundle(sites, quads, bundle.end - bundle.first, offsets, edit scratch, edit best) {
+      break
+    }
   }
 
-  @peaks = peaks_of(best)
-  for lane, edit runner in @runners { runner.bound += i16(@peaks[lane]) - zero }
+  peaks = peaks_of(best)
+  for k in 0..width {
+    bounds[k] = if bounds[k] >= least {
+      bounds[k] -% spent[k] +% (i16(peaks[k]) - zero)
+    } else {
+      bounds[k]
+    }
+  }
+
+  (@bounds, @peaks) = (bounds, peaks)
 }
 
 // Ends the wordings. The prices of the cells after a wording were counted, but it can't earn them.
@@ -126,7 +150,7 @@ pub simd fn Heat.finish(edit self, course: Course) {
     for k in 0..width { ends[k] = max(ends[k], leads[k].saturating_sub(unearned)) }
   }
 
-  for lane, edit runner in @runners { runner.bound += i16(ends[lane]) - @peaks[lane] }
+  for lane in 0..@runners.size { @bounds[lane] += i16(ends[lane]) - @peaks[lane] }
 }
 
 fn Scratch.make_room(edit self, size: Size) {
@@ -155,14 +179,8 @@ simd fn rebase(peaks: Leads, needs: Leads, edit column: [Leads]) -> Size {
   column.size
 }
 
-// Works out where the slot's phrases can start. A lane that has none is held down by its ceiling.
-simd fn begin_slot(
-  sites: [PricedSite],
-  role: Role,
-  ceilings: Leads,
-  best: [Leads],
-  edit start: [Leads],
-) {
+// Works out where the slot's phrases can start.
+simd fn begin_slot(sites: [PricedSite], role: Role, best: [Leads], edit start: [Leads]) {
   require best.size == sites.size, start.size == sites.size
 
   cost = i8(lanes.phrase_cost(role))
@@ -177,14 +195,15 @@ simd fn begin_slot(
       best_so_far[k] = max(best_so_far[k].saturating_sub(site.price), here[k])
       near = max(here[k], previous[k].saturating_sub(parting))
       reached[k] = max(near, best_so_far[k].saturating_sub(detour))
-      reached[k] = min(reached[k].saturating_sub(entry), ceilings[k])
+      reached[k] = reached[k].saturating_sub(entry)
     }
 
     (start[at], previous) = (reached, here)
   }
 }
 
-// Tries one phrase in each lane. It's in up to `size` quads, from the lane's offset.
+// Tries one phrase in each lane. It's in up to `size` quads, from the lane's offset. Returns false
+// if no lane has one.
 simd fn add_bundle(
   sites: [PricedSite],
   quads: [u32],
@@ -192,8 +211,14 @@ simd fn add_bundle(
   offsets: [u32; width],
   edit scratch: Scratch,
   edit best: [Leads],
-) {
-  var codes = codes_at(quads, offsets)
+) -> Bool {
+  var codes = codes_at(quads, offsets), ceilings = [lowest; width]
+  if is_blank(codes[0]) { return false }
+
+  for k in 0..width {
+    ceilings[k] = if codes[0][k] == padding { lowest } else { 127 }
+  }
+
   for done in 1..=size {
     next = if done < size { codes_at(quads[done..], offsets) } else { [[padding; width]; 4] }
     swap(edit scratch.column, edit scratch.spare)
@@ -201,12 +226,15 @@ simd fn add_bundle(
     if is_blank(next[0]) {
       count =
         1 + Int(not is_blank(codes[1])) + Int(not is_blank(codes[2])) + Int(not is_blank(codes[3]))
-      return byte_lanes.end_into(sites, codes[..count], before, edit best)
+      byte_lanes.end_into(sites, codes[..count], ceilings, before, edit best)
+      break
     }
 
     byte_lanes.go_on(sites, codes, before, edit scratch.column[..sites.size])
     codes = next
   }
+
+  true
 }
 
 inline fn codes_at(quads: [u32], offsets: [u32; width]) -> [Codes; 4] {

@@ -113,6 +113,11 @@ pub fn Lexicon.choice(self, keys: Keys, role: Role) -> Size {
   Int(@choices_by_role[Int(role)].first) + keys[Int(field_of(role))]
 }
 
+pub fn Lexicon.has_phrases(self, keys: Keys, role: Role) -> Bool {
+  phrases = @choices[@choice(keys, role)]
+  phrases.first != phrases.end
+}
+
 pub fn Lexicon.symbols_of(self, phrase: u32) -> [Symbol] {
   spelling = @phrases[phrase]
   @symbols[4 * Int(spelling.first_quad)..][..spelling.size]

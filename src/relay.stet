@@ -4,8 +4,8 @@
 import ./byte_lanes { width }
 import ./course { Course, Runner }
 import ./heat { Heat, Scratch }
-import ./lexicon { Field, field_of }
-import ./stencils { Stencils, too_long }
+import ./lexicon { Field }
+import ./stencils { Stencils }
 import ./wordings { Role }
 
 // The first slot of each leg after the given name's. A leg ends where many entries drop out, or
@@ -28,9 +28,9 @@ pub data Race { course: read Course, stencils: read Stencils, floor: Int }
 // Runners, with the lanes that they leave.
 data Handover { lanes: List<u8> = [], runners: List<Runner> = [] }
 
-inline fn Handover.add(edit self, lane: Size, runner: Runner) {
+inline fn Handover.add(edit self, lane: Size, runner: Runner, bound: i16) {
   @lanes.push(u8(lane))
-  @runners.push(runner)
+  @runners.push(Runner { ..runner, bound })
 }
 
 fn Handover.clear(edit self) {
@@ -59,6 +59,8 @@ pub fn Relay.new() -> Relay { Relay {} }
 // it.
 pub fn Relay.add(edit self, race: Race, runners: [Runner], edit finished: List<Runner>) {
   var at: Size = 0, leaders = List<Runner>()
+  given_fits = race.stencils.for_slot(:given).fits[..]
+  surname_fits = race.stencils.for_slot(:surname).fits[..]
   edit heat = @given_names.heat
   edit waiting = @given_names.past_next
   edit going_on = @given_names.to_next
@@ -66,14 +68,13 @@ pub fn Relay.add(edit self, race: Race, runners: [Runner], edit finished: List<R
     leaders.clear()
     waiting.clear()
     for runner in runners[at..] {
-      if count_of(race, runner, :given) == too_long
-          or count_of(race, runner, :surname) == too_long {
+      if not (given_fits[given_of(runner)] and surname_fits[runner.keys[Int(Field.surname)]]) {
         finished.push(runner)
       } else if edit leaders.last() is some(leader) and given_of(leader) == given_of(runner) {
         leader.bound = max(leader.bound, runner.bound)
-        waiting.add(leaders.size - 1, runner)
+        waiting.add(leaders.size - 1, runner, runner.bound)
       } else if leaders.size < width {
-        waiting.add(leaders.size, runner)
+        waiting.add(leaders.size, runner, runner.bound)
         leaders.push(runner)
       } else {
         break
@@ -88,8 +89,8 @@ pub fn Relay.add(edit self, race: Race, runners: [Runner], edit finished: List<R
     going_on.clear()
     for index, runner in waiting.runners {
       lane = waiting.lanes[index]
-      bound = runner.bound + (heat.runners[lane].bound - leaders[lane].bound)
-      if bound >= race.floor { going_on.add(lane, Runner { ..runner, bound }) }
+      bound = runner.bound + (heat.bounds[lane] - leaders[lane].bound)
+      if bound >= race.floor { going_on.add(lane, runner, bound) }
     }
 
     pass_on(race, heat, going_on, edit @legs, edit @scratch, edit finished)
@@ -97,10 +98,6 @@ pub fn Relay.add(edit self, race: Race, runners: [Runner], edit finished: List<R
 }
 
 fn given_of(runner: Runner) -> u32 { runner.keys[Int(Field.given)] }
-
-inline fn count_of(race: Race, runner: Runner, role: Role) -> u8 {
-  race.stencils.for_slot(role).counts[runner.keys[Int(field_of(role))]]
-}
 
 const death_day_roles: [Role; 4] = [:death_numbers, :death_day, :death_month, :death_day_after]
 
@@ -118,7 +115,7 @@ pub fn Relay.tighten_days(edit self, edit course: Course, stencils: Stencils) {
       heat.add_slot(course, role, stencils.for_slot(role), Int.min_value(), edit @scratch)
     }
 
-    for day in heat.runners { gains.push(day.bound) }
+    gains.extend(heat.bounds[..part.size])
   }
 
   course.bounds.tighten(:death_day, gains)
@@ -169,8 +166,9 @@ fn run_leg(race: Race, edit legs: [Leg], edit scratch: Scratch, edit finished: L
 
   if legs.size == 1 {
     legs[0].heat.finish(race.course)
-    for runner in legs[0].heat.runners {
-      if runner.bound >= race.floor { finished.push(runner) }
+    for lane, runner in legs[0].heat.runners {
+      bound = legs[0].heat.bounds[lane]
+      if bound >= race.floor { finished.push(Runner { ..runner, bound }) }
     }
   } else {
     sort_out(race, leg_starts[number + 1] == :birth_numbers, edit legs[0])
@@ -186,11 +184,12 @@ fn sort_out(race: Race, is_birth_next: Bool, edit leg: Leg) {
   leg.to_next.clear()
   leg.past_next.clear()
   for lane, runner in leg.heat.runners {
-    if runner.bound < race.floor { continue }
-    if is_birth_next and count_of(race, runner, :birth_month) == 0 {
-      leg.past_next.add(lane, runner)
+    bound = leg.heat.bounds[lane]
+    if bound < race.floor { continue }
+    if is_birth_next and not race.course.lexicon.has_phrases(runner.keys, :birth_month) {
+      leg.past_next.add(lane, runner, bound)
     } else {
-      leg.to_next.add(lane, runner)
+      leg.to_next.add(lane, runner, bound)
     }
   }
 }

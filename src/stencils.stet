@@ -5,18 +5,15 @@ import ./lexicon { Lexicon, Span, Spelling }
 import ./wordings { Role }
 
 // Each key has `stride` quads, after as many that are blank. Its longest phrase is in the first of
-// `bundles`, its next longest in the second, and so on. If it has too few, its shortest is
-// repeated.
+// `bundles`, its next longest in the second, and so on.
 pub data Stencil {
   choices: Span,
   bundles: List<Span>,
-  stride: Size,
+  stride: u32,
   quads: List<u32>,
-  counts: List<u8>,  // How many phrases each key has.
+  // False for a key that's left blank, as it has too long a phrase for the lanes.
+  fits: List<Bool>,
 }
-
-// The count for a key that has a phrase too long for byte_lanes.stet.
-pub const too_long: u8 = 255
 
 pub type Stencils { stencils: List<Stencil>, by_role: List<Size> }
 
@@ -37,22 +34,15 @@ pub fn Stencils.for_slot(self, role: Role) -> read Stencil { @stencils[@by_role[
 fn Stencil.of(lexicon: Lexicon, choices: Span) -> Stencil {
   keys = lexicon.choices[choices.first..choices.end]
   var phrases = List<Spelling>(), widths = List<u32>()
-  counts = keys.map(key => {
-    if not sort_phrases(lexicon, key, edit phrases) { return too_long }
+  fits = keys.map(key => {
+    if not sort_phrases(lexicon, key, edit phrases) { return false }
     for at, phrase in phrases {
       if at == widths.size { widths.push(0) }
       widths[at] = max(widths[at], quad_count(phrase))
     }
 
-    u8(phrases.size)
+    true
   })
-
-  // A repeated phrase has to fit every bundle after its own.
-  for key in keys {
-    if sort_phrases(lexicon, key, edit phrases) and phrases.last() is some(shortest) {
-      for edit width in widths[phrases.size..] { width = max(width, quad_count(shortest)) }
-    }
-  }
 
   var stride: u32 = 0
   bundles = widths.map(width => {
@@ -62,16 +52,16 @@ fn Stencil.of(lexicon: Lexicon, choices: Span) -> Stencil {
 
   var quads = List.filled((keys.size + 1) * stride, lexicon.quads[0])
   for index, key in keys {
-    if not sort_phrases(lexicon, key, edit phrases) or phrases.is_empty() { continue }
-    for at, bundle in bundles {
-      phrase = phrases[min(at, phrases.size - 1)]
+    if not sort_phrases(lexicon, key, edit phrases) { continue }
+    for at, phrase in phrases {
+      first = (index + 1) * stride + bundles[at].first
       for quad in 0..quad_count(phrase) {
-        quads[(index + 1) * stride + bundle.first + quad] = lexicon.quads[phrase.first_quad + quad]
+        quads[first + quad] = lexicon.quads[phrase.first_quad + quad]
       }
     }
   }
 
-  Stencil { choices, bundles, stride, quads, counts }
+  Stencil { choices, bundles, stride, quads, fits }
 }
 
 fn quad_count(phrase: Spelling) -> u32 { phrase.size.ceil_div(4) }

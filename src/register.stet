@@ -92,26 +92,25 @@ pub fn Register.entry(self, index: Size) -> Entry {
 // Where each column stands in a row.
 data Columns { id: Size?, given: Size, surname: Size, born: Size?, died: Size, age: Size? }
 
-// The file is read in parts of about `part_size` bytes, on all cores.
-pub fn parse(text: Str, part_size: Size = 1 << 16) -> Register {
+// Each part looks its names up afresh, so there are few of them.
+pub fn parse(text: Str) -> Register { parse_in_parts(text, max(text.size / 8, 1 << 16)) }
+
+// Reads parts of about `part_size` bytes, on all cores.
+fn parse_in_parts(text: Str, part_size: Size) -> Register {
   require part_size > 0
 
   (columns, width) = read_header(text)
   header_start = text.size - text.trim_prefix("\u{feff}").trim_start().size
   ends = split.split_offsets(text.bytes, part_size).filter(end => end > header_start) + [text.size]
+  parts = List.filled_by(ends.size, at => text[(ends.get(at - 1) else 0)..ends[at]])
+  line_counts = parts.map(part => part.count("\n"))
 
   // Each later part gets a header with no names, so that its reader checks the rows' widths.
   blank_header = "{",".repeat(width - 1)}\n"
-  var lines_before: List<Int> = [0]
-  for at in 1..ends.size {
-    start = if at == 1 { 0 } else { ends[at - 2] }
-    lines_before.push(lines_before[at - 1] + text[start..ends[at - 1]].count("\n"))
-  }
-
-  join(parallel.filled_by(ends.size, at => if at == 0 {
-    read_part(text[..ends[0]], columns, 0)
+  join(parallel.filled_by(parts.size, at => if at == 0 {
+    read_part(parts[0], columns, 0, line_counts[0])
   } else {
-    read_part(blank_header + text[ends[at - 1]..ends[at]], columns, lines_before[at] - 1)
+    read_part(blank_header + parts[at], columns, line_counts[..at].sum() - 1, line_counts[at])
   }))
 }
 
@@ -178,8 +177,11 @@ type Part {
   id_ends: List<Size> = [],
 }
 
-fn read_part(text: Str, columns: Columns, lines_before: Int) -> Part {
+fn read_part(text: Str, columns: Columns, lines_before: Int, line_count: Size) -> Part {
   var part = Part {}
+  most_rows = min(line_count + 1, text.size / ",A,1843".size)
+  part.rows.reserve_exact(most_rows)
+  part.id_ends.reserve_exact(most_rows)
   {
     var reader = csv.named_reader(text, ',')
     while reader.next() {
@@ -223,6 +225,7 @@ fn join(take parts: List<Part>) -> Register {
   size = parts.sum(part => part.rows.size)
   register.rows.reserve_exact(size)
   register.id_ends.reserve_exact(size)
+  register.ids.reserve(parts.sum(part => part.ids.size))
   for part in take parts {
     given_at = given_names.merge(part.given_names)
     surname_at = surnames.merge(part.surnames)

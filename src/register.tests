@@ -1,7 +1,7 @@
 const header = "given,surname,born,died,age\n"
 
 fn entries_of(text: Str, part_size: Size = 1 << 16) -> List<Entry> {
-  register = parse(text, part_size)
+  register = parse_in_parts(text, part_size)
   List.filled_by(register.rows.size, at => register.entry(at))
 }
 

@@ -25,6 +25,17 @@ fn roles_of(leg: Size) -> [Role] {
 
 pub data Race { course: read Course, stencils: read Stencils, floor: Int }
 
+pub data Finisher { index: u32, bound: i16, has_birthday: Bool }
+
+fn Finisher.of(race: Race, runner: Runner, bound: i16) -> Finisher {
+  Finisher { index: runner.index, bound, has_birthday: has_birthday(race, runner) }
+}
+
+// Most entries have no month of birth, and so have nothing for the slots of its day either.
+fn has_birthday(race: Race, runner: Runner) -> Bool {
+  race.course.lexicon.has_phrases(runner.keys, :birth_month)
+}
+
 // Runners, with the lanes that they leave.
 data Handover { lanes: List<u8> = [], runners: List<Runner> = [] }
 
@@ -57,7 +68,7 @@ pub fn Relay.new() -> Relay { Relay {} }
 // Starts the runners off. Each that may reach the floor is added to `finished`, now or later, with
 // a bound that's nearly always its score. Neighbors that have the same given name share a lane for
 // it.
-pub fn Relay.add(edit self, race: Race, runners: [Runner], edit finished: List<Runner>) {
+pub fn Relay.add(edit self, race: Race, runners: [Runner], edit finished: List<Finisher>) {
   var at: Size = 0, leaders = List<Runner>()
   given_fits = race.stencils.for_slot(:given).fits[..]
   surname_fits = race.stencils.for_slot(:surname).fits[..]
@@ -69,7 +80,7 @@ pub fn Relay.add(edit self, race: Race, runners: [Runner], edit finished: List<R
     waiting.clear()
     for runner in runners[at..] {
       if not (given_fits[given_of(runner)] and surname_fits[runner.keys[Int(Field.surname)]]) {
-        finished.push(runner)
+        finished.push(Finisher.of(race, runner, runner.bound))
       } else if edit leaders.last() is some(leader) and given_of(leader) == given_of(runner) {
         leader.bound = max(leader.bound, runner.bound)
         waiting.add(leaders.size - 1, runner, runner.bound)
@@ -131,7 +142,7 @@ expect death_day_roles.all(death => {
 })
 
 // Runs the heats that aren't full.
-pub fn Relay.finish(edit self, race: Race, edit finished: List<Runner>) {
+pub fn Relay.finish(edit self, race: Race, edit finished: List<Finisher>) {
   for leg in 0..@legs.size {
     if not @legs[leg].heat.runners.is_empty() {
       run_leg(race, edit @legs[leg..], edit @scratch, edit finished)
@@ -146,7 +157,7 @@ fn pass_on(
   handover: Handover,
   edit legs: [Leg],
   edit scratch: Scratch,
-  edit finished: List<Runner>,
+  edit finished: List<Finisher>,
 ) {
   var done: Size = 0
   while done < handover.runners.size {
@@ -158,7 +169,7 @@ fn pass_on(
 }
 
 // Runs the first of the remaining legs, and empties its heat.
-fn run_leg(race: Race, edit legs: [Leg], edit scratch: Scratch, edit finished: List<Runner>) {
+fn run_leg(race: Race, edit legs: [Leg], edit scratch: Scratch, edit finished: List<Finisher>) {
   number = leg_starts.size - legs.size
   for role in roles_of(number) {
     legs[0].heat.add_slot(race.course, role, race.stencils.for_slot(role), race.floor, edit scratch)
@@ -168,7 +179,7 @@ fn run_leg(race: Race, edit legs: [Leg], edit scratch: Scratch, edit finished: L
     legs[0].heat.finish(race.course)
     for lane, runner in legs[0].heat.runners {
       bound = legs[0].heat.bounds[lane]
-      if bound >= race.floor { finished.push(Runner { ..runner, bound }) }
+      if bound >= race.floor { finished.push(Finisher.of(race, runner, bound)) }
     }
   } else {
     sort_out(race, leg_starts[number + 1] == :birth_numbers, edit legs[0])
@@ -179,14 +190,13 @@ fn run_leg(race: Race, edit legs: [Leg], edit scratch: Scratch, edit finished: L
   legs[0].heat.clear()
 }
 
-// Most entries have no month of birth, and so have nothing for the slots of its day either.
 fn sort_out(race: Race, is_birth_next: Bool, edit leg: Leg) {
   leg.to_next.clear()
   leg.past_next.clear()
   for lane, runner in leg.heat.runners {
     bound = leg.heat.bounds[lane]
     if bound < race.floor { continue }
-    if is_birth_next and not race.course.lexicon.has_phrases(runner.keys, :birth_month) {
+    if is_birth_next and not has_birthday(race, runner) {
       leg.past_next.add(lane, runner, bound)
     } else {
       leg.to_next.add(lane, runner, bound)

@@ -16,7 +16,7 @@ fn runs(
 ) -> List<(Int, Int?)> {
   lexicon = Lexicon.of(register)
   stencils = Stencils.of(lexicon)
-  var aligner = Aligner.new(), relay = Relay.new(), finished = List<Runner>()
+  var aligner = Aligner.new(), relay = Relay.new(), finished = List<Finisher>()
   var course = Course.of(stone, lexicon, edit aligner)
   if is_tightened { relay.tighten_days(edit course, stencils) }
 

@@ -11,7 +11,7 @@ import ./lanes { Aligner, lanes, unreached }
 import ./lexicon { Field, Lexicon }
 import ./profile { Profile }
 import ./register { Register }
-import ./relay { Race, Relay }
+import ./relay { Finisher, Race, Relay }
 import ./sieve { Shortfalls, Sieve }
 import ./stencils { Stencils }
 import ./verdict { Finding, Margin, Match }
@@ -21,6 +21,7 @@ import ./wordings { Wordings }
 // first few are tried roughly, to get a floor for the rest.
 const band_width = 6
 const enough_to_try = 4
+const runners_at_once = 2048
 
 // A register that's ready to be searched.
 pub type Catalog {
@@ -123,16 +124,19 @@ fn Searcher.near_best(edit self, edit query: Query, clear_dates: [ClearDate]) ->
   }
 
   var shortfalls = sift(query, clear_dates)
-  var picked = List<u32>(), waiting = List<Runner>(), finished = List<Runner>(), has_tried = false
+  var waiting = List<u32>(), finished = List<Finisher>(), has_tried = false
   var high = shortfalls.highest(), width = band_width
   while high >= max(best - query.margin, shortfalls.lowest()) {
     low = max(high - width + 1, max(best - query.margin, shortfalls.lowest()))
-    picked.clear()
-    query.catalog.sieve.pick(shortfalls, low, high, edit picked)
-    high = low - 1
-
     earlier = waiting.size
-    add_runners(query, clear_dates, picked, edit waiting)
+    query.catalog.sieve.pick(shortfalls, low, high, edit waiting)
+    if not clear_dates.is_empty() or not query.catalog.oversized.is_empty() {
+      waiting.retain(
+        index => is_possible(query, clear_dates, index) and not is_oversized(query, index)
+      )
+    }
+
+    high = low - 1
     width = if waiting.size - earlier < lanes { 2 * width } else { band_width }
     if not has_tried and (waiting.size >= enough_to_try or earlier > 0) {
       best = @improved(query, best, waiting.first_items(lanes), :roughly)
@@ -151,64 +155,82 @@ fn Searcher.near_best(edit self, edit query: Query, clear_dates: [ClearDate]) ->
     }
   }
 
-  // The last few are traced as they're scored, and come first, since they may raise the best.
-  waiting.append(finished)
-  waiting.retain(runner => runner.bound >= best - query.margin)
+  // The last few are traced as they're scored, and come first, since they may raise the best. The
+  // others are grouped so that few batches need the slots for a day of birth.
+  for has_birthday in [true, false] {
+    for entry in finished {
+      if entry.bound >= best - query.margin and entry.has_birthday == has_birthday {
+        waiting.push(entry.index)
+      }
+    }
+  }
+
+  found.reserve(waiting.size)
   for part in waiting.chunks(lanes) { best = @trace_all(query, best, part, edit found) }
   found.retain(entry => entry.alignment.score >= best - query.margin)
   if found.any(entry => entry.alignment.score >= query.least) { found } else { [] }
 }
 
-fn add_runners(query: Query, clear_dates: [ClearDate], picked: [u32], edit runners: List<Runner>) {
-  catalog = query.catalog
-  rows = catalog.register.rows[..]
-  has_oversized = not catalog.oversized.is_empty()
-  for at, index in picked {
-    if picked.get(at + 16) is some(later) { rows.prefetch(later) }
-    if not clear_dates.is_empty() and not is_possible(query, clear_dates, index) { continue }
-    if has_oversized and catalog.lexicon.is_oversized(catalog.register, rows[index]) { continue }
-    runners.push(query.course.runner(index, catalog.lexicon.keys(rows[index])))
-  }
+fn is_oversized(query: Query, index: Size) -> Bool {
+  register = query.catalog.register
+  query.catalog.lexicon.is_oversized(register, register.rows[index])
+}
+
+fn runners_for(query: Query, entries: [u32]) -> List<Runner> {
+  rows = query.catalog.register.rows[..]
+  List.filled_by(entries.size, at => {
+    if entries.get(at + 16) is some(later) { rows.prefetch(later) }
+    query.course.runner(entries[at], query.catalog.lexicon.keys(rows[entries[at]]))
+  })
 }
 
 // Returns a score that the best is sure to have, which is higher than before if one of these has
 // it.
-fn Searcher.improved(edit self, query: Query, best: Int, runners: [Runner], pace: Pace) -> Int {
-  @batch.run(query.course, runners, best + 1, pace, edit @aligner)
-  max(best, @batch.scores()[..runners.size].max() else unreached)
+fn Searcher.improved(edit self, query: Query, best: Int, entries: [u32], pace: Pace) -> Int {
+  @batch.run(query.course, runners_for(query, entries), best + 1, pace, edit @aligner)
+  max(best, @batch.scores()[..entries.size].max() else unreached)
 }
 
-// Adds those runners that may be within the margin of the best, and returns the best score so far.
+// Adds those entries that may be within the margin of the best, and returns the best score so far.
 fn Searcher.narrow(
   edit self,
   query: Query,
   best: Int,
-  runners: [Runner],
-  edit finished: List<Runner>,
+  entries: [u32],
+  edit finished: List<Finisher>,
 ) -> Int {
   earlier = finished.size
   race = Race { course: query.course, stencils: query.catalog.stencils, floor: best - query.margin }
-  @relay.add(race, runners, edit finished)
+  for part in entries.chunks(runners_at_once) {
+    @relay.add(race, runners_for(query, part), edit finished)
+  }
+
   @relay.finish(race, edit finished)
 
-  top = finished[earlier..].max_by(runner => runner.bound) else return best
-  if top.bound > best { @improved(query, best, [top], :exactly) } else { best }
+  top = finished[earlier..].max_by(entry => entry.bound) else return best
+  if top.bound > best { @improved(query, best, [top.index], :exactly) } else { best }
 }
 
-// Adds those runners that are within the margin of the best, and returns the best score so far.
+// Adds those entries that are within the margin of the best, and returns the best score so far.
 fn Searcher.trace_all(
   edit self,
   query: Query,
   best_before: Int,
-  runners: [Runner],
+  entries: [u32],
   edit found: List<Match>,
 ) -> Int {
   course = query.course
-  @batch.run(course, runners, best_before - query.margin, :traced, edit @aligner)
+  @batch.run(
+    course,
+    runners_for(query, entries),
+    best_before - query.margin,
+    :traced,
+    edit @aligner,
+  )
   scores = @batch.scores()
   ends = @batch.ends()
-  best = max(best_before, scores[..runners.size].max() else unreached)
-  for lane, runner in runners {
+  best = max(best_before, scores[..entries.size].max() else unreached)
+  for lane, index in entries {
     if scores[lane] < best - query.margin { continue }
     alignment = @aligner.trail.trace(
       course.surface,
@@ -219,7 +241,7 @@ fn Searcher.trace_all(
       scores[lane],
     )
 
-    found.push(Match { index: runner.index, alignment: Frozen.of(alignment) })
+    found.push(Match { index, alignment: Frozen.of(alignment) })
   }
 
   best

@@ -21,7 +21,7 @@ const points_to_trust = 8 * letter_points
 pub data Candidate {
   index: Size,  // The entry's position in the register.
   alignment: Frozen<Alignment>,
-  conflict: ClearDate?,
+  conflict: Frozen<ClearDate>?,
 }
 
 pub type Verdict = nobody | rivals | contradicted | doubtful(Doubt) | worn_month(Word) | confident
@@ -86,7 +86,11 @@ pub fn judge(
   candidates = shown.map(at => Candidate {
     index: matches[at].index,
     alignment: matches[at].alignment,
-    conflict: clear_dates.first_where(date => contradicts(date, register.life(matches[at].index))),
+    conflict: if is_possible[at] {
+      none
+    } else {
+      first_conflict(clear_dates, register.life(matches[at].index))
+    },
   })
 
   verdict: Verdict = match shown {
@@ -98,6 +102,10 @@ pub fn judge(
   }
 
   Finding { verdict, candidates }
+}
+
+fn first_conflict(clear_dates: [ClearDate], life: Life) -> Frozen<ClearDate>? {
+  Frozen.of(try clear_dates.first_where(date => contradicts(date, life)))
 }
 
 fn scores_of(matches: [Match]) -> List<Int> { matches.map(entry => entry.alignment.score) }

@@ -40,14 +40,15 @@ pub type Surface {
   pub readonly mark_count: Size,
 }
 
-pub fn Surface.of(stone: Profile) -> Surface {
+pub simd fn Surface.of(stone: Profile) -> Surface {
   var sites = List<Site>(), kinds: List<[Fit; 64]> = [with_padding([0; 64])]
   sites.reserve(stone.seams.size)
   for at, seam in stone.seams {
     var site = Site { extra: i16(seam.extra), edge: i16(seam.edge) }
     if stone.cells.get(at - 1) is some(cell) {
       fits = with_padding(cell.fits)
-      kind = kinds.find(fits) else kinds.size
+      kind =
+        kinds.find_where(other => masks.bitmask_x64(k => other[k] != fits[k]) == 0) else kinds.size
       if kind == kinds.size { kinds.push(fits) }
       site = Site { ..site, kind: u32(kind), skip: i16(cell.skip), can_part: cell.can_part }
     }

@@ -89,8 +89,10 @@ inline fn add_date(edit out: List<u8>, label: Str, date: Date) {
 fn of_spot(transcript: Transcript, stone: Stone, register: Register, spot: Spot) -> Text {
   start = stone.marks[spot.first].place
   last = stone.marks[spot.last].place
-  line = transcript.line(start.line)
-  end = if last.line == start.line { last.end - 1 } else { line.size }
+
+  // The break at a line's end is a space on the stone, and may be the spot.
+  line = transcript.line(start.line) + [' ']
+  end = if last.line == start.line { last.end - 1 } else { line.size - 1 }
   indent = " ".repeat(width_of(line[..start.column - 1]))
   underline = "^".repeat(width_of(line[start.column - 1..end]))
 

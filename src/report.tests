@@ -76,3 +76,9 @@ test "an entry is printed with just the parts that the register has" {
 
   expect printed("JOHN SMITH 1743", samples.register_of([row])).contains("  line 2: {line} (score ")
 }
+
+test "the spot may be the break between two lines" {
+  text =
+    printed("JOHN MAR\nH 1843", samples.register_of(["John,Marsh,,1843,", "John,Marth,,1843,"]))
+  expect text.contains("line 2, column 9:\n    JOHN MAR\n            ^\n")
+}

@@ -1,7 +1,7 @@
 // Finds the entries that may be shown for a stone. Every entry gets a bound, and they're scored
 // from the highest bound down, until no bound that's left is within the margin of the best score.
 import parallel
-import ./align
+import ./align { Alignment }
 import ./batch { Batch, Pace }
 import ./conflicts
 import ./course { Course, Runner }
@@ -17,11 +17,17 @@ import ./stencils { Stencils }
 import ./verdict { Finding, Margin, Match }
 import ./wordings { Wordings }
 
-// These only affect the time that a search takes. Entries are picked in bands of bounds, and the
+// These only affect a search's time and memory. Entries are picked in bands of bounds, and the
 // first few are tried roughly, to get a floor for the rest.
 const band_width = 6
 const enough_to_try = 4
 const runners_at_once = 2048
+
+// And so do these, which tests lower.
+pub data Thresholds {
+  tighten_above: Int = 600,   // How many entries would otherwise be scored.
+  longest_trail: Int = 2000,  // A trail takes kilobytes for each seam, so a longer stone gets none.
+}
 
 // A register that's ready to be searched.
 pub type Catalog {
@@ -45,11 +51,10 @@ pub fn Catalog.of(take register: Register) -> Catalog {
 }
 
 // Room to work in, which can be used for one stone after another.
-pub type Searcher { aligner: Aligner, relay: Relay, batch: Batch, many: Int }
+pub type Searcher { aligner: Aligner, relay: Relay, batch: Batch, thresholds: Thresholds }
 
-// It tightens a stone's bounds if more than `many` entries would otherwise be scored.
-pub fn Searcher.new(many: Int = 600) -> Searcher {
-  Searcher { aligner: Aligner.new(), relay: Relay.new(), batch: Batch.new(), many }
+pub fn Searcher.new(thresholds: Thresholds = Thresholds {}) -> Searcher {
+  Searcher { aligner: Aligner.new(), relay: Relay.new(), batch: Batch.new(), thresholds }
 }
 
 data Query {
@@ -118,7 +123,7 @@ fn Searcher.near_best(edit self, edit query: Query, clear_dates: [ClearDate]) ->
   var best = query.least
   for index in query.catalog.oversized {
     if not is_possible(query, clear_dates, index) { continue }
-    alignment = align.trace_best(query.stone, Wordings.of(query.catalog.register.entry(index)))
+    alignment = trace_plainly(query, index)
     best = max(best, alignment.score)
     found.push(Match { index, alignment: Frozen.of(alignment) })
   }
@@ -141,7 +146,8 @@ fn Searcher.near_best(edit self, edit query: Query, clear_dates: [ClearDate]) ->
     if not has_tried and (waiting.size >= enough_to_try or earlier > 0) {
       best = @improved(query, best, waiting.first_items(lanes), :roughly)
       has_tried = true
-      if not query.is_tightened and shortfalls.count_from(best - query.margin) > @many {
+      if not query.is_tightened
+          and shortfalls.count_from(best - query.margin) > @thresholds.tighten_above {
         @relay.tighten_days(edit query.course, query.catalog.stencils)
         (shortfalls, query.is_tightened) = (sift(query, clear_dates), true)
         waiting.clear()
@@ -169,6 +175,10 @@ fn Searcher.near_best(edit self, edit query: Query, clear_dates: [ClearDate]) ->
   for part in waiting.chunks(lanes) { best = @trace_all(query, best, part, edit found) }
   found.retain(entry => entry.alignment.score >= best - query.margin)
   if found.any(entry => entry.alignment.score >= query.least) { found } else { [] }
+}
+
+fn trace_plainly(query: Query, index: Size) -> Alignment {
+  align.trace_best(query.stone, Wordings.of(query.catalog.register.entry(index)))
 }
 
 fn is_oversized(query: Query, index: Size) -> Bool {
@@ -220,26 +230,18 @@ fn Searcher.trace_all(
   edit found: List<Match>,
 ) -> Int {
   course = query.course
-  @batch.run(
-    course,
-    runners_for(query, entries),
-    best_before - query.margin,
-    :traced,
-    edit @aligner,
-  )
+  pace: Pace = if query.stone.seams.size <= @thresholds.longest_trail { :traced } else { :exactly }
+  @batch.run(course, runners_for(query, entries), best_before - query.margin, pace, edit @aligner)
   scores = @batch.scores()
   ends = @batch.ends()
   best = max(best_before, scores[..entries.size].max() else unreached)
   for lane, index in entries {
     if scores[lane] < best - query.margin { continue }
-    alignment = @aligner.trail.trace(
-      course.surface,
-      course.lexicon,
-      course.stock.opening_lanes,
-      lane,
-      ends[lane],
-      scores[lane],
-    )
+    alignment = if pace == :traced {
+      @aligner.trail.trace(course, lane, ends[lane], scores[lane])
+    } else {
+      trace_plainly(query, index)
+    }
 
     found.push(Match { index, alignment: Frozen.of(alignment) })
   }

@@ -15,11 +15,12 @@ fn plain_finding(marks: [Mark], register: Register, margin: Margin) -> Finding {
 
 fn expect_plain_findings(stones: [List<Mark>], register: Register, margin: Margin) {
   catalog = Catalog.of(register)
-  var usual = Searcher.new(), tightening = Searcher.new(many: 0)
+  var usual = Searcher.new()
+  var other = Searcher.new(Thresholds { tighten_above: 0, longest_trail: 60 })
   for marks in stones {
     expected = plain_finding(marks, register, margin)
     expect usual.finding(catalog, marks, margin) == expected
-    expect tightening.finding(catalog, marks, margin) == expected
+    expect other.finding(catalog, marks, margin) == expected
   }
 }
 

@@ -1,8 +1,9 @@
 // What the lanes chose at each point, with a bit for each lane, so that any lane's best wording can
 // be traced without aligning it again. Ties go the same way as in align.stet.
 import ./align { Alignment, Step }
-import ./lanes { Bundle, Surface }
-import ./lexicon { Lexicon, longest_wording }
+import ./course { Course }
+import ./lanes { Bundle }
+import ./lexicon { longest_wording }
 import ./wordings { Role }
 
 pub type Mask = u32
@@ -65,28 +66,20 @@ pub fn Trail.begin_bundle(edit self, phrases: Bundle) {
 // A walk from the stone's end to its start, which fills `steps` from its end too.
 data Walk { at: Size, first_step: Size }
 
-// Traces a lane whose wording ends at the seam `end`. The opening has a lane for each of its
-// phrases, and `opening_lanes` says which is the best at each seam.
-pub fn Trail.trace(
-  edit self,
-  surface: Surface,
-  lexicon: Lexicon,
-  opening_lanes: [u8],
-  lane: Size,
-  end: Size,
-  score: Int,
-) -> Alignment {
-  marks = surface.marks
+// Traces a lane whose wording ends at the seam `end`.
+pub fn Trail.trace(edit self, course: Course, lane: Size, end: Size, score: Int) -> Alignment {
+  marks = course.surface.marks
   room = marks.size + longest_wording
   if @steps.size < room { @steps.grow_to(room, :aside) }
   edit steps = @steps[..]
-  var starts = List.filled(surface.mark_count + 1, u32(steps.size))
+  var starts = List.filled(course.surface.mark_count + 1, u32(steps.size))
   var walk = Walk { at: marks.size, first_step: steps.size }
   walk.pass_to(end, marks, edit steps, edit starts)
 
   var end_bundle = @bundles.size
   for slot in reverse @slots {
-    own_lane = if slot.role == :opening { opening_lanes[walk.at] } else { lane }
+    // The opening has a lane for each of its phrases.
+    own_lane = if slot.role == :opening { course.stock.opening_lanes[walk.at] } else { lane }
     bit = u32(1) << own_lane
     bundles = @bundles[slot.first_bundle..end_bundle]
     end_bundle = slot.first_bundle
@@ -94,7 +87,7 @@ pub fn Trail.trace(
       else continue
 
     seams = marks.size + 1 - slot.from
-    for index, symbol in reverse lexicon.symbols_of(bundle.phrases[own_lane]) {
+    for index, symbol in reverse course.lexicon.symbols_of(bundle.phrases[own_lane]) {
       first_move = bundle.moves + (index >> 2) * seams - slot.from
       loop {
         move = @moves.items[first_move + walk.at][index & 3]

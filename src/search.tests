@@ -1,3 +1,4 @@
+import ./inscription
 import ./samples { Carving, Person }
 import ./wordings { Role }
 
@@ -24,9 +25,17 @@ fn expect_plain_findings(stones: [List<Mark>], register: Register, margin: Margi
   }
 }
 
+const demo_register: [u8] = embed "../demo/register.csv"
+const demo_stones: [u8] = embed "../demo/stones.txt"
+
+test "a search finds what aligning every entry does, on the demo" {
+  stones = inscription.transcripts(demo_stones.utf8_lossy()).map(stone => stone.parse().marks)
+  expect_plain_findings(stones, register.parse(demo_register.utf8_lossy()), each(12, 40))
+}
+
 type FewPeople = List<Person> where it.size <= 8
 
-test "a search finds what aligning every entry does" (
+test "so it does on generated stones" (
   owner: Person,
   others: FewPeople,
   carvings: [Carving; 2],

@@ -46,6 +46,23 @@ def check(known, strangers, least_confident):
     assert len(wrong) <= len(strangers) // 100
 
 
+def check_nobody_is_missed():
+    """A search skips the entries that can't be within the margin. With a wider one it skips other
+    entries and other work, so on the last survey both have to agree on those within 12 points."""
+
+    def close(*options):
+        command = [os.environ["PROGRAM"], "register.csv", "stones.txt", *options]
+        output = subprocess.run(command, check=True, capture_output=True, text=True).stdout
+        for block in re.split(r"^== ", output, flags=re.M)[1:]:
+            found = re.findall(r"^  (P\d+):.*\(score (-?\d+)\)\n(.*)", block, re.M)
+            yield [entry for entry in found if int(entry[1]) >= int(found[0][1]) - 12]
+
+    assert list(close()) == list(close("--margin", "30"))
+
+
 # A parish churchyard, and then a city's cemetery.
 check(*survey(1, 2_000, known=1_000, strangers=500), least_confident=0.5)
 check(*survey(2, 100_000, known=50, strangers=0), least_confident=0.3)
+check_nobody_is_missed()
+survey(3, 20_000, known=1_000, strangers=0)
+check_nobody_is_missed()

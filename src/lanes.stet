@@ -3,7 +3,6 @@
 //
 // A symbol changes a score by at most 24, and a slot by at most 4 * 24. So a wording from the
 // lexicon stays within 26,000 of zero, and the wrapping operators below never wrap.
-import hint
 import masks
 import ./lexicon { Lexicon }
 import ./pieces { padding }
@@ -215,7 +214,6 @@ simd fn add_symbols<traced>(
   edit fits: [[Row; 4]],
   edit trail: [[Move; 4]],
 ) {
-  hint.no_inline()
   match count {
     1 => advance<1, traced>(kinds, sites, quads, before, edit after, edit fits, edit trail)
     2 => advance<2, traced>(kinds, sites, quads, before, edit after, edit fits, edit trail)

@@ -1,5 +1,4 @@
 // Adds up every entry's bound, 64 entries at a time, and picks out those whose bounds are high.
-import arrays
 import masks
 import parallel
 import ./lexicon { Field, Lexicon }
@@ -37,12 +36,12 @@ pub fn Sieve.of(register: Register, lexicon: Lexicon) -> Sieve {
     if field == :given {
       Column.sorted(by_block(order, keys, block => Run {
         first: block[0],
-        places: arrays.map(block, key => u8(key - block[0])),
+        places: bytes_of(block, key => u8(key - block[0])),
       }))
     } else if lexicon.key_count(field) <= most_pages * width {
       Column.paged(by_block(order, keys, block => Strip {
-        pages: arrays.map(block, key => u8(key / width)),
-        places: arrays.map(block, key => u8(key % width)),
+        pages: bytes_of(block, key => u8(key / width)),
+        places: bytes_of(block, key => u8(key % width)),
       }))
     } else {
       Column.listed(by_block(order, keys, block => block))
@@ -60,6 +59,12 @@ inline fn by_block<T: Owned>(order: [u32], keys: [u32], pack: fn([u32; width]) -
     for k, index in members { block[k] = keys[index] }
     pack(block)
   })
+}
+
+inline fn bytes_of(keys: [u32; width], byte_of: fn(u32) -> u8) -> Bytes64 {
+  var bytes = [u8(0); width]
+  for k in 0..width { bytes[k] = byte_of(keys[k]) }
+  bytes
 }
 
 // A counting sort of the positions up to `size`.

@@ -1,13 +1,16 @@
 // Takes up to 64 entries through some slots together, in bytes, and lowers each one's bound as it
 // turns out that its phrases can't all do their best.
+//
+// The wrapping operators never wrap: bounds have the range of lanes.stet's scores, and an offset is
+// inside its stencil.
 import masks
 import ./byte_lanes { Codes, Leads, PricedSite, leads_of, lowest, width, zero }
 import ./course { Course, Runner }
+import ./lanes { phrase_cost, unreached }
 import ./lexicon { field_of }
 import ./pieces { padding }
 import ./stencils { Stencil }
 import ./wordings { Role }
-import ./lanes
 
 // A runner's own bound is the one that it arrived with. The one in `bounds` goes with its highest
 // lead in the column, which is in `peaks`.
@@ -20,7 +23,7 @@ pub type Heat {
 }
 
 // The bound of an empty lane, which is below any floor.
-const no_runner: i16 = lanes.unreached - 1
+const no_runner: i16 = unreached - 1
 
 // Room for the columns inside a slot.
 pub type Scratch { start: List<Leads> = [], column: List<Leads> = [], spare: List<Leads> = [] }
@@ -96,7 +99,7 @@ pub simd fn Heat.add_slot(
     (keys[lane], spent[lane]) = (key, gains[key])
   }
 
-  cost = lanes.phrase_cost(role)
+  cost = phrase_cost(role)
   for k in 0..width { spent[k] = max(spent[k] -% cost, 0) }
 
   // Once a field's first slot is run, its others are back to their own bounds.
@@ -106,7 +109,7 @@ pub simd fn Heat.add_slot(
   }
 
   // A lane whose runner is out gets the stencil's blank quads, and keeps its bound.
-  least = i16(max(floor, lanes.unreached))
+  least = i16(max(floor, unreached))
   var offsets = [u32(0); width], needs = [i8(0); width], bounds = @bounds
   for k in 0..width {
     offsets[k] = if bounds[k] >= least { (keys[k] +% 1) *% stencil.stride } else { 0 }
@@ -183,7 +186,7 @@ simd fn rebase(peaks: Leads, needs: Leads, edit column: [Leads]) -> Size {
 simd fn begin_slot(sites: [PricedSite], role: Role, best: [Leads], edit start: [Leads]) {
   require best.size == sites.size, start.size == sites.size
 
-  cost = i8(lanes.phrase_cost(role))
+  cost = i8(phrase_cost(role))
   detour = i8(role.detour)
   var best_so_far = [lowest; width], previous = [lowest; width]
   for at, site in sites {

@@ -80,6 +80,7 @@ pub fn Relay.add(edit self, race: Race, runners: [Runner], edit finished: List<F
     waiting.clear()
     for runner in runners[at..] {
       if not (given_fits[given_of(runner)] and surname_fits[runner.keys[Int(Field.surname)]]) {
+        // The name is too long for bytes, so the bound stays as it is.
         finished.push(Finisher.of(race, runner, runner.bound))
       } else if edit leaders.last() is some(leader) and given_of(leader) == given_of(runner) {
         leader.bound = max(leader.bound, runner.bound)

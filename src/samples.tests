@@ -154,10 +154,18 @@ pub fn stone_for(person: Person, carving: Carving) -> List<Mark> {
       worn.add(wear.text)
       at += wear.width
     } else {
+      // A missed digit can bring full stops together, and a transcription like that is refused.
+      if text[at] == '.' and worn.ends_with(".") { worn.push(' ') }
       worn.push(text[at])
       at += 1
     }
   }
 
   marks(worn)
+}
+
+test "a stone can be transcribed when the digit between two full stops is missed" {
+  person = Person { given: :john, surname: :march, born: none, died: :december, year: 0, age: none }
+  carving = Carving { opening: :nothing, layout: :in_numbers, day: 0, wear: [(126, :missed)] }
+  expect stone_for(person, carving) == marks(" John March B 3.3.1767 D 3. .1838")
 }

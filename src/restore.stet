@@ -16,6 +16,7 @@ pub fn restored_text(marks: [Mark], alignment: Alignment) -> List<u8> {
   text.reserve(2 * alignment.steps.size)
   add_additions(edit text, alignment.leading())
   for at, mark in marks {
+    // Each mark closes its own brackets, so the claim holds for the marks so far.
     invariant not ends_in_bracket(text) and unbracketed(text) == clearly_read(marks[..at])
 
     steps = alignment.at(at)

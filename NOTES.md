@@ -3,6 +3,9 @@
 ## Open questions
 SPEC.md is a brief, so these were decided here. Most lean toward doubt over a wrong name.
 
+- **Must every entry be aligned in full?** SPEC.md has every inscription aligned with every entry's
+  wordings. That's taken to be about the answer. So the pieces that entries share are aligned once,
+  and an entry is aligned in full only if they leave it a chance of being shown.
 - **How close is a close rival?** Within a fixed margin of the best score. A user can widen the
   margin, but can't narrow it.
 - **Whose date is it?** Every clear date on a stone is held against the entry, even if it's a
@@ -22,7 +25,8 @@ SPEC.md is a brief, so these were decided here. Most lean toward doubt over a wr
   refused, and not silently dropped.
 
 ## Rules that must always hold
-1. The fast alignment gives every entry exactly the score that a plain one would.
+1. The fast search shows exactly the entries, with the scores, that a plain alignment of every entry
+   would.
 2. I can always tell a restored letter from one that was read, and nothing that was clearly read is
    changed or left out.
 3. If a clearly read date contradicts an entry, in any form that README.md lists, I'm never told

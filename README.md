@@ -1,7 +1,7 @@
 # Worn Headstone Reader
 
 Suggests whose stone it is, from the few letters that can still be read and a burial register. It
-aligns each inscription with every wording that each entry might have, prints the candidates with
+compares each inscription with every wording that each entry might have, prints the candidates with
 their restored text, and says which spot to look at again.
 
     stet build -o tmp/headstone
@@ -81,15 +81,17 @@ Proved:
   recorded ones, and a death with another year, month or day, unless wear may hide the rest of that
   day, as in `[6] FIRST`. Finding which days that may be, the day and month of an all-number date
   such as 3.4.1843, and the other rules for births, are only tested.
-- If any candidate is chosen, so is every entry that scores within the margin of the best, and then
-  none is confident unless it's the only one. That a good match is chosen at all, and that every
-  candidate is printed, are only tested.
+- If any candidate is chosen, so is every entry that the search found within the margin of the best,
+  and then none is confident unless it's the only one. That the search misses nobody, that a good
+  match is chosen at all, and that every candidate is printed, are only tested.
 
 Tested, and not proved:
-- The vector scores equal a plain version's, which spells out every wording. That's tested on
-  generated stones and small sets of wordings. Real entries have too many wordings to spell out, so
-  they're compared with a scalar aligner, which is tested against the same plain version. On every
-  run, each candidate's score is also checked against that aligner before it's printed.
+- The search gives the same answer as aligning every entry with a scalar aligner. That's tested on
+  the demo, on generated stones and on 150 similar entries. On 20,000 and 100,000 entries, it's
+  compared with a search that has a wider margin, and so skips less (test/survey.py).
+- No entry scores more than its bound, and the vector scores and alignments equal the scalar
+  aligner's. That aligner is tested against a plain version, which spells out every wording, on
+  generated stones and small sets of wordings.
 - Dates drawn in the forms above, with the month clear or worn, never contradict their owner, and
   rule out other entries as described. All-number dates are only tested by examples.
 - The other reasons for doubt, and the choice of a spot.
@@ -98,5 +100,19 @@ Tested, and not proved:
   500 stones whose owners weren't in the register, 4 were confidently given to someone similar. The
   scores haven't been tuned on real stones.
 
-The aligner runs 32 entries side by side in 16-bit lanes, on all cores. On four cores with AVX-512,
-a stone takes under 0.1 s against 100,000 entries, after half a second to prepare the register.
+## How fast it is
+Entries share most of their wordings, so each distinct piece of a name or a date is aligned with a
+stone once, 64 at a time in byte lanes. That gives every entry a bound that its score can't pass.
+Entries whose bounds leave them a chance get tighter ones, and the few that remain are aligned in
+full, 32 at a time in 16-bit lanes. Stones are shared among all cores.
+
+These are whole runs on four cores with AVX-512. With only AVX2, the first takes about 0.08 s.
+
+| Burials | Stones | Time | Memory |
+|-|-|-|-|
+| 20,000 | 1,000 | 0.04 s | 15 MB |
+| 100,000 | 5,000 | 0.4 s | 43 MB |
+| 100,000 | 1 | 0.012 s | 17 MB |
+
+`slow/load.py tmp/town 20000 1000` makes such a load, as tmp/town.csv and tmp/town.txt. A run takes
+longer if the names are more varied, or if more stones have thousands of rivals.

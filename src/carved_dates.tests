@@ -7,9 +7,9 @@ import ./dates
 import ./doubts
 import ./inscription { Mark }
 import ./profile { Profile }
-import ./register { Date, Entry, Register }
+import ./register { Date, Entry, Life, Register }
 import ./samples
-import ./verdict { Finding }
+import ./verdict { Finding, Verdict }
 import ./wordings { Wordings }
 
 const month_names =
@@ -164,6 +164,43 @@ test "what's left of a worn day is never held against its owner" {
       expect not found.any(date => conflicts.contradicts(date, entry.life))
     }
   }
+}
+
+// Which days of May fit a day in words, after some wear.
+fn days_that_fit(wear: Str, day: Day) -> List<Int> {
+  found = dates.find(stone("{wear} {day_text(day, :words)} OF MAY 1799"))
+  List.filled_by(31, at => at + 1).filter(other => {
+    conflicts.is_possible(found, Life { died: Date { year: 1799, month: 5, day: other } })
+  })
+}
+
+test "a gap hides TWENTY or THIRTY just if it has room for all that's missing of it" {
+  // These end with the narrowest gaps that could hide TWENTY and THIRTY.
+  (before, after, for_twenty, for_thirty) = each(
+    ("", "", 6, 6),
+    ("T", "Y", 4, 4),
+    ("", "TY", 4, 4),
+    ("TW", "", 4, 6),
+    ("T(H/N)", "TY", 4, 2),
+    ("?", "NTY", 2, 99),
+  )
+
+  for width in 1..=8 {
+    for day in [1, 9, 10] {
+      var expected: List<Int> = [day]
+      if width >= for_twenty and day < 10 { expected.push(20 + day) }
+      if width >= for_thirty and day == 1 { expected.push(31) }
+      expect days_that_fit("{before}{"?".repeat(width)}{after}", day) == expected
+      expect days_that_fit("{before}[1-{width}]{after}", day) == expected
+    }
+  }
+}
+
+test "five lost letters before FIRST don't make it the 21st" {
+  register = samples.register_of(["John,Pemberton,,1799-05-21,"])
+  (lost, verdict) = each(("?????", Verdict.contradicted), ("??????", Verdict.confident))
+  marks = samples.marks("IN MEMORY OF JOHN PEMBERTON DIED {lost} FIRST OF MAY 1799")
+  expect samples.finding(marks, register).verdict == verdict
 }
 
 // What has become of one letter. A doubtful one may also be an A, an L or an N.

@@ -42,13 +42,15 @@ fn is_age_word(word: Str) -> Bool { word is "AGED" | "AGE" | "AET" }
 const wish_words = "HE SHE THEY HIS HER THEIR GOD LORD"
 
 pub fn find(marks: [Mark]) -> List<ClearDate> {
+  claim every date in result { has_fair_other_days(marks, date) }
+
   tokens = without_fillers(with_ordinals_joined(tokens_of(marks)))
   var dates = List<ClearDate>(), event = Event.either, at: Size = 0
   while at < tokens.size {
     if (date_at(tokens, at) else lone_month_at(tokens, at, event)) is some((date, size)) {
       dates.push(ClearDate {
         ..date,
-        other_days: ordinals.with_lost_tens(marks[..tokens[at].first], tokens[at].text),
+        other_days: other_days(marks, tokens[at], date),
         event,
         first: tokens[at].first,
         end: tokens[at + size - 1].end,
@@ -66,6 +68,20 @@ pub fn find(marks: [Mark]) -> List<ClearDate> {
     date = dates[index]
     ClearDate { ..date, event: event_by_position(date, dates[index + 1..], marks[date.end..]) }
   })
+}
+
+// A date only fits another day if the wear before it has room for the rest of that day.
+pub spec fn has_fair_other_days(marks: [Mark], date: ClearDate) -> Bool {
+  every other in date.other_days {
+    date.day is some(day)
+      and date.first <= marks.size
+      and ordinals.may_be_left_of(other, marks[..date.first], day)
+  }
+}
+
+fn other_days(marks: [Mark], first: Token, date: ClearDate) -> List<Int> {
+  day = date.day else return []
+  if first.is_ordinal() { ordinals.with_lost_tens(marks[..first.first], day) } else { [] }
 }
 
 fn tokens_of(marks: [Mark]) -> List<Token> {

@@ -1,3 +1,4 @@
+import ./alphabet
 import ./plain
 import ./samples { Piece, Word }
 
@@ -5,8 +6,36 @@ type FewWords = List<(Role, Word)> where it.size <= 6
 type FewPieces = List<Piece> where it.size <= 12
 
 test "the score is the plain version's" (pieces: FewPieces, words: FewWords) {
-  stone = Profile.of(samples.stone_of(pieces))
-  expect score(stone, samples.wordings_of(words)) == plain.score(stone, samples.wordings_of(words))
+  marks = samples.stone_of(pieces)
+  expected = plain.score(marks, samples.wordings_of(words))
+  expect score(Profile.of(marks), samples.wordings_of(words)) == expected
+  expect plain.score_by_slots(marks, samples.wordings_of(words)) == expected
+}
+
+test "so it is when all of a real entry's wordings are spelled out" {
+  marks = samples.marks(each("J? F(O/C/Q)X D[3] 18?8", "[...]IES JO EOX AET"))
+  own = Wordings.of(samples.entry("Jo,Fox,,1843,"))
+  expect score(Profile.of(marks), own) == plain.score(marks, own)
+}
+
+test "so it is for every symbol, read as any other" {
+  symbols = alphabet.spell("ABCDEFGHIJKLMNOPQRSTUVWXYZ 0123456789")
+  var slots = samples.wordings_of([]).slots
+  for seen in symbols {
+    marks = samples.marks("AA{Char(seen)}AA")
+    for symbol in symbols {
+      slots[Int(Role.surname)] = [['A', 'A', symbol, 'A', 'A']]
+      own = Wordings { slots }
+      expect score(Profile.of(marks), own) == plain.score(marks, own)
+    }
+  }
+}
+
+test "so it is for every slot, used or not, and after other text" {
+  (role, transcription) = (each(Role.all), each("X", "EFZ ZEFFE9E", "EFZ XX ZEFFE9E"))
+  marks = samples.marks(transcription)
+  own = samples.wordings_of([(Role.all[max(Int(role) - 1, 0)], :efz), (role, :long)])
+  expect score(Profile.of(marks), own) == plain.score(marks, own)
 }
 
 fn name_score(transcription: Str, name: Str) -> Int {

@@ -13,16 +13,16 @@ test "every entry that reaches the floor has the plain version's score, and no o
   entries: FewEntries,
   margin: u8,
 ) {
-  stone = Profile.of(samples.stone_of(pieces))
+  marks = samples.stone_of(pieces)
   register = entries.map(words => {
     samples.wordings_of(words.filter(word => word.0 != :opening) + [(Role.opening, opening)])
   })
 
-  expected = register.map(wordings => plain.score(stone, wordings))
+  expected = register.map(wordings => plain.score(marks, wordings))
   floor = expected[0] - margin % 16
   phrases = lexicon.of_wordings(register)
   var aligner = Aligner.new(), batch = Batch.new()
-  course = Course.of(stone, phrases, edit aligner)
+  course = Course.of(Profile.of(marks), phrases, edit aligner)
   runners = List.filled_by(register.size, at => course.runner(u32(at), [u32(at); 8]))
   for pace in Pace.all {
     batch.run(course, runners, floor, pace, edit aligner)

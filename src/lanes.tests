@@ -35,9 +35,10 @@ fn lane_scores(stone: Profile, register: [Wordings]) -> List<Int> {
 }
 
 test "every lane has the plain version's score" (pieces: FewPieces, entries: FewEntries) {
-  stone = Profile.of(samples.stone_of(pieces))
+  marks = samples.stone_of(pieces)
   register = entries.map(words => samples.wordings_of(words))
-  expect lane_scores(stone, register) == register.map(wordings => plain.score(stone, wordings))
+  expect lane_scores(Profile.of(marks), register)
+    == register.map(wordings => plain.score(marks, wordings))
 }
 
 // Real entries have too many wordings for the plain version, so these use align.stet.

@@ -1,75 +1,170 @@
-// The plain version. It spells out every wording, and tries each phrase on every stretch of the
-// stone. It shares only the tables of costs with the real aligners.
+// The plain version. It tries each phrase on every stretch of the stone. It reads the marks itself
+// and has its own copy of every cost, so that a slip in profile.stet or in Role's table shows.
 import ./alphabet { Symbol }
-import ./profile { Profile }
+import ./inscription { Mark, Reading }
 import ./wordings { Role, Wordings }
 
-data Part { role: Role, symbols: List<Symbol> }
+// Spells out every wording, and scores each by itself.
+pub fn score(marks: [Mark], wordings: Wordings) -> Int {
+  spaces = spaces_of(marks)
+  slots = Role.all.map(role => wordings.phrases(role).map(phrase => placings(spaces, phrase)))
+  best_wording(spaces, slots, 0, List.filled(spaces.size + 1, 0))
+}
 
-pub fn score(stone: Profile, wordings: Wordings) -> Int {
-  highest(every_wording(wordings).map(parts => wording_score(stone, parts)))
+// `ends` has the score of one wording's first `done` slots, for each place where they may end.
+fn best_wording(spaces: [Space], slots: [List<Placings>], done: Size, ends: [Int]) -> Int {
+  role = Role.all.get(done) else return highest(ends)
+  var best = best_wording(spaces, slots, done + 1, left_out(ends, role))
+  for phrase in slots[done] {
+    best = max(best, best_wording(spaces, slots, done + 1, followed_by(spaces, ends, role, phrase)))
+  }
+
+  best
+}
+
+// A real entry has millions of wordings, so this keeps just the best so far after each slot.
+pub fn score_by_slots(marks: [Mark], wordings: Wordings) -> Int {
+  spaces = spaces_of(marks)
+  var ends = List.filled(spaces.size + 1, 0)
+  for role in Role.all {
+    var ways: List<List<Int>> = [left_out(ends, role)]
+    for phrase in wordings.phrases(role) {
+      ways.push(followed_by(spaces, ends, role, placings(spaces, phrase)))
+    }
+
+    ends = List.filled_by(ends.size, end => highest(ways.map(way => way[end])))
+  }
+
+  highest(ends)
 }
 
 fn highest(scores: [Int]) -> Int { scores.max() else panic("there's always a way") }
 
-fn every_wording(wordings: Wordings) -> List<List<Part>> {
-  var all: List<List<Part>> = [[]]
-  for role in Role.all {
-    for shorter in copy all {
-      for phrase in wordings.phrases(role) { all.push(shorter + [Part { role, symbols: phrase }]) }
+fn left_out(ends: [Int], role: Role) -> List<Int> { ends.map(score => score - unused_cost(role)) }
+
+fn followed_by(spaces: [Space], ends: [Int], role: Role, phrase: Placings) -> List<Int> {
+  var best = List.filled(ends.size, Int.min_value())
+  for start in 0..ends.size {
+    reached = highest(List.filled_by(start + 1, last_end => {
+      is_next = start == last_end or (start == last_end + 1 and can_part(spaces[last_end]))
+      ends[last_end] - if is_next { 0 } else { detour_cost(role) }
+    }))
+
+    for width, fit in phrase[start] {
+      best[start + width] = max(best[start + width], reached + fit - used_cost(role))
     }
   }
 
-  all
+  best
 }
 
-fn wording_score(stone: Profile, parts: [Part]) -> Int {
-  var ending_at = List.filled(stone.seams.size, 0)
-  for part in parts {
-    var ways = List.filled(stone.seams.size, List<Int>())
-    for start in 0..stone.seams.size {
-      reached = highest(List.filled_by(start + 1, last_end => {
-        is_next = start == last_end or (start == last_end + 1 and stone.cells[last_end].can_part)
-        ending_at[last_end] - if is_next { 0 } else { part.role.detour }
-      }))
+// A phrase's score for each start, and each number of spaces from there.
+type Placings = List<List<Int>>
 
-      for width, fit in stretch_scores(stone, part.symbols, start) {
-        edges = stone.seams[start].edge + stone.seams[start + width].edge
-        ways[start + width].push(reached + fit - edges)
+fn placings(spaces: [Space], phrase: [Symbol]) -> Placings {
+  fits = phrase.map(symbol => spaces.map(space => fit(space, symbol)))
+  skips = spaces.map(skip_cost)
+  extras = List.filled_by(spaces.size + 1, at => extra_cost(spaces.get(at - 1)?.reading))
+  edges = List.filled_by(spaces.size + 1, at => edge_cost(spaces, at))
+  List.filled_by(spaces.size + 1, start => {
+    // The textbook table for aligning two texts from end to end, a row for each symbol. A phrase
+    // can't begin by skipping a space.
+    var row = List.filled(spaces.size + 1 - start, impossible)
+    row[0] = 0
+    for symbol_fits in fits {
+      above = copy row
+      row[0] = above[0] - extras[start]
+      for j in 1..row.size {
+        paired = above[j - 1] + symbol_fits[start + j - 1]
+        row[j] = max(paired, max(above[j] - extras[start + j], row[j - 1] - skips[start + j - 1]))
       }
     }
 
-    ending_at = ways.map(scores => highest(scores))
-  }
-
-  costs = Role.all.sum(role => if parts.any(part => part.role == role) {
-    Int(role.used)
-  } else {
-    Int(role.unused)
+    List.filled_by(row.size, width => row[width] - edges[start] - edges[start + width])
   })
-
-  highest(ending_at) - costs
 }
 
-// The textbook table for aligning two texts from end to end. Returns the phrase's score for each
-// number of cells from `start`.
-fn stretch_scores(stone: Profile, phrase: [Symbol], start: Size) -> List<Int> {
-  cells = stone.cells[start..]
-  unreached: Int? = none
-  var best = List.filled(phrase.size + 1, List.filled(cells.size + 1, unreached))
-  best[0][0] = 0
-  for i in 1..=phrase.size {
-    for j in 0..=cells.size {
-      var ways = List<Int>()
-      if best[i - 1][j] is some(score) { ways.push(score - stone.seams[start + j].extra) }
-      if j > 0 and best[i - 1][j - 1] is some(score) {
-        ways.push(score + cells[j - 1].fit(phrase[i - 1]))
-      }
+const impossible = -1_000_000_000
 
-      if j > 0 and best[i][j - 1] is some(score) { ways.push(score - cells[j - 1].skip) }
-      best[i][j] = highest(ways)
+// Room for one symbol. A gap has one for each letter that it may hold, and may do without those
+// beyond its least width.
+data Space { reading: Reading, is_spare: Bool = false }
+
+fn spaces_of(marks: [Mark]) -> List<Space> {
+  var spaces = List<Space>()
+  for mark in marks {
+    (least, most) = if mark.reading is :gap(a, b) { (a, b) } else { (1, 1) }
+    for count in 1..=most {
+      spaces.push(Space { reading: mark.reading, is_spare: count > least })
     }
   }
 
-  best[phrase.size].map(score => score else panic("the last row is full"))
+  spaces
+}
+
+fn fit(space: Space, symbol: Symbol) -> Int {
+  match space.reading {
+    :gap(_, _) | :open_gap => 0
+    :clear(seen) if seen == symbol => if seen == ' ' { 2 } else { 8 }
+    :clear(seen) => if look_alike(seen, symbol) { 0 } else { -12 }
+    :doubtful(choices) if choices.has(symbol) => if choices.size > 2 { 4 } else { 6 }
+    :doubtful(choices) => if choices.any(seen => look_alike(seen, symbol)) { -2 } else { -12 }
+  }
+}
+
+const alike: List<Text> = [
+  "CGOQ0", "DO", "EF", "EL", "FP", "BPR", "IJLT1", "IY", "HN", "MN", "UV", "VW", "VY", "KR", "KX",
+  "S5", "B8", "Z2", "0689", "358", "56", "17", "14",
+]
+
+fn look_alike(a: u8, b: u8) -> Bool {
+  alike.any(group => group.bytes.has(a) and group.bytes.has(b))
+}
+
+fn skip_cost(space: Space) -> Int {
+  match space.reading {
+    :open_gap => 0
+    :gap(_, _) => if space.is_spare { 0 } else { 3 }
+    :clear(' ') | :doubtful(_) => 8
+    :clear(_) => 12
+  }
+}
+
+// For a symbol that has no space, just after this reading.
+table extra_cost(before: Reading?) -> Int {
+  some(:open_gap)  => 0
+  some(:gap(_, _)) => 4
+  else             => 12
+}
+
+fn can_part(space: Space) -> Bool { space.reading is :clear(' ') | :gap(_, _) }
+
+fn edge_cost(spaces: [Space], at: Size) -> Int {
+  if at == 0 or at == spaces.size { return 0 }
+  sides = spaces[at - 1..=at]
+  if sides.any(side => side.reading is :clear(' ')) { return 0 }
+  if sides.any(side => side.reading is :gap(_, _) | :open_gap) { 2 } else { 12 }
+}
+
+table used_cost(role: Role) -> Int {
+  :given or :surname                             => 0
+  :death_year or :age                            => 1
+  :death_day or :death_month or :death_day_after => 4
+  :died or :aged                                 => 5
+  :born or :birth_year or :years                 => 6
+  :birth_day or :birth_month or :birth_day_after => 6
+  :opening or :death_numbers                     => 10
+  :birth_numbers                                 => 12
+}
+
+table unused_cost(role: Role) -> Int {
+  :given   => 12
+  :surname => 24
+  else     => 0
+}
+
+table detour_cost(role: Role) -> Int {
+  :opening => 0
+  :surname => 12
+  else     => 4
 }

@@ -34,6 +34,7 @@ pub table Piece | text: Str {
   word          | " EFZ "
   space         | " "
   either        | "(E/Z)"
+  any_of_three  | "(F/Z/9)"
   one_lost      | "?"
   some_lost     | "[2]"
   any_lost      | "[...]"

@@ -1,4 +1,5 @@
 import ./inscription
+import ./plain
 import ./samples { Carving, Person }
 import ./wordings { Role }
 
@@ -47,7 +48,20 @@ test "so it does on generated stones" (
   expect_plain_findings(stones, register, verdict.usual_margin + (widening else 0))
 }
 
-test "so it does when hundreds are close" {
+test "a real entry is shown with the plain version's score" (
+  owner: Person,
+  other: Person,
+  carving: Carving,
+) {
+  register = samples.register_with([owner, other])
+  marks = samples.stone_for(owner, carving)
+  for candidate in samples.finding(marks, register, Int.max_value()).candidates {
+    own = Wordings.of(register.entry(candidate.index))
+    expect candidate.alignment.score == plain.score_by_slots(marks, own)
+  }
+}
+
+test "a search finds what aligning every entry does when hundreds are close" {
   given = ["John", "Joan", "Mary Ann", "James"]
   rows = List.filled_by(150, at => {
     born = if at % 3 == 0 { "{1770 + at % 7}-03-{1 + at % 28}" } else { "" }

@@ -55,26 +55,39 @@ fn run(options: Options) {
   catalog = Catalog.of(entries)
   jobs = transcripts.chunks(stones_per_job).list()
   with Jobs = Desk.new(jobs.size) {
-    cores.each(min(min(cores.count(), jobs.size), 256), _ => work(jobs, catalog, options.margin))
+    cores.each(
+      min(min(cores.count(), jobs.size), 256),
+      _ => work(jobs, transcripts.size, catalog, options.margin),
+    )
   }
 
   Console.print(report.legend)
 }
 
 // Reports on one job after another, until there are none left.
-fn work(jobs: [[Transcript]], catalog: Catalog, margin: Margin) {
+fn work(jobs: [[Transcript]], stone_count: Size, catalog: Catalog, margin: Margin) {
   var searcher = Searcher.new(), reports = List<u8>()
   while Jobs.take_next() is some(number) {
     reports.clear()
-    for transcript in jobs[number] {
+    for at, transcript in jobs[number] {
       stone = transcript.parse() catch _ { panic("the stones were checked") }
-      finding = searcher.finding(catalog, stone.marks, margin)
+      rescored = rescored_count(number * stones_per_job + at, stone_count)
+      finding = searcher.finding(catalog, stone.marks, margin, rescored)
       report.add_stone(edit reports, transcript, stone, catalog.register, finding)
       reports.push('\n')
     }
 
     Jobs.hand_in(number, reports)
   }
+}
+
+// How many of a stone's candidates the scalar aligner checks. One takes up to a fifth as long as a
+// whole search, so a short run shares out 64, and a long one has one for every eighth stone.
+fn rescored_count(stone_number: Size, stone_count: Size) -> Size {
+  require stone_number < stone_count
+  claim if stone_count <= 64 or stone_number % 8 == 0 { result >= 1 }
+
+  if stone_count <= 64 { 64 / stone_count } else { Int(stone_number % 8 == 0) }
 }
 
 fn report_error(exit_code: u8, message: Str) -> u8 {

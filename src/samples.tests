@@ -23,7 +23,7 @@ pub fn finding(
   margin: Margin = verdict.usual_margin,
 ) -> Finding {
   var searcher = Searcher.new()
-  searcher.finding(Catalog.of(register), marks, margin)
+  searcher.finding(Catalog.of(register), marks, margin, register.rows.size)
 }
 
 // Generated stones and wordings use few symbols, so that they often match. E and F look alike.

@@ -14,7 +14,8 @@ import ./register { Register }
 import ./relay { Finisher, Race, Relay }
 import ./sieve { Shortfalls, Sieve }
 import ./stencils { Stencils }
-import ./verdict { Finding, Margin, Match }
+import ./tally
+import ./verdict { Candidate, Finding, Margin, Match }
 import ./wordings { Wordings }
 
 // These only affect a search's time and memory. Entries are picked in bands of bounds, and the
@@ -59,14 +60,24 @@ pub fn Searcher.new(thresholds: Thresholds = Thresholds {}) -> Searcher {
 
 data Query {
   catalog: read Catalog,
-  stone: Profile,
+  stone: read Profile,
   course: Course,
   is_tightened: Bool = false,
   least: Int,  // Nobody is shown unless someone has this score.
   margin: Margin,
 }
 
-pub fn Searcher.finding(edit self, catalog: Catalog, marks: [Mark], margin: Margin) -> Finding {
+// The first `rescored` candidates are aligned again by the scalar aligner.
+pub fn Searcher.finding(
+  edit self,
+  catalog: Catalog,
+  marks: [Mark],
+  margin: Margin,
+  rescored: Size,
+) -> Finding {
+  // This holds because it's checked on every call.
+  claim are_scores_right(catalog, Profile.of(marks), result.candidates, rescored)
+
   stone = Profile.of(marks)
   course = Course.of(stone, catalog.lexicon, edit @aligner)
   base = course.stock.score()
@@ -81,7 +92,34 @@ pub fn Searcher.finding(edit self, catalog: Catalog, marks: [Mark], margin: Marg
 
   found.sort_by_int(entry => entry.index)
   found.dedup_by(entry => entry.index)
-  verdict.judge(marks, clear_dates, catalog.register, base, found, margin)
+  finding = verdict.judge(marks, clear_dates, catalog.register, base, found, margin)
+  if not are_scores_right(catalog, stone, finding.candidates, rescored) {
+    panic("the lanes give the scalar aligner's scores")
+  }
+
+  finding
+}
+
+fn are_scores_right(
+  catalog: Catalog,
+  stone: Profile,
+  candidates: [Candidate],
+  rescored: Size,
+) -> Bool {
+  candidates.all(candidate => is_earned(catalog, stone, candidate))
+    and candidates.first_items(rescored)
+      .all(candidate => candidate.alignment.score == plain_score(catalog, stone, candidate.index))
+}
+
+fn plain_score(catalog: Catalog, stone: Profile, index: Size) -> Int {
+  align.score(stone, Wordings.of(catalog.register.entry(index)))
+}
+
+// The lexicon lacks an oversized entry's name, but its score is the scalar aligner's own.
+fn is_earned(catalog: Catalog, stone: Profile, candidate: Candidate) -> Bool {
+  row = catalog.register.rows[candidate.index]
+  catalog.lexicon.is_oversized(catalog.register, row)
+    or tally.is_earned(candidate.alignment, stone, catalog.lexicon, catalog.lexicon.keys(row))
 }
 
 fn is_possible(query: Query, clear_dates: [ClearDate], index: Size) -> Bool {

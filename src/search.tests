@@ -21,8 +21,8 @@ fn expect_plain_findings(stones: [List<Mark>], register: Register, margin: Margi
   var other = Searcher.new(Thresholds { tighten_above: 0, longest_trail: 60 })
   for marks in stones {
     expected = plain_finding(marks, register, margin)
-    expect usual.finding(catalog, marks, margin) == expected
-    expect other.finding(catalog, marks, margin) == expected
+    expect usual.finding(catalog, marks, margin, 0) == expected
+    expect other.finding(catalog, marks, margin, 1) == expected
   }
 }
 
@@ -85,4 +85,20 @@ test "a name that's too long for the lanes is scored too" {
   register = samples.register_of([rows.join("\n")])
   stone = samples.marks(each("X 1843", "EEE[...]", "EE[2]E"))
   expect_plain_findings([stone], register, Int.max_value())
+}
+
+test "a score that's too high is caught, and so is one that's too low if it's aligned again" {
+  catalog = Catalog.of(samples.register_of(["John,Fox,,1843,"]))
+  stone = Profile.of(samples.marks("JOHN FOX 1843"))
+  best = align.trace_best(stone, Wordings.of(catalog.register.entry(0)))
+  without_year = align.trace_best(stone, Wordings.of(samples.entry("John,Fox,,2777,")))
+  (alignment, rescored, is_right) = each(
+    (best, 1, true),
+    (Alignment { ..best, score: best.score + 1 }, 0, false),
+    (without_year, 0, true),
+    (without_year, 1, false),
+  )
+
+  candidate = Candidate { index: 0, alignment: Frozen.of(alignment), conflict: none }
+  expect are_scores_right(catalog, stone, [candidate], rescored) == is_right
 }

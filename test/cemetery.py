@@ -1,5 +1,6 @@
 """Makes up a cemetery: a register, and worn stones whose owners are known."""
 import random
+import sys
 
 GIVEN = {
     "John": "JNO", "William": "WM", "Thomas": "THOS", "James": "JAS", "George": "GEO",
@@ -74,3 +75,27 @@ def write_stones(path, rng, people):
         for p in people:
             wear = rng.choice([0.05, 0.1, 0.2])
             out.write("\n".join([f"== {p['id']}"] + [weather(rng, line, wear) for line in carve(rng, p)]) + "\n")
+
+
+def muddle(rng, p, relative):
+    """One person's name with a date of a relative's, which may be read as a birth or a death."""
+    year, month, day = rng.choice([relative["died"], relative["born"] or relative["died"]])
+    date = rng.choice([f"{day} {MONTHS[month - 1]} {year}", f"{day}.{month}.{year}", f"{year}"])
+    label, end = rng.choice(["", "", "DIED", "BORN"]), rng.choice(["", "[...]", "[...]"])
+    return [weather(rng, f"{p['given']} {p['surname']}".upper(), 0.05), f"{label} {date} {end}"]
+
+
+def write_trial(entries, stones):
+    """Writes register.csv and stones.txt. Half the stones are worn, and half are muddled."""
+    rng = random.Random(entries)
+    people = [person(rng, number) for number in range(entries)]
+    write_register("register.csv", people)
+    write_stones("stones.txt", rng, rng.sample(people, stones // 2))
+    with open("stones.txt", "a") as out:
+        for p in rng.sample(people, stones - stones // 2):
+            relative = rng.choice([other for other in people if other["surname"] == p["surname"]])
+            out.write("\n".join([f"== {p['id']}"] + muddle(rng, p, relative)) + "\n")
+
+
+if __name__ == "__main__":
+    write_trial(int(sys.argv[1]), int(sys.argv[2]))

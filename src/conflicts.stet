@@ -1,9 +1,14 @@
 // Decides whether a clearly read date contradicts an entry.
 import ./dates { ClearDate }
-import ./register { Date, Life }
+import ./register { Date, Life, Register }
 
 pub fn is_possible(clear_dates: [ClearDate], life: Life) -> Bool {
   not clear_dates.any(date => contradicts(date, life))
+}
+
+pub spec fn allows(clear_dates: [ClearDate], register: Register, index: Int) -> Bool {
+  0 <= index < register.rows.size
+    and every date in clear_dates { not contradicts(date, register.life(index)) }
 }
 
 // Whether this contradicts everyone who died in this year.

@@ -120,6 +120,7 @@ pub table Layout | text: Str {
   in_numbers     | "B <day>.3.<birth> D 3.<day>.<year>"
   with_birth     | "BORN <month> <birth> DIED <month> <day> <year>"
   only_years     | "<birth> <year>"
+  only_birth     | "<day> <month> <birth> ?"
   in_numerals    | "MDCCCXLIII AET <age>"
   undated        | "MAY HE REST"
 }

@@ -80,6 +80,21 @@ test "a search finds what aligning every entry does when hundreds are close" {
   expect_plain_findings([samples.marks(transcription)], register, margin)
 }
 
+test "so it does when the best is contradicted, whatever a date is taken for" {
+  register = samples.register_of([
+    "Christopher Nathaniel,Pemberton,,1760-02-03,",
+    "John,Pemberton,1770-06-05,1843-12-09,",
+    "Ann,Pemberton,1770-05-06,1843-06-05,",
+    "Mary,Pemberton,,1770-06-25,",
+    "Jane,Pemberton,,1770,",
+    "Emma,Pemberton,,1843-06,73",
+  ])
+
+  date = each("5 JUNE 1770", "1770", "5 JUNE", "5.6.1770", "[6] FIFTH OF JUNE", "JUNE 1843")
+  stone = "CHRISTOPHER NATHANIEL PEMBERTON {each("", "BORN", "DIED")} {date} {each("", "[...]")}"
+  expect_plain_findings([samples.marks(stone)], register, verdict.usual_margin)
+}
+
 test "a name that's too long for the lanes is scored too" {
   rows = [400, 3, 401, 6000].map(size => ",{"E".repeat(size)},,1843,")
   register = samples.register_of([rows.join("\n")])

@@ -28,6 +28,10 @@ pub type Verdict = nobody | rivals | contradicted | doubtful(Doubt) | worn_month
 
 pub data Finding { verdict: Verdict, candidates: List<Candidate> }
 
+pub spec fn Finding.shows(self, index: Int) -> Bool {
+  any candidate in @candidates { candidate.index == index }
+}
+
 // An entry that a search has found, with its best wording.
 pub data Match { index: Size, alignment: Frozen<Alignment> }
 
@@ -70,13 +74,37 @@ pub fn judge(
     }
   }
 
-  // If anyone is shown, so is every match that's within the margin of the best.
+  // Someone is shown if any match has enough points. So is every match that's within the margin of
+  // the best, and every uncontradicted one that's within the margin of the best of those.
   claim (result.verdict == :nobody) == result.candidates.is_empty()
+  claim (result.verdict == :nobody)
+    == every entry in matches { entry.alignment.score < base + points_to_name }
   claim if result.verdict != :nobody {
-    every at in 0..matches.size {
-      if is_near_best(scores_of(matches), at, margin) {
-        any shown in result.candidates { shown.index == matches[at].index }
+    every entry in matches {
+      if every other in matches { other.alignment.score - entry.alignment.score <= margin } {
+        result.shows(entry.index)
       }
+    }
+  }
+
+  claim if any entry in matches {
+    conflicts.allows(clear_dates, register, entry.index)
+      and entry.alignment.score >= base + points_to_name
+  } {
+    every entry in matches {
+      if conflicts.allows(clear_dates, register, entry.index) and every other in matches {
+        if conflicts.allows(clear_dates, register, other.index) {
+          other.alignment.score - entry.alignment.score <= margin
+        }
+      } {
+        result.shows(entry.index)
+      }
+    }
+  }
+
+  claim every shown in result.candidates {
+    any entry in matches {
+      entry.index == shown.index and entry.alignment.score == shown.alignment.score
     }
   }
 
@@ -142,6 +170,20 @@ fn shortlist(scores: [Int], is_possible: [Bool], least: Int, margin: Margin) -> 
   claim if not result.is_empty() {
     every index in 0..scores.size {
       if is_near_best(scores, index, margin) { result.has(index) }
+    }
+  }
+
+  claim if result is [only] {
+    every index in 0..scores.size { index == only or scores[index] < scores[only] - margin }
+  }
+
+  claim if any index in 0..scores.size { is_possible[index] and scores[index] >= least } {
+    every index in 0..scores.size {
+      if is_possible[index] and every other in 0..scores.size {
+        if is_possible[other] { scores[other] - scores[index] <= margin }
+      } {
+        result.has(index)
+      }
     }
   }
 

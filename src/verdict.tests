@@ -45,6 +45,11 @@ test "a contradicted entry doesn't hide one that's still possible" {
   expect outcome("ANN WIFE OF CHRISTOPHER SMITH 1850", [mother, husband]) == (:rivals, [1, 0])
 }
 
+test "nor does it hide one whose birth is on the stone" {
+  rows = ["Nathaniel,Pemberton,,1760-02-03,", "John,Pemberton,1770-06-05,1843-12-09,"]
+  expect outcome("NATHANIEL PEMBERTON 5 JUNE 1770 [...]", rows) == (:rivals, [0, 1])
+}
+
 test "a rival is one that's up to the margin behind" {
   expect shortlist([87, 100, 88, 100], [true; 4], 100, 12) == [1, 3, 2]
   expect shortlist([87, 100], [true; 2], 101, 12).is_empty()

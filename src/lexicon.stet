@@ -78,7 +78,30 @@ fn age_value(row: Row) -> Size {
   if row.born.year != 0 { 2 * (Int(row.died.year) - row.born.year) } else { 0 }
 }
 
+// What `key` returns, for any row.
+pub spec fn Lexicon.key_of(self, row: Row, field: Field) -> Int {
+  match field {
+    :given => row.given
+    :surname => row.surname
+    :birth_day => @days.key_of(day_value(row.born))
+    :birth_year => @birth_years.key_of(birth_year_value(row))
+    :death_day => @days.key_of(day_value(row.died))
+    :death_year => @death_years.key_of(row.died.year)
+    :age => @ages.key_of(age_value(row))
+    :stock => 0
+  }
+}
+
+// The keys for the fields before `stock`.
+pub spec fn Lexicon.keys_of(self, row: Row) -> [Int] {
+  range_list(0, Int(Field.stock)).map(field => @key_of(row, Field.all[field]))
+}
+
+spec fn Numbering.key_of(self, value: Int) -> Int { @keys.get(value) else unnumbered }
+
 pub inline fn Lexicon.key(self, row: Row, field: Field) -> u32 {
+  claim result == @key_of(row, field)
+
   match field {
     :given => row.given
     :surname => row.surname

@@ -1,9 +1,10 @@
 // Every phrase of a register's wordings, kept once. Entries share most of their phrases, so an
 // entry needs only a few keys, each of which picks its choices for one or more slots.
+import time { Day, Month }
 import ./alphabet { Symbol }
 import ./pieces { Collector, Lead, Node, Pieces, Sum, padding }
 import ./profile
-import ./register { Date, PackedDate, Register, Row }
+import ./register { PackedDate, Register, Row }
 import ./wordings { Family, Role }
 
 // No wording here has more symbols than this, so that its scores fit the lanes. A name that has a
@@ -40,33 +41,37 @@ pub type Lexicon {
   pub readonly choices_by_role: [Span; 18] = [Span { first: 0, end: 0 }; 18],
   pub readonly pieces: Pieces = Pieces {},
   pub readonly families: List<Sum> = [],  // A choice, with the best head and tail of one family.
-  pub readonly day_samples: List<Date?> = [],  // A date for each key of the fields for days.
-  pub readonly death_year_samples: List<Int> = [],
   collector: Collector = Collector.new(),
-  days: Numbering = Numbering.new(),
+  pub readonly days: Numbering = Numbering.new(),
   birth_years: Numbering = Numbering.new(),
-  death_years: Numbering = Numbering.new(),
+  pub readonly death_years: Numbering = Numbering.new(),
   ages: Numbering = Numbering.new(),
 }
 
 // Gives keys from 0 to the values that come up, so that tables by key have no holes.
-type Numbering { keys: List<u16>, size: u16 }
+pub type Numbering { keys: List<u16>, pub readonly values: List<Size> }
+  claim @values.size <= unnumbered
+  claim every value, key in @keys { key == unnumbered or @values.get(key) == value }
 
 const unnumbered: u16 = 0xffff
 
-fn Numbering.new() -> Numbering { Numbering { keys: [], size: 0 } }
+fn Numbering.new() -> Numbering { Numbering { keys: [], values: [] } }
 
 // Returns whether the value is new.
 fn Numbering.add(edit self, value: Size) -> Bool {
+  require @values.size < unnumbered
+
   if value >= @keys.size { @keys.grow_to(value + 1, unnumbered) }
   if @keys[value] != unnumbered { return false }
-  @keys[value] = @size
-  @size += 1
+  @keys[value] = u16(@values.size)
+  @values.push(value)
   true
 }
 
 // Rows that have the same one of these values have the same phrases for its field.
 fn day_value(date: PackedDate) -> Size { 32 * Int(date.month) + date.day }
+
+pub fn month_and_day(value: Size) -> (Int?, Int?) { (Month.of(value / 32), Day.of(value % 32)) }
 
 fn birth_year_value(row: Row) -> Size {
   if row.born.year != 0 { return 2 * Int(row.born.year) }
@@ -189,8 +194,6 @@ pub fn Lexicon.of(register: Register) -> Lexicon {
   lexicon.add_choices([:birth_year], births, row => wordings.birth_year_forms(row.life()))
   lexicon.add_choices([:death_year], deaths, row => wordings.year_forms(row.life().died))
   lexicon.add_choices([:age], ages, row => wordings.age_forms(row.life()))
-  lexicon.day_samples = days.map(day => day.unpacked())
-  lexicon.death_year_samples = deaths.map(row => Int(row.died.year))
   lexicon.finish()
   lexicon
 }

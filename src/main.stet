@@ -4,11 +4,12 @@ import cores
 import io
 import parallel
 import system
+import ./catalog { Catalog }
 import ./desk { Desk, Jobs }
 import ./inscription { Transcript }
 import ./register { Register }
 import ./report
-import ./search { Catalog, Searcher }
+import ./search { Searcher }
 import ./verdict { Margin }
 
 // A core takes this many stones at a time.

@@ -26,10 +26,11 @@ pub data Entry {
 pub data Name { text: Text, symbols: List<Symbol> }
 
 // A Date in four bytes, with 0 for each part that's missing.
-pub data PackedDate { year: u16 = 0, month: u8 = 0, day: u8 = 0 }
+pub data PackedDate { year: u16 = 0, month: u8 = 0, day: u8 = 0 } where day <= 31
 
 // An Entry without its id. The names are positions in the register's lists.
 pub data Row { given: u32, surname: u32, born: PackedDate, died: PackedDate, age: u8? }
+  where 1000 <= died.year <= 9999 and (age else 0) <= 150
 
 // Most names come up many times, so each is kept once.
 pub type Register {

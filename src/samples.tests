@@ -1,8 +1,9 @@
 // Helpers that the tests share.
 import ./alphabet
+import ./catalog { Catalog }
 import ./inscription { Mark }
 import ./register { Entry, Register }
-import ./search { Catalog, Searcher }
+import ./search { Searcher }
 import ./verdict { Finding, Margin }
 import ./wordings { Phrase, Role, Wordings }
 

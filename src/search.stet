@@ -1,19 +1,15 @@
 // Finds the entries that may be shown for a stone. Every entry gets a bound, and they're scored
 // from the highest bound down, until no bound that's left is within the margin of the best score.
-import parallel
 import ./align { Alignment }
 import ./batch { Batch, Pace }
+import ./catalog { Catalog }
 import ./conflicts
 import ./course { Course, Runner }
 import ./dates { ClearDate }
 import ./inscription { Mark }
 import ./lanes { Aligner, lanes, unreached }
-import ./lexicon { Field, Lexicon }
 import ./profile { Profile }
-import ./register { Register }
 import ./relay { Finisher, Race, Relay }
-import ./sieve { Shortfalls, Sieve }
-import ./stencils { Stencils }
 import ./tally
 import ./verdict { Candidate, Finding, Margin, Match }
 import ./wordings { Wordings }
@@ -28,27 +24,6 @@ const runners_at_once = 2048
 pub data Thresholds {
   tighten_above: Int = 600,   // How many entries would otherwise be scored.
   longest_trail: Int = 2000,  // A trail takes kilobytes for each seam, so a longer stone gets none.
-}
-
-// A register that's ready to be searched.
-pub type Catalog {
-  pub readonly register: Register,
-  lexicon: Lexicon,
-  stencils: Stencils,
-  sieve: Sieve,
-  oversized: List<Size>,  // The entries that are left to align.stet.
-}
-
-pub fn Catalog.of(take register: Register) -> Catalog {
-  lexicon = Lexicon.of(register)
-  (stencils, sieve) =
-    parallel.both_complete(() => Stencils.of(lexicon), () => Sieve.of(register, lexicon))
-  var oversized = List<Size>()
-  for index, row in register.rows {
-    if lexicon.is_oversized(register, row) { oversized.push(index) }
-  }
-
-  Catalog { register, lexicon, stencils, sieve, oversized }
 }
 
 // Room to work in, which can be used for one stone after another.
@@ -118,38 +93,12 @@ fn plain_score(catalog: Catalog, stone: Profile, index: Size) -> Int {
 // The lexicon lacks an oversized entry's name, but its score is the scalar aligner's own.
 fn is_earned(catalog: Catalog, stone: Profile, candidate: Candidate) -> Bool {
   row = catalog.register.rows[candidate.index]
-  catalog.lexicon.is_oversized(catalog.register, row)
+  catalog.oversized.has(candidate.index)
     or tally.is_earned(candidate.alignment, stone, catalog.lexicon, catalog.lexicon.keys(row))
 }
 
 fn is_possible(query: Query, clear_dates: [ClearDate], index: Size) -> Bool {
   conflicts.is_possible(clear_dates, query.catalog.register.life(index))
-}
-
-// A gain that puts an entry at the bottom of the sieve.
-const ruled_out: i16 = -1000
-
-// Most of the entries that these dates contradict can be told by their keys alone.
-fn sift(query: Query, clear_dates: [ClearDate]) -> Shortfalls {
-  bounds = query.course.bounds
-  if clear_dates.is_empty() {
-    return query.catalog.sieve.shortfalls(bounds.common, bounds.by_key)
-  }
-
-  var by_key = copy bounds.by_key
-  for key, year in query.catalog.lexicon.death_year_samples {
-    if clear_dates.any(date => conflicts.rules_out_year(date, year)) {
-      by_key[Int(Field.death_year)][key] = ruled_out
-    }
-  }
-
-  for key, died in query.catalog.lexicon.day_samples {
-    if clear_dates.any(date => conflicts.rules_out_day(date, died?.month, died?.day)) {
-      by_key[Int(Field.death_day)][key] = ruled_out
-    }
-  }
-
-  query.catalog.sieve.shortfalls(bounds.common, by_key)
 }
 
 // Of the entries that none of these dates contradicts, returns those within the margin of the best,
@@ -166,7 +115,7 @@ fn Searcher.near_best(edit self, edit query: Query, clear_dates: [ClearDate]) ->
     found.push(Match { index, alignment: Frozen.of(alignment) })
   }
 
-  var shortfalls = sift(query, clear_dates)
+  var shortfalls = query.catalog.sift(query.course.bounds, clear_dates)
   var waiting = List<u32>(), finished = List<Finisher>(), has_tried = false
   var high = shortfalls.highest(), width = band_width
   while high >= max(best - query.margin, shortfalls.lowest()) {
@@ -175,7 +124,7 @@ fn Searcher.near_best(edit self, edit query: Query, clear_dates: [ClearDate]) ->
     query.catalog.sieve.pick(shortfalls, low, high, edit waiting)
     if not clear_dates.is_empty() or not query.catalog.oversized.is_empty() {
       waiting.retain(
-        index => is_possible(query, clear_dates, index) and not is_oversized(query, index)
+        index => is_possible(query, clear_dates, index) and not query.catalog.oversized.has(index)
       )
     }
 
@@ -187,7 +136,8 @@ fn Searcher.near_best(edit self, edit query: Query, clear_dates: [ClearDate]) ->
       if not query.is_tightened
           and shortfalls.count_from(best - query.margin) > @thresholds.tighten_above {
         @relay.tighten_days(edit query.course, query.catalog.stencils)
-        (shortfalls, query.is_tightened) = (sift(query, clear_dates), true)
+        (shortfalls, query.is_tightened) =
+          (query.catalog.sift(query.course.bounds, clear_dates), true)
         waiting.clear()
         (high, width) = (shortfalls.highest(), band_width)
       }
@@ -217,11 +167,6 @@ fn Searcher.near_best(edit self, edit query: Query, clear_dates: [ClearDate]) ->
 
 fn trace_plainly(query: Query, index: Size) -> Alignment {
   align.trace_best(query.stone, Wordings.of(query.catalog.register.entry(index)))
-}
-
-fn is_oversized(query: Query, index: Size) -> Bool {
-  register = query.catalog.register
-  query.catalog.lexicon.is_oversized(register, register.rows[index])
 }
 
 fn runners_for(query: Query, entries: [u32]) -> List<Runner> {

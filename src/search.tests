@@ -1,5 +1,6 @@
 import ./inscription
 import ./plain
+import ./register { Register }
 import ./samples { Carving, Person }
 import ./wordings { Role }
 

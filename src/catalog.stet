@@ -1,0 +1,113 @@
+// A register that's ready to be searched, and the first pass over it for a stone.
+import parallel
+import ./bounds { Bounds }
+import ./conflicts
+import ./dates { ClearDate }
+import ./lexicon { Field, Lexicon }
+import ./register { Register }
+import ./sieve { Shortfalls, Sieve, gain_of, gains_of }
+import ./stencils { Stencils }
+
+pub type Catalog {
+  pub readonly register: Register,
+  pub readonly lexicon: Lexicon,
+  pub readonly stencils: Stencils,
+  pub readonly sieve: Sieve,
+  pub readonly oversized: Set<Size>,  // The entries that are left to align.stet.
+}
+  claim @sieve.size() == @register.rows.size
+  claim every index, row in @register.rows { @sieve.keys(index) == @lexicon.keys_of(row) }
+
+pub fn Catalog.of(take register: Register) -> Catalog {
+  claim identical(result.register, old register)
+
+  lexicon = Lexicon.of(register)
+  (stencils, sieve) =
+    parallel.both_complete(() => Stencils.of(lexicon), () => Sieve.of(register, lexicon))
+  var oversized = Set<Size>()
+  for index, row in register.rows {
+    if lexicon.is_oversized(register, row) { oversized.add(index) }
+  }
+
+  Catalog { register, lexicon, stencils, sieve, oversized }
+}
+
+// The most that these bounds allow an entry to score.
+pub spec fn Catalog.bound(self, bounds: Bounds, index: Int) -> Int {
+  row = @register.rows.get(index) else return 0
+  stock = bounds.by_key.get(Int(Field.stock)) else return 0
+  bounds.common
+    + gain_of(stock, 0)
+    + gains_of(bounds.by_key, @lexicon.keys_of(row), Int(Field.stock))
+}
+
+// A gain that puts an entry at the bottom of the sieve.
+const ruled_out: i16 = -1000
+
+// Most of the entries that these dates contradict can be told by their keys alone.
+pub fn Catalog.sift(self, bounds: Bounds, clear_dates: [ClearDate]) -> Shortfalls {
+  claim @sieve.fits(result)
+
+  // An entry that the dates allow keeps its whole bound.
+  claim every index in 0..@register.rows.size {
+    if conflicts.allows(clear_dates, @register, index) {
+      @sieve.ceiling(result, index) >= @bound(bounds, index)
+    }
+  }
+
+  if clear_dates.is_empty() { return @sieve.shortfalls(bounds.common, bounds.by_key) }
+
+  var by_key = copy bounds.by_key
+  rule_out_years(@lexicon, clear_dates, edit by_key[Int(Field.death_year)])
+  rule_out_days(@lexicon, clear_dates, edit by_key[Int(Field.death_day)])
+  spec count = Int(Field.stock)
+  prove every index, row in @register.rows {
+    if conflicts.allows(clear_dates, @register, index) {
+      gains_of(by_key, @lexicon.keys_of(row), count)
+        == gains_of(bounds.by_key, @lexicon.keys_of(row), count)
+    }
+  } by {
+    prove every date in clear_dates { not conflicts.contradicts(date, row.life()) }
+    same_gains(by_key, bounds.by_key, @lexicon.keys_of(row), count)
+  }
+
+  @sieve.shortfalls(bounds.common, by_key)
+}
+
+proof fn same_gains(a: [List<i16>], b: [List<i16>], keys: [Int], count: Int) {
+  require a.size == b.size, count <= a.size, count <= keys.size
+  require every field in 0..count {
+    gain_of(a[field], keys[field]) == gain_of(b[field], keys[field])
+  }
+
+  claim gains_of(a, keys, count) == gains_of(b, keys, count)
+}
+
+fn rule_out_years(lexicon: Lexicon, clear_dates: [ClearDate], edit gains: [i16]) {
+  claim every key in 0..gains.size {
+    gains[key] == (old gains)[key]
+      or (lexicon.death_years.values.get(key) is some(year)
+        and any date in clear_dates { conflicts.rules_out_year(date, year) })
+  }
+
+  for key, year in lexicon.death_years.values {
+    if clear_dates.any(date => conflicts.rules_out_year(date, year)) { gains[key] = ruled_out }
+  }
+}
+
+fn rule_out_days(lexicon: Lexicon, clear_dates: [ClearDate], edit gains: [i16]) {
+  claim every key in 0..gains.size {
+    gains[key] == (old gains)[key]
+      or (lexicon.days.values.get(key) is some(value)
+        and any date in clear_dates { rules_out_day(date, value) })
+  }
+
+  for key, value in lexicon.days.values {
+    if clear_dates.any(date => rules_out_day(date, value)) { gains[key] = ruled_out }
+  }
+}
+
+fn rules_out_day(date: ClearDate, value: Size) -> Bool {
+  (month, day) = lexicon.month_and_day(value)
+  conflicts.rules_out_day(date, month, day)
+}

@@ -98,12 +98,14 @@ pub fn paired_symbol(steps: [Step]) -> Symbol? {
 // Walks back from the best score to find the wording that earned it. Where it makes no difference
 // to the score, a slot is left out, so that as little as possible is guessed.
 pub fn trace_best(stone: Profile, wordings: Wordings) -> Alignment {
+  claim result.score == score(stone, wordings)
+
   columns = slot_columns(stone, wordings)
   last = columns[Role.all.size]
-  score = best_of(last)
+  best = best_of(last)
 
   var walk = Walk { at: stone.cells.size }
-  walk.pass_to(last.find(score) else panic("the best score is in its column"), :aside)
+  walk.pass_to(last.find(best) else panic("the best score is in its column"), :aside)
   for index, role in reverse Role.all {
     before = columns[index]
     target = columns[index + 1][walk.at]
@@ -115,7 +117,7 @@ pub fn trace_best(stone: Profile, wordings: Wordings) -> Alignment {
   }
 
   walk.pass_to(0, :aside)
-  walk.into_alignment(stone, score)
+  walk.into_alignment(stone, best)
 }
 
 // A walk from the stone's end to its start. Each step is kept with the seam at which it ends.

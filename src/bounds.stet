@@ -74,6 +74,8 @@ pub fn Bounds.tighten(edit self, field: Field, gains: [i16]) {
   for key, overlap in @overlaps[Int(field)] { sums[key] -= overlap }
 }
 
+pub fn Bounds.is_tightened(self) -> Bool { @overlaps.any(overlaps => not overlaps.is_empty()) }
+
 // The sum of an entry's bounds for each slot after the opening, which is no less than `of_entry`.
 pub fn Bounds.of_slots(self, keys: Keys) -> Int {
   var sum = @of_entry(keys)

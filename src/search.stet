@@ -1,45 +1,19 @@
-// Finds the entries that may be shown for a stone. Every entry gets a bound, and they're scored
-// from the highest bound down, until no bound that's left is within the margin of the best score.
-import ./align { Alignment }
-import ./batch { Batch, Pace }
+// Searches the register for a stone's candidates, and checks their scores.
 import ./catalog { Catalog }
-import ./conflicts
-import ./course { Course, Runner }
+import ./course { Course }
 import ./dates { ClearDate }
 import ./inscription { Mark }
-import ./lanes { Aligner, lanes, unreached }
+import ./near_best { Query, Thresholds, are_true, has_entry }
 import ./profile { Profile }
-import ./relay { Finisher, Race, Relay }
+import ./scorer { Inquiry, Scorer, has_true_bounds }
 import ./tally
-import ./verdict { Candidate, Finding, Margin, Match }
-import ./wordings { Wordings }
-
-// These only affect a search's time and memory. Entries are picked in bands of bounds, and the
-// first few are tried roughly, to get a floor for the rest.
-const band_width = 6
-const enough_to_try = 4
-const runners_at_once = 2048
-
-// And so do these, which tests lower.
-pub data Thresholds {
-  tighten_above: Int = 600,   // How many entries would otherwise be scored.
-  longest_trail: Int = 2000,  // A trail takes kilobytes for each seam, so a longer stone gets none.
-}
+import ./verdict { Candidate, Finding, Margin, Match, points_to_name }
 
 // Room to work in, which can be used for one stone after another.
-pub type Searcher { aligner: Aligner, relay: Relay, batch: Batch, thresholds: Thresholds }
+pub type Searcher { pub readonly scorer: Scorer, thresholds: Thresholds }
 
 pub fn Searcher.new(thresholds: Thresholds = Thresholds {}) -> Searcher {
-  Searcher { aligner: Aligner.new(), relay: Relay.new(), batch: Batch.new(), thresholds }
-}
-
-data Query {
-  catalog: read Catalog,
-  stone: read Profile,
-  course: Course,
-  is_tightened: Bool = false,
-  least: Int,  // Nobody is shown unless someone has this score.
-  margin: Margin,
+  Searcher { scorer: Scorer.new(), thresholds }
 }
 
 // The first `rescored` candidates are aligned again by the scalar aligner.
@@ -50,29 +24,196 @@ pub fn Searcher.finding(
   margin: Margin,
   rescored: Size,
 ) -> Finding {
+  claim if @scorer.is_sound {
+    is_complete(Inquiry { catalog, stone: Profile.of(marks) }, dates.find(marks), margin, result)
+  }
+
   // This holds because it's checked on every call.
   claim are_scores_right(catalog, Profile.of(marks), result.candidates, rescored)
 
   stone = Profile.of(marks)
-  course = Course.of(stone, catalog.lexicon, edit @aligner)
-  base = course.stock.score()
-  var query = Query { catalog, stone, course, least: base + verdict.points_to_name, margin }
-
-  clear_dates = dates.find(marks)
-  var found = @near_best(edit query, [])
-  if found.max_by(entry => entry.alignment.score) is some(best)
-      and not is_possible(query, clear_dates, best.index) {
-    found.append(@near_best(edit query, clear_dates))
-  }
-
-  found.sort_by_int(entry => entry.index)
-  found.dedup_by(entry => entry.index)
-  finding = verdict.judge(marks, clear_dates, catalog.register, base, found, margin)
+  finding = @unchecked_finding(Inquiry { catalog, stone }, marks, margin)
   if not are_scores_right(catalog, stone, finding.candidates, rescored) {
     panic("the lanes give the scalar aligner's scores")
   }
 
   finding
+}
+
+// What a finding has to show, going by the true score of every entry in the register.
+pub spec fn is_complete(
+  inquiry: Inquiry,
+  clear_dates: [ClearDate],
+  margin: Int,
+  finding: Finding,
+) -> Bool {
+  has_true_scores(inquiry, finding)
+    and shows_best(inquiry, [], margin, finding)
+    and shows_best(inquiry, clear_dates, margin, finding)
+    and has_no_rival_if_confident(inquiry, margin, finding)
+}
+
+pub spec fn has_true_scores(inquiry: Inquiry, finding: Finding) -> Bool {
+  every candidate in finding.candidates {
+    candidate.index < inquiry.size() and candidate.alignment.score == inquiry.score(candidate.index)
+  }
+}
+
+// Of the entries that these dates allow, if any has enough points, then each that's within the
+// margin of all the others is shown.
+pub spec fn shows_best(
+  inquiry: Inquiry,
+  clear_dates: [ClearDate],
+  margin: Int,
+  finding: Finding,
+) -> Bool {
+  if any index in 0..inquiry.size() {
+    inquiry.allows(clear_dates, index) and inquiry.score(index) >= inquiry.base() + points_to_name
+  } {
+    every index in 0..inquiry.size() {
+      if inquiry.allows(clear_dates, index) and every other in 0..inquiry.size() {
+        if inquiry.allows(clear_dates, other) {
+          inquiry.score(other) - inquiry.score(index) <= margin
+        }
+      } {
+        finding.shows(index)
+      }
+    }
+  }
+}
+
+pub spec fn has_no_rival_if_confident(inquiry: Inquiry, margin: Int, finding: Finding) -> Bool {
+  if finding.verdict == :confident {
+    finding.candidates is [only] and every other in 0..inquiry.size() {
+      other == only.index or inquiry.score(other) < inquiry.score(only.index) - margin
+    }
+  }
+}
+
+fn Searcher.unchecked_finding(
+  edit self,
+  inquiry: Inquiry,
+  marks: [Mark],
+  margin: Margin,
+) -> Finding {
+  claim if @scorer.is_sound { is_complete(inquiry, dates.find(marks), margin, result) }
+
+  var course = @scorer.begin(inquiry)
+  base = course.stock.score()
+  prove if @scorer.is_sound { base == inquiry.base() }
+  clear_dates = dates.find(marks)
+  least = base + points_to_name
+  query = Query { inquiry, clear_dates, least, margin, thresholds: @thresholds }
+  found = matches(query, edit course, edit @scorer)
+  finding = verdict.judge(marks, clear_dates, inquiry.catalog.register, base, found, margin)
+  spec undated = query.undated()
+  prove if @scorer.is_sound { has_true_scores(inquiry, finding) }
+  prove if @scorer.is_sound { shows_best(inquiry, [], margin, finding) } by {
+    prove every index in 0..inquiry.size() { undated.allows(index) }
+    shows_what_is_wanted(undated, found, finding)
+  }
+
+  prove if @scorer.is_sound { shows_best(inquiry, clear_dates, margin, finding) } by {
+    shows_what_is_wanted(query, found, finding)
+  }
+
+  prove if @scorer.is_sound { has_no_rival_if_confident(inquiry, margin, finding) } by {
+    prove every index in 0..inquiry.size() { undated.allows(index) }
+    if finding.verdict == :confident { is_alone(undated, found, finding.candidates[0].index) }
+  }
+
+  finding
+}
+
+// What's true of the matches is true of the register, if no entry that's wanted is missing.
+proof fn shows_what_is_wanted(query: Query, found: [Match], finding: Finding) {
+  require query.least == query.inquiry.base() + points_to_name
+  require are_true(query.inquiry, found), query.is_met_by(found)
+  require if any entry in found {
+    query.allows(entry.index) and entry.alignment.score >= query.least
+  } {
+    every entry in found {
+      if query.allows(entry.index) and every other in found {
+        if query.allows(other.index) {
+          other.alignment.score - entry.alignment.score <= query.margin
+        }
+      } {
+        finding.shows(entry.index)
+      }
+    }
+  }
+
+  claim shows_best(query.inquiry, query.clear_dates, query.margin, finding)
+
+  prove if query.has_winner() {
+    any index in 0..query.size() {
+      query.allows(index) and query.inquiry.score(index) == query.top()
+    }
+  }
+}
+
+// An entry that's ahead of every other match by more than the margin is as far ahead of everyone.
+proof fn is_alone(query: Query, found: [Match], only: Int) {
+  require every index in 0..query.size() { query.allows(index) }
+  require are_true(query.inquiry, found), query.is_met_by(found), query.has_winner()
+  require 0 <= only < query.size()
+  require every other in found {
+    other.index == only or other.alignment.score < query.inquiry.score(only) - query.margin
+  }
+
+  claim every other in 0..query.size() {
+    other == only or query.inquiry.score(other) < query.inquiry.score(only) - query.margin
+  }
+
+  prove any index in 0..query.size() {
+    query.wants(index) and query.inquiry.score(index) == query.top()
+  }
+
+  prove query.inquiry.score(only) == query.top()
+  prove every other in 0..query.size() { other == only or not query.wants(other) }
+}
+
+// The entries that are close to the best, in the register's order. If a date contradicts the best,
+// so are those that are close to the best that's allowed.
+fn matches(query: Query, edit course: Course, edit scorer: Scorer) -> List<Match> {
+  proved require if scorer.is_sound { has_true_bounds(query.inquiry, course) }
+  claim if scorer.is_sound { old scorer.is_sound and are_true(query.inquiry, result) }
+  claim if scorer.is_sound {
+    query.undated().is_met_by(result) and query.is_met_by(result)
+  }
+
+  undated = Query { ..query, clear_dates: [] }
+  prove every index in 0..query.size() { undated.allows(index) }
+  var found = near_best.find(undated, edit course, edit scorer)
+  if found.max_by(entry => entry.alignment.score) is some(best)
+      and best.alignment.score >= query.least
+      and not query.is_possible(best.index) {
+    found.append(near_best.find(query, edit course, edit scorer))
+  } else {
+    prove if scorer.is_sound and query.has_winner() { query.top() == undated.top() } by {
+      prove any index in 0..query.size() {
+        undated.wants(index) and query.inquiry.score(index) == undated.top()
+      }
+    }
+  }
+
+  prove if scorer.is_sound {
+    are_true(query.inquiry, found) and undated.is_met_by(found) and query.is_met_by(found)
+  }
+
+  without_repeats(found)
+}
+
+fn without_repeats(take found: List<Match>) -> List<Match> {
+  claim every entry in result {
+    any other in old found { identical(entry, other) }
+  }
+
+  claim every entry in old found { has_entry(result, entry.index) }
+
+  found.sort_by_int(entry => entry.index)
+  found.dedup_by(entry => entry.index)
+  found
 }
 
 fn are_scores_right(
@@ -82,12 +223,10 @@ fn are_scores_right(
   rescored: Size,
 ) -> Bool {
   candidates.all(candidate => is_earned(catalog, stone, candidate))
-    and candidates.first_items(rescored)
-      .all(candidate => candidate.alignment.score == plain_score(catalog, stone, candidate.index))
-}
-
-fn plain_score(catalog: Catalog, stone: Profile, index: Size) -> Int {
-  align.score(stone, Wordings.of(catalog.register.entry(index)))
+    and candidates.first_items(rescored).all(
+      candidate => candidate.alignment.score
+        == Inquiry { catalog, stone }.plain_score(candidate.index)
+    )
 }
 
 // The lexicon lacks an oversized entry's name, but its score is the scalar aligner's own.
@@ -95,139 +234,4 @@ fn is_earned(catalog: Catalog, stone: Profile, candidate: Candidate) -> Bool {
   row = catalog.register.rows[candidate.index]
   catalog.oversized.has(candidate.index)
     or tally.is_earned(candidate.alignment, stone, catalog.lexicon, catalog.lexicon.keys(row))
-}
-
-fn is_possible(query: Query, clear_dates: [ClearDate], index: Size) -> Bool {
-  conflicts.is_possible(clear_dates, query.catalog.register.life(index))
-}
-
-// Of the entries that none of these dates contradicts, returns those within the margin of the best,
-// or none if the best has too low a score.
-fn Searcher.near_best(edit self, edit query: Query, clear_dates: [ClearDate]) -> List<Match> {
-  var found = List<Match>()
-
-  // The score that the best is known to have, or else needs.
-  var best = query.least
-  for index in query.catalog.oversized {
-    if not is_possible(query, clear_dates, index) { continue }
-    alignment = trace_plainly(query, index)
-    best = max(best, alignment.score)
-    found.push(Match { index, alignment: Frozen.of(alignment) })
-  }
-
-  var shortfalls = query.catalog.sift(query.course.bounds, clear_dates)
-  var waiting = List<u32>(), finished = List<Finisher>(), has_tried = false
-  var high = shortfalls.highest(), width = band_width
-  while high >= max(best - query.margin, shortfalls.lowest()) {
-    low = max(high - width + 1, max(best - query.margin, shortfalls.lowest()))
-    earlier = waiting.size
-    query.catalog.sieve.pick(shortfalls, low, high, edit waiting)
-    if not clear_dates.is_empty() or not query.catalog.oversized.is_empty() {
-      waiting.retain(
-        index => is_possible(query, clear_dates, index) and not query.catalog.oversized.has(index)
-      )
-    }
-
-    high = low - 1
-    width = if waiting.size - earlier < lanes { 2 * width } else { band_width }
-    if not has_tried and (waiting.size >= enough_to_try or earlier > 0) {
-      best = @improved(query, best, waiting.first_items(lanes), :roughly)
-      has_tried = true
-      if not query.is_tightened
-          and shortfalls.count_from(best - query.margin) > @thresholds.tighten_above {
-        @relay.tighten_days(edit query.course, query.catalog.stencils)
-        (shortfalls, query.is_tightened) =
-          (query.catalog.sift(query.course.bounds, clear_dates), true)
-        waiting.clear()
-        (high, width) = (shortfalls.highest(), band_width)
-      }
-    }
-
-    if waiting.size > lanes {
-      best = @narrow(query, best, waiting, edit finished)
-      waiting.clear()
-    }
-  }
-
-  // The last few are traced as they're scored, and come first, since they may raise the best. The
-  // others are grouped so that few batches need the slots for a day of birth.
-  for has_birthday in [true, false] {
-    for entry in finished {
-      if entry.bound >= best - query.margin and entry.has_birthday == has_birthday {
-        waiting.push(entry.index)
-      }
-    }
-  }
-
-  found.reserve(waiting.size)
-  for part in waiting.chunks(lanes) { best = @trace_all(query, best, part, edit found) }
-  found.retain(entry => entry.alignment.score >= best - query.margin)
-  if found.any(entry => entry.alignment.score >= query.least) { found } else { [] }
-}
-
-fn trace_plainly(query: Query, index: Size) -> Alignment {
-  align.trace_best(query.stone, Wordings.of(query.catalog.register.entry(index)))
-}
-
-fn runners_for(query: Query, entries: [u32]) -> List<Runner> {
-  rows = query.catalog.register.rows[..]
-  List.filled_by(entries.size, at => {
-    if entries.get(at + 16) is some(later) { rows.prefetch(later) }
-    query.course.runner(entries[at], query.catalog.lexicon.keys(rows[entries[at]]))
-  })
-}
-
-// Returns a score that the best is sure to have, which is higher than before if one of these has
-// it.
-fn Searcher.improved(edit self, query: Query, best: Int, entries: [u32], pace: Pace) -> Int {
-  @batch.run(query.course, runners_for(query, entries), best + 1, pace, edit @aligner)
-  max(best, @batch.scores()[..entries.size].max() else unreached)
-}
-
-// Adds those entries that may be within the margin of the best, and returns the best score so far.
-fn Searcher.narrow(
-  edit self,
-  query: Query,
-  best: Int,
-  entries: [u32],
-  edit finished: List<Finisher>,
-) -> Int {
-  earlier = finished.size
-  race = Race { course: query.course, stencils: query.catalog.stencils, floor: best - query.margin }
-  for part in entries.chunks(runners_at_once) {
-    @relay.add(race, runners_for(query, part), edit finished)
-  }
-
-  @relay.finish(race, edit finished)
-
-  top = finished[earlier..].max_by(entry => entry.bound) else return best
-  if top.bound > best { @improved(query, best, [top.index], :exactly) } else { best }
-}
-
-// Adds those entries that are within the margin of the best, and returns the best score so far.
-fn Searcher.trace_all(
-  edit self,
-  query: Query,
-  best_before: Int,
-  entries: [u32],
-  edit found: List<Match>,
-) -> Int {
-  course = query.course
-  pace: Pace = if query.stone.seams.size <= @thresholds.longest_trail { :traced } else { :exactly }
-  @batch.run(course, runners_for(query, entries), best_before - query.margin, pace, edit @aligner)
-  scores = @batch.scores()
-  ends = @batch.ends()
-  best = max(best_before, scores[..entries.size].max() else unreached)
-  for lane, index in entries {
-    if scores[lane] < best - query.margin { continue }
-    alignment = if pace == :traced {
-      @aligner.trail.trace(course, lane, ends[lane], scores[lane])
-    } else {
-      trace_plainly(query, index)
-    }
-
-    found.push(Match { index, alignment: Frozen.of(alignment) })
-  }
-
-  best
 }

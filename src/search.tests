@@ -1,8 +1,9 @@
+import ./align { Alignment }
 import ./inscription
 import ./plain
 import ./register { Register }
 import ./samples { Carving, Person }
-import ./wordings { Role }
+import ./wordings { Role, Wordings }
 
 // The plain version, which aligns every entry a number at a time.
 fn plain_finding(marks: [Mark], register: Register, margin: Margin) -> Finding {
@@ -63,6 +64,7 @@ test "a real entry is shown with the plain version's score" (
 }
 
 test "a search finds what aligning every entry does when hundreds are close" {
+  set_max_claim_steps(1_000_000_000)
   given = ["John", "Joan", "Mary Ann", "James"]
   rows = List.filled_by(150, at => {
     born = if at % 3 == 0 { "{1770 + at % 7}-03-{1 + at % 28}" } else { "" }

@@ -1,0 +1,50 @@
+// These only make the calls. What the answers have to be is in scorer.stet's tested claims.
+import ./inscription { Mark }
+import ./register { Register }
+import ./samples { Carving, Layout, Opening, Person, Wear }
+
+// Asks every question about every entry, with a floor that's this far below the first one's score.
+fn ask_all(marks: [Mark], register: Register, depth: Int, is_tightened: Bool) {
+  catalog = Catalog.of(register)
+  stone = Profile.of(marks)
+  inquiry = Inquiry { catalog, stone }
+  floor = inquiry.plain_score(0) - depth
+  entries = List.filled_by(register.rows.size, index => u32(index))
+  var scorer = Scorer.new()
+  var course = scorer.begin(inquiry)
+  if is_tightened { scorer.tighten(inquiry, edit course) }
+
+  expect scorer.race(inquiry, course, entries, floor).any(finisher => finisher.index == 0)
+  for pace in Pace.all {
+    for part in entries.chunks(lanes) { _ = scorer.scores(inquiry, course, part, floor, pace) }
+  }
+}
+
+fn people(count: Size) -> List<Person> {
+  List.filled_by(count, at => Person {
+    given: samples.Given.all[at % 6],
+    surname: samples.Surname.all[at % 7 % 6],
+    born: samples.Day.all.get(at % 9),
+    died: samples.Day.all[at / 2 % 6],
+    year: u8(at),
+    age: u8(at % 5),
+  })
+}
+
+// A generated test has too few steps for these claims, so this one makes its own stones.
+test "the answers are right for every layout and every kind of wear" {
+  set_max_claim_steps(100_000_000)
+  (layout, wear) = (each(Layout.all), each(Wear.all))
+  turn = Int(layout) + Int(wear)
+  entries = people(turn + 3)[turn..]
+  spots = [9, 23, 38].map(at => (u8(at + turn), wear))
+  carving = Carving { opening: Opening.all[turn % 4], layout, day: u8(turn / 2), wear: spots }
+  marks = samples.stone_for(entries[0], carving)
+  ask_all(marks, samples.register_with(entries), 7 * turn, turn % 2 == 0)
+}
+
+test "and when the lanes are full" {
+  set_max_claim_steps(1_000_000_000)
+  marks = samples.marks("J[3] MAR[2] 3.3.18[2] D[3] 27 MAR[2] 184?")
+  ask_all(marks, samples.register_with(people(70)), 60, each(false, true))
+}

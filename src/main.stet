@@ -5,12 +5,15 @@ import io
 import parallel
 import system
 import ./catalog { Catalog }
+import ./dates
 import ./desk { Desk, Jobs }
-import ./inscription { Transcript }
+import ./inscription { Stone, Transcript }
+import ./profile { Profile }
 import ./register { Register }
 import ./report
+import ./scorer { Inquiry }
 import ./search { Searcher }
-import ./verdict { Margin }
+import ./verdict { Finding, Margin }
 
 // A core takes this many stones at a time.
 const stones_per_job = 4
@@ -73,13 +76,38 @@ fn work(jobs: [[Transcript]], stone_count: Size, catalog: Catalog, margin: Margi
     for at, transcript in jobs[number] {
       stone = transcript.parse() catch _ { panic("the stones were checked") }
       rescored = rescored_count(number * stones_per_job + at, stone_count)
-      finding = searcher.finding(catalog, stone.marks, margin, rescored)
-      report.add_stone(edit reports, transcript, stone, catalog.register, finding)
+      reports.extend(report_on(transcript, stone, catalog, margin, rescored, edit searcher))
       reports.push('\n')
     }
 
     Jobs.hand_in(number, reports)
   }
+}
+
+// All that's printed for one stone.
+fn report_on(
+  transcript: Transcript,
+  stone: Stone,
+  catalog: Catalog,
+  margin: Margin,
+  rescored: Size,
+  edit searcher: Searcher,
+) -> List<u8> {
+  claim any finding: Finding {
+    report.is_report(result, stone, catalog.register, finding)
+      and verdict.heeds_dates(finding, dates.find(stone.marks), catalog.register)
+      and if searcher.scorer.is_sound {
+        search.is_complete(
+          Inquiry { catalog, stone: Profile.of(stone.marks) },
+          dates.find(stone.marks),
+          margin,
+          finding,
+        )
+      }
+  }
+
+  finding = searcher.finding(catalog, stone.marks, margin, rescored)
+  report.of_stone(transcript, stone, catalog.register, finding)
 }
 
 // How many of a stone's candidates the scalar aligner checks. One takes up to a fifth as long as a

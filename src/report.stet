@@ -1,7 +1,7 @@
 // Words a finding for the person at the terminal.
 import time
 import unicode
-import ./inscription { Mark, Stone, Transcript }
+import ./inscription { Stone, Transcript }
 import ./register { Date, Register }
 import ./restore
 import ./spots { Outcome, Spot }
@@ -12,21 +12,173 @@ pub const legend = """
   [=a] is what the register has in place of the letter before, and [+a] is missing on the stone.
   """
 
-pub fn add_stone(
-  edit out: List<u8>,
+pub fn of_stone(
   transcript: Transcript,
   stone: Stone,
   register: Register,
   finding: Finding,
-) {
-  out.extend("== {stone.label}\n{headline(finding)}\n")
-  for candidate in finding.candidates { register.prefetch_id(candidate.index) }
-  for candidate in finding.candidates { add_candidate(edit out, stone.marks, register, candidate) }
+) -> List<u8> {
+  claim is_report(result, stone, register, finding)
 
+  var out = heading(stone, finding)
+  for candidate in finding.candidates { register.prefetch_id(candidate.index) }
+  for at, candidate in finding.candidates {
+    invariant has_verdict(out, stone, finding)
+    invariant every earlier in finding.candidates[..at] {
+      prints(out, stone, register, earlier.index, earlier.alignment.score)
+    }
+
+    lines = listing(stone, register, candidate)
+    proof stays_printed(out, lines, stone, register, finding.candidates[..at])
+    proof is_printed(
+      out + lines,
+      out.size,
+      out.size + lines.size,
+      stone,
+      register,
+      candidate.index,
+      candidate.alignment.score,
+    )
+    out.extend(lines)
+  }
+
+  ending = advice(transcript, stone, register, finding)
+  proof stays_printed(out, ending.bytes, stone, register, finding.candidates)
+  out.extend(ending)
+  out
+}
+
+// A report calls a match confident just if the finding does, and prints every candidate.
+pub spec fn is_report(report: [u8], stone: Stone, register: Register, finding: Finding) -> Bool {
+  has_verdict(report, stone, finding) and every candidate in finding.candidates {
+    prints(report, stone, register, candidate.index, candidate.alignment.score)
+  }
+}
+
+// The line after the stone's name is "Confident match.", or else doesn't even begin like it.
+pub spec fn has_verdict(report: [u8], stone: Stone, finding: Finding) -> Bool {
+  start = "== \n".size + stone.label.size
+  start < report.size
+    and if finding.verdict == :confident {
+      appears_at(report, "Confident match.\n".bytes, start)
+    } else {
+      report[start] != 'C'
+    }
+}
+
+pub spec fn prints(
+  report: [u8],
+  stone: Stone,
+  register: Register,
+  index: Size,
+  score: Int,
+) -> Bool {
+  opaque
+  any end in 0..=report.size {
+    any start in 0..=end {
+      is_listing(report[start..end], stone, register, index, score)
+    }
+  }
+}
+
+// An entry's lines begin with its id. After its score comes a line of restored text, which has just
+// what was clearly read outside its brackets.
+pub spec fn is_listing(
+  lines: [u8],
+  stone: Stone,
+  register: Register,
+  index: Size,
+  score: Int,
+) -> Bool {
+  opaque
+  register.id(index) returns _
+    and ("  ".bytes + register.id(index).bytes + ": ".bytes).is_prefix_of(lines)
+    and any end in 0..lines.size {
+      any start in 0..=end { is_restored_at(lines, start, end, stone, score) }
+    }
+}
+
+pub spec fn is_restored_at(lines: [u8], start: Int, end: Int, stone: Stone, score: Int) -> Bool {
+  before = " (score ".bytes + signed_decimal(score) + ")\n    ".bytes
+  before.size <= start <= end < lines.size
+    and lines[start - before.size..start] == before
+    and restore.is_faithful(lines[start..end], stone.marks)
+    and lines[end] == '\n'
+}
+
+proof fn is_printed(
+  report: [u8],
+  start: Int,
+  end: Int,
+  stone: Stone,
+  register: Register,
+  index: Size,
+  score: Int,
+) {
+  require 0 <= start <= end <= report.size,
+    is_listing(report[start..end], stone, register, index, score)
+  claim prints(report, stone, register, index, score)
+}
+
+proof fn stays_printed(
+  report: [u8],
+  more: [u8],
+  stone: Stone,
+  register: Register,
+  candidates: [Candidate],
+) {
+  require every candidate in candidates {
+    prints(report, stone, register, candidate.index, candidate.alignment.score)
+  }
+
+  claim every candidate in candidates {
+    prints(report + more, stone, register, candidate.index, candidate.alignment.score)
+  }
+
+  prove every candidate in candidates {
+    prints(report + more, stone, register, candidate.index, candidate.alignment.score)
+  } by {
+    one_stays_printed(report, more, stone, register, candidate.index, candidate.alignment.score)
+  }
+}
+
+proof fn one_stays_printed(
+  report: [u8],
+  more: [u8],
+  stone: Stone,
+  register: Register,
+  index: Size,
+  score: Int,
+) {
+  require prints(report, stone, register, index, score)
+  claim prints(report + more, stone, register, index, score)
+
+  prove every end in 0..=report.size {
+    every start in 0..=end {
+      if is_listing(report[start..end], stone, register, index, score) {
+        prints(report + more, stone, register, index, score)
+      }
+    }
+  } by {
+    is_printed(report + more, start, end, stone, register, index, score)
+  }
+}
+
+fn heading(stone: Stone, finding: Finding) -> List<u8> {
+  claim has_verdict(result, stone, finding)
+
+  concat(["== ", stone.label, "\n", headline(finding), "\n"])
+}
+
+fn advice(transcript: Transcript, stone: Stone, register: Register, finding: Finding) -> Text {
   if spots.choose(stone.marks, finding) is some(spot) {
-    out.extend(of_spot(transcript, stone, register, spot))
-  } else if finding.verdict is :rivals {
-    out.extend("  Nothing on the stone is likely to tell them apart.\n")
+    return of_spot(transcript, stone, register, spot)
+  }
+
+  if finding.verdict is :rivals {
+    "  Nothing on the stone is likely to tell them apart.\n"
+  } else {
+    ""
   }
 }
 
@@ -41,12 +193,49 @@ fn headline(finding: Finding) -> Text {
   }
 }
 
-fn add_candidate(edit out: List<u8>, marks: [Mark], register: Register, candidate: Candidate) {
-  row = register.rows[candidate.index]
-  given = register.given_names[row.given].text
+fn listing(stone: Stone, register: Register, candidate: Candidate) -> List<u8> {
+  claim is_listing(result, stone, register, candidate.index, candidate.alignment.score)
+
+  restored = restore.restored_text(stone.marks, candidate.alignment)
+  var out = List<u8>()
+  out.reserve(restored.size + 128)
   out.extend("  ")
   out.extend(register.id(candidate.index))
   out.extend(": ")
+  spec id = out
+  add_person(edit out, register, candidate.index)
+  spec person = out
+  out.extend(" (score ")
+  out.extend_number(candidate.alignment.score, 10)
+  out.extend(")\n    ")
+  spec before = out
+  prove before
+    == person + (" (score ".bytes + signed_decimal(candidate.alignment.score) + ")\n    ".bytes)
+  out.extend(restored)
+  out.push('\n')
+  if candidate.conflict is some(date) {
+    read = inscription.outline(stone.marks[date.first..date.end])
+    out.extend("    Contradicted: the stone clearly reads {read}.\n")
+  }
+
+  prove id.is_prefix_of(out)
+  prove out[before.size..before.size + restored.size] == restored
+  prove out[person.size..before.size] == before[person.size..]
+  prove is_restored_at(
+    out,
+    before.size,
+    before.size + restored.size,
+    stone,
+    candidate.alignment.score,
+  )
+  out
+}
+
+fn add_person(edit out: List<u8>, register: Register, index: Size) {
+  claim (old out).is_prefix_of(out)
+
+  row = register.rows[index]
+  given = register.given_names[row.given].text
   out.extend(given)
   if not given.is_empty() { out.push(' ') }
   out.extend(register.surnames[row.surname].text)
@@ -58,19 +247,11 @@ fn add_candidate(edit out: List<u8>, marks: [Mark], register: Register, candidat
     out.extend(", aged ")
     out.extend_number(age, 10)
   }
-
-  out.extend(" (score ")
-  out.extend_number(candidate.alignment.score, 10)
-  out.extend(")\n    ")
-  out.extend(restore.restored_text(marks, candidate.alignment))
-  out.push('\n')
-  if candidate.conflict is some(date) {
-    read = inscription.outline(marks[date.first..date.end])
-    out.extend("    Contradicted: the stone clearly reads {read}.\n")
-  }
 }
 
 inline fn add_date(edit out: List<u8>, label: Str, date: Date) {
+  claim (old out).is_prefix_of(out)
+
   out.extend(label)
   if date.month is some(month) {
     if date.day is some(day) {

@@ -30,9 +30,7 @@ fn printed(transcription: Str, entries: Register) -> Text {
   file = "== A\n{transcription}"
   transcript = inscription.transcripts(file)[0]
   stone = transcript.parse()
-  var out = List<u8>()
-  add_stone(edit out, transcript, stone, entries, samples.finding(stone.marks, entries))
-  out.utf8_lossy()
+  of_stone(transcript, stone, entries, samples.finding(stone.marks, entries)).utf8_lossy()
 }
 
 fn without_brackets(line: Str) -> Text {

@@ -8,9 +8,7 @@ import ./wordings { Role }
 type NoteByte = u8 where it != '[' and it != ']' and it < 128
 
 pub fn restored_text(marks: [Mark], alignment: Alignment) -> List<u8> {
-  // Outside the brackets is all that was clearly read, in order, and nothing else.
-  claim unbracketed(result) == clearly_read(marks)
-  claim not ends_in_bracket(result)
+  claim is_faithful(result, marks)
 
   var text = List<u8>()
   text.reserve(2 * alignment.steps.size)
@@ -38,6 +36,11 @@ pub fn restored_text(marks: [Mark], alignment: Alignment) -> List<u8> {
   }
 
   text
+}
+
+// Outside the brackets is all that was clearly read, in order, and nothing else.
+pub spec fn is_faithful(text: [u8], marks: [Mark]) -> Bool {
+  unbracketed(text) == clearly_read(marks) and not ends_in_bracket(text)
 }
 
 spec fn clearly_read(marks: [Mark]) -> [u8] {

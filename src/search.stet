@@ -24,6 +24,7 @@ pub fn Searcher.finding(
   margin: Margin,
   rescored: Size,
 ) -> Finding {
+  claim verdict.heeds_dates(result, dates.find(marks), catalog.register)
   claim if @scorer.is_sound {
     is_complete(Inquiry { catalog, stone: Profile.of(marks) }, dates.find(marks), margin, result)
   }
@@ -96,6 +97,7 @@ fn Searcher.unchecked_finding(
   marks: [Mark],
   margin: Margin,
 ) -> Finding {
+  claim verdict.heeds_dates(result, dates.find(marks), inquiry.catalog.register)
   claim if @scorer.is_sound { is_complete(inquiry, dates.find(marks), margin, result) }
 
   var course = @scorer.begin(inquiry)

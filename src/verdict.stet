@@ -32,6 +32,13 @@ pub spec fn Finding.shows(self, index: Int) -> Bool {
   any candidate in @candidates { candidate.index == index }
 }
 
+// A confident match is one entry, which none of these dates contradicts.
+pub spec fn heeds_dates(finding: Finding, clear_dates: [ClearDate], register: Register) -> Bool {
+  if finding.verdict == :confident {
+    finding.candidates is [only] and conflicts.allows(clear_dates, register, only.index)
+  }
+}
+
 // An entry that a search has found, with its best wording.
 pub data Match { index: Size, alignment: Frozen<Alignment> }
 
@@ -47,14 +54,9 @@ pub fn judge(
 ) -> Finding {
   proved require clear_dates == dates.find(marks)
 
-  // A confident match is one entry, which no clear date contradicts and no other match is close to.
-  claim if result.verdict == :confident { result.candidates.size == 1 }
-  claim if result.verdict == :confident {
-    every date in dates.find(marks) {
-      not contradicts(date, register.life(result.candidates[0].index))
-    }
-  }
+  claim heeds_dates(result, dates.find(marks), register)
 
+  // No other match is close to a confident one.
   claim if result.verdict == :confident {
     every other in matches {
       other.index == result.candidates[0].index

@@ -3,7 +3,8 @@
 // on any way of reaching it. Any other may get less than its score.
 import masks
 import ./course { Course, Runner }
-import ./lanes { Aligner, Bundle, Row, lanes, unreached, unused_costs }
+import ./exact { minus }
+import ./lanes { Aligner, Bundle, Column, Row, Score, are_within, lanes, unreached, unused_costs }
 import ./lexicon { Keys }
 import ./wordings { Role }
 
@@ -13,7 +14,7 @@ data Member { keys: Keys, need: Int }
 
 pub type Batch {
   members: List<Member> = [],
-  column: List<Row> = [],
+  column: Column = Column.new(),
   peaks: Row = [0; lanes],  // Each entry's highest lead.
   from: Size = 0,           // No entry has the lead that it needs before this seam.
   bundles: List<Bundle> = [],
@@ -38,8 +39,7 @@ pub fn Batch.run(
     @members.push(Member { keys: runner.keys, need: max(floor, unreached) - most })
   }
 
-  @column.clear()
-  for score in course.stock.opening { @column.push([score; lanes]) }
+  @column.reset(course.stock.opening)
   (@peaks, @from) = ([0; lanes], 0)
   if pace == :traced { aligner.trail.rewind() }
   for role in Role.all[1..] { @add_slot(course, role, pace, edit aligner) }
@@ -67,7 +67,7 @@ fn Batch.add_slot(edit self, course: Course, role: Role, pace: Pace, edit aligne
   if count == 0 { return }
 
   earned = course.stock.earned
-  @from += seams_out_of_reach(@column[@from..], earned[@from..], needs)
+  @from += seams_out_of_reach(@column.rows[@from..], earned[@from..], needs)
 
   width = @members.size
   aligner.add_slot(
@@ -82,7 +82,7 @@ fn Batch.add_slot(edit self, course: Course, role: Role, pace: Pace, edit aligne
   )
   for edit bundle in @bundles[..count] { bundle = [0; lanes] }
 
-  @peaks = peaks_of(@column[@from..], earned[@from..])
+  @peaks = peaks_of(@column.rows[@from..], earned[@from..])
 }
 
 // Gives a lane the phrases that may gain at least `least`, in their order, and returns their
@@ -110,24 +110,26 @@ inline fn add_phrases(
 }
 
 // Counts the seams before the first at which any lane has the lead that it needs.
-simd fn seams_out_of_reach(column: [Row], earned: [i16], needs: Row) -> Size {
+simd fn seams_out_of_reach(column: [Row], earned: [Score], needs: Row) -> Size {
   require earned.size == column.size
+  proved require are_within(column, 0, 32_767)
 
   for at, row in column {
     var leads = [i16(0); lanes]
-    for k in 0..lanes { leads[k] = row[k] -% earned[at] }
+    for k in 0..lanes { leads[k] = minus(row[k], earned[at]) }
     if masks.bitmask_x32(k => leads[k] >= needs[k]) != 0 { return at }
   }
 
   column.size
 }
 
-simd fn peaks_of(column: [Row], earned: [i16]) -> Row {
+simd fn peaks_of(column: [Row], earned: [Score]) -> Row {
   require earned.size == column.size
+  proved require are_within(column, 0, 32_767)
 
   var peaks = [unreached; lanes]
   for at, row in column {
-    for k in 0..lanes { peaks[k] = max(peaks[k], row[k] -% earned[at]) }
+    for k in 0..lanes { peaks[k] = max(peaks[k], minus(row[k], earned[at])) }
   }
 
   peaks
@@ -136,8 +138,8 @@ simd fn peaks_of(column: [Row], earned: [i16]) -> Row {
 // Each lane's score, after the last slot.
 pub simd fn Batch.scores(self) -> Row {
   var top = [unreached; lanes]
-  for row in @column[@from..] {
-    for k in 0..lanes { top[k] = max(top[k], row[k] -% i16(unused_costs)) }
+  for row in @column.rows[@from..] {
+    for k in 0..lanes { top[k] = max(top[k], minus(row[k], i16(unused_costs))) }
   }
 
   top
@@ -146,8 +148,8 @@ pub simd fn Batch.scores(self) -> Row {
 // The first seam at which each lane has its score.
 pub simd fn Batch.ends(self) -> [u32; lanes] {
   var top = [unreached; lanes], ends = [u32(0); lanes]
-  for at in @from..@column.size {
-    row = @column[at]
+  for at in @from..@column.rows.size {
+    row = @column.rows[at]
     seam = u32(at)
     for k in 0..lanes {
       ends[k] = if row[k] > top[k] { seam } else { ends[k] }

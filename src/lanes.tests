@@ -14,7 +14,8 @@ fn lane_scores(stone: Profile, register: [Wordings]) -> List<Int> {
   var aligner = Aligner.new(), scores = List<Int>()
   for first in 0..register.size by lanes {
     width = min(lanes, register.size - first)
-    var column = List<Row>.filled(surface.sites.size, [0; lanes])
+    var column = Column.new()
+    column.reset(List<Score>.filled(surface.sites.size, 0))
     for role in Role.all {
       var bundles = List<Bundle>()
       for lane in 0..width {
@@ -27,7 +28,7 @@ fn lane_scores(stone: Profile, register: [Wordings]) -> List<Int> {
     }
 
     for lane in 0..width {
-      scores.push((column.map(row => row[lane]).max() else 0) - unused_costs)
+      scores.push((column.rows.map(row => row[lane]).max() else 0) - unused_costs)
     }
   }
 

@@ -15,7 +15,7 @@ pub const mistake_cost = 12
 const look_alike_groups =
   "CGOQ0 DO EF EL FP BPR IJLT1 IY HN MN UV VW VY KR KX S5 B8 Z2 0689 358 56 17 14"
 
-pub type Fit = i8 where -24 <= it <= 24
+pub type Fit = i8 where -24 <= it <= letter_points
 
 pub data Cell {
   fits: [Fit; 64],  // What each symbol earns here, by its `code`.

@@ -119,7 +119,7 @@ pub fn Trail.trace(edit self, course: Course, lane: Size, end: Size, score: Int)
 
   walk.pass_to(0, marks, edit steps, edit starts)
   first_step = u32(walk.first_step)
-  for edit start in starts { start = start -% first_step }
+  for edit start in starts { start -= first_step }
   Alignment { score, steps: steps[walk.first_step..], starts }
 }
 

@@ -7,7 +7,7 @@
 // That alone would count the OF of IN MEMORY OF again for 3RD OF MAY. So a phrase pays the prices
 // of the cells that it covers (byte_lanes.stet), and every entry is given the sum of all the
 // prices. No wording covers a cell twice, so it's still a bound.
-import ./byte_lanes { Leads, PricedSite, leads_of, zero }
+import ./byte_lanes { Leads, PricedSite, are_after, leads_of, zero }
 import ./lanes { unused_costs }
 import ./lexicon { Field, Keys, Lexicon, Span, field_of }
 import ./pieces { Lead, Panel, Sum }
@@ -53,11 +53,10 @@ pub fn Bounds.of(sites: [PricedSite], stock: Stock, lexicon: Lexicon) -> Bounds 
 
 inline fn total(sum: Sum, by_node: [i16]) -> i16 { by_node[sum.first] + by_node[sum.second] }
 
-// No gain is far outside the range of a score (lanes.stet), so these can't wrap.
 simd fn add_slot_gains(gains: [i16], cost: i16, edit sums: [i16]) {
   require sums.size == gains.size
 
-  for at, gain in gains { sums[at] = sums[at] +% max(gain -% cost, 0) }
+  for at, gain in gains { sums[at] += max(gain - cost, 0) }
 }
 
 // The most that an entry's slots after the opening can add to `common`.
@@ -103,26 +102,36 @@ simd fn align_pieces(sites: [PricedSite], stock: Stock, panels: [Panel], edit by
   var start = List.filled(sites.size, leads_of(0))
   var column = copy start, spare = copy start, lead: Lead? = none
   for panel in panels {
+    invariant are_after(start, 0)
+
     if lead != panel.lead { fill_start(sites, stock, panel.lead, edit start) }
     lead = panel.lead
 
-    last = (panel.codes.size - 1) / 4 * 4
-    for done in 0..last by 4 {
+    var done: Size = 0
+    while done + 4 < panel.codes.size {
+      invariant if done > 0 { are_after(column, done) }
+
       swap(edit column, edit spare)
       before = if done == 0 { start[..] } else { spare[..] }
-      byte_lanes.go_on(sites, panel.codes[done..done + 4], before, edit column)
+      byte_lanes.go_on(sites, done, panel.codes[done..done + 4], before, edit column)
+      done += 4
     }
 
-    before = if last == 0 { start[..] } else { column[..] }
-    gains = byte_lanes.end_anywhere(sites, panel.codes[last..], before)
+    before = if done == 0 { start[..] } else { column[..] }
+    gains = byte_lanes.end_anywhere(sites, done, panel.codes[done..], before)
     for lane, node in panel.nodes { by_node[node] = i16(gains[lane]) - zero }
   }
 }
 
 // Each piece pays for the edge at its end. One that goes on with a phrase gets that back.
 inline fn fill_start(sites: [PricedSite], stock: Stock, lead: Lead, edit start: [Leads]) {
+  proved require are_after(start, 0)
+  claim are_after(start, 0)
+
   var best_so_far = 0
   for at, site in sites {
+    invariant are_after(start, 0)
+
     opening: Int = stock.opening[at]
     best_so_far = max(best_so_far, opening)
     parted = if site.can_part { stock.opening[at - 1] } else { opening }

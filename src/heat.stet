@@ -1,11 +1,12 @@
 // Takes up to 64 entries through some slots together, in bytes, and lowers each one's bound as it
 // turns out that its phrases can't all do their best.
-//
-// The wrapping operators never wrap: bounds have the range of lanes.stet's scores, and an offset is
-// inside its stencil.
 import masks
-import ./byte_lanes { Codes, Leads, PricedSite, leads_of, lowest, width, zero }
+import ./byte_lanes {
+  Codes, Leads, PricedSite, are_after, are_at_most, is_at_most, leads_of, lowest, most_start, width,
+  zero,
+}
 import ./course { Course, Runner }
+import ./exact { floored_minus, floored_plus }
 import ./lanes { phrase_cost, unreached }
 import ./lexicon { field_of }
 import ./pieces { padding }
@@ -20,6 +21,13 @@ pub type Heat {
   column: List<Leads> = [],
   peaks: Leads = leads_of(0),
   from: Size = 0,  // No runner can reach the floor from before this seam.
+}
+  claim @from <= @column.size and are_under(@column[@from..], @peaks)
+
+spec fn are_under(column: [Leads], peaks: Leads) -> Bool {
+  every at in 0..column.size {
+    every k in 0..width { column[at][k] <= peaks[k] }
+  }
 }
 
 // The bound of an empty lane, which is below any floor.
@@ -37,6 +45,8 @@ pub fn Heat.clear(edit self) {
 }
 
 fn Heat.add_runners(edit self, runners: [Runner]) {
+  claim @column == old @column and @peaks == old @peaks and @from == old @from
+
   for at, runner in runners { @bounds[@runners.size + at] = runner.bound }
   @runners.extend(runners)
 }
@@ -48,8 +58,15 @@ pub inline fn Heat.start(edit self, course: Course, runners: [Runner], lead_at: 
   @clear()
   @add_runners(runners)
   @column.clear()
-  for at in 0..course.priced_sites.size { @column.push(leads_of(lead_at(at))) }
-  (@peaks, @from) = (leads_of(0), 0)
+  for at in 0..course.priced_sites.size {
+    invariant are_at_most(@column, zero)
+
+    lead = lead_at(at)
+    if lead > 0 { panic("no lead is above the peak") }
+    @column.push(leads_of(lead))
+  }
+
+  (@peaks, @from) = ([zero; width], 0)
 }
 
 // Adds runners that go on from the given lanes of another heat.
@@ -57,23 +74,34 @@ pub simd fn Heat.take_over(edit self, other: Heat, lanes: [u8], runners: [Runner
   require lanes.size == runners.size, @runners.size + runners.size <= width
 
   first = @runners.size
+  @add_runners(runners)
   if first == 0 {
     @column.clear()
     @column.grow_to(other.column.size, [lowest; width])
-    @from = other.from
+    (@peaks, @from) = ([lowest; width], other.from)
   }
+
+  for at in other.from..@from { @column[at] = [lowest; width] }
+  @from = min(@from, other.from)
+  prove are_under(@column[@from..], @peaks)
 
   var sources = [u8(255); width]
   sources[first..first + lanes.size].copy_from(lanes)
-  @add_runners(runners)
-  @from = min(@from, other.from)
-  @peaks = moved(other.peaks, sources, @peaks)
-  arriving = other.column[other.from..]
-  edit column = @column[other.from..][..arriving.size]
-  for at, leads in arriving { column[at] = moved(leads, sources, column[at]) }
+  arriving = moved(other.peaks, sources, @peaks)
+  for k in 0..width { @peaks[k] = max(@peaks[k], arriving[k]) }
+  prove are_under(@column[@from..], @peaks)
+  for at in other.from..@column.size {
+    invariant are_under(@column[@from..], @peaks)
+
+    @column[at] = moved(other.column[at], sources, @column[at])
+  }
 }
 
 inline fn moved(from: Leads, sources: [u8; width], kept: Leads) -> Leads {
+  claim every k in 0..width {
+    result[k] == if sources[k] == 255 { kept[k] } else { from[Int(sources[k] & 63)] }
+  }
+
   var found = [i8(0); width]
   for k in 0..width { found[k] = from[Int(sources[k] & 63)] }
   for k in 0..width {
@@ -100,7 +128,7 @@ pub simd fn Heat.add_slot(
   }
 
   cost = phrase_cost(role)
-  for k in 0..width { spent[k] = max(spent[k] -% cost, 0) }
+  for k in 0..width { spent[k] = max(spent[k] - cost, 0) }
 
   // Once a field's first slot is run, its others are back to their own bounds.
   overlaps = course.bounds.overlaps[field]
@@ -112,12 +140,12 @@ pub simd fn Heat.add_slot(
   least = i16(max(floor, unreached))
   var offsets = [u32(0); width], needs = [i8(0); width], bounds = @bounds
   for k in 0..width {
-    offsets[k] = if bounds[k] >= least { (keys[k] +% 1) *% stencil.stride } else { 0 }
+    offsets[k] = if bounds[k] >= least { (keys[k] + 1) * stencil.stride } else { 0 }
   }
 
   for k in 0..width {
     need = max(least.saturating_sub(bounds[k]), i16(lowest) - zero)
-    needs[k] = i8.wrap(min(need, 1) +% zero)
+    needs[k] = i8(min(need, 1) + zero)
   }
 
   @from += rebase(@peaks, needs, edit @column[@from..])
@@ -126,6 +154,8 @@ pub simd fn Heat.add_slot(
   edit best = @column[@from..]
   begin_slot(sites, role, best, edit scratch.start[..sites.size])
   for bundle in stencil.bundles {
+    invariant sites.size <= scratch.start.size and are_after(scratch.start[..sites.size], 0)
+
     quads = stencil.quads[bundle.first..]
     if not add_bundle(sites, quads, bundle.end - bundle.first, offsets, edit scratch, edit best) {
       break
@@ -135,7 +165,7 @@ pub simd fn Heat.add_slot(
   peaks = peaks_of(best)
   for k in 0..width {
     bounds[k] = if bounds[k] >= least {
-      bounds[k] -% spent[k] +% (i16(peaks[k]) - zero)
+      bounds[k] - spent[k] + (i16(peaks[k]) - zero)
     } else {
       bounds[k]
     }
@@ -148,9 +178,9 @@ pub simd fn Heat.add_slot(
 pub simd fn Heat.finish(edit self, course: Course) {
   var ends = [lowest; width]
   for at in @from..@column.size {
-    unearned = i8(min(course.stock.score() - course.stock.earned[at], 127))
+    unearned = byte_lanes.Toll(min(course.stock.score() - course.stock.earned[at], 127))
     leads = @column[at]
-    for k in 0..width { ends[k] = max(ends[k], leads[k].saturating_sub(unearned)) }
+    for k in 0..width { ends[k] = max(ends[k], floored_minus(leads[k], unearned)) }
   }
 
   for lane in 0..@runners.size { @bounds[lane] += i16(ends[lane]) - @peaks[lane] }
@@ -166,13 +196,15 @@ fn Scratch.make_room(edit self, size: Size) {
 // Moves each lane's peak to `zero`, which leaves room for a phrase above it. Returns the number of
 // seams before the first at which any lane then has the lead that it needs.
 simd fn rebase(peaks: Leads, needs: Leads, edit column: [Leads]) -> Size {
-  for edit leads in column {
-    var row = leads
-    for k in 0..width {
-      row[k] = row[k].saturating_sub(peaks[k]).saturating_add(zero)
-    }
+  proved require are_under(column, peaks)
+  claim are_at_most(column, zero) and result <= column.size
 
-    leads = row
+  for at in 0..column.size {
+    invariant are_at_most(column[..at], zero) and are_under(column[at..], peaks)
+
+    var row = column[at]
+    for k in 0..width { row[k] = floored_plus(floored_minus(row[k], peaks[k]), zero) }
+    column[at] = row
   }
 
   for at, leads in column {
@@ -185,20 +217,28 @@ simd fn rebase(peaks: Leads, needs: Leads, edit column: [Leads]) -> Size {
 // Works out where the slot's phrases can start.
 simd fn begin_slot(sites: [PricedSite], role: Role, best: [Leads], edit start: [Leads]) {
   require best.size == sites.size, start.size == sites.size
+  proved require are_at_most(best, zero)
+  claim are_after(start, 0)
 
   cost = i8(phrase_cost(role))
   detour = i8(role.detour)
   var best_so_far = [lowest; width], previous = [lowest; width]
   for at, site in sites {
+    invariant are_after(start[..at], 0)
+      and is_at_most(best_so_far, zero)
+      and is_at_most(previous, zero)
+
     here = best[at]
     parting = site.price + if site.can_part { 0 } else { detour }
     entry = site.edge + cost
     var reached = [i8(0); width]
     for k in 0..width {
-      best_so_far[k] = max(best_so_far[k].saturating_sub(site.price), here[k])
-      near = max(here[k], previous[k].saturating_sub(parting))
-      reached[k] = max(near, best_so_far[k].saturating_sub(detour))
-      reached[k] = reached[k].saturating_sub(entry)
+      invariant is_at_most(best_so_far, zero) and every done in 0..k { reached[done] <= most_start }
+
+      best_so_far[k] = max(floored_minus(best_so_far[k], site.price), here[k])
+      near = max(here[k], floored_minus(previous[k], parting))
+      reached[k] = max(near, floored_minus(best_so_far[k], detour))
+      reached[k] = floored_minus(reached[k], entry)
     }
 
     (start[at], previous) = (reached, here)
@@ -215,6 +255,9 @@ simd fn add_bundle(
   edit scratch: Scratch,
   edit best: [Leads],
 ) -> Bool {
+  proved require sites.size <= scratch.start.size and are_after(scratch.start[..sites.size], 0)
+  claim scratch.start == old scratch.start
+
   var codes = codes_at(quads, offsets), ceilings = [lowest; width]
   if is_blank(codes[0]) { return false }
 
@@ -222,18 +265,28 @@ simd fn add_bundle(
     ceilings[k] = if codes[0][k] == padding { lowest } else { 127 }
   }
 
-  for done in 1..=size {
-    next = if done < size { codes_at(quads[done..], offsets) } else { [[padding; width]; 4] }
+  for done in 0..size {
+    invariant scratch.start == old scratch.start
+    invariant if done > 0 {
+      sites.size <= scratch.column.size and are_after(scratch.column[..sites.size], 4 * done)
+    }
+
+    next = if done + 1 < size {
+      codes_at(quads[done + 1..], offsets)
+    } else {
+      [[padding; width]; 4]
+    }
+
     swap(edit scratch.column, edit scratch.spare)
-    before = if done == 1 { scratch.start[..sites.size] } else { scratch.spare[..sites.size] }
+    before = if done == 0 { scratch.start[..sites.size] } else { scratch.spare[..sites.size] }
     if is_blank(next[0]) {
       count =
         1 + Int(not is_blank(codes[1])) + Int(not is_blank(codes[2])) + Int(not is_blank(codes[3]))
-      byte_lanes.end_into(sites, codes[..count], ceilings, before, edit best)
+      byte_lanes.end_into(sites, 4 * done, codes[..count], ceilings, before, edit best)
       break
     }
 
-    byte_lanes.go_on(sites, codes, before, edit scratch.column[..sites.size])
+    byte_lanes.go_on(sites, 4 * done, codes, before, edit scratch.column[..sites.size])
     codes = next
   }
 
@@ -253,8 +306,12 @@ inline fn codes_at(quads: [u32], offsets: [u32; width]) -> [Codes; 4] {
 inline fn is_blank(codes: Codes) -> Bool { masks.bitmask_x64(k => codes[k] != padding) == 0 }
 
 simd fn peaks_of(column: [Leads]) -> Leads {
+  claim are_under(column, result)
+
   var peaks = [lowest; width]
-  for leads in column {
+  for at, leads in column {
+    invariant are_under(column[..at], peaks)
+
     for k in 0..width { peaks[k] = max(peaks[k], leads[k]) }
   }
 

@@ -26,6 +26,11 @@ pub fn Stencils.of(lexicon: Lexicon) -> Stencils {
     stencils.size - 1
   })
 
+  // The relay only allows for names that are left blank.
+  for role in Role.all[Int(Role.surname) + 1..] {
+    if stencils[by_role[Int(role)]].fits.has(false) { panic("every date and age fits the lanes") }
+  }
+
   Stencils { stencils, by_role }
 }
 

@@ -1,6 +1,7 @@
 // Decides whether a clearly read date contradicts an entry.
 import ./dates { ClearDate }
-import ./register { Date, Life, Register }
+import ./inscription { Mark }
+import ./register { Date, Life, Register, Row }
 
 pub fn is_possible(clear_dates: [ClearDate], life: Life) -> Bool {
   not clear_dates.any(date => contradicts(date, life))
@@ -9,6 +10,27 @@ pub fn is_possible(clear_dates: [ClearDate], life: Life) -> Bool {
 pub spec fn allows(clear_dates: [ClearDate], register: Register, index: Int) -> Bool {
   0 <= index < register.rows.size
     and every date in clear_dates { not contradicts(date, register.life(index)) }
+}
+
+// This goes by the marks and the row alone, however dates are found and compared. No year in digits
+// is after the death, or is neither of the register's two.
+pub spec fn has_no_wrong_year(marks: [Mark], row: Row) -> Bool {
+  every at in 0..marks.size {
+    if dates.year_at(marks, at) is some(year) {
+      year == row.died.year
+        or (year < row.died.year and (year == row.born.year or not (1000 <= row.born.year <= 9999)))
+    }
+  }
+}
+
+pub proof fn allows_no_wrong_year(
+  marks: [Mark],
+  clear_dates: [ClearDate],
+  register: Register,
+  index: Int,
+) {
+  require dates.has_every_year(marks, clear_dates), allows(clear_dates, register, index)
+  claim has_no_wrong_year(marks, register.rows[index])
 }
 
 // Whether this contradicts everyone who died in this year.

@@ -43,10 +43,84 @@ const wish_words = "HE SHE THEY HIS HER THEIR GOD LORD"
 
 pub fn find(marks: [Mark]) -> List<ClearDate> {
   claim every date in result { has_fair_other_days(marks, date) }
+  claim has_every_year(marks, result)
 
-  tokens = without_fillers(with_ordinals_joined(tokens_of(marks)))
+  dates = dates_in(marks, without_fillers(with_ordinals_joined(tokens_of(marks))))
+  found = List.filled_by(dates.size, index => {
+    date = dates[index]
+    ClearDate { ..date, event: event_by_position(date, dates[index + 1..], marks[date.end..]) }
+  })
+
+  prove every index, date in dates { found[index].year == date.year }
+  found
+}
+
+// No year in digits is overlooked, whatever stands around it.
+pub spec fn has_every_year(marks: [Mark], dates: [ClearDate]) -> Bool {
+  every at in 0..marks.size {
+    if year_at(marks, at) is some(year) {
+      any date in dates { date.year == year }
+    }
+  }
+}
+
+// The number that starts at this mark, if it's just four clear digits.
+pub spec fn year_at(marks: [Mark], at: Int) -> Int? {
+  if digit_at(marks, at - 1) is not none or digit_at(marks, at + 4) is not none { return none }
+  1000 * (try digit_at(marks, at))
+    + 100 * (try digit_at(marks, at + 1))
+    + 10 * (try digit_at(marks, at + 2))
+    + (try digit_at(marks, at + 3))
+}
+
+pub spec fn digit_at(marks: [Mark], at: Int) -> Int? {
+  if marks.get(at)?.reading is some(:clear(symbol)) and '0' <= symbol <= '9' {
+    Int(symbol) - 48
+  } else {
+    none
+  }
+}
+
+spec fn Token.is_year(self) -> Bool {
+  @text.size == 4 and every k in 0..4 { '0' <= @text[k] <= '9' }
+}
+
+spec fn Token.value(self) -> Int {
+  if not @is_year() { return 0 }
+  1000 * (Int(@text[0]) - 48)
+    + 100 * (Int(@text[1]) - 48)
+    + 10 * (Int(@text[2]) - 48)
+    + (Int(@text[3]) - 48)
+}
+
+spec fn has_year(tokens: [Token], year: Int) -> Bool {
+  any token in tokens { token.is_year() and token.value() == year }
+}
+
+spec fn keeps_years(tokens: [Token], earlier: [Token]) -> Bool {
+  every token in earlier {
+    if token.is_year() { has_year(tokens, token.value()) }
+  }
+}
+
+// A date's event is only the one that words give it, so far.
+fn dates_in(marks: [Mark], tokens: [Token]) -> List<ClearDate> {
+  claim every date in result { has_fair_other_days(marks, date) }
+  claim every token in tokens {
+    if token.is_year() {
+      any date in result { date.year == token.value() }
+    }
+  }
+
   var dates = List<ClearDate>(), event = Event.either, at: Size = 0
   while at < tokens.size {
+    invariant every date in dates { has_fair_other_days(marks, date) }
+    invariant every done in 0..min(at, tokens.size) {
+      if tokens[done].is_year() {
+        any date in dates { date.year == tokens[done].value() }
+      }
+    }
+
     if (date_at(tokens, at) else lone_month_at(tokens, at, event)) is some((date, size)) {
       dates.push(ClearDate {
         ..date,
@@ -64,10 +138,7 @@ pub fn find(marks: [Mark]) -> List<ClearDate> {
     }
   }
 
-  List.filled_by(dates.size, index => {
-    date = dates[index]
-    ClearDate { ..date, event: event_by_position(date, dates[index + 1..], marks[date.end..]) }
-  })
+  dates
 }
 
 // A date only fits another day if the wear before it has room for the rest of that day.
@@ -85,9 +156,31 @@ fn other_days(marks: [Mark], first: Token, date: ClearDate) -> List<Int> {
 }
 
 fn tokens_of(marks: [Mark]) -> List<Token> {
+  claim every at in 0..marks.size {
+    if year_at(marks, at) is some(year) { has_year(result, year) }
+  }
+
   var tokens = List<Token>()
   tokens.reserve(marks.size)
   for at, mark in marks {
+    invariant if tokens.last() is some(last) {
+      last.end <= at
+        and if last.end == at and last.text.size > 0 and '0' <= last.text[0] <= '9' {
+          digit_at(marks, at - 1) is not none
+        }
+    }
+
+    // Each year that has begun has a token of its own, with all of its digits so far.
+    invariant every start in 0..at {
+      if year_at(marks, start) is not none {
+        if start + 4 < at {
+          any token in tokens { token.has_digits(marks, start, start + 4) }
+        } else {
+          tokens.last() is some(last) and last.has_digits(marks, start, at)
+        }
+      }
+    }
+
     if mark.is_space() { continue }
     :clear(symbol) = mark.reading else {
       // Wear after FIRST can't make it another day, any more than wear after 1ST can.
@@ -114,13 +207,23 @@ fn tokens_of(marks: [Mark]) -> List<Token> {
   tokens
 }
 
+spec fn Token.has_digits(self, marks: [Mark], start: Int, end: Int) -> Bool {
+  @end == end
+    and @text.size == end - start
+    and every k in 0..@text.size { digit_at(marks, start + k) == Int(@text[k]) - 48 }
+}
+
 // Makes one token of TWENTY and FIRST.
 fn with_ordinals_joined(take tokens: List<Token>) -> List<Token> {
+  claim keeps_years(result, old tokens)
+
   var joined = List<Token>()
   joined.reserve(tokens.size)
-  for token in take tokens {
+  for at, token in take tokens {
+    invariant keeps_years(joined, (old tokens)[..at])
+
     if edit joined.last() is some(last)
-        and not last.is_worn()
+        and not (last.is_worn() or last.is_number())
         and token.is_ordinal()
         and ordinals.read(last.text + token.text) is not none {
       last.text += token.text
@@ -134,9 +237,17 @@ fn with_ordinals_joined(take tokens: List<Token>) -> List<Token> {
 }
 
 fn without_fillers(take tokens: List<Token>) -> List<Token> {
+  claim keeps_years(result, old tokens)
+
   tokens.retain(token => not is_filler(token.text))
+  spec words = tokens
+  prove keeps_years(words, old tokens)
   var kept: Size = 0, at: Size = 0
   while at < tokens.size {
+    invariant kept <= at <= tokens.size == words.size
+    invariant every later in at..tokens.size { identical(tokens[later], words[later]) }
+    invariant keeps_years(tokens[..kept], words[..at])
+
     if filler_phrases.first_where(phrase => starts_with(tokens[at..], phrase)) is some(phrase) {
       at += phrase.size
     } else {
@@ -150,32 +261,51 @@ fn without_fillers(take tokens: List<Token>) -> List<Token> {
 }
 
 fn starts_with(tokens: [Token], phrase: [Text]) -> Bool {
-  tokens.size >= phrase.size and every at in 0..phrase.size { tokens[at].text == phrase[at] }
+  tokens.size >= phrase.size
+    and every at in 0..phrase.size { not tokens[at].is_number() and tokens[at].text == phrase[at] }
 }
 
 fn Token.is_worn(self) -> Bool { @text.is_empty() }
 fn Token.is_number(self) -> Bool { @text.get(0) is some(first) and first.is_digit() }
-fn Token.is_ordinal(self) -> Bool { ordinals.read(@text) is not none }
+
+fn Token.is_ordinal(self) -> Bool {
+  claim if @is_year() { not result }
+
+  ordinals.read(@text) is not none
+}
 
 fn Token.day(self) -> Int? {
+  claim if @is_year() { result is none }
+
   day = try if @text.size <= 2 { @text.to_int() } else { ordinals.read(@text) }
   if @is_whole and 1 <= day <= 31 { day } else { none }
 }
 
 // A rarer spelling that wear touches may be a piece of another word, as MARH is of MARHAM.
 fn Token.month(self) -> Int? {
+  claim if @is_year() { result is none }
+
   month = try months.read(@text)
   if @is_whole or months.is_usual(@text) { month } else { none }
 }
 
 // Four digits are a whole year even if wear touches them, but a Roman numeral may have gone on.
 fn Token.year(self) -> Int? {
+  claim if @is_year() { result == @value() }
+
   if @is_number() and @text.size == 4 { return @text.to_int() }
   if @is_whole { roman.read_year(@text) } else { none }
 }
 
 // Returns the date that starts at this token, and how many tokens it takes.
 fn date_at(tokens: [Token], at: Size) -> (ClearDate, Size)? {
+  claim if tokens[at].is_year() { result is not none }
+  claim if result is some((date, size)) {
+    every token in tokens[at..].first_items(size) {
+      if token.is_year() { date.year == token.value() }
+    }
+  }
+
   if tokens[at].year() is some(year) { return (ClearDate { year }, 1) }
   if at > 0 and tokens[at].is_number() and is_age_word(tokens[at - 1].text) { return none }
 
@@ -185,6 +315,10 @@ fn date_at(tokens: [Token], at: Size) -> (ClearDate, Size)? {
 }
 
 fn day_and_month(tokens: [Token]) -> (ClearDate, Size)? {
+  claim if result is some((_, size)) {
+    size <= tokens.size and every at in 0..size { not tokens[at].is_year() }
+  }
+
   [first, second, ..] = tokens else return none
   if first.day() is some(day) {
     // In THE THIRD JUNE 4 1843, June has a day of its own.

@@ -96,6 +96,7 @@ fn report_on(
   claim any finding: Finding {
     report.is_report(result, stone, catalog.register, finding)
       and verdict.heeds_dates(finding, dates.find(stone.marks), catalog.register)
+      and verdict.heeds_years(finding, stone.marks, catalog.register)
       and if searcher.scorer.is_sound {
         search.is_complete(
           Inquiry { catalog, stone: Profile.of(stone.marks) },

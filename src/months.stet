@@ -28,9 +28,9 @@ fn shortenings(full: Str) -> List<Text> {
   words
 }
 
-// No spelling is shorter than three letters.
+// Every spelling has at least three letters, and nothing else.
 pub fn read(word: Str) -> Int? {
-  if word.size < 3 { none } else { spellings.get(word) }
+  if word.size < 3 or word[0].is_digit() { none } else { spellings.get(word) }
 }
 
 pub fn is_usual(word: Str) -> Bool {

@@ -1,5 +1,6 @@
 // Searches the register for a stone's candidates, and checks their scores.
 import ./catalog { Catalog }
+import ./conflicts
 import ./course { Course }
 import ./dates { ClearDate }
 import ./inscription { Mark }
@@ -25,6 +26,7 @@ pub fn Searcher.finding(
   rescored: Size,
 ) -> Finding {
   claim verdict.heeds_dates(result, dates.find(marks), catalog.register)
+  claim verdict.heeds_years(result, marks, catalog.register)
   claim if @scorer.is_sound {
     is_complete(Inquiry { catalog, stone: Profile.of(marks) }, dates.find(marks), margin, result)
   }
@@ -98,6 +100,7 @@ fn Searcher.unchecked_finding(
   margin: Margin,
 ) -> Finding {
   claim verdict.heeds_dates(result, dates.find(marks), inquiry.catalog.register)
+  claim verdict.heeds_years(result, marks, inquiry.catalog.register)
   claim if @scorer.is_sound { is_complete(inquiry, dates.find(marks), margin, result) }
 
   var course = @scorer.begin(inquiry)
@@ -108,6 +111,17 @@ fn Searcher.unchecked_finding(
   query = Query { inquiry, clear_dates, least, margin, thresholds: @thresholds }
   found = matches(query, edit course, edit @scorer)
   finding = verdict.judge(marks, clear_dates, inquiry.catalog.register, base, found, margin)
+  prove verdict.heeds_years(finding, marks, inquiry.catalog.register) by {
+    if finding.verdict == :confident {
+      conflicts.allows_no_wrong_year(
+        marks,
+        clear_dates,
+        inquiry.catalog.register,
+        finding.candidates[0].index,
+      )
+    }
+  }
+
   spec undated = query.undated()
   prove if @scorer.is_sound { has_true_scores(inquiry, finding) }
   prove if @scorer.is_sound { shows_best(inquiry, [], margin, finding) } by {

@@ -39,6 +39,14 @@ pub spec fn heeds_dates(finding: Finding, clear_dates: [ClearDate], register: Re
   }
 }
 
+pub spec fn heeds_years(finding: Finding, marks: [Mark], register: Register) -> Bool {
+  if finding.verdict == :confident {
+    finding.candidates is [only]
+      and register.rows.get(only.index) is some(row)
+      and conflicts.has_no_wrong_year(marks, row)
+  }
+}
+
 // An entry that a search has found, with its best wording.
 pub data Match { index: Size, alignment: Frozen<Alignment> }
 

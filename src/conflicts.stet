@@ -65,12 +65,24 @@ pub fn contradicts(date: ClearDate, life: Life) -> Bool {
       })
   }
 
-  // The register's own date of death is never held against it.
-  claim if date.event != :birth
-      and date.year == life.died.year
-      and date.month == life.died.month
-      and date.day == life.died.day {
-    not result
+  // Whichever event a date is taken for, all of it has to fit the death or all of it the birth.
+  claim if not result {
+    (date.event != :birth and fits(date, life.died))
+      or (date.event != :death and if life.born is some(born) { fits(date, born) })
+  }
+
+  // If the register has only an age, a birth has to be within a year of what that implies.
+  claim if not result and life.born is none and life.age is some(age) and date.year is some(year) {
+    year == life.died.year or life.died.year - age - 1 <= year <= life.died.year - age
+  }
+
+  // The register's own dates are never held against it, even if parts of them are lost.
+  claim if date.event != :birth and fits(date, life.died) { not result }
+  claim if date.event != :death and life.born is some(born) and born.year <= life.died.year {
+    if fits(date, born)
+        and (date.event == :birth or date.year is not none or born.month is not none) {
+      not result
+    }
   }
 
   if date.year is some(year) and year > life.died.year { return true }
@@ -81,6 +93,22 @@ pub fn contradicts(date: ClearDate, life: Life) -> Bool {
       and not (can_be_birth(date, life) and is_birth_recorded(date, life))
   }
 }
+
+// Whether no part that both have differs, in one of the ways that the date can be read.
+pub spec fn fits(date: ClearDate, recorded: Date) -> Bool {
+  not differ(date.year, recorded.year)
+    and (is_day_of(date.day, date.month, recorded)
+      or (date.can_swap and is_day_of(date.month, date.day, recorded))
+      or (recorded.day is some(day)
+        and date.other_days.has(day)
+        and is_day_of(none, date.month, recorded)))
+}
+
+spec fn is_day_of(day: Int?, month: Int?, recorded: Date) -> Bool {
+  not (differ(day, recorded.day) or differ(month, recorded.month))
+}
+
+spec fn differ(a: Int?, b: Int?) -> Bool { a is some(x) and b is some(y) and x != y }
 
 fn agrees(date: ClearDate, recorded: Date) -> Bool {
   can_equal(date.year, recorded.year) and agrees_in_day(date, recorded.month, recorded.day)

@@ -131,6 +131,16 @@ pub fn judge(
     },
   })
 
+  // These carry shortlist's claims from positions over to entries, which is slow to prove without.
+  prove every at in 0..matches.size {
+    scores[at] == matches[at].alignment.score
+      and is_possible[at] == conflicts.allows(clear_dates, register, matches[at].index)
+  }
+
+  prove every at in shown {
+    any candidate in candidates { candidate.index == matches[at].index }
+  }
+
   verdict: Verdict = match shown {
     [] => :nobody
     [only] if not is_possible[only] => :contradicted

@@ -48,3 +48,16 @@ test "and when the lanes are full" {
   marks = samples.marks("J[3] MAR[2] 3.3.18[2] D[3] 27 MAR[2] 184?")
   ask_all(marks, samples.register_with(people(70)), 60, each(false, true))
 }
+
+test "and when there are many panels of pieces, and more runners than start at once" {
+  set_max_claim_steps(2_000_000_000)
+  rows = List.filled_by(runners_at_once + 9, at => "A,B{at},,1843,")
+  catalog = Catalog.of(samples.register_of([rows.join("\n")]))
+  stone = Profile.of(samples.marks("A B20??"))
+  inquiry = Inquiry { catalog, stone }
+  var scorer = Scorer.new()
+  course = scorer.begin(inquiry)
+  entries = List.filled_by(rows.size, index => u32(index))
+  finished = scorer.race(inquiry, course, entries, inquiry.plain_score(2000))
+  expect finished.map(finisher => finisher.index).sorted() == entries[2000..]
+}

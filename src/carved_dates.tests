@@ -136,6 +136,24 @@ test "a clear date fits its owner, and contradicts anyone else" (
   check_verdicts(carving, Date { year: 1800, month, day })
 }
 
+test "a date in numbers fits just the deaths that it may be, in either order" {
+  for day in 1..=31 {
+    for month in 1..=12 {
+      for text in ["{day}.{month}.1799", "{month.zero_pad(2)}/{day.zero_pad(2)}/1799"] {
+        found = dates.find(stone(text))
+        for other_day in [day, month, day % 31 + 1] {
+          for other_month in [month, min(day, 12), month % 12 + 1] {
+            life = Life { died: Date { year: 1799, month: other_month, day: other_day } }
+            is_same =
+              (other_day, other_month) == (day, month) or (other_day, other_month) == (month, day)
+            expect conflicts.is_possible(found, life) == is_same
+          }
+        }
+      }
+    }
+  }
+}
+
 test "every shortening of a month is read as that month" {
   for month in 1..=12 {
     for kept in 0..64 {

@@ -46,3 +46,28 @@ expect parse("==") fails BadTranscription { line: 1, column: 1, mistake: :no_lab
 test "any text is read or refused" (text: Text) {
   _ = parse(text) catch _ { [] }
 }
+
+// Each has the symbols that are clear in it, with ? for wear.
+table Notation | text: Str       | outline: Str {
+  capital      | "W"             | "W"
+  small        | "e"             | "E"
+  digit        | "7"             | "7"
+  accented     | "é"             | "E"
+  combined     | "e\u{301}"      | "E"
+  ligature     | "Æ"             | "AE"
+  apostrophe   | "’"             | ""
+  comma        | ","             | " "
+  new_line     | "\r\n"          | " "
+  comment      | "\n # JOHN [\n" | " "
+  doubtful     | "(C/G)"         | "?"
+  gap          | "A[2-6]"        | "A?"
+  open_gap     | "B[...]"        | "B?"
+}
+
+test "every clear symbol is read, in order, and nothing else is taken for one" (
+  notations: List<Notation>,
+) {
+  text = notations.map(notation => notation.text).join("")
+  expected = notations.map(notation => notation.outline).join("").words().list().join(" ")
+  expect outline(parse("== A\n{text}")[0].marks) == expected
+}

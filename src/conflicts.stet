@@ -7,6 +7,7 @@ pub fn is_possible(clear_dates: [ClearDate], life: Life) -> Bool {
   not clear_dates.any(date => contradicts(date, life))
 }
 
+// Whether this is an entry of the register, which none of these dates contradicts.
 pub spec fn allows(clear_dates: [ClearDate], register: Register, index: Int) -> Bool {
   0 <= index < register.rows.size
     and every date in clear_dates { not contradicts(date, register.life(index)) }

@@ -69,6 +69,7 @@ pub spec fn Query.wants(self, index: Int) -> Bool {
   @allows(index) and @inquiry.score(index) >= @top() - @margin
 }
 
+// Whether anyone has enough points to be shown.
 pub spec fn Query.has_winner(self) -> Bool {
   any index in 0..@size() { @allows(index) and @inquiry.score(index) >= @least }
 }
@@ -94,6 +95,7 @@ pub spec fn are_true(inquiry: Inquiry, found: [Match]) -> Bool {
   }
 }
 
+// Returns the entries that are within the margin of the best, of those that the dates allow.
 pub fn find(query: Query, edit course: Course, edit scorer: Scorer) -> List<Match> {
   proved require if scorer.is_sound { has_true_bounds(query.inquiry, course) }
   claim if scorer.is_sound {

@@ -1,4 +1,6 @@
 // Words a finding for the person at the terminal.
+part proofs/report
+
 import time
 import unicode
 import ./inscription { Stone, Transcript }
@@ -104,64 +106,6 @@ pub spec fn is_restored_at(lines: [u8], start: Int, end: Int, stone: Stone, scor
     and lines[start - before.size..start] == before
     and restore.is_faithful(lines[start..end], stone.marks)
     and lines[end] == '\n'
-}
-
-proof fn is_printed(
-  report: [u8],
-  start: Int,
-  end: Int,
-  stone: Stone,
-  register: Register,
-  index: Size,
-  score: Int,
-) {
-  require 0 <= start <= end <= report.size,
-    is_listing(report[start..end], stone, register, index, score)
-  claim prints(report, stone, register, index, score)
-}
-
-proof fn stays_printed(
-  report: [u8],
-  more: [u8],
-  stone: Stone,
-  register: Register,
-  candidates: [Candidate],
-) {
-  require every candidate in candidates {
-    prints(report, stone, register, candidate.index, candidate.alignment.score)
-  }
-
-  claim every candidate in candidates {
-    prints(report + more, stone, register, candidate.index, candidate.alignment.score)
-  }
-
-  prove every candidate in candidates {
-    prints(report + more, stone, register, candidate.index, candidate.alignment.score)
-  } by {
-    one_stays_printed(report, more, stone, register, candidate.index, candidate.alignment.score)
-  }
-}
-
-proof fn one_stays_printed(
-  report: [u8],
-  more: [u8],
-  stone: Stone,
-  register: Register,
-  index: Size,
-  score: Int,
-) {
-  require prints(report, stone, register, index, score)
-  claim prints(report + more, stone, register, index, score)
-
-  prove every end in 0..=report.size {
-    every start in 0..=end {
-      if is_listing(report[start..end], stone, register, index, score) {
-        prints(report + more, stone, register, index, score)
-      }
-    }
-  } by {
-    is_printed(report + more, start, end, stone, register, index, score)
-  }
 }
 
 fn heading(stone: Stone, finding: Finding) -> List<u8> {

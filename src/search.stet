@@ -1,4 +1,6 @@
 // Searches the register for a stone's candidates, and checks their scores.
+part proofs/search
+
 import ./catalog { Catalog }
 import ./conflicts
 import ./course { Course }
@@ -139,54 +141,6 @@ fn Searcher.unchecked_finding(
   }
 
   finding
-}
-
-// What's true of the matches is true of the register, if no entry that's wanted is missing.
-proof fn shows_what_is_wanted(query: Query, found: [Match], finding: Finding) {
-  require query.least == query.inquiry.base() + points_to_name
-  require are_true(query.inquiry, found), query.is_met_by(found)
-  require if any entry in found {
-    query.allows(entry.index) and entry.alignment.score >= query.least
-  } {
-    every entry in found {
-      if query.allows(entry.index) and every other in found {
-        if query.allows(other.index) {
-          other.alignment.score - entry.alignment.score <= query.margin
-        }
-      } {
-        finding.shows(entry.index)
-      }
-    }
-  }
-
-  claim shows_best(query.inquiry, query.clear_dates, query.margin, finding)
-
-  prove if query.has_winner() {
-    any index in 0..query.size() {
-      query.allows(index) and query.inquiry.score(index) == query.top()
-    }
-  }
-}
-
-// An entry that's ahead of every other match by more than the margin is as far ahead of everyone.
-proof fn is_alone(query: Query, found: [Match], only: Int) {
-  require every index in 0..query.size() { query.allows(index) }
-  require are_true(query.inquiry, found), query.is_met_by(found), query.has_winner()
-  require 0 <= only < query.size()
-  require every other in found {
-    other.index == only or other.alignment.score < query.inquiry.score(only) - query.margin
-  }
-
-  claim every other in 0..query.size() {
-    other == only or query.inquiry.score(other) < query.inquiry.score(only) - query.margin
-  }
-
-  prove any index in 0..query.size() {
-    query.wants(index) and query.inquiry.score(index) == query.top()
-  }
-
-  prove query.inquiry.score(only) == query.top()
-  prove every other in 0..query.size() { other == only or not query.wants(other) }
 }
 
 // The entries that are close to the best, in the register's order. If a date contradicts the best,

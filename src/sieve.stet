@@ -197,6 +197,7 @@ pub spec fn gains_of(by_key: [List<i16>], keys: [Int], count: Int) -> Int {
   gains_of(by_key, keys, count - 1) + gain_of(by_key[count - 1], keys[count - 1])
 }
 
+// A key that has no gain counts as the lowest, since the tables are padded with no shortfall.
 pub spec fn gain_of(gains: [i16], key: Int) -> Int {
   if 0 <= key < gains.size { gains[key] } else { -32_768 }
 }

@@ -1,0 +1,60 @@
+// Lemmas that say that a candidate stays printed as its report grows.
+part of report
+
+proof fn is_printed(
+  report: [u8],
+  start: Int,
+  end: Int,
+  stone: Stone,
+  register: Register,
+  index: Size,
+  score: Int,
+) {
+  require 0 <= start <= end <= report.size,
+    is_listing(report[start..end], stone, register, index, score)
+  claim prints(report, stone, register, index, score)
+}
+
+proof fn stays_printed(
+  report: [u8],
+  more: [u8],
+  stone: Stone,
+  register: Register,
+  candidates: [Candidate],
+) {
+  require every candidate in candidates {
+    prints(report, stone, register, candidate.index, candidate.alignment.score)
+  }
+
+  claim every candidate in candidates {
+    prints(report + more, stone, register, candidate.index, candidate.alignment.score)
+  }
+
+  prove every candidate in candidates {
+    prints(report + more, stone, register, candidate.index, candidate.alignment.score)
+  } by {
+    one_stays_printed(report, more, stone, register, candidate.index, candidate.alignment.score)
+  }
+}
+
+proof fn one_stays_printed(
+  report: [u8],
+  more: [u8],
+  stone: Stone,
+  register: Register,
+  index: Size,
+  score: Int,
+) {
+  require prints(report, stone, register, index, score)
+  claim prints(report + more, stone, register, index, score)
+
+  prove every end in 0..=report.size {
+    every start in 0..=end {
+      if is_listing(report[start..end], stone, register, index, score) {
+        prints(report + more, stone, register, index, score)
+      }
+    }
+  } by {
+    is_printed(report + more, start, end, stone, register, index, score)
+  }
+}

@@ -6,6 +6,9 @@ SPEC.md is a brief, so these were decided here. Most lean toward doubt over a wr
 - **Must every entry be aligned in full?** SPEC.md has every inscription aligned with every entry's
   wordings. That's taken to be about the answer. So the pieces that entries share are aligned once,
   and an entry is aligned in full only if they leave it a chance of being shown.
+- **How much time is checking a score worth?** Aligning every candidate again with the scalar
+  aligner would make a large run several times slower, and even each stone's best adds up to a
+  fifth. So only some are (README.md), and the rest get a quicker check for a score that's too high.
 - **How close is a close rival?** Within a fixed margin of the best score. A user can widen the
   margin, but can't narrow it.
 - **Whose date is it?** Every clear date on a stone is held against the entry, even if it's a
@@ -50,7 +53,8 @@ Dates
 - A year is clear if all of it was read. A day needs its month, and no wear touching it, except
   after the end of 1ST or FIRST.
 - If the wear before FIRST to NINTH could be TWENTY or THIRTY, going by its letters and its width,
-  the day fits those readings too. So `[6] FIRST OF MAY` fits the 1st, the 21st and the 31st.
+  the day fits those readings too. So `[6] FIRST OF MAY` fits the 1st, the 21st and the 31st. Only
+  a gap's greatest width counts, and one that can hold the whole word may, whatever is before it.
 - A month that wear touches is clear only in a spelling that wordings use, such as SEPT, and not in
   a rarer one, such as SEPTR.
 - A worn word could be a month in any spelling that a clear one may have, and a gap in it may be no

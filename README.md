@@ -70,34 +70,61 @@ more, and makes a confident match harder. A match is confident only if it has no
 contradicts it, no worn month rules it out, and enough was read. NOTES.md has the details.
 
 ## How sure it is
-Proved:
-- Outside its brackets, restored text has exactly the symbols that were clearly read, in order.
-  Reading them from the transcription, and what goes inside the brackets, are only tested.
-- A confident match is a single entry, which none of the clear dates that were found contradicts.
-  Finding the dates, and telling a birth from a death, are only tested.
+Proved, as far as the text of each stone's report (`report_on` in src/main.stet):
+- Every candidate is printed with its id, its score and a line of restored text. Outside its
+  brackets, that line has exactly the symbols that were clearly read, in order. Reading them from
+  the transcription, what goes inside the brackets, the rest of the report, and passing the reports
+  on to the terminal, are only tested.
+- "Confident match" is only printed for a single entry, which none of the clear dates that were
+  found contradicts. Every year that's written as four clear digits is found. So none is after that
+  entry's death, and if the register gives a birth, each is the year of one or the other. Finding
+  days, months and Roman years, and telling a birth from a death, are only tested.
+
+Proved of the same text and the whole register, **provided that the vector aligners are right**:
+- If any entry earns enough to be named, every entry within the margin of the best is printed, with
+  the scalar aligner's score. The same holds among the entries that no date contradicts.
+- "Confident match" is only printed if every other entry is more than the margin behind.
+
+That covers the sieve, the sifting by dates, the bands and the floor. It rests on four claims in
+src/scorer.stet that are **only tested**: no entry scores more than its bound, at first or after
+tightening, the relay keeps every entry that reaches the floor, and the lanes give such an entry its
+exact score and none more than its score.
+
+Proved of single steps:
+- A date that's found contradicts an entry unless all of it fits the death, or all of it fits the
+  birth as far as the register gives one. One that's taken for a death has to fit the death, and the
+  same goes for a birth. A year after the death always contradicts. If the register has an age and
+  no birth, so does a year that's neither the death's nor one of the two that the age implies.
+- A date that fits the death is never held against the entry, unless it's taken for a birth. Nor is
+  one that's taken for a birth, and fits the register's.
+- A day only fits another, as `[6] FIRST` fits the 21st, if the marks before it have room for TWENTY
+  or THIRTY. That this is allowed for every day in words, and for none in digits, is only tested.
 - A confident match has no word that was judged to be a worn month that can't be the entry's.
   Splitting the stone into words, and judging each, are only tested.
-- These always contradict an entry: a year after its death, a year that's neither of its two
-  recorded ones, and a death with another year, month or day, unless wear may hide the rest of that
-  day, as in `[6] FIRST`. Finding which days that may be, the day and month of an all-number date
-  such as 3.4.1843, and the other rules for births, are only tested.
-- If any candidate is chosen, so is every entry that the search found within the margin of the best,
-  and then none is confident unless it's the only one. That the search misses nobody, that a good
-  match is chosen at all, and that every candidate is printed, are only tested.
+- No 16-bit score wraps, and no byte lead is held at 127. That relies on the lengths of the phrases,
+  which are checked as they're aligned.
+
+Checked on every run, which stops if a check fails:
+- Every candidate's alignment is added up again by scalar code. It has to spell one of the entry's
+  wordings, as the search lists them, and earn just its score. So no score is too high. A name of
+  over 400 letters is scored by the scalar aligner instead.
+- The scalar aligner aligns some candidates afresh, and has to get the same scores. Up to 64 stones
+  share 64 such checks, for their best candidates. In a longer run, every eighth stone gets one.
 
 Tested, and not proved:
-- The search gives the same answer as aligning every entry with a scalar aligner. That's tested on
-  the demo, on generated stones and on 150 similar entries. On 20,000 and 100,000 entries, it's
-  compared with a search that has a wider margin, and so skips less (test/survey.py).
-- No entry scores more than its bound, and the vector scores and alignments equal the scalar
-  aligner's. That aligner is tested against a plain version, which spells out every wording, on
-  generated stones and small sets of wordings.
+- The scalar aligner gives the scores of a plain version that has its own copy of the costs. That
+  spells out every wording of small entries, and goes slot by slot for real ones. Both take their
+  phrases from src/wordings.stet, which is tested by examples.
+- The search gives the same answer as aligning every entry with the scalar aligner. That's tested on
+  the demo, on generated stones, and through the built program on 94 stones and registers of 2,000
+  to 100,000 entries (test/every_entry.stet). On 1,050 more, it's compared with a search that has a
+  wider margin, and so skips less (test/survey.py).
 - Dates drawn in the forms above, with the month clear or worn, never contradict their owner, and
-  rule out other entries as described. All-number dates are only tested by examples.
+  rule out other entries as described. Every all-number date of one year is tried too.
 - The other reasons for doubt, and the choice of a spot.
 - Accuracy, on a made-up parish of 2,000 (test/survey.py). For 1,000 worn stones, the owner was
   always among the candidates, about 60% were confident matches, and none of those was wrong. Of
-  500 stones whose owners weren't in the register, 4 were confidently given to someone similar. The
+  500 stones whose owners weren't in the register, 3 were confidently given to someone similar. The
   scores haven't been tuned on real stones.
 
 ## How fast it is
@@ -107,6 +134,7 @@ Entries whose bounds leave them a chance get tighter ones, and the few that rema
 full, 32 at a time in 16-bit lanes. Stones are shared among all cores.
 
 These are whole runs on four cores with AVX-512. With only AVX2, the first takes about 0.08 s.
+They were timed before scores were checked on every run, which adds about 5%.
 
 | Burials | Stones | Time | Memory |
 |-|-|-|-|

@@ -102,15 +102,11 @@ simd fn align_pieces(sites: [PricedSite], stock: Stock, panels: [Panel], edit by
   var start = List.filled(sites.size, leads_of(0))
   var column = copy start, spare = copy start, lead: Lead? = none
   for panel in panels {
-    invariant are_after(start, 0)
-
     if lead != panel.lead { fill_start(sites, stock, panel.lead, edit start) }
     lead = panel.lead
 
     var done: Size = 0
     while done + 4 < panel.codes.size {
-      invariant if done > 0 { are_after(column, done) }
-
       swap(edit column, edit spare)
       before = if done == 0 { start[..] } else { spare[..] }
       byte_lanes.go_on(sites, done, panel.codes[done..done + 4], before, edit column)
@@ -130,8 +126,6 @@ inline fn fill_start(sites: [PricedSite], stock: Stock, lead: Lead, edit start: 
 
   var best_so_far = 0
   for at, site in sites {
-    invariant are_after(start, 0)
-
     opening: Int = stock.opening[at]
     best_so_far = max(best_so_far, opening)
     parted = if site.can_part { stock.opening[at - 1] } else { opening }

@@ -173,7 +173,6 @@ inline fn advance<n, output>(
   spec most = most_start + 8 * done
   var left = [[lowest; width]; n], corner = [lowest; width], best = [lowest; width]
   for at, site in sites {
-    invariant if output == stored { are_at_most(after[..at], most + 8 * n) }
     invariant is_at_most(corner, most)
     invariant every r in 0..n { is_at_most(left[r], most + 8 * (r + 1)) }
 

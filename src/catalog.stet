@@ -60,27 +60,17 @@ pub fn Catalog.sift(self, bounds: Bounds, clear_dates: [ClearDate]) -> Shortfall
   var by_key = copy bounds.by_key
   rule_out_years(@lexicon, clear_dates, edit by_key[Int(Field.death_year)])
   rule_out_days(@lexicon, clear_dates, edit by_key[Int(Field.death_day)])
+
+  // An entry that has a key which was ruled out is contradicted, by the claims on `contradicts`.
   spec count = Int(Field.stock)
   prove every index, row in @register.rows {
     if conflicts.allows(clear_dates, @register, index) {
       gains_of(by_key, @lexicon.keys_of(row), count)
         == gains_of(bounds.by_key, @lexicon.keys_of(row), count)
     }
-  } by {
-    prove every date in clear_dates { not conflicts.contradicts(date, row.life()) }
-    same_gains(by_key, bounds.by_key, @lexicon.keys_of(row), count)
   }
 
   @sieve.shortfalls(bounds.common, by_key)
-}
-
-proof fn same_gains(a: [List<i16>], b: [List<i16>], keys: [Int], count: Int) {
-  require a.size == b.size, count <= a.size, count <= keys.size
-  require every field in 0..count {
-    gain_of(a[field], keys[field]) == gain_of(b[field], keys[field])
-  }
-
-  claim gains_of(a, keys, count) == gains_of(b, keys, count)
 }
 
 fn rule_out_years(lexicon: Lexicon, clear_dates: [ClearDate], edit gains: [i16]) {

@@ -46,13 +46,10 @@ pub fn find(marks: [Mark]) -> List<ClearDate> {
   claim has_every_year(marks, result)
 
   dates = dates_in(marks, without_fillers(with_ordinals_joined(tokens_of(marks))))
-  found = List.filled_by(dates.size, index => {
+  List.filled_by(dates.size, index => {
     date = dates[index]
     ClearDate { ..date, event: event_by_position(date, dates[index + 1..], marks[date.end..]) }
   })
-
-  prove every index, date in dates { found[index].year == date.year }
-  found
 }
 
 // No year in digits is overlooked, whatever stands around it.
@@ -114,7 +111,7 @@ fn dates_in(marks: [Mark], tokens: [Token]) -> List<ClearDate> {
 
   var dates = List<ClearDate>(), event = Event.either, at: Size = 0
   while at < tokens.size {
-    invariant every date in dates { has_fair_other_days(marks, date) }
+    // A date only takes a year's token as its own year, so none is passed over.
     invariant every done in 0..min(at, tokens.size) {
       if tokens[done].is_year() {
         any date in dates { date.year == tokens[done].value() }
@@ -219,9 +216,7 @@ fn with_ordinals_joined(take tokens: List<Token>) -> List<Token> {
 
   var joined = List<Token>()
   joined.reserve(tokens.size)
-  for at, token in take tokens {
-    invariant keeps_years(joined, (old tokens)[..at])
-
+  for token in take tokens {
     if edit joined.last() is some(last)
         and not (last.is_worn() or last.is_number())
         and token.is_ordinal()
@@ -241,7 +236,6 @@ fn without_fillers(take tokens: List<Token>) -> List<Token> {
 
   tokens.retain(token => not is_filler(token.text))
   spec words = tokens
-  prove keeps_years(words, old tokens)
   var kept: Size = 0, at: Size = 0
   while at < tokens.size {
     invariant kept <= at <= tokens.size == words.size

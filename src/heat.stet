@@ -59,8 +59,6 @@ pub inline fn Heat.start(edit self, course: Course, runners: [Runner], lead_at: 
   @add_runners(runners)
   @column.clear()
   for at in 0..course.priced_sites.size {
-    invariant are_at_most(@column, zero)
-
     lead = lead_at(at)
     if lead > 0 { panic("no lead is above the peak") }
     @column.push(leads_of(lead))
@@ -90,11 +88,7 @@ pub simd fn Heat.take_over(edit self, other: Heat, lanes: [u8], runners: [Runner
   arriving = moved(other.peaks, sources, @peaks)
   for k in 0..width { @peaks[k] = max(@peaks[k], arriving[k]) }
   prove are_under(@column[@from..], @peaks)
-  for at in other.from..@column.size {
-    invariant are_under(@column[@from..], @peaks)
-
-    @column[at] = moved(other.column[at], sources, @column[at])
-  }
+  for at in other.from..@column.size { @column[at] = moved(other.column[at], sources, @column[at]) }
 }
 
 inline fn moved(from: Leads, sources: [u8; width], kept: Leads) -> Leads {
@@ -154,8 +148,6 @@ pub simd fn Heat.add_slot(
   edit best = @column[@from..]
   begin_slot(sites, role, best, edit scratch.start[..sites.size])
   for bundle in stencil.bundles {
-    invariant sites.size <= scratch.start.size and are_after(scratch.start[..sites.size], 0)
-
     quads = stencil.quads[bundle.first..]
     if not add_bundle(sites, quads, bundle.end - bundle.first, offsets, edit scratch, edit best) {
       break
@@ -200,8 +192,6 @@ simd fn rebase(peaks: Leads, needs: Leads, edit column: [Leads]) -> Size {
   claim are_at_most(column, zero) and result <= column.size
 
   for at in 0..column.size {
-    invariant are_at_most(column[..at], zero) and are_under(column[at..], peaks)
-
     var row = column[at]
     for k in 0..width { row[k] = floored_plus(floored_minus(row[k], peaks[k]), zero) }
     column[at] = row
@@ -266,11 +256,6 @@ simd fn add_bundle(
   }
 
   for done in 0..size {
-    invariant scratch.start == old scratch.start
-    invariant if done > 0 {
-      sites.size <= scratch.column.size and are_after(scratch.column[..sites.size], 4 * done)
-    }
-
     next = if done + 1 < size {
       codes_at(quads[done + 1..], offsets)
     } else {
@@ -309,9 +294,7 @@ simd fn peaks_of(column: [Leads]) -> Leads {
   claim are_under(column, result)
 
   var peaks = [lowest; width]
-  for at, leads in column {
-    invariant are_under(column[..at], peaks)
-
+  for leads in column {
     for k in 0..width { peaks[k] = max(peaks[k], leads[k]) }
   }
 

@@ -77,9 +77,6 @@ pub simd fn Surface.of(stone: Profile) -> Surface {
   var sites = List<Site>(), kinds: List<[Fit; 64]> = [with_padding([0; 64])]
   sites.reserve(stone.seams.size)
   for at, seam in stone.seams {
-    invariant sites.size == at and kinds.size > 0
-    invariant every site in sites { site.kind < kinds.size }
-
     var site = Site { extra: i16(seam.extra), edge: i16(seam.edge) }
     if stone.cells.get(at - 1) is some(cell) {
       fits = with_padding(cell.fits)
@@ -338,10 +335,6 @@ inline fn advance<n, traced>(
     }
   }
 
-  prove every r in 0..n {
-    every k in 0..lanes { is_symbol[r][k] is 0 | -1 }
-  }
-
   edit by_kind = fits[..kinds.size]
   for index, kind in kinds {
     invariant every earlier in 0..index {
@@ -349,10 +342,6 @@ inline fn advance<n, traced>(
     }
 
     for r in 0..n {
-      invariant every earlier in 0..index {
-        every s in 0..n { is_within(by_kind[earlier][s], -24, 8) }
-      }
-
       invariant every s in 0..r { is_within(by_kind[index][s], -24, 8) }
 
       var found = [i8(0); lanes]
@@ -363,7 +352,6 @@ inline fn advance<n, traced>(
 
   var left = [[unreached; lanes]; n], corner = [unreached; lanes]
   for at, site in sites {
-    invariant are_within(after[..at], range.0 - 24 * n, range.1 + 8 * n)
     invariant is_within(corner, unreached, range.1)
     invariant every r in 0..n { is_within(left[r], unreached, range.1 + 8 * (r + 1)) }
 
@@ -420,8 +408,6 @@ simd fn end_phrase(
   }
 
   for at, site in sites {
-    invariant are_within(best, 0, most)
-
     var row = best[at], score = [i16(0); lanes]
     for k in 0..lanes { score[k] = min(minus(ended[at][k], site.edge), ceiling[k]) }
     if is_traced { wins[at] = masks.bitmask_x32(k => score[k] > row[k]) }

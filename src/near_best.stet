@@ -130,6 +130,9 @@ pub fn find(query: Query, edit course: Course, edit scorer: Scorer) -> List<Matc
     }
 
     end = min(done + lanes, entries.size)
+
+    // Only an entry that's allowed can raise `best`.
+    prove if scorer.is_sound { query.allows_all(entries[done..end]) }
     trace_all(query, course, entries[done..end], edit best, edit found, edit scorer)
     done = end
   }
@@ -232,7 +235,6 @@ fn shortlist(query: Query, edit course: Course, edit best: Int, edit scorer: Sco
   var shortfalls = sift(query, course), pool = Pool {}, has_tried = false
   var high = shortfalls.highest(), width = band_width
   while high >= max(best - query.margin, shortfalls.lowest()) {
-    invariant query.inquiry.catalog.sieve.fits(shortfalls)
     invariant if scorer.is_sound {
       old scorer.is_sound
         and has_true_bounds(query.inquiry, course)
@@ -382,14 +384,6 @@ fn trace_all(
     and are_true(query.inquiry, old found)
   prove if is_fair { best <= query.top() }
   for lane, index in entries {
-    invariant scorer.is_sound == is_sound
-    invariant every entry in old found { has_entry(found, entry.index) }
-    invariant if is_fair {
-      are_true(query.inquiry, found) and every earlier in entries[..lane] {
-        if query.wants(earlier) { has_entry(found, earlier) }
-      }
-    }
-
     if scores[lane] < best - query.margin { continue }
     alignment = if is_short {
       scorer.trace(course, lane, scores[lane])

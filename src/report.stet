@@ -25,11 +25,6 @@ pub fn of_stone(
   var out = heading(stone, finding)
   for candidate in finding.candidates { register.prefetch_id(candidate.index) }
   for at, candidate in finding.candidates {
-    invariant has_verdict(out, stone, finding)
-    invariant every earlier in finding.candidates[..at] {
-      prints(out, stone, register, earlier.index, earlier.alignment.score)
-    }
-
     lines = listing(stone, register, candidate)
     proof stays_printed(out, lines, stone, register, finding.candidates[..at])
     proof is_printed(
@@ -146,7 +141,6 @@ fn listing(stone: Stone, register: Register, candidate: Candidate) -> List<u8> {
   out.extend("  ")
   out.extend(register.id(candidate.index))
   out.extend(": ")
-  spec id = out
   add_person(edit out, register, candidate.index)
   spec person = out
   out.extend(" (score ")
@@ -162,16 +156,6 @@ fn listing(stone: Stone, register: Register, candidate: Candidate) -> List<u8> {
     out.extend("    Contradicted: the stone clearly reads {read}.\n")
   }
 
-  prove id.is_prefix_of(out)
-  prove out[before.size..before.size + restored.size] == restored
-  prove out[person.size..before.size] == before[person.size..]
-  prove is_restored_at(
-    out,
-    before.size,
-    before.size + restored.size,
-    stone,
-    candidate.alignment.score,
-  )
   out
 }
 

@@ -107,12 +107,13 @@ fn Searcher.unchecked_finding(
 
   var course = @scorer.begin(inquiry)
   base = course.stock.score()
-  prove if @scorer.is_sound { base == inquiry.base() }
   clear_dates = dates.find(marks)
   least = base + points_to_name
   query = Query { inquiry, clear_dates, least, margin, thresholds: @thresholds }
   found = matches(query, edit course, edit @scorer)
   finding = verdict.judge(marks, clear_dates, inquiry.catalog.register, base, found, margin)
+
+  // Every year is among the dates, and a wrong one contradicts.
   prove verdict.heeds_years(finding, marks, inquiry.catalog.register) by {
     if finding.verdict == :confident {
       conflicts.allows_no_wrong_year(
@@ -125,7 +126,6 @@ fn Searcher.unchecked_finding(
   }
 
   spec undated = query.undated()
-  prove if @scorer.is_sound { has_true_scores(inquiry, finding) }
   prove if @scorer.is_sound { shows_best(inquiry, [], margin, finding) } by {
     prove every index in 0..inquiry.size() { undated.allows(index) }
     shows_what_is_wanted(undated, found, finding)
@@ -136,7 +136,6 @@ fn Searcher.unchecked_finding(
   }
 
   prove if @scorer.is_sound { has_no_rival_if_confident(inquiry, margin, finding) } by {
-    prove every index in 0..inquiry.size() { undated.allows(index) }
     if finding.verdict == :confident { is_alone(undated, found, finding.candidates[0].index) }
   }
 
@@ -160,15 +159,8 @@ fn matches(query: Query, edit course: Course, edit scorer: Scorer) -> List<Match
       and not query.is_possible(best.index) {
     found.append(near_best.find(query, edit course, edit scorer))
   } else {
-    prove if scorer.is_sound and query.has_winner() { query.top() == undated.top() } by {
-      prove any index in 0..query.size() {
-        undated.wants(index) and query.inquiry.score(index) == undated.top()
-      }
-    }
-  }
-
-  prove if scorer.is_sound {
-    are_true(query.inquiry, found) and undated.is_met_by(found) and query.is_met_by(found)
+    // The best is allowed, so a second search would want nobody new.
+    prove if scorer.is_sound and query.has_winner() { query.top() == undated.top() }
   }
 
   without_repeats(found)

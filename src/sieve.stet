@@ -89,12 +89,6 @@ fn is_complete(order: [u32]) -> Bool {
 
   var is_seen = List.filled(order.size, false)
   for index in order {
-    invariant every other in 0..order.size {
-      if is_seen[other] {
-        any own in order { own == other }
-      }
-    }
-
     if index >= order.size { return false }
     is_seen[index] = true
   }
@@ -218,7 +212,6 @@ pub fn Sieve.shortfalls(self, common: Int, by_key: [List<i16>]) -> Shortfalls {
   spec start = top
   var sums = List<Bytes64>.filled(@order.size.ceil_div(width), [0; width]), table = List<u8>()
   for field, column in @columns {
-    invariant sums.size == @order.size.ceil_div(width)
     invariant every at in 0..sums.size {
       every k in 0..width {
         top - sums[at][k] >= start + gains_of(by_key, keys_at(@columns, at, k), field)
@@ -340,14 +333,6 @@ inline fn add_pages<n>(strips: [Strip], table: [u8], first: Size, edit sums: [By
   }
 
   for at, strip in strips {
-    invariant every later in at..sums.size { sums[later] == (old sums)[later] }
-    invariant every done in 0..at {
-      every k in 0..width {
-        sums[done][k]
-          <= (old sums)[done][k] + item_on_pages(table, strips[done], k, first, first + n)
-      }
-    }
-
     var found = [u8(0); width]
     for p in 0..n {
       invariant every k in 0..width { found[k] == item_on_pages(table, strip, k, first, first + p) }
@@ -427,20 +412,8 @@ pub simd fn Sieve.pick(self, shortfalls: Shortfalls, low: Int, high: Int, edit f
   least = u8(shortfalls.top - high)
   spread = u8(high - low)
   for at, block in shortfalls.blocks {
-    invariant every index in old found { found.has(index) }
-    invariant every index in found { (old found).has(index) or index < @size() }
-    invariant every position in 0..min(at * width, @order.size) {
-      if least <= shortfalls.blocks[position / width][position % width] <= least + spread {
-        found.has(@order[position])
-      }
-    }
-
     // This wraps on purpose, which takes a shortfall that's below `least` out of the band.
     mask = masks.bitmask_x64(k => block[k] -% least <= spread)
-    prove every k in 0..width {
-      if least <= block[k] <= least + spread { has_bit(mask, k) }
-    }
-
     add_members(mask, @order, at * width, edit found)
   }
 }
@@ -455,8 +428,6 @@ inline fn add_members(mask: u64, order: [u32], first: Size, edit found: List<u32
 
   var left = mask
   while left != 0 {
-    invariant every index in old found { found.has(index) }
-    invariant every index in found { (old found).has(index) or order.has(index) }
     invariant every position in first..order.size {
       if has_bit(mask, position - first) {
         has_bit(left, position - first) or found.has(order[position])

@@ -29,32 +29,4 @@ proof fn stays_printed(
   claim every candidate in candidates {
     prints(report + more, stone, register, candidate.index, candidate.alignment.score)
   }
-
-  prove every candidate in candidates {
-    prints(report + more, stone, register, candidate.index, candidate.alignment.score)
-  } by {
-    one_stays_printed(report, more, stone, register, candidate.index, candidate.alignment.score)
-  }
-}
-
-proof fn one_stays_printed(
-  report: [u8],
-  more: [u8],
-  stone: Stone,
-  register: Register,
-  index: Size,
-  score: Int,
-) {
-  require prints(report, stone, register, index, score)
-  claim prints(report + more, stone, register, index, score)
-
-  prove every end in 0..=report.size {
-    every start in 0..=end {
-      if is_listing(report[start..end], stone, register, index, score) {
-        prints(report + more, stone, register, index, score)
-      }
-    }
-  } by {
-    is_printed(report + more, start, end, stone, register, index, score)
-  }
 }

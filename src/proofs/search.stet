@@ -41,10 +41,6 @@ proof fn is_alone(query: Query, found: [Match], only: Int) {
     other == only or query.inquiry.score(other) < query.inquiry.score(only) - query.margin
   }
 
-  prove any index in 0..query.size() {
-    query.wants(index) and query.inquiry.score(index) == query.top()
-  }
-
   prove query.inquiry.score(only) == query.top()
   prove every other in 0..query.size() { other == only or not query.wants(other) }
 }

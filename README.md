@@ -134,7 +134,7 @@ Entries whose bounds leave them a chance get tighter ones, and the few that rema
 full, 32 at a time in 16-bit lanes. Stones are shared among all cores.
 
 These are whole runs on four cores with AVX-512. With only AVX2, the first takes about 0.08 s.
-They were timed before scores were checked on every run, which adds about 5%.
+They were timed before scores were checked on every run, which adds about 5% and up to 4 MB.
 
 | Burials | Stones | Time | Memory |
 |-|-|-|-|

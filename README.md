@@ -70,7 +70,7 @@ more, and makes a confident match harder. A match is confident only if it has no
 contradicts it, no worn month rules it out, and enough was read. NOTES.md has the details.
 
 ## How sure it is
-Proved, as far as the text of each stone's report (`report_on` in src/main.stet):
+Proved, as far as the text of each stone's report (`report.of_stone`, and `report_on` in main):
 - Every candidate is printed with its id, its score and a line of restored text. Outside its
   brackets, that line has exactly the symbols that were clearly read, in order. Reading them from
   the transcription, what goes inside the brackets, the rest of the report, and passing the reports

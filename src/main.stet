@@ -84,7 +84,7 @@ fn work(jobs: [[Transcript]], stone_count: Size, catalog: Catalog, margin: Margi
   }
 }
 
-// All that's printed for one stone.
+// All that's printed for one stone. What it says of rivals rests on scorer.stet's tested claims.
 fn report_on(
   transcript: Transcript,
   stone: Stone,

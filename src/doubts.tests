@@ -40,7 +40,17 @@ test "another name isn't taken for wear" {
   expect doubt(stone) == :name_differs
 }
 
-expect doubt("ANN WIFE OF JOHN SMITH") == :relative
+test "a husband or a parent isn't taken for the owner" {
+  stone = each(
+    "ANN WIFE OF JOHN SMITH",
+    "[4] WIFE OF THE LATE JOHN SMITH",
+    "ANN WIFE OF MR JOHN SMITH DIED [12]",
+    "PETER SON OF ANN AND JOHN SMITH",
+    "ANN W?FE OF JOHN SMITH",
+  )
+
+  expect doubt(stone) == :relative
+}
 
 expect doubt("JOHN SMITH {each("AGED 12", "AGED 61", "DIED 17[2]", "184(8/9)", "5 [5] 1843")}")
   == :stray_number

@@ -76,7 +76,9 @@ Candidates
 - If a date contradicts the best entry, the best that isn't contradicted is shown too, with its own
   uncontradicted rivals, if it earns those 24 points. A contradicted entry still counts as a rival.
 - A confident match needs a letter of the given name and half of the surname, with no letter that
-  weather can't explain, no other given name before it, and no WIFE OF or the like before it.
+  weather can't explain, and no other given name just before it.
+- Nor may WIFE OF or the like stand anywhere before the name, unless an opening follows it. That
+  counts even if it's worn, as long as the kinship has three clear letters.
 - It also has to account for every digit outside the clear dates, except for an age that the
   register can't check.
 - The spot to look at is the worn one that parts the most pairs of rivals. For a lone candidate it's

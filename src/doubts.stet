@@ -5,6 +5,7 @@ import ./dates { ClearDate }
 import ./inscription { Mark, outline }
 import ./profile
 import ./register { Entry, Register }
+import ./relatives
 import ./wordings { Role }
 
 pub table Doubt | reason: Str {
@@ -14,9 +15,6 @@ pub table Doubt | reason: Str {
   relative      | "the name may be a relative's"
   stray_number  | "the entry doesn't account for a number on the stone"
 }
-
-const kinships =
-  "WIFE HUSBAND WIDOW RELICT CONSORT SON DAUGHTER DAU CHILD MOTHER FATHER SISTER BROTHER"
 
 pub fn find(
   marks: [Mark],
@@ -36,24 +34,31 @@ pub fn find(
 
   // MARY ANN SMITH isn't Mary Jane Smith, but MARY WIFE OF JOHN SMITH may be.
   between = outline(marks[min(given.end, surname.first)..surname.first])
-  if between.bytes.any(byte => byte.is_letter()) and not between.words().any(is_kinship) {
+  if between.bytes.any(byte => byte.is_letter())
+      and not between.words().any(relatives.is_close_kin) {
     return :name_differs
   }
 
   // Nor is MARY ANN SMITH Ann Smith, though any other word may come before her name.
   before = outline(marks[..given.first])
   if before.words().last() is some(word) and is_given_name(word, register) { return :name_differs }
-  if before.words().list() is [.., word, "OF"] and is_kinship(word) { return :relative }
+
+  start = min(after_opening(marks, steps), given.first)
+  if relatives.has_relation(marks[start..given.first]) { return :relative }
 
   if has_stray_number(marks, steps, clear_dates, entry) { :stray_number } else { none }
+}
+
+// An opening leads up to the owner, whoever was named before it. But a worn HERE LIETH THE BODY OF
+// may have been stretched over SON OF, so one that isn't what was read doesn't count.
+fn after_opening(marks: [Mark], steps: [[Step]]) -> Size {
+  opening = stretch_of(steps, :opening) else return 0
+  if differs(marks, steps, opening) { 0 } else { opening.end }
 }
 
 fn is_given_name(word: Str, register: Register) -> Bool {
   word.size > 1 and register.first_names.has(word)
 }
-
-fn is_kinship(word: Str) -> Bool { kinships.words().has(word) }
-fn is_letter(mark: Mark) -> Bool { not mark.is_gap() and not mark.is_space() }
 
 // The marks that a phrase touches, from `first` up to `end`.
 data Stretch { first: Size, end: Size }
@@ -67,7 +72,7 @@ fn stretch_of(steps: [[Step]], role: Role) -> Stretch? {
 fn count_read(marks: [Mark], steps: [[Step]], stretch: Stretch) -> Int {
   var count = 0
   for at in stretch.first..stretch.end {
-    if is_letter(marks[at]) and is_as_read(marks[at], steps[at]) { count += 1 }
+    if marks[at].is_letter() and is_as_read(marks[at], steps[at]) { count += 1 }
   }
 
   count
@@ -82,12 +87,12 @@ fn is_as_read(mark: Mark, steps: [Step]) -> Bool {
 // left over. Those may be the difference between two names, as in JOAN and JOHN.
 fn differs(marks: [Mark], steps: [[Step]], stretch: Stretch) -> Bool {
   if marks.get(stretch.first - 1) is some(mark)
-      and is_letter(mark)
+      and mark.is_letter()
       and steps[stretch.first - 1].has(:aside) {
     return true
   }
 
-  if marks.get(stretch.end) is some(mark) and is_letter(mark) and steps[stretch.end].has(:aside) {
+  if marks.get(stretch.end) is some(mark) and mark.is_letter() and steps[stretch.end].has(:aside) {
     return true
   }
 
@@ -100,7 +105,7 @@ fn differs(marks: [Mark], steps: [[Step]], stretch: Stretch) -> Bool {
           return true
         }
         :added(_, symbol) => if symbol != ' ' { return true }
-        :dropped(_) => if is_letter(marks[at]) { return true }
+        :dropped(_) => if marks[at].is_letter() { return true }
         :parting | :aside => {}
       }
     }

@@ -47,6 +47,8 @@ test "a husband or a parent isn't taken for the owner" {
     "ANN WIFE OF MR JOHN SMITH DIED [12]",
     "PETER SON OF ANN AND JOHN SMITH",
     "ANN W?FE OF JOHN SMITH",
+    "HERE [10] DAU OF JOHN SMITH",
+    "HERE LIE[9]SON OF JOHN SMITH",
   )
 
   expect doubt(stone) == :relative

@@ -37,6 +37,9 @@ pub fn Mark.is_worn(self) -> Bool { @reading is not :clear(_) }
 pub fn Mark.is_gap(self) -> Bool { @reading is :gap(_, _) | :open_gap }
 pub fn Mark.is_space(self) -> Bool { @reading is :clear(' ') }
 
+// Whether this is part of a word, even if it's a digit or it's doubtful.
+pub fn Mark.is_letter(self) -> Bool { not @is_gap() and not @is_space() }
+
 // Whether this is a digit, even if it's doubtful which.
 pub fn Mark.is_digit(self) -> Bool {
   match @reading {
@@ -72,6 +75,16 @@ pub fn outline(marks: [Mark]) -> Text {
   }
 
   text
+}
+
+// Whether a word could have had these letters. A gap may be any number of them, whatever its width.
+pub fn could_be(word: [Mark], letters: [u8]) -> Bool {
+  mark = word.first() else return letters.is_empty()
+  if mark.is_gap() and could_be(word[1..], letters) { return true }
+
+  letter = letters.first() else return false
+  if mark.is_gap() { return could_be(word, letters[1..]) }
+  mark.shows(letter) and could_be(word[1..], letters[1..])
 }
 
 // Cuts a file into its stones.

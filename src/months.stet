@@ -1,7 +1,7 @@
 // The words that are read as months. Wordings only use the usual ones, in abbreviations.stet.
 import ./abbreviations
 import ./alphabet { Symbol }
-import ./inscription { Mark }
+import ./inscription { Mark, could_be }
 
 // Every spelling, with its month's number.
 const spellings: Map<Text, Int> = all_spellings()
@@ -46,22 +46,12 @@ pub fn that_fit(word: [Mark]) -> List<Int> {
     // Few months have all of a word's letters, and the others needn't be tried.
     if word.all(
       mark => mark.is_gap() or full_names[month - 1].bytes.any(letter => mark.shows(letter))
-    ) and by_month[month - 1].any(spelling => fits(word, spelling)) {
+    ) and by_month[month - 1].any(spelling => could_be(word, spelling)) {
       found.push(month)
     }
   }
 
   found
-}
-
-// A gap may be any number of letters, whatever its width.
-fn fits(word: [Mark], letters: [u8]) -> Bool {
-  mark = word.first() else return letters.is_empty()
-  if mark.is_gap() and fits(word[1..], letters) { return true }
-
-  letter = letters.first() else return false
-  if mark.is_gap() { return fits(word, letters[1..]) }
-  mark.shows(letter) and fits(word[1..], letters[1..])
 }
 
 expect shortenings("MARCH") == ["MAR", "MARC", "MARH", "MARCH"]

@@ -3,7 +3,7 @@
 import ./samples
 import ./verdict { Verdict }
 
-const kinships = """
+const kin_words = """
   WIFE HUSBAND WIDOW RELICT CONSORT SPOUSE SON SONS DAUGHTER DAUGHTERS DAUR DAU CHILD CHILDREN
   MOTHER FATHER SISTER BROTHER GRANDSON GRANDDAUGHTER NIECE NEPHEW
   """
@@ -41,7 +41,7 @@ test "whoever is named after WIFE OF or the like is doubted, even if it has lost
   title: Title,
   lost: u8?,
 ) {
-  words = kinships.words().list()
+  words = kin_words.words().list()
   kinship = words[kin % words.size]
   var relation = "{kinship} {link.text}"
 
@@ -54,7 +54,7 @@ test "whoever is named after WIFE OF or the like is doubted, even if it has lost
 }
 
 test "a kinship that doesn't lead up to the name raises no doubt" {
-  kinship = each(kinships.words().list())
+  kinship = each(kin_words.words().list())
   for text in [
     "IN MEMORY OF OUR DEAR {kinship} JOHN PEMBERTON",
     "JOHN PEMBERTON {kinship} OF MARY",

@@ -23,6 +23,11 @@ expect outcome("JOAN SMITH DIED 27 MARCH 1843", [father]) == (:doubtful(:name_di
 expect outcome("JOAN SMITH DIED 27 ?PRIL 1843", [father]) == (:doubtful(:name_differs), [0])
 expect outcome("JOHN SMITH", []) == (:nobody, [])
 
+test "a clear month contradicts an entry, though the word beside it is worn" {
+  date = each(" JUNE THE THIRT[4] 1843", " JUNE T?E 27 1843", " JUNE MDCC[6]", "[1]JAN 27 1843")
+  expect outcome("JOHN SMITH DIED{date}", [father]) == (:contradicted, [0])
+}
+
 test "stock words and gaps name nobody" {
   stone = each(
     "",

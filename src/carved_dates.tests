@@ -279,6 +279,30 @@ test "three clear letters of a month rule out each month that it can't be, and n
     == not (is_ruled_out or has_stray_number(marks, other))
 }
 
+test "after DIED, wear that spares a month never hides it, or counts against its owner" (
+  carving: Carving,
+  is_short: Bool,
+) {
+  // Only these spellings are sure to be months if wear touches them.
+  name = shortened(carving.month, if is_short { 0 } else { 255 })
+  text = " {carving.with_month(name)} AGED 55"
+  month_start = text.find_bytes(name) else panic("every layout has a month")
+
+  // Three letters with wear straight after them may begin any word.
+  month_end = month_start + name.size + Int(name.size == 3)
+  own = Life { died: Date { year: 1799, month: carving.month, day: carving.day }, age: 55 }
+  other = Life { ..own, died: Date { ..own.died, month: carving.month % 12 + 1 } }
+  for first in 0..text.size {
+    for end in [first + 1, min(first + 4, text.size)] {
+      if first < month_end and end > month_start { continue }
+      worn = "NATHANIEL PEMBERTON DIED{text[..first]}[{end - first}]{text[end..]}"
+      found = dates.find(samples.marks(worn))
+      fits = [own, other].map(life => conflicts.is_possible(found, life))
+      expect (worn, fits) == (worn, [true, false])
+    }
+  }
+}
+
 test "a gap that runs from a month into its day isn't held against its owner" {
   date = each("21 DECEMBER", "DECEMBER 21")
   own = Date { year: 1799, month: 12, day: 21 }

@@ -18,9 +18,10 @@ SPEC.md is a brief, so these were decided here. Most lean toward doubt over a wr
   `BORN [12]ECEMBER 30 1799` is tried as a birth, and is doubted even if the gap hides DIED. But a
   digit that the gap touches is no clear day, or `3[2]ECEMBER` would count against a death on the
   30th. There, rule 6 comes before rule 7.
-- **Should a worn day in words count?** It doesn't, and a month just before one isn't read as a date
-  either. So only the year of `JUNE THE THIRT[4] 1799` is checked. This one doesn't lean toward
-  doubt, since the owner asked for just one rule about worn words.
+- **Should a worn day in words count?** It doesn't. A month just before a worn word is only a date
+  after a clear BORN or DIED, as it may otherwise be a name. So only the year of
+  `D?ED JUNE THE THIRT[4] 1799` is checked. This one doesn't lean toward doubt, since the owner
+  asked for just one rule about worn words.
 - **Is May a surname or a month?** A surname such as May or March is taken for a month if a year or
   a day follows it, directly or after words that are passed over. So ANN MAY A.D. 1843 and ANN MAY
   THIRD DAUGHTER can contradict Ann May's own entry.
@@ -56,7 +57,10 @@ Dates
   the day fits those readings too. So `[6] FIRST OF MAY` fits the 1st, the 21st and the 31st. Only
   a gap's greatest width counts, and one that can hold the whole word may, whatever is before it.
 - A month that wear touches is clear only in a spelling that wordings use, such as SEPT, and not in
-  a rarer one, such as SEPTR.
+  a rarer one, such as SEPTR. One of three letters also needs a day before it, or else an earlier
+  BORN or DIED and no wear straight after it.
+- MAY before a worn word is only a month straight after BORN or DIED, so `DIED 18[2] MAY H? REST`
+  has no date.
 - A worn word could be a month in any spelling that a clear one may have, and a gap in it may be no
   letters at all. It's part of the name only if all its letters are. An apostrophe doesn't end it,
   and a doubtful digit does.

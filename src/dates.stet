@@ -20,8 +20,8 @@ pub data ClearDate {
 }
 
 // A run of clear letters, a run of clear digits, or a worn mark, which has no text.
-// `is_whole` is false if wear touches it, so that it may be part of something longer.
-data Token { text: Text, is_whole: Bool, first: Size, end: Size }
+// Where wear touches it, it may be part of something longer.
+data Token { text: Text, may_start_earlier: Bool, may_go_on: Bool, first: Size, end: Size }
 
 // These are passed over. Phrases are written without their fillers, and tried in order.
 fn is_filler(word: Str) -> Bool {
@@ -118,7 +118,7 @@ fn dates_in(marks: [Mark], tokens: [Token]) -> List<ClearDate> {
       }
     }
 
-    if (date_at(tokens, at) else lone_month_at(tokens, at, event)) is some((date, size)) {
+    if (date_at(tokens, at, event) else lone_month_at(tokens, at, event)) is some((date, size)) {
       dates.push(ClearDate {
         ..date,
         other_days: other_days(marks, tokens[at], date),
@@ -182,10 +182,17 @@ fn tokens_of(marks: [Mark]) -> List<Token> {
     :clear(symbol) = mark.reading else {
       // Wear after FIRST can't make it another day, any more than wear after 1ST can.
       if edit tokens.last() is some(last) and last.end == at and not last.is_ordinal() {
-        last.is_whole = false
+        last.may_go_on = true
       }
 
-      tokens.push(Token { text: "", is_whole: false, first: at, end: at + 1 })
+      tokens.push(Token {
+        text: "",
+        may_start_earlier: true,
+        may_go_on: true,
+        first: at,
+        end: at + 1,
+      })
+
       continue
     }
 
@@ -196,8 +203,13 @@ fn tokens_of(marks: [Mark]) -> List<Token> {
       last.text.push(symbol)
       last.end = at + 1
     } else {
-      is_whole = at == 0 or not marks[at - 1].is_worn()
-      tokens.push(Token { text: "{Char(symbol)}", is_whole, first: at, end: at + 1 })
+      tokens.push(Token {
+        text: "{Char(symbol)}",
+        may_start_earlier: at > 0 and marks[at - 1].is_worn(),
+        may_go_on: false,
+        first: at,
+        end: at + 1,
+      })
     }
   }
 
@@ -260,6 +272,7 @@ fn starts_with(tokens: [Token], phrase: [Text]) -> Bool {
 }
 
 fn Token.is_worn(self) -> Bool { @text.is_empty() }
+fn Token.is_whole(self) -> Bool { not (@may_start_earlier or @may_go_on) }
 fn Token.is_number(self) -> Bool { @text.get(0) is some(first) and first.is_digit() }
 
 fn Token.is_ordinal(self) -> Bool {
@@ -272,7 +285,7 @@ fn Token.day(self) -> Int? {
   claim if @is_year() { result is none }
 
   day = try if @text.size <= 2 { @text.to_int() } else { ordinals.read(@text) }
-  if @is_whole and 1 <= day <= 31 { day } else { none }
+  if @is_whole() and 1 <= day <= 31 { day } else { none }
 }
 
 // A rarer spelling that wear touches may be a piece of another word, as MARH is of MARHAM.
@@ -280,7 +293,12 @@ fn Token.month(self) -> Int? {
   claim if @is_year() { result is none }
 
   month = try months.read(@text)
-  if @is_whole or months.is_usual(@text) { month } else { none }
+  if @is_whole() or months.is_usual(@text) { month } else { none }
+}
+
+// MAR[1] may be MARY. [1]MAR may be LAMAR, unless BORN or DIED has left the name behind.
+fn Token.may_be_name(self, event: Event) -> Bool {
+  @text.size <= 3 and (@may_go_on or (@may_start_earlier and event == :either))
 }
 
 // Four digits are a whole year even if wear touches them, but a Roman numeral may have gone on.
@@ -288,11 +306,11 @@ fn Token.year(self) -> Int? {
   claim if @is_year() { result == @value() }
 
   if @is_number() and @text.size == 4 { return @text.to_int() }
-  if @is_whole { roman.read_year(@text) } else { none }
+  if @is_whole() { roman.read_year(@text) } else { none }
 }
 
 // Returns the date that starts at this token, and how many tokens it takes.
-fn date_at(tokens: [Token], at: Size) -> (ClearDate, Size)? {
+fn date_at(tokens: [Token], at: Size, event: Event) -> (ClearDate, Size)? {
   claim if tokens[at].is_year() { result is not none }
   claim if result is some((date, size)) {
     every token in tokens[at..].first_items(size) {
@@ -303,12 +321,12 @@ fn date_at(tokens: [Token], at: Size) -> (ClearDate, Size)? {
   if tokens[at].year() is some(year) { return (ClearDate { year }, 1) }
   if at > 0 and tokens[at].is_number() and is_age_word(tokens[at - 1].text) { return none }
 
-  (date, size) = try day_and_month(tokens[at..])
+  (date, size) = try day_and_month(tokens[at..], event)
   if tokens.get(at + size)?.year() is some(year) { return (ClearDate { ..date, year }, size + 1) }
   if date.can_swap { none } else { (date, size) }
 }
 
-fn day_and_month(tokens: [Token]) -> (ClearDate, Size)? {
+fn day_and_month(tokens: [Token], event: Event) -> (ClearDate, Size)? {
   claim if result is some((_, size)) {
     size <= tokens.size and every at in 0..size { not tokens[at].is_year() }
   }
@@ -326,10 +344,10 @@ fn day_and_month(tokens: [Token]) -> (ClearDate, Size)? {
     return (ClearDate { day, month: try second.day(), can_swap: true }, 2)
   }
 
-  // Without a day before it, a word has to earn its place as a month. MAR[1] may be MARY, and in
-  // ANN MAY 3 JUNE the day belongs to June.
+  // Without a day before it, a word has to earn its place as a month. In ANN MAY 3 JUNE, the day
+  // belongs to June.
   month = try first.month()
-  if not first.is_whole and first.text.size <= 3 { return none }
+  if first.may_be_name(event) { return none }
   if second.day() is some(day) {
     is_before_month = tokens.get(2)?.month() is not none and not is_wish(tokens[2..])
     return if is_before_month { none } else { (ClearDate { day, month }, 2) }
@@ -345,17 +363,36 @@ fn is_wish(tokens: [Token]) -> Bool {
   tokens is [first, second, ..] and first.text == "MAY" and wish_words.words().has(second.text)
 }
 
-// A month whose day and year are both lost, as in DIED [2] JUNE [4].
+// A month that has no clear day or year beside it, as in DIED [2] JUNE [4].
 fn lone_month_at(tokens: [Token], at: Size, event: Event) -> (ClearDate, Size)? {
-  month = try tokens[at].month()
-  can_start = event != :either or tokens.get(at - 1)?.is_worn() == true
-  can_end = if tokens.get(at + 1) is some(next) {
-    next.is_worn() or is_age_word(next.text)
+  (before, token, after) = (tokens[..at], tokens[at], tokens[at + 1..])
+  month = try token.month()
+  is_last = after.is_empty() or after[0].is_worn() or is_age_word(after[0].text)
+  is_date = if event == :either {
+    is_last and token.is_whole() and before.last()?.is_worn() == true
   } else {
-    true
+    // Further on, MAY H? is more likely to begin MAY HE REST.
+    may_be_wish = token.text == "MAY" and not ends_with_event_word(before)
+    not token.may_be_name(event) and (is_last or (begins_with_worn_word(after) and not may_be_wish))
   }
 
-  if tokens[at].is_whole and can_start and can_end { (ClearDate { month }, 1) } else { none }
+  if is_date { (ClearDate { month }, 1) } else { none }
+}
+
+fn ends_with_event_word(tokens: [Token]) -> Bool {
+  last =
+    tokens.last_where(token => token.text is not "ON" | "IN" | "THIS" | "LIFE") else return false
+  last.text == "BORN" or is_death_word(last.text)
+}
+
+// This passes over the clear start of a worn phrase or day, as in IN THE YE?R and TWENTY F?RST.
+fn begins_with_worn_word(tokens: [Token]) -> Bool {
+  tokens.first_where(token => not (token.is_whole() and may_lead_on(token.text)))?.is_whole()
+    == false
+}
+
+fn may_lead_on(word: Text) -> Bool {
+  word is "TWENTY" | "THIRTY" or filler_phrases.any(phrase => phrase.has(word))
 }
 
 // Which event the next date belongs to, going by the words up to this token.
@@ -365,8 +402,8 @@ fn event_after(tokens: [Token], at: Size, event: Event) -> Event {
   if is_death_word(token.text) { return :death }
 
   // B and D may also be initials, or part of an abbreviation such as A.B.
-  is_before_date = at + 1 < tokens.size and date_at(tokens, at + 1) is not none
-  if token.is_whole and is_before_date and tokens.get(at - 1)?.text != "A" {
+  is_before_date = at + 1 < tokens.size and date_at(tokens, at + 1, event) is not none
+  if token.is_whole() and is_before_date and tokens.get(at - 1)?.text != "A" {
     if token.text == "B" { return :birth }
     if token.text == "D" { return :death }
   }

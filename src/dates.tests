@@ -49,6 +49,14 @@ test "only a month's usual spellings count if wear touches them" {
   expect found(each("DIED 3 SEPTR[2] 1843", "DIED 3 ?SEPTR 1843")) == "death _/_/1843"
 }
 
+test "a month before a worn word is a date, unless it may be a name or a wish" {
+  expect found("{each("DIED", "DIED IN", "DEPARTED THIS LIFE")} MAY TWENTY F?RST") == "death _/5/_"
+  expect found("DIED AT YORK JUNE IN THE YE?R") == "death _/6/_"
+  expect found(
+    each("JOHN MARCH D?ED", "JOHN [2]MAR 3", "DIED 18[2] MAY H? REST", "DIED AT MARCH IN PEACE")
+  ) == ""
+}
+
 test "a day in words counts where one in digits would" {
   expect found(each("JUNE 1ST[2]", "JUNE FIRST[2]")) == "either 1/6/_"
   expect found(each("?1ST JUNE 1843", "?FIRST JUNE 1843", "?TWENTY-FIRST JUNE 1843"))

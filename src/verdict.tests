@@ -28,6 +28,11 @@ test "a clear month contradicts an entry, though the word beside it is worn" {
   expect outcome("JOHN SMITH DIED{date}", [father]) == (:contradicted, [0])
 }
 
+test "a clear Roman year contradicts an entry, though a gap touches it" {
+  date = each("[1]MDCCCLXXI", " 27 [5]MDCCCLXXI", " MDCCCXIX[4]")
+  expect outcome("JOHN SMITH DIED{date}", [father]) == (:contradicted, [0])
+}
+
 test "stock words and gaps name nobody" {
   stone = each(
     "",

@@ -1,3 +1,4 @@
+import ./roman
 import ./samples
 
 fn part(number: Int?) -> Text {
@@ -95,4 +96,21 @@ test "a clear year is found, whatever stands around it" (
 ) {
   text = "{before.map(piece => piece.text).join("")} 1843 {after.map(piece => piece.text).join("")}"
   expect find(samples.marks(text)).any(date => date.year == 1843)
+}
+
+fn years_in(transcription: Str) -> List<Int> {
+  find(samples.marks(transcription)).filter_map(date => date.year)
+}
+
+test "a Roman year that wear touches is read just if no other year could be what's there" {
+  numerals = List.filled_by(599, at => roman.write(1501 + at))
+  for at, numeral in numerals {
+    // Masons also wrote IIII for 4, and so on.
+    may_go_on = numeral.ends_with("III")
+      or numerals.any(other => other != numeral and other.starts_with(numeral))
+
+    // MM and MMI may also be the ends of names.
+    expect years_in("DIED[2]{numeral}") == if numeral.starts_with("MM") { [] } else { [1501 + at] }
+    expect years_in("DIED {numeral}[2]") == if may_go_on { [] } else { [1501 + at] }
+  }
 }

@@ -51,8 +51,9 @@ Wordings
 - A gap of about n letters may be 1 + n/6 wider or narrower for free, and more at a small cost.
 
 Dates
-- A year is clear if all of it was read. A day needs its month, and no wear touching it, except
-  after the end of 1ST or FIRST.
+- A year is clear if all of it was read. A Roman one isn't if wear that touches it may hide more of
+  it, as after any ending but IV, IX or IIII, or before MM.
+- A day needs its month, and no wear touching it, except after the end of 1ST or FIRST.
 - If the wear before FIRST to NINTH could be TWENTY or THIRTY, going by its letters and its width,
   the day fits those readings too. So `[6] FIRST OF MAY` fits the 1st, the 21st and the 31st. Only
   a gap's greatest width counts, and one that can hold the whole word may, whatever is before it.

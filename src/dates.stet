@@ -306,7 +306,9 @@ fn Token.year(self) -> Int? {
   claim if @is_year() { result == @value() }
 
   if @is_number() and @text.size == 4 { return @text.to_int() }
-  if @is_whole() { roman.read_year(@text) } else { none }
+  if @may_start_earlier and not roman.is_sure_start(@text) { return none }
+  if @may_go_on and not roman.is_sure_end(@text) { return none }
+  roman.read_year(@text)
 }
 
 // Returns the date that starts at this token, and how many tokens it takes.

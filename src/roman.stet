@@ -46,6 +46,14 @@ pub fn read_year(word: Str) -> Int? {
   if rest.is_empty() and year > 1500 { year } else { none }
 }
 
+// Whether nothing can come before a year that starts like this. MM may be the end of GRIMM.
+pub fn is_sure_start(word: Str) -> Bool { word.first_bytes(2) is "MD" | "MC" }
+
+// Whether nothing can come after a year that ends like this.
+pub fn is_sure_end(word: Str) -> Bool {
+  word.last_bytes(2) is "IV" | "IX" or word.ends_with("IIII")
+}
+
 expect write(1843) == "MDCCCXLIII"
 expect read_year("MDCCCCXXXXIIII") == 1944
 expect read_year(each("MD", "MIX", "MCC", "MILD", "DIED", "")) is none

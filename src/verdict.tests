@@ -33,6 +33,18 @@ test "a clear Roman year contradicts an entry, though a gap touches it" {
   expect outcome("JOHN SMITH DIED{date}", [father]) == (:contradicted, [0])
 }
 
+test "a birth that's worn isn't taken for the death" {
+  stone = each("DIED 1843 BORN (3/8) MAY 1776", "BORN ? MAY 17[2] DIED 1843", "BORN [5] 1776")
+  expect outcome("JOHN SMITH {stone}", [father]) == (:confident, [0])
+  expect outcome("JOHN SMITH BORN (2/7)7 MARCH 1843", [father]) == (:contradicted, [0])
+}
+
+test "a death isn't taken for the birth, if BORN has no date of its own" {
+  stone = "JOHN SMITH BORN AT YORK PASSED AWAY 27 MARCH 1843"
+  expect outcome(stone, [father]) == (:confident, [0])
+  expect outcome(stone, ["John,Smith,,1871-06-02,"]) == (:contradicted, [0])
+}
+
 test "stock words and gaps name nobody" {
   stone = each(
     "",

@@ -353,3 +353,55 @@ test "a date with a day or a year reads the same whatever follows it" (
   if carving.layout == :only_month { return }
   expect parts("DIED {carving.text()}\n{epitaph.text}") == parts("DIED {carving.text()}")
 }
+
+table Birth    | text: Str {
+  before_death | "BORN<birth> DIED 19 AUGUST 1832"
+  before_year  | "BORN<birth> DIED [2] [6] 1832"
+  before_lost  | "BORN AT YORK<birth> DIED 18[2]"
+  after_death  | "DIED 19 AUGUST 1832 BORN<birth> AGED 33"
+  alone        | "BORN<birth>"
+}
+
+test "a birth is never held against its owner, wherever it's worn" (
+  carving: Carving,
+  birth: Birth,
+) {
+  text = " {carving.with_month(shortened(carving.month, 255))}"
+  born = Date { year: 1799, month: carving.month, day: carving.day }
+  life = Life { born, died: Date { year: 1832, month: 8, day: 19 } }
+  for first in 0..text.size {
+    // A day from 15 to 20 that runs into a gap can't be told from what's left of a year.
+    if 15 <= carving.day <= 20 and text[..first].ends_with(" {carving.day}") { continue }
+
+    for end in [first + 1, min(first + 4, text.size)] {
+      worn = birth.text.replace("<birth>", "{text[..first]}[{end - first}]{text[end..]}")
+      found = dates.find(samples.marks("NATHANIEL PEMBERTON {worn}"))
+      expect (worn, conflicts.is_possible(found, life)) == (worn, true)
+
+      // Beside a death, it needn't even be in the register.
+      if birth != :alone {
+        expect (worn, conflicts.is_possible(found, Life { died: life.died })) == (worn, true)
+      }
+    }
+  }
+}
+
+table Passing | text: Str {
+  passed      | "BORN AT YORK, PASSED AWAY"
+  fell        | "BORN IN KENT, FELL AT SEA ON"
+  old_style   | "BORN HERE AND DYED"
+  first_born  | "OUR FIRST-BORN SON"
+  lost        | "BORN [14]"
+}
+
+test "a stone's only date has to be the death, if BORN may not be about it" (
+  carving: Carving,
+  passing: Passing,
+  epitaph: Epitaph,
+) {
+  date = Carving { ..carving, layout: :day_first }.text()
+  found = dates.find(samples.marks("NATHANIEL PEMBERTON {passing.text} {date} {epitaph.text}"))
+  own = Date { year: 1799, month: carving.month, day: carving.day }
+  expect conflicts.is_possible(found, Life { died: own, age: 55 })
+  expect not conflicts.is_possible(found, Life { died: Date { ..own, year: 1800 } })
+}

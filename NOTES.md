@@ -68,6 +68,9 @@ Dates
 - BORN, DIED and similar words say which event a date is. Otherwise the first of two is the birth,
   and a last one with no wear after it is the death. Any other has to fit the death, or a birth that
   the register gives or implies.
+- BORN reaches as far as a year, even a worn one such as `17[2]`. If more than a worn day stands
+  between it and a date, that date may be the death, so it can fit either. But it's the birth if the
+  stone has a death elsewhere, or if the words between are clear and there's wear after the date.
 - A day between two months belongs to the second, unless that's the MAY of MAY SHE REST or the like.
   A month between two days takes the second if a year follows, and otherwise the first.
 - A day in words is read even where it ends a longer number, so TWO AND TWENTIETH is the 20th. It's

@@ -374,6 +374,9 @@ test "a birth is never held against its owner, wherever it's worn" (
     if 15 <= carving.day <= 20 and text[..first].ends_with(" {carving.day}") { continue }
 
     for end in [first + 1, min(first + 4, text.size)] {
+      // Nor can an A.D. that has lost its A be told from the D. of a death.
+      if text[end..].trim_prefix(".").starts_with("D.") { continue }
+
       worn = birth.text.replace("<birth>", "{text[..first]}[{end - first}]{text[end..]}")
       found = dates.find(samples.marks("NATHANIEL PEMBERTON {worn}"))
       expect (worn, conflicts.is_possible(found, life)) == (worn, true)

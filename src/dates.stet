@@ -34,7 +34,7 @@ const filler_phrases: List<List<Text>> = ["IN YEAR OUR LORD", "IN YEAR", "ANNO D
 
 fn is_death_word(word: Str) -> Bool {
   word is "DIED" | "DEPARTED" | "DECEASED" | "OB" | "OBIT" | "OBIIT" | "ASLEEP" | "KILLED"
-    | "DROWNED"
+    | "DROWNED" | "DYED" | "PASSED"
 }
 
 fn is_age_word(word: Str) -> Bool { word is "AGED" | "AGE" | "AET" }
@@ -45,10 +45,10 @@ pub fn find(marks: [Mark]) -> List<ClearDate> {
   claim every date in result { has_fair_other_days(marks, date) }
   claim has_every_year(marks, result)
 
-  dates = dates_in(marks, without_fillers(with_ordinals_joined(tokens_of(marks))))
+  tokens = without_fillers(with_ordinals_joined(tokens_of(marks)))
+  dates = dates_in(marks, tokens)
   List.filled_by(dates.size, index => {
-    date = dates[index]
-    ClearDate { ..date, event: event_by_position(date, dates[index + 1..], marks[date.end..]) }
+    ClearDate { ..dates[index], event: event_of(dates, index, tokens, marks) }
   })
 }
 
@@ -119,6 +119,15 @@ fn dates_in(marks: [Mark], tokens: [Token]) -> List<ClearDate> {
     }
 
     if (date_at(tokens, at, event) else lone_month_at(tokens, at, event)) is some((date, size)) {
+      // A birth has one month, so the second in BORN 3 MAY [4] - 19 JUNE is another date's.
+      if event == :birth
+          and dates.last() is some(last)
+          and last.event == :birth
+          and last.month is not none
+          and date.month is not none {
+        event = :either
+      }
+
       dates.push(ClearDate {
         ..date,
         other_days: other_days(marks, tokens[at], date),
@@ -410,13 +419,68 @@ fn event_after(tokens: [Token], at: Size, event: Event) -> Event {
     if token.text == "D" { return :death }
   }
 
-  // Wear after BORN may hide both the birth and the word DIED.
-  if token.is_worn() and event == :birth { :either } else { event }
+  // The birth ends with its year, even if that's worn.
+  if event == :birth and token.is_worn_year() { :either } else { event }
+}
+
+// Whether this is what's left of a year, as in 17[2] and ?790.
+fn Token.is_worn_year(self) -> Bool {
+  if @is_whole() or not @is_number() { return false }
+  number = @text.to_int() else return false
+  number > 31 or (15 <= number <= 20 and @may_go_on)
+}
+
+// Settles which event a date is, now that all of them are known.
+fn event_of(dates: [ClearDate], index: Size, tokens: [Token], marks: [Mark]) -> Event {
+  date = dates[index]
+  match date.event {
+    :death => :death
+    :birth => if is_sure_birth(dates, index, tokens, marks) { :birth } else { :either }
+    :either => event_by_position(date, dates[index + 1..], marks[date.end..])
+  }
+}
+
+// What comes after BORN may have led on to the death, as in BORN [12] 1843 and BORN AT YORK, FELL
+// AT SEA 1843. It hasn't if there's too little of it, or if the death is somewhere else.
+fn is_sure_birth(dates: [ClearDate], index: Size, tokens: [Token], marks: [Mark]) -> Bool {
+  date = dates[index]
+  before = tokens[..tokens.partition_point(token => token.first < date.first)]
+  label = before.find_last_where(
+    token => token.text == "BORN" or (token.text == "B" and token.is_whole())
+  ) else panic("a birth follows BORN or B")
+  between = before[label + 1..]
+  may_be_lost_later =
+    marks[date.end..].any(mark => mark.is_worn()) and not between.any(token => token.is_worn())
+  is_at_most_a_day(between, marks)
+    or may_be_lost_later
+    or dates[index + 1..].any(other => other.event != :birth)
+    or has_death(dates, tokens)
+}
+
+// Four letters would be room for a year, or for DIED.
+fn is_at_most_a_day(tokens: [Token], marks: [Mark]) -> Bool {
+  var room = 0
+  for token in tokens {
+    if token.is_whole() and not token.is_number() and token.text is not "ON" | "IN" { return false }
+    room += match marks[token.first].reading {
+      :open_gap => return false
+      :gap(_, most) => most
+      :clear(_) | :doubtful(_) => token.end - token.first
+    }
+  }
+
+  room < 4
+}
+
+// Whether words give a death, even if its date is lost.
+fn has_death(dates: [ClearDate], tokens: [Token]) -> Bool {
+  dates.any(date => date.event == :death) or any at in 1..tokens.size {
+    tokens[at - 1].text == "DIED" and (tokens[at].is_worn() or tokens[at].is_number())
+  }
 }
 
 // Of two dates without labels, the first is the birth. One that nothing can follow is the death.
 fn event_by_position(date: ClearDate, later: [ClearDate], rest: [Mark]) -> Event {
-  if date.event != :either { return date.event }
   if later.any(other => other.event == :birth) { return :either }
 
   is_repeated = later.any(other => {

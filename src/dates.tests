@@ -80,7 +80,13 @@ test "the words beside a date don't take its day or its month" {
 }
 
 test "words and position say which is the birth" {
-  expect found("BORN AT YORK A.D. 1790") == "birth _/_/1790"
+  expect found("BORN AT YORK A.D. 1790") == "either _/_/1790"
+  expect found("BORN AT YORK A.D. 1790 {each("DIED 18[2]", "D[3] 18[2]")}") == "birth _/_/1790"
+  expect found("BORN AT YORK {each("DYED", "PASSED AWAY")} 1843 [4]") == "death _/_/1843"
+  expect found("BORN AT Y?RK 3 MAY 17[2] - 1843") == "birth 3/5/_, death _/_/1843"
+  expect found("BORN ON ? MAY 1790") == "birth _/5/1790"
+  expect found("BORN [4] 1843 HE DIED FOR US") == "either _/_/1843"
+  expect found("BORN 3 MAY - 19 JUNE 1843") == "birth 3/5/_, death 19/6/1843"
   expect found("b. A.D. 1790") == "birth _/_/1790"
   expect found("d. 1843 b. 1790") == "death _/_/1843, birth _/_/1790"
   expect found("1790 - 1843") == "birth _/_/1790, death _/_/1843"

@@ -34,7 +34,7 @@ test "a clear Roman year contradicts an entry, though a gap touches it" {
 }
 
 test "a birth that's worn isn't taken for the death" {
-  stone = each("DIED 1843 BORN (3/8) MAY 1776", "BORN ? MAY 17[2] DIED 1843", "BORN [5] 1776")
+  stone = each("DIED 1843 BORN ? MAY 1776", "BORN ? MAY 17[2] DIED 1843", "BORN [5] 1776")
   expect outcome("JOHN SMITH {stone}", [father]) == (:confident, [0])
   expect outcome("JOHN SMITH BORN (2/7)7 MARCH 1843", [father]) == (:contradicted, [0])
 }

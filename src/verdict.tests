@@ -45,6 +45,11 @@ test "a death isn't taken for the birth, if BORN has no date of its own" {
   expect outcome(stone, ["John,Smith,,1871-06-02,"]) == (:contradicted, [0])
 }
 
+test "the letters after a name don't say whether a birth or a death follows" {
+  expect outcome("JOHN SMITH M.D. 1776 - 1843", [father]) == (:confident, [0])
+  expect outcome("JOHN SMITH K.C.B. 1832", ["John,Smith,,1850,"]) == (:contradicted, [0])
+}
+
 test "stock words and gaps name nobody" {
   stone = each(
     "",

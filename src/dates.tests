@@ -120,3 +120,29 @@ test "a Roman year that wear touches is read just if no other year could be what
     expect years_in("DIED {numeral}[2]") == if may_go_on { [] } else { [1501 + at] }
   }
 }
+
+test "a B or a D that ends an abbreviation says nothing of the dates after it" {
+  ending = each(
+    "M.D.",
+    "D.D.",
+    "B.D.",
+    "LL.D.",
+    "Ph.D.",
+    "M.B.",
+    "K.C.B.",
+    "LL.B.",
+    "?.D.",
+    "(A/H).D.",
+    "[1].D.",
+    "3D",
+    "22D",
+  )
+  for dates in ["1843", "1790 - 1843", "1790 [4]", "MAY 1790 - JUNE 1843", "b. 1790 d. 1843 [4]"] {
+    expect found("JOHN SMITH {ending} {dates}") == found("JOHN SMITH {dates}")
+  }
+}
+
+test "a D on its own marks a death, even after wear or a number" {
+  before = each("SMITH", "SMITH 17[2]", "SMITH [4]", "SMIT?", "SMITH AGED 3", "SMITH (J)R")
+  expect found("{before} D. 1843 [4]") == "death _/_/1843"
+}

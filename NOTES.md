@@ -68,6 +68,7 @@ Dates
 - BORN, DIED and similar words say which event a date is. Otherwise the first of two is the birth,
   and a last one with no wear after it is the death. Any other has to fit the death, or a birth that
   the register gives or implies.
+- B and D count as such words just before a date, unless they end an abbreviation such as M.D.
 - BORN reaches as far as a year, even a worn one such as `17[2]`. If more than a worn day stands
   between it and a date, that date may be the death, so it can fit either. But it's the birth if the
   stone has a death elsewhere, or if the words between are clear and there's wear after the date.

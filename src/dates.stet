@@ -139,7 +139,7 @@ fn dates_in(marks: [Mark], tokens: [Token]) -> List<ClearDate> {
       if date.year is not none { event = :either }
       at += size
     } else {
-      event = event_after(tokens, at, event)
+      event = event_after(marks, tokens, at, event)
       at += 1
     }
   }
@@ -284,6 +284,15 @@ fn Token.is_worn(self) -> Bool { @text.is_empty() }
 fn Token.is_whole(self) -> Bool { not (@may_start_earlier or @may_go_on) }
 fn Token.is_number(self) -> Bool { @text.get(0) is some(first) and first.is_digit() }
 
+// The most letters that this may stand for, or none if there's no telling.
+fn Token.room(self, marks: [Mark]) -> Int? {
+  match marks[@first].reading {
+    :open_gap => none
+    :gap(_, most) => most
+    :clear(_) | :doubtful(_) => @end - @first
+  }
+}
+
 fn Token.is_ordinal(self) -> Bool {
   claim if @is_year() { not result }
 
@@ -407,20 +416,34 @@ fn may_lead_on(word: Text) -> Bool {
 }
 
 // Which event the next date belongs to, going by the words up to this token.
-fn event_after(tokens: [Token], at: Size, event: Event) -> Event {
+fn event_after(marks: [Mark], tokens: [Token], at: Size, event: Event) -> Event {
   token = tokens[at]
   if token.text == "BORN" { return :birth }
   if is_death_word(token.text) { return :death }
 
-  // B and D may also be initials, or part of an abbreviation such as A.B.
-  is_before_date = at + 1 < tokens.size and date_at(tokens, at + 1, event) is not none
-  if token.is_whole() and is_before_date and tokens.get(at - 1)?.text != "A" {
-    if token.text == "B" { return :birth }
-    if token.text == "D" { return :death }
+  // B and D may also be initials, so a date has to follow.
+  if token.text is "B" | "D"
+      and token.is_whole()
+      and not ends_abbreviation(marks, tokens, at)
+      and at + 1 < tokens.size
+      and date_at(tokens, at + 1, event) is not none {
+    return if token.text == "B" { :birth } else { :death }
   }
 
   // The birth ends with its year, even if that's worn.
   if event == :birth and token.is_worn_year() { :either } else { event }
+}
+
+// Whether this letter goes with what's before it, as in M.D., LL.B., a worn ?.D. and 3D for 3RD.
+fn ends_abbreviation(marks: [Mark], tokens: [Token], at: Size) -> Bool {
+  last = tokens.get(at - 1) else return false
+  if last.is_number() { return last.text.size <= 2 and last.end == tokens[at].first }
+  if not last.is_worn() {
+    return last.is_whole() and (last.text.size == 1 or last.text is "LL" | "PH")
+  }
+
+  stands_alone = last.first == 0 or marks[last.first - 1].is_space()
+  stands_alone and last.room(marks) is some(room) and room <= 2
 }
 
 // Whether this is what's left of a year, as in 17[2] and ?790.
@@ -462,11 +485,7 @@ fn is_at_most_a_day(tokens: [Token], marks: [Mark]) -> Bool {
   var room = 0
   for token in tokens {
     if token.is_whole() and not token.is_number() and token.text is not "ON" | "IN" { return false }
-    room += match marks[token.first].reading {
-      :open_gap => return false
-      :gap(_, most) => most
-      :clear(_) | :doubtful(_) => token.end - token.first
-    }
+    room += token.room(marks) else return false
   }
 
   room < 4

@@ -286,3 +286,12 @@ test "reports come in the stones' order, and a late mistake stops them all" with
       == refusal(1, "standard input:{2 * labels.size + 1}:1: write the stone's name after ==")
   })
 }
+
+test "two stones are never run together" with scenarios {
+  with_tool(() => {
+    expect run_command("register", input: "== A\nJOHN MARSH 1843== B\nANN MARSH")
+      == refusal(1, "standard input:2:16: == has to begin its line")
+    expect run_command("register", input: "== A\rJOHN MARSH\r== B\rANN MARSH")
+      == run_command("register", input: "== A\nJOHN MARSH\n== B\nANN MARSH")
+  })
+}

@@ -71,3 +71,29 @@ test "every clear symbol is read, in order, and nothing else is taken for one" (
   expected = notations.map(notation => notation.outline).join("").words().list().join(" ")
   expect outline(parse("== A\n{text}")[0].marks) == expected
 }
+
+table Join    | text: Str {
+  nothing     | ""
+  space       | " "
+  hard_space  | "\u{a0}"
+  line_feed   | "\n"
+  return_only | "\r"
+  windows     | "\r\n"
+  form_feed   | "\u{c}"
+  separator   | "\u{2028}"
+}
+
+test "each stone of a file is read as itself, or else the file is refused" (
+  joins: List<(Join, Join)>,
+) {
+  var text = ""
+  for at, (first, second) in joins { text.add("== {at}\nJOHN{first.text}{second.text}") }
+  is_on_own_line = joins.all(((_, second)) => second is :line_feed | :return_only | :windows)
+  stones = parse(text) catch e {
+    expect e.mistake.message.contains("==") and not is_on_own_line
+    return
+  }
+
+  expect stones.map(stone => "{stone.label} {outline(stone.marks)}")
+    == List.filled_by(joins.size, at => "{at} JOHN")
+}

@@ -29,6 +29,7 @@ pub table Mistake | message: Str {
   bad_choice      | "write a doubtful letter as (C), or its alternatives as (C/G)"
   foreign         | "this isn't a Latin letter, a digit or punctuation"
   no_label        | "write the stone's name after =="
+  stray_label     | "== has to begin its line"
 }
 
 pub data BadTranscription { line: Int, column: Int, mistake: Mistake }
@@ -90,7 +91,7 @@ pub fn could_be(word: [Mark], letters: [u8]) -> Bool {
 // Cuts a file into its stones.
 pub fn transcripts(text: Str) -> List<Transcript> {
   var found = List<Transcript>()
-  for index, line in text.trim_prefix("\u{feff}").lines() {
+  for index, line in lines_of(text.trim_prefix("\u{feff}")) {
     if label_in(line) is not none or (found.is_empty() and not is_passed_over(line)) {
       found.push(Transcript { first_line: index + 1, lines: [] })
     }
@@ -99,6 +100,16 @@ pub fn transcripts(text: Str) -> List<Transcript> {
   }
 
   found
+}
+
+// A line may also end in a CR alone, as old Mac files do.
+fn lines_of(text: Str) -> List<Str> {
+  var lines = List<Str>()
+  for line in text.lines() {
+    for part in line.split('\r') { lines.push(part) }
+  }
+
+  lines
 }
 
 fn label_in(line: Str) -> Str? { line.trim().strip_prefix("==") }
@@ -190,6 +201,7 @@ fn Stone.add_notation(edit self, text: Str, line: Int, column: Int) -> Str {
     ']' | ')' => fail Mistake.unopened
     '…' | '_' => fail Mistake.bad_gap
     '.' if text.starts_with("..") => fail Mistake.bad_gap
+    '=' if text.starts_with("==") => fail Mistake.stray_label
     else => {
       symbols = alphabet.spell_char(char) catch _ { fail Mistake.foreign }
       for symbol in symbols { @add(:clear(symbol), place) }

@@ -33,6 +33,17 @@ test "columns are found by name, and others are ignored" {
   ]
 }
 
+test "columns that are ignored may share a name, but those that are read may not" {
+  for other in ["notes", "Notes ", "", " "] {
+    expect entries_of("given,notes,surname,{other},died,{other}\nA,x,B,y,1843,z")
+      == entries_of("given,surname,died\nA,B,1843")
+  }
+
+  for column in ["id", "given", "surname", "born", "died", "age"] {
+    expect parse("{column.upper_ascii()},id,{header}") fails BadRegister { line: 1, .. }
+  }
+}
+
 test "a birth is known from its date, or else from the age" {
   entries = entries_of("{header}A,B,1700-02-29,1743,40\nA,B,,1743,40\nA,B,,1743,")
   expect entries.map(entry => entry.life.birth_years()) == [(1700, 1700), (1702, 1703), none]

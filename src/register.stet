@@ -90,8 +90,16 @@ pub fn Register.entry(self, index: Size) -> Entry {
   }
 }
 
-// Where each column stands in a row.
-data Columns { id: Size?, given: Size, surname: Size, born: Size?, died: Size, age: Size? }
+// Where each column stands in a row, and how many there are with those that are ignored.
+data Columns {
+  count: Size,
+  id: Size?,
+  given: Size,
+  surname: Size,
+  born: Size?,
+  died: Size,
+  age: Size?,
+}
 
 // Each part looks its names up afresh, so there are few of them.
 pub fn parse(text: Str) -> Register { parse_in_parts(text, max(text.size / 8, 1 << 16)) }
@@ -100,14 +108,14 @@ pub fn parse(text: Str) -> Register { parse_in_parts(text, max(text.size / 8, 1 
 fn parse_in_parts(text: Str, part_size: Size) -> Register {
   require part_size > 0
 
-  (columns, width) = read_header(text)
+  columns = read_header(text)
   header_start = text.size - text.trim_prefix("\u{feff}").trim_start().size
   ends = split.split_offsets(text.bytes, part_size).filter(end => end > header_start) + [text.size]
   parts = List.filled_by(ends.size, at => text[(ends.get(at - 1) else 0)..ends[at]])
   line_counts = parts.map(part => part.count("\n"))
 
-  // Each later part gets a header with no names, so that its reader checks the rows' widths.
-  blank_header = "{",".repeat(width - 1)}\n"
+  // Each later part gets a header with no names, so that it's read just like the first.
+  blank_header = ",\n"
   join(parallel.filled_by(parts.size, at => if at == 0 {
     read_part(parts[0], columns, 0, line_counts[0])
   } else {
@@ -115,29 +123,32 @@ fn parse_in_parts(text: Str, part_size: Size) -> Register {
   }))
 }
 
-fn read_header(text: Str) -> (Columns, Size) {
-  names = {
-    var reader = csv.named_reader(text, ',')
-    reader.rename_columns(name => name.trim().lower_ascii())
-    reader.names
-  } catch e {
-    fail bad_csv(e, 0)
-  }
-
-  columns = Columns {
-    id: names.find("id"),
+// A named reader would refuse two columns of one name, even if both are ignored.
+fn read_header(text: Str) -> Columns {
+  var reader = csv.reader(text, ',')
+  _ = reader.next() catch e { fail bad_csv(e, 0) }
+  names = reader.row.map(name => name.trim().lower_ascii())
+  Columns {
+    count: names.size,
+    id: optional(names, "id"),
     given: required(names, "given"),
     surname: required(names, "surname"),
-    born: names.find("born"),
+    born: optional(names, "born"),
     died: required(names, "died"),
-    age: names.find("age"),
+    age: optional(names, "age"),
+  }
+}
+
+fn optional(names: [Text], column: Str) -> Size? {
+  if names.count(name => name == column) > 1 {
+    fail BadRegister { line: 1, message: "two columns are called {column}" }
   }
 
-  (columns, names.size)
+  names.find_where(name => name == column)
 }
 
 fn required(names: [Text], column: Str) -> Size {
-  names.find_where(name => name == column)
+  optional(names, column)
     else fail BadRegister { line: 1, message: "there's no column called {column}" }
 }
 
@@ -184,8 +195,13 @@ fn read_part(text: Str, columns: Columns, lines_before: Int, line_count: Size) -
   part.rows.reserve_exact(most_rows)
   part.id_ends.reserve_exact(most_rows)
   {
-    var reader = csv.named_reader(text, ',')
+    var reader = csv.reader(text, ',')
+    _ = reader.next()  // This is the header.
     while reader.next() {
+      if reader.row.size != columns.count {
+        fail csv.ParseError { line: reader.line, kind: :wrong_cell_count }
+      }
+
       if reader.row.all(cell => cell.is_blank()) { continue }
       part.add_row(reader.row, columns, lines_before + reader.line)
     }

@@ -77,6 +77,11 @@ pub fn contradicts(date: ClearDate, life: Life) -> Bool {
     year == life.died.year or life.died.year - age - 1 <= year <= life.died.year - age
   }
 
+  // If it has neither, only a date that's taken for a birth can pass without fitting the death.
+  claim if not result and life.born is none and life.age is none {
+    date.event == :birth or fits(date, life.died)
+  }
+
   // The register's own dates are never held against it, even if parts of them are lost.
   claim if date.event != :birth and fits(date, life.died) { not result }
   claim if date.event != :death and life.born is some(born) and born.year <= life.died.year {

@@ -22,9 +22,23 @@ SPEC.md is a brief, so these were decided here. Most lean toward doubt over a wr
   after a clear BORN or DIED, as it may otherwise be a name. So only the year of
   `D?ED JUNE THE THIRT[4] 1799` is checked. This one doesn't lean toward doubt, since the owner
   asked for just one rule about worn words.
+- **Should a gap part a worn month from the word beside it?** By the owner's rule it doesn't, so
+  `DIED[2]ANUARY 1799` and `DIE[2]MAY 1799` are one word that's no month. Both can be confident for
+  a death in December. Trying each side of a gap would doubt them, and a few right matches too.
+- **Should more ways of writing a date be read?** These can be confident for the wrong date:
+  `M.DCC.LXXIX`, a partly worn `MDCCCXL[3]`, `DIED JUNE IN HIS 56TH YEAR`, and `TWO AND TWENTIETH`,
+  which is read as the 20th. `MDCC.XCIX` is read as 1700 and `1749/50` as 1749, so those can
+  contradict their owners.
+- **Should a birth that the register can't check raise a doubt?** It doesn't, so a death that's
+  mistaken for a birth passes for anyone who died later and has no birth or age. That happens in
+  `BORN AT YORK, FELL AT SEA 1815 AG?D 20`, and in `B.A., D. 1832`, which reads like `B. A.D. 1832`.
+  The other way round, `BO?N 1790` at a stone's end is taken for a death.
 - **Is May a surname or a month?** A surname such as May or March is taken for a month if a year or
   a day follows it, directly or after words that are passed over. So ANN MAY A.D. 1843 and ANN MAY
-  THIRD DAUGHTER can contradict Ann May's own entry.
+  THIRD DAUGHTER can contradict Ann May's own entry. So can a worn wish beside a worn date, as in
+  `DIED 19 AUGUST 18[2] MAY [2] REST`.
+- **Who else may a stone name?** Only a kinship marks a name as someone else's. So `ERECTED BY JOHN
+  SMITH` can be a confident match for him, if no date says otherwise.
 - **Which languages?** Wordings are English, and letters are Latin. A name in another script is
   refused, and not silently dropped.
 
@@ -65,9 +79,9 @@ Dates
 - A worn word could be a month in any spelling that a clear one may have, and a gap in it may be no
   letters at all. It's part of the name only if all its letters are. An apostrophe doesn't end it,
   and a doubtful digit does.
-- BORN, DIED and similar words say which event a date is. Otherwise the first of two is the birth,
-  and a last one with no wear after it is the death. Any other has to fit the death, or a birth that
-  the register gives or implies.
+- BORN, DIED and similar words say which event a date is. Otherwise the first of two years or two
+  months is the birth, and any other date with no wear after it is the death. The rest have to fit
+  the death, or a birth that the register gives or implies.
 - B and D count as such words just before a date, unless they end an abbreviation such as M.D.
 - BORN reaches as far as a year, even a worn one such as `17[2]`. If more than a worn day stands
   between it and a date, that date may be the death, so it can fit either. But it's the birth if the

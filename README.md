@@ -49,7 +49,7 @@ part such as its year may still be read, and a digit that the entry can't explai
 | Date | `30 JUNE 1799`, `JUNE 30 1799`, `30.6.1799`, `6.30.1799`, `JUNE 1799`, `30 JUNE`, `JUNE 30`, `1799`, or a month by itself between `DIED` and a gap, a worn word, `AGED` or the end, as in `DIED JUNE [4]` and `DIED JUNE THE THIRT[4]` |
 | Day | `1` to `31`, `1ST` to `31ST`, or `FIRST` to `THIRTY-FIRST`, with or without the hyphen |
 | Month | its first three letters and then any of its others in order, as in `JAN`, `JANRY`, `DECEMB` and `OCTOBER`, or `APL` |
-| Year | four digits, or Roman numerals after 1500 |
+| Year | four digits, or Roman numerals after 1500, written as one word |
 | Between the parts | `THE` or `YE`, `OF`, `DAY`, `AD`, `A.D.`, `ANNO DOMINI`, `IN THE YEAR` and `IN THE YEAR OF OUR LORD` |
 
 Digits straight after `AGED`, `AGE` or `AET` are an age, and never a day.
@@ -95,6 +95,7 @@ Proved of single steps:
   birth as far as the register gives one. One that's taken for a death has to fit the death, and the
   same goes for a birth. A year after the death always contradicts. If the register has an age and
   no birth, so does a year that's neither the death's nor one of the two that the age implies.
+  If it has neither, a date has to fit the death unless it's taken for a birth.
 - A date that fits the death is never held against the entry, unless it's taken for a birth. Nor is
   one that's taken for a birth, and fits the register's.
 - A day only fits another, as `[6] FIRST` fits the 21st, if the marks before it have room for TWENTY
@@ -121,6 +122,9 @@ Tested, and not proved:
   wider margin, and so skips less (test/survey.py).
 - Dates drawn in the forms above, with the month clear or worn, never contradict their owner, and
   rule out other entries as described. Every all-number date of one year is tried too.
+- Wear elsewhere in a date doesn't hide its month after `DIED`, or turn a birth into a death.
+  NOTES.md has the cases that can't be told apart.
+- A name that `WIFE OF` or the like leads up to is never a confident match.
 - The other reasons for doubt, and the choice of a spot.
 - Accuracy, on a made-up parish of 2,000 (test/survey.py). For 1,000 worn stones, the owner was
   always among the candidates, about 60% were confident matches, and none of those was wrong. Of

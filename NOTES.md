@@ -83,9 +83,10 @@ Dates
   months is the birth, and any other date with no wear after it is the death. The rest have to fit
   the death, or a birth that the register gives or implies.
 - B and D count as such words just before a date, unless they end an abbreviation such as M.D.
-- BORN reaches as far as a year, even a worn one such as `17[2]`. If more than a worn day stands
-  between it and a date, that date may be the death, so it can fit either. But it's the birth if the
-  stone has a death elsewhere, or if the words between are clear and there's wear after the date.
+- BORN reaches as far as a year, even a worn one. `17[2]` is taken for one unless DIED follows.
+- If more than a worn day stands between BORN and a date, that date can fit either event. But it's
+  the birth if the stone has a death elsewhere, or if the words between are clear and there's wear
+  after the date.
 - A day between two months belongs to the second, unless that's the MAY of MAY SHE REST or the like.
   A month between two days takes the second if a year follows, and otherwise the first.
 - A day in words is read even where it ends a longer number, so TWO AND TWENTIETH is the 20th. It's

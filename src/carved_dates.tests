@@ -370,8 +370,13 @@ test "a birth is never held against its owner, wherever it's worn" (
   born = Date { year: 1799, month: carving.month, day: carving.day }
   life = Life { born, died: Date { year: 1832, month: 8, day: 19 } }
   for first in 0..text.size {
-    // A day from 15 to 20 that runs into a gap can't be told from what's left of a year.
-    if 15 <= carving.day <= 20 and text[..first].ends_with(" {carving.day}") { continue }
+    // With no DIED to come, a day from 15 to 20 that runs into a gap may be the birth's year.
+    if birth is :after_death | :alone
+        and 15 <= carving.day <= 20
+        and text[..first].words().last() == "{carving.day}"
+        and text[first - 1].is_digit() {
+      continue
+    }
 
     for end in [first + 1, min(first + 4, text.size)] {
       // Nor can an A.D. that has lost its A be told from the D. of a death.

@@ -431,7 +431,7 @@ fn event_after(marks: [Mark], tokens: [Token], at: Size, event: Event) -> Event 
   }
 
   // The birth ends with its year, even if that's worn.
-  if event == :birth and token.is_worn_year() { :either } else { event }
+  if event == :birth and begins_with_worn_year(tokens[at..]) { :either } else { event }
 }
 
 // Whether this letter goes with what's before it, as in M.D., LL.B., a worn ?.D. and 3D for 3RD.
@@ -446,11 +446,14 @@ fn ends_abbreviation(marks: [Mark], tokens: [Token], at: Size) -> Bool {
   stands_alone and last.room(marks) is some(room) and room <= 2
 }
 
-// Whether this is what's left of a year, as in 17[2] and ?790.
-fn Token.is_worn_year(self) -> Bool {
-  if @is_whole() or not @is_number() { return false }
-  number = @text.to_int() else return false
-  number > 31 or (15 <= number <= 20 and @may_go_on)
+// ?790 is what's left of a year. So is 17[2], unless DIED is still to come, when it may be the
+// 17th.
+fn begins_with_worn_year(tokens: [Token]) -> Bool {
+  first = tokens[0]
+  if first.is_whole() or not first.is_number() { return false }
+  number = first.text.to_int() else return false
+  number > 31
+    or (15 <= number <= 20 and first.may_go_on and not tokens.any(token => token.text == "DIED"))
 }
 
 // Settles which event a date is, now that all of them are known.

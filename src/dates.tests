@@ -84,6 +84,7 @@ test "words and position say which is the birth" {
   expect found("BORN AT YORK A.D. 1790 {each("DIED 18[2]", "D[3] 18[2]")}") == "birth _/_/1790"
   expect found("BORN AT YORK {each("DYED", "PASSED AWAY")} 1843 [4]") == "death _/_/1843"
   expect found("BORN AT Y?RK 3 MAY 17[2] - 1843") == "birth 3/5/_, death _/_/1843"
+  expect found("BORN JANUARY\n15[1]DAY OF 1799 DIED 18[2]") == "birth _/1/_, birth _/_/1799"
   expect found("BORN ON ? MAY 1790") == "birth _/5/1790"
   expect found("BORN [4] 1843 HE DIED FOR US") == "either _/_/1843"
   expect found("BORN 3 MAY - 19 JUNE 1843") == "birth 3/5/_, death 19/6/1843"

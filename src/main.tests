@@ -57,9 +57,19 @@ const parish = """
   A3,John,Marsh,,1843-06-14,61
   """
 
-fn expect_report(stones: Str, expected: Str) {
+const churchyard = """
+  id,given,surname,born,died,age
+  A1,Nathaniel,Pemberton,,1799-12-30,55
+  A2,Harriet,Underwood,,1851-09-22,67
+  A3,John,Smith,,1843-06-14,61
+  A4,Elizabeth,March,,1843-08-02,70
+  A5,Walter,Thackeray,,1860-05-05,
+  A6,Edward,Holloway,,1750-02-10,44
+  """
+
+fn expect_report(stones: Str, expected: Str, entries: Str = parish) {
   with_tool(() => {
-    write_file("parish", parish)
+    write_file("parish", entries)
     expect run_command("parish", input: stones)
       == CommandResult { stdout: "{expected}\n\n{report.legend}\n" }
   })
@@ -294,4 +304,37 @@ test "two stones are never run together" with scenarios {
     expect run_command("register", input: "== A\rJOHN MARSH\r== B\rANN MARSH")
       == run_command("register", input: "== A\nJOHN MARSH\n== B\nANN MARSH")
   })
+}
+
+test "whoever erected a stone isn't taken for its owner" with scenarios {
+  stones = """
+    == One
+    ERECTED BY JOHN SMITH
+    == Two
+    ERECTED BY HIS SON JOHN SMITH
+    == Three
+    ERECTED BY JOHN SMITH
+    IN MEMORY OF
+    HARRIET UNDERWOOD
+    DIED 1851
+    """
+
+  expected = """
+    == One
+    Not confident: the name may be a relative's.
+      A3: John Smith, died 14 June 1843, aged 61 (score 72)
+        ERECTED BY JOHN SMITH
+
+    == Two
+    Not confident: the name may be a relative's.
+      A3: John Smith, died 14 June 1843, aged 61 (score 72)
+        ERECTED BY HIS SON JOHN SMITH
+
+    == Three
+    Confident match.
+      A2: Harriet Underwood, died 22 September 1851, aged 67 (score 260)
+        ERECTED BY JOHN SMITH IN MEMORY OF HARRIET UNDERWOOD DIED 1851
+    """
+
+  expect_report(stones, expected, churchyard)
 }

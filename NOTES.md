@@ -37,8 +37,6 @@ SPEC.md is a brief, so these were decided here. Most lean toward doubt over a wr
   a day follows it, directly or after words that are passed over. So ANN MAY A.D. 1843 and ANN MAY
   THIRD DAUGHTER can contradict Ann May's own entry. So can a worn wish beside a worn date, as in
   `DIED 19 AUGUST 18[2] MAY [2] REST`.
-- **Who else may a stone name?** Only a kinship marks a name as someone else's. So `ERECTED BY JOHN
-  SMITH` can be a confident match for him, if no date says otherwise.
 - **Which languages?** Wordings are English, and letters are Latin. A name in another script is
   refused, and not silently dropped.
 
@@ -54,6 +52,7 @@ SPEC.md is a brief, so these were decided here. Most lean toward doubt over a wr
    guessed at or skipped.
 6. An entry's own date, in any form that README.md lists, is never held against it.
 7. A worn month that can't be the entry's, by README.md's rule, never leaves a match confident.
+8. Whoever is named only as having erected the stone is never a confident match.
 
 ## Other rules
 Wordings
@@ -103,7 +102,9 @@ Candidates
   weather can't explain, and no other given name just before it.
 - Nor may WIFE OF or the like stand anywhere before the name, unless an opening follows it. That
   counts even if it's worn, as long as the kinship has three clear letters.
-- It also has to account for every digit outside the clear dates, except for an age that the
+- ERECTED BY counts in the same way. A clear BY may come later, even after an opening, as in
+  `ERECTED IN MEMORY OF ANN BY JOHN SMITH`. A name just before ERECTED THIS is doubted too.
+- A confident match has to account for every digit outside the clear dates, except for an age that the
   register can't check.
 - The spot to look at is the worn one that parts the most pairs of rivals. For a lone candidate it's
   the contradicting date, the first worn month that doesn't fit, or the spot that hides most of a

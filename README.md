@@ -124,7 +124,7 @@ Tested, and not proved:
   rule out other entries as described. Every all-number date of one year is tried too.
 - Wear elsewhere in a date doesn't hide its month after `DIED`, or turn a birth into a death.
   NOTES.md has the cases that can't be told apart.
-- A name that `WIFE OF` or the like leads up to is never a confident match.
+- A name that `WIFE OF`, `ERECTED BY` or the like leads up to is never a confident match.
 - The other reasons for doubt, and the choice of a spot.
 - Accuracy, on a made-up parish of 2,000 (test/survey.py). For 1,000 worn stones, the owner was
   always among the candidates, about 60% were confident matches, and none of those was wrong. Of

@@ -45,6 +45,7 @@ pub fn find(
 
   start = min(after_opening(marks, steps), given.first)
   if relatives.has_relation(marks[start..given.first]) { return :relative }
+  if relatives.is_erector(marks[..given.first], start, marks[surname.end..]) { return :relative }
 
   if has_stray_number(marks, steps, clear_dates, entry) { :stray_number } else { none }
 }

@@ -1,5 +1,5 @@
-// Finds words such as WIFE OF, after which a name is a relative's and not the owner's.
-import ./inscription { Mark, could_be }
+// Finds words such as WIFE OF and ERECTED BY, after which a name isn't the owner's.
+import ./inscription { Mark, could_be, outline }
 
 // These may stand between a given name and its surname, as in MARY WIFE OF JOHN SMITH.
 const close_kin =
@@ -8,37 +8,71 @@ const close_kin =
 const other_kin = "SPOUSE SONS DAUGHTERS DAUR CHILDREN GRANDSON GRANDDAUGHTER NIECE NEPHEW"
 
 const kinships: List<Text> = "{close_kin} {other_kin}".words().map(word => "{word}")
-const links: List<Text> = ["OF", "TO", "UNTO"]
+const kin_links = "OF TO UNTO"
+const erected: List<Text> = ["ERECTED"]
 
 const least_clear_letters = 3
 
-// Gaps that touch are one mark, so no kinship has more than a gap on each side of each letter.
-const most_marks = 2 * (kinships.max_by(word => word.size)?.size else 0) + 1
+// Gaps that touch are one mark, so no word here has more than a gap on each side of each letter.
+const most_marks = 2 * ((kinships + erected).max_by(word => word.size)?.size else 0) + 1
 
 pub fn is_close_kin(word: Str) -> Bool { close_kin.words().has(word) }
 
-// A gap may hide a space, so a word may begin or end at one.
 pub fn has_relation(marks: [Mark]) -> Bool {
+  has_word(marks, kinships, end => begins_with_link(marks[end..], kin_links))
+}
+
+// Whether the name between these marks is that of whoever erected the stone. `start` is where an
+// opening ends, which may be before BY, as in ERECTED IN MEMORY OF ANN BY JOHN SMITH.
+pub fn is_erector(before: [Mark], start: Size, after: [Mark]) -> Bool {
+  rest = before[start..]
+  has_word(rest, erected, end => may_be_by(rest, end))
+    or has_later_by(before, start)
+    or outline(after).starts_with(" ERECTED THIS")
+}
+
+// A gap at the end of ERECTED may have taken some of BY too.
+fn may_be_by(marks: [Mark], end: Size) -> Bool {
+  begins_with_link(marks[end..], "BY")
+    or (marks[end - 1].is_gap() and begins_with_link(marks[end - 1..], "BY"))
+}
+
+// Whether the first clear BY after an ERECTED comes at `start` or later.
+fn has_later_by(marks: [Mark], start: Size) -> Bool {
+  var from: Size = 0
+  for at in 1..marks.size - 2 {
+    if marks[at - 1].is_letter() or marks[at + 2].is_letter() { continue }
+    if outline(marks[at..at + 2]) != "BY" { continue }
+    if at >= start and has_word(marks[from..=at], erected, _ => true) { return true }
+    from = at
+  }
+
+  false
+}
+
+// Whether the marks could have one of these words, at a place where its end is wanted. A gap may
+// hide a space, so a word may begin or end at one.
+fn has_word(marks: [Mark], words: [Text], is_wanted: fn(Size) -> Bool) -> Bool {
   for first in 0..marks.size {
     if first > 0 and marks[first - 1].is_letter() { continue }
     for end in first + 1..min(marks.size, first + most_marks + 1) {
       if marks[end - 1].is_space() { break }
-      if begins_with_link(marks[end..]) and is_kinship(marks[first..end]) { return true }
+      if is_wanted(end) and is_one_of(marks[first..end], words) { return true }
     }
   }
 
   false
 }
 
-fn is_kinship(word: [Mark]) -> Bool {
+fn is_one_of(word: [Mark], words: [Text]) -> Bool {
   word.count(mark => not mark.is_worn()) >= least_clear_letters
-    and kinships.any(kinship => could_be(word, kinship))
+    and words.any(letters => could_be(word, letters))
 }
 
-fn begins_with_link(marks: [Mark]) -> Bool {
+fn begins_with_link(marks: [Mark], links: Str) -> Bool {
   if marks[0].is_letter() { return false }
 
   rest = if marks[0].is_space() { marks[1..] } else { marks }
   word = rest[..rest.find_where(mark => mark.is_space()) else rest.size]
-  links.any(link => could_be(word, link))
+  links.words().any(link => could_be(word, link))
 }

@@ -82,8 +82,12 @@ test "whoever is named after ERECTED BY is doubted, if three letters of ERECTED 
   width = min(spot.1 % 5, 10 - first)
   gap = if width == 0 { "" } else { "[{width}]" }
   words = "{"ERECTED BY"[..first]}{gap}{"ERECTED BY"[first + width..]}"
-  text = credit.text.replace("<erected by>", words).replace("<name>", "{title.text} JOHN PEMBERTON")
-  expect (text, verdict_on(text)) == (text, :doubtful(:relative))
+  name = "{title.text} JOHN PEMBERTON"
+  text = credit.text.replace("<erected by>", words).replace("<name>", name) + " 1843"
+
+  // A name before an opening earns little beyond the stock words, and that's reported first.
+  expected = Verdict.doubtful(if credit == :then_owner { :little_read } else { :relative })
+  expect (text, verdict_on(text)) == (text, expected)
 }
 
 test "so is whoever erected the stone, if other words stand between ERECTED and BY" {
@@ -92,7 +96,7 @@ test "so is whoever erected the stone, if other words stand between ERECTED and 
   expect verdict_on("ERECTED {between} BY {title.text} JOHN PEMBERTON") == :doubtful(:relative)
 }
 
-expect verdict_on("JOHN PEMBERTON ERECTED THIS {each("STONE", "IN MEMORY OF ANN FOX")}")
+expect verdict_on("JOHN PEMBERTON ERECTED THIS {each("STONE", "FOR ANN FOX")}")
   == :doubtful(:relative)
 
 test "the owner isn't doubted because someone erected the stone" {

@@ -338,3 +338,33 @@ test "whoever erected a stone isn't taken for its owner" with scenarios {
 
   expect_report(stones, expected, churchyard)
 }
+
+test "a month straight after DIED contradicts an entry, whatever follows it" with scenarios {
+  stones = """
+    == One
+    NATHANIEL PEMBERTON
+    DIED JULY IN HIS 56TH YEAR
+    == Two
+    NATHANIEL PEMBERTON
+    DIED DECEMBER IN HIS 56TH YEAR
+    """
+
+  expected = """
+    == One
+    Not confident: a date contradicts the only candidate.
+      A1: Nathaniel Pemberton, died 30 December 1799, aged 55 (score 212)
+        NATHANIEL PEMBERTON DIED JULY IN HIS 56TH YEAR[+s]
+        Contradicted: the stone clearly reads JULY.
+      Look again at line 3, column 6:
+        DIED JULY IN HIS 56TH YEAR
+             ^^^^
+        If this was read correctly, the register is wrong or the stone is someone else's.
+
+    == Two
+    Confident match.
+      A1: Nathaniel Pemberton, died 30 December 1799, aged 55 (score 272)
+        NATHANIEL PEMBERTON DIED DECEMBER IN HIS 56TH YEAR[+s]
+    """
+
+  expect_report(stones, expected, churchyard)
+}

@@ -346,12 +346,39 @@ test "a whole date reads the same whatever stands before it" (
   expect parts("{epithet.text}\n{date}") == [(carving.day, carving.month, 1799)]
 }
 
-test "a date with a day or a year reads the same whatever follows it" (
-  carving: Carving,
-  epitaph: Epitaph,
-) {
-  if carving.layout == :only_month { return }
+test "a date after DIED reads the same whatever follows it" (carving: Carving, epitaph: Epitaph) {
   expect parts("DIED {carving.text()}\n{epitaph.text}") == parts("DIED {carving.text()}")
+}
+
+table Label | text: Str {
+  died      | "DIED"
+  departed  | "WHO DEPARTED THIS LIFE"
+  passed    | "PASSED AWAY"
+  asleep    | "FELL ASLEEP"
+  latin     | "OB."
+  born      | "BORN"
+}
+
+test "a month straight after DIED or the like fits that month and no other" (
+  label: Label,
+  month: Month,
+  kept: u8,
+  epitaph: Epitaph,
+  rest: List<samples.Piece>,
+) {
+  words = rest.filter(piece => piece != :nine).map(piece => piece.text).join("")
+  for link in ["", "IN", "ON"] {
+    text = "NATHANIEL PEMBERTON {label.text} {link} {shortened(month, kept)} {words} {epitaph.text}"
+    found = dates.find(samples.marks(text))
+    for other in 1..=12 {
+      life = Life {
+        born: Date { year: 1744, month: other },
+        died: Date { year: 1799, month: other },
+      }
+
+      expect (text, conflicts.is_possible(found, life)) == (text, other == month)
+    }
+  }
 }
 
 table Birth    | text: Str {

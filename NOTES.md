@@ -26,7 +26,7 @@ SPEC.md is a brief, so these were decided here. Most lean toward doubt over a wr
   `DIED[2]ANUARY 1799` and `DIE[2]MAY 1799` are one word that's no month. Both can be confident for
   a death in December. Trying each side of a gap would doubt them, and a few right matches too.
 - **Should more ways of writing a date be read?** These can be confident for the wrong date:
-  `M.DCC.LXXIX`, a partly worn `MDCCCXL[3]`, `DIED JUNE IN HIS 56TH YEAR`, and `TWO AND TWENTIETH`,
+  `M.DCC.LXXIX`, a partly worn `MDCCCXL[3]`, and `TWO AND TWENTIETH`,
   which is read as the 20th. `MDCC.XCIX` is read as 1700 and `1749/50` as 1749, so those can
   contradict their owners.
 - **Should a birth that the register can't check raise a doubt?** It doesn't, so a death that's
@@ -74,7 +74,7 @@ Dates
   a rarer one, such as SEPTR. One of three letters also needs a day before it, or else an earlier
   BORN or DIED and no wear straight after it.
 - MAY before a worn word is only a month straight after BORN or DIED, so `DIED 18[2] MAY H? REST`
-  has no date.
+  has no date. Straight after them it always is, even in `DIED MAY HE REST`.
 - A worn word could be a month in any spelling that a clear one may have, and a gap in it may be no
   letters at all. It's part of the name only if all its letters are. An apostrophe doesn't end it,
   and a doubtful digit does.

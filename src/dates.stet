@@ -284,6 +284,11 @@ fn Token.is_worn(self) -> Bool { @text.is_empty() }
 fn Token.is_whole(self) -> Bool { not (@may_start_earlier or @may_go_on) }
 fn Token.is_number(self) -> Bool { @text.get(0) is some(first) and first.is_digit() }
 
+// An OB that wear touches may be what's left of JACOB or ROBERT.
+fn Token.is_event_word(self) -> Bool {
+  (@text == "BORN" or is_death_word(@text)) and (@is_whole() or @text != "OB")
+}
+
 // The most letters that this may stand for, or none if there's no telling.
 fn Token.room(self, marks: [Mark]) -> Int? {
   match marks[@first].reading {
@@ -387,12 +392,15 @@ fn is_wish(tokens: [Token]) -> Bool {
 fn lone_month_at(tokens: [Token], at: Size, event: Event) -> (ClearDate, Size)? {
   (before, token, after) = (tokens[..at], tokens[at], tokens[at + 1..])
   month = try token.month()
+  is_labeled = ends_with_event_word(before)
   is_last = after.is_empty() or after[0].is_worn() or is_age_word(after[0].text)
-  is_date = if event == :either {
+  is_date = if is_labeled and token.is_whole() {
+    true
+  } else if event == :either {
     is_last and token.is_whole() and before.last()?.is_worn() == true
   } else {
     // Further on, MAY H? is more likely to begin MAY HE REST.
-    may_be_wish = token.text == "MAY" and not ends_with_event_word(before)
+    may_be_wish = token.text == "MAY" and not is_labeled
     not token.may_be_name(event) and (is_last or (begins_with_worn_word(after) and not may_be_wish))
   }
 
@@ -400,9 +408,8 @@ fn lone_month_at(tokens: [Token], at: Size, event: Event) -> (ClearDate, Size)? 
 }
 
 fn ends_with_event_word(tokens: [Token]) -> Bool {
-  last =
-    tokens.last_where(token => token.text is not "ON" | "IN" | "THIS" | "LIFE") else return false
-  last.text == "BORN" or is_death_word(last.text)
+  last = tokens.last_where(token => token.text is not "ON" | "IN" | "THIS" | "LIFE" | "AWAY")
+  last?.is_event_word() == true
 }
 
 // This passes over the clear start of a worn phrase or day, as in IN THE YE?R and TWENTY F?RST.

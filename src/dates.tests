@@ -58,6 +58,8 @@ test "a month before a worn word is a date, unless it may be a name or a wish" {
   ) == ""
 }
 
+expect found("JA?OB MAY DIED 1843") == "death _/_/1843"
+
 test "a day in words counts where one in digits would" {
   expect found(each("JUNE 1ST[2]", "JUNE FIRST[2]")) == "either 1/6/_"
   expect found(each("?1ST JUNE 1843", "?FIRST JUNE 1843", "?TWENTY-FIRST JUNE 1843"))

@@ -33,6 +33,12 @@ test "a clear Roman year contradicts an entry, though a gap touches it" {
   expect outcome("JOHN SMITH DIED{date}", [father]) == (:contradicted, [0])
 }
 
+test "a Roman year may have stops in it" {
+  expect outcome("JOHN SMITH DIED M.DCCC.XXIII", [father]) == (:contradicted, [0])
+  expect outcome("JOHN SMITH DIED MDCCC.XLIII", [father]) == (:confident, [0])
+  expect outcome("JOHN SMITH M.D. L.R.C.P. DIED 1843", [father]) == (:confident, [0])
+}
+
 test "a birth that's worn isn't taken for the death" {
   stone = each("DIED 1843 BORN ? MAY 1776", "BORN ? MAY 17[2] DIED 1843", "BORN [5] 1776")
   expect outcome("JOHN SMITH {stone}", [father]) == (:confident, [0])

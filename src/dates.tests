@@ -124,6 +124,38 @@ test "a Roman year that wear touches is read just if no other year could be what
   }
 }
 
+test "a Roman year reads the same with a stop after any of its letters" (year: u16, stops: u16) {
+  numeral = roman.write(1501 + year % 599)
+  var dotted = ""
+  for at, letter in numeral.bytes {
+    dotted.add("{Char(letter)}{if (stops >> at) & 1 == 1 { "." } else { "" }}")
+  }
+
+  for text in ["DIED <>", "DIED 3 JUNE <> AGED 9", "OB.<>\nR.I.P.", "BORN JUNE.A.D.<> [4]"] {
+    expect found(text.replace("<>", dotted)) == found(text.replace("<>", numeral))
+  }
+}
+
+test "letters that stops part are no year, unless all of them spell one" {
+  letters = each(
+    "M.D.",
+    "M.D. L.R.C.P.",
+    "M.D.L.R.C.P.",
+    "M.D.C.M.",
+    "J.M.D.L.",
+    "M.D.\nL.",
+    "M.D.,C.",
+    "M-D-C",
+    "M.M.",
+  )
+  expect years_in("JOHN SMITH {letters} DIED 1843") == [1843]
+}
+
+test "wear after a stop may hide the rest of a Roman year" {
+  expect years_in("DIED {each("MDCC.[4]", "M.DCC.?CIX", "MDCC.XC[2]", "M.DCC.(X/L)CIX")}") == []
+  expect years_in("DIED {each("MDCC.XCIX.[4]", "M.DCC.XCIX[4]", "MDCC.XCIX.AET.9")}") == [1799]
+}
+
 test "a B or a D that ends an abbreviation says nothing of the dates after it" {
   ending = each(
     "M.D.",

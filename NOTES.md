@@ -26,9 +26,8 @@ SPEC.md is a brief, so these were decided here. Most lean toward doubt over a wr
   `DIED[2]ANUARY 1799` and `DIE[2]MAY 1799` are one word that's no month. Both can be confident for
   a death in December. Trying each side of a gap would doubt them, and a few right matches too.
 - **Should more ways of writing a date be read?** These can be confident for the wrong date:
-  `M.DCC.LXXIX`, a partly worn `MDCCCXL[3]`, and `TWO AND TWENTIETH`,
-  which is read as the 20th. `MDCC.XCIX` is read as 1700 and `1749/50` as 1749, so those can
-  contradict their owners.
+  a partly worn `MDCCCXL[3]`, and `TWO AND TWENTIETH`,
+  which is read as the 20th. `1749/50` is read as 1749, so it can contradict its owner.
 - **Should a birth that the register can't check raise a doubt?** It doesn't, so a death that's
   mistaken for a birth passes for anyone who died later and has no birth or age. That happens in
   `BORN AT YORK, FELL AT SEA 1815 AG?D 20`, and in `B.A., D. 1832`, which reads like `B. A.D. 1832`.
@@ -65,7 +64,10 @@ Wordings
 
 Dates
 - A year is clear if all of it was read. A Roman one isn't if wear that touches it may hide more of
-  it, as after any ending but IV, IX or IIII, or before MM.
+  it, as after any ending but IV, IX or IIII, or before MM. Wear just after a stop touches it too.
+- Letters that only stops part are one Roman year if all of them spell one, so `M.D.L.R.C.P.` isn't.
+  That leaves out the other words of a date, and AGED, so `OB.MDCC.XCIX` is 1799. `M.M.` is only the
+  year 2000 after BORN, DIED or the like, since it's also a medal and a pair of initials.
 - A day needs its month, and no wear touching it, except after the end of 1ST or FIRST.
 - If the wear before FIRST to NINTH could be TWENTY or THIRTY, going by its letters and its width,
   the day fits those readings too. So `[6] FIRST OF MAY` fits the 1st, the 21st and the 31st. Only

@@ -45,7 +45,7 @@ pub fn find(marks: [Mark]) -> List<ClearDate> {
   claim every date in result { has_fair_other_days(marks, date) }
   claim has_every_year(marks, result)
 
-  tokens = without_fillers(with_ordinals_joined(tokens_of(marks)))
+  tokens = with_numerals_joined(marks, without_fillers(with_ordinals_joined(tokens_of(marks))))
   dates = dates_in(marks, tokens)
   List.filled_by(dates.size, index => {
     ClearDate { ..dates[index], event: event_of(dates, index, tokens, marks) }
@@ -278,6 +278,66 @@ fn without_fillers(take tokens: List<Token>) -> List<Token> {
 fn starts_with(tokens: [Token], phrase: [Text]) -> Bool {
   tokens.size >= phrase.size
     and every at in 0..phrase.size { not tokens[at].is_number() and tokens[at].text == phrase[at] }
+}
+
+// Makes one token of M.DCC.XCIX.
+fn with_numerals_joined(marks: [Mark], take tokens: List<Token>) -> List<Token> {
+  claim keeps_years(result, old tokens)
+
+  if not marks.any(mark => mark.joint == :stop) { return tokens }
+
+  var joined = List<Token>(), at: Size = 0
+  while at < tokens.size {
+    invariant at <= tokens.size and keeps_years(joined, tokens[..at])
+
+    run = dotted_run(marks, tokens[at..])
+    if numeral_of(marks, run, joined) is some(numeral) {
+      joined.push(numeral)
+    } else {
+      joined.extend(run)
+    }
+
+    at += run.size
+  }
+
+  joined
+}
+
+// The first token, and those that only stops part from it. A word such as DIED stands apart.
+fn dotted_run(marks: [Mark], tokens: [Token]) -> [Token] {
+  for at in 1..tokens.size {
+    (last, next) = (tokens[at - 1], tokens[at])
+    is_dotted = next.first == last.end + 1 and marks[last.end].joint == :stop
+    if not is_dotted or last.stands_apart() or next.stands_apart() { return tokens[..at] }
+  }
+
+  tokens
+}
+
+// One token for the run, if all of it spells a Roman year.
+fn numeral_of(marks: [Mark], run: [Token], before: [Token]) -> Token? {
+  claim if result is not none {
+    every token in run { not token.is_year() }
+  }
+
+  if run.any(token => token.is_number()) { return none }
+  text = run.map(token => token.text).join("")
+  if roman.read_year(text) is none { return none }
+
+  // Beside a name, M.M. is a medal or two initials.
+  if run.size > 1 and text == "MM" and not before.any(token => token.is_event_word()) {
+    return none
+  }
+
+  last = run[run.size - 1]
+  is_worn_after_stop =
+    marks[last.end..] is [stop, next, ..] and stop.joint == :stop and next.is_worn()
+  Token { ..run[0], text, may_go_on: last.may_go_on or is_worn_after_stop, end: last.end }
+}
+
+fn Token.stands_apart(self) -> Bool {
+  is_date_part = @is_number() or @is_ordinal() or @month() is not none
+  @is_worn() or is_date_part or @is_event_word() or is_age_word(@text)
 }
 
 fn Token.is_worn(self) -> Bool { @text.is_empty() }

@@ -14,7 +14,10 @@ pub type Reading =
 // Where something stands in the transcription. These count from 1, and `end` is the next column.
 pub data Place { line: Int, column: Int, end: Int }
 
-pub data Mark { reading: Reading, place: Place }
+// Punctuation is read as a space. But one that's just a full stop may be inside a year.
+pub type Joint = plain | stop
+
+pub data Mark { reading: Reading, place: Place, joint: Joint = :plain }
 
 // One stone's lines, from its == onward. It's kept like this until it's needed, since its marks
 // take far more room.
@@ -160,10 +163,11 @@ fn Stone.add_line(edit self, text: Str, line: Int) {
 }
 
 // Gaps that touch, as in ???, become one gap, and a run of spaces becomes one space.
-fn Stone.add(edit self, reading: Reading, place: Place) {
+fn Stone.add(edit self, reading: Reading, place: Place, joint: Joint = :plain) {
   if edit @marks.last() is some(last) {
     if merged(last.reading, reading) is some(both) {
       last.reading = both
+      last.joint = :plain
       if last.is_worn() { last.place.end = place.end }
       return
     }
@@ -171,7 +175,7 @@ fn Stone.add(edit self, reading: Reading, place: Place) {
     return
   }
 
-  @marks.push(Mark { reading, place })
+  @marks.push(Mark { reading, place, joint })
 }
 
 fn merged(first: Reading, second: Reading) -> Reading? {
@@ -201,6 +205,7 @@ fn Stone.add_notation(edit self, text: Str, line: Int, column: Int) -> Str {
     ']' | ')' => fail Mistake.unopened
     '…' | '_' => fail Mistake.bad_gap
     '.' if text.starts_with("..") => fail Mistake.bad_gap
+    '.' => @add(:clear(' '), place, :stop)
     '=' if text.starts_with("==") => fail Mistake.stray_label
     else => {
       symbols = alphabet.spell_char(char) catch _ { fail Mistake.foreign }

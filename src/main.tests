@@ -368,3 +368,53 @@ test "a month straight after DIED contradicts an entry, whatever follows it" wit
 
   expect_report(stones, expected, churchyard)
 }
+
+test "a Roman year counts if it has stops in it, or is partly worn" with scenarios {
+  stones = """
+    == One
+    NATHANIEL PEMBERTON
+    DIED M.DCC.LXXIX
+    == Two
+    NATHANIEL PEMBERTON
+    DIED MDCC.XCIX
+    == Three
+    NATHANIEL PEMBERTON M.D. L.R.C.P.
+    DIED 1799
+    == Four
+    NATHANIEL PEMBERTON
+    DIED MDCCCXL[3]
+    """
+
+  expected = """
+    == One
+    Not confident: a date contradicts the only candidate.
+      A1: Nathaniel Pemberton, died 30 December 1799, aged 55 (score 186)
+        NATHANIEL PEMBERTON DIED M DCC LXX[=c]IX
+        Contradicted: the stone clearly reads M DCC LXXIX.
+      Look again at line 3, column 6:
+        DIED M.DCC.LXXIX
+             ^^^^^^^^^^^
+        If this was read correctly, the register is wrong or the stone is someone else's.
+
+    == Two
+    Confident match.
+      A1: Nathaniel Pemberton, died 30 December 1799, aged 55 (score 226)
+        NATHANIEL PEMBERTON DIED MDCC XCIX
+
+    == Three
+    Confident match.
+      A1: Nathaniel Pemberton, died 30 December 1799, aged 55 (score 198)
+        NATHANIEL PEMBERTON M D L R C P DIED 1799
+
+    == Four
+    Not confident: the entry doesn't account for a number on the stone.
+      A1: Nathaniel Pemberton, died 30 December 1799, aged 55 (score 186)
+        NATHANIEL PEMBERTON DIED MDCCCXL[cix]
+      Look again at line 12, column 13:
+        DIED MDCCCXL[3]
+                    ^^^
+        [cix] would support the candidate.
+    """
+
+  expect_report(stones, expected, churchyard)
+}

@@ -26,7 +26,7 @@ SPEC.md is a brief, so these were decided here. Most lean toward doubt over a wr
   `DIED[2]ANUARY 1799` and `DIE[2]MAY 1799` are one word that's no month. Both can be confident for
   a death in December. Trying each side of a gap would doubt them, and a few right matches too.
 - **Should more ways of writing a date be read?** These can be confident for the wrong date:
-  a partly worn `MDCCCXL[3]`, and `TWO AND TWENTIETH`,
+  `TWO AND TWENTIETH`,
   which is read as the 20th. `1749/50` is read as 1749, so it can contradict its owner.
 - **Should a birth that the register can't check raise a doubt?** It doesn't, so a death that's
   mistaken for a birth passes for anyone who died later and has no birth or age. That happens in
@@ -108,6 +108,9 @@ Candidates
   `ERECTED IN MEMORY OF ANN BY JOHN SMITH`. A name just before ERECTED THIS is doubted too.
 - A confident match has to account for every digit outside the clear dates, except for an age that the
   register can't check.
+- A worn Roman year is accounted for if it could be the year of death, or of birth unless it follows
+  DIED or the like. Longer forms such as XXXX count, and a gap may be any number of letters or part
+  it from the next word.
 - The spot to look at is the worn one that parts the most pairs of rivals. For a lone candidate it's
   the contradicting date, the first worn month that doesn't fit, or the spot that hides most of a
   name. A confident match gets none.

@@ -59,6 +59,9 @@ part of the entry's name and could be a month, and every month that it could be 
 entry there, the match isn't confident. For this, a doubtful letter is any of its alternatives, and
 a gap is any number of letters.
 
+A worn word that begins with a clear `MDC` and could be a Roman year, such as `MDCCCXL[3]`, is a
+number that the entry has to account for, as `184?` is.
+
 ## Reading the answer
 Only what's outside brackets was clearly read. `[ohn]` is restored from the register or from common
 wording, `[...]` is unexplained, `[c/g]` is still in doubt, `E[=f]` was read as E where the wording

@@ -52,6 +52,11 @@ pub fn find(marks: [Mark]) -> List<ClearDate> {
   })
 }
 
+// Whether DIED or the like stands in these marks, with no BORN after it.
+pub fn leads_to_death(marks: [Mark]) -> Bool {
+  tokens_of(marks).last_where(token => token.is_event_word()) is some(last) and last.text != "BORN"
+}
+
 // No year in digits is overlooked, whatever stands around it.
 pub spec fn has_every_year(marks: [Mark], dates: [ClearDate]) -> Bool {
   every at in 0..marks.size {

@@ -7,6 +7,7 @@ import ./profile
 import ./register { Entry, Register }
 import ./relatives
 import ./wordings { Role }
+import ./worn_years
 
 pub table Doubt | reason: Str {
   little_read   | "too little was read"
@@ -47,7 +48,9 @@ pub fn find(
   if relatives.has_relation(marks[start..given.first]) { return :relative }
   if relatives.is_erector(marks[..given.first], start, marks[surname.end..]) { return :relative }
 
-  if has_stray_number(marks, steps, clear_dates, entry) { :stray_number } else { none }
+  is_stray = has_stray_number(marks, steps, clear_dates, entry)
+    or worn_years.has_misfit(marks, clear_dates, entry.life)
+  if is_stray { :stray_number } else { none }
 }
 
 // An opening leads up to the owner, whoever was named before it. But a worn HERE LIETH THE BODY OF

@@ -418,3 +418,33 @@ test "a Roman year counts if it has stops in it, or is partly worn" with scenari
 
   expect_report(stones, expected, churchyard)
 }
+
+test "a day such as FIVE AND TWENTIETH is read whole" with scenarios {
+  stones = """
+    == One
+    HARRIET UNDERWOOD
+    DIED THE TWO AND TWENTIETH OF SEPTEMBER 1851
+    == Two
+    HARRIET UNDERWOOD
+    DIED THE FIVE-AND-TWENTIETH OF SEPTEMBER 1851
+    """
+
+  expected = """
+    == One
+    Confident match.
+      A2: Harriet Underwood, died 22 September 1851, aged 67 (score 250)
+        HARRIET UNDERWOOD DIED THE TWO AND TWENTIETH OF SEPTEMBER 1851
+
+    == Two
+    Not confident: a date contradicts the only candidate.
+      A2: Harriet Underwood, died 22 September 1851, aged 67 (score 250)
+        HARRIET UNDERWOOD DIED THE FIVE AND TWENTIETH OF SEPTEMBER 1851
+        Contradicted: the stone clearly reads FIVE AND TWENTIETH OF SEPTEMBER 1851.
+      Look again at line 6, column 10:
+        DIED THE FIVE-AND-TWENTIETH OF SEPTEMBER 1851
+                 ^^^^^^^^^^^^^^^^^^^^^^^^^^^^^^^^^^^^
+        If this was read correctly, the register is wrong or the stone is someone else's.
+    """
+
+  expect_report(stones, expected, churchyard)
+}

@@ -171,6 +171,23 @@ test "every day is read in every style" {
   }
 }
 
+test "a day with its units first fits that day and no other" (carving: Carving) {
+  if not carving.layout.text.contains("<day>") { return }
+
+  units = "ONE TWO THREE FOUR FIVE SIX SEVEN EIGHT NINE".words().list()
+  for day in [21, 22, 23, 24, 25, 26, 27, 28, 29, 31] {
+    usual = Carving { ..carving, day, style: :words }.text()
+    for joint in [" ", "-", "\n", ""] {
+      words = [units[day % 10 - 1], "AND", if day < 30 { "TWENTIETH" } else { "THIRTIETH" }]
+      found = dates.find(stone(usual.replace(day_text(day, :words), words.join(joint))))
+      for other in 1..=31 {
+        life = Life { died: Date { year: 1799, month: carving.month, day: other } }
+        expect (day, conflicts.is_possible(found, life)) == (day, other == day)
+      }
+    }
+  }
+}
+
 test "what's left of a worn day is never held against its owner" {
   day = each(2, 13, 21, 24, 31)
   name = day_text(day, :words)

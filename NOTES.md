@@ -25,9 +25,7 @@ SPEC.md is a brief, so these were decided here. Most lean toward doubt over a wr
 - **Should a gap part a worn month from the word beside it?** By the owner's rule it doesn't, so
   `DIED[2]ANUARY 1799` and `DIE[2]MAY 1799` are one word that's no month. Both can be confident for
   a death in December. Trying each side of a gap would doubt them, and a few right matches too.
-- **Should more ways of writing a date be read?** These can be confident for the wrong date:
-  `TWO AND TWENTIETH`,
-  which is read as the 20th. `1749/50` is read as 1749, so it can contradict its owner.
+- **Should more ways of writing a date be read?** `1749/50` is read as 1749, so it can contradict its owner.
 - **Should a birth that the register can't check raise a doubt?** It doesn't, so a death that's
   mistaken for a birth passes for anyone who died later and has no birth or age. That happens in
   `BORN AT YORK, FELL AT SEA 1815 AG?D 20`, and in `B.A., D. 1832`, which reads like `B. A.D. 1832`.
@@ -90,8 +88,8 @@ Dates
   after the date.
 - A day between two months belongs to the second, unless that's the MAY of MAY SHE REST or the like.
   A month between two days takes the second if a year follows, and otherwise the first.
-- A day in words is read even where it ends a longer number, so TWO AND TWENTIETH is the 20th. It's
-  never taken for an age.
+- A day in words is never taken for an age. It's read even where it ends a longer number that's worn
+  or is no day, so `F?VE AND TWENTIETH` is the 20th.
 - 3.4.1843 fits both March and April.
 - `died` is the day of death. If a register gives the burial, give only its month or year.
 

@@ -236,25 +236,35 @@ spec fn Token.has_digits(self, marks: [Mark], start: Int, end: Int) -> Bool {
     and every k in 0..@text.size { digit_at(marks, start + k) == Int(@text[k]) - 48 }
 }
 
-// Makes one token of TWENTY and FIRST.
+// Makes one token of TWENTY FIRST, or of ONE AND TWENTIETH.
 fn with_ordinals_joined(take tokens: List<Token>) -> List<Token> {
   claim keeps_years(result, old tokens)
 
   var joined = List<Token>()
   joined.reserve(tokens.size)
   for token in take tokens {
-    if edit joined.last() is some(last)
-        and not (last.is_worn() or last.is_number())
-        and token.is_ordinal()
-        and ordinals.read(last.text + token.text) is not none {
-      last.text += token.text
-      last.end = token.end
+    if token.is_ordinal() and ordinal_ending(joined, token) is some((first, ordinal)) {
+      joined.truncate(first)
+      joined.push(ordinal)
     } else {
       joined.push(token)
     }
   }
 
   joined
+}
+
+// The longer ordinal that this one ends, and where it starts among the tokens before it.
+fn ordinal_ending(before: [Token], last: Token) -> (Size, Token)? {
+  claim if result is some((first, _)) {
+    every token in before[first..] { not token.is_year() }
+  }
+
+  first = try Size.of(before.size - if before.last()?.text == "AND" { 2 } else { 1 })
+  if before[first..].any(token => token.is_worn() or token.is_number()) { return none }
+  text = before[first..].map(token => token.text).join("") + last.text
+  if ordinals.read(text) is none { return none }
+  (first, Token { ..before[first], text, end: last.end })
 }
 
 fn without_fillers(take tokens: List<Token>) -> List<Token> {

@@ -1,4 +1,4 @@
-// Days that are written out, such as FIRST and TWENTY-SECOND.
+// Days that are written out, such as FIRST, TWENTY-SECOND and TWO AND TWENTIETH.
 import ./inscription { Mark }
 
 const simple = """
@@ -6,6 +6,7 @@ const simple = """
   FOURTEENTH FIFTEENTH SIXTEENTH SEVENTEENTH EIGHTEENTH NINETEENTH TWENTIETH
   """
 
+const units = "ONE TWO THREE FOUR FIVE SIX SEVEN EIGHT NINE"
 const tens: [(Str, Int); 2] = [("TWENTY", 20), ("THIRTY", 30)]
 
 // Each ordinal, as one word. They go up to THIRTYNINTH, so that THIRTY-SECOND isn't taken for
@@ -15,6 +16,8 @@ const numbers: Map<Text, Int> = all_numbers()
 fn all_numbers() -> Map<Text, Int> {
   var all = Map<Text, Int>()
   all["THIRTIETH"] = 30
+  all["ONEANDTHIRTIETH"] = 31
+  for index, unit in units.words().list() { all["{unit}ANDTWENTIETH"] = 21 + index }
   for index, word in simple.words().list() {
     all[word] = index + 1
     if index >= 9 { continue }

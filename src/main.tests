@@ -448,3 +448,36 @@ test "a day such as FIVE AND TWENTIETH is read whole" with scenarios {
 
   expect_report(stones, expected, churchyard)
 }
+
+test "a birth that the register can't check raises a doubt" with scenarios {
+  stones = """
+    == One
+    WALTER THACKERAY B.A., D. 1832
+    == Two
+    WALTER THACKERAY
+    B. 1790 D. 1860
+    == Three
+    WALTER THACKERAY
+    BORN 1790
+    DIED [4]
+    """
+
+  expected = """
+    == One
+    Not confident: the entry doesn't account for a number on the stone.
+      A5: Walter Thackeray, died 5 May 1860 (score 120)
+        WALTER THACKERAY B A D 1832
+
+    == Two
+    Confident match.
+      A5: Walter Thackeray, died 5 May 1860 (score 147)
+        WALTER THACKERAY B 1790 D 1860
+
+    == Three
+    Confident match.
+      A5: Walter Thackeray, died 5 May 1860 (score 169)
+        WALTER THACKERAY BORN 1790 DIED [...]
+    """
+
+  expect_report(stones, expected, churchyard)
+}

@@ -457,3 +457,31 @@ test "a stone's only date has to be the death, if BORN may not be about it" (
   expect conflicts.is_possible(found, Life { died: own, age: 55 })
   expect not conflicts.is_possible(found, Life { died: Date { ..own, year: 1800 } })
 }
+
+// Words before a date that may get it taken for a birth, rightly or not.
+table Lead  | text: Str                   | is_sure: Bool {
+  born      | "BORN"                      | true
+  born_in   | "BORN IN"                   | true
+  born_on   | "BORN ON THE"               | true
+  initial   | "B."                        | false
+  degree    | "B.A., D."                  | false
+  fell      | "BORN AT YORK, FELL AT SEA" | false
+  osborn    | "[2]BORN"                   | false
+  worn      | "BORN [2]"                  | false
+  unlabeled | ""                          | false
+}
+
+test "with no birth or age to go by, another year needs the death's beside it, or BORN before it" (
+  carving: Carving,
+  lead: Lead,
+) {
+  if not carving.layout.text.contains("<year>") { return }
+
+  register = samples.register_of(["Nathaniel,Pemberton,,1860-05-05,"])
+  for rest in ["AG?D", "DIED 18[2]", "DIED 5 MAY", "DIED 1860", "D. MDCCCLX"] {
+    text = "NATHANIEL PEMBERTON {lead.text} {carving.text()} {rest}"
+    is_confident = samples.finding(samples.marks(text), register).verdict == :confident
+    has_death_year = rest is "DIED 1860" | "D. MDCCCLX"
+    expect (text, is_confident) == (text, lead.is_sure or has_death_year)
+  }
+}

@@ -26,10 +26,6 @@ SPEC.md is a brief, so these were decided here. Most lean toward doubt over a wr
   `DIED[2]ANUARY 1799` and `DIE[2]MAY 1799` are one word that's no month. Both can be confident for
   a death in December. Trying each side of a gap would doubt them, and a few right matches too.
 - **Should more ways of writing a date be read?** `1749/50` is read as 1749, so it can contradict its owner.
-- **Should a birth that the register can't check raise a doubt?** It doesn't, so a death that's
-  mistaken for a birth passes for anyone who died later and has no birth or age. That happens in
-  `BORN AT YORK, FELL AT SEA 1815 AG?D 20`, and in `B.A., D. 1832`, which reads like `B. A.D. 1832`.
-  The other way round, `BO?N 1790` at a stone's end is taken for a death.
 - **Is May a surname or a month?** A surname such as May or March is taken for a month if a year or
   a day follows it, directly or after words that are passed over. So ANN MAY A.D. 1843 and ANN MAY
   THIRD DAUGHTER can contradict Ann May's own entry. So can a worn wish beside a worn date, as in
@@ -106,6 +102,9 @@ Candidates
   `ERECTED IN MEMORY OF ANN BY JOHN SMITH`. A name just before ERECTED THIS is doubted too.
 - A confident match has to account for every digit outside the clear dates, except for an age that the
   register can't check.
+- If the register has no birth or age, and no clear year is the death's, a year that's taken for a
+  birth isn't accounted for. That's unless its date comes straight after the whole word BORN, with
+  or without IN or ON. A worn part comes between, so `BORN ? MAY 1790` is doubted.
 - A worn Roman year is accounted for if it could be the year of death, or of birth unless it follows
   DIED or the like. Longer forms such as XXXX count, and a gap may be any number of letters or part
   it from the next word.

@@ -478,7 +478,7 @@ test "with no birth or age to go by, another year needs the death's beside it, o
   if not carving.layout.text.contains("<year>") { return }
 
   register = samples.register_of(["Nathaniel,Pemberton,,1860-05-05,"])
-  for rest in ["AG?D", "DIED 18[2]", "DIED 5 MAY", "DIED 1860", "D. MDCCCLX"] {
+  for rest in ["AG?D", "DIED [4]", "DIED 5 MAY", "DIED 1860", "D. MDCCCLX"] {
     text = "NATHANIEL PEMBERTON {lead.text} {carving.text()} {rest}"
     is_confident = samples.finding(samples.marks(text), register).verdict == :confident
     has_death_year = rest is "DIED 1860" | "D. MDCCCLX"

@@ -15,6 +15,7 @@ pub data ClearDate {
   year: Int? = none,
   can_swap: Bool = false,  // 3.4.1843 may be in March or in April.
   event: Event = :either,
+  follows_born: Bool = false,  // Nothing but IN or ON parts it from the whole word BORN.
   first: Size = 0,
   end: Size = 0,
 }
@@ -137,6 +138,7 @@ fn dates_in(marks: [Mark], tokens: [Token]) -> List<ClearDate> {
         ..date,
         other_days: other_days(marks, tokens[at], date),
         event,
+        follows_born: ends_with_born(tokens[..at]),
         first: tokens[at].first,
         end: tokens[at + size - 1].end,
       })
@@ -485,6 +487,11 @@ fn lone_month_at(tokens: [Token], at: Size, event: Event) -> (ClearDate, Size)? 
 fn ends_with_event_word(tokens: [Token]) -> Bool {
   last = tokens.last_where(token => token.text is not "ON" | "IN" | "THIS" | "LIFE" | "AWAY")
   last?.is_event_word() == true
+}
+
+fn ends_with_born(tokens: [Token]) -> Bool {
+  last = tokens.last_where(token => token.text is not "ON" | "IN") else return false
+  last.text == "BORN" and last.is_whole()
 }
 
 // This passes over the clear start of a worn phrase or day, as in IN THE YE?R and TWENTY F?RST.

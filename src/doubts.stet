@@ -4,7 +4,7 @@ import ./align { Alignment, Step }
 import ./dates { ClearDate }
 import ./inscription { Mark, outline }
 import ./profile
-import ./register { Entry, Register }
+import ./register { Entry, Life, Register }
 import ./relatives
 import ./wordings { Role }
 import ./worn_years
@@ -50,6 +50,7 @@ pub fn find(
 
   is_stray = has_stray_number(marks, steps, clear_dates, entry)
     or worn_years.has_misfit(marks, clear_dates, entry.life)
+    or has_unchecked_birth(clear_dates, entry.life)
   if is_stray { :stray_number } else { none }
 }
 
@@ -141,4 +142,14 @@ fn has_stray_number(
   }
 
   false
+}
+
+// Any earlier year passes as a birth if the register has neither an age nor a birth. But it may be
+// someone else's death, as in B.A., D. 1832.
+fn has_unchecked_birth(clear_dates: [ClearDate], life: Life) -> Bool {
+  life.birth_years() is none
+    and not clear_dates.any(date => date.year == life.died.year)
+    and clear_dates.any(
+      date => date.event == :birth and date.year is not none and not date.follows_born
+    )
 }

@@ -64,6 +64,14 @@ pub fn judge(
 
   claim heeds_dates(result, dates.find(marks), register)
 
+  // With no birth or age to go by, a year only passes beside the death's, or straight after BORN.
+  claim if result.verdict == :confident {
+    life = register.life(result.candidates[0].index)
+    life.birth_years() is not none
+      or (any date in clear_dates { date.year == life.died.year })
+      or every date in clear_dates { date.year is none or date.follows_born }
+  }
+
   // No other match is close to a confident one.
   claim if result.verdict == :confident {
     every other in matches {

@@ -481,3 +481,56 @@ test "a birth that the register can't check raises a doubt" with scenarios {
 
   expect_report(stones, expected, churchyard)
 }
+
+test "a surname that spells a month isn't held against its bearer" with scenarios {
+  stones = """
+    == One
+    ELIZABETH MARCH 1843
+    == Two
+    ELIZABETH MARCH 1841
+    == Three
+    ELIZABETH MARCH
+    DIED MARCH 1843
+    == Four
+    HARRIET UNDERWOOD MARCH 1851
+    """
+
+  expected = """
+    == One
+    Confident match.
+      A4: Elizabeth March, died 2 August 1843, aged 70 (score 143)
+        ELIZABETH MARCH 1843
+
+    == Two
+    Not confident: a date contradicts the only candidate.
+      A4: Elizabeth March, died 2 August 1843, aged 70 (score 123)
+        ELIZABETH MARCH 1841[=3]
+        Contradicted: the stone clearly reads 1841.
+      Look again at line 4, column 17:
+        ELIZABETH MARCH 1841
+                        ^^^^
+        If this was read correctly, the register is wrong or the stone is someone else's.
+
+    == Three
+    Not confident: a date contradicts the only candidate.
+      A4: Elizabeth March, died 2 August 1843, aged 70 (score 166)
+        ELIZABETH MARCH DIED MARCH 1843
+        Contradicted: the stone clearly reads MARCH 1843.
+      Look again at line 7, column 6:
+        DIED MARCH 1843
+             ^^^^^^^^^^
+        If this was read correctly, the register is wrong or the stone is someone else's.
+
+    == Four
+    Not confident: a date contradicts the only candidate.
+      A2: Harriet Underwood, died 22 September 1851, aged 67 (score 155)
+        HARRIET UNDERWOOD MARCH 1851
+        Contradicted: the stone clearly reads MARCH 1851.
+      Look again at line 9, column 19:
+        HARRIET UNDERWOOD MARCH 1851
+                          ^^^^^^^^^^
+        If this was read correctly, the register is wrong or the stone is someone else's.
+    """
+
+  expect_report(stones, expected, churchyard)
+}

@@ -26,10 +26,6 @@ SPEC.md is a brief, so these were decided here. Most lean toward doubt over a wr
   `DIED[2]ANUARY 1799` and `DIE[2]MAY 1799` are one word that's no month. Both can be confident for
   a death in December. Trying each side of a gap would doubt them, and a few right matches too.
 - **Should more ways of writing a date be read?** `1749/50` is read as 1749, so it can contradict its owner.
-- **Is May a surname or a month?** A surname such as May or March is taken for a month if a year or
-  a day follows it, directly or after words that are passed over. So ANN MAY A.D. 1843 and ANN MAY
-  THIRD DAUGHTER can contradict Ann May's own entry. So can a worn wish beside a worn date, as in
-  `DIED 19 AUGUST 18[2] MAY [2] REST`.
 - **Which languages?** Wordings are English, and letters are Latin. A name in another script is
   refused, and not silently dropped.
 
@@ -71,6 +67,9 @@ Dates
   BORN or DIED and no wear straight after it.
 - MAY before a worn word is only a month straight after BORN or DIED, so `DIED 18[2] MAY H? REST`
   has no date. Straight after them it always is, even in `DIED MAY HE REST`.
+- A surname such as March is no month for its bearer, by README.md's rule. It is one if the alignment
+  finds the surname in an earlier, worn word, as in `ANN MAR?H MARCH 1843`. A B or a D just before
+  it means BORN or DIED, unless it's one of the entry's initials.
 - A worn word could be a month in any spelling that a clear one may have, and a gap in it may be no
   letters at all. It's part of the name only if all its letters are. An apostrophe doesn't end it,
   and a doubtful digit does.

@@ -3,6 +3,7 @@ import parallel
 import ./bounds { Bounds }
 import ./conflicts
 import ./dates { ClearDate }
+import ./stone_dates { StoneDates }
 import ./lexicon { Field, Lexicon }
 import ./register { Register }
 import ./sieve { Shortfalls, Sieve, gain_of, gains_of }
@@ -45,26 +46,26 @@ pub spec fn Catalog.bound(self, bounds: Bounds, index: Int) -> Int {
 const ruled_out: i16 = -1000
 
 // Most of the entries that these dates contradict can be told by their keys alone.
-pub fn Catalog.sift(self, bounds: Bounds, clear_dates: [ClearDate]) -> Shortfalls {
+pub fn Catalog.sift(self, bounds: Bounds, stone_dates: StoneDates) -> Shortfalls {
   claim @sieve.fits(result)
 
   // An entry that the dates allow keeps its whole bound.
   claim every index in 0..@register.rows.size {
-    if conflicts.allows(clear_dates, @register, index) {
+    if conflicts.allows(stone_dates, @register, index) {
       @sieve.ceiling(result, index) >= @bound(bounds, index)
     }
   }
 
-  if clear_dates.is_empty() { return @sieve.shortfalls(bounds.common, bounds.by_key) }
+  if stone_dates.is_empty() { return @sieve.shortfalls(bounds.common, bounds.by_key) }
 
   var by_key = copy bounds.by_key
-  rule_out_years(@lexicon, clear_dates, edit by_key[Int(Field.death_year)])
-  rule_out_days(@lexicon, clear_dates, edit by_key[Int(Field.death_day)])
+  rule_out_years(@lexicon, stone_dates, edit by_key[Int(Field.death_year)])
+  rule_out_days(@lexicon, stone_dates, edit by_key[Int(Field.death_day)])
 
   // An entry that has a key which was ruled out is contradicted, by the claims on `contradicts`.
   spec count = Int(Field.stock)
   prove every index, row in @register.rows {
-    if conflicts.allows(clear_dates, @register, index) {
+    if conflicts.allows(stone_dates, @register, index) {
       gains_of(by_key, @lexicon.keys_of(row), count)
         == gains_of(bounds.by_key, @lexicon.keys_of(row), count)
     }
@@ -73,27 +74,29 @@ pub fn Catalog.sift(self, bounds: Bounds, clear_dates: [ClearDate]) -> Shortfall
   @sieve.shortfalls(bounds.common, by_key)
 }
 
-fn rule_out_years(lexicon: Lexicon, clear_dates: [ClearDate], edit gains: [i16]) {
+fn rule_out_years(lexicon: Lexicon, stone_dates: StoneDates, edit gains: [i16]) {
   claim every key in 0..gains.size {
     gains[key] == (old gains)[key]
       or (lexicon.death_years.values.get(key) is some(year)
-        and any date in clear_dates { conflicts.rules_out_year(date, year) })
+        and stone_dates.always_have(date => conflicts.rules_out_year(date, year)))
   }
 
   for key, year in lexicon.death_years.values {
-    if clear_dates.any(date => conflicts.rules_out_year(date, year)) { gains[key] = ruled_out }
+    if stone_dates.always_have(date => conflicts.rules_out_year(date, year)) {
+      gains[key] = ruled_out
+    }
   }
 }
 
-fn rule_out_days(lexicon: Lexicon, clear_dates: [ClearDate], edit gains: [i16]) {
+fn rule_out_days(lexicon: Lexicon, stone_dates: StoneDates, edit gains: [i16]) {
   claim every key in 0..gains.size {
     gains[key] == (old gains)[key]
       or (lexicon.days.values.get(key) is some(value)
-        and any date in clear_dates { rules_out_day(date, value) })
+        and stone_dates.always_have(date => rules_out_day(date, value)))
   }
 
   for key, value in lexicon.days.values {
-    if clear_dates.any(date => rules_out_day(date, value)) { gains[key] = ruled_out }
+    if stone_dates.always_have(date => rules_out_day(date, value)) { gains[key] = ruled_out }
   }
 }
 

@@ -2,15 +2,20 @@
 import ./dates { ClearDate }
 import ./inscription { Mark }
 import ./register { Date, Life, Register, Row }
+import ./stone_dates { StoneDates }
 
 pub fn is_possible(clear_dates: [ClearDate], life: Life) -> Bool {
   not clear_dates.any(date => contradicts(date, life))
 }
 
-// Whether this is an entry of the register, which none of these dates contradicts.
-pub spec fn allows(clear_dates: [ClearDate], register: Register, index: Int) -> Bool {
-  0 <= index < register.rows.size
-    and every date in clear_dates { not contradicts(date, register.life(index)) }
+// Whether this is an entry of the register, which none of the stone's dates contradicts.
+pub spec fn allows(stone_dates: StoneDates, register: Register, index: Int) -> Bool {
+  if not (0 <= index < register.rows.size) { return false }
+  if stone_dates.is_empty() { return true }
+  stone_dates.for_entry(register, index) returns _
+    and every date in stone_dates.for_entry(register, index) {
+      not contradicts(date, register.life(index))
+    }
 }
 
 // This goes by the marks and the row alone, however dates are found and compared. No year in digits
@@ -26,11 +31,11 @@ pub spec fn has_no_wrong_year(marks: [Mark], row: Row) -> Bool {
 
 pub proof fn allows_no_wrong_year(
   marks: [Mark],
-  clear_dates: [ClearDate],
+  stone_dates: StoneDates,
   register: Register,
   index: Int,
 ) {
-  require dates.has_every_year(marks, clear_dates), allows(clear_dates, register, index)
+  require stone_dates.have_every_year(marks), allows(stone_dates, register, index)
   claim has_no_wrong_year(marks, register.rows[index])
 }
 

@@ -1,5 +1,6 @@
 // Finds the dates that were read clearly on a stone. This doesn't use any alignment, since an
 // alignment is free to pass over a date that doesn't suit it.
+import ./alphabet { Symbol }
 import ./inscription { Mark }
 import ./months
 import ./ordinals
@@ -20,9 +21,20 @@ pub data ClearDate {
   end: Size = 0,
 }
 
+// A word that begins a date as its month, but is the surname of anyone who has that name. If a B or
+// a D stands just before it, that has to be one of their initials too.
+pub data Surname { letters: List<Symbol>, first: Size, initial: u8? }
+
 // A run of clear letters, a run of clear digits, or a worn mark, which has no text.
 // Where wear touches it, it may be part of something longer.
-data Token { text: Text, may_start_earlier: Bool, may_go_on: Bool, first: Size, end: Size }
+data Token {
+  text: Text,
+  may_start_earlier: Bool,
+  may_go_on: Bool,
+  is_surname: Bool = false,
+  first: Size,
+  end: Size,
+}
 
 // These are passed over. Phrases are written without their fillers, and tried in order.
 fn is_filler(word: Str) -> Bool {
@@ -42,15 +54,56 @@ fn is_age_word(word: Str) -> Bool { word is "AGED" | "AGE" | "AET" }
 
 const wish_words = "HE SHE THEY HIS HER THEIR GOD LORD"
 
-pub fn find(marks: [Mark]) -> List<ClearDate> {
+// A word that starts at the mark `surname_at` is no month.
+pub fn find(marks: [Mark], surname_at: Size? = none) -> List<ClearDate> {
   claim every date in result { has_fair_other_days(marks, date) }
   claim has_every_year(marks, result)
 
-  tokens = with_numerals_joined(marks, without_fillers(with_ordinals_joined(tokens_of(marks))))
+  var tokens = joined_tokens(marks)
+  if edit tokens.first_where(token => token.first == surname_at) is some(name) {
+    name.is_surname = true
+  }
+
   dates = dates_in(marks, tokens)
   List.filled_by(dates.size, index => {
     ClearDate { ..dates[index], event: event_of(dates, index, tokens, marks) }
   })
+}
+
+fn joined_tokens(marks: [Mark]) -> List<Token> {
+  with_numerals_joined(marks, without_fillers(with_ordinals_joined(tokens_of(marks))))
+}
+
+// Only the first of each word can be a surname, and none that comes after BORN, DIED or the like.
+// One that has a day before it doesn't begin its date.
+pub fn possible_surnames(marks: [Mark], found: [ClearDate]) -> List<Surname> {
+  var surnames = List<Surname>()
+  if not found.any(date => date.month is not none and not marks[date.first].is_digit()) {
+    return surnames
+  }
+
+  tokens = joined_tokens(marks)
+  for at, token in tokens {
+    initial: u8? = if at > 0 and is_event_letter(marks, tokens, at - 1, :either) {
+      tokens[at - 1].text[0]
+    } else {
+      none
+    }
+
+    if token.month() is not none
+        and not tokens[..at].any(earlier => earlier.text == token.text)
+        and found.any(date => date.first == token.first) {
+      surnames.push(Surname {
+        letters: alphabet.symbols_of(token.text),
+        first: token.first,
+        initial,
+      })
+    }
+
+    if token.is_event_word() or initial is not none { break }
+  }
+
+  surnames
 }
 
 // Whether DIED or the like stands in these marks, with no BORN after it.
@@ -392,6 +445,7 @@ fn Token.day(self) -> Int? {
 fn Token.month(self) -> Int? {
   claim if @is_year() { result is none }
 
+  if @is_surname { return none }
   month = try months.read(@text)
   if @is_whole() or months.is_usual(@text) { month } else { none }
 }
@@ -510,17 +564,21 @@ fn event_after(marks: [Mark], tokens: [Token], at: Size, event: Event) -> Event 
   if token.text == "BORN" { return :birth }
   if is_death_word(token.text) { return :death }
 
-  // B and D may also be initials, so a date has to follow.
-  if token.text is "B" | "D"
-      and token.is_whole()
-      and not ends_abbreviation(marks, tokens, at)
-      and at + 1 < tokens.size
-      and date_at(tokens, at + 1, event) is not none {
+  if is_event_letter(marks, tokens, at, event) {
     return if token.text == "B" { :birth } else { :death }
   }
 
   // The birth ends with its year, even if that's worn.
   if event == :birth and begins_with_worn_year(tokens[at..]) { :either } else { event }
+}
+
+// B and D may also be initials, so a date has to follow.
+fn is_event_letter(marks: [Mark], tokens: [Token], at: Size, event: Event) -> Bool {
+  tokens[at].text is "B" | "D"
+    and tokens[at].is_whole()
+    and not ends_abbreviation(marks, tokens, at)
+    and at + 1 < tokens.size
+    and date_at(tokens, at + 1, event) is not none
 }
 
 // Whether this letter goes with what's before it, as in M.D., LL.B., a worn ?.D. and 3D for 3RD.

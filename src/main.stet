@@ -5,7 +5,6 @@ import io
 import parallel
 import system
 import ./catalog { Catalog }
-import ./dates
 import ./desk { Desk, Jobs }
 import ./inscription { Stone, Transcript }
 import ./profile { Profile }
@@ -13,6 +12,7 @@ import ./register { Register }
 import ./report
 import ./scorer { Inquiry }
 import ./search { Searcher }
+import ./stone_dates { StoneDates }
 import ./verdict { Finding, Margin }
 
 // A core takes this many stones at a time.
@@ -95,12 +95,12 @@ fn report_on(
 ) -> List<u8> {
   claim any finding: Finding {
     report.is_report(result, stone, catalog.register, finding)
-      and verdict.heeds_dates(finding, dates.find(stone.marks), catalog.register)
+      and verdict.heeds_dates(finding, StoneDates.of(stone.marks), catalog.register)
       and verdict.heeds_years(finding, stone.marks, catalog.register)
       and if searcher.scorer.is_sound {
         search.is_complete(
           Inquiry { catalog, stone: Profile.of(stone.marks) },
-          dates.find(stone.marks),
+          StoneDates.of(stone.marks),
           margin,
           finding,
         )

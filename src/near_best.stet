@@ -6,7 +6,7 @@
 import ./batch { Pace }
 import ./conflicts
 import ./course { Course }
-import ./dates { ClearDate }
+import ./stone_dates { StoneDates, no_dates }
 import ./lanes { lanes }
 import ./relay { Finisher }
 import ./scorer { Inquiry, Scorer, has_finished, has_true_bounds }
@@ -26,15 +26,15 @@ pub data Thresholds {
 
 pub data Query {
   inquiry: Inquiry,
-  clear_dates: [ClearDate],  // An entry that one of these contradicts is left out.
-  least: Int,                // Nobody is shown unless someone has this score.
+  stone_dates: read StoneDates,  // An entry that one of these contradicts is left out.
+  least: Int,                    // Nobody is shown unless someone has this score.
   margin: Margin,
   thresholds: Thresholds,
 }
 
 pub spec fn Query.size(self) -> Int { @inquiry.size() }
-pub spec fn Query.allows(self, index: Int) -> Bool { @inquiry.allows(@clear_dates, index) }
-pub spec fn Query.undated(self) -> Query { Query { ..self, clear_dates: [] } }
+pub spec fn Query.allows(self, index: Int) -> Bool { @inquiry.allows(@stone_dates, index) }
+pub spec fn Query.undated(self) -> Query { Query { ..self, stone_dates: no_dates } }
 
 // The highest score of any entry that's allowed, or `least` if that's higher.
 pub spec fn Query.top(self) -> Int {
@@ -156,7 +156,8 @@ spec fn Query.is_oversized(self, index: Int) -> Bool {
 pub fn Query.is_possible(self, index: Size) -> Bool {
   claim result == @allows(index)
 
-  conflicts.is_possible(@clear_dates, @inquiry.catalog.register.life(index))
+  register = @inquiry.catalog.register
+  conflicts.is_possible(@stone_dates.for_entry(register, index), register.life(index))
 }
 
 // Returns the first value for `best`.
@@ -212,7 +213,7 @@ fn sift(query: Query, course: Course) -> Shortfalls {
   claim query.inquiry.catalog.sieve.fits(result)
   claim if has_true_bounds(query.inquiry, course) { query.is_bounded_by(result) }
 
-  query.inquiry.catalog.sift(course.bounds, query.clear_dates)
+  query.inquiry.catalog.sift(course.bounds, query.stone_dates)
 }
 
 // Returns the entries that are worth aligning in full.
@@ -288,7 +289,7 @@ fn pick(query: Query, shortfalls: Shortfalls, low: Int, high: Int, edit waiting:
 
   catalog = query.inquiry.catalog
   catalog.sieve.pick(shortfalls, low, high, edit waiting)
-  if not query.clear_dates.is_empty() or not catalog.oversized.is_empty() {
+  if not query.stone_dates.is_empty() or not catalog.oversized.is_empty() {
     waiting.retain(index => query.is_possible(index) and not catalog.oversized.has(index))
   }
 }

@@ -6,7 +6,7 @@ import ./batch { Batch, Pace }
 import ./catalog { Catalog }
 import ./conflicts
 import ./course { Course, Runner }
-import ./dates { ClearDate }
+import ./stone_dates { StoneDates }
 import ./lanes { Aligner, Row, lanes, unused_costs }
 import ./profile { Profile }
 import ./relay { Finisher, Race, Relay }
@@ -17,8 +17,8 @@ pub data Inquiry { catalog: read Catalog, stone: read Profile }
 
 pub spec fn Inquiry.size(self) -> Int { @catalog.register.rows.size }
 
-pub spec fn Inquiry.allows(self, clear_dates: [ClearDate], index: Int) -> Bool {
-  conflicts.allows(clear_dates, @catalog.register, index)
+pub spec fn Inquiry.allows(self, stone_dates: StoneDates, index: Int) -> Bool {
+  conflicts.allows(stone_dates, @catalog.register, index)
 }
 
 pub fn Inquiry.plain_score(self, index: Size) -> Int {

@@ -4,7 +4,7 @@ part proofs/search
 import ./catalog { Catalog }
 import ./conflicts
 import ./course { Course }
-import ./dates { ClearDate }
+import ./stone_dates { StoneDates, no_dates }
 import ./inscription { Mark }
 import ./near_best { Query, Thresholds, are_true, has_entry }
 import ./profile { Profile }
@@ -27,10 +27,10 @@ pub fn Searcher.finding(
   margin: Margin,
   rescored: Size,
 ) -> Finding {
-  claim verdict.heeds_dates(result, dates.find(marks), catalog.register)
+  claim verdict.heeds_dates(result, StoneDates.of(marks), catalog.register)
   claim verdict.heeds_years(result, marks, catalog.register)
   claim if @scorer.is_sound {
-    is_complete(Inquiry { catalog, stone: Profile.of(marks) }, dates.find(marks), margin, result)
+    is_complete(Inquiry { catalog, stone: Profile.of(marks) }, StoneDates.of(marks), margin, result)
   }
 
   // This holds because it's checked on every call.
@@ -48,13 +48,13 @@ pub fn Searcher.finding(
 // What a finding has to show, going by the true score of every entry in the register.
 pub spec fn is_complete(
   inquiry: Inquiry,
-  clear_dates: [ClearDate],
+  stone_dates: StoneDates,
   margin: Int,
   finding: Finding,
 ) -> Bool {
   has_true_scores(inquiry, finding)
-    and shows_best(inquiry, [], margin, finding)
-    and shows_best(inquiry, clear_dates, margin, finding)
+    and shows_best(inquiry, no_dates, margin, finding)
+    and shows_best(inquiry, stone_dates, margin, finding)
     and has_no_rival_if_confident(inquiry, margin, finding)
 }
 
@@ -68,16 +68,16 @@ pub spec fn has_true_scores(inquiry: Inquiry, finding: Finding) -> Bool {
 // margin of all the others is shown.
 pub spec fn shows_best(
   inquiry: Inquiry,
-  clear_dates: [ClearDate],
+  stone_dates: StoneDates,
   margin: Int,
   finding: Finding,
 ) -> Bool {
   if any index in 0..inquiry.size() {
-    inquiry.allows(clear_dates, index) and inquiry.score(index) >= inquiry.base() + points_to_name
+    inquiry.allows(stone_dates, index) and inquiry.score(index) >= inquiry.base() + points_to_name
   } {
     every index in 0..inquiry.size() {
-      if inquiry.allows(clear_dates, index) and every other in 0..inquiry.size() {
-        if inquiry.allows(clear_dates, other) {
+      if inquiry.allows(stone_dates, index) and every other in 0..inquiry.size() {
+        if inquiry.allows(stone_dates, other) {
           inquiry.score(other) - inquiry.score(index) <= margin
         }
       } {
@@ -101,24 +101,24 @@ fn Searcher.unchecked_finding(
   marks: [Mark],
   margin: Margin,
 ) -> Finding {
-  claim verdict.heeds_dates(result, dates.find(marks), inquiry.catalog.register)
+  claim verdict.heeds_dates(result, StoneDates.of(marks), inquiry.catalog.register)
   claim verdict.heeds_years(result, marks, inquiry.catalog.register)
-  claim if @scorer.is_sound { is_complete(inquiry, dates.find(marks), margin, result) }
+  claim if @scorer.is_sound { is_complete(inquiry, StoneDates.of(marks), margin, result) }
 
   var course = @scorer.begin(inquiry)
   base = course.stock.score()
-  clear_dates = dates.find(marks)
+  stone_dates = StoneDates.of(marks)
   least = base + points_to_name
-  query = Query { inquiry, clear_dates, least, margin, thresholds: @thresholds }
+  query = Query { inquiry, stone_dates, least, margin, thresholds: @thresholds }
   found = matches(query, edit course, edit @scorer)
-  finding = verdict.judge(marks, clear_dates, inquiry.catalog.register, base, found, margin)
+  finding = verdict.judge(marks, stone_dates, inquiry.catalog.register, base, found, margin)
 
   // Every year is among the dates, and a wrong one contradicts.
   prove verdict.heeds_years(finding, marks, inquiry.catalog.register) by {
     if finding.verdict == :confident {
       conflicts.allows_no_wrong_year(
         marks,
-        clear_dates,
+        stone_dates,
         inquiry.catalog.register,
         finding.candidates[0].index,
       )
@@ -126,12 +126,12 @@ fn Searcher.unchecked_finding(
   }
 
   spec undated = query.undated()
-  prove if @scorer.is_sound { shows_best(inquiry, [], margin, finding) } by {
+  prove if @scorer.is_sound { shows_best(inquiry, no_dates, margin, finding) } by {
     prove every index in 0..inquiry.size() { undated.allows(index) }
     shows_what_is_wanted(undated, found, finding)
   }
 
-  prove if @scorer.is_sound { shows_best(inquiry, clear_dates, margin, finding) } by {
+  prove if @scorer.is_sound { shows_best(inquiry, stone_dates, margin, finding) } by {
     shows_what_is_wanted(query, found, finding)
   }
 
@@ -151,7 +151,7 @@ fn matches(query: Query, edit course: Course, edit scorer: Scorer) -> List<Match
     query.undated().is_met_by(result) and query.is_met_by(result)
   }
 
-  undated = Query { ..query, clear_dates: [] }
+  undated = Query { ..query, stone_dates: no_dates }
   prove every index in 0..query.size() { undated.allows(index) }
   var found = near_best.find(undated, edit course, edit scorer)
   if found.max_by(entry => entry.alignment.score) is some(best)

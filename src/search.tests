@@ -14,7 +14,7 @@ fn plain_finding(marks: [Mark], register: Register, margin: Margin) -> Finding {
     alignment: Frozen.of(align.trace_best(stone, Wordings.of(register.entry(index)))),
   })
 
-  verdict.judge(marks, dates.find(marks), register, base, everyone, margin)
+  verdict.judge(marks, StoneDates.of(marks), register, base, everyone, margin)
 }
 
 fn expect_plain_findings(stones: [List<Mark>], register: Register, margin: Margin) {

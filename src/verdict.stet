@@ -2,6 +2,7 @@
 import ./align { Alignment }
 import ./conflicts { contradicts }
 import ./dates { ClearDate }
+import ./stone_dates { StoneDates }
 import ./doubts { Doubt }
 import ./inscription { Mark }
 import ./profile { letter_points, mistake_cost }
@@ -33,9 +34,9 @@ pub spec fn Finding.shows(self, index: Int) -> Bool {
 }
 
 // A confident match is one entry, which none of these dates contradicts.
-pub spec fn heeds_dates(finding: Finding, clear_dates: [ClearDate], register: Register) -> Bool {
+pub spec fn heeds_dates(finding: Finding, stone_dates: StoneDates, register: Register) -> Bool {
   if finding.verdict == :confident {
-    finding.candidates is [only] and conflicts.allows(clear_dates, register, only.index)
+    finding.candidates is [only] and conflicts.allows(stone_dates, register, only.index)
   }
 }
 
@@ -54,22 +55,23 @@ pub data Match { index: Size, alignment: Frozen<Alignment> }
 // `base` is what the stone's stock words earn for anyone whose name is lost in a gap.
 pub fn judge(
   marks: [Mark],
-  clear_dates: [ClearDate],
+  stone_dates: StoneDates,
   register: Register,
   base: Int,
   matches: [Match],
   margin: Margin,
 ) -> Finding {
-  proved require clear_dates == dates.find(marks)
+  proved require stone_dates == StoneDates.of(marks)
 
-  claim heeds_dates(result, dates.find(marks), register)
+  claim heeds_dates(result, StoneDates.of(marks), register)
 
   // With no birth or age to go by, a year only passes beside the death's, or straight after BORN.
   claim if result.verdict == :confident {
     life = register.life(result.candidates[0].index)
+    own = stone_dates.for_entry(register, result.candidates[0].index)
     life.birth_years() is not none
-      or (any date in clear_dates { date.year == life.died.year })
-      or every date in clear_dates { date.year is none or date.follows_born }
+      or (any date in own { date.year == life.died.year })
+      or every date in own { date.year is none or date.follows_born }
   }
 
   // No other match is close to a confident one.
@@ -106,12 +108,12 @@ pub fn judge(
   }
 
   claim if any entry in matches {
-    conflicts.allows(clear_dates, register, entry.index)
+    conflicts.allows(stone_dates, register, entry.index)
       and entry.alignment.score >= base + points_to_name
   } {
     every entry in matches {
-      if conflicts.allows(clear_dates, register, entry.index) and every other in matches {
-        if conflicts.allows(clear_dates, register, other.index) {
+      if conflicts.allows(stone_dates, register, entry.index) and every other in matches {
+        if conflicts.allows(stone_dates, register, other.index) {
           other.alignment.score - entry.alignment.score <= margin
         }
       } {
@@ -127,22 +129,30 @@ pub fn judge(
   }
 
   scores = scores_of(matches)
-  is_possible = matches.map(entry => conflicts.is_possible(clear_dates, register.life(entry.index)))
+  is_possible = matches.map(
+    entry => conflicts.is_possible(
+      stone_dates.for_entry(register, entry.index),
+      register.life(entry.index),
+    )
+  )
   shown = shortlist(scores, is_possible, base + points_to_name, margin)
   candidates = shown.map(at => Candidate {
     index: matches[at].index,
     alignment: matches[at].alignment,
     conflict: if is_possible[at] {
-      none
+      conflict_after_surname(marks, stone_dates, register, matches[at])
     } else {
-      first_conflict(clear_dates, register.life(matches[at].index))
+      first_conflict(
+        stone_dates.for_entry(register, matches[at].index),
+        register.life(matches[at].index),
+      )
     },
   })
 
   // These carry shortlist's claims from positions over to entries, which is slow to prove without.
   prove every at in 0..matches.size {
     scores[at] == matches[at].alignment.score
-      and is_possible[at] == conflicts.allows(clear_dates, register, matches[at].index)
+      and is_possible[at] == conflicts.allows(stone_dates, register, matches[at].index)
   }
 
   prove every at in shown {
@@ -151,9 +161,9 @@ pub fn judge(
 
   verdict: Verdict = match shown {
     [] => :nobody
-    [only] if not is_possible[only] => :contradicted
+    [only] if not is_possible[only] or candidates[0].conflict is not none => :contradicted
     [only] if scores[only] < base + points_to_trust => :doubtful(:little_read)
-    [_] => of_only(marks, clear_dates, register, candidates[0])
+    [_] => of_only(marks, stone_dates, register, candidates[0])
     else => :rivals
   }
 
@@ -164,14 +174,30 @@ fn first_conflict(clear_dates: [ClearDate], life: Life) -> Frozen<ClearDate>? {
   Frozen.of(try clear_dates.first_where(date => contradicts(date, life)))
 }
 
+// In ANN M?Y MAY 1843, the first clear MAY is a month after all. Only the alignment can tell, since
+// the worn word in M?Y MAY 1843 may be Mary.
+fn conflict_after_surname(
+  marks: [Mark],
+  stone_dates: StoneDates,
+  register: Register,
+  entry: Match,
+) -> Frozen<ClearDate>? {
+  namesake = try stone_dates.namesake(register, entry.index)
+  is_named_earlier = any at in 0..namesake.surname.first {
+    marks[at].is_letter() and entry.alignment.at(at).any(step => step.role() == :surname)
+  }
+
+  if is_named_earlier {
+    first_conflict(stone_dates.usual, register.life(entry.index))
+  } else {
+    none
+  }
+}
+
 fn scores_of(matches: [Match]) -> List<Int> { matches.map(entry => entry.alignment.score) }
 
-fn of_only(
-  marks: [Mark],
-  clear_dates: [ClearDate],
-  register: Register,
-  only: Candidate,
-) -> Verdict {
+fn of_only(marks: [Mark], stone_dates: StoneDates, register: Register, only: Candidate) -> Verdict {
+  clear_dates = stone_dates.for_entry(register, only.index)
   match doubts.find(marks, clear_dates, register.entry(only.index), only.alignment, register) {
     some(doubt) => :doubtful(doubt)
     none => by_worn_months(marks, register.life(only.index), only.alignment)

@@ -34,7 +34,7 @@ pub fn is_misfit(marks: [Mark], word: Word, life: Life, alignment: Alignment) ->
   possible = months.that_fit(letters)
   not possible.is_empty()
     and possible.all(
-      month => date_with(marks, word, month) is some(date) and contradicts(date, life)
+      month => date_with(marks, word, month, alignment) is some(date) and contradicts(date, life)
     )
 }
 
@@ -49,9 +49,14 @@ fn is_in_name(marks: [Mark], word: Word, alignment: Alignment) -> Bool {
 }
 
 // The date that the word would be part of, if it were clearly read as this month.
-fn date_with(marks: [Mark], word: Word, month: Int) -> ClearDate? {
+fn date_with(marks: [Mark], word: Word, month: Int, alignment: Alignment) -> ClearDate? {
   name = months.name(month).map(letter => Mark { ..marks[word.first], reading: :clear(letter) })
-  found = dates.find(marks[..word.first] + name + marks[word.end..])
+
+  // If a surname such as March were taken for a later date, this one would be taken for the birth.
+  surname_at = alignment.by_mark()[word.end..]
+    .find_where(steps => steps.any(step => step.role() == :surname))
+    .map(at => word.first + name.size + at)
+  found = dates.find(marks[..word.first] + name + marks[word.end..], surname_at)
   date = try found.first_where(date => date.first <= word.first < date.end)
 
   // A day that a gap touches still isn't clear. The 3 of 3[2]ECEMBER may have been 30.

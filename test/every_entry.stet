@@ -7,11 +7,11 @@ import parallel
 import system
 import ../src/align
 import ../src/conflicts
-import ../src/dates
 import ../src/inscription { Mark }
 import ../src/profile { Profile }
 import ../src/register { Register }
 import ../src/restore
+import ../src/stone_dates { StoneDates }
 import ../src/wordings { Wordings }
 
 const generator: [u8] = embed "cemetery.py"
@@ -25,8 +25,10 @@ fn expected_candidates(marks: [Mark], register: Register) -> List<Text> {
   everyone = List.filled_by(register.rows.size, index => index)
   scores = parallel.map(everyone, index => align.score(stone, Wordings.of(register.entry(index))))
   least = align.score(stone, Wordings.of_nobody()) + 12 + 24 + 24
-  clear_dates = dates.find(marks)
-  possible = everyone.filter(index => conflicts.is_possible(clear_dates, register.life(index)))
+  stone_dates = StoneDates.of(marks)
+  possible = everyone.filter(
+    index => conflicts.is_possible(stone_dates.for_entry(register, index), register.life(index))
+  )
 
   var shown = Set<Int>()
   for group in [everyone, possible] {

@@ -19,7 +19,7 @@ proof fn shows_what_is_wanted(query: Query, found: [Match], finding: Finding) {
     }
   }
 
-  claim shows_best(query.inquiry, query.clear_dates, query.margin, finding)
+  claim shows_best(query.inquiry, query.stone_dates, query.margin, finding)
 
   prove if query.has_winner() {
     any index in 0..query.size() {

@@ -534,3 +534,33 @@ test "a surname that spells a month isn't held against its bearer" with scenario
 
   expect_report(stones, expected, churchyard)
 }
+
+test "a year such as 1749/50 fits either of its two" with scenarios {
+  stones = """
+    == One
+    EDWARD HOLLOWAY
+    DIED 10 FEBRUARY 1749/50
+    == Two
+    EDWARD HOLLOWAY
+    DIED 10 FEBRUARY 1748/9
+    """
+
+  expected = """
+    == One
+    Confident match.
+      A6: Edward Holloway, died 10 February 1750, aged 44 (score 214)
+        EDWARD HOLLOWAY DIED 10 FEBRUARY 174[=5]9[=0] 50
+
+    == Two
+    Not confident: a date contradicts the only candidate.
+      A6: Edward Holloway, died 10 February 1750, aged 44 (score 214)
+        EDWARD HOLLOWAY DIED 10 FEBRUARY 174[=5]8[=0] 9
+        Contradicted: the stone clearly reads 10 FEBRUARY 1748 9.
+      Look again at line 6, column 6:
+        DIED 10 FEBRUARY 1748/9
+             ^^^^^^^^^^^^^^^^^^
+        If this was read correctly, the register is wrong or the stone is someone else's.
+    """
+
+  expect_report(stones, expected, churchyard)
+}

@@ -56,3 +56,32 @@ test "dates that contradict" {
 
   expect is_contradicted(transcription, known)
 }
+
+test "a year before 1752, a slash and the end of the next year fit those two, and no other" {
+  slash = each("/", " / ")
+  for year in [1599, 1609, 1699, 1700, 1744, 1749, 1750, 1751, 1752, 1799] {
+    for number in 0..100 {
+      for ending in ["{number}", number.zero_pad(2)] {
+        is_dual = year < 1752 and "{year + 1}".ends_with(ending)
+        found = dates.find(samples.marks("DIED 10 FEBRUARY {year}{slash}{ending}"))
+        fitting = [year - 1, year, year + 1, year + 2].filter(died => is_possible(found, Life {
+          died: Date { year: died, month: 2, day: 10 },
+        }))
+
+        expected: List<Int> = if is_dual { [year, year + 1] } else { [year] }
+        expect (year, ending, fitting) == (year, ending, expected)
+      }
+    }
+  }
+}
+
+test "such a year may be the birth, whether the register gives that or an age" {
+  stone = each("BORN 1749/50 DIED 1800", "1749/50 - 1800", "10.2.1749/50 [...]")
+  expect not is_contradicted(stone, each("1749,1800,", "1750,1800,", ",1800,49", ",1800,51"))
+  expect is_contradicted(stone, each("1748,1800,", "1751,1800,", ",1800,48", ",1800,52"))
+}
+
+test "only a slash and clear digits give a year a second one" {
+  year = each("1749 50", "1749-50", "1749.50", "1749/5(0/6)", "1749/?0", "1749/750", "1749/500")
+  expect is_contradicted("DIED {year}", ",1750,")
+}

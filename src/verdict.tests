@@ -39,6 +39,12 @@ test "a Roman year may have stops in it" {
   expect outcome("JOHN SMITH M.D. L.R.C.P. DIED 1843", [father]) == (:confident, [0])
 }
 
+test "the digits after a year's slash are accounted for, and are no day" {
+  row = "John,Smith,,{each(1748, 1749)}-02-10,"
+  stone = each("DIED 1748/9", "DIED 1748/49[4]", "DIED 1748/9 FEBRUARY 10", "B. 1700 D. 1748/9")
+  expect outcome("JOHN SMITH {stone}", [row]) == (:confident, [0])
+}
+
 test "a birth that's worn isn't taken for the death" {
   stone = each("DIED 1843 BORN ? MAY 1776", "BORN ? MAY 17[2] DIED 1843", "BORN [5] 1776")
   expect outcome("JOHN SMITH {stone}", [father]) == (:confident, [0])

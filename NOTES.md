@@ -25,7 +25,6 @@ SPEC.md is a brief, so these were decided here. Most lean toward doubt over a wr
 - **Should a gap part a worn month from the word beside it?** By the owner's rule it doesn't, so
   `DIED[2]ANUARY 1799` and `DIE[2]MAY 1799` are one word that's no month. Both can be confident for
   a death in December. Trying each side of a gap would doubt them, and a few right matches too.
-- **Should more ways of writing a date be read?** `1749/50` is read as 1749, so it can contradict its owner.
 - **Which languages?** Wordings are English, and letters are Latin. A name in another script is
   refused, and not silently dropped.
 
@@ -58,6 +57,7 @@ Dates
 - Letters that only stops part are one Roman year if all of them spell one, so `M.D.L.R.C.P.` isn't.
   That leaves out the other words of a date, and AGED, so `OB.MDCC.XCIX` is 1799. `M.M.` is only the
   year 2000 after BORN, DIED or the like, since it's also a medal and a pair of initials.
+- `1749/50` fits both years in any month, and may have spaces around its slash or wear after it.
 - A day needs its month, and no wear touching it, except after the end of 1ST or FIRST.
 - If the wear before FIRST to NINTH could be TWENTY or THIRTY, going by its letters and its width,
   the day fits those readings too. So `[6] FIRST OF MAY` fits the 1st, the 21st and the 31st. Only

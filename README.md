@@ -49,7 +49,7 @@ part such as its year may still be read, and a digit that the entry can't explai
 | Date | `30 JUNE 1799`, `JUNE 30 1799`, `30.6.1799`, `6.30.1799`, `JUNE 1799`, `30 JUNE`, `JUNE 30`, `1799`, or a whole month by itself straight after `DIED`, `BORN` or the like, with or without `IN` or `ON`. Further on, it counts before a gap, a worn word, `AGED` or the end, as in `DIED AT YORK JUNE [4]` |
 | Day | `1` to `31`, `1ST` to `31ST`, `FIRST` to `THIRTY-FIRST`, `ONE AND TWENTIETH` to `NINE AND TWENTIETH`, or `ONE AND THIRTIETH`, with or without hyphens |
 | Month | its first three letters and then any of its others in order, as in `JAN`, `JANRY`, `DECEMB` and `OCTOBER`, or `APL` |
-| Year | four digits, or Roman numerals after 1500, as one word or parted only by stops, as in `M.DCC.XCIX` |
+| Year | four digits, or Roman numerals after 1500, as one word or parted only by stops, as in `M.DCC.XCIX`. Four digits before 1752, a slash and the last one or two digits of the next year, as in `1749/50`, fit either year |
 | Between the parts | `THE` or `YE`, `OF`, `DAY`, `AD`, `A.D.`, `ANNO DOMINI`, `IN THE YEAR` and `IN THE YEAR OF OUR LORD` |
 
 Digits straight after `AGED`, `AGE` or `AET` are an age, and never a day.

@@ -19,14 +19,19 @@ pub spec fn allows(stone_dates: StoneDates, register: Register, index: Int) -> B
 }
 
 // This goes by the marks and the row alone, however dates are found and compared. No year in digits
-// is after the death, or is neither of the register's two.
+// is after the death, or is neither of the register's two, unless it's one such as 1749/50 whose
+// second year is.
 pub spec fn has_no_wrong_year(marks: [Mark], row: Row) -> Bool {
   every at in 0..marks.size {
     if dates.year_at(marks, at) is some(year) {
-      year == row.died.year
-        or (year < row.died.year and (year == row.born.year or not (1000 <= row.born.year <= 9999)))
+      is_own_year(year, row) or (dates.is_dual_at(marks, at) and is_own_year(year + 1, row))
     }
   }
+}
+
+spec fn is_own_year(year: Int, row: Row) -> Bool {
+  year == row.died.year
+    or (year < row.died.year and (year == row.born.year or not (1000 <= row.born.year <= 9999)))
 }
 
 pub proof fn allows_no_wrong_year(
@@ -41,7 +46,7 @@ pub proof fn allows_no_wrong_year(
 
 // Whether this contradicts everyone who died in this year.
 pub fn rules_out_year(date: ClearDate, died: Int) -> Bool {
-  date.year is some(year) and (year > died or (date.event == :death and year != died))
+  date.year is some(year) and (year > died or (date.event == :death and not date.may_be_in(died)))
 }
 
 // Whether this contradicts everyone who died on this day, in any year.
@@ -58,12 +63,12 @@ pub fn contradicts(date: ClearDate, life: Life) -> Bool {
   claim if date.year is some(year) and year > life.died.year { result }
 
   // A year that's neither of the register's two never passes, whichever event it's taken for.
-  claim if date.year is some(year) and life.born is some(born) {
-    if year != born.year and year != life.died.year { result }
+  claim if life.born is some(born) {
+    if has_other_year(date, born.year) and has_other_year(date, life.died.year) { result }
   }
 
   // A death with the wrong year, month or day never passes, unless wear may hide part of that day.
-  claim if date.event == :death and date.year is some(year) and year != life.died.year { result }
+  claim if date.event == :death and has_other_year(date, life.died.year) { result }
   claim if date.event == :death and not date.can_swap {
     (if date.month is some(read) and life.died.month is some(month) and read != month { result })
       and (if date.day is some(read) and life.died.day is some(day) and read != day {
@@ -78,8 +83,10 @@ pub fn contradicts(date: ClearDate, life: Life) -> Bool {
   }
 
   // If the register has only an age, a birth has to be within a year of what that implies.
-  claim if not result and life.born is none and life.age is some(age) and date.year is some(year) {
-    year == life.died.year or life.died.year - age - 1 <= year <= life.died.year - age
+  claim if not result and life.born is none and life.age is some(age) {
+    not has_other_year(date, life.died.year)
+      or not has_other_year(date, life.died.year - age)
+      or not has_other_year(date, life.died.year - age - 1)
   }
 
   // If it has neither, only a date that's taken for a birth can pass without fitting the death.
@@ -107,12 +114,17 @@ pub fn contradicts(date: ClearDate, life: Life) -> Bool {
 
 // Whether no part that both have differs, in one of the ways that the date can be read.
 pub spec fn fits(date: ClearDate, recorded: Date) -> Bool {
-  not differ(date.year, recorded.year)
+  not has_other_year(date, recorded.year)
     and (is_day_of(date.day, date.month, recorded)
       or (date.can_swap and is_day_of(date.month, date.day, recorded))
       or (recorded.day is some(day)
         and date.other_days.has(day)
         and is_day_of(none, date.month, recorded)))
+}
+
+// Only a year such as 1749/50 stands for two.
+spec fn has_other_year(date: ClearDate, recorded: Int) -> Bool {
+  date.year is some(year) and year != recorded and not (date.is_dual and year + 1 == recorded)
 }
 
 spec fn is_day_of(day: Int?, month: Int?, recorded: Date) -> Bool {
@@ -122,7 +134,8 @@ spec fn is_day_of(day: Int?, month: Int?, recorded: Date) -> Bool {
 spec fn differ(a: Int?, b: Int?) -> Bool { a is some(x) and b is some(y) and x != y }
 
 fn agrees(date: ClearDate, recorded: Date) -> Bool {
-  can_equal(date.year, recorded.year) and agrees_in_day(date, recorded.month, recorded.day)
+  (date.year is none or date.may_be_in(recorded.year))
+    and agrees_in_day(date, recorded.month, recorded.day)
 }
 
 fn agrees_in_day(date: ClearDate, month: Int?, day: Int?) -> Bool {
@@ -139,8 +152,8 @@ fn can_equal(read: Int?, recorded: Int?) -> Bool {
 
 fn can_be_birth(date: ClearDate, life: Life) -> Bool {
   if life.born is some(born) { return agrees(date, born) }
-  (some(year), some((earliest, latest))) = (date.year, life.birth_years()) else return true
-  earliest <= year <= latest
+  (earliest, latest) = life.birth_years() else return true
+  date.year is none or date.may_be_in(earliest) or date.may_be_in(latest)
 }
 
 // Almost any date could be a birth that the register doesn't record. So a date that isn't known to

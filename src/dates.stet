@@ -14,11 +14,17 @@ pub data ClearDate {
   other_days: List<Int> = [],  // [6] FIRST may be what's left of the 21st or the 31st.
   month: Int? = none,
   year: Int? = none,
+  is_dual: Bool = false,   // 1749/50 may be the next year too.
   can_swap: Bool = false,  // 3.4.1843 may be in March or in April.
   event: Event = :either,
   follows_born: Bool = false,  // Nothing but IN or ON parts it from the whole word BORN.
   first: Size = 0,
   end: Size = 0,
+}
+
+// Whether this has a year, and it may be that one.
+pub fn ClearDate.may_be_in(self, year: Int) -> Bool {
+  @year is some(own) and (own == year or (@is_dual and own < year and own + 1 == year))
 }
 
 // A word that begins a date as its month, but is the surname of anyone who has that name. If a B or
@@ -32,6 +38,7 @@ data Token {
   may_start_earlier: Bool,
   may_go_on: Bool,
   is_surname: Bool = false,
+  is_dual: Bool = false,
   first: Size,
   end: Size,
 }
@@ -71,7 +78,7 @@ pub fn find(marks: [Mark], surname_at: Size? = none) -> List<ClearDate> {
 }
 
 fn joined_tokens(marks: [Mark]) -> List<Token> {
-  with_numerals_joined(marks, without_fillers(with_ordinals_joined(tokens_of(marks))))
+  with_numerals_joined(marks, without_fillers(with_parts_joined(tokens_of(marks))))
 }
 
 // Only the first of each word can be a surname, and none that comes after BORN, DIED or the like.
@@ -115,7 +122,7 @@ pub fn leads_to_death(marks: [Mark]) -> Bool {
 pub spec fn has_every_year(marks: [Mark], dates: [ClearDate]) -> Bool {
   every at in 0..marks.size {
     if year_at(marks, at) is some(year) {
-      any date in dates { date.year == year }
+      any date in dates { date.year == year and date.is_dual == is_dual_at(marks, at) }
     }
   }
 }
@@ -127,6 +134,17 @@ pub spec fn year_at(marks: [Mark], at: Int) -> Int? {
     + 100 * (try digit_at(marks, at + 1))
     + 10 * (try digit_at(marks, at + 2))
     + (try digit_at(marks, at + 3))
+}
+
+// Whether this is a year before 1752, then a slash, and just the last one or two digits of the
+// next.
+pub spec fn is_dual_at(marks: [Mark], at: Int) -> Bool {
+  year = year_at(marks, at) else return false
+  first = digit_at(marks, at + 5) else return false
+  year < 1752 and marks.get(at + 4)?.joint == :slash and match digit_at(marks, at + 6) {
+    none => first == (year + 1) % 10
+    some(second) => 10 * first + second == (year + 1) % 100 and digit_at(marks, at + 7) is none
+  }
 }
 
 pub spec fn digit_at(marks: [Mark], at: Int) -> Int? {
@@ -149,13 +167,19 @@ spec fn Token.value(self) -> Int {
     + (Int(@text[3]) - 48)
 }
 
-spec fn has_year(tokens: [Token], year: Int) -> Bool {
-  any token in tokens { token.is_year() and token.value() == year }
+spec fn has_year(tokens: [Token], year: Int, is_dual: Bool) -> Bool {
+  any token in tokens {
+    token.is_year() and token.value() == year and token.is_dual == is_dual
+  }
+}
+
+spec fn ClearDate.has_year_of(self, token: Token) -> Bool {
+  @year == token.value() and @is_dual == token.is_dual
 }
 
 spec fn keeps_years(tokens: [Token], earlier: [Token]) -> Bool {
   every token in earlier {
-    if token.is_year() { has_year(tokens, token.value()) }
+    if token.is_year() { has_year(tokens, token.value(), token.is_dual) }
   }
 }
 
@@ -164,7 +188,7 @@ fn dates_in(marks: [Mark], tokens: [Token]) -> List<ClearDate> {
   claim every date in result { has_fair_other_days(marks, date) }
   claim every token in tokens {
     if token.is_year() {
-      any date in result { date.year == token.value() }
+      any date in result { date.has_year_of(token) }
     }
   }
 
@@ -173,7 +197,7 @@ fn dates_in(marks: [Mark], tokens: [Token]) -> List<ClearDate> {
     // A date only takes a year's token as its own year, so none is passed over.
     invariant every done in 0..min(at, tokens.size) {
       if tokens[done].is_year() {
-        any date in dates { date.year == tokens[done].value() }
+        any date in dates { date.has_year_of(tokens[done]) }
       }
     }
 
@@ -223,7 +247,7 @@ fn other_days(marks: [Mark], first: Token, date: ClearDate) -> List<Int> {
 
 fn tokens_of(marks: [Mark]) -> List<Token> {
   claim every at in 0..marks.size {
-    if year_at(marks, at) is some(year) { has_year(result, year) }
+    if year_at(marks, at) is some(year) { has_year(result, year, is_dual_at(marks, at)) }
   }
 
   var tokens = List<Token>()
@@ -276,6 +300,7 @@ fn tokens_of(marks: [Mark]) -> List<Token> {
         text: "{Char(symbol)}",
         may_start_earlier: at > 0 and marks[at - 1].is_worn(),
         may_go_on: false,
+        is_dual: begins_dual_year(marks, at),
         first: at,
         end: at + 1,
       })
@@ -287,12 +312,39 @@ fn tokens_of(marks: [Mark]) -> List<Token> {
 
 spec fn Token.has_digits(self, marks: [Mark], start: Int, end: Int) -> Bool {
   @end == end
+    and @is_dual == is_dual_at(marks, start)
     and @text.size == end - start
     and every k in 0..@text.size { digit_at(marks, start + k) == Int(@text[k]) - 48 }
 }
 
-// Makes one token of TWENTY FIRST, or of ONE AND TWENTIETH.
-fn with_ordinals_joined(take tokens: List<Token>) -> List<Token> {
+// Until 1752 the year began on 25 March, so a date before that day was often given both years.
+fn begins_dual_year(marks: [Mark], at: Size) -> Bool {
+  claim if year_at(marks, at) is not none { result == is_dual_at(marks, at) }
+
+  if marks.get(at + 4)?.joint != :slash { return false }
+  (year, size) = number_at(marks, at)
+  (ending, ending_size) = number_at(marks, at + 5)
+  size == 4 and year < 1752 and match ending_size {
+    1 => ending == (year + 1) % 10
+    2 => ending == (year + 1) % 100
+    else => false
+  }
+}
+
+// The value and the size of up to four clear digits.
+fn number_at(marks: [Mark], at: Int) -> (Int, Size) {
+  var number = 0
+  for size in 0..4 {
+    some(:clear(symbol)) = marks.get(at + size)?.reading else return (number, size)
+    if not symbol.is_digit() { return (number, size) }
+    number = 10 * number + symbol - '0'
+  }
+
+  (number, 4)
+}
+
+// Makes one token of TWENTY FIRST, of ONE AND TWENTIETH, or of 1749/50.
+fn with_parts_joined(take tokens: List<Token>) -> List<Token> {
   claim keeps_years(result, old tokens)
 
   var joined = List<Token>()
@@ -301,6 +353,11 @@ fn with_ordinals_joined(take tokens: List<Token>) -> List<Token> {
     if token.is_ordinal() and ordinal_ending(joined, token) is some((first, ordinal)) {
       joined.truncate(first)
       joined.push(ordinal)
+    } else if edit joined.last() is some(last)
+        and last.is_dual
+        and token.first == last.first + 5
+        and token.text.size <= 2 {
+      last.end = token.end
     } else {
       joined.push(token)
     }
@@ -470,15 +527,18 @@ fn date_at(tokens: [Token], at: Size, event: Event) -> (ClearDate, Size)? {
   claim if tokens[at].is_year() { result is not none }
   claim if result is some((date, size)) {
     every token in tokens[at..].first_items(size) {
-      if token.is_year() { date.year == token.value() }
+      if token.is_year() { date.has_year_of(token) }
     }
   }
 
-  if tokens[at].year() is some(year) { return (ClearDate { year }, 1) }
+  if tokens[at].year() is some(year) { return (ClearDate { year, is_dual: tokens[at].is_dual }, 1) }
   if at > 0 and tokens[at].is_number() and is_age_word(tokens[at - 1].text) { return none }
 
   (date, size) = try day_and_month(tokens[at..], event)
-  if tokens.get(at + size)?.year() is some(year) { return (ClearDate { ..date, year }, size + 1) }
+  if tokens.get(at + size) is some(next) and next.year() is some(year) {
+    return (ClearDate { ..date, year, is_dual: next.is_dual }, size + 1)
+  }
+
   if date.can_swap { none } else { (date, size) }
 }
 

@@ -148,7 +148,7 @@ fn has_stray_number(
 // someone else's death, as in B.A., D. 1832.
 fn has_unchecked_birth(clear_dates: [ClearDate], life: Life) -> Bool {
   life.birth_years() is none
-    and not clear_dates.any(date => date.year == life.died.year)
+    and not clear_dates.any(date => date.may_be_in(life.died.year))
     and clear_dates.any(
       date => date.event == :birth and date.year is not none and not date.follows_born
     )

@@ -14,8 +14,9 @@ pub type Reading =
 // Where something stands in the transcription. These count from 1, and `end` is the next column.
 pub data Place { line: Int, column: Int, end: Int }
 
-// Punctuation is read as a space. But one that's just a full stop may be inside a year.
-pub type Joint = plain | stop
+// Punctuation is read as a space. But one that's just a full stop, or that has a slash, may be
+// inside a year.
+pub type Joint = plain | stop | slash
 
 pub data Mark { reading: Reading, place: Place, joint: Joint = :plain }
 
@@ -167,7 +168,7 @@ fn Stone.add(edit self, reading: Reading, place: Place, joint: Joint = :plain) {
   if edit @marks.last() is some(last) {
     if merged(last.reading, reading) is some(both) {
       last.reading = both
-      last.joint = :plain
+      last.joint = if last.joint == :slash or joint == :slash { :slash } else { :plain }
       if last.is_worn() { last.place.end = place.end }
       return
     }
@@ -206,6 +207,7 @@ fn Stone.add_notation(edit self, text: Str, line: Int, column: Int) -> Str {
     '…' | '_' => fail Mistake.bad_gap
     '.' if text.starts_with("..") => fail Mistake.bad_gap
     '.' => @add(:clear(' '), place, :stop)
+    '/' => @add(:clear(' '), place, :slash)
     '=' if text.starts_with("==") => fail Mistake.stray_label
     else => {
       symbols = alphabet.spell_char(char) catch _ { fail Mistake.foreign }

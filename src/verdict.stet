@@ -70,7 +70,7 @@ pub fn judge(
     life = register.life(result.candidates[0].index)
     own = stone_dates.for_entry(register, result.candidates[0].index)
     life.birth_years() is not none
-      or (any date in own { date.year == life.died.year })
+      or (any date in own { date.may_be_in(life.died.year) })
       or every date in own { date.year is none or date.follows_born }
   }
 

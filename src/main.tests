@@ -564,3 +564,10 @@ test "a year such as 1749/50 fits either of its two" with scenarios {
 
   expect_report(stones, expected, churchyard)
 }
+
+test "a note after the start of a line is refused" with scenarios {
+  with_tool(() => {
+    expect run_command("register", input: "# mossy\nNATHANIEL PEMBERTON\nDIED 1799 # photo 12\n")
+      == refusal(1, "standard input:3:11: # has to begin its line")
+  })
+}

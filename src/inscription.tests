@@ -97,3 +97,19 @@ test "each stone of a file is read as itself, or else the file is refused" (
   expect stones.map(stone => "{stone.label} {outline(stone.marks)}")
     == List.filled_by(joins.size, at => "{at} JOHN")
 }
+
+test "a # anywhere in a line starts a comment or is refused, except in a stone's name" (
+  notations: List<Notation>,
+) {
+  line = notations.filter(notation => not notation.text.contains("\n")).map(piece => piece.text)
+  chars = line.join("").char_list().map(char => "{char}")
+  for at in 0..=chars.size {
+    noted = "{chars[..at].join("")}#{chars[at..].join("")}"
+    expect parse("== Plot {noted}")[0].label == "Plot {noted}"
+    if at == 0 {
+      expect parse("== A\n  {noted}")[0].marks.is_empty()
+    } else {
+      expect parse("== A\n{noted}") fails BadTranscription { line: 2, .. }
+    }
+  }
+}

@@ -116,5 +116,5 @@ Input
 - A row needs a surname and a year of death from 1000 to 9999. An age is whole years, up to 150, and
   a birth can't follow the death. A row without an id is called by its line.
 - `...`, `…` and `_` outside brackets are refused, since they're probably meant as gaps.
-- So is `==` after the start of a line, as when files are joined without a line break. A `#` there
-  is just punctuation, and what follows it is read as part of the stone.
+- So is `==` after the start of a line, as when files are joined without a line break. So is a `#`
+  there, except in a stone's name.

@@ -34,6 +34,7 @@ pub table Mistake | message: Str {
   foreign         | "this isn't a Latin letter, a digit or punctuation"
   no_label        | "write the stone's name after =="
   stray_label     | "== has to begin its line"
+  stray_comment   | "# has to begin its line"
 }
 
 pub data BadTranscription { line: Int, column: Int, mistake: Mistake }
@@ -196,6 +197,8 @@ fn Stone.add_notation(edit self, text: Str, line: Int, column: Int) -> Str {
     '(' => text[..=text.find(')') else fail Mistake.unclosed]
     else => text[..size]
   }
+
+  if notation.has('#') { fail Mistake.stray_comment }
 
   place = Place { line, column, end: column + notation.char_count() }
   match char {

@@ -67,9 +67,9 @@ Dates
   BORN or DIED and no wear straight after it.
 - MAY before a worn word is only a month straight after BORN or DIED, so `DIED 18[2] MAY H? REST`
   has no date. Straight after them it always is, even in `DIED MAY HE REST`.
-- A surname such as March is no month for its bearer, by README.md's rule. It is one if the alignment
-  finds the surname in an earlier, worn word, as in `ANN MAR?H MARCH 1843`. A B or a D just before
-  it means BORN or DIED, unless it's one of the entry's initials.
+- A surname such as March is no month for its bearer, by README.md's rule. It is one if the
+  alignment finds the surname in another word, as in `MARCH 1843 ANN MARCH` or where the name is
+  worn. A B or a D just before it means BORN or DIED, unless it's one of the entry's initials.
 - A worn word could be a month in any spelling that a clear one may have, and a gap in it may be no
   letters at all. It's part of the name only if all its letters are. An apostrophe doesn't end it,
   and a doubtful digit does.

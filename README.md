@@ -56,7 +56,8 @@ Digits straight after `AGED`, `AGE` or `AET` are an age, and never a day.
 
 For an entry whose surname spells a month, as in `ELIZABETH MARCH 1843`, the first such word is the
 name and no month. That's unless a day stands straight before it, or `BORN`, `DIED` or the like
-anywhere before it. A year after it is still checked, and for other entries it's a month.
+anywhere before it, or the entry's surname is found in another word. A year after it is still
+checked, and for other entries it's a month.
 
 A worn word such as `?ANUARY` isn't a clear month. But if it has at least three clear letters, isn't
 part of the entry's name and could be a month, and every month that it could be would contradict the

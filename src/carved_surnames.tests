@@ -43,16 +43,17 @@ test "a surname that spells a month gets the verdict that any other would" (
     == kind(verdict_on(layout.text, "Pocock"[..surname.text.size], died))
 }
 
-table Dated  | text: Str {
-  second     | "ELIZABETH <> <> 1843"
-  after_worn | "ELIZABETH <worn> <> 1843"
-  after_day  | "2ND OF <> 1843 ELIZABETH <>"
-  after_died | "DIED AT YORK <> 1843 ELIZABETH <>"
-  after_d    | "D. <> 1843 ELIZABETH <>"
-  after_born | "BORN 1773 ELIZABETH <> 1843"
+table Dated   | text: Str {
+  second      | "ELIZABETH <> <> 1843"
+  after_worn  | "ELIZABETH <worn> <> 1843"
+  after_day   | "2ND OF <> 1843 ELIZABETH <>"
+  after_died  | "DIED AT YORK <> 1843 ELIZABETH <>"
+  after_d     | "D. <> 1843 ELIZABETH <>"
+  before_name | "<> 1843 ELIZABETH <>"
+  after_born  | "BORN 1773 ELIZABETH <> 1843"
 }
 
-test "the same word is a month after the surname, a day, or BORN or DIED" (
+test "the same word is a month beside the surname, or after a day, BORN or DIED" (
   surname: Surname,
   dated: Dated,
   died: Month,

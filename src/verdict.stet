@@ -140,7 +140,7 @@ pub fn judge(
     index: matches[at].index,
     alignment: matches[at].alignment,
     conflict: if is_possible[at] {
-      conflict_after_surname(marks, stone_dates, register, matches[at])
+      conflict_beside_surname(marks, stone_dates, register, matches[at])
     } else {
       first_conflict(
         stone_dates.for_entry(register, matches[at].index),
@@ -174,20 +174,22 @@ fn first_conflict(clear_dates: [ClearDate], life: Life) -> Frozen<ClearDate>? {
   Frozen.of(try clear_dates.first_where(date => contradicts(date, life)))
 }
 
-// In ANN M?Y MAY 1843, the first clear MAY is a month after all. Only the alignment can tell, since
-// the worn word in M?Y MAY 1843 may be Mary.
-fn conflict_after_surname(
+// In ANN M?Y MAY 1843 and MAY 1843 ANN MAY, the first clear MAY is a month after all. Only the
+// alignment can tell where the surname is, since the worn word in M?Y MAY 1843 may be Mary.
+fn conflict_beside_surname(
   marks: [Mark],
   stone_dates: StoneDates,
   register: Register,
   entry: Match,
 ) -> Frozen<ClearDate>? {
-  namesake = try stone_dates.namesake(register, entry.index)
-  is_named_earlier = any at in 0..namesake.surname.first {
-    marks[at].is_letter() and entry.alignment.at(at).any(step => step.role() == :surname)
+  word = (try stone_dates.namesake(register, entry.index)).surname
+  is_named_elsewhere = any at in 0..marks.size {
+    not (word.first <= at < word.first + word.letters.size)
+      and marks[at].is_letter()
+      and entry.alignment.at(at).any(step => step.role() == :surname)
   }
 
-  if is_named_earlier {
+  if is_named_elsewhere {
     first_conflict(stone_dates.usual, register.life(entry.index))
   } else {
     none

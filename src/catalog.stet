@@ -3,11 +3,11 @@ import parallel
 import ./bounds { Bounds }
 import ./conflicts
 import ./dates { ClearDate }
-import ./stone_dates { StoneDates }
 import ./lexicon { Field, Lexicon }
 import ./register { Register }
 import ./sieve { Shortfalls, Sieve, gain_of, gains_of }
 import ./stencils { Stencils }
+import ./stone_dates { StoneDates }
 
 pub type Catalog {
   pub readonly register: Register,

@@ -6,11 +6,11 @@
 import ./batch { Pace }
 import ./conflicts
 import ./course { Course }
-import ./stone_dates { StoneDates, no_dates }
 import ./lanes { lanes }
 import ./relay { Finisher }
 import ./scorer { Inquiry, Scorer, has_finished, has_true_bounds }
 import ./sieve { Shortfalls }
+import ./stone_dates { StoneDates, no_dates }
 import ./verdict { Margin, Match }
 
 // These only affect a search's time and memory. Entries are picked in bands of bounds, and the

@@ -6,10 +6,10 @@ import ./batch { Batch, Pace }
 import ./catalog { Catalog }
 import ./conflicts
 import ./course { Course, Runner }
-import ./stone_dates { StoneDates }
 import ./lanes { Aligner, Row, lanes, unused_costs }
 import ./profile { Profile }
 import ./relay { Finisher, Race, Relay }
+import ./stone_dates { StoneDates }
 import ./wordings { Wordings }
 
 // A stone, and the register that it's compared with.

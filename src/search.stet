@@ -4,11 +4,11 @@ part proofs/search
 import ./catalog { Catalog }
 import ./conflicts
 import ./course { Course }
-import ./stone_dates { StoneDates, no_dates }
 import ./inscription { Mark }
 import ./near_best { Query, Thresholds, are_true, has_entry }
 import ./profile { Profile }
 import ./scorer { Inquiry, Scorer, has_true_bounds }
+import ./stone_dates { StoneDates, no_dates }
 import ./tally
 import ./verdict { Candidate, Finding, Margin, Match, points_to_name }
 

@@ -2,11 +2,11 @@
 import ./align { Alignment }
 import ./conflicts { contradicts }
 import ./dates { ClearDate }
-import ./stone_dates { StoneDates }
 import ./doubts { Doubt }
 import ./inscription { Mark }
 import ./profile { letter_points, mistake_cost }
 import ./register { Life, Register }
+import ./stone_dates { StoneDates }
 import ./worn_months { Word, is_misfit }
 
 // Entries within this many points of the best are its rivals. One slip of a volunteer's could
@@ -33,7 +33,7 @@ pub spec fn Finding.shows(self, index: Int) -> Bool {
   any candidate in @candidates { candidate.index == index }
 }
 
-// A confident match is one entry, which none of these dates contradicts.
+// A confident match is one entry, which none of the stone's dates contradicts.
 pub spec fn heeds_dates(finding: Finding, stone_dates: StoneDates, register: Register) -> Bool {
   if finding.verdict == :confident {
     finding.candidates is [only] and conflicts.allows(stone_dates, register, only.index)

@@ -53,9 +53,8 @@ fn date_with(marks: [Mark], word: Word, month: Int, alignment: Alignment) -> Cle
   name = months.name(month).map(letter => Mark { ..marks[word.first], reading: :clear(letter) })
 
   // If a surname such as March were taken for a later date, this one would be taken for the birth.
-  surname_at = alignment.by_mark()[word.end..]
-    .find_where(steps => steps.any(step => step.role() == :surname))
-    .map(at => word.first + name.size + at)
+  surname_at =
+    surname_from(marks, word.end, alignment).map(at => at - word.end + word.first + name.size)
   found = dates.find(marks[..word.first] + name + marks[word.end..], surname_at)
   date = try found.first_where(date => date.first <= word.first < date.end)
 
@@ -71,4 +70,12 @@ fn date_with(marks: [Mark], word: Word, month: Int, alignment: Alignment) -> Cle
   } else {
     date
   }
+}
+
+fn surname_from(marks: [Mark], first: Size, alignment: Alignment) -> Size? {
+  for at in first..marks.size {
+    if alignment.at(at).any(step => step.role() == :surname) { return at }
+  }
+
+  none
 }

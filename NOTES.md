@@ -1,32 +1,16 @@
 # Notes
 
 ## Open questions
-SPEC.md is a brief, so these were decided here. Most lean toward doubt over a wrong name.
-
-- **Must every entry be aligned in full?** SPEC.md has every inscription aligned with every entry's
-  wordings. That's taken to be about the answer. So the pieces that entries share are aligned once,
-  and an entry is aligned in full only if they leave it a chance of being shown.
-- **How much time is checking a score worth?** Aligning every candidate again with the scalar
-  aligner would make a large run several times slower, and even each stone's best adds up to a
-  fifth. So only some are (README.md), and the rest get a quicker check for a score that's too high.
-- **How close is a close rival?** Within a fixed margin of the best score. A user can widen the
-  margin, but can't narrow it.
-- **Whose date is it?** Every clear date on a stone is held against the entry, even if it's a
-  spouse's or the day when the stone was put up. So a family stone has to be transcribed as one
-  inscription for each person, or it's never a confident match.
-- **What else may a worn month's gap hide?** It's taken to hold only letters of the month, so
-  `BORN [12]ECEMBER 30 1799` is tried as a birth, and is doubted even if the gap hides DIED. But a
-  digit that the gap touches is no clear day, or `3[2]ECEMBER` would count against a death on the
-  30th. There, rule 6 comes before rule 7.
-- **Should a worn day in words count?** It doesn't. A month just before a worn word is only a date
-  after a clear BORN or DIED, as it may otherwise be a name. So only the year of
-  `D?ED JUNE THE THIRT[4] 1799` is checked. This one doesn't lean toward doubt, since the owner
-  asked for just one rule about worn words.
-- **Should a gap part a worn month from the word beside it?** By the owner's rule it doesn't, so
-  `DIED[2]ANUARY 1799` and `DIE[2]MAY 1799` are one word that's no month. Both can be confident for
-  a death in December. Trying each side of a gap would doubt them, and a few right matches too.
-- **Which languages?** Wordings are English, and letters are Latin. A name in another script is
-  refused, and not silently dropped.
+- **Is the first MARCH of `MARCH 1843 ELIZABETH MARCH` her name?** The owner's rule says so, but the
+  stone would then be a confident match for a death in August, against rule 3. So it's a month
+  wherever the alignment finds her surname in another word, even a worn one.
+- **Is `M.M.` the year 2000?** Its letters spell that, but it's also a medal and a pair of initials.
+  So it's only a year after BORN, DIED or the like.
+- **Which other words say who put a stone up?** Rule 8 is only kept where the stone says ERECTED, in
+  the ways listed below. `RAISED BY JOHN SMITH` and `JOHN SMITH AND SONS ERECTED THIS` can still be
+  confident for him.
+- **Should there be more openings?** `ERECTED BY ANN TO THE MEMORY OF JOHN SMITH` doubts John, since
+  no wording has that opening without SACRED. Adding it would change scores.
 
 ## Rules that must always hold
 1. The fast search shows exactly the entries, with the scores, that a plain alignment of every entry
@@ -44,6 +28,7 @@ SPEC.md is a brief, so these were decided here. Most lean toward doubt over a wr
 
 ## Other rules
 Wordings
+- Wordings are English, and letters are Latin. A name in another script is refused.
 - A wording has an opening such as IN MEMORY OF, the given names, the surname, the birth, the death
   and the age, in that order. Any part may be missing, and other text may stand between them.
 - Given names may be shortened (WM, ELIZTH) or be initials, and middle names may be left out. MC and
@@ -52,11 +37,13 @@ Wordings
 - A gap of about n letters may be 1 + n/6 wider or narrower for free, and more at a small cost.
 
 Dates
+- Every clear date on a stone is held against the entry, even if it's a spouse's or the day when the
+  stone was put up. So a family stone has to be transcribed as one inscription for each person, or
+  it's never a confident match.
 - A year is clear if all of it was read. A Roman one isn't if wear that touches it may hide more of
   it, as after any ending but IV, IX or IIII, or before MM. Wear just after a stop touches it too.
 - Letters that only stops part are one Roman year if all of them spell one, so `M.D.L.R.C.P.` isn't.
-  That leaves out the other words of a date, and AGED, so `OB.MDCC.XCIX` is 1799. `M.M.` is only the
-  year 2000 after BORN, DIED or the like, since it's also a medal and a pair of initials.
+  That leaves out the other words of a date, and AGED, so `OB.MDCC.XCIX` is 1799.
 - `1749/50` fits both years in any month, and may have spaces around its slash or wear after it.
 - A day needs its month, and no wear touching it, except after the end of 1ST or FIRST.
 - If the wear before FIRST to NINTH could be TWENTY or THIRTY, going by its letters and its width,
@@ -67,12 +54,16 @@ Dates
   BORN or DIED and no wear straight after it.
 - MAY before a worn word is only a month straight after BORN or DIED, so `DIED 18[2] MAY H? REST`
   has no date. Straight after them it always is, even in `DIED MAY HE REST`.
-- A surname such as March is no month for its bearer, by README.md's rule. It is one if the
-  alignment finds the surname in another word, as in `MARCH 1843 ANN MARCH` or where the name is
-  worn. A B or a D just before it means BORN or DIED, unless it's one of the entry's initials.
+- A worn day in words doesn't count. A month just before a worn word is only a date after a clear
+  BORN or DIED, so only the year of `D?ED JUNE THE THIRT[4] 1799` is checked.
+- A B or a D just before a surname such as March means BORN or DIED, unless it's one of the entry's
+  initials.
 - A worn word could be a month in any spelling that a clear one may have, and a gap in it may be no
   letters at all. It's part of the name only if all its letters are. An apostrophe doesn't end it,
   and a doubtful digit does.
+- A worn month's gap holds only letters of the month, and doesn't part it from the word beside it. So
+  `BORN [12]ECEMBER 30 1799` is tried as a birth, and `DIE[2]MAY` is no month. A digit that the gap
+  touches is no clear day, as in `3[2]ECEMBER`, where rule 6 comes before rule 7.
 - BORN, DIED and similar words say which event a date is. Otherwise the first of two years or two
   months is the birth, and any other date with no wear after it is the death. The rest have to fit
   the death, or a birth that the register gives or implies.
@@ -89,18 +80,22 @@ Dates
 - `died` is the day of death. If a register gives the burial, give only its month or year.
 
 Candidates
+- An entry that can't be shown needn't be aligned in full, and only some candidates are aligned again.
+- A close rival is within a fixed margin of the best score, which a user can widen but not narrow.
 - Nobody is named unless the best entry earns 24 points beyond the stock words, and a confident match
   needs 64.
 - If a date contradicts the best entry, the best that isn't contradicted is shown too, with its own
   uncontradicted rivals, if it earns those 24 points. A contradicted entry still counts as a rival.
+  Nobody more is shown if the date only counts because the surname was found in another word.
 - A confident match needs a letter of the given name and half of the surname, with no letter that
   weather can't explain, and no other given name just before it.
 - Nor may WIFE OF or the like stand anywhere before the name, unless an opening follows it. That
   counts even if it's worn, as long as the kinship has three clear letters.
 - ERECTED BY counts in the same way. A clear BY may come later, even after an opening, as in
-  `ERECTED IN MEMORY OF ANN BY JOHN SMITH`. A name just before ERECTED THIS is doubted too.
-- A confident match has to account for every digit outside the clear dates, except for an age that the
-  register can't check.
+  `ERECTED IN MEMORY OF ANN BY JOHN SMITH`. A name just before ERECTED THIS is doubted too. With no
+  more left than `?ERE[7]`, it's taken for HERE LIES.
+- A confident match has to account for every digit outside the clear dates, except for an age that
+  the register can't check.
 - If the register has no birth or age, and no clear year is the death's, a year that's taken for a
   birth isn't accounted for. That's unless its date comes straight after the whole word BORN, with
   or without IN or ON. A worn part comes between, so `BORN ? MAY 1790` is doubted.
@@ -116,5 +111,3 @@ Input
 - A row needs a surname and a year of death from 1000 to 9999. An age is whole years, up to 150, and
   a birth can't follow the death. A row without an id is called by its line.
 - `...`, `…` and `_` outside brackets are refused, since they're probably meant as gaps.
-- So is `==` after the start of a line, as when files are joined without a line break. So is a `#`
-  there, except in a stone's name.

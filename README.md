@@ -26,6 +26,7 @@ It exits with 1 for a mistake in either file, and with 2 for a wrong option or a
 
 ## Transcribing
 Write the stone line by line. Case and accents don't matter, and punctuation only does inside a year.
+A `#` or `==` after the start of a line is refused, except in a stone's name.
 
 | Write | For |
 |-|-|
@@ -67,6 +68,13 @@ a gap is any number of letters.
 A worn word that begins with a clear `MDC` and could be a Roman year, such as `MDCCCXL[3]`, is a
 number that the entry has to account for, as `184?` is.
 
+These can still be misjudged, so check the date on such a stone yourself:
+- a month that a gap joins to the next word, as in `DIED[2]ANUARY 1799`
+- a worn day in words, as in `TWEN?Y-FIRST` or `F?VE AND TWENTIETH`
+- a worn `BORN` or `DIED`, as in `BO?N 1790`
+- a worn `MAY HE REST`, as in `DIED 19 AUGUST 18[2] MAY [2] REST`
+- a Roman year with spaces in it, as in `M DCC XCIX`
+
 ## Reading the answer
 Only what's outside brackets was clearly read. `[ohn]` is restored from the register or from common
 wording, `[...]` is unexplained, `[c/g]` is still in doubt, `E[=f]` was read as E where the wording
@@ -85,12 +93,14 @@ Proved, as far as the text of each stone's report (`report.of_stone`, and `repor
   on to the terminal, are only tested.
 - "Confident match" is only printed for a single entry, which none of the clear dates that were
   found contradicts. Every year that's written as four clear digits is found. So none is after that
-  entry's death, and if the register gives a birth, each is the year of one or the other. Finding
-  days, months and Roman years, and telling a birth from a death, are only tested.
+  entry's death, and if the register gives a birth, each is the year of one or the other. The one
+  exception is a year such as `1749/50`, for which either of its two will do. Finding days, months
+  and Roman years, and telling a birth from a death or a surname from a month, are only tested.
 
 Proved of the same text and the whole register, **provided that the vector aligners are right**:
 - If any entry earns enough to be named, every entry within the margin of the best is printed, with
-  the scalar aligner's score. The same holds among the entries that no date contradicts.
+  the scalar aligner's score. The same holds among the entries that no date contradicts. There, a
+  word that may be an entry's surname is no month for it, even if its surname is found elsewhere.
 - "Confident match" is only printed if every other entry is more than the margin behind.
 
 That covers the sieve, the sifting by dates, the bands and the floor. It rests on four claims in
@@ -103,7 +113,10 @@ Proved of single steps:
   birth as far as the register gives one. One that's taken for a death has to fit the death, and the
   same goes for a birth. A year after the death always contradicts. If the register has an age and
   no birth, so does a year that's neither the death's nor one of the two that the age implies.
-  If it has neither, a date has to fit the death unless it's taken for a birth.
+  If it has neither, a date has to fit the death unless it's taken for a birth. In all of this,
+  `1749/50` fits either of its years, and is only after the death if both are.
+- If the register has no birth or age, a confident match has the year of its death on the stone, or
+  else no year but in a date that was found straight after `BORN`. Finding that word is only tested.
 - A date that fits the death is never held against the entry, unless it's taken for a birth. Nor is
   one that's taken for a birth, and fits the register's.
 - A day only fits another, as `[6] FIRST` fits the 21st, if the marks before it have room for TWENTY
@@ -130,8 +143,10 @@ Tested, and not proved:
   wider margin, and so skips less (test/survey.py).
 - Dates drawn in the forms above, with the month clear or worn, never contradict their owner, and
   rule out other entries as described. Every all-number date of one year is tried too.
-- Wear elsewhere in a date doesn't hide its month after `DIED`, or turn a birth into a death.
-  NOTES.md has the cases that can't be told apart.
+- Wear elsewhere in a date doesn't hide its month after `DIED`, or turn a birth into a death, except
+  as listed under Dates.
+- A worn Roman year is doubted just if it can't be the entry's, and a surname that spells a month
+  gets the verdict that another surname would.
 - A name that `WIFE OF`, `ERECTED BY` or the like leads up to is never a confident match.
 - The other reasons for doubt, and the choice of a spot.
 - Accuracy, on a made-up parish of 2,000 (test/survey.py). For 1,000 worn stones, the owner was

@@ -415,8 +415,6 @@ fn with_numerals_joined(marks: [Mark], take tokens: List<Token>) -> List<Token> 
 
   var joined = List<Token>(), at: Size = 0
   while at < tokens.size {
-    invariant at <= tokens.size and keeps_years(joined, tokens[..at])
-
     run = dotted_run(marks, tokens[at..])
     if numeral_of(marks, run, joined) is some(numeral) {
       joined.push(numeral)

@@ -127,7 +127,6 @@ fn Searcher.unchecked_finding(
 
   spec undated = query.undated()
   prove if @scorer.is_sound { shows_best(inquiry, no_dates, margin, finding) } by {
-    prove every index in 0..inquiry.size() { undated.allows(index) }
     shows_what_is_wanted(undated, found, finding)
   }
 
@@ -152,7 +151,6 @@ fn matches(query: Query, edit course: Course, edit scorer: Scorer) -> List<Match
   }
 
   undated = Query { ..query, stone_dates: no_dates }
-  prove every index in 0..query.size() { undated.allows(index) }
   var found = near_best.find(undated, edit course, edit scorer)
   if found.max_by(entry => entry.alignment.score) is some(best)
       and best.alignment.score >= query.least

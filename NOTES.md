@@ -1,16 +1,13 @@
 # Notes
 
 ## Open questions
-- **Is the first MARCH of `MARCH 1843 ELIZABETH MARCH` her name?** The owner's rule says so, but the
-  stone would then be a confident match for a death in August, against rule 3. So it's a month
-  wherever the alignment finds her surname in another word, even a worn one.
-- **Is `M.M.` the year 2000?** Its letters spell that, but it's also a medal and a pair of initials.
-  So it's only a year after BORN, DIED or the like.
-- **Which other words say who put a stone up?** Rule 8 is only kept where the stone says ERECTED, in
-  the ways listed below. `RAISED BY JOHN SMITH` and `JOHN SMITH AND SONS ERECTED THIS` can still be
-  confident for him.
-- **Should there be more openings?** `ERECTED BY ANN TO THE MEMORY OF JOHN SMITH` doubts John, since
-  no wording has that opening without SACRED. Adding it would change scores.
+- **Does ERECTED BY reach past an ALSO?** Each person is matched as a separate stone would be, but
+  `ERECTED BY ANN FOX ALSO JOHN SMITH` would then be confident for John, against rule 8. So he's
+  doubted, unless an opening comes between, or his text has an opening or something of his dates.
+  After `ALSO BY`, dates don't help. A `--` with no ALSO always starts afresh.
+- **May wear touch a word that's "clear"?** It may touch an opening or THE ABOVE, which stay what
+  they are. It may not touch the word after the given names, since `HER[4]` may be Herbert, or a
+  kinship and its OF, since `[4]SON OF` may be Johnson.
 
 ## Rules that must always hold
 1. The fast search shows exactly the entries, with the scores, that a plain alignment of every entry
@@ -24,22 +21,50 @@
    guessed at or skipped.
 6. An entry's own date, in any form that README.md lists, is never held against it.
 7. A worn month that can't be the entry's, by README.md's rule, never leaves a match confident.
-8. Whoever is named only as having erected the stone is never a confident match.
+8. Whoever is named only as having erected the stone is never a confident match. This is only kept
+   where the stone says ERECTED, in the ways listed below.
+9. One entry is never a confident match for two people on the same stone.
+10. A clear date is held against the candidates of the person in whose text it stands, and against
+    nobody else's.
+11. I'm always told when a surname was only understood, and it never appears as if it was read.
 
 ## Other rules
+Family stones
+- A person's text begins at each ALSO that's a clear word by itself, and after each line of just
+  `--`. A person with no text is skipped, but a stone with none is still reported. In the rules
+  under the other headings, a stone means one person's text.
+- A person gives the stone a family surname if all entries within 12 points of their best share it,
+  whatever the margin, and half of it is read for the first candidate, with no letter that weather
+  can't explain. It needn't be a confident match. MC and MAC count as one, and case and accents
+  don't matter.
+- For later people, an entry with a family surname may leave it out for free. It's written if any
+  wording that has it scores as much.
+- An understood surname counts as read if the word after the given names is a clear HIS, HER, THEIR,
+  THE, BELOVED, WHO, BORN, DIED, AGED, kinship or number, and every WIFE OF or the like, even a worn
+  one, goes on with a clear THE ABOVE. A number begins with a digit, as `1850` and `9TH` do. If the
+  given names end in a gap that they don't fill, the next word may be in it, and isn't clear.
+- Where a surname such as March is understood, the word MARCH is a month.
+- An entry that would be a confident match for several people is doubted for each of them.
+
 Wordings
 - Wordings are English, and letters are Latin. A name in another script is refused.
 - A wording has an opening such as IN MEMORY OF, the given names, the surname, the birth, the death
   and the age, in that order. Any part may be missing, and other text may stand between them.
+- The openings are IN MEMORY OF, IN LOVING MEMORY OF, TO THE MEMORY OF with or without SACRED, HERE
+  LIES, HERE RESTS and HERE LIETH THE BODY OF.
+- From a clear, whole kinship and OF up to the next clear opening, no given names are matched or
+  restored. A surname may be. WIFE TO, WIFE UNTO and a worn WIFE OF only raise a doubt.
 - Given names may be shortened (WM, ELIZTH) or be initials, and middle names may be left out. MC and
   MAC stand for each other. Dates may be in words or numbers, and years in Roman numerals.
 - If the register has only one of the birth and the age, the other is worked out, to within a year.
 - A gap of about n letters may be 1 + n/6 wider or narrower for free, and more at a small cost.
 
 Dates
-- Every clear date on a stone is held against the entry, even if it's a spouse's or the day when the
-  stone was put up. So a family stone has to be transcribed as one inscription for each person, or
-  it's never a confident match.
+- Every clear date in a person's text is held against the entry, even if it's a spouse's or the day
+  when the stone was put up.
+- The first MARCH of `MARCH 1843 ELIZABETH MARCH` is a month, as it is wherever the alignment finds
+  her surname in another word, even a worn one.
+- `M.M.` is only the year 2000 after BORN, DIED or the like.
 - A year is clear if all of it was read. A Roman one isn't if wear that touches it may hide more of
   it, as after any ending but IV, IX or IIII, or before MM. Wear just after a stop touches it too.
 - Letters that only stops part are one Roman year if all of them spell one, so `M.D.L.R.C.P.` isn't.

@@ -571,3 +571,44 @@ test "a note after the start of a line is refused" with scenarios {
       == refusal(1, "standard input:3:11: # has to begin its line")
   })
 }
+
+const families = """
+  id,given,surname,born,died,age
+  F1,John,Marsh,,1843-06-14,61
+  F2,Ann,Marsh,,1850-01-09,64
+  F3,Ann,Cole,,1850-01-09,64
+  F4,William,Holloway,,1861-03-02,70
+  F5,Mary,Holloway,,1855-10-20,58
+  F6,Sarah,Marsh,,1860-05-05,40
+  F7,Harriet,Underwood,,1851-09-04,67
+  F8,Thomas,Cole,,1832-08-19,42
+  F9,Thomas,Gale,,1832-09-03,19
+  """
+
+test "an opening leads up to the owner, with or without SACRED" with scenarios {
+  stones = """
+    == One
+    ERECTED BY JOHN MARSH
+    TO THE MEMORY OF
+    HARRIET UNDERWOOD
+    DIED 1851
+    == Two
+    ERECTED BY A SON OF JOHN MARSH
+    IN MEMORY OF HARRIET UNDERWOOD
+    DIED 1851
+    """
+
+  expected = """
+    == One
+    Confident match.
+      F7: Harriet Underwood, died 4 September 1851, aged 67 (score 286)
+        ERECTED BY JOHN MARSH TO THE MEMORY OF HARRIET UNDERWOOD DIED 1851
+
+    == Two
+    Confident match.
+      F7: Harriet Underwood, died 4 September 1851, aged 67 (score 260)
+        ERECTED BY A SON OF JOHN MARSH IN MEMORY OF HARRIET UNDERWOOD DIED 1851
+    """
+
+  expect_report(stones, expected, families)
+}

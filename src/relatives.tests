@@ -102,6 +102,7 @@ expect verdict_on("JOHN PEMBERTON ERECTED THIS {each("STONE", "FOR ANN FOX")}")
 test "the owner isn't doubted because someone erected the stone" {
   text = each(
     "ERECTED BY ANN FOX IN MEMORY OF JOHN PEMBERTON",
+    "ERECTED BY ANN FOX TO THE MEMORY OF JOHN PEMBERTON",
     "ERECTED BY JOHN PEMBERTON IN MEMORY OF HIS SON JOHN PEMBERTON",
     "ERECTED BY ANN FOX IN MEMORY OF ONE LOVED BY ALL, JOHN PEMBERTON",
     "ERECTED IN MEMORY OF JOHN PEMBERTON BY ANN FOX",

@@ -75,6 +75,7 @@ pub fn stock_forms(role: Role) -> List<Family> {
       "HERE LIES",
       "HERE RESTS",
       "HERE LIETH THE BODY OF",
+      "TO THE MEMORY OF",
     ])
     :born => any_of(["BORN"])
     :died => any_of(["DIED", "WHO DIED", "WHO DEPARTED THIS LIFE"])

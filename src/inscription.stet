@@ -24,7 +24,8 @@ pub data Mark { reading: Reading, place: Place, joint: Joint = :plain }
 // take far more room.
 pub data Transcript { first_line: Int, lines: List<Str> }
 
-pub data Stone { label: Text, marks: List<Mark> = [] }
+// `breaks` has the number of marks before each line of just --.
+pub data Stone { label: Text, marks: List<Mark> = [], breaks: List<Size> = [] }
 
 pub table Mistake | message: Str {
   unclosed        | "this bracket isn't closed on its line"
@@ -93,6 +94,23 @@ pub fn could_be(word: [Mark], letters: [u8]) -> Bool {
   mark.shows(letter) and could_be(word[1..], letters[1..])
 }
 
+// Whether these words were clearly read from this mark on, with no other letter joined to them.
+pub fn has_clear_words_at(marks: [Mark], at: Size, words: Str) -> Bool {
+  at + words.size <= marks.size
+    and (every k in 0..words.size {
+      marks[at + k].reading is :clear(symbol) and symbol == words[k]
+    })
+    and marks.get(at - 1)?.is_letter() != true
+    and marks.get(at + words.size)?.is_letter() != true
+}
+
+// The same, where no gap touches them either.
+pub fn has_whole_words_at(marks: [Mark], at: Size, words: Str) -> Bool {
+  has_clear_words_at(marks, at, words)
+    and marks.get(at - 1)?.is_gap() != true
+    and marks.get(at + words.size)?.is_gap() != true
+}
+
 // Cuts a file into its stones.
 pub fn transcripts(text: Str) -> List<Transcript> {
   var found = List<Transcript>()
@@ -130,12 +148,15 @@ pub fn Transcript.parse(self) -> Stone {
       }
 
       stone.label = printf.replace_control_chars(label.trim())
+    } else if line.trim() == "--" {
+      stone.breaks.push(stone.marks.size)
     } else if not is_passed_over(line) {
       stone.add_line(line, @first_line + index)
     }
   }
 
   if stone.marks.last() is some(last) and last.is_space() { stone.marks.pop() }
+  stone.breaks.retain(at => at < stone.marks.size)
   stone
 }
 

@@ -7,6 +7,7 @@ import system
 import ./catalog { Catalog }
 import ./desk { Desk, Jobs }
 import ./inscription { Stone, Transcript }
+import ./people
 import ./profile { Profile }
 import ./register { Register }
 import ./report
@@ -75,16 +76,19 @@ fn work(jobs: [[Transcript]], stone_count: Size, catalog: Catalog, margin: Margi
     reports.clear()
     for at, transcript in jobs[number] {
       stone = transcript.parse() catch _ { panic("the stones were checked") }
-      rescored = rescored_count(number * stones_per_job + at, stone_count)
-      reports.extend(report_on(transcript, stone, catalog, margin, rescored, edit searcher))
-      reports.push('\n')
+      persons = people.of_stone(stone)
+      rescored = rescored_count(number * stones_per_job + at, stone_count).ceil_div(persons.size)
+      for person in persons {
+        reports.extend(report_on(transcript, person, catalog, margin, rescored, edit searcher))
+        reports.push('\n')
+      }
     }
 
     Jobs.hand_in(number, reports)
   }
 }
 
-// All that's printed for one stone. What it says of rivals rests on scorer.stet's tested claims.
+// All that's printed for one person. What it says of rivals rests on scorer.stet's tested claims.
 fn report_on(
   transcript: Transcript,
   stone: Stone,
@@ -113,6 +117,7 @@ fn report_on(
 
 // How many of a stone's candidates the scalar aligner checks. One takes up to a fifth as long as a
 // whole search, so a short run shares out 64, and a long one has one for every eighth stone.
+// A stone's people share its checks.
 fn rescored_count(stone_number: Size, stone_count: Size) -> Size {
   require stone_number < stone_count
   claim if stone_count <= 64 or stone_number % 8 == 0 { result >= 1 }

@@ -612,3 +612,49 @@ test "an opening leads up to the owner, with or without SACRED" with scenarios {
 
   expect_report(stones, expected, families)
 }
+
+test "each person on a stone is reported in turn, with their own dates" with scenarios {
+  stones = """
+    == One
+    JOHN MARSH DIED 1843 ALSO HARRIET UNDERWOOD DIED 1849
+    --
+    AL[2] WILLIAM HOLLOWAY DIED 1861
+    --
+    ALSO THREE INFANTS
+    == Two
+    ALSO WILLIAM HOLLOWAY DIED 1861
+    --
+    """
+
+  expected = """
+    == One (person 1 of 4)
+    Confident match.
+      F1: John Marsh, died 14 June 1843, aged 61 (score 130)
+        JOHN MARSH DIED 1843
+
+    == One (person 2 of 4)
+    Not confident: a date contradicts the only candidate.
+      F7: Harriet Underwood, died 4 September 1851, aged 67 (score 155)
+        ALSO HARRIET UNDERWOOD DIED 1849
+        Contradicted: the stone clearly reads 1849.
+      Look again at line 2, column 50:
+        JOHN MARSH DIED 1843 ALSO HARRIET UNDERWOOD DIED 1849
+                                                         ^^^^
+        If this was read correctly, the register is wrong or the stone is someone else's.
+
+    == One (person 3 of 4)
+    Confident match.
+      F4: William Holloway, died 2 March 1861, aged 70 (score 178)
+        AL[...] WILLIAM HOLLOWAY DIED 1861
+
+    == One (person 4 of 4)
+    No candidate: too little of what was read fits any entry.
+
+    == Two
+    Confident match.
+      F4: William Holloway, died 2 March 1861, aged 70 (score 178)
+        ALSO WILLIAM HOLLOWAY DIED 1861
+    """
+
+  expect_report(stones, expected, families)
+}

@@ -15,6 +15,7 @@ pub table Doubt | reason: Str {
   name_differs  | "the name isn't quite what was read"
   relative      | "the name may be a relative's"
   stray_number  | "the entry doesn't account for a number on the stone"
+  repeated      | "the entry also fits another person on this stone"
 }
 
 pub fn find(

@@ -6,14 +6,12 @@ import parallel
 import system
 import ./catalog { Catalog }
 import ./desk { Desk, Jobs }
+import ./family
 import ./inscription { Stone, Transcript }
 import ./people
-import ./profile { Profile }
 import ./register { Register }
 import ./report
-import ./scorer { Inquiry }
 import ./search { Searcher }
-import ./stone_dates { StoneDates }
 import ./verdict { Finding, Margin }
 
 // A core takes this many stones at a time.
@@ -76,10 +74,10 @@ fn work(jobs: [[Transcript]], stone_count: Size, catalog: Catalog, margin: Margi
     reports.clear()
     for at, transcript in jobs[number] {
       stone = transcript.parse() catch _ { panic("the stones were checked") }
+      rescored = rescored_count(number * stones_per_job + at, stone_count)
       persons = people.of_stone(stone)
-      rescored = rescored_count(number * stones_per_job + at, stone_count).ceil_div(persons.size)
-      for person in persons {
-        reports.extend(report_on(transcript, person, catalog, margin, rescored, edit searcher))
+      for text in reports_on(transcript, persons, catalog, margin, rescored, edit searcher) {
+        reports.extend(text)
         reports.push('\n')
       }
     }
@@ -88,31 +86,27 @@ fn work(jobs: [[Transcript]], stone_count: Size, catalog: Catalog, margin: Margi
   }
 }
 
-// All that's printed for one person. What it says of rivals rests on scorer.stet's tested claims.
-fn report_on(
+// All that's printed for each person on one stone.
+fn reports_on(
   transcript: Transcript,
-  stone: Stone,
+  persons: [Stone],
   catalog: Catalog,
   margin: Margin,
   rescored: Size,
   edit searcher: Searcher,
-) -> List<u8> {
-  claim any finding: Finding {
-    report.is_report(result, stone, catalog.register, finding)
-      and verdict.heeds_dates(finding, StoneDates.of(stone.marks), catalog.register)
-      and verdict.heeds_years(finding, stone.marks, catalog.register)
-      and if searcher.scorer.is_sound {
-        search.is_complete(
-          Inquiry { catalog, stone: Profile.of(stone.marks) },
-          StoneDates.of(stone.marks),
-          margin,
-          finding,
-        )
+) -> List<List<u8>> {
+  claim result.size == persons.size and any found: List<Finding> {
+    family.are_right(found, persons, catalog, margin, searcher.scorer.is_sound)
+      and family.has_no_entry_twice(found)
+      and every at, person in persons {
+        report.is_report(result[at], person, catalog.register, found[at])
       }
   }
 
-  finding = searcher.finding(catalog, stone.marks, margin, rescored)
-  report.of_stone(transcript, stone, catalog.register, finding)
+  found = family.findings(persons, catalog, margin, rescored.ceil_div(persons.size), edit searcher)
+  List.filled_by(persons.size, at => {
+    report.of_stone(transcript, persons[at], catalog.register, found[at])
+  })
 }
 
 // How many of a stone's candidates the scalar aligner checks. One takes up to a fifth as long as a

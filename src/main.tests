@@ -658,3 +658,30 @@ test "each person on a stone is reported in turn, with their own dates" with sce
 
   expect_report(stones, expected, families)
 }
+
+test "one entry is never a confident match for two people on a stone" with scenarios {
+  stones = """
+    == One
+    JOHN MARSH DIED 1843
+    ALSO JOHN MARSH HIS SON
+    DIED 18[2]
+    """
+
+  expected = """
+    == One (person 1 of 2)
+    Not confident: the entry also fits another person on this stone.
+      F1: John Marsh, died 14 June 1843, aged 61 (score 130)
+        JOHN MARSH DIED 1843
+
+    == One (person 2 of 2)
+    Not confident: the entry also fits another person on this stone.
+      F1: John Marsh, died 14 June 1843, aged 61 (score 110)
+        ALSO JOHN MARSH HIS SON DIED 18[43]
+      Look again at line 4, column 8:
+        DIED 18[2]
+               ^^^
+        [43] would support the candidate.
+    """
+
+  expect_report(stones, expected, families)
+}

@@ -102,10 +102,10 @@ pub fn Scorer.new() -> Scorer { Scorer {} }
 // Begins on a stone, by bounding every entry's score.
 pub fn Scorer.begin(edit self, inquiry: Inquiry) -> Course {
   tested claim is_course(inquiry, result)
-  claim @is_sound == is_course(inquiry, result)
+  claim @is_sound == (old @is_sound and is_course(inquiry, result))
 
   course = Course.of(inquiry.stone, inquiry.catalog.lexicon, edit @aligner)
-  @is_sound = proof_only(is_course(inquiry, course))
+  @is_sound = proof_only(@is_sound and is_course(inquiry, course))
   course
 }
 

@@ -29,6 +29,7 @@ pub fn Searcher.finding(
 ) -> Finding {
   claim verdict.heeds_dates(result, StoneDates.of(marks), catalog.register)
   claim verdict.heeds_years(result, marks, catalog.register)
+  claim if @scorer.is_sound { old @scorer.is_sound }
   claim if @scorer.is_sound {
     is_complete(Inquiry { catalog, stone: Profile.of(marks) }, StoneDates.of(marks), margin, result)
   }
@@ -103,6 +104,7 @@ fn Searcher.unchecked_finding(
 ) -> Finding {
   claim verdict.heeds_dates(result, StoneDates.of(marks), inquiry.catalog.register)
   claim verdict.heeds_years(result, marks, inquiry.catalog.register)
+  claim if @scorer.is_sound { old @scorer.is_sound }
   claim if @scorer.is_sound { is_complete(inquiry, StoneDates.of(marks), margin, result) }
 
   var course = @scorer.begin(inquiry)

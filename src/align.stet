@@ -7,6 +7,9 @@ import ./alphabet { Symbol }
 import ./profile { Profile }
 import ./wordings { Phrase, Role, Wordings }
 
+// The score at a seam that a phrase can't reach. It's far below any other, however long the stone.
+const barred = -(1 << 60)
+
 // The score of the best wording. Text before and after it costs nothing.
 pub fn score(stone: Profile, wordings: Wordings) -> Int {
   best_of(slot_columns(stone, wordings)[Role.all.size])
@@ -29,7 +32,7 @@ fn after_slot(stone: Profile, before: [Int], role: Role, phrases: [Phrase]) -> L
   start = start_column(stone, before, role)
   for phrase in phrases {
     var column = copy start
-    for symbol in phrase { advance(stone, edit column, symbol) }
+    for symbol in phrase { advance(stone, edit column, role, symbol) }
     for at, seam in stone.seams { after[at] = max(after[at], column[at] - seam.edge) }
   }
 
@@ -43,20 +46,22 @@ fn start_column(stone: Profile, before: [Int], role: Role) -> List<Int> {
     best_so_far = max(best_so_far, before[at])
     var reached = max(before[at], best_so_far - role.detour)
     if at > 0 and stone.cells[at - 1].can_part { reached = max(reached, before[at - 1]) }
-    start.push(reached - seam.edge - role.used)
+    start.push(if seam.bars(role) { barred } else { reached - seam.edge - role.used })
   }
 
   start
 }
 
 // Adds a symbol to the phrase. It goes in a cell or at a seam, and cells may be skipped after it.
-fn advance(stone: Profile, edit column: [Int], symbol: Symbol) {
+fn advance(stone: Profile, edit column: [Int], role: Role, symbol: Symbol) {
   var diagonal = column[0]
   column[0] -= stone.seams[0].extra
   for at, cell in stone.cells {
     paired = diagonal + cell.fit(symbol)
     diagonal = column[at + 1]
-    column[at + 1] = max(paired, max(diagonal - stone.seams[at + 1].extra, column[at] - cell.skip))
+    seam = stone.seams[at + 1]
+    if seam.bars(role) { continue }
+    column[at + 1] = max(paired, max(diagonal - seam.extra, column[at] - cell.skip))
   }
 }
 
@@ -144,7 +149,7 @@ fn Walk.through_slot(
     var columns: List<List<Int>> = [start]
     for index, symbol in phrase {
       columns.push(columns[index])
-      advance(stone, edit columns[index + 1], symbol)
+      advance(stone, edit columns[index + 1], role, symbol)
     }
 
     if columns[phrase.size][@at] - stone.seams[@at].edge == target {

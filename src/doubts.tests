@@ -47,13 +47,14 @@ test "a husband or a parent isn't taken for the owner" {
     "[4] WIFE OF THE LATE JOHN SMITH",
     "ANN WIFE OF MR JOHN SMITH DIED [12]",
     "PETER SON OF ANN AND JOHN SMITH",
-    "ANN W?FE OF JOHN SMITH",
     "HERE [10] DAU OF JOHN SMITH",
-    "HERE LIE[9]SON OF JOHN SMITH",
   )
 
-  expect doubt(stone) == :relative
+  expect doubt(stone) == :name_unread
+  expect doubt(stone.replace(" OF ", each(" TO ", " O? "))) == :relative
 }
+
+expect doubt(each("ANN W?FE OF JOHN SMITH", "HERE LIE[9]SON OF JOHN SMITH")) == :relative
 
 expect doubt("JOHN SMITH {each("AGED 12", "AGED 61", "DIED 17[2]", "184(8/9)", "5 [5] 1843")}")
   == :stray_number

@@ -58,7 +58,17 @@ pub inline fn Column.reset(edit self, scores: [Score]) {
 pub type Bundle = [u32; lanes]
 
 // A seam, and the cell before it. The first seam has a cell that's never read.
-pub data Site { kind: u32 = 0, skip: Cost = 0, can_part: Bool = false, extra: Cost, edge: Cost }
+pub data Site {
+  kind: u32 = 0,
+  skip: Cost = 0,
+  can_part: Bool = false,
+  is_about_relative: Bool,
+  extra: Cost,
+  edge: Cost,
+}
+
+// Whether this slot's phrases can't start, end or pass here.
+inline fn Site.bars(self, role: Role) -> Bool { @is_about_relative and role is :given }
 
 pub type Cost = i16 where 0 <= it <= 24
 
@@ -77,7 +87,12 @@ pub simd fn Surface.of(stone: Profile) -> Surface {
   var sites = List<Site>(), kinds: List<[Fit; 64]> = [with_padding([0; 64])]
   sites.reserve(stone.seams.size)
   for at, seam in stone.seams {
-    var site = Site { extra: i16(seam.extra), edge: i16(seam.edge) }
+    var site = Site {
+      is_about_relative: seam.is_about_relative,
+      extra: i16(seam.extra),
+      edge: i16(seam.edge),
+    }
+
     if stone.cells.get(at - 1) is some(cell) {
       fits = with_padding(cell.fits)
       kind =
@@ -181,6 +196,7 @@ pub fn Aligner.add_slot(
         add_symbols<1>(
           surface.kinds,
           sites,
+          role,
           quads,
           count,
           before,
@@ -193,6 +209,7 @@ pub fn Aligner.add_slot(
         add_symbols<0>(
           surface.kinds,
           sites,
+          role,
           quads,
           count,
           before,
@@ -211,6 +228,7 @@ pub fn Aligner.add_slot(
     ended = if longest == 0 { @start[..sites.size] } else { @column[..sites.size] }
     end_phrase(
       sites,
+      role,
       bundle,
       ended,
       proof_only(column.most),
@@ -284,6 +302,7 @@ simd fn begin_slot(
 simd fn add_symbols<traced>(
   kinds: [[Fit; 64]],
   sites: [Site],
+  role: Role,
   quads: [u32; lanes],
   count: Int,
   before: [Row],
@@ -296,11 +315,50 @@ simd fn add_symbols<traced>(
   claim are_within(after, range.0 - 24 * count, range.1 + 8 * count)
 
   match count {
-    1 => advance<1, traced>(kinds, sites, quads, before, range, edit after, edit fits, edit trail)
-    2 => advance<2, traced>(kinds, sites, quads, before, range, edit after, edit fits, edit trail)
-    3 => advance<3, traced>(kinds, sites, quads, before, range, edit after, edit fits, edit trail)
-    else =>
-      advance<4, traced>(kinds, sites, quads, before, range, edit after, edit fits, edit trail)
+    1 => advance<1, traced>(
+      kinds,
+      sites,
+      role,
+      quads,
+      before,
+      range,
+      edit after,
+      edit fits,
+      edit trail,
+    )
+    2 => advance<2, traced>(
+      kinds,
+      sites,
+      role,
+      quads,
+      before,
+      range,
+      edit after,
+      edit fits,
+      edit trail,
+    )
+    3 => advance<3, traced>(
+      kinds,
+      sites,
+      role,
+      quads,
+      before,
+      range,
+      edit after,
+      edit fits,
+      edit trail,
+    )
+    else => advance<4, traced>(
+      kinds,
+      sites,
+      role,
+      quads,
+      before,
+      range,
+      edit after,
+      edit fits,
+      edit trail,
+    )
   }
 }
 
@@ -315,6 +373,7 @@ spec fn has_room(rows: [Row], range: (Int, Int), count: Int) -> Bool {
 inline fn advance<n, traced>(
   kinds: [[Fit; 64]],
   sites: [Site],
+  role: Role,
   quads: [u32; lanes],
   before: [Row],
   range: ProofOnly<(Int, Int)>,
@@ -355,6 +414,12 @@ inline fn advance<n, traced>(
     invariant is_within(corner, unreached, range.1)
     invariant every r in 0..n { is_within(left[r], unreached, range.1 + 8 * (r + 1)) }
 
+    // The next seam is then like the first. What's stored here is never used.
+    if site.bars(role) {
+      (left, corner, after[at]) = ([[unreached; lanes]; n], [unreached; lanes], before[at])
+      continue
+    }
+
     fit = by_kind[site.kind]
     var above = before[at], diagonal = corner
     corner = above
@@ -388,6 +453,7 @@ inline fn advance<n, traced>(
 
 simd fn end_phrase(
   sites: [Site],
+  role: Role,
   bundle: Bundle,
   ended: [Row],
   most: ProofOnly<Int>,
@@ -408,6 +474,11 @@ simd fn end_phrase(
   }
 
   for at, site in sites {
+    if site.bars(role) {
+      if is_traced { wins[at] = 0 }
+      continue
+    }
+
     var row = best[at], score = [i16(0); lanes]
     for k in 0..lanes { score[k] = min(minus(ended[at][k], site.edge), ceiling[k]) }
     if is_traced { wins[at] = masks.bitmask_x32(k => score[k] > row[k]) }

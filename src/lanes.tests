@@ -2,7 +2,7 @@ import ./align
 import ./alphabet
 import ./wordings { Wordings }
 import ./plain
-import ./samples { Piece, Word }
+import ./samples { Clause, Piece, Word }
 
 type FewWords = List<(Role, Word)> where it.size <= 5
 type FewEntries = List<FewWords> where it.size <= 6
@@ -93,4 +93,33 @@ test "the lowest scores fit the lanes" {
 test "the highest scores fit the lanes" {
   stone = Profile.of(samples.marks([400, 400, 200].map(size => "E".repeat(size)).join(" ")))
   expect lane_scores(stone, [longest()]) == [8 * 1000 - 1]
+}
+
+type FewClauses = List<Clause> where it.size <= 8
+
+test "both aligners keep given names away from relatives, as the plain version does" (
+  clauses: FewClauses,
+  names: [(Word, Word); 2],
+) {
+  marks = samples.stone_with(clauses)
+  register = names.map(((given, surname)) => {
+    samples.wordings_of([(:opening, :fe), (:given, given), (:surname, surname)])
+  })
+
+  stone = Profile.of(marks)
+  expected = register.map(wordings => plain.score(marks, wordings))
+  expect lane_scores(stone, register) == expected
+  expect register.map(wordings => align.score(stone, wordings)) == expected
+}
+
+test "a given name doesn't reach across a relative, however much that would earn" {
+  half = "Z".repeat(40)
+  marks = samples.marks("{half} SON OF HERE LIES {half}")
+  wordings = Wordings.of(samples.entry("{half} {half},Q,,1843,"))
+  expected = plain.score_by_slots(marks, wordings)
+
+  // That's for the opening and the second half, with the surname missing on the stone.
+  expect expected == 56 + 8 * 40 - 12
+  expect lane_scores(Profile.of(marks), [wordings]) == [expected]
+  expect align.score(Profile.of(marks), wordings) == expected
 }

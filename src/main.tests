@@ -685,3 +685,35 @@ test "one entry is never a confident match for two people on a stone" with scena
 
   expect_report(stones, expected, families)
 }
+
+test "a wife is found, and not the husband whose name follows hers" with scenarios {
+  stones = """
+    == One
+    MARY WIFE OF WILLIAM HOLLOWAY
+    DIED 18[2]
+    == Two
+    MARY WIDOW OF THE LATE WILLIAM HOLLOWAY
+    DIED 1855
+    ALSO THE ABOVE WILLIAM HOLLOWAY
+    DIED 1861
+    """
+
+  expected = """
+    == One
+    Confident match.
+      F5: Mary Holloway, died 20 October 1855, aged 58 (score 126)
+        MARY WIFE OF WILLIAM HOLLOWAY DIED 18[55]
+
+    == Two (person 1 of 2)
+    Confident match.
+      F5: Mary Holloway, died 20 October 1855, aged 58 (score 142)
+        MARY WIDOW OF THE LATE WILLIAM HOLLOWAY DIED 1855
+
+    == Two (person 2 of 2)
+    Confident match.
+      F4: William Holloway, died 2 March 1861, aged 70 (score 178)
+        ALSO THE ABOVE WILLIAM HOLLOWAY DIED 1861
+    """
+
+  expect_report(stones, expected, families)
+}

@@ -7,7 +7,7 @@ import ./wordings { Role, Wordings }
 // Spells out every wording, and scores each by itself.
 pub fn score(marks: [Mark], wordings: Wordings) -> Int {
   spaces = spaces_of(marks)
-  slots = Role.all.map(role => wordings.phrases(role).map(phrase => placings(spaces, phrase)))
+  slots = Role.all.map(role => wordings.phrases(role).map(phrase => placings(spaces, role, phrase)))
   best_wording(spaces, slots, 0, List.filled(spaces.size + 1, 0))
 }
 
@@ -29,7 +29,7 @@ pub fn score_by_slots(marks: [Mark], wordings: Wordings) -> Int {
   for role in Role.all {
     var ways: List<List<Int>> = [left_out(ends, role)]
     for phrase in wordings.phrases(role) {
-      ways.push(followed_by(spaces, ends, role, placings(spaces, phrase)))
+      ways.push(followed_by(spaces, ends, role, placings(spaces, role, phrase)))
     }
 
     ends = List.filled_by(ends.size, end => highest(ways.map(way => way[end])))
@@ -61,7 +61,7 @@ fn followed_by(spaces: [Space], ends: [Int], role: Role, phrase: Placings) -> Li
 // A phrase's score for each start, and each number of spaces from there.
 type Placings = List<List<Int>>
 
-fn placings(spaces: [Space], phrase: [Symbol]) -> Placings {
+fn placings(spaces: [Space], role: Role, phrase: [Symbol]) -> Placings {
   fits = phrase.map(symbol => spaces.map(space => fit(space, symbol)))
   skips = spaces.map(skip_cost)
   extras = List.filled_by(spaces.size + 1, at => extra_cost(spaces.get(at - 1)?.reading))
@@ -80,7 +80,13 @@ fn placings(spaces: [Space], phrase: [Symbol]) -> Placings {
       }
     }
 
-    List.filled_by(row.size, width => row[width] - edges[start] - edges[start + width])
+    // Given names neither cover what's about a relative, nor start straight after any of it.
+    first = max(start - 1, 0)
+    barred = spaces[first..].find_where(space => role == :given and space.is_about_relative)
+    List.filled_by(row.size, width => {
+      if barred is some(at) and first + at < start + width { return impossible }
+      row[width] - edges[start] - edges[start + width]
+    })
   })
 }
 
@@ -88,18 +94,54 @@ const impossible = -1_000_000_000
 
 // Room for one symbol. A gap has one for each letter that it may hold, and may do without those
 // beyond its least width.
-data Space { reading: Reading, is_spare: Bool = false }
+data Space { reading: Reading, is_spare: Bool, is_about_relative: Bool }
 
 fn spaces_of(marks: [Mark]) -> List<Space> {
   var spaces = List<Space>()
-  for mark in marks {
+  for at, mark in marks {
+    is_about_relative = is_after_relation(marks, at)
     (least, most) = if mark.reading is :gap(a, b) { (a, b) } else { (1, 1) }
     for count in 1..=most {
-      spaces.push(Space { reading: mark.reading, is_spare: count > least })
+      spaces.push(Space { reading: mark.reading, is_spare: count > least, is_about_relative })
     }
   }
 
   spaces
+}
+
+// These are the only kinships that the tests carve for this version.
+const relations = [" WIFE OF ", " SON OF "]
+
+const openings = [
+  "IN MEMORY OF",
+  "IN LOVING MEMORY OF",
+  "SACRED TO THE MEMORY OF",
+  "TO THE MEMORY OF",
+  "HERE LIES",
+  "HERE RESTS",
+  "HERE LIETH THE BODY OF",
+]
+
+fn is_after_relation(marks: [Mark], at: Size) -> Bool {
+  if not marks.any(mark => mark.shows('O')) { return false }
+
+  // In this text, a mark is one place further on. A gap is a _, and a doubtful letter is a ?.
+  var text = " "
+  for mark in marks {
+    text.push(if mark.reading is :clear(seen) { seen } else if mark.is_gap() { '_' } else { '?' })
+  }
+
+  text.push(' ')
+  words = text.replace("_", " ")
+  last = if marks[at].is_space() { at + 1 } else { at }
+  for first in reverse 0..=last {
+    if openings.any(opening => words[first..].starts_with(" {opening} ")) { return false }
+    if first <= at and relations.any(relation => text[first..].starts_with(relation)) {
+      return true
+    }
+  }
+
+  false
 }
 
 fn fit(space: Space, symbol: Symbol) -> Int {

@@ -3,7 +3,8 @@
 import masks
 import ./alphabet { Symbol }
 import ./inscription { Mark, Reading }
-import ./wordings { Cost }
+import ./relatives
+import ./wordings { Cost, Role }
 
 // What a clearly read letter earns if the wording has it. Other scores are set against this.
 pub const letter_points = 8
@@ -26,8 +27,12 @@ pub data Cell {
 
 pub data Seam {
   extra: Cost,  // The cost of a symbol that's put here, with no cell of its own.
-  edge: Cost,   // The cost of starting or ending a phrase here.
+  edge: Cost,  // The cost of starting or ending a phrase here.
+  is_about_relative: Bool = false,  // Whether the cell before it is, as after WIFE OF.
 }
+
+// Whether this slot's phrases can't start, end or pass here.
+pub fn Seam.bars(self, role: Role) -> Bool { @is_about_relative and role is :given }
 
 pub data Profile { cells: List<Cell>, seams: List<Seam> } where seams.size == cells.size + 1
 
@@ -40,11 +45,16 @@ pub fn Profile.of(marks: [Mark]) -> Profile {
   cells.reserve(marks.sum(mark => if mark.reading is :gap(_, most) { most } else { 1 }))
   for index, mark in marks { add_cells(edit cells, mark.reading, index) }
 
+  about_relatives = relatives.marks_about_relatives(marks)
   seams = List.filled_by(cells.size + 1, at => {
     right = if cells.get(at) is some(cell) { edge_cost(marks[cell.mark].reading) } else { 0 }
     before = cells.get(at - 1) else return Seam { extra: mistake_cost, edge: 0 }
     left = marks[before.mark].reading
-    Seam { extra: extra_cost(left), edge: min(edge_cost(left), right) }
+    Seam {
+      extra: extra_cost(left),
+      edge: min(edge_cost(left), right),
+      is_about_relative: about_relatives[before.mark],
+    }
   })
 
   Profile { cells, seams }

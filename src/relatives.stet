@@ -1,5 +1,6 @@
 // Finds words such as WIFE OF and ERECTED BY, after which a name isn't the owner's.
-import ./inscription { Mark, could_be, outline }
+import ./inscription { Mark, could_be, has_clear_words_at, has_whole_words_at, outline }
+import ./wordings
 
 // These may stand between a given name and its surname, as in MARY WIFE OF JOHN SMITH.
 const close_kin =
@@ -9,6 +10,7 @@ const other_kin = "SPOUSE SONS DAUGHTERS DAUR CHILDREN GRANDSON GRANDDAUGHTER NI
 
 const kinships: List<Text> = "{close_kin} {other_kin}".words().map(word => "{word}")
 const kin_links = "OF TO UNTO"
+const clear_relations: List<Text> = kinships.map(kinship => "{kinship} OF")
 const erected: List<Text> = ["ERECTED"]
 
 const least_clear_letters = 3
@@ -17,6 +19,25 @@ const least_clear_letters = 3
 const most_marks = 2 * ((kinships + erected).max_by(word => word.size)?.size else 0) + 1
 
 pub fn is_close_kin(word: Str) -> Bool { close_kin.words().has(word) }
+
+// Whether each mark is about a relative. Those are the marks from a clear, whole WIFE OF or the
+// like to the last word before the next clear opening.
+pub fn marks_about_relatives(marks: [Mark]) -> List<Bool> {
+  var is_about = false
+  List.filled_by(marks.size, at => {
+    if is_about {
+      is_about = not begins_opening(marks, at + Int(marks[at].is_space()))
+    } else if at == 0 or marks[at - 1].is_space() {
+      is_about = clear_relations.any(words => has_whole_words_at(marks, at, words))
+    }
+
+    is_about
+  })
+}
+
+fn begins_opening(marks: [Mark], at: Size) -> Bool {
+  wordings.openings.any(words => has_clear_words_at(marks, at, words))
+}
 
 pub fn has_relation(marks: [Mark]) -> Bool {
   has_word(marks, kinships, end => begins_with_link(marks[end..], kin_links))

@@ -51,7 +51,48 @@ test "whoever is named after WIFE OF or the like is doubted, even if it has lost
     relation = "{relation[..at]}?{relation[at + 1..]}"
   }
 
-  expect verdict_on("{owner.text} {relation} {title.text} JOHN PEMBERTON") == :doubtful(:relative)
+  // After a clear one, his given name isn't matched at all, and a surname alone earns too little.
+  expected = Verdict.doubtful(if relation == "{kinship} OF" { :little_read } else { :relative })
+  expect verdict_on("{owner.text} {relation} {title.text} JOHN PEMBERTON") == expected
+}
+
+fn about_relatives(text: Str) -> Text {
+  marks = samples.marks(text)
+  var found = ""
+  for at, is_about in marks_about_relatives(marks) {
+    if is_about { found.add(outline(marks[at..=at])) }
+  }
+
+  found
+}
+
+test "what's about a relative runs from a clear kinship and OF to the next clear opening" {
+  kinship = each(kin_words.words().list())
+  expect about_relatives("ANN, {kinship}\nOF JOHN [4] 1843") == "{kinship} OF JOHN ? 1843"
+  for opening in ["IN MEMORY OF", "SACRED TO THE MEMORY OF", "TO THE MEMORY OF", "HERE LIES[1]"] {
+    expect about_relatives("{kinship} OF JOHN {opening} ANN") == "{kinship} OF JOHN"
+    expect about_relatives("{kinship} OF J[3]{opening} ANN SON OF") == "{kinship} OF J?SON OF"
+  }
+}
+
+test "a worn opening doesn't end it" {
+  text = "SON OF JOHN {each("IN MEM?RY OF", "HERE LIE", "WHERE LIES", "MEMORY OF")} ANN"
+  expect about_relatives(text) == text
+}
+
+test "a kinship or an OF that's worn, or may be part of another word, doesn't begin it" {
+  words = each("W?FE OF", "WIFE O(F)", "[4]SON OF", "JOHNSON OF", "SON OF[2]", "SON OFT", "WIFE TO")
+  expect about_relatives("ANN {words} JOHN").is_empty()
+}
+
+test "no given name is matched or restored there, but a surname is" {
+  name = each("JOHN", "J", "[4]", "[...]", "THE LATE JOHN")
+  marks = samples.marks("IN MEMORY OF ANN WIFE OF {name} PEMBERTON DIED 1843")
+  finding = samples.finding(marks, samples.register_of(["John,Pemberton,,1843,"]))
+  steps = finding.candidates[0].alignment.by_mark()["IN MEMORY OF ANN ".size..]
+  expect not steps.any(own => own.any(step => step.role() == :given))
+  expect steps.any(own => own.has(:paired(:surname, 'P')))
+  expect finding.verdict is :doubtful(_)
 }
 
 test "a kinship that doesn't lead up to the name raises no doubt" {

@@ -51,6 +51,20 @@ pub table Word | text: Str {
 
 pub fn stone_of(pieces: [Piece]) -> List<Mark> { marks(pieces.map(piece => piece.text).join("")) }
 
+pub type Clause = plain(Piece) | relation | opening
+
+pub fn stone_with(clauses: [Clause]) -> List<Mark> {
+  marks(
+    clauses
+      .map(clause => match clause {
+        :plain(piece) => piece.text
+        :relation => " SON OF "
+        :opening => " HERE LIES "
+      })
+      .join("")
+  )
+}
+
 pub fn wordings_of(words: [(Role, Word)]) -> Wordings {
   slots = Role.all.map(role => {
     var phrases = List<Phrase>()
@@ -113,6 +127,8 @@ pub table Opening | text: Str {
   in_memory       | "IN MEMORY OF"
   sacred          | "SACRED TO THE MEMORY OF"
   other           | "OUR DEAR"
+  wife            | "JOAN WIFE OF"
+  son             | "J SON OF MARY ANN TO THE MEMORY OF"
 }
 
 pub table Layout | text: Str {

@@ -38,7 +38,7 @@ test "the answers are right for every layout and every kind of wear" {
   turn = Int(layout) + Int(wear)
   entries = people(turn + 3)[turn..]
   spots = [9, 23, 38].map(at => (u8(at + turn), wear))
-  carving = Carving { opening: Opening.all[turn % 4], layout, day: u8(turn / 2), wear: spots }
+  carving = Carving { opening: Opening.all[turn % 6], layout, day: u8(turn / 2), wear: spots }
   marks = samples.stone_for(entries[0], carving)
   ask_all(marks, samples.register_with(entries), 7 * turn, turn % 2 == 0)
 }

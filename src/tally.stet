@@ -38,7 +38,8 @@ pub fn is_earned(alignment: Alignment, stone: Profile, lexicon: Lexicon, keys: K
 // One phrase's counts of steps and symbols, the seam at which it ends, and what it earns.
 data Placed { steps: Size, symbols: Size, end: Size, points: Int }
 
-// Returns none if the phrase begins by dropping a cell, or runs off the stone.
+// Returns none if the phrase begins by dropping a cell, runs off the stone or meets a seam that
+// bars it.
 inline fn first_phrase(steps: [Step], role: Role, stone: Profile, start: Size) -> Placed? {
   if steps[0] is :dropped(_) { return none }
 
@@ -69,6 +70,7 @@ inline fn first_phrase(steps: [Step], role: Role, stone: Profile, start: Size) -
     placed.steps += 1
   }
 
+  if stone.seams[start..=placed.end].any(seam => seam.bars(role)) { return none }
   Placed { ..placed, points: placed.points - stone.seams[placed.end].edge }
 }
 

@@ -31,3 +31,13 @@ test "the steps have to spell the entry's own wording, and cover the stone" {
   expect not is_accepted([:aside, :aside, :aside, surname], -12)
   expect not is_accepted([:dropped(:surname), :dropped(:surname), surname], -23)
 }
+
+test "given names aren't earned from a relative's" {
+  register = samples.register_of(["John,Fox,,1843,"])
+  lexicon = Lexicon.of(register)
+  stone = Profile.of(samples.marks("SUN OF JOHN FOX"))
+  best = align.trace_best(stone, Wordings.of(register.entry(0)))
+  keys = lexicon.keys(register.rows[0])
+  expect is_earned(best, stone, lexicon, keys)
+  expect not is_earned(best, Profile.of(samples.marks("SON OF JOHN FOX")), lexicon, keys)
+}

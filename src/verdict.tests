@@ -81,7 +81,8 @@ test "a wider margin brings in more rivals" {
 
 test "a contradicted entry doesn't hide one that's still possible" {
   husband = "Christopher,Smith,,1871,"
-  expect outcome("ANN WIFE OF CHRISTOPHER SMITH 1850", [mother, husband]) == (:rivals, [1, 0])
+  expect outcome("ANN WIFE TO CHRISTOPHER SMITH 1850", [mother, husband]) == (:rivals, [1, 0])
+  expect outcome("ANN WIFE OF CHRISTOPHER SMITH 1850", [mother, husband]) == (:confident, [0])
 }
 
 test "nor does it hide one whose birth is on the stone" {

@@ -66,17 +66,19 @@ fn phrases_of(families: [Family]) -> List<Phrase> {
 // Whether this slot is the same for every entry.
 pub fn Role.is_stock(self) -> Bool { self is :opening | :born | :died | :aged | :years }
 
+pub const openings: List<Text> = [
+  "IN MEMORY OF",
+  "IN LOVING MEMORY OF",
+  "SACRED TO THE MEMORY OF",
+  "HERE LIES",
+  "HERE RESTS",
+  "HERE LIETH THE BODY OF",
+  "TO THE MEMORY OF",
+]
+
 pub fn stock_forms(role: Role) -> List<Family> {
   match role {
-    :opening => any_of([
-      "IN MEMORY OF",
-      "IN LOVING MEMORY OF",
-      "SACRED TO THE MEMORY OF",
-      "HERE LIES",
-      "HERE RESTS",
-      "HERE LIETH THE BODY OF",
-      "TO THE MEMORY OF",
-    ])
+    :opening => any_of(openings)
     :born => any_of(["BORN"])
     :died => any_of(["DIED", "WHO DIED", "WHO DEPARTED THIS LIFE"])
     :aged => any_of(["AGED", "AGE", "AET"])

@@ -130,6 +130,7 @@ inline fn fill_start(sites: [PricedSite], stock: Stock, lead: Lead, edit start: 
     best_so_far = max(best_so_far, opening)
     parted = if site.can_part { stock.opening[at - 1] } else { opening }
     score = match lead {
+      :opening if site.is_about_relative => Int(hopeless)
       :opening =>
         max(max(opening, parted), best_so_far - Role.given.detour) - stock.earned[at] - site.edge
       :slot => -Int(site.edge)

@@ -32,3 +32,9 @@ test "a bound is the score itself if nothing on the stone can be taken for somet
   stone = Profile.of(samples.marks("SACRED TO THE MEMORY OF JOHN {name} DIED 1843"))
   expect entry_bounds(stone, register) == [align.score(stone, Wordings.of(register.entry(0)))]
 }
+
+test "a relative's given name adds little to a bound" {
+  register = samples.register_of(["Ann,Fox,,1843,", "Thomas,Fox,,1843,"])
+  bounds = entry_bounds(Profile.of(samples.marks("ANN WIFE OF THOMAS FOX")), register)
+  expect bounds[1] < bounds[0] - 12
+}

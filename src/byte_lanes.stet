@@ -30,6 +30,7 @@ pub data PricedSite {
   extra: Toll,
   edge: Edge,
   can_part: Bool,
+  is_about_relative: Bool,  // No given name starts here. One that runs on to here is still a bound.
 }
 
 pub type PricedFit = i8 where it <= 8
@@ -66,6 +67,7 @@ pub simd fn priced_sites(surface: Surface, stock: Stock) -> List<PricedSite> {
       extra: i8(site.extra),
       edge: i8(site.edge),
       can_part: site.can_part,
+      is_about_relative: site.is_about_relative,
     })
   }
 

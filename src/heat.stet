@@ -231,6 +231,7 @@ simd fn begin_slot(sites: [PricedSite], role: Role, best: [Leads], edit start: [
       reached[k] = floored_minus(reached[k], entry)
     }
 
+    if site.is_about_relative and role is :given { reached = [lowest; width] }
     (start[at], previous) = (reached, here)
   }
 }

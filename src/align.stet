@@ -21,16 +21,16 @@ fn best_of(column: [Int]) -> Int { column.max() else panic("a stone has at least
 fn slot_columns(stone: Profile, wordings: Wordings) -> List<List<Int>> {
   var columns: List<List<Int>> = [List.filled(stone.seams.size, 0)]
   for index, role in Role.all {
-    columns.push(after_slot(stone, columns[index], role, wordings.phrases(role)))
+    columns.push(after_slot(stone, columns[index], role, wordings))
   }
 
   columns
 }
 
-fn after_slot(stone: Profile, before: [Int], role: Role, phrases: [Phrase]) -> List<Int> {
-  var after = before.map(score => score - role.unused)
+fn after_slot(stone: Profile, before: [Int], role: Role, wordings: Wordings) -> List<Int> {
+  var after = before.map(score => score - wordings.unused(role))
   start = start_column(stone, before, role)
-  for phrase in phrases {
+  for phrase in wordings.phrases(role) {
     var column = copy start
     for symbol in phrase { advance(stone, edit column, role, symbol) }
     for at, seam in stone.seams { after[at] = max(after[at], column[at] - seam.edge) }
@@ -88,6 +88,8 @@ pub fn Alignment.by_mark(self) -> List<[Step]> {
   List.filled_by(@starts.size - 1, mark => @at(mark))
 }
 
+pub fn Alignment.has_surname(self) -> Bool { @steps.any(step => step.role() == :surname) }
+
 pub fn Step.role(self) -> Role? {
   match self {
     :paired(role, _) | :added(role, _) | :dropped(role) => role
@@ -100,9 +102,21 @@ pub fn paired_symbol(steps: [Step]) -> Symbol? {
   if steps.first() is some(:paired(_, symbol)) { symbol } else { none }
 }
 
+// The wording that earns the best score. A family surname is written if that scores as much.
+pub fn trace_best(stone: Profile, wordings: Wordings) -> Alignment {
+  claim result.score == score(stone, wordings)
+
+  best = walk_back(stone, wordings)
+  if not wordings.has_family_surname { return best }
+
+  // This can only score as much by writing the surname.
+  charged = walk_back(stone, Wordings { ..wordings, has_family_surname: false })
+  if charged.score == best.score { charged } else { best }
+}
+
 // Walks back from the best score to find the wording that earned it. Where it makes no difference
 // to the score, a slot is left out, so that as little as possible is guessed.
-pub fn trace_best(stone: Profile, wordings: Wordings) -> Alignment {
+fn walk_back(stone: Profile, wordings: Wordings) -> Alignment {
   claim result.score == score(stone, wordings)
 
   columns = slot_columns(stone, wordings)
@@ -114,7 +128,7 @@ pub fn trace_best(stone: Profile, wordings: Wordings) -> Alignment {
   for index, role in reverse Role.all {
     before = columns[index]
     target = columns[index + 1][walk.at]
-    if target == before[walk.at] - role.unused { continue }
+    if target == before[walk.at] - wordings.unused(role) { continue }
 
     start = start_column(stone, before, role)
     walk.through_slot(stone, start, role, wordings.phrases(role), target)

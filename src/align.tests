@@ -5,11 +5,16 @@ import ./samples { Piece, Word }
 type FewWords = List<(Role, Word)> where it.size <= 6
 type FewPieces = List<Piece> where it.size <= 12
 
-test "the score is the plain version's" (pieces: FewPieces, words: FewWords) {
+test "the score is the plain version's" (
+  pieces: FewPieces,
+  words: FewWords,
+  has_family_surname: Bool,
+) {
   marks = samples.stone_of(pieces)
-  expected = plain.score(marks, samples.wordings_of(words))
-  expect score(Profile.of(marks), samples.wordings_of(words)) == expected
-  expect plain.score_by_slots(marks, samples.wordings_of(words)) == expected
+  own = Wordings { ..samples.wordings_of(words), has_family_surname }
+  expected = plain.score(marks, own)
+  expect score(Profile.of(marks), own) == expected
+  expect plain.score_by_slots(marks, own) == expected
 }
 
 test "so it is when all of a real entry's wordings are spelled out" {
@@ -52,6 +57,21 @@ test "scores that were worked out by hand" {
   expect name_score("OUR DEAR JOHN FOX RIP", "John,Fox") == 7 * 8
   expect name_score("ANN WIFE OF JOHN FOX", "Ann,Fox") == 6 * 8 - 12
   expect name_score("", "John,Fox") == -12 - 24
+}
+
+test "a family surname is left out for free, and written if that scores as much" {
+  (transcription, points, is_written) = each(
+    ("ANN", 3 * 8, false),
+    ("ANN FOX", 6 * 8, true),
+    ("ANN [3]", 3 * 8, true),
+    ("ANN [...] 1843", 7 * 8 - 1, true),
+    ("ANN HIS WIFE [3]", 3 * 8, false),
+    ("ANN ZZZ", 3 * 8, false),
+  )
+
+  own = Wordings.of(samples.entry("Ann,Fox,,1843,"), has_family_surname: true)
+  best = trace_best(Profile.of(samples.marks(transcription)), own)
+  expect (best.score, best.has_surname()) == (points, is_written)
 }
 
 test "a gap's width tells names apart, unless it's unknown" {

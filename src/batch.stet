@@ -4,6 +4,7 @@
 import masks
 import ./course { Course, Runner }
 import ./exact { minus }
+import ./family_surnames { waived_cost }
 import ./lanes { Aligner, Bundle, Column, Row, Score, are_within, lanes, unreached, unused_costs }
 import ./lexicon { Keys }
 import ./wordings { Role }
@@ -18,6 +19,7 @@ pub type Batch {
   peaks: Row = [0; lanes],  // Each entry's highest lead.
   from: Size = 0,           // No entry has the lead that it needs before this seam.
   bundles: List<Bundle> = [],
+  waived: Row = [0; lanes],  // What each entry earns for leaving its surname to be understood.
 }
 
 pub fn Batch.new() -> Batch { Batch {} }
@@ -33,9 +35,52 @@ pub fn Batch.run(
 ) {
   require runners.size <= lanes
 
+  var waived: Row = [0; lanes]
+  for lane, runner in runners {
+    if course.has_family_surname(runner) { waived[lane] = waived_cost }
+  }
+
+  if waived == none_waived {
+    return @run_once(course, runners, waived, floor, pace, edit aligner)
+  }
+
+  // A family surname is only left out if that scores more than any wording that has it.
+  untraced: Pace = if pace == :traced { :exactly } else { pace }
+  @run_once(course, runners, waived, floor, untraced, edit aligner)
+  understood = @scores()
+  @run_once(course, runners, none_waived, floor, pace, edit aligner)
+  for lane, score in @scores() {
+    if understood[lane] <= score or understood[lane] < floor { waived[lane] = 0 }
+  }
+
+  if waived != none_waived {
+    @run_once(course, runners, waived, floor, pace, edit aligner)
+  }
+}
+
+const none_waived: Row = [0; lanes]
+
+// A runner whose surname's cost is waived leaves it out.
+fn Batch.run_once(
+  edit self,
+  course: Course,
+  runners: [Runner],
+  waived: Row,
+  floor: Int,
+  pace: Pace,
+  edit aligner: Aligner,
+) {
+  @waived = waived
   @members.clear()
-  for runner in runners {
-    most = course.bounds.common + course.bounds.of_slots(runner.keys)
+  for lane, runner in runners {
+    surname = if waived[lane] != 0 {
+      Int(waived[lane])
+    } else {
+      course.bounds.of_slot(course.lexicon.choice(runner.keys, :surname), :surname)
+    }
+
+    others = course.bounds.of_slots(runner.keys) - course.bounds.of_surname(runner.keys)
+    most = course.bounds.common + others + surname
     @members.push(Member { keys: runner.keys, need: max(floor, unreached) - most })
   }
 
@@ -58,6 +103,8 @@ fn Batch.add_slot(edit self, course: Course, role: Role, pace: Pace, edit aligne
     if slack < 0 { continue }
 
     needs[lane] = i16(max(@peaks[lane] - slack, unreached))
+    if role is :surname and @waived[lane] != 0 { continue }
+
     choice = course.lexicon.choice(member.keys, role)
     most = course.bounds.of_slot(choice, role)
     member.need += most
@@ -142,6 +189,7 @@ pub simd fn Batch.scores(self) -> Row {
     for k in 0..lanes { top[k] = max(top[k], minus(row[k], i16(unused_costs))) }
   }
 
+  for k in 0..lanes { top[k] += @waived[k] }
   top
 }
 

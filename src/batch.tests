@@ -1,7 +1,9 @@
+import ./family_surnames { FamilySurnames }
 import ./lexicon
 import ./plain
 import ./profile { Profile }
 import ./samples { Piece, Word }
+import ./wordings { Wordings }
 
 type FewWords = List<(Role, Word)> where it.size <= 4
 type FewEntries = List<FewWords> where 1 <= it.size <= 6
@@ -12,17 +14,21 @@ test "every entry that reaches the floor has the plain version's score, and no o
   opening: Word,
   entries: FewEntries,
   margin: u8,
+  family_bits: u8,
 ) {
   marks = samples.stone_of(pieces)
-  register = entries.map(words => {
-    samples.wordings_of(words.filter(word => word.0 != :opening) + [(Role.opening, opening)])
+  var family = FamilySurnames {}
+  register = List.filled_by(entries.size, at => {
+    if (family_bits >> at) & 1 == 1 { family.givers[u32(at)] = 1 }
+    words = entries[at].filter(word => word.0 != :opening) + [(Role.opening, opening)]
+    Wordings { ..samples.wordings_of(words), has_family_surname: family.has(u32(at)) }
   })
 
   expected = register.map(wordings => plain.score(marks, wordings))
   floor = expected[0] - margin % 16
   phrases = lexicon.of_wordings(register)
   var aligner = Aligner.new(), batch = Batch.new()
-  course = Course.of(Profile.of(marks), phrases, edit aligner)
+  course = Course.of(Profile.of(marks), phrases, family, edit aligner)
   runners = List.filled_by(register.size, at => course.runner(u32(at), [u32(at); 8]))
   for pace in Pace.all {
     batch.run(course, runners, floor, pace, edit aligner)

@@ -8,6 +8,7 @@
 // of the cells that it covers (byte_lanes.stet), and every entry is given the sum of all the
 // prices. No wording covers a cell twice, so it's still a bound.
 import ./byte_lanes { Leads, PricedSite, are_after, leads_of, zero }
+import ./family_surnames { FamilySurnames, waived_cost }
 import ./lanes { unused_costs }
 import ./lexicon { Field, Keys, Lexicon, Span, field_of }
 import ./pieces { Lead, Panel, Sum }
@@ -64,6 +65,16 @@ pub fn Bounds.of_entry(self, keys: Keys) -> Int {
   var sum = 0
   for field in 0..keys.size { sum += @by_key[field][keys[field]] }
   sum
+}
+
+// A family surname earns back its slot's cost even if it's left out.
+pub fn Bounds.allow_for(edit self, family: FamilySurnames) {
+  edit gains = @by_key[Int(Field.surname)]
+  for key, _ in family.givers { gains[key] = max(gains[key], waived_cost) }
+}
+
+pub fn Bounds.of_surname(self, keys: Keys) -> Int {
+  @by_key[Int(Field.surname)][keys[Int(Field.surname)]]
 }
 
 // Lowers a field's bounds to these, which are for all of its slots together.

@@ -1,5 +1,6 @@
 // Matches the people on one stone, and settles what depends on more than one of them.
 import ./catalog { Catalog }
+import ./family_surnames { no_family }
 import ./inscription { Stone }
 import ./profile { Profile }
 import ./scorer { Inquiry }
@@ -20,7 +21,7 @@ pub fn findings(
 
   var found = List<Finding>()
   for person in people {
-    found.push(searcher.finding(catalog, person.marks, margin, rescored))
+    found.push(searcher.finding(catalog, person.marks, no_family, margin, rescored))
   }
 
   with_repeats_doubted(found)
@@ -40,7 +41,7 @@ pub spec fn are_right(
       and verdict.heeds_years(found[at], person.marks, catalog.register)
       and if is_sound {
         search.is_complete(
-          Inquiry { catalog, stone: Profile.of(person.marks) },
+          Inquiry { catalog, stone: Profile.of(person.marks), family: no_family },
           StoneDates.of(person.marks),
           margin,
           found[at],

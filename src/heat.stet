@@ -7,6 +7,7 @@ import ./byte_lanes {
 }
 import ./course { Course, Runner }
 import ./exact { floored_minus, floored_plus }
+import ./family_surnames { waived_cost }
 import ./lanes { phrase_cost, unreached }
 import ./lexicon { field_of }
 import ./pieces { padding }
@@ -124,6 +125,15 @@ pub simd fn Heat.add_slot(
   cost = phrase_cost(role)
   for k in 0..width { spent[k] = max(spent[k] - cost, 0) }
 
+  // What each lane earns for leaving the slot out.
+  var waived = [i8(0); width]
+  if role is :surname {
+    for lane, runner in @runners.first_items(width) {
+      if not course.has_family_surname(runner) { continue }
+      (waived[lane], spent[lane]) = (i8(waived_cost), max(spent[lane], waived_cost))
+    }
+  }
+
   // Once a field's first slot is run, its others are back to their own bounds.
   overlaps = course.bounds.overlaps[field]
   if not overlaps.is_empty() and field_of(Role.all[Int(role) - 1]) != field_of(role) {
@@ -147,6 +157,7 @@ pub simd fn Heat.add_slot(
   scratch.make_room(sites.size)
   edit best = @column[@from..]
   begin_slot(sites, role, best, edit scratch.start[..sites.size])
+  if masks.bitmask_x64(k => waived[k] != 0) != 0 { raise(waived, edit best) }
   for bundle in stencil.bundles {
     quads = stencil.quads[bundle.first..]
     if not add_bundle(sites, quads, bundle.end - bundle.first, offsets, edit scratch, edit best) {
@@ -202,6 +213,18 @@ simd fn rebase(peaks: Leads, needs: Leads, edit column: [Leads]) -> Size {
   }
 
   column.size
+}
+
+simd fn raise(gains: Leads, edit column: [Leads]) {
+  proved require are_at_most(column, zero)
+
+  for at in 0..column.size {
+    invariant are_at_most(column[at..], zero)
+
+    var row = column[at]
+    for k in 0..width { row[k] = floored_plus(row[k], gains[k]) }
+    column[at] = row
+  }
 }
 
 // Works out where the slot's phrases can start.

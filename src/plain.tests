@@ -8,15 +8,22 @@ import ./wordings { Role, Wordings }
 pub fn score(marks: [Mark], wordings: Wordings) -> Int {
   spaces = spaces_of(marks)
   slots = Role.all.map(role => wordings.phrases(role).map(phrase => placings(spaces, role, phrase)))
-  best_wording(spaces, slots, 0, List.filled(spaces.size + 1, 0))
+  best_wording(spaces, slots, wordings.has_family_surname, 0, List.filled(spaces.size + 1, 0))
 }
 
 // `ends` has the score of one wording's first `done` slots, for each place where they may end.
-fn best_wording(spaces: [Space], slots: [List<Placings>], done: Size, ends: [Int]) -> Int {
+fn best_wording(
+  spaces: [Space],
+  slots: [List<Placings>],
+  is_family: Bool,
+  done: Size,
+  ends: [Int],
+) -> Int {
   role = Role.all.get(done) else return highest(ends)
-  var best = best_wording(spaces, slots, done + 1, left_out(ends, role))
+  var best = best_wording(spaces, slots, is_family, done + 1, left_out(ends, role, is_family))
   for phrase in slots[done] {
-    best = max(best, best_wording(spaces, slots, done + 1, followed_by(spaces, ends, role, phrase)))
+    next = followed_by(spaces, ends, role, phrase)
+    best = max(best, best_wording(spaces, slots, is_family, done + 1, next))
   }
 
   best
@@ -27,7 +34,7 @@ pub fn score_by_slots(marks: [Mark], wordings: Wordings) -> Int {
   spaces = spaces_of(marks)
   var ends = List.filled(spaces.size + 1, 0)
   for role in Role.all {
-    var ways: List<List<Int>> = [left_out(ends, role)]
+    var ways: List<List<Int>> = [left_out(ends, role, wordings.has_family_surname)]
     for phrase in wordings.phrases(role) {
       ways.push(followed_by(spaces, ends, role, placings(spaces, role, phrase)))
     }
@@ -40,7 +47,9 @@ pub fn score_by_slots(marks: [Mark], wordings: Wordings) -> Int {
 
 fn highest(scores: [Int]) -> Int { scores.max() else panic("there's always a way") }
 
-fn left_out(ends: [Int], role: Role) -> List<Int> { ends.map(score => score - unused_cost(role)) }
+fn left_out(ends: [Int], role: Role, is_family: Bool) -> List<Int> {
+  ends.map(score => score - if is_family and role == :surname { 0 } else { unused_cost(role) })
+}
 
 fn followed_by(spaces: [Space], ends: [Int], role: Role, phrase: Placings) -> List<Int> {
   var best = List.filled(ends.size, Int.min_value())

@@ -1,4 +1,5 @@
 import ./align
+import ./family_surnames { no_family }
 import ./lanes { Aligner }
 import ./lexicon { Lexicon }
 import ./profile { Profile }
@@ -13,15 +14,19 @@ fn runs(
   register: Register,
   margin: Int,
   is_tightened: Bool = false,
+  family_bits: u8 = 0,
 ) -> List<(Int, Int?)> {
   lexicon = Lexicon.of(register)
   stencils = Stencils.of(lexicon)
   var aligner = Aligner.new(), relay = Relay.new(), finished = List<Finisher>()
-  var course = Course.of(stone, lexicon, edit aligner)
+  family = samples.family_of(register, family_bits)
+  var course = Course.of(stone, lexicon, family, edit aligner)
   if is_tightened { relay.tighten_days(edit course, stencils) }
 
-  scores =
-    List.filled_by(register.rows.size, at => align.score(stone, Wordings.of(register.entry(at))))
+  scores = List.filled_by(register.rows.size, at => {
+    align.score(stone, Wordings.of(register.entry(at), family.has(register.rows[at].surname)))
+  })
+
   entries = List.filled_by(2 * width + 9, at => at * at / 7 % scores.size)
   runners = List.filled_by(entries.size, at => {
     course.runner(u32(at), lexicon.keys(register.rows[entries[at]]))
@@ -48,9 +53,10 @@ test "every entry that reaches the floor finishes, with a bound on its score" (
   carving: Carving,
   margin: u8,
   is_tightened: Bool,
+  family_bits: u8,
 ) {
   stone = Profile.of(samples.stone_for(owner, carving))
-  results = runs(stone, samples.register_with([owner] + others), margin, is_tightened)
+  results = runs(stone, samples.register_with([owner] + others), margin, is_tightened, family_bits)
   for (score, bound) in results {
     if score >= results[0].0 - margin { expect bound is some(most) and most >= score }
   }
@@ -66,7 +72,7 @@ test "on an ordinary stone, the bounds are the scores, and the rest drop out" {
     "John,Fox,,1843-03-27,67",
   ])
 
-  results = runs(stone, register, 12)
+  results = runs(stone, register, 12, family_bits: each(0, 1, 7))
   for (score, bound) in results {
     expect bound == if score >= results[0].0 - 12 { score } else { none }
   }
@@ -85,7 +91,7 @@ test "a day is only counted once in a tightened bound" {
   register = samples.register_of(["John,Fox,,1843-03-27,"])
   lexicon = Lexicon.of(register)
   var aligner = Aligner.new(), relay = Relay.new()
-  var course = Course.of(stone, lexicon, edit aligner)
+  var course = Course.of(stone, lexicon, no_family, edit aligner)
   keys = lexicon.keys(register.rows[0])
   score = align.score(stone, Wordings.of(register.entry(0)))
   expect course.runner(0, keys).bound > score

@@ -1,6 +1,7 @@
 // Helpers that the tests share.
 import ./alphabet
 import ./catalog { Catalog }
+import ./family_surnames { FamilySurnames, no_family }
 import ./inscription { Mark }
 import ./register { Entry, Register }
 import ./search { Searcher }
@@ -24,7 +25,17 @@ pub fn finding(
   margin: Margin = verdict.usual_margin,
 ) -> Finding {
   var searcher = Searcher.new()
-  searcher.finding(Catalog.of(register), marks, margin, register.rows.size)
+  searcher.finding(Catalog.of(register), marks, no_family, margin, register.rows.size)
+}
+
+// Bit i says whether the register's surname i is the family's.
+pub fn family_of(register: Register, bits: u8) -> FamilySurnames {
+  var family = FamilySurnames {}
+  for at in 0..min(register.surnames.size, 8) {
+    if (bits >> at) & 1 == 1 { family.add(register, u32(at), 1) }
+  }
+
+  family
 }
 
 // Generated stones and wordings use few symbols, so that they often match. E and F look alike.
@@ -154,7 +165,13 @@ pub table Wear | text: Str | width: Size {
   missed       | ""        | 1
 }
 
-pub data Carving { opening: Opening, layout: Layout, day: u8, wear: List<(u8, Wear)> }
+pub data Carving {
+  opening: Opening,
+  layout: Layout,
+  day: u8,
+  wear: List<(u8, Wear)>,
+  omits_surname: Bool = false,
+}
 
 // A worn stone that may be this person's.
 pub fn stone_for(person: Person, carving: Carving) -> List<Mark> {
@@ -165,7 +182,8 @@ pub fn stone_for(person: Person, carving: Carving) -> List<Mark> {
     .replace("<year>", "{person.death_year()}")
     .replace("<birth>", "{person.birth_year()}")
     .replace("<age>", "{(person.age else 70) % 80}")
-  text = "{carving.opening.text} {person.given.text} {person.surname.text} {dates}"
+  surname = if carving.omits_surname { "" } else { person.surname.text }
+  text = "{carving.opening.text} {person.given.text} {surname} {dates}"
 
   var worn = "", at: Size = 0
   while at < text.size {

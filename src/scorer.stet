@@ -6,14 +6,15 @@ import ./batch { Batch, Pace }
 import ./catalog { Catalog }
 import ./conflicts
 import ./course { Course, Runner }
+import ./family_surnames { FamilySurnames }
 import ./lanes { Aligner, Row, lanes, unused_costs }
 import ./profile { Profile }
 import ./relay { Finisher, Race, Relay }
 import ./stone_dates { StoneDates }
 import ./wordings { Wordings }
 
-// A stone, and the register that it's compared with.
-pub data Inquiry { catalog: read Catalog, stone: read Profile }
+// One person's text, the surnames that it may leave out, and the register that it's compared with.
+pub data Inquiry { catalog: read Catalog, stone: read Profile, family: read FamilySurnames }
 
 pub spec fn Inquiry.size(self) -> Int { @catalog.register.rows.size }
 
@@ -21,9 +22,11 @@ pub spec fn Inquiry.allows(self, stone_dates: StoneDates, index: Int) -> Bool {
   conflicts.allows(stone_dates, @catalog.register, index)
 }
 
-pub fn Inquiry.plain_score(self, index: Size) -> Int {
-  align.score(@stone, Wordings.of(@catalog.register.entry(index)))
+fn Inquiry.wordings(self, index: Size) -> Wordings {
+  Wordings.of(@catalog.register.entry(index), @family.has(@catalog.register.rows[index].surname))
 }
+
+pub fn Inquiry.plain_score(self, index: Size) -> Int { align.score(@stone, @wordings(index)) }
 
 // An entry's true score, which is the scalar aligner's.
 pub spec fn Inquiry.score(self, index: Int) -> Int {
@@ -42,7 +45,7 @@ pub spec fn Inquiry.base(self) -> Int {
 pub fn Inquiry.trace_plainly(self, index: Size) -> Alignment {
   claim index < @catalog.register.rows.size and result.score == @score(index)
 
-  align.trace_best(@stone, Wordings.of(@catalog.register.entry(index)))
+  align.trace_best(@stone, @wordings(index))
 }
 
 // No entry scores more than its bound.
@@ -104,7 +107,7 @@ pub fn Scorer.begin(edit self, inquiry: Inquiry) -> Course {
   tested claim is_course(inquiry, result)
   claim @is_sound == (old @is_sound and is_course(inquiry, result))
 
-  course = Course.of(inquiry.stone, inquiry.catalog.lexicon, edit @aligner)
+  course = Course.of(inquiry.stone, inquiry.catalog.lexicon, inquiry.family, edit @aligner)
   @is_sound = proof_only(@is_sound and is_course(inquiry, course))
   course
 }

@@ -4,6 +4,7 @@ part proofs/search
 import ./catalog { Catalog }
 import ./conflicts
 import ./course { Course }
+import ./family_surnames { FamilySurnames }
 import ./inscription { Mark }
 import ./near_best { Query, Thresholds, are_true, has_entry }
 import ./profile { Profile }
@@ -24,6 +25,7 @@ pub fn Searcher.finding(
   edit self,
   catalog: Catalog,
   marks: [Mark],
+  family: FamilySurnames,
   margin: Margin,
   rescored: Size,
 ) -> Finding {
@@ -31,15 +33,25 @@ pub fn Searcher.finding(
   claim verdict.heeds_years(result, marks, catalog.register)
   claim if @scorer.is_sound { old @scorer.is_sound }
   claim if @scorer.is_sound {
-    is_complete(Inquiry { catalog, stone: Profile.of(marks) }, StoneDates.of(marks), margin, result)
+    is_complete(
+      Inquiry { catalog, stone: Profile.of(marks), family },
+      StoneDates.of(marks),
+      margin,
+      result,
+    )
   }
 
   // This holds because it's checked on every call.
-  claim are_scores_right(catalog, Profile.of(marks), result.candidates, rescored)
+  claim are_scores_right(
+    Inquiry { catalog, stone: Profile.of(marks), family },
+    result.candidates,
+    rescored,
+  )
 
   stone = Profile.of(marks)
-  finding = @unchecked_finding(Inquiry { catalog, stone }, marks, margin)
-  if not are_scores_right(catalog, stone, finding.candidates, rescored) {
+  inquiry = Inquiry { catalog, stone, family }
+  finding = @unchecked_finding(inquiry, marks, margin)
+  if not are_scores_right(inquiry, finding.candidates, rescored) {
     panic("the lanes give the scalar aligner's scores")
   }
 
@@ -178,22 +190,22 @@ fn without_repeats(take found: List<Match>) -> List<Match> {
   found
 }
 
-fn are_scores_right(
-  catalog: Catalog,
-  stone: Profile,
-  candidates: [Candidate],
-  rescored: Size,
-) -> Bool {
-  candidates.all(candidate => is_earned(catalog, stone, candidate))
-    and candidates.first_items(rescored).all(
-      candidate => candidate.alignment.score
-        == Inquiry { catalog, stone }.plain_score(candidate.index)
-    )
+fn are_scores_right(inquiry: Inquiry, candidates: [Candidate], rescored: Size) -> Bool {
+  candidates.all(candidate => is_earned(inquiry, candidate))
+    and candidates.first_items(rescored)
+      .all(candidate => candidate.alignment.score == inquiry.plain_score(candidate.index))
 }
 
 // The lexicon lacks an oversized entry's name, but its score is the scalar aligner's own.
-fn is_earned(catalog: Catalog, stone: Profile, candidate: Candidate) -> Bool {
+fn is_earned(inquiry: Inquiry, candidate: Candidate) -> Bool {
+  catalog = inquiry.catalog
   row = catalog.register.rows[candidate.index]
   catalog.oversized.has(candidate.index)
-    or tally.is_earned(candidate.alignment, stone, catalog.lexicon, catalog.lexicon.keys(row))
+    or tally.is_earned(
+      candidate.alignment,
+      inquiry.stone,
+      catalog.lexicon,
+      catalog.lexicon.keys(row),
+      inquiry.family.has(row.surname),
+    )
 }

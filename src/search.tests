@@ -1,4 +1,5 @@
 import ./align { Alignment }
+import ./family_surnames { no_family }
 import ./inscription
 import ./plain
 import ./register { Register }
@@ -6,25 +7,36 @@ import ./samples { Carving, Person }
 import ./wordings { Role, Wordings }
 
 // The plain version, which aligns every entry a number at a time.
-fn plain_finding(marks: [Mark], register: Register, margin: Margin) -> Finding {
+fn plain_finding(
+  marks: [Mark],
+  register: Register,
+  family: FamilySurnames,
+  margin: Margin,
+) -> Finding {
   stone = Profile.of(marks)
   base = align.score(stone, Wordings.of_nobody()) + Role.given.unused + Role.surname.unused
-  everyone = List.filled_by(register.rows.size, index => Match {
-    index,
-    alignment: Frozen.of(align.trace_best(stone, Wordings.of(register.entry(index)))),
+  everyone = List.filled_by(register.rows.size, index => {
+    own = Wordings.of(register.entry(index), family.has(register.rows[index].surname))
+    Match { index, alignment: Frozen.of(align.trace_best(stone, own)) }
   })
 
   verdict.judge(marks, StoneDates.of(marks), register, base, everyone, margin)
 }
 
-fn expect_plain_findings(stones: [List<Mark>], register: Register, margin: Margin) {
+fn expect_plain_findings(
+  stones: [List<Mark>],
+  register: Register,
+  margin: Margin,
+  family_bits: u8 = 0,
+) {
+  family = samples.family_of(register, family_bits)
   catalog = Catalog.of(register)
   var usual = Searcher.new()
   var other = Searcher.new(Thresholds { tighten_above: 0, longest_trail: 60 })
   for marks in stones {
-    expected = plain_finding(marks, register, margin)
-    expect usual.finding(catalog, marks, margin, 0) == expected
-    expect other.finding(catalog, marks, margin, 1) == expected
+    expected = plain_finding(marks, register, family, margin)
+    expect usual.finding(catalog, marks, family, margin, 0) == expected
+    expect other.finding(catalog, marks, family, margin, 1) == expected
   }
 }
 
@@ -44,10 +56,16 @@ test "so it does on generated stones" (
   carvings: [Carving; 2],
   is_registered: Bool,
   widening: u8?,
+  family_bits: u8?,
 ) {
   register = samples.register_with(if is_registered { others + [owner] } else { others })
   stones = carvings.map(carving => samples.stone_for(owner, carving))
-  expect_plain_findings(stones, register, verdict.usual_margin + (widening else 0))
+  expect_plain_findings(
+    stones,
+    register,
+    verdict.usual_margin + (widening else 0),
+    family_bits else 0,
+  )
 }
 
 test "a real entry is shown with the plain version's score" (
@@ -72,15 +90,16 @@ test "a search finds what aligning every entry does when hundreds are close" {
     "{given[at % 4]},{["Marsh", "March", "Fox"][at / 50]},{born},{died},{60 + at % 13}"
   })
 
-  (transcription, margin) = each(
-    ("J[3] MAR[2] D[3] [2] MAR[2] 184?", verdict.usual_margin),
-    ("IN MEMORY OF [9]RSH 177? [3]3", 30),
-    ("JOAN MARSH DIED 2 FEB 1840", verdict.usual_margin),
-    ("J[3] FOX 1843", Int.max_value()),
+  (transcription, margin, family_bits) = each(
+    ("J[3] MAR[2] D[3] [2] MAR[2] 184?", verdict.usual_margin, 0),
+    ("J[3] [3] D[3] [2] MAR[2] 184?", verdict.usual_margin, 0b101),
+    ("IN MEMORY OF [9]RSH 177? [3]3", 30, 0),
+    ("JOAN MARSH DIED 2 FEB 1840", verdict.usual_margin, 0),
+    ("J[3] FOX 1843", Int.max_value(), 0),
   )
 
   register = samples.register_of([rows.join("\n")])
-  expect_plain_findings([samples.marks(transcription)], register, margin)
+  expect_plain_findings([samples.marks(transcription)], register, margin, u8(family_bits))
 }
 
 test "so it does when the best is contradicted, whatever a date is taken for" {
@@ -102,7 +121,7 @@ test "a name that's too long for the lanes is scored too" {
   rows = [400, 3, 401, 6000].map(size => ",{"E".repeat(size)},,1843,")
   register = samples.register_of([rows.join("\n")])
   stone = samples.marks(each("X 1843", "EEE[...]", "EE[2]E"))
-  expect_plain_findings([stone], register, Int.max_value())
+  expect_plain_findings([stone], register, Int.max_value(), each(0, 0b1111))
 }
 
 test "a score that's too high is caught, and so is one that's too low if it's aligned again" {
@@ -118,5 +137,6 @@ test "a score that's too high is caught, and so is one that's too low if it's al
   )
 
   candidate = Candidate { index: 0, alignment: Frozen.of(alignment), conflict: none }
-  expect are_scores_right(catalog, stone, [candidate], rescored) == is_right
+  inquiry = Inquiry { catalog, stone, family: no_family }
+  expect are_scores_right(inquiry, [candidate], rescored) == is_right
 }

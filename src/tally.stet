@@ -8,7 +8,13 @@ import ./profile { Profile }
 import ./wordings { Role }
 
 // Whether the steps cover the stone, spell one of the entry's wordings, and earn just that score.
-pub fn is_earned(alignment: Alignment, stone: Profile, lexicon: Lexicon, keys: Keys) -> Bool {
+pub fn is_earned(
+  alignment: Alignment,
+  stone: Profile,
+  lexicon: Lexicon,
+  keys: Keys,
+  has_family_surname: Bool = false,
+) -> Bool {
   steps = alignment.steps[..]
   var total = -unused_costs, next: Size = 0, seam: Size = 0, last: (Role, Size)? = none
   while next < steps.size {
@@ -32,6 +38,7 @@ pub fn is_earned(alignment: Alignment, stone: Profile, lexicon: Lexicon, keys: K
     (next, seam, last) = (next + phrase.steps, phrase.end, (role, phrase.end))
   }
 
+  if has_family_surname and not alignment.has_surname() { total += Role.surname.unused }
   seam == stone.cells.size and total == alignment.score
 }
 

@@ -35,10 +35,15 @@ pub table Role    | used: Cost | unused: Cost | detour: Cost {
 
 pub type Phrase = List<Symbol> where it.size > 0
 
-// The phrases for each Role, by its position.
-pub data Wordings { slots: List<List<Phrase>> } where slots.size == Role.all.size
+// The phrases for each Role, by its position. A family surname may be left out for free.
+pub data Wordings { slots: List<List<Phrase>>, has_family_surname: Bool = false }
+  where slots.size == Role.all.size
 
 pub fn Wordings.phrases(self, role: Role) -> [Phrase] { @slots[Int(role)] }
+
+pub fn Wordings.unused(self, role: Role) -> Cost {
+  if role is :surname and @has_family_surname { 0 } else { role.unused }
+}
 
 // The phrases that are any of these heads and then any of these tails. A tail has its own space.
 pub data Family { heads: List<Text>, tails: List<Text> = [""] }
@@ -48,8 +53,8 @@ pub fn Wordings.of_nobody() -> Wordings {
   Wordings { slots: Role.all.map(role => phrases_of(stock_forms(role))) }
 }
 
-pub fn Wordings.of(entry: Entry) -> Wordings {
-  Wordings { slots: Role.all.map(role => phrases_of(forms_of(entry, role))) }
+pub fn Wordings.of(entry: Entry, has_family_surname: Bool = false) -> Wordings {
+  Wordings { slots: Role.all.map(role => phrases_of(forms_of(entry, role))), has_family_surname }
 }
 
 fn phrases_of(families: [Family]) -> List<Phrase> {

@@ -24,13 +24,20 @@ pub fn find(
   entry: Entry,
   alignment: Alignment,
   register: Register,
+  is_surname_understood: Bool = false,
 ) -> Doubt? {
   steps = alignment.by_mark()
   given = stretch_of(steps, :given) else return :name_unread
-  surname = stretch_of(steps, :surname) else return :name_unread
 
-  if count_read(marks, steps, given) == 0 { return :name_unread }
-  if 2 * count_read(marks, steps, surname) < entry.surname.size { return :name_unread }
+  // A surname that's left out takes no marks.
+  surname = stretch_of(steps, :surname) else Stretch { first: given.end, end: given.end }
+  is_surname_read = if is_surname_understood {
+    needs_no_surname(marks, steps, given)
+  } else {
+    is_half_read(marks, steps, surname, entry)
+  }
+
+  if count_read(marks, steps, given) == 0 or not is_surname_read { return :name_unread }
   if not alignment.leading().is_empty() and not marks[0].is_gap() { return :name_differs }
   if differs(marks, steps, given) or differs(marks, steps, surname) { return :name_differs }
 
@@ -53,6 +60,29 @@ pub fn find(
     or worn_years.has_misfit(marks, clear_dates, entry.life)
     or has_unchecked_birth(clear_dates, entry.life)
   if is_stray { :stray_number } else { none }
+}
+
+fn is_half_read(marks: [Mark], steps: [[Step]], surname: Stretch, entry: Entry) -> Bool {
+  2 * count_read(marks, steps, surname) >= entry.surname.size
+}
+
+// An understood surname counts as read if the text can't be giving its person another.
+fn needs_no_surname(marks: [Mark], steps: [[Step]], given: Stretch) -> Bool {
+  word = clear_word_after(marks, steps, given) else return false
+  is_no_surname = word[0].is_digit()
+    or relatives.is_kinship(word)
+    or word is "HIS" | "HER" | "THEIR" | "THE" | "BELOVED" | "WHO" | "BORN" | "DIED" | "AGED"
+  is_no_surname and relatives.relates_only_to_the_above(marks)
+}
+
+// The next word may be lost in a gap that the given names only partly fill.
+fn clear_word_after(marks: [Mark], steps: [[Step]], given: Stretch) -> Text? {
+  if steps[given.end - 1].last()?.role() != :given { return none }
+  if not (try marks.get(given.end)).is_space() { return none }
+
+  rest = marks[given.end + 1..]
+  word = rest[..rest.find_where(mark => mark.is_space()) else rest.size]
+  if word.any(mark => mark.is_worn()) { none } else { outline(word) }
 }
 
 // An opening leads up to the owner, whoever was named before it. But a worn HERE LIETH THE BODY OF

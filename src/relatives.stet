@@ -18,6 +18,7 @@ const least_clear_letters = 3
 // Gaps that touch are one mark, so no word here has more than a gap on each side of each letter.
 const most_marks = 2 * ((kinships + erected).max_by(word => word.size)?.size else 0) + 1
 
+pub fn is_kinship(word: Str) -> Bool { kinships.any(kinship => kinship == word) }
 pub fn is_close_kin(word: Str) -> Bool { close_kin.words().has(word) }
 
 // Whether each mark is about a relative. Those are the marks from a clear, whole WIFE OF or the
@@ -26,7 +27,7 @@ pub fn marks_about_relatives(marks: [Mark]) -> List<Bool> {
   var is_about = false
   List.filled_by(marks.size, at => {
     if is_about {
-      is_about = not begins_opening(marks, at + Int(marks[at].is_space()))
+      is_about = not begins_opening(marks, past_space(marks, at))
     } else if at == 0 or marks[at - 1].is_space() {
       is_about = clear_relations.any(words => has_whole_words_at(marks, at, words))
     }
@@ -42,6 +43,41 @@ fn begins_opening(marks: [Mark], at: Size) -> Bool {
 pub fn has_relation(marks: [Mark]) -> Bool {
   has_word(marks, kinships, end => begins_with_link(marks[end..], kin_links))
 }
+
+// Whether each WIFE OF or the like, worn or clear, goes on with a clear THE ABOVE. One way of
+// reading it is enough, since the gap in DAU[5] OF THE ABOVE could be an OF too.
+pub fn relates_only_to_the_above(marks: [Mark]) -> Bool {
+  every first in 0..marks.size {
+    not has_word_at(marks, first, kinships, end => not link_ends(marks, end).is_empty())
+      or has_word_at(marks, first, kinships, end => {
+        link_ends(marks, end)
+          .any(at => has_clear_words_at(marks, past_space(marks, at), "THE ABOVE"))
+      })
+  }
+}
+
+// Where a link may end, after a kinship that ends here. If any of an OF is left, a gap may also
+// join it to the word on either side, as in WIF[2]OF[1]JOHN.
+fn link_ends(marks: [Mark], end: Size) -> List<Size> {
+  var ends = List<Size>()
+  if marks[end].is_letter() and not marks[end - 1].is_gap() { return ends }
+
+  first = if marks[end].is_letter() { end - 1 } else { past_space(marks, end) }
+  word =
+    marks[first..][..marks[first..].find_where(mark => mark.is_space()) else marks.size - first]
+  if begins_with_link(marks[end..], kin_links) { ends.push(first + word.size) }
+  for at, mark in word.first_items("?O?F?".size) {
+    link = word[..=at]
+    may_end = mark.is_gap() or link.size == word.size
+    if may_end and link.any(own => own.is_letter()) and could_be(link, "OF") {
+      ends.push(first + link.size)
+    }
+  }
+
+  ends
+}
+
+fn past_space(marks: [Mark], at: Size) -> Size { at + Int(marks.get(at)?.is_space() == true) }
 
 // Whether the name between these marks is that of whoever erected the stone. `start` is where an
 // opening ends, which may be before BY, as in ERECTED IN MEMORY OF ANN BY JOHN SMITH.
@@ -75,11 +111,17 @@ fn has_later_by(marks: [Mark], start: Size) -> Bool {
 // hide a space, so a word may begin or end at one.
 fn has_word(marks: [Mark], words: [Text], is_wanted: fn(Size) -> Bool) -> Bool {
   for first in 0..marks.size {
-    if first > 0 and marks[first - 1].is_letter() { continue }
-    for end in first + 1..min(marks.size, first + most_marks + 1) {
-      if marks[end - 1].is_space() { break }
-      if is_wanted(end) and is_one_of(marks[first..end], words) { return true }
-    }
+    if has_word_at(marks, first, words, is_wanted) { return true }
+  }
+
+  false
+}
+
+fn has_word_at(marks: [Mark], first: Size, words: [Text], is_wanted: fn(Size) -> Bool) -> Bool {
+  if first > 0 and marks[first - 1].is_letter() { return false }
+  for end in first + 1..min(marks.size, first + most_marks + 1) {
+    if marks[end - 1].is_space() { break }
+    if is_wanted(end) and is_one_of(marks[first..end], words) { return true }
   }
 
   false

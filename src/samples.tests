@@ -23,9 +23,10 @@ pub fn finding(
   marks: [Mark],
   register: Register,
   margin: Margin = verdict.usual_margin,
+  family: FamilySurnames = no_family,
 ) -> Finding {
   var searcher = Searcher.new()
-  searcher.finding(Catalog.of(register), marks, no_family, margin, register.rows.size)
+  searcher.finding(Catalog.of(register), marks, family, margin, register.rows.size)
 }
 
 // Bit i says whether the register's surname i is the family's.

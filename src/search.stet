@@ -31,6 +31,7 @@ pub fn Searcher.finding(
 ) -> Finding {
   claim verdict.heeds_dates(result, StoneDates.of(marks), catalog.register)
   claim verdict.heeds_years(result, marks, catalog.register)
+  claim verdict.marks_understood(result, family, catalog.register)
   claim if @scorer.is_sound { old @scorer.is_sound }
   claim if @scorer.is_sound {
     is_complete(
@@ -116,6 +117,7 @@ fn Searcher.unchecked_finding(
 ) -> Finding {
   claim verdict.heeds_dates(result, StoneDates.of(marks), inquiry.catalog.register)
   claim verdict.heeds_years(result, marks, inquiry.catalog.register)
+  claim verdict.marks_understood(result, inquiry.family, inquiry.catalog.register)
   claim if @scorer.is_sound { old @scorer.is_sound }
   claim if @scorer.is_sound { is_complete(inquiry, StoneDates.of(marks), margin, result) }
 
@@ -125,7 +127,8 @@ fn Searcher.unchecked_finding(
   least = base + points_to_name
   query = Query { inquiry, stone_dates, least, margin, thresholds: @thresholds }
   found = matches(query, edit course, edit @scorer)
-  finding = verdict.judge(marks, stone_dates, inquiry.catalog.register, base, found, margin)
+  finding =
+    verdict.judge(marks, stone_dates, inquiry.catalog.register, inquiry.family, base, found, margin)
 
   // Every year is among the dates, and a wrong one contradicts.
   prove verdict.heeds_years(finding, marks, inquiry.catalog.register) by {

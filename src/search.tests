@@ -20,7 +20,7 @@ fn plain_finding(
     Match { index, alignment: Frozen.of(align.trace_best(stone, own)) }
   })
 
-  verdict.judge(marks, StoneDates.of(marks), register, base, everyone, margin)
+  verdict.judge(marks, StoneDates.of(marks), register, family, base, everyone, margin)
 }
 
 fn expect_plain_findings(

@@ -3,6 +3,7 @@ import ./align { Alignment }
 import ./conflicts { contradicts }
 import ./dates { ClearDate }
 import ./doubts { Doubt }
+import ./family_surnames { FamilySurnames }
 import ./inscription { Mark }
 import ./profile { letter_points, mistake_cost }
 import ./register { Life, Register }
@@ -23,6 +24,7 @@ pub data Candidate {
   index: Size,  // The entry's position in the register.
   alignment: Frozen<Alignment>,
   conflict: Frozen<ClearDate>?,
+  understood_from: Int? = none,  // The person who gave the family surname, if it's left out.
 }
 
 pub type Verdict = nobody | rivals | contradicted | doubtful(Doubt) | worn_month(Word) | confident
@@ -48,6 +50,19 @@ pub spec fn heeds_years(finding: Finding, marks: [Mark], register: Register) -> 
   }
 }
 
+// A candidate is marked just if it has a family surname, and its wording has no letter of that.
+pub spec fn marks_understood(finding: Finding, family: FamilySurnames, register: Register) -> Bool {
+  every candidate in finding.candidates {
+    register.rows.get(candidate.index) is some(row)
+      and candidate.understood_from
+        == if any step in candidate.alignment.steps { step.role() == :surname } {
+          none
+        } else {
+          family.givers.get(row.surname)
+        }
+  }
+}
+
 // An entry that a search has found, with its best wording.
 pub data Match { index: Size, alignment: Frozen<Alignment> }
 
@@ -57,6 +72,7 @@ pub fn judge(
   marks: [Mark],
   stone_dates: StoneDates,
   register: Register,
+  family: FamilySurnames,
   base: Int,
   matches: [Match],
   margin: Margin,
@@ -64,6 +80,7 @@ pub fn judge(
   proved require stone_dates == StoneDates.of(marks)
 
   claim heeds_dates(result, StoneDates.of(marks), register)
+  claim marks_understood(result, family, register)
 
   // With no birth or age to go by, a year only passes beside the death's, or straight after BORN.
   claim if result.verdict == :confident {
@@ -140,13 +157,14 @@ pub fn judge(
     index: matches[at].index,
     alignment: matches[at].alignment,
     conflict: if is_possible[at] {
-      conflict_beside_surname(marks, stone_dates, register, matches[at])
+      conflict_beside_surname(marks, stone_dates, register, family, matches[at])
     } else {
       first_conflict(
         stone_dates.for_entry(register, matches[at].index),
         register.life(matches[at].index),
       )
     },
+    understood_from: understood_from(register, family, matches[at]),
   })
 
   // These carry shortlist's claims from positions over to entries, which is slow to prove without.
@@ -170,16 +188,23 @@ pub fn judge(
   Finding { verdict, candidates }
 }
 
+fn understood_from(register: Register, family: FamilySurnames, entry: Match) -> Int? {
+  giver = try family.givers.get(register.rows[entry.index].surname)
+  if entry.alignment.has_surname() { none } else { giver }
+}
+
 fn first_conflict(clear_dates: [ClearDate], life: Life) -> Frozen<ClearDate>? {
   Frozen.of(try clear_dates.first_where(date => contradicts(date, life)))
 }
 
 // In ANN M?Y MAY 1843 and MAY 1843 ANN MAY, the first clear MAY is a month after all. Only the
-// alignment can tell where the surname is, since the worn word in M?Y MAY 1843 may be Mary.
+// alignment can tell where the surname is, since the worn word in M?Y MAY 1843 may be Mary. Nor is
+// any word the surname if that's only understood.
 fn conflict_beside_surname(
   marks: [Mark],
   stone_dates: StoneDates,
   register: Register,
+  family: FamilySurnames,
   entry: Match,
 ) -> Frozen<ClearDate>? {
   word = (try stone_dates.namesake(register, entry.index)).surname
@@ -189,7 +214,7 @@ fn conflict_beside_surname(
       and entry.alignment.at(at).any(step => step.role() == :surname)
   }
 
-  if is_named_elsewhere {
+  if is_named_elsewhere or understood_from(register, family, entry) is not none {
     first_conflict(stone_dates.usual, register.life(entry.index))
   } else {
     none
@@ -200,7 +225,9 @@ fn scores_of(matches: [Match]) -> List<Int> { matches.map(entry => entry.alignme
 
 fn of_only(marks: [Mark], stone_dates: StoneDates, register: Register, only: Candidate) -> Verdict {
   clear_dates = stone_dates.for_entry(register, only.index)
-  match doubts.find(marks, clear_dates, register.entry(only.index), only.alignment, register) {
+  entry = register.entry(only.index)
+  is_understood = only.understood_from is not none
+  match doubts.find(marks, clear_dates, entry, only.alignment, register, is_understood) {
     some(doubt) => :doubtful(doubt)
     none => by_worn_months(marks, register.life(only.index), only.alignment)
   }

@@ -62,6 +62,16 @@ pub fn find(
   if is_stray { :stray_number } else { none }
 }
 
+// Whether half of the surname was read, with no letter that weather can't explain.
+pub fn is_surname_sure(marks: [Mark], entry: Entry, alignment: Alignment) -> Bool {
+  steps = alignment.by_mark()
+  surname = stretch_of(steps, :surname) else return false
+  lacks_start = alignment.leading().any(step => step.role() == :surname) and not marks[0].is_gap()
+  is_half_read(marks, steps, surname, entry)
+    and not lacks_start
+    and not differs(marks, steps, surname)
+}
+
 fn is_half_read(marks: [Mark], steps: [[Step]], surname: Stretch, entry: Entry) -> Bool {
   2 * count_read(marks, steps, surname) >= entry.surname.size
 }

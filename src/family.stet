@@ -1,8 +1,10 @@
 // Matches the people on one stone, and settles what depends on more than one of them.
 import ./catalog { Catalog }
-import ./family_surnames { no_family }
-import ./inscription { Stone }
+import ./doubts
+import ./family_surnames { FamilySurnames }
+import ./inscription { Mark, Stone }
 import ./profile { Profile }
+import ./register { Register }
 import ./scorer { Inquiry }
 import ./search { Searcher }
 import ./stone_dates { StoneDates }
@@ -19,16 +21,21 @@ pub fn findings(
   claim are_right(result, people, catalog, margin, searcher.scorer.is_sound)
   claim has_no_entry_twice(result)
 
-  var found = List<Finding>()
-  for person in people {
-    found.push(searcher.finding(catalog, person.marks, no_family, margin, rescored))
+  var found = List<Finding>(), family = FamilySurnames {}
+  for at, person in people {
+    finding = searcher.finding(catalog, person.marks, family, margin, rescored)
+    if at + 1 < people.size
+        and surname_given(person.marks, finding, catalog.register) is some(surname) {
+      family.add(catalog.register, surname, at + 1)
+    }
+
+    found.push(finding)
   }
 
   with_repeats_doubted(found)
 }
 
-// Each finding heeds the dates in its own person's text. What it says of rivals rests on
-// scorer.stet's tested claims.
+// Each person's finding is right for some family surnames, all of which come from earlier people.
 pub spec fn are_right(
   found: [Finding],
   people: [Stone],
@@ -37,17 +44,37 @@ pub spec fn are_right(
   is_sound: Bool,
 ) -> Bool {
   found.size == people.size and every at, person in people {
-    verdict.heeds_dates(found[at], StoneDates.of(person.marks), catalog.register)
-      and verdict.heeds_years(found[at], person.marks, catalog.register)
-      and if is_sound {
-        search.is_complete(
-          Inquiry { catalog, stone: Profile.of(person.marks), family: no_family },
-          StoneDates.of(person.marks),
-          margin,
-          found[at],
-        )
-      }
+    any family: FamilySurnames {
+      is_from_first(family, at) and is_right(found[at], person, family, catalog, margin, is_sound)
+    }
   }
+}
+
+spec fn is_from_first(family: FamilySurnames, count: Int) -> Bool {
+  every _, giver in family.givers { 1 <= giver <= count }
+}
+
+// A finding heeds the dates in its own person's text. What it says of rivals rests on scorer.stet's
+// tested claims.
+spec fn is_right(
+  finding: Finding,
+  person: Stone,
+  family: FamilySurnames,
+  catalog: Catalog,
+  margin: Int,
+  is_sound: Bool,
+) -> Bool {
+  verdict.heeds_dates(finding, StoneDates.of(person.marks), catalog.register)
+    and verdict.heeds_years(finding, person.marks, catalog.register)
+    and verdict.marks_understood(finding, family, catalog.register)
+    and if is_sound {
+      search.is_complete(
+        Inquiry { catalog, stone: Profile.of(person.marks), family },
+        StoneDates.of(person.marks),
+        margin,
+        finding,
+      )
+    }
 }
 
 pub spec fn has_no_entry_twice(found: [Finding]) -> Bool {
@@ -58,6 +85,23 @@ pub spec fn has_no_entry_twice(found: [Finding]) -> Bool {
       }
     }
   }
+}
+
+// The surname that a person gives the stone, by its position in the register. No margin is less
+// than the usual one, so the candidates include every entry that's that close.
+fn surname_given(marks: [Mark], finding: Finding, register: Register) -> u32? {
+  first = try finding.candidates.first()
+  entry = register.entry(first.index)
+  is_shared = finding.candidates.all(other => {
+    other.alignment.score < first.alignment.score - verdict.usual_margin
+      or family_surnames.are_one(
+        entry.surname,
+        register.surnames[register.rows[other.index].surname].symbols,
+      )
+  })
+
+  is_given = is_shared and doubts.is_surname_sure(marks, entry, first.alignment)
+  if is_given { register.rows[first.index].surname } else { none }
 }
 
 fn with_repeats_doubted(take found: List<Finding>) -> List<Finding> {

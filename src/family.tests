@@ -35,3 +35,55 @@ test "each is judged by their own dates, and doubted just if their entry is conf
     expect found[at].candidates.first()?.index == own.entry
   }
 }
+
+const marshes = """
+  John,Marsh,,1843-06-14,61
+  John,Marsh,,1848-06-14,
+  Thomas,Marsh,,1832,
+  Thomas,Fox,,1832,
+  Walter,Marsh,,1821,
+  Walter,Cole,,1821,
+  Elizabeth,Marsh,,1850-01-09,64
+  """
+
+// Who gave the surname that's understood for Elizabeth, after these people.
+fn giver(earlier: Str, rows: Str = marshes, margin: Margin = verdict.usual_margin) -> Int? {
+  found = findings_on("{earlier} ALSO ELIZABETH HIS WIFE DIED 1850", [rows], margin)
+  found[found.size - 1].candidates[0].understood_from
+}
+
+test "a surname is given if half of it is read, whatever the verdict and the margin" {
+  first =
+    each("JOHN MARSH", "JOHN MAR[2]", "JOHN MARSN", "JOAN MARSH", "JOHN MARSH 1799", "MARSH 1843")
+  expect giver(first, margin: each(12, 1000)) == 1
+}
+
+test "it isn't if less is read, or a letter is wrong, missing or left over" {
+  first =
+    each("JOHN MA[3]", "JOHN MARZH", "JOHN MARSHY", "JOHN MASH", "ARSH 1843", "JOHN 1843", "RIP")
+  expect giver(first) is none
+}
+
+test "nor is it if an entry within 12 points has another" {
+  // Each letter that only weathers alike leaves an entry 8 points behind, and one too many 12.
+  rows = "John,Marsh,,1843,\nJohn,<>,,1843,\nElizabeth,Marsh,,1850,"
+  margin = each(12, 1000)
+  expect giver("JOHN MARSH", rows.replace("<>", "Marsn"), margin) is none
+  expect giver("JOHN MARSH", rows.replace("<>", "Marshe"), margin) is none
+  expect giver("JOHN MARSH", rows.replace("<>", "Mapsn"), margin) == 1
+}
+
+test "MC and MAC are one surname, among rivals and for later people" {
+  rows = "John,McKay,,1843,\nJohn,MacKay,,1843,\nElizabeth,{each("MACKAY", "Mckay")},,1850,"
+  expect giver("JOHN {each("MCKAY", "MACKAY")}", rows) == 1
+}
+
+test "a stone may have several family surnames, and the first to give each is named" {
+  expect giver("THOMAS FOX ALSO WALTER MARSH ALSO JOHN MARSH 1843 ALSO WALTER COLE") == 2
+}
+
+test "a surname isn't understood for anyone before its giver" {
+  found = findings_on("ELIZABETH HIS WIFE DIED 1850 ALSO JOHN MARSH 1843", [marshes])
+  expect found[0].verdict == :doubtful(:name_unread)
+  expect found[0].candidates[0].understood_from is none
+}

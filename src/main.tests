@@ -717,3 +717,174 @@ test "a wife is found, and not the husband whose name follows hers" with scenari
 
   expect_report(stones, expected, families)
 }
+
+test "a later person may leave out the family's surname" with scenarios {
+  stones = """
+    == North wall
+    IN MEMORY OF
+    JOHN MARSH
+    DIED JUNE 14 1843 AGED 61
+    ALSO ANN HIS WIFE
+    DIED JAN 9 1850 AGED 64
+    ALSO HARRIET UNDERWOOD
+    DIED 1851
+    ALSO OF SARAH DAUGHTER OF THE ABOVE
+    DIED MAY 5 1860 AGED 40
+    """
+
+  expected = """
+    == North wall (person 1 of 4)
+    Confident match.
+      F1: John Marsh, died 14 June 1843, aged 61 (score 286)
+        IN MEMORY OF JOHN MARSH DIED JUNE 14 1843 AGED 61
+
+    == North wall (person 2 of 4)
+    Confident match.
+      F2: Ann Marsh, died 9 January 1850, aged 64 (score 144)
+        ALSO ANN HIS WIFE DIED JAN 9 1850 AGED 64
+        Surname understood from person 1.
+
+    == North wall (person 3 of 4)
+    Confident match.
+      F7: Harriet Underwood, died 4 September 1851, aged 67 (score 186)
+        ALSO HARRIET UNDERWOOD DIED 1851
+
+    == North wall (person 4 of 4)
+    Confident match.
+      F6: Sarah Marsh, died 5 May 1860, aged 40 (score 160)
+        ALSO OF SARAH DAUGHTER OF THE ABOVE DIED MAY 5 1860 AGED 40
+        Surname understood from person 1.
+    """
+
+  expect_report(stones, expected, families)
+}
+
+test "someone who has another surname isn't given the family's" with scenarios {
+  stones = """
+    == One
+    JOHN MARSH DIED 1843
+    ALSO SARAH JONES THEIR DAUGHTER
+    DIED MAY 5 1860 AGED 40
+    == Two
+    JOHN MARSH DIED 1843
+    ALSO SARAH WIFE OF PETER JONES
+    DIED MAY 5 1860 AGED 40
+    """
+
+  expected = """
+    == One (person 1 of 2)
+    Confident match.
+      F1: John Marsh, died 14 June 1843, aged 61 (score 130)
+        JOHN MARSH DIED 1843
+
+    == One (person 2 of 2)
+    Not confident: too little of the name was read.
+      F6: Sarah Marsh, died 5 May 1860, aged 40 (score 160)
+        ALSO SARAH JONES THEIR DAUGHTER DIED MAY 5 1860 AGED 40
+        Surname understood from person 1.
+
+    == Two (person 1 of 2)
+    Confident match.
+      F1: John Marsh, died 14 June 1843, aged 61 (score 130)
+        JOHN MARSH DIED 1843
+
+    == Two (person 2 of 2)
+    Not confident: too little of the name was read.
+      F6: Sarah Marsh, died 5 May 1860, aged 40 (score 160)
+        ALSO SARAH WIFE OF PETER JONES DIED MAY 5 1860 AGED 40
+        Surname understood from person 1.
+    """
+
+  expect_report(stones, expected, families)
+}
+
+test "a surname is only the family's if the close rivals share it" with scenarios {
+  stones = """
+    == One
+    THOMAS [2]LE DIED 1832 AGED 42
+    ALSO HIS WIFE ANN
+    DIED JAN 9 1850 AGED 64
+    == Two
+    THOMAS [2]LE DIED 1832
+    ALSO HIS WIFE ANN
+    DIED JAN 9 1850 AGED 64
+    """
+
+  expected = """
+    == One (person 1 of 2)
+    Confident match.
+      F8: Thomas Cole, died 19 August 1832, aged 42 (score 164)
+        THOMAS [co]LE DIED 1832 AGED 42
+
+    == One (person 2 of 2)
+    Confident match.
+      F3: Ann Cole, died 9 January 1850, aged 64 (score 148)
+        ALSO HIS WIFE ANN DIED JAN 9 1850 AGED 64
+        Surname understood from person 1.
+
+    == Two (person 1 of 2)
+    Undecided between 2 candidates.
+      F8: Thomas Cole, died 19 August 1832, aged 42 (score 122)
+        THOMAS [co]LE DIED 1832
+      F9: Thomas Gale, died 3 September 1832, aged 19 (score 122)
+        THOMAS [ga]LE DIED 1832
+      Look again at line 6, column 8:
+        THOMAS [2]LE DIED 1832
+               ^^^
+        [co] would point to F8.
+        [ga] would point to F9.
+
+    == Two (person 2 of 2)
+    Undecided between 2 candidates.
+      F2: Ann Marsh, died 9 January 1850, aged 64 (score 124)
+        ALSO HIS WIFE ANN DIED JAN 9 1850 AGED 64
+      F3: Ann Cole, died 9 January 1850, aged 64 (score 124)
+        ALSO HIS WIFE ANN DIED JAN 9 1850 AGED 64
+      Nothing on the stone is likely to tell them apart.
+    """
+
+  expect_report(stones, expected, families)
+}
+
+test "the line on an understood surname names its giver, and comes before a contradiction"
+    with scenarios {
+  stones = """
+    HARRIET UNDERWOOD DIED 1851
+    ALSO JOHN MARSH DIED 1843
+    ALSO HIS WIFE ANN
+    DIED JAN 9 1851 AGED 64
+    """
+
+  expected = """
+    == unnamed stone (person 1 of 3)
+    Confident match.
+      F7: Harriet Underwood, died 4 September 1851, aged 67 (score 186)
+        HARRIET UNDERWOOD DIED 1851
+
+    == unnamed stone (person 2 of 3)
+    Confident match.
+      F1: John Marsh, died 14 June 1843, aged 61 (score 130)
+        ALSO JOHN MARSH DIED 1843
+
+    == unnamed stone (person 3 of 3)
+    Not confident: a date contradicts the only candidate.
+      F2: Ann Marsh, died 9 January 1850, aged 64 (score 128)
+        ALSO HIS WIFE ANN DIED JAN 9 1851[=0] AGED 64
+        Surname understood from person 2.
+        Contradicted: the stone clearly reads JAN 9 1851.
+      Look again at line 4, column 6:
+        DIED JAN 9 1851 AGED 64
+             ^^^^^^^^^^
+        If this was read correctly, the register is wrong or the stone is someone else's.
+    """
+
+  expect_report(stones, expected, families)
+}
+
+test "a family surname isn't carried over to the next stone" with scenarios {
+  with_tool(() => {
+    write_file("parish", families)
+    stones = "== A\nJOHN MARSH 1843 ALSO A CHILD\n== B\nALSO SARAH HIS DAUGHTER DIED 1860"
+    expect not run_command("parish", input: stones).stdout.contains("understood")
+  })
+}

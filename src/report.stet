@@ -151,6 +151,12 @@ fn listing(stone: Stone, register: Register, candidate: Candidate) -> List<u8> {
     == person + (" (score ".bytes + signed_decimal(candidate.alignment.score) + ")\n    ".bytes)
   out.extend(restored)
   out.push('\n')
+  if candidate.understood_from is some(person) {
+    out.extend("    Surname understood from person ")
+    out.extend_number(person, 10)
+    out.extend(".\n")
+  }
+
   if candidate.conflict is some(date) {
     read = inscription.outline(stone.marks[date.first..date.end])
     out.extend("    Contradicted: the stone clearly reads {read}.\n")

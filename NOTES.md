@@ -3,8 +3,9 @@
 ## Open questions
 - **Does ERECTED BY reach past an ALSO?** Each person is matched as a separate stone would be, but
   `ERECTED BY ANN FOX ALSO JOHN SMITH` would then be confident for John, against rule 8. So he's
-  doubted, unless an opening comes between, or his text has an opening or something of his dates.
-  After `ALSO BY`, dates don't help. A `--` with no ALSO always starts afresh.
+  doubted, unless an opening comes between, or his text has a digit or DIED or the like. Those
+  two don't help after the BY of `ALSO BY` or `ERECTED TO ANN ALSO JANE BY`. A `--` with no ALSO
+  always starts afresh.
 - **May wear touch a word that's "clear"?** It may touch an opening or THE ABOVE, which stay what
   they are. It may not touch the word after the given names, since `HER[4]` may be Herbert, or a
   kinship and its OF, since `[4]SON OF` may be Johnson.

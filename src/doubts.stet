@@ -5,7 +5,7 @@ import ./dates { ClearDate }
 import ./inscription { Mark, outline }
 import ./profile
 import ./register { Entry, Life, Register }
-import ./relatives
+import ./relatives { Credit }
 import ./wordings { Role }
 import ./worn_years
 
@@ -95,9 +95,18 @@ fn clear_word_after(marks: [Mark], steps: [[Step]], given: Stretch) -> Text? {
   if word.any(mark => mark.is_worn()) { none } else { outline(word) }
 }
 
+// Whether an earlier person's ERECTED leads up to this name.
+pub fn is_credited(marks: [Mark], alignment: Alignment, credit: Credit) -> Bool {
+  if credit == :closed { return false }
+
+  steps = alignment.by_mark()
+  given = stretch_of(steps, :given) else return false
+  credit.after(marks[..given.first], after_opening(marks, steps)) == :open
+}
+
 // An opening leads up to the owner, whoever was named before it. But a worn HERE LIETH THE BODY OF
 // may have been stretched over SON OF, so one that isn't what was read doesn't count.
-fn after_opening(marks: [Mark], steps: [[Step]]) -> Size {
+pub fn after_opening(marks: [Mark], steps: [[Step]]) -> Size {
   opening = stretch_of(steps, :opening) else return 0
   if differs(marks, steps, opening) { 0 } else { opening.end }
 }

@@ -5,6 +5,7 @@ import ./family_surnames { FamilySurnames }
 import ./inscription { Mark, Stone }
 import ./profile { Profile }
 import ./register { Register }
+import ./relatives { Credit }
 import ./scorer { Inquiry }
 import ./search { Searcher }
 import ./stone_dates { StoneDates }
@@ -21,12 +22,20 @@ pub fn findings(
   claim are_right(result, people, catalog, margin, searcher.scorer.is_sound)
   claim has_no_entry_twice(result)
 
-  var found = List<Finding>(), family = FamilySurnames {}
+  var found = List<Finding>(), family = FamilySurnames {}, credit = Credit.closed
   for at, person in people {
-    finding = searcher.finding(catalog, person.marks, family, margin, rescored)
-    if at + 1 < people.size
-        and surname_given(person.marks, finding, catalog.register) is some(surname) {
-      family.add(catalog.register, surname, at + 1)
+    var finding = searcher.finding(catalog, person.marks, family, margin, rescored)
+    credit = credit.carried_into(person.marks)
+    if finding.verdict == :confident
+        and doubts.is_credited(person.marks, finding.candidates[0].alignment, credit) {
+      finding.verdict = :doubtful(:relative)
+    }
+
+    if at + 1 < people.size {
+      credit = credit.after(person.marks, opening_end(person.marks, finding))
+      if surname_given(person.marks, finding, catalog.register) is some(surname) {
+        family.add(catalog.register, surname, at + 1)
+      }
     }
 
     found.push(finding)
@@ -85,6 +94,11 @@ pub spec fn has_no_entry_twice(found: [Finding]) -> Bool {
       }
     }
   }
+}
+
+fn opening_end(marks: [Mark], finding: Finding) -> Size {
+  first = finding.candidates.first() else return 0
+  doubts.after_opening(marks, first.alignment.by_mark())
 }
 
 // The surname that a person gives the stone, by its position in the register. No margin is less

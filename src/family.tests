@@ -87,3 +87,37 @@ test "a surname isn't understood for anyone before its giver" {
   expect found[0].verdict == :doubtful(:name_unread)
   expect found[0].candidates[0].understood_from is none
 }
+
+fn last_verdict(text: Str) -> Verdict {
+  found = findings_on(text, ["John,Pemberton,,1843,", "Harriet,Underwood,,1851,"])
+  found[found.size - 1].verdict
+}
+
+test "an ALSO doesn't hide that someone only erected the stone" {
+  text = each(
+    "ERECTED BY ANN FOX AND ALSO JOHN PEMBERTON",
+    "EREC[3] BY ANN FOX ALSO PETER FOX ALSO JOHN PEMBERTON",
+    "HARRIET UNDERWOOD DIED 1851 ERECTED BY ANN FOX ALSO BY JOHN PEMBERTON 1843",
+    "ERECTED IN MEMORY OF ANN FOX ALSO OF PETER BY JOHN PEMBERTON",
+    "ERECTED IN MEMORY OF ANN FOX ALSO OF PETER BY MARY ALSO JOHN PEMBERTON",
+    "THIS STONE WAS ERECTED ALSO BY JOHN PEMBERTON",
+  )
+
+  expect last_verdict(text) == :doubtful(:relative)
+}
+
+test "but a later person isn't doubted just because someone did" {
+  text = each(
+    "ERECTED BY ANN FOX ALSO JOHN PEMBERTON 1843",
+    "ERECTED BY ANN FOX ALSO JOHN PEMBERTON DIED [4]",
+    "ERECTED BY ANN FOX ALSO IN MEM?RY OF JOHN PEMBERTON",
+    "ERECTED BY ANN FOX\n--\nJOHN PEMBERTON",
+    "ERECTED BY ANN FOX ALSO PETER DIED 1800 ALSO JOHN PEMBERTON",
+    "ERECTED BY ANN FOX IN MEMORY OF PETER ALSO JOHN PEMBERTON",
+    "ERECTED BY ANN FOX IN MEM?RY OF HARRIET UNDERWOOD ALSO JOHN PEMBERTON",
+    "ERECTED IN MEMORY OF ANN FOX ALSO JOHN PEMBERTON BY THEIR SON",
+    "?ERE[7] HARRIET UNDERWOOD ALSO JOHN PEMBERTON",
+  )
+
+  expect last_verdict(text) == :confident
+}

@@ -1,4 +1,5 @@
 // Finds words such as WIFE OF and ERECTED BY, after which a name isn't the owner's.
+import ./dates
 import ./inscription { Mark, could_be, has_clear_words_at, has_whole_words_at, outline }
 import ./wordings
 
@@ -86,6 +87,36 @@ pub fn is_erector(before: [Mark], start: Size, after: [Mark]) -> Bool {
   has_word(rest, erected, end => may_be_by(rest, end))
     or has_later_by(before, start)
     or outline(after).starts_with(" ERECTED THIS")
+}
+
+// Whether the text so far is saying who erected the stone, or has said ERECTED and is yet to.
+pub type Credit = closed | awaits_by | open
+
+// `opening_end` is where an alignment ends an opening, which may be worn, or else it's 0.
+pub fn Credit.after(self, marks: [Mark], opening_end: Size) -> Credit {
+  var credit = self
+  for at in 0..marks.size {
+    if has_word_at(marks, at, erected, end => may_be_by(marks, end)) {
+      credit = :open
+    } else if has_clear_words_at(marks, at, erected[0])
+        or has_word_at(marks, at, erected, _ => true) {
+      credit = :awaits_by
+    } else if credit == :awaits_by and has_clear_words_at(marks, at, "BY") {
+      credit = :open
+    } else if credit == :open and (at + 1 == opening_end or begins_opening(marks, at)) {
+      credit = :closed
+    }
+  }
+
+  credit
+}
+
+// What's left of it as the next person's text begins. It runs on into ALSO JOHN SMITH, but not into
+// ALSO JOHN SMITH DIED 1843.
+pub fn Credit.carried_into(self, marks: [Mark]) -> Credit {
+  if self == :closed or not has_whole_words_at(marks, 0, "ALSO") { return :closed }
+  if self == :awaits_by or has_clear_words_at(marks, 0, "ALSO BY") { return self }
+  if marks.any(mark => mark.is_digit()) or dates.leads_to_death(marks) { :closed } else { :open }
 }
 
 // A gap at the end of ERECTED may have taken some of BY too.

@@ -106,7 +106,7 @@ test "a kinship that doesn't lead up to the name raises no doubt" {
   }
 }
 
-table Credit  | text: Str {
+table Wording | text: Str {
   alone       | "<erected by> <name>"
   this_stone  | "THIS STONE WAS <erected by> <name> OF THIS PARISH"
   after_owner | "IN MEMORY OF ANN FOX\n<erected by> <name>"
@@ -115,7 +115,7 @@ table Credit  | text: Str {
 }
 
 test "whoever is named after ERECTED BY is doubted, if three letters of ERECTED are left" (
-  credit: Credit,
+  credit: Wording,
   title: Title,
   spot: (u8, u8),
 ) {

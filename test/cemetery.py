@@ -77,6 +77,32 @@ def write_stones(path, rng, people):
             out.write("\n".join([f"== {p['id']}"] + [weather(rng, line, wear) for line in carve(rng, p)]) + "\n")
 
 
+def write_families(out, rng, people, count, size):
+    """Most people after a stone's first have its surname, and leave it out. Returns each stone's
+    owners."""
+    by_surname, stones = {}, []
+    for p in people:
+        by_surname.setdefault(p["surname"], []).append(p)
+
+    for first in rng.sample(people, count):
+        kin = by_surname[first["surname"]]
+        owners = [first] + [rng.choice(rng.choice([kin, kin, people])) for _ in range(size - 1)]
+        out.write(f"== {first['id']}\n")
+        for at, p in enumerate(owners):
+            lines, wear = carve(rng, p), rng.choice([0, 0.05, 0.1])
+            if at > 0:
+                lines[0] = "ALSO"
+                relation = rng.choice(["HIS WIFE", "SON OF THE ABOVE", ""])
+                if p["surname"] == first["surname"]:
+                    lines[1] = f"{p['given']} {relation}"
+                elif relation:
+                    lines[1] = f"{p['given']} WIFE OF {rng.choice(people)['given']} {p['surname']}"
+            lines = [weather(rng, line.upper(), wear) for line in lines]
+            out.write("\n".join(lines if lines[0] == "ALSO" else ["--"] + lines) + "\n")
+        stones.append([p["id"] for p in owners])
+    return stones
+
+
 def muddle(rng, p, relative):
     """One person's name with a date of a relative's, which may be read as a birth or a death."""
     year, month, day = rng.choice([relative["died"], relative["born"] or relative["died"]])
@@ -85,8 +111,9 @@ def muddle(rng, p, relative):
     return [weather(rng, f"{p['given']} {p['surname']}".upper(), 0.05), f"{label} {date} {end}"]
 
 
-def write_trial(entries, stones):
-    """Writes register.csv and stones.txt. Half the stones are worn, and half are muddled."""
+def write_trial(entries, stones, families):
+    """Writes register.csv and stones.txt. Half the stones are worn, and half are muddled. The
+    family stones come after those."""
     rng = random.Random(entries)
     people = [person(rng, number) for number in range(entries)]
     write_register("register.csv", people)
@@ -95,7 +122,8 @@ def write_trial(entries, stones):
         for p in rng.sample(people, stones - stones // 2):
             relative = rng.choice([other for other in people if other["surname"] == p["surname"]])
             out.write("\n".join([f"== {p['id']}"] + muddle(rng, p, relative)) + "\n")
+        write_families(out, rng, people, families, 4)
 
 
 if __name__ == "__main__":
-    write_trial(int(sys.argv[1]), int(sys.argv[2]))
+    write_trial(*map(int, sys.argv[1:]))

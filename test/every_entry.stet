@@ -7,7 +7,9 @@ import parallel
 import system
 import ../src/align
 import ../src/conflicts
+import ../src/doubts
 import ../src/inscription { Mark }
+import ../src/people
 import ../src/profile { Profile }
 import ../src/register { Register }
 import ../src/restore
@@ -16,14 +18,15 @@ import ../src/wordings { Wordings }
 
 const generator: [u8] = embed "cemetery.py"
 
-// The numbers of entries and of stones.
-const trials: [(Int, Int); 3] = [(2000, 80), (20_000, 12), (100_000, 2)]
+// The numbers of entries, of stones for one person, and of stones for four.
+const trials: [(Int, Int, Int); 3] = [(2000, 80, 15), (20_000, 12, 2), (100_000, 2, 0)]
 
-// Each candidate's id, score and restored text, on a line.
-fn expected_candidates(marks: [Mark], register: Register) -> List<Text> {
+// Each candidate's id, score and restored text, on a line. `family` has the surnames that earlier
+// people gave, and gains this one's. The generator writes each surname in only one way.
+fn expected_candidates(marks: [Mark], register: Register, edit family: Set<u32>) -> List<Text> {
   stone = Profile.of(marks)
   everyone = List.filled_by(register.rows.size, index => index)
-  scores = parallel.map(everyone, index => align.score(stone, Wordings.of(register.entry(index))))
+  scores = parallel.map(everyone, index => align.score(stone, wordings_of(register, index, family)))
   least = align.score(stone, Wordings.of_nobody()) + 12 + 24 + 24
   stone_dates = StoneDates.of(marks)
   possible = everyone.filter(
@@ -38,11 +41,26 @@ fn expected_candidates(marks: [Mark], register: Register) -> List<Text> {
     }
   }
 
-  shown.keys().sorted_by(index => (-scores[index], index)).map(index => {
-    alignment = align.trace_best(stone, Wordings.of(register.entry(index)))
-    restored = restore.restored_text(marks, alignment).utf8_lossy()
-    "{register.id(index)} {scores[index]} {restored}"
+  order = shown.keys().sorted_by(index => (-scores[index], index))
+  alignments = order.map(index => align.trace_best(stone, wordings_of(register, index, family)))
+  if order.first() is some(best) {
+    surname = register.rows[best].surname
+    is_shared = everyone.all(
+      index => scores[index] < scores[best] - 12 or register.rows[index].surname == surname
+    )
+    if is_shared and doubts.is_surname_sure(marks, register.entry(best), alignments[0]) {
+      family.add(surname)
+    }
+  }
+
+  List.filled_by(order.size, at => {
+    restored = restore.restored_text(marks, alignments[at]).utf8_lossy()
+    "{register.id(order[at])} {scores[order[at]]} {restored}"
   })
+}
+
+fn wordings_of(register: Register, index: Size, family: Set<u32>) -> Wordings {
+  Wordings.of(register.entry(index), family.has(register.rows[index].surname))
 }
 
 fn printed_candidates(report: Str) -> List<Text> {
@@ -57,24 +75,30 @@ fn printed_candidates(report: Str) -> List<Text> {
   candidates
 }
 
-fn run_trial(program: Path, entry_count: Int, stone_count: Int) {
-  _ = exec.output("python3 cemetery.py {entry_count} {stone_count}", timeout: 10m)
+fn run_trial(program: Path, entry_count: Int, stone_count: Int, family_count: Int) {
+  _ = exec.output("python3 cemetery.py {entry_count} {stone_count} {family_count}", timeout: 10m)
   reports = exec.output("{program} register.csv stones.txt", timeout: 10m)
   entries = register.parse(io.read_text("register.csv"))
   stones = io.read_text("stones.txt")
   printed = reports.split_text("\n\n").map(report => printed_candidates(report))
-  for at, transcript in inscription.transcripts(stones) {
-    expected = expected_candidates(transcript.parse().marks, entries)
-    if printed[at] != expected {
-      fail error.other("{transcript.lines}: expected {expected}, but got {printed[at]}")
+  var at: Size = 0
+  for transcript in inscription.transcripts(stones) {
+    var family = Set<u32>()
+    for person in people.of_stone(transcript.parse()) {
+      expected = expected_candidates(person.marks, entries, edit family)
+      if printed[at] != expected {
+        fail error.other("{transcript.lines}: expected {expected}, but got {printed[at]}")
+      }
+
+      at += 1
     }
   }
 
-  Console.print("{stone_count} stones agree on {entry_count} entries")
+  Console.print("{at} people agree on {entry_count} entries")
 }
 
 fn main() {
   program = Env.get("PROGRAM") else fail error.other("PROGRAM isn't set")
   io.save("cemetery.py", generator)
-  for (entry_count, stone_count) in trials { run_trial("{program}", entry_count, stone_count) }
+  for (entries, stones, families) in trials { run_trial("{program}", entries, stones, families) }
 }

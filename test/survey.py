@@ -46,6 +46,33 @@ def check(known, strangers, least_confident):
     assert len(wrong) <= len(strangers) // 100
 
 
+def check_families(entries, count, known_wrong):
+    rng = random.Random(entries)
+    people = [cemetery.person(rng, number) for number in range(entries)]
+    cemetery.write_register("register.csv", people)
+    with open("stones.txt", "w") as out:
+        stones = cemetery.write_families(out, rng, people, count, 4)
+
+    command = [os.environ["PROGRAM"], "register.csv", "stones.txt"]
+    output = subprocess.run(command, check=True, capture_output=True, text=True).stdout
+    blocks = re.split(r"^== ", output, flags=re.M)[1:]
+    assert len(blocks) == 4 * count
+
+    right, wrong = 0, []
+    for at, owners in enumerate(stones):
+        matches = [re.search(r"^Confident match.\n  (P\d+):", block, re.M) for block in blocks[4 * at : 4 * at + 4]]
+        sure = [(owner, match[1]) for owner, match in zip(owners, matches) if match]
+        assert len({entry for _, entry in sure}) == len(sure)
+        right += sum(owner == entry for owner, entry in sure)
+        wrong += [owner for owner, entry in sure if owner != entry]
+
+    print(f"of {4 * count} people on family stones, {right} were confident matches; wrong: {wrong}")
+    assert right >= 0.4 * len(blocks)
+
+    # On one stone, wear has taken a given name and all of WIFE, which leaves the husband's name.
+    assert wrong == known_wrong
+
+
 def check_nobody_is_missed():
     """A search skips the entries that can't be within the margin. With a wider one it skips other
     entries and other work, so on the last survey both have to agree on those within 12 points."""
@@ -65,4 +92,7 @@ check(*survey(1, 2_000, known=1_000, strangers=500), least_confident=0.5)
 check(*survey(2, 100_000, known=50, strangers=0), least_confident=0.3)
 check_nobody_is_missed()
 survey(3, 20_000, known=1_000, strangers=0)
+check_nobody_is_missed()
+check_families(2_000, 250, ["P187"])
+check_families(20_000, 250, [])
 check_nobody_is_missed()

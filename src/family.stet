@@ -11,20 +11,21 @@ import ./search { Searcher }
 import ./stone_dates { StoneDates }
 import ./verdict { Finding, Margin }
 
-// A finding for each person. The first `rescored` candidates of each are aligned again.
+// A finding for each person. `rescored` says how many of each one's candidates are aligned again.
 pub fn findings(
   people: [Stone],
   catalog: Catalog,
   margin: Margin,
-  rescored: Size,
+  rescored: [Size],
   edit searcher: Searcher,
 ) -> List<Finding> {
+  require rescored.size == people.size
   claim are_right(result, people, catalog, margin, searcher.scorer.is_sound)
   claim has_no_entry_twice(result)
 
   var found = List<Finding>(), family = FamilySurnames {}, credit = Credit.closed
   for at, person in people {
-    var finding = searcher.finding(catalog, person.marks, family, margin, rescored)
+    var finding = searcher.finding(catalog, person.marks, family, margin, rescored[at])
     credit = credit.carried_into(person.marks)
     if finding.verdict == :confident
         and doubts.is_credited(person.marks, finding.candidates[0].alignment, credit) {

@@ -74,8 +74,11 @@ fn work(jobs: [[Transcript]], stone_count: Size, catalog: Catalog, margin: Margi
     reports.clear()
     for at, transcript in jobs[number] {
       stone = transcript.parse() catch _ { panic("the stones were checked") }
-      rescored = rescored_count(number * stones_per_job + at, stone_count)
       persons = people.of_stone(stone)
+      rescored = List.filled_by(persons.size, person => {
+        rescored_count(number * stones_per_job + at + person, stone_count + persons.size - 1)
+      })
+
       for text in reports_on(transcript, persons, catalog, margin, rescored, edit searcher) {
         reports.extend(text)
         reports.push('\n')
@@ -92,7 +95,7 @@ fn reports_on(
   persons: [Stone],
   catalog: Catalog,
   margin: Margin,
-  rescored: Size,
+  rescored: [Size],
   edit searcher: Searcher,
 ) -> List<List<u8>> {
   claim result.size == persons.size and any found: List<Finding> {
@@ -103,7 +106,7 @@ fn reports_on(
       }
   }
 
-  found = family.findings(persons, catalog, margin, rescored.ceil_div(persons.size), edit searcher)
+  found = family.findings(persons, catalog, margin, rescored, edit searcher)
   List.filled_by(persons.size, at => {
     report.of_stone(transcript, persons[at], catalog.register, found[at])
   })
@@ -111,7 +114,7 @@ fn reports_on(
 
 // How many of a stone's candidates the scalar aligner checks. One takes up to a fifth as long as a
 // whole search, so a short run shares out 64, and a long one has one for every eighth stone.
-// A stone's people share its checks.
+// The people on a family stone count as that many stones.
 fn rescored_count(stone_number: Size, stone_count: Size) -> Size {
   require stone_number < stone_count
   claim if stone_count <= 64 or stone_number % 8 == 0 { result >= 1 }

@@ -23,26 +23,37 @@ pub fn findings(
   claim are_right(result, people, catalog, margin, searcher.scorer.is_sound)
   claim has_no_entry_twice(result)
 
-  var found = List<Finding>(), family = FamilySurnames {}, credit = Credit.closed
-  for at, person in people {
-    var finding = searcher.finding(catalog, person.marks, family, margin, rescored[at])
-    credit = credit.carried_into(person.marks)
-    if finding.verdict == :confident
-        and doubts.is_credited(person.marks, finding.candidates[0].alignment, credit) {
-      finding.verdict = :doubtful(:relative)
-    }
+  searched = search_in_turn(people, catalog, margin, rescored, edit searcher)
+  spec before = searched
+  found = with_repeats_doubted(with_erectors_doubted(searched, people))
+  proof stay_right(found, before, people, catalog, margin, searcher.scorer.is_sound)
+  found
+}
 
-    if at + 1 < people.size {
-      credit = credit.after(person.marks, opening_end(person.marks, finding))
-      if surname_given(person.marks, finding, catalog.register) is some(surname) {
-        family.add(catalog.register, surname, at + 1)
-      }
+fn search_in_turn(
+  people: [Stone],
+  catalog: Catalog,
+  margin: Margin,
+  rescored: [Size],
+  edit searcher: Searcher,
+) -> List<Finding> {
+  claim are_right(result, people, catalog, margin, searcher.scorer.is_sound)
+
+  var found = List<Finding>(), family = FamilySurnames {}
+  for at, person in people {
+    invariant is_from_first(family, at)
+    invariant are_right(found, people[..at], catalog, margin, searcher.scorer.is_sound)
+
+    finding = searcher.finding(catalog, person.marks, family, margin, rescored[at])
+    if at + 1 < people.size
+        and surname_given(person.marks, finding, catalog.register) is some(surname) {
+      family.add(catalog.register, surname, at + 1)
     }
 
     found.push(finding)
   }
 
-  with_repeats_doubted(found)
+  found
 }
 
 // Each person's finding is right for some family surnames, all of which come from earlier people.
@@ -87,6 +98,26 @@ spec fn is_right(
     }
 }
 
+// The candidates are the same, and no match has become confident.
+spec fn are_no_surer(found: [Finding], earlier: [Finding]) -> Bool {
+  found.size == earlier.size and every at in 0..found.size {
+    identical(found[at].candidates, earlier[at].candidates)
+      and if found[at].verdict == :confident { earlier[at].verdict == :confident }
+  }
+}
+
+proof fn stay_right(
+  found: [Finding],
+  earlier: [Finding],
+  people: [Stone],
+  catalog: Catalog,
+  margin: Int,
+  is_sound: Bool,
+) {
+  require are_no_surer(found, earlier), are_right(earlier, people, catalog, margin, is_sound)
+  claim are_right(found, people, catalog, margin, is_sound)
+}
+
 pub spec fn has_no_entry_twice(found: [Finding]) -> Bool {
   every later in 0..found.size {
     every earlier in 0..later {
@@ -95,11 +126,6 @@ pub spec fn has_no_entry_twice(found: [Finding]) -> Bool {
       }
     }
   }
-}
-
-fn opening_end(marks: [Mark], finding: Finding) -> Size {
-  first = finding.candidates.first() else return 0
-  doubts.after_opening(marks, first.alignment.by_mark())
 }
 
 // The surname that a person gives the stone, by its position in the register. No margin is less
@@ -119,11 +145,48 @@ fn surname_given(marks: [Mark], finding: Finding, register: Register) -> u32? {
   if is_given { register.rows[first.index].surname } else { none }
 }
 
+// An earlier person's ERECTED BY may run on into a later one's text.
+fn with_erectors_doubted(take found: List<Finding>, people: [Stone]) -> List<Finding> {
+  claim are_no_surer(result, old found)
+
+  var credit = Credit.closed
+  for at in 1..people.size {
+    marks = people[at].marks
+    credit = credit.after(people[at - 1].marks, opening_end(people[at - 1].marks, found[at - 1]))
+    credit = credit.carried_into(marks)
+    if found[at].verdict == :confident
+        and doubts.is_credited(marks, found[at].candidates[0].alignment, credit) {
+      found[at].verdict = :doubtful(:relative)
+    }
+  }
+
+  found
+}
+
+fn opening_end(marks: [Mark], finding: Finding) -> Size {
+  first = finding.candidates.first() else return 0
+  doubts.after_opening(marks, first.alignment.by_mark())
+}
+
 fn with_repeats_doubted(take found: List<Finding>) -> List<Finding> {
+  proved require every finding in found {
+    if finding.verdict == :confident { finding.candidates.size == 1 }
+  }
+
+  claim are_no_surer(result, old found) and has_no_entry_twice(result)
+
   if found.size == 1 { return found }
 
   var seen = Set<Size>(), repeated = Set<Size>()
-  for finding in found {
+  for at, finding in found {
+    invariant every later in 0..at {
+      if confident_entry(found[later]) is some(index) {
+        seen.has(index) and every earlier in 0..later {
+          if confident_entry(found[earlier]) == index { repeated.has(index) }
+        }
+      }
+    }
+
     index = confident_entry(finding) else continue
     if seen.has(index) { repeated.add(index) } else { seen.add(index) }
   }
@@ -138,5 +201,5 @@ fn with_repeats_doubted(take found: List<Finding>) -> List<Finding> {
 }
 
 fn confident_entry(finding: Finding) -> Size? {
-  if finding.verdict is :confident { finding.candidates[0].index } else { none }
+  if finding.verdict is :confident and finding.candidates is [only] { only.index } else { none }
 }

@@ -27,15 +27,7 @@ pub fn of_stone(
   for at, candidate in finding.candidates {
     lines = listing(stone, register, candidate)
     proof stays_printed(out, lines, stone, register, finding.candidates[..at])
-    proof is_printed(
-      out + lines,
-      out.size,
-      out.size + lines.size,
-      stone,
-      register,
-      candidate.index,
-      candidate.alignment.score,
-    )
+    proof is_printed(out + lines, out.size, out.size + lines.size, stone, register, candidate)
     out.extend(lines)
   }
 
@@ -47,9 +39,8 @@ pub fn of_stone(
 
 // A report calls a match confident just if the finding does, and prints every candidate.
 pub spec fn is_report(report: [u8], stone: Stone, register: Register, finding: Finding) -> Bool {
-  has_verdict(report, stone, finding) and every candidate in finding.candidates {
-    prints(report, stone, register, candidate.index, candidate.alignment.score)
-  }
+  has_verdict(report, stone, finding)
+    and every candidate in finding.candidates { prints(report, stone, register, candidate) }
 }
 
 // The line after the stone's name is "Confident match.", or else doesn't even begin like it.
@@ -63,35 +54,31 @@ pub spec fn has_verdict(report: [u8], stone: Stone, finding: Finding) -> Bool {
     }
 }
 
-pub spec fn prints(
-  report: [u8],
-  stone: Stone,
-  register: Register,
-  index: Size,
-  score: Int,
-) -> Bool {
+pub spec fn prints(report: [u8], stone: Stone, register: Register, candidate: Candidate) -> Bool {
   opaque
   any end in 0..=report.size {
-    any start in 0..=end {
-      is_listing(report[start..end], stone, register, index, score)
-    }
+    any start in 0..=end { is_listing(report[start..end], stone, register, candidate) }
   }
 }
 
 // An entry's lines begin with its id. After its score comes a line of restored text, which has just
-// what was clearly read outside its brackets.
+// what was clearly read outside its brackets. The next line says if its surname was understood.
 pub spec fn is_listing(
   lines: [u8],
   stone: Stone,
   register: Register,
-  index: Size,
-  score: Int,
+  candidate: Candidate,
 ) -> Bool {
   opaque
-  register.id(index) returns _
-    and ("  ".bytes + register.id(index).bytes + ": ".bytes).is_prefix_of(lines)
+  register.id(candidate.index) returns _
+    and ("  ".bytes + register.id(candidate.index).bytes + ": ".bytes).is_prefix_of(lines)
     and any end in 0..lines.size {
-      any start in 0..=end { is_restored_at(lines, start, end, stone, score) }
+      any start in 0..=end {
+        is_restored_at(lines, start, end, stone, candidate.alignment.score)
+          and if candidate.understood_from is some(person) {
+            appears_at(lines, understood_line(person), end + 1)
+          }
+      }
     }
 }
 
@@ -101,6 +88,10 @@ pub spec fn is_restored_at(lines: [u8], start: Int, end: Int, stone: Stone, scor
     and lines[start - before.size..start] == before
     and restore.is_faithful(lines[start..end], stone.marks)
     and lines[end] == '\n'
+}
+
+pub spec fn understood_line(person: Int) -> [u8] {
+  "    Surname understood from person ".bytes + signed_decimal(person) + ".\n".bytes
 }
 
 fn heading(stone: Stone, finding: Finding) -> List<u8> {
@@ -133,7 +124,7 @@ fn headline(finding: Finding) -> Text {
 }
 
 fn listing(stone: Stone, register: Register, candidate: Candidate) -> List<u8> {
-  claim is_listing(result, stone, register, candidate.index, candidate.alignment.score)
+  claim is_listing(result, stone, register, candidate)
 
   restored = restore.restored_text(stone.marks, candidate.alignment)
   var out = List<u8>()

@@ -7,12 +7,11 @@ proof fn is_printed(
   end: Int,
   stone: Stone,
   register: Register,
-  index: Size,
-  score: Int,
+  candidate: Candidate,
 ) {
   require 0 <= start <= end <= report.size,
-    is_listing(report[start..end], stone, register, index, score)
-  claim prints(report, stone, register, index, score)
+    is_listing(report[start..end], stone, register, candidate)
+  claim prints(report, stone, register, candidate)
 }
 
 proof fn stays_printed(
@@ -22,11 +21,7 @@ proof fn stays_printed(
   register: Register,
   candidates: [Candidate],
 ) {
-  require every candidate in candidates {
-    prints(report, stone, register, candidate.index, candidate.alignment.score)
-  }
+  require every candidate in candidates { prints(report, stone, register, candidate) }
 
-  claim every candidate in candidates {
-    prints(report + more, stone, register, candidate.index, candidate.alignment.score)
-  }
+  claim every candidate in candidates { prints(report + more, stone, register, candidate) }
 }

@@ -32,6 +32,7 @@ A `#` or `==` after the start of a line is refused, except in a stone's name.
 |-|-|
 | `== North wall` | the start of a stone, and its name |
 | `# mossy` | a comment, on a line of its own |
+| `--` | on a line of its own, the start of another person's text, where `ALSO` is worn or absent |
 | `(C/G)`, `(C)` | one doubtful letter or digit, with its alternatives |
 | `?` | exactly one lost letter |
 | `[4]` | a gap about 4 letters wide, counting spaces |
@@ -41,9 +42,50 @@ A `#` or `==` after the start of a line is refused, except in a stone's name.
 The register is a CSV file with the columns `given`, `surname` and `died`, and optionally `id`,
 `born` and `age`. Dates look like `1843-03-27`, `1843-03` or `1843`. Other columns are ignored.
 
+## Family stones
+A new person's text begins at each clear, whole `ALSO` that no wear touches, and after each line of
+just `--`. Each person is matched and reported as a separate stone would be, with their own dates.
+
+    printf '== North wall\nJOHN MARSH DIED 1843\nALSO ANN HIS WIFE DIED JAN 9 1850\n' |
+      tmp/headstone demo/register.csv
+
+That prints:
+
+    == North wall (person 1 of 2)
+    Confident match.
+      B03: John Marsh, died 14 June 1843, aged 61 (score 130)
+        JOHN MARSH DIED 1843
+
+    == North wall (person 2 of 2)
+    Confident match.
+      B05: Ann Marsh, died 9 January 1850, aged 64 (score 102)
+        ALSO ANN HIS WIFE DIED JAN 9 1850
+        Surname understood from person 1.
+
+- **Understood surnames.** A person gives the stone a family surname if every entry within 12 points
+  of their best has it, and at least half of it was read. For later people, an entry with that
+  surname isn't charged the usual 24 points for leaving it out. Such a match is only confident if a
+  clear word such as `HIS`, `WIFE` or `DIED` follows the given names, and any `WIFE OF` or the like
+  goes on with a clear `THE ABOVE`. So `ALSO SARAH JONES` isn't a confident Sarah Marsh.
+- **Relatives.** After a clear `WIFE OF`, `SON OF` or the like, given names aren't matched until the
+  next clear opening, such as `IN MEMORY OF`. A surname is, so `MARY WIFE OF WILLIAM HOLLOWAY` finds
+  Mary Holloway. A worn `WIFE OF` only raises a doubt about the name after it.
+- **The same entry twice.** An entry that would be a confident match for several people on a stone,
+  such as a father and son, is confident for none of them.
+
+These are its limits, so check such a stone yourself:
+- Only `ERECTED` is known to say who put a stone up. `RAISED BY JOHN SMITH` and
+  `JOHN SMITH AND SONS ERECTED THIS` can be a confident match for him.
+- A date that two people share, as in `JOHN MARSH ALSO ANN HIS WIFE BOTH DIED 1843`, only counts for
+  the one in whose text it stands.
+- A worn `ALSO` with no `--` leaves two people as one, so each one's dates are held against the other.
+- A surname is only understood from an earlier person. So in `ANN DIED 1850 ALSO JOHN MARSH HER
+  HUSBAND`, Ann is charged for leaving hers out, and isn't a confident match.
+
 ## Dates
-A date is held against an entry if it's written in one of these ways. Any other way isn't, though a
-part such as its year may still be read, and a digit that the entry can't explain raises a doubt.
+A date in a person's text is held against their entry if it's written in one of these ways. Any
+other way isn't, though a part such as its year may still be read, and a digit that the entry can't
+explain raises a doubt.
 
 | Part | Ways of writing it |
 |-|-|
@@ -86,7 +128,8 @@ more, and makes a confident match harder. A match is confident only if it has no
 contradicts it, no worn month rules it out, and enough was read. NOTES.md has the details.
 
 ## How sure it is
-Proved, as far as the text of each stone's report (`report.of_stone`, and `report_on` in main):
+Proved, as far as the text of each person's report (`report.of_stone`, and `reports_on` in main).
+Cutting a stone into its people is only tested, and below, a stone means one person's text.
 - Every candidate is printed with its id, its score and a line of restored text. Outside its
   brackets, that line has exactly the symbols that were clearly read, in order. Reading them from
   the transcription, what goes inside the brackets, the rest of the report, and passing the reports
@@ -96,11 +139,16 @@ Proved, as far as the text of each stone's report (`report.of_stone`, and `repor
   entry's death, and if the register gives a birth, each is the year of one or the other. The one
   exception is a year such as `1749/50`, for which either of its two will do. Finding days, months
   and Roman years, and telling a birth from a death or a surname from a month, are only tested.
+- "Confident match" is never printed for one entry and two people on the same stone.
+- If a candidate has a surname that was taken for the family's, and its wording leaves that out, the
+  line after its restored text says that it's understood from an earlier person. Which surnames are
+  the family's, who gave each, and when one counts as read, are only tested.
 
 Proved of the same text and the whole register, **provided that the vector aligners are right**:
 - If any entry earns enough to be named, every entry within the margin of the best is printed, with
-  the scalar aligner's score. The same holds among the entries that no date contradicts. There, a
-  word that may be an entry's surname is no month for it, even if its surname is found elsewhere.
+  the scalar aligner's score, given those family surnames. The same holds among the entries that no
+  date contradicts. There, a word that may be an entry's surname is no month for it, even if its
+  surname is understood or found elsewhere.
 - "Confident match" is only printed if every other entry is more than the margin behind.
 
 That covers the sieve, the sifting by dates, the bands and the floor. It rests on four claims in
@@ -132,33 +180,39 @@ Checked on every run, which stops if a check fails:
   over 400 letters is scored by the scalar aligner instead.
 - The scalar aligner aligns some candidates afresh, and has to get the same scores. Up to 64 stones
   share 64 such checks, for their best candidates. In a longer run, every eighth stone gets one.
+  The people on a family stone get about as many as they would apart.
 
 Tested, and not proved:
 - The scalar aligner gives the scores of a plain version that has its own copy of the costs. That
   spells out every wording of small entries, and goes slot by slot for real ones. Both take their
-  phrases from src/wordings.stet, which is tested by examples.
+  phrases from src/wordings.stet, which is tested by examples. That covers understood surnames, and
+  the given names that aren't matched after `WIFE OF` or `SON OF`.
 - The search gives the same answer as aligning every entry with the scalar aligner. That's tested on
-  the demo, on generated stones, and through the built program on 94 stones and registers of 2,000
-  to 100,000 entries (test/every_entry.stet). On 1,050 more, it's compared with a search that has a
-  wider margin, and so skips less (test/survey.py).
+  the demo, on generated stones, and through the built program on 111 stones, 17 of them for four
+  people, and registers of 2,000 to 100,000 entries (test/every_entry.stet). On 1,300 more, it's
+  compared with a search that has a wider margin, and so skips less (test/survey.py).
 - Dates drawn in the forms above, with the month clear or worn, never contradict their owner, and
   rule out other entries as described. Every all-number date of one year is tried too.
 - Wear elsewhere in a date doesn't hide its month after `DIED`, or turn a birth into a death, except
   as listed under Dates.
 - A worn Roman year is doubted just if it can't be the entry's, and a surname that spells a month
   gets the verdict that another surname would.
-- A name that `WIFE OF`, `ERECTED BY` or the like leads up to is never a confident match.
+- A name that `WIFE OF`, `ERECTED BY` or the like leads up to is never a confident match. An `ALSO`
+  may come between `ERECTED BY` and the name, as NOTES.md describes.
+- A person's dates are held against nobody else on the stone.
 - The other reasons for doubt, and the choice of a spot.
 - Accuracy, on a made-up parish of 2,000 (test/survey.py). For 1,000 worn stones, the owner was
   always among the candidates, about 60% were confident matches, and none of those was wrong. Of
-  500 stones whose owners weren't in the register, 3 were confidently given to someone similar. The
-  scores haven't been tuned on real stones.
+  500 stones whose owners weren't in the register, 3 were confidently given to someone similar. Of
+  2,000 people on worn family stones, over 40% were confident matches. One of those was wrong, where
+  a given name and the `WIFE` after it had worn away. The scores haven't been tuned on real stones.
 
 ## How fast it is
 Entries share most of their wordings, so each distinct piece of a name or a date is aligned with a
 stone once, 64 at a time in byte lanes. That gives every entry a bound that its score can't pass.
 Entries whose bounds leave them a chance get tighter ones, and the few that remain are aligned in
-full, 32 at a time in 16-bit lanes. Stones are shared among all cores.
+full, 32 at a time in 16-bit lanes. Stones are shared among all cores. A family stone is about as
+much work as its people apart, but they take turns on one core, since each may give a surname.
 
 These are whole runs on four cores with AVX-512. With only AVX2, the first takes about 0.08 s.
 They were timed before scores were checked on every run, which adds about 5% and up to 4 MB.

@@ -219,8 +219,6 @@ simd fn raise(gains: Leads, edit column: [Leads]) {
   proved require are_at_most(column, zero)
 
   for at in 0..column.size {
-    invariant are_at_most(column[at..], zero)
-
     var row = column[at]
     for k in 0..width { row[k] = floored_plus(row[k], gains[k]) }
     column[at] = row

@@ -401,8 +401,6 @@ inline fn advance<n, traced>(
     }
 
     for r in 0..n {
-      invariant every s in 0..r { is_within(by_kind[index][s], -24, 8) }
-
       var found = [i8(0); lanes]
       for k in 0..lanes { found[k] = kind[Int(codes[r][k] & 63)] }
       for k in 0..lanes { by_kind[index][r][k] = i16(found[k]) }

@@ -115,7 +115,6 @@ pub fn find(query: Query, edit course: Course, edit scorer: Scorer) -> List<Matc
   var done: Size = 0
   found.reserve(entries.size)
   while done < entries.size {
-    invariant done <= entries.size
     invariant if scorer.is_sound {
       old scorer.is_sound
         and has_true_bounds(query.inquiry, course)

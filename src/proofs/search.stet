@@ -41,6 +41,7 @@ proof fn is_alone(query: Query, found: [Match], only: Int) {
     other == only or query.inquiry.score(other) < query.inquiry.score(only) - query.margin
   }
 
+  // It's the best, so every rival would have been wanted, and found.
   prove query.inquiry.score(only) == query.top()
   prove every other in 0..query.size() { other == only or not query.wants(other) }
 }

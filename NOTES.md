@@ -1,20 +1,17 @@
 # Notes
 
 ## Open questions
-- **Does ERECTED BY reach past an ALSO?** Each person is matched as a separate stone would be, but
-  `ERECTED BY ANN FOX ALSO JOHN SMITH` would then be confident for John, against rule 8. So he's
-  doubted, unless an opening comes between, or his text has a digit or DIED or the like. Those
-  two don't help after the BY of `ALSO BY` or `ERECTED TO ANN ALSO JANE BY`. A `--` with no ALSO
-  always starts afresh.
-- **May wear touch a word that's "clear"?** It may touch an opening or THE ABOVE, which stay what
-  they are. It may not touch the word after the given names, since `HER[4]` may be Herbert, or a
-  kinship and its OF, since `[4]SON OF` may be Johnson.
+- **Whose stone does a summary name when it's undecided?** The ticket shows only one entry or none.
+  Naming just the first would hide its rivals, against rule 4. So the third field has every
+  candidate, in the report's order, parted by `; `.
+- **Should a summary say that a surname was only understood?** The ticket's third field has no place
+  for it, but rule 11 says always. So such a candidate ends with `(Surname understood from person 1)`.
 
 ## Rules that must always hold
 1. The fast search shows exactly the entries, with the scores, that a plain alignment of every entry
    would.
 2. I can always tell a restored letter from one that was read, and nothing that was clearly read is
-   changed or left out.
+   changed or left out. A summary has no restored text at all.
 3. If a clearly read date contradicts an entry, in any form that README.md lists, I'm never told
    that it's a confident match.
 4. If the best candidate has close rivals, I see all of them, and none is called confident.
@@ -28,6 +25,8 @@
 10. A clear date is held against the candidates of the person in whose text it stands, and against
     nobody else's.
 11. I'm always told when a surname was only understood, and it never appears as if it was read.
+12. In a summary, each person has exactly one line, with exactly three fields.
+13. The verdict in a summary is always the one that the full report gives.
 
 ## Other rules
 Family stones
@@ -46,6 +45,12 @@ Family stones
   given names end in a gap that they don't fill, the next word may be in it, and isn't clear.
 - Where a surname such as March is understood, the word MARCH is a month.
 - An entry that would be a confident match for several people is doubted for each of them.
+- ERECTED BY reaches past an ALSO, so in `ERECTED BY ANN FOX ALSO JOHN SMITH` John is doubted, unless
+  an opening comes between, or his text has a digit or DIED or the like. Those two don't help after
+  the BY of `ALSO BY` or `ERECTED TO ANN ALSO JANE BY`. A `--` with no ALSO always starts afresh.
+- Wear may touch a clear opening or THE ABOVE, which stay what they are. It may not touch the word
+  after the given names, since `HER[4]` may be Herbert, or a kinship and its OF, since `[4]SON OF`
+  may be Johnson.
 
 Wordings
 - Wordings are English, and letters are Latin. A name in another script is refused.

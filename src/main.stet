@@ -1,4 +1,4 @@
-// headstone REGISTER [STONES] [--margin N]
+// headstone REGISTER [STONES] [--margin N] [--summary]
 import cli
 import cores
 import io
@@ -12,6 +12,7 @@ import ./people
 import ./register { Register }
 import ./report
 import ./search { Searcher }
+import ./summary
 import ./verdict { Finding, Margin }
 
 // A core takes this many stones at a time.
@@ -22,6 +23,7 @@ data Options {
   register: cli.File,  // a CSV file with the columns given, surname and died
   stones: cli.File?,  // the transcriptions, which are otherwise read from standard input
   margin: Margin = verdict.usual_margin,  // show entries within N points of the best
+  summary: Bool,  // print one line for each person, with tabs between its fields
 }
 
 Options is cli.Cli { register as "REGISTER", stones as "STONES" }
@@ -60,15 +62,15 @@ fn run(options: Options) {
   with Jobs = Desk.new(jobs.size) {
     cores.each(
       min(min(cores.count(), jobs.size), 256),
-      _ => work(jobs, transcripts.size, catalog, options.margin),
+      _ => work(jobs, transcripts.size, catalog, options),
     )
   }
 
-  Console.print(report.legend)
+  if not options.summary { Console.print(report.legend) }
 }
 
 // Reports on one job after another, until there are none left.
-fn work(jobs: [[Transcript]], stone_count: Size, catalog: Catalog, margin: Margin) {
+fn work(jobs: [[Transcript]], stone_count: Size, catalog: Catalog, options: Options) {
   var searcher = Searcher.new(), reports = List<u8>()
   while Jobs.take_next() is some(number) {
     reports.clear()
@@ -79,7 +81,7 @@ fn work(jobs: [[Transcript]], stone_count: Size, catalog: Catalog, margin: Margi
         rescored_count(number * stones_per_job + at + person, stone_count + persons.size - 1)
       })
 
-      for text in reports_on(transcript, persons, catalog, margin, rescored, edit searcher) {
+      for text in reports_on(transcript, persons, catalog, options, rescored, edit searcher) {
         reports.extend(text)
         reports.push('\n')
       }
@@ -94,21 +96,27 @@ fn reports_on(
   transcript: Transcript,
   persons: [Stone],
   catalog: Catalog,
-  margin: Margin,
+  options: Options,
   rescored: [Size],
   edit searcher: Searcher,
 ) -> List<List<u8>> {
   claim result.size == persons.size and any found: List<Finding> {
-    family.are_right(found, persons, catalog, margin, searcher.scorer.is_sound)
+    family.are_right(found, persons, catalog, options.margin, searcher.scorer.is_sound)
       and family.has_no_entry_twice(found)
       and every at, person in persons {
-        report.is_report(result[at], person, catalog.register, found[at])
+        if not options.summary {
+          report.is_report(result[at], person, catalog.register, found[at])
+        }
       }
   }
 
-  found = family.findings(persons, catalog, margin, rescored, edit searcher)
+  found = family.findings(persons, catalog, options.margin, rescored, edit searcher)
   List.filled_by(persons.size, at => {
-    report.of_stone(transcript, persons[at], catalog.register, found[at])
+    if options.summary {
+      summary.of_stone(persons[at], catalog.register, found[at])
+    } else {
+      report.of_stone(transcript, persons[at], catalog.register, found[at])
+    }
   })
 }
 

@@ -112,7 +112,7 @@ fn advice(transcript: Transcript, stone: Stone, register: Register, finding: Fin
   }
 }
 
-fn headline(finding: Finding) -> Text {
+pub fn headline(finding: Finding) -> Text {
   match finding.verdict {
     :nobody => "No candidate: too little of what was read fits any entry."
     :rivals => "Undecided between {finding.candidates.size} candidates."
@@ -156,7 +156,7 @@ fn listing(stone: Stone, register: Register, candidate: Candidate) -> List<u8> {
   out
 }
 
-fn add_person(edit out: List<u8>, register: Register, index: Size) {
+pub fn add_person(edit out: List<u8>, register: Register, index: Size) {
   claim (old out).is_prefix_of(out)
 
   row = register.rows[index]

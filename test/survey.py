@@ -87,12 +87,31 @@ def check_nobody_is_missed():
     assert list(close()) == list(close("--margin", "30"))
 
 
+def check_summary(*options):
+    """On the last survey, a summary has just what can be picked out of the full reports."""
+    command = [os.environ["PROGRAM"], "register.csv", "stones.txt", *options]
+    output = subprocess.run(command, check=True, capture_output=True, text=True).stdout
+    expected = ""
+    for block in re.split(r"^== ", output, flags=re.M)[1:]:
+        heading, verdict = block.split("\n")[:2]
+        found = re.findall(r"^  (P\d+:.*) \(score -?\d+\)\n.*\n(?:    (Surname .*)\.\n)?", block, re.M)
+        owners = [f"{entry} ({understood})" if understood else entry for entry, understood in found]
+        expected += f"{heading}\t{verdict}\t{'; '.join(owners) or '-'}\n"
+
+    summary = subprocess.run(command + ["--summary"], check=True, capture_output=True, text=True).stdout
+    assert summary == expected
+
+
 # A parish churchyard, and then a city's cemetery.
 check(*survey(1, 2_000, known=1_000, strangers=500), least_confident=0.5)
+check_summary()
 check(*survey(2, 100_000, known=50, strangers=0), least_confident=0.3)
 check_nobody_is_missed()
+check_summary()
 survey(3, 20_000, known=1_000, strangers=0)
 check_nobody_is_missed()
 check_families(2_000, 250, ["P187"])
 check_families(20_000, 250, [])
 check_nobody_is_missed()
+check_summary()
+check_summary("--margin", "30")

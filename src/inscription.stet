@@ -1,6 +1,7 @@
 // Reads the volunteers' transcriptions. README.md describes the notation.
 import printf
 import ./alphabet { Symbol }
+import ./printable { Printable }
 
 // A gap's width, in letters and spaces. Nobody can count a wider one, so that's written as [...].
 pub type Width = Int where 1 <= it <= 99
@@ -25,7 +26,7 @@ pub data Mark { reading: Reading, place: Place, joint: Joint = :plain }
 pub data Transcript { first_line: Int, lines: List<Str> }
 
 // `breaks` has the number of marks before each line of just --.
-pub data Stone { label: Text, marks: List<Mark> = [], breaks: List<Size> = [] }
+pub data Stone { label: Printable, marks: List<Mark> = [], breaks: List<Size> = [] }
 
 pub table Mistake | message: Str {
   unclosed        | "this bracket isn't closed on its line"

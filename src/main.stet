@@ -104,7 +104,9 @@ fn reports_on(
     family.are_right(found, persons, catalog, options.margin, searcher.scorer.is_sound)
       and family.has_no_entry_twice(found)
       and every at, person in persons {
-        if not options.summary {
+        if options.summary {
+          summary.is_summary(result[at], person, found[at])
+        } else {
           report.is_report(result[at], person, catalog.register, found[at])
         }
       }

@@ -5,6 +5,7 @@ import printf
 import time { Day, Month }
 import csv/split
 import ./alphabet { Symbol }
+import ./printable { Printable, is_printable }
 
 pub type Year = Int where 1000 <= it <= 9999
 pub type Age = Int where 0 <= it <= 150
@@ -23,7 +24,7 @@ pub data Entry {
 }
 
 // A given name or a surname, as it's printed and as it's compared.
-pub data Name { text: Text, symbols: List<Symbol> }
+pub data Name { text: Printable, symbols: List<Symbol> }
 
 // A Date in four bytes, with 0 for each part that's missing.
 pub data PackedDate { year: u16 = 0, month: u8 = 0, day: u8 = 0 } where day <= 31
@@ -41,6 +42,7 @@ pub type Register {
   ids: Text = "",
   id_ends: List<Size> = [],
 }
+  claim is_printable(@ids.bytes)
 
 pub data BadRegister { line: Int, message: Text }
 
@@ -69,6 +71,8 @@ pub fn Row.life(self) -> Life {
 }
 
 pub fn Register.id(self, index: Size) -> Str {
+  claim is_printable(result.bytes)
+
   @ids[if index == 0 { 0 } else { @id_ends[index - 1] }..@id_ends[index]]
 }
 
@@ -188,6 +192,7 @@ type Part {
   ids: Text = "",
   id_ends: List<Size> = [],
 }
+  claim is_printable(@ids.bytes)
 
 fn read_part(text: Str, columns: Columns, lines_before: Int, line_count: Size) -> Part {
   var part = Part {}

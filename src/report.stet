@@ -4,6 +4,7 @@ part proofs/report
 import time
 import unicode
 import ./inscription { Stone, Transcript }
+import ./printable { is_printable }
 import ./register { Date, Register }
 import ./restore
 import ./spots { Outcome, Spot }
@@ -113,6 +114,8 @@ fn advice(transcript: Transcript, stone: Stone, register: Register, finding: Fin
 }
 
 pub fn headline(finding: Finding) -> Text {
+  claim is_printable(result.bytes)
+
   match finding.verdict {
     :nobody => "No candidate: too little of what was read fits any entry."
     :rivals => "Undecided between {finding.candidates.size} candidates."
@@ -158,6 +161,7 @@ fn listing(stone: Stone, register: Register, candidate: Candidate) -> List<u8> {
 
 pub fn add_person(edit out: List<u8>, register: Register, index: Size) {
   claim (old out).is_prefix_of(out)
+  claim if is_printable(old out) { is_printable(out) }
 
   row = register.rows[index]
   given = register.given_names[row.given].text
@@ -176,6 +180,7 @@ pub fn add_person(edit out: List<u8>, register: Register, index: Size) {
 
 inline fn add_date(edit out: List<u8>, label: Str, date: Date) {
   claim (old out).is_prefix_of(out)
+  claim if is_printable(old out) and is_printable(label.bytes) { is_printable(out) }
 
   out.extend(label)
   if date.month is some(month) {

@@ -1,4 +1,6 @@
 // headstone REGISTER [STONES] [--margin N] [--summary]
+part proofs/main
+
 import cli
 import cores
 import io

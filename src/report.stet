@@ -44,10 +44,13 @@ pub spec fn is_report(report: [u8], stone: Stone, register: Register, finding: F
     and every candidate in finding.candidates { prints(report, stone, register, candidate) }
 }
 
-// The line after the stone's name is "Confident match.", or else doesn't even begin like it.
+// The line after the stone's name is the headline. That's "Confident match.", or else doesn't even
+// begin like it.
 pub spec fn has_verdict(report: [u8], stone: Stone, finding: Finding) -> Bool {
   start = "== \n".size + stone.label.size
   start < report.size
+    and headline(finding) returns _
+    and appears_at(report, headline(finding).bytes + ['\n'], start)
     and if finding.verdict == :confident {
       appears_at(report, "Confident match.\n".bytes, start)
     } else {

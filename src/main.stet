@@ -108,6 +108,7 @@ fn reports_on(
       and every at, person in persons {
         if options.summary {
           summary.is_summary(result[at], person, found[at])
+            and summary.names_all(result[at], catalog.register, found[at].candidates)
         } else {
           report.is_report(result[at], person, catalog.register, found[at])
         }

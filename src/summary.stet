@@ -1,4 +1,6 @@
 // Words a finding as one line for a spreadsheet.
+part proofs/summary
+
 import ./inscription { Stone }
 import ./printable { is_printable }
 import ./register { Register }
@@ -8,8 +10,12 @@ import ./verdict { Candidate, Finding }
 // The heading, the verdict and the candidates, parted by tabs, with no line break at the end.
 pub fn of_stone(stone: Stone, register: Register, finding: Finding) -> List<u8> {
   claim is_summary(result, stone, finding)
+  claim names_all(result, register, finding.candidates)
 
-  concat([stone.label, "\t", report.headline(finding), "\t", owners(register, finding.candidates)])
+  start = concat([stone.label, "\t", report.headline(finding), "\t"])
+  field = owners(register, finding.candidates)
+  proof stay_named(start, field, [], register, finding.candidates)
+  start + field
 }
 
 // A summary has just two tabs, and no line break. Its first fields are the heading and the verdict.
@@ -24,22 +30,51 @@ pub spec fn is_summary(line: [u8], stone: Stone, finding: Finding) -> Bool {
   }
 }
 
+pub spec fn names_all(line: [u8], register: Register, candidates: [Candidate]) -> Bool {
+  every candidate in candidates { names(line, register, candidate) }
+}
+
+pub spec fn names(line: [u8], register: Register, candidate: Candidate) -> Bool {
+  opaque
+  any end in 0..=line.size {
+    any start in 0..=end { is_owner(line[start..end], register, candidate) }
+  }
+}
+
+// A candidate's part begins with its id, and ends by saying if its surname was understood.
+pub spec fn is_owner(part: [u8], register: Register, candidate: Candidate) -> Bool {
+  opaque
+  register.id(candidate.index) returns _
+    and (register.id(candidate.index).bytes + ": ".bytes).is_prefix_of(part)
+    and if candidate.understood_from is some(person) {
+      ending = " (Surname understood from person ".bytes + signed_decimal(person) + [')']
+      appears_at(part, ending, part.size - ending.size)
+    }
+}
+
 // Rivals are always shown together, so they share the field.
 fn owners(register: Register, candidates: [Candidate]) -> List<u8> {
-  claim is_printable(result)
+  claim is_printable(result) and names_all(result, register, candidates)
 
   var out = List<u8>()
   if candidates.is_empty() { out.push('-') }
   for at, candidate in candidates {
+    invariant is_printable(out) and names_all(out, register, candidates[..at])
+
+    spec before = out
     if at > 0 { out.extend("; ") }
+    spec start = out.size
     out.extend(owner(register, candidate))
+    prove out == before + out[before.size..]
+    proof stay_named([], before, out[before.size..], register, candidates[..at])
+    proof is_named(out, start, out.size, register, candidate)
   }
 
   out
 }
 
 fn owner(register: Register, candidate: Candidate) -> List<u8> {
-  claim is_printable(result)
+  claim is_printable(result) and is_owner(result, register, candidate)
 
   var out = concat([register.id(candidate.index), ": "])
   report.add_person(edit out, register, candidate.index)

@@ -59,13 +59,13 @@ fn owners(register: Register, candidates: [Candidate]) -> List<u8> {
   var out = List<u8>()
   if candidates.is_empty() { out.push('-') }
   for at, candidate in candidates {
+    // The earlier candidates stay named as the field grows.
     invariant is_printable(out) and names_all(out, register, candidates[..at])
 
     spec before = out
     if at > 0 { out.extend("; ") }
     spec start = out.size
     out.extend(owner(register, candidate))
-    prove out == before + out[before.size..]
     proof stay_named([], before, out[before.size..], register, candidates[..at])
     proof is_named(out, start, out.size, register, candidate)
   }

@@ -127,6 +127,25 @@ and a wrong one costs 12. Every entry within 12 points of the best is shown. `--
 more, and makes a confident match harder. A match is confident only if it has no rival, no clear date
 contradicts it, no worn month rules it out, and enough was read. NOTES.md has the details.
 
+## A summary for a spreadsheet
+`--summary` prints one line for each person in place of their report, and nothing else. Its three
+fields are parted by tabs: the heading, the verdict, and whose stone it seems to be, or `-`.
+
+    printf '== Gate\nJOHN MARSH DIED 1843\n== Fragment\n[...] MEMORY [...]\n' |
+      tmp/headstone demo/register.csv --summary
+
+That prints:
+
+    Gate	Confident match.	B03: John Marsh, died 14 June 1843, aged 61
+    Fragment	No candidate: too little of what was read fits any entry.	-
+
+- An undecided person's third field has every candidate, in the report's order, parted by `; `. Only
+  the full report says which of them a date contradicts. With hundreds of rivals, the field can be
+  longer than a spreadsheet's cell holds.
+- A candidate whose surname was only understood ends with `(Surname understood from person 1)`.
+- A tab or a line break in a name or an id is printed as `�`. Nothing is quoted, so paste the lines
+  as plain text if a stone's name or an id begins with `=` or `"`.
+
 ## How sure it is
 Proved, as far as the text of each person's report (`report.of_stone`, and `reports_on` in main).
 Cutting a stone into its people is only tested, and below, a stone means one person's text.
@@ -144,11 +163,21 @@ Cutting a stone into its people is only tested, and below, a stone means one per
   line after its restored text says that it's understood from an earlier person. Which surnames are
   the family's, who gave each, and when one counts as read, are only tested.
 
-Proved of the same text and the whole register, **provided that the vector aligners are right**:
-- If any entry earns enough to be named, every entry within the margin of the best is printed, with
-  the scalar aligner's score, given those family surnames. The same holds among the entries that no
-  date contradicts. There, a word that may be an entry's surname is no month for it, even if its
-  surname is understood or found elsewhere.
+Proved of each person's summary (`summary.of_stone`, `reports_on`, and `verdicts_agree` in
+src/proofs/main.stet). Ending each line and passing it on to the terminal are only tested.
+- It has the heading, the verdict and a third field, with just two tabs and no CR or LF. That a
+  stone's name and a person's have none of those is checked on every run, as they're read.
+- Its verdict is word for word the one that the full report would give at that point in the run.
+  Whole runs with and without `--summary` are only compared by tests (test/survey.py).
+- It has every candidate's id, and says so if a candidate's surname was only understood. The names,
+  the dates and the candidates' order are only tested.
+
+Proved of a report's or a summary's text and the whole register, **provided that the vector
+aligners are right**:
+- If any entry earns enough to be named, every entry within the margin of the best is printed, and
+  in a report with the scalar aligner's score, given those family surnames. The same holds among the
+  entries that no date contradicts. There, a word that may be an entry's surname is no month for it,
+  even if its surname is understood or found elsewhere.
 - "Confident match" is only printed if every other entry is more than the margin behind.
 
 That covers the sieve, the sifting by dates, the bands and the floor. It rests on four claims in

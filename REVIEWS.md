@@ -73,6 +73,9 @@ README.md or NOTES.md names or allows each of these, but they could hurt a user.
 - **Someone else's name.** `RAISED BY JOHN MARSH 1843`, `JOHN MARSH AND SONS ERECTED THIS 1843` and
   `MRS JOHN MARSH DIED 1843` are each a confident John Marsh. After `JOHN MARSH DIED 1843`,
   `ALSO ANN HIS SISTER MRS COLE DIED JAN 9 1850` is a confident Ann Marsh.
+- **A surname that spells a month can hide an entry that fits.** Given Elizabeth March (died June
+  1843) and Elizabeth Cole (died March 1843), `MARCH 1843 ELIZABETH MARCH` shows only the first, and
+  says that the date contradicts her.
 - **A summary hides contradictions among rivals.** `JOHN MARSH DIED 1860` is "Undecided between 2
   candidates.", though the date rules out both. A name such as `=1+1` or `"Big` is printed as it is,
   and 1,000 rivals make a line of 37,818 bytes, which is more than a cell of Excel's holds.

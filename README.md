@@ -147,69 +147,75 @@ That prints:
   as plain text if a stone's name or an id begins with `=` or `"`.
 
 ## How sure it is
-Proved, as far as the text of each person's report (`report.of_stone`, and `reports_on` in main).
-Cutting a stone into its people is only tested, and below, a stone means one person's text.
+Nothing proves that a confident match is the stone's owner. Whether its name and age fit the stone
+is only tested, and REVIEWS.md has stones where they don't. For all the rules here, these steps are
+only tested too: reading the register and the transcriptions, cutting a stone into its people, and
+passing the text on to the terminal. Below, a stone means one person's text.
+
+Proved of each person's report (`report.of_stone`, and `reports_on` in main):
 - Every candidate is printed with its id, its score and a line of restored text. Outside its
-  brackets, that line has exactly the symbols that were clearly read, in order. Reading them from
-  the transcription, what goes inside the brackets, the rest of the report, and passing the reports
-  on to the terminal, are only tested.
+  brackets, that line has exactly the symbols that were clearly read, in order. What goes inside the
+  brackets, and the rest of the report, are only tested.
 - "Confident match" is only printed for a single entry, which none of the clear dates that were
-  found contradicts. Every year that's written as four clear digits is found. So none is after that
-  entry's death, and if the register gives a birth, each is the year of one or the other. The one
-  exception is a year such as `1749/50`, for which either of its two will do. Finding days, months
-  and Roman years, and telling a birth from a death or a surname from a month, are only tested.
-- "Confident match" is never printed for one entry and two people on the same stone.
-- If a candidate has a surname that was taken for the family's, and its wording leaves that out, the
-  line after its restored text says that it's understood from an earlier person. Which surnames are
-  the family's, who gave each, and when one counts as read, are only tested.
+  found contradicts. Finding days, months and Roman years is only tested, and some are missed.
+  Telling a birth from a death, or a surname from a month, is only tested too.
+- Every year that's written as four clear digits is found. For a confident match, none is after the
+  entry's death, and if the register gives a birth, each is the year of the birth or the death. For
+  `1749/50`, either of its two years will do.
+- One entry is never a "Confident match" for two people on the same stone.
+- If a candidate's surname is left out, and was taken for the family's, the report says that it's
+  understood from an earlier person. Which surnames are the family's, who gave each, and when one
+  counts as read, are only tested.
 
 Proved of each person's summary (`summary.of_stone`, `reports_on`, and `verdicts_agree` in
-src/proofs/main.stet). Ending each line and passing it on to the terminal are only tested.
-- It has the heading, the verdict and a third field, with just two tabs and no CR or LF. That a
-  stone's name and a person's have none of those is checked on every run, as they're read.
+src/proofs/main.stet):
+- It has the heading, the verdict and a third field, with just two tabs and no line break. That no
+  name has a tab or a line break is checked on every run. Ending the line is only tested.
 - Its verdict is word for word the one that the full report would give at that point in the run.
   Whole runs with and without `--summary` are only compared by tests (test/survey.py).
 - It has every candidate's id, and says so if a candidate's surname was only understood. The names,
   the dates and the candidates' order are only tested.
 
-Proved of a report's or a summary's text and the whole register, **provided that the vector
-aligners are right**:
-- If any entry earns enough to be named, every entry within the margin of the best is printed, and
-  in a report with the scalar aligner's score, given those family surnames. The same holds among the
-  entries that no date contradicts. There, a word that may be an entry's surname is no month for it,
-  even if its surname is understood or found elsewhere.
+Proved of the search through the whole register, for reports and summaries, **provided that the
+vector aligners are right**. An entry's score here is the scalar aligner's, which uses no SIMD.
+- If any entry earns enough to be named, every entry within the margin of the best is printed. A
+  report gives its score, which allows for whichever surnames were taken for the family's.
+- The same holds among just the entries that no date contradicts. Here the MARCH of
+  `MARCH 1843 ELIZABETH MARCH` isn't held against Elizabeth March, so she can crowd out another
+  entry, even though her report then calls that word a month. So can someone whose surname March is
+  only understood.
 - "Confident match" is only printed if every other entry is more than the margin behind.
 
-That covers the sieve, the sifting by dates, the bands and the floor. It rests on four claims in
-src/scorer.stet that are **only tested**: no entry scores more than its bound, at first or after
-tightening, the relay keeps every entry that reaches the floor, and the lanes give such an entry its
-exact score and none more than its score.
+That the vector aligners are right is **only tested**, by four claims in src/scorer.stet. They say
+that no shortcut underrates an entry or drops one that could be shown, that such an entry gets its
+exact score and none gets too much, and that the score needed to be named is worked out correctly.
 
 Proved of single steps:
 - A date that's found contradicts an entry unless all of it fits the death, or all of it fits the
   birth as far as the register gives one. One that's taken for a death has to fit the death, and the
-  same goes for a birth. A year after the death always contradicts. If the register has an age and
-  no birth, so does a year that's neither the death's nor one of the two that the age implies.
-  If it has neither, a date has to fit the death unless it's taken for a birth. In all of this,
-  `1749/50` fits either of its years, and is only after the death if both are.
-- If the register has no birth or age, a confident match has the year of its death on the stone, or
-  else no year but in a date that was found straight after `BORN`. Finding that word is only tested.
+  same goes for a birth. `1749/50` fits either of its years.
+- A year after the death always contradicts. For `1749/50`, both years have to be after it.
+- If the register has an age and no birth, a year has to be the death's, or one of the two years of
+  birth that the age implies.
+- If the register has no birth or age, a date has to fit the death unless it's taken for a birth. A
+  confident match then needs the year of its death on the stone, unless every year that was found is
+  in a date straight after `BORN`. Finding that word is only tested.
 - A date that fits the death is never held against the entry, unless it's taken for a birth. Nor is
   one that's taken for a birth, and fits the register's.
 - A day only fits another, as `[6] FIRST` fits the 21st, if the marks before it have room for TWENTY
   or THIRTY. That this is allowed for every day in words, and for none in digits, is only tested.
 - A confident match has no word that was judged to be a worn month that can't be the entry's.
   Splitting the stone into words, and judging each, are only tested.
-- No 16-bit score wraps, and no byte lead is held at 127. That relies on the lengths of the phrases,
-  which are checked as they're aligned.
+- No score is too large for the vector aligners' 16-bit or 8-bit numbers. That relies on the lengths
+  of the phrases, which are checked as they're aligned.
 
 Checked on every run, which stops if a check fails:
 - Every candidate's alignment is added up again by scalar code. It has to spell one of the entry's
   wordings, as the search lists them, and earn just its score. So no score is too high. A name of
   over 400 letters is scored by the scalar aligner instead.
-- The scalar aligner aligns some candidates afresh, and has to get the same scores. Up to 64 stones
-  share 64 such checks, for their best candidates. In a longer run, every eighth stone gets one.
-  The people on a family stone get about as many as they would apart.
+- The scalar aligner aligns some candidates afresh, and has to get the same scores. A run of 64
+  stones or fewer shares up to 64 such checks among its best candidates. In a longer run, every
+  eighth stone gets one. The people on a family stone get about as many as they would apart.
 
 Tested, and not proved:
 - The scalar aligner gives the scores of a plain version that has its own copy of the costs. That

@@ -81,3 +81,102 @@ README.md or NOTES.md names or allows each of these, but they could hurt a user.
   and 1,000 rivals make a line of 37,818 bytes, which is more than a cell of Excel's holds.
 - **Ditto marks in a hand-typed register lose a row without warning.** The rows `B,Mary,",1851` and
   `C,John,",1843` are valid CSV for one row, so they become one Mary who died in 1843.
+
+## 2027-01-09, of 954a0f0
+The code is as it was for the review above, so I looked elsewhere: partly worn numbers, ages that
+look like days, epitaphs, rarer kinships, and stones for two families. That was some 200 handwritten
+stones. Unless a register is given below, it's demo/register.csv.
+
+These held:
+- 120,000 random stones of odd notation and Unicode gave no panic.
+- Registers of 30,000 rows with quoted line breaks, CRLF and a BOM gave the right line numbers. A
+  stray quote, a register cut within a row, and one given twice over were refused with their lines.
+- Reports were the same on one to four cores, through a link and from a pipe. Shuffling the register
+  changed no verdict.
+- With 300,000 entries of nearly all different names, 1,000 clear stones each found their owner, and
+  so did one stone for 1,000 people.
+
+### Bugs, worst first
+1. **A digit is put between two that were clearly read, so the wrong century is a confident match.**
+
+       id,given,surname,died
+       A,Richard,Whitlock,1787-07-07
+       B,Richard,Whitlock,1843
+
+   - Input: `RICHARD WHITLOCK DIED JULY 18??`, or `RICHARD WHITLOCK DIED 7 JULY 18[2]`.
+   - Right: B. The year clearly begins with 18, so A can't be a confident match.
+   - Got: `Confident match.` for A, restored as `1[+7]8[7]` from `18[2]`, and no mention of B. With
+     the demo register, these are confident too: `RICHARD WHITLOCK DIED 18[2]` (1787),
+     `HANNAH FELL DIED 19[2]` (1799) and `SAMUEL ONEILL DIED 182?` (1812). A summary shows no sign of
+     the added digit.
+
+2. **After a kinship such as GRANDMOTHER OF, the relative is a confident match.**
+   - Input: `IN MEMORY OF ANN MARSH GRANDMOTHER OF WILLIAM THACKERAY DIED 185?`.
+   - Right: B05, Ann Marsh, whose whole name is clearly read. README.md says that a name that
+     `WIFE OF` "or the like leads up to is never a confident match", and names no such limit.
+   - Got: `Confident match.` for B02, William Thackeray, and no mention of Ann. The relative is also
+     confident after `AUNT OF`, `MOTHER-IN-LAW OF`, `DAUGHTER-IN-LAW OF`, `STEPDAUGHTER OF`,
+     `GRANDCHILD OF`, `DAUGHR OF`, `DAUGHTER AND HEIRESS OF` and `INFANT OF`. So he is where letters
+     have weathered alike, as in `SARAH WIFE OE RICHARD WHITLOCK`, or the same with `WIEE OF`.
+
+3. **An age is matched as the day of death, so a youth's stone goes to an older namesake.**
+
+       id,given,surname,died,age
+       C,Thomas,Cole,1832-08-19,42
+       D,Thomas,Cole,1832-08-02,18
+
+   - Input: `THOMAS COLE DIED IN THE 19TH YEAR OF HIS AGE AUGUST 1832`.
+   - Right: D, who was in his 19th year. The stone gives no day, and rules out a man of 42.
+   - Got: `Confident match.` for C, and no mention of D. With the demo register,
+     `THOMAS COLE AGED 19 AUGUST 1832` is a confident match for the man of 42, though README.md says
+     that digits straight after `AGED` "are an age, and never a day".
+
+4. **A worn year after BORN is restored as the year of death.**
+   - Input: `THOMAS COLE BORN 183?`, `MARGARET MCKAY BORN 186?` or `ZOE VERRALL BORN 191? DIED [4]`.
+   - Right: "Not confident", since they were born in 1790, 1801 and 1888.
+   - Got: `Confident match.` for each. The first is restored as `BORN 183[2]`, which is called a
+     contradiction when it's read in full.
+
+5. **A wife gets the surname of another man than the one whom the stone names as her husband.**
+   - Input: `JOHN MARSH DIED 1843`, `ALSO THOMAS COLE DIED 1832` and
+     `ALSO ANN WIFE OF THE ABOVE THOMAS COLE DIED JAN 9 1850`, as three lines of one stone.
+   - Right: "Not confident" for person 3. She's Ann Cole, who isn't in the register.
+   - Got: `Confident match.` for B05, Ann Marsh, with "Surname understood from person 1".
+
+6. **A word of death in an epitaph turns the owner's own birth against him.**
+   - Input: `ASLEEP IN JESUS`, `THOMAS COLE` and `1790 - 1832`, as three lines of one stone.
+   - Right: a confident match for B06, born 1790 and died 1832, as it is with the epitaph last. By
+     rule 6 in NOTES.md, an entry's own date is never held against it.
+   - Got: "Contradicted: the stone clearly reads 1790". So do `THOMAS COLE KILLED AT SEA 1790 - 1832`
+     and `THOMAS COLE BORN AND DIED AT YORK 1790-1832`.
+
+7. **Whoever erected the stone can hide its owner.**
+   - Input: `IN MEMORY OF ANN MARSH DIED 18[2] ERECTED BY ELIZABETH THACKERAY`.
+   - Right: B05, Ann Marsh, is shown. Her whole name is clearly read, straight after the opening.
+   - Got: only B01, Elizabeth Thackeray, with "the name may be a relative's".
+
+8. **A doubtful digit that might be a letter isn't checked.**
+   - Input: `RICHARD WHITLOCK DIED 178(0/O)` or `RICHARD WHITLOCK DIED 1787 AGED (5/S)`.
+   - Right: "Not confident", as it is with `178(0/6)`. No reading fits his 1787, or his age of 71.
+   - Got: `Confident match.` for B12.
+
+### For the owner to decide
+README.md or NOTES.md names or allows each of these, but they could hurt a user.
+- **An ALSO that begins nobody's text cuts the owner off from the date.**
+  `HANNAH FELL OF THIS PARISH AND ALSO OF YORK DIED 1850` and
+  `HANNAH FELL ALSO KNOWN AS NAN DIED 1850` are confident for her death in 1799. The epitaph
+  `BE YE ALSO READY` adds a person, and so a row to the summary.
+- **A fuller row beats a bare one that fits.** Given John Marsh (died `1843`, no age) and John Marsh
+  (died `1871-06-02`), `JOHN MARSH DIED JUNE 18[2]` is confident for the second, and the first isn't
+  shown. Likewise, a row for `Wm.` is hidden by a row for `William` when the stone says `WILLIAM`.
+- **A wrong month that still leaves a confident match.** For Richard Whitlock (7 July 1787):
+  `DIED DEGEMBER 1787` and `DIED FFB 1787`, whose letters weather alike, and `DIED IANUARY 1787`,
+  `DIED APRILL 7 1787` and `DIED M?Y 7 1787`. For John Marsh (June), `DIED 14.XII.1843`.
+- **JUN. for junior is June.** `THOMAS COLE JUN. 1790-1832` contradicts his birth in May.
+- **A `?` can hold two letters.** `ANN MA?H DIED 1850` is a confident Ann Marsh, though README.md
+  calls `?` exactly one.
+- **A line of `---` or `—` is dropped without warning.** A word processor may make the second from
+  `--`. Two people are then one, and one of them gets no report.
+- **Two rows may have one id.** The advice then reads "[43] would point to A. [71] would point to A."
+- **Wide gaps can be as slow as the long stone above.** 30 lines of `[40]E[20]` and then `DIED 18[2]`
+  took 88 s against 300,000 entries.

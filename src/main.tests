@@ -1031,3 +1031,36 @@ test "the help lists --summary" with scenarios {
     expect run_command("--help").stdout.contains("\n  --summary ")
   })
 }
+
+// Each stone has its text, its verdict and its candidates.
+fn expect_verdicts(entries: Str, stones: [(Str, Str, Str)]) {
+  expect_summary(
+    stones.map(((text, _, _)) => "== {text}\n{text}\n").join(""),
+    stones.map(((text, verdict, owners)) => "{text}\t{verdict}\t{owners}"),
+    entries,
+  )
+}
+
+const village = """
+  id,given,surname,born,died,age
+  B02,William,Thackeray,,1851-11-02,78
+  B03,John,Marsh,,1843-06-14,61
+  B05,Ann,Marsh,,1850-01-09,64
+  B09,Hannah,Fell,,1799-02-21,33
+  B10,Samuel,O'Neill,,1812,
+  B12,Richard,Whitlock,,1787-07-07,71
+  """
+
+const richard = "B12: Richard Whitlock, died 7 July 1787, aged 71"
+const confident = "Confident match."
+const stray_number = "Not confident: the entry doesn't account for a number on the stone."
+
+test "a digit isn't put between two that were read side by side" with scenarios {
+  expect_verdicts(village, [
+    ("RICHARD WHITLOCK DIED 18[2]", stray_number, richard),
+    ("HANNAH FELL DIED 19[2]", stray_number, "B09: Hannah Fell, died 21 February 1799, aged 33"),
+    ("SAMUEL O'NEILL DIED 182?", stray_number, "B10: Samuel O'Neill, died 1812"),
+    ("RICHARD WHITLOCK DIED 17[2]", confident, richard),
+    ("RICHARD WHITLOCK DIED 1[2]7", confident, richard),
+  ])
+}

@@ -27,6 +27,7 @@
 11. I'm always told when a surname was only understood, and it never appears as if it was read.
 12. In a summary, each person has exactly one line, with exactly three fields.
 13. The verdict in a summary is always the one that the full report gives.
+14. A confident match never needs a digit put between two that I read side by side.
 
 ## Other rules
 Family stones
@@ -126,7 +127,8 @@ Candidates
   `ERECTED IN MEMORY OF ANN BY JOHN SMITH`. A name just before ERECTED THIS is doubted too. With no
   more left than `?ERE[7]`, it's taken for HERE LIES.
 - A confident match has to account for every digit outside the clear dates, except for an age that
-  the register can't check.
+  the register can't check. It doesn't if its wording puts a digit between two of them, even doubtful
+  ones.
 - If the register has no birth or age, and no clear year is the death's, a year that's taken for a
   birth isn't accounted for. That's unless its date comes straight after the whole word BORN, with
   or without IN or ON. A worn part comes between, so `BORN ? MAY 1790` is doubted.

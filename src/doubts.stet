@@ -185,10 +185,13 @@ fn has_stray_number(
       is_in_age = false
     }
 
-    if not mark.is_digit() or is_in_age { continue }
+    if not mark.may_be_digit() or is_in_age { continue }
+    if clear_dates.any(date => date.first <= at < date.end) { continue }
+    if mark.is_digit() and not is_as_read(mark, steps[at]) { return true }
 
-    is_in_date = clear_dates.any(date => date.first <= at < date.end)
-    if not is_in_date and not is_as_read(mark, steps[at]) { return true }
+    // A wording can have every digit of 18[2] and still be another number, as 1[+7]8[7] is.
+    adds_digit = steps[at].any(step => step is :added(_, symbol) and symbol.is_digit())
+    if adds_digit and marks.get(at + 1)?.may_be_digit() == true { return true }
   }
 
   false

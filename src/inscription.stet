@@ -57,6 +57,11 @@ pub fn Mark.is_digit(self) -> Bool {
   }
 }
 
+// Whether a digit was seen here, even as one alternative to a letter.
+pub fn Mark.may_be_digit(self) -> Bool {
+  @is_digit() or (@reading is :doubtful(choices) and choices.any(symbol => symbol.is_digit()))
+}
+
 // Whether this symbol was seen here, for sure or as one of the alternatives.
 pub fn Mark.shows(self, symbol: u8) -> Bool {
   match @reading {

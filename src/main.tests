@@ -1064,3 +1064,18 @@ test "a digit isn't put between two that were read side by side" with scenarios 
     ("RICHARD WHITLOCK DIED 1[2]7", confident, richard),
   ])
 }
+
+const contradicted = "Not confident: a date contradicts the only candidate."
+const worn_month = "Not confident: a worn month doesn't fit the entry."
+
+test "a month after the year of death belongs to it" with scenarios {
+  expect_verdicts(village, [
+    ("JOHN MARSH DIED 1843 DECEMBER", contradicted, john),
+    ("JOHN MARSH DIED 1843 IN JULY AGED 61", contradicted, john),
+    ("JOHN MARSH DIED 1843 DECEMBER [2]", contradicted, john),
+    ("JOHN MARSH DIED 1843 IN DEC?MBER AGED 61", worn_month, john),
+    ("JOHN MARSH DIED 1843 IN JUNE AGED 61", confident, john),
+    ("JOHN MARSH DIED 1843 MAY HE REST IN PEACE", confident, john),
+    ("JOHN MARSH DIED 1843 MAY [2] REST", confident, john),
+  ])
+}

@@ -485,3 +485,56 @@ test "with no birth or age to go by, another year needs the death's beside it, o
     expect (text, is_confident) == (text, lead.is_sure or has_death_year)
   }
 }
+
+// What follows a month that's after its year, and whether the month then counts.
+table Sequel | text: Str    | counts: Bool | counts_may: Bool {
+  nothing    | ""           | true         | true
+  age        | "AGED 55"    | true         | true
+  day        | "14"         | true         | true
+  day_wear   | "14 AGED 5?" | true         | true
+  gap        | "[2] REST"   | true         | false
+  broken     | "[...]"      | true         | false
+  worn_word  | "H? RESTS"   | true         | false
+  clear_word | "HE RESTS"   | false        | false
+}
+
+test "a month straight after the year of death fits that month and no other" (
+  label: Label,
+  month: Month,
+  kept: u8,
+  link: Link,
+  sequel: Sequel,
+) {
+  if label == :born { return }
+
+  for year in ["1799", "MDCCXCIX", "M.DCC.XCIX"] {
+    for word in ["", "IN"] {
+      text = "{label.text}{link.text}{year}, {word} {shortened(month, kept)} {sequel.text}"
+      found = dates.find(samples.marks("NATHANIEL PEMBERTON {text}"))
+      counts = if month == 5 { sequel.counts_may } else { sequel.counts }
+      for other in 1..=12 {
+        // It doesn't pass for the month of birth.
+        life = Life { born: Date { year: 1744, month }, died: Date { year: 1799, month: other } }
+        expect (text, conflicts.is_possible(found, life)) == (text, other == month or not counts)
+      }
+    }
+  }
+}
+
+test "a worn one rules out each month that it can't be" (
+  carved: Month,
+  lost: u8,
+  month: Month,
+  has_age: Bool,
+) {
+  name = shortened(carved, 255)
+  word = "{name[..lost % name.size]}?{name[lost % name.size + 1..]}"
+  marks = stone("1799 IN {word} {if has_age { "AGED 55" } else { "" }}")
+  is_ruled_out = name.size > 3 and not could_be(samples.marks(word), month)
+  expect (judged(marks, Date { year: 1799, month }).verdict == :confident) == not is_ruled_out
+}
+
+test "a month isn't taken for a year that has one, or that isn't said to be the death's" {
+  text = each("DIED JUNE 1799", "DIED JUNE [2] 1799", "DIED 4.6.1799", "BORN 1744", "1799")
+  expect parts("{text} MARCH") == parts(text)
+}

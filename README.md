@@ -95,6 +95,10 @@ explain raises a doubt.
 | Year | four digits, or Roman numerals after 1500, as one word or parted only by stops, as in `M.DCC.XCIX`. Four digits before 1752, a slash and the last one or two digits of the next year, as in `1749/50`, fit either year |
 | Between the parts | `THE` or `YE`, `OF`, `DAY`, `AD`, `A.D.`, `ANNO DOMINI`, `IN THE YEAR` and `IN THE YEAR OF OUR LORD` |
 
+After `DIED` or the like, a month straight after a year that has none belongs to that year, with or
+without `IN` or `ON`, as in `DIED 1843 DECEMBER`. By itself, it counts before a gap, a worn word,
+`AGED` or the end, and `MAY` only before the last two.
+
 Digits straight after `AGED`, `AGE` or `AET` are an age, and never a day.
 
 For an entry whose surname spells a month, as in `ELIZABETH MARCH 1843`, the first such word is the
@@ -227,7 +231,8 @@ Tested, and not proved:
   people, and registers of 2,000 to 100,000 entries (test/every_entry.stet). On 1,300 more, it's
   compared with a search that has a wider margin, and so skips less (test/survey.py).
 - Dates drawn in the forms above, with the month clear or worn, never contradict their owner, and
-  rule out other entries as described. Every all-number date of one year is tried too.
+  rule out other entries as described. Every all-number date of one year is tried too, and so are
+  months after the year of death.
 - Wear elsewhere in a date doesn't hide its month after `DIED`, or turn a birth into a death, except
   as listed under Dates.
 - A worn Roman year is doubted just if it can't be the entry's, and a surname that spells a month

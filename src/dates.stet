@@ -201,7 +201,9 @@ fn dates_in(marks: [Mark], tokens: [Token]) -> List<ClearDate> {
       }
     }
 
-    if (date_at(tokens, at, event) else lone_month_at(tokens, at, event)) is some((date, size)) {
+    is_late_month = tokens[at].month() is not none and awaits_month(dates, tokens[..at])
+    found = date_at(tokens, at, event) else lone_month_at(tokens, at, event, is_late_month)
+    if found is some((date, size)) {
       // A birth has one month, so the second in BORN 3 MAY [4] - 19 JUNE is another date's.
       if event == :birth
           and dates.last() is some(last)
@@ -214,7 +216,7 @@ fn dates_in(marks: [Mark], tokens: [Token]) -> List<ClearDate> {
       dates.push(ClearDate {
         ..date,
         other_days: other_days(marks, tokens[at], date),
-        event,
+        event: if is_late_month and date.year is none { :death } else { event },
         follows_born: ends_with_born(tokens[..at]),
         first: tokens[at].first,
         end: tokens[at + size - 1].end,
@@ -229,6 +231,18 @@ fn dates_in(marks: [Mark], tokens: [Token]) -> List<ClearDate> {
   }
 
   dates
+}
+
+// Whether these tokens end with a year of death that has no month, as in DIED 1843 IN.
+fn awaits_month(dates: [ClearDate], before: [Token]) -> Bool {
+  [.., last] = dates else return false
+
+  // Wear parts the month from its year in DIED JUNE [2] 1843.
+  has_month = last.month is not none
+    or (dates is [.., earlier, _] and earlier.event == :death and earlier.year is none)
+  last.event == :death
+    and not has_month
+    and before.last_where(token => token.text is not "ON" | "IN")?.end == last.end
 }
 
 // A date only fits another day if the wear before it has room for the rest of that day.
@@ -577,15 +591,18 @@ fn is_wish(tokens: [Token]) -> Bool {
   tokens is [first, second, ..] and first.text == "MAY" and wish_words.words().has(second.text)
 }
 
-// A month that has no clear day or year beside it, as in DIED [2] JUNE [4].
-fn lone_month_at(tokens: [Token], at: Size, event: Event) -> (ClearDate, Size)? {
+// A month that has no clear day beside it or year after it, as in DIED [2] JUNE [4]. One that
+// `is_late` comes after its year, as in DIED 1843 JUNE.
+fn lone_month_at(tokens: [Token], at: Size, event: Event, is_late: Bool) -> (ClearDate, Size)? {
   (before, token, after) = (tokens[..at], tokens[at], tokens[at + 1..])
   month = try token.month()
   is_labeled = ends_with_event_word(before)
   is_last = after.is_empty() or after[0].is_worn() or is_age_word(after[0].text)
   is_date = if is_labeled and token.is_whole() {
     true
-  } else if event == :either {
+  } else if is_late and token.text == "MAY" {
+    after.is_empty() or is_age_word(after[0].text)
+  } else if event == :either and not is_late {
     is_last and token.is_whole() and before.last()?.is_worn() == true
   } else {
     // Further on, MAY H? is more likely to begin MAY HE REST.

@@ -1079,3 +1079,26 @@ test "a month after the year of death belongs to it" with scenarios {
     ("JOHN MARSH DIED 1843 MAY [2] REST", confident, john),
   ])
 }
+
+const between_two = "Undecided between 2 candidates."
+const relative = "Not confident: the name may be a relative's."
+const ann_marsh = "B05: Ann Marsh, died 9 January 1850, aged 64"
+
+test "GRANDMOTHER OF and the like are read as MOTHER OF is" with scenarios {
+  both = "B02: William Thackeray, died 2 November 1851, aged 78; {ann_marsh}"
+  expect_verdicts(village, [
+    ("ANN MARSH GRANDMOTHER OF WILLIAM THACKERAY DIED 185?", between_two, both),
+    ("ANN MARSH AUNT OF WILLIAM THACKERAY DIED 185?", between_two, both),
+    ("ANN MARSH MOTHER-IN-LAW OF WILLIAM THACKERAY DIED 185?", between_two, both),
+    ("ANN STEPDAUGHTER OF JOHN MARSH DIED 18[2]", confident, ann_marsh),
+  ])
+}
+
+test "a WIFE OF that has lost its space, or has weathered alike, raises a doubt" with scenarios {
+  expect_verdicts(village, [
+    ("SARAH WIF[2]OF RICHARD WHITLOCK", relative, richard),
+    ("SARAH WIFE OE RICHARD WHITLOCK", relative, richard),
+    ("SARAH WIEE OF RICHARD WHITLOCK", relative, richard),
+    ("SARAH AUN? OF RICHARD WHITLOCK", relative, richard),
+  ])
+}

@@ -2,12 +2,15 @@
 // confident match. The words here are kept apart from the program's own lists, so that a gap in
 // those shows.
 import ./samples
-import ./verdict { Verdict }
+import ./verdict { Finding, Verdict }
 
 const kin_words = """
   WIFE HUSBAND WIDOW RELICT CONSORT SPOUSE SON SONS DAUGHTER DAUGHTERS DAUR DAU CHILD CHILDREN
-  MOTHER FATHER SISTER BROTHER GRANDSON GRANDDAUGHTER NIECE NEPHEW
+  MOTHER FATHER SISTER BROTHER GRANDSON GRANDDAUGHTER NIECE NEPHEW {kin_like_mother}
   """
+
+const kin_like_mother =
+  "GRANDMOTHER GRANDFATHER GRANDCHILD AUNT UNCLE COUSIN INFANT HEIR HEIRESS DAUGHR"
 
 table Owner | text: Str {
   named     | "ANN"
@@ -54,6 +57,116 @@ test "whoever is named after WIFE OF or the like is doubted, even if it has lost
   // After a clear one, his given name isn't matched at all, and a surname alone earns too little.
   expected = Verdict.doubtful(if relation == "{kinship} OF" { :little_read } else { :relative })
   expect verdict_on("{owner.text} {relation} {title.text} JOHN PEMBERTON") == expected
+}
+
+table Form    | text: Str {
+  plain       | "<>"
+  step        | "STEP<>"
+  step_apart  | "STEP-<>"
+  in_law      | "<>-IN-LAW"
+  inlaw       | "<> INLAW"
+  one_word    | "<>INLAW"
+  step_in_law | "STEP<> IN\nLAW"
+}
+
+fn Form.of(self, kin: u8) -> Text {
+  words = kin_words.words().list()
+  @text.replace("<>", words[kin % words.size])
+}
+
+fn finding_on(text: Str, family_bits: u8) -> Finding {
+  register = samples.register_of(["John,Pemberton,,1851,", "Ann,Pemberton,,1850,"])
+  family = samples.family_of(register, family_bits)
+  samples.finding(samples.marks("{text} DIED 185?"), register, family: family)
+}
+
+test "a rarer kinship, or any with STEP or IN-LAW, is read as MOTHER OF is" (
+  kin: u8,
+  form: Form,
+  family_bits: u8,
+) {
+  kinship = form.of(kin)
+  if form == :plain and not kin_like_mother.words().has(kinship) { return }
+
+  for text in ["ANN <> OF JOHN PEMBERTON", "ANN FOX <> OF JOHN PEMBERTON", "ANN <> OF THE ABOVE"] {
+    [found, expected] = [kinship[..], "MOTHER"].map(words => {
+      finding = finding_on(text.replace("<>", words), family_bits)
+      (finding.verdict, finding.candidates.map(shown => (shown.index, shown.alignment.score)))
+    }) else panic("there are two")
+
+    expect (text, kinship, found) == (text, kinship, expected)
+  }
+}
+
+// A kinship that doesn't lead on to a relative may be about someone else.
+expect finding_on("ANN FOX AND HER {each("INFANT", "COUSIN", "STEPSON")} PEMBERTON", 0).verdict
+  == :doubtful(:name_differs)
+
+test "whoever is named after a clear kinship and OF isn't confident, whatever is left before it" (
+  kin: u8,
+  form: Form,
+  title: Title,
+) {
+  for owner in ["", "SARAH", "[5]", "[...]", "J", "J[4]", "HERE LIES J."] {
+    for name in ["JOHN PEMBERTON", "JNO PEMBERTON"] {
+      text = "{owner} {form.of(kin)} OF {title.text} {name} 1843"
+      expect (text, verdict_on(text)) != (text, :confident)
+    }
+  }
+}
+
+expect verdict_on("{each("JOHN", "JNO", "J?HN")} SON OF JOHN PEMBERTON 1843") == :confident
+expect verdict_on("J SON OF PETER PEMBERTON 1843") == :confident
+
+const weathered = "CG DO EF FE GC HN IL LE MN NH OC PR RB S5 TI UV WV"
+
+test "so they're doubted if any letter of it or of its OF has weathered alike" (
+  kin: u8,
+  form: Form,
+  title: Title,
+) {
+  relation = "{form.of(kin)} OF"
+  for at in 0..relation.size {
+    pair = weathered.words().first_where(pair => pair[0] == relation[at]) else continue
+    text = "SARAH {relation[..at]}{pair[1..]}{relation[at + 1..]} {title.text} JOHN PEMBERTON"
+
+    // The kinship of STEP-SON OF is still clear if only the STEP has weathered.
+    is_clear = form == :step_apart and at < "STEP".size
+    expected = Verdict.doubtful(if is_clear { :little_read } else { :relative })
+    expect (text, verdict_on(text)) == (text, expected)
+  }
+}
+
+test "or if a gap takes a space beside the OF, and leaves three letters of the kinship" (
+  kin: u8,
+  form: Form,
+  title: Title,
+  lost: u8,
+  is_unmeasured: Bool,
+) {
+  kinship = form.of(kin)
+  kept = max(kinship.size - lost % 10, (kinship.find('-') else 0) * Int(form == :step_apart) + 4)
+  head = kinship.first_bytes(kept)
+  gap = if is_unmeasured { "[...]" } else { "[{kinship.size - head.size + 1}]" }
+  for relation in ["{head}{gap}OF ", "{head}{gap}F ", "{head}{gap}OF[1]", "{kinship} O[2]"] {
+    text = "SARAH {relation}{title.text.trim()} JOHN PEMBERTON".replace("] JOHN", "]JOHN")
+    expect (text, verdict_on(text)) == (text, Verdict.doubtful(:relative))
+  }
+}
+
+expect verdict_on("SARAH {each("WIF[2]OE", "[4] IN LAW OF", "S?N-IN-LAW OF")} JOHN PEMBERTON")
+  == :doubtful(:relative)
+
+expect verdict_on("SARAH MOTHER IN [3] OF JOHN PEMBERTON") == :doubtful(:relative)
+expect verdict_on("O[4]LO[3] JOHN PEMBERTON") == :confident
+expect verdict_on("ERECTED BY HIS MOTHER IN [6] OF JOHN PEMBERTON") == :confident
+
+test "what follows a kinship isn't taken for an OF just because some of it looks alike" {
+  rest = each("D[3] JAN 1850", "10 JAN 1850", "[2]E[1] JAN 1850")
+  register = samples.register_of(["Harriet,Pemberton,,1850-01-10,"])
+  marks = samples.marks("HARRIET HIS WIFE {rest}")
+  expect samples.finding(marks, register, family: samples.family_of(register, 1)).verdict
+    == :confident
 }
 
 fn about_relatives(text: Str) -> Text {

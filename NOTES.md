@@ -28,6 +28,8 @@
 12. In a summary, each person has exactly one line, with exactly three fields.
 13. The verdict in a summary is always the one that the full report gives.
 14. A confident match never needs a digit put between two that I read side by side.
+15. The relative named after a clear kinship and OF is never a confident match, for any kinship that
+    README.md lists. An entry can still match the owner's own name, if the two share it.
 
 ## Other rules
 Family stones
@@ -122,7 +124,13 @@ Candidates
 - A confident match needs a letter of the given name and half of the surname, with no letter that
   weather can't explain, and no other given name just before it.
 - Nor may WIFE OF or the like stand anywhere before the name, unless an opening follows it. That
-  counts even if it's worn, as long as the kinship has three clear letters.
+  counts even if it's worn, as long as the kinship has three clear letters or is a clear IN LAW.
+- Up to half the letters read of a kinship or its OF may only look alike, but then no letter of the
+  OF may be lost. In `MOTHER IN [3] OF`, the gap is LAW, unless it has room for MEMORY.
+- One letter of a given name isn't enough if the entry's first given name is clear after a clear
+  kinship and OF, so `J SON OF JOHN MARSH` isn't a confident John Marsh.
+- Other words may only part the given names from the surname if they have a kinship. A plain SPOUSE,
+  SONS, DAUGHTERS, DAUR, CHILDREN, GRANDSON, GRANDDAUGHTER, NIECE or NEPHEW won't do.
 - ERECTED BY counts in the same way. A clear BY may come later, even after an opening, as in
   `ERECTED IN MEMORY OF ANN BY JOHN SMITH`. A name just before ERECTED THIS is doubted too. With no
   more left than `?ERE[7]`, it's taken for HERE LIES.

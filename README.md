@@ -67,9 +67,6 @@ That prints:
   surname isn't charged the usual 24 points for leaving it out. Such a match is only confident if a
   clear word such as `HIS`, `WIFE` or `DIED` follows the given names, and any `WIFE OF` or the like
   goes on with a clear `THE ABOVE`. So `ALSO SARAH JONES` isn't a confident Sarah Marsh.
-- **Relatives.** After a clear `WIFE OF`, `SON OF` or the like, given names aren't matched until the
-  next clear opening, such as `IN MEMORY OF`. A surname is, so `MARY WIFE OF WILLIAM HOLLOWAY` finds
-  Mary Holloway. A worn `WIFE OF` only raises a doubt about the name after it.
 - **The same entry twice.** An entry that would be a confident match for several people on a stone,
   such as a father and son, is confident for none of them.
 
@@ -81,6 +78,24 @@ These are its limits, so check such a stone yourself:
 - A worn `ALSO` with no `--` leaves two people as one, so each one's dates are held against the other.
 - A surname is only understood from an earlier person. So in `ANN DIED 1850 ALSO JOHN MARSH HER
   HUSBAND`, Ann is charged for leaving hers out, and isn't a confident match.
+
+## Relatives
+After a clear kinship and `OF`, given names aren't matched until the next clear opening, such as
+`IN MEMORY OF`. A surname is, so `MARY WIFE OF WILLIAM HOLLOWAY` finds Mary Holloway. The kinships are:
+
+    WIFE HUSBAND WIDOW RELICT CONSORT SPOUSE
+    SON SONS DAUGHTER DAUGHTERS DAU DAUR DAUGHR CHILD CHILDREN INFANT HEIR HEIRESS
+    MOTHER FATHER SISTER BROTHER AUNT UNCLE NIECE NEPHEW COUSIN
+    GRANDMOTHER GRANDFATHER GRANDSON GRANDDAUGHTER GRANDCHILD
+
+Any of them may have `STEP` before it or `IN-LAW` after it, with or without hyphens.
+
+A worn one only raises a doubt about the name after it. It may have lost letters, as in `WIF? OF`,
+or its space, as in `WIF[2]OF`, or have letters that weathered alike, as in `WIEE OF` and `WIFE OE`.
+
+These are its limits, so check such a stone yourself:
+- A kinship that isn't listed, or has fewer than three clear letters, as in `S?N OF`, isn't noticed.
+- In `JOHN SON OF JOHN MARSH`, only the dates and the age can tell the son's entry from the father's.
 
 ## Dates
 A date in a person's text is held against their entry if it's written in one of these ways. Any
@@ -130,6 +145,9 @@ A clear letter that matches earns 8 points, one that weathers alike (E and F, 3 
 and a wrong one costs 12. Every entry within 12 points of the best is shown. `--margin 30` shows
 more, and makes a confident match harder. A match is confident only if it has no rival, no clear date
 contradicts it, no worn month rules it out, and enough was read. NOTES.md has the details.
+
+**A doubted entry can still hide the owner.** A doubt takes no points away, so the owner's entry may
+be more than the margin behind it, and not be shown. If a match isn't confident, try a wider margin.
 
 ## A summary for a spreadsheet
 `--summary` prints one line for each person in place of their report, and nothing else. Its three
@@ -237,8 +255,10 @@ Tested, and not proved:
   as listed under Dates.
 - A worn Roman year is doubted just if it can't be the entry's, and a surname that spells a month
   gets the verdict that another surname would.
-- A name that `WIFE OF`, `ERECTED BY` or the like leads up to is never a confident match. An `ALSO`
-  may come between `ERECTED BY` and the name, as NOTES.md describes.
+- A name that a listed kinship and `OF`, or `ERECTED BY`, leads up to is never a confident match,
+  except as listed under Relatives. An `ALSO` may come between `ERECTED BY` and the name, as NOTES.md
+  describes.
+- A confident match needs no digit between two that were read side by side.
 - A person's dates are held against nobody else on the stone.
 - The other reasons for doubt, and the choice of a spot.
 - Accuracy, on a made-up parish of 2,000 (test/survey.py). For 1,000 worn stones, the owner was

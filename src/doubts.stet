@@ -2,7 +2,7 @@
 // and then the best entry can be far ahead and still be wrong.
 import ./align { Alignment, Step }
 import ./dates { ClearDate }
-import ./inscription { Mark, outline }
+import ./inscription { Mark, has_clear_words_at, outline }
 import ./profile
 import ./register { Entry, Life, Register }
 import ./relatives { Credit }
@@ -42,9 +42,8 @@ pub fn find(
   if differs(marks, steps, given) or differs(marks, steps, surname) { return :name_differs }
 
   // MARY ANN SMITH isn't Mary Jane Smith, but MARY WIFE OF JOHN SMITH may be.
-  between = outline(marks[min(given.end, surname.first)..surname.first])
-  if between.bytes.any(byte => byte.is_letter())
-      and not between.words().any(relatives.is_close_kin) {
+  between = marks[min(given.end, surname.first)..surname.first]
+  if outline(between).bytes.any(byte => byte.is_letter()) and not relatives.has_close_kin(between) {
     return :name_differs
   }
 
@@ -54,12 +53,26 @@ pub fn find(
 
   start = min(after_opening(marks, steps), given.first)
   if relatives.has_relation(marks[start..given.first]) { return :relative }
+  if is_opening_forced(steps) and relatives.ends_with_relation(marks[..start]) { return :relative }
   if relatives.is_erector(marks[..given.first], start, marks[surname.end..]) { return :relative }
+
+  // One letter doesn't make the owner a namesake of the relative in A SON OF ALFRED SMITH.
+  if count_read(marks, steps, given) == 1 and is_named_as_relative(marks, entry) {
+    return :relative
+  }
 
   is_stray = has_stray_number(marks, steps, clear_dates, entry)
     or worn_years.has_misfit(marks, clear_dates, entry.life)
     or has_unchecked_birth(clear_dates, entry.life)
   if is_stray { :stray_number } else { none }
+}
+
+// Whether the entry's first given name, in any of its forms, is clear after a clear WIFE OF.
+fn is_named_as_relative(marks: [Mark], entry: Entry) -> Bool {
+  names = wordings.given_forms(entry.given).flat_map(family => family.heads)
+  any at, is_about in relatives.marks_about_relatives(marks) {
+    is_about and names.any(name => has_clear_words_at(marks, at, name))
+  }
 }
 
 // Whether half of the surname was read, with no letter that weather can't explain.
@@ -109,6 +122,11 @@ pub fn is_credited(marks: [Mark], alignment: Alignment, credit: Credit) -> Bool 
 pub fn after_opening(marks: [Mark], steps: [[Step]]) -> Size {
   opening = stretch_of(steps, :opening) else return 0
   if differs(marks, steps, opening) { 0 } else { opening.end }
+}
+
+// IN MEMORY OF can be fitted to the end of MOTHER IN [3] OF, by adding letters that have no room.
+fn is_opening_forced(steps: [[Step]]) -> Bool {
+  steps.any(of_mark => of_mark.any(step => step is :added(:opening, _)))
 }
 
 fn is_given_name(word: Str, register: Register) -> Bool {

@@ -119,7 +119,7 @@ fn spaces_of(marks: [Mark]) -> List<Space> {
 }
 
 // These are the only kinships that the tests carve for this version.
-const relations = [" WIFE OF ", " SON OF "]
+const relations = [" WIFE OF ", " SON OF ", " AUNT IN LAW OF "]
 
 const openings = [
   "IN MEMORY OF",

@@ -116,9 +116,25 @@ fn fits_of(choices: [Symbol], if_same: Fit, if_alike: Fit) -> [Fit; 64] {
 
 // Whether a symbol is one of these, or could have weathered into one.
 pub fn can_be_read_as(symbol: Symbol, choices: [Symbol]) -> Bool {
-  choices.any(
-    choice => choice == symbol or (look_alikes[Int(code(choice))] >> code(symbol)) & 1 == 1
-  )
+  choices.any(choice => is_alike(symbol, choice))
+}
+
+fn is_alike(symbol: Symbol, seen: Symbol) -> Bool {
+  seen == symbol or (look_alikes[Int(code(seen))] >> code(symbol)) & 1 == 1
+}
+
+// Whether these letters could have weathered into this word. A gap may be any number of them.
+pub fn could_be_read_as(letters: [u8], word: [Mark]) -> Bool {
+  mark = word.first() else return letters.is_empty()
+  if mark.is_gap() and could_be_read_as(letters, word[1..]) { return true }
+
+  letter = Symbol(letters.first() else return false)
+  match mark.reading {
+    :gap(_, _) | :open_gap => could_be_read_as(letters[1..], word)
+    :clear(seen) => is_alike(letter, seen) and could_be_read_as(letters[1..], word[1..])
+    :doubtful(choices) =>
+      can_be_read_as(letter, choices) and could_be_read_as(letters[1..], word[1..])
+  }
 }
 
 // A gap's width is rough, so it's cheap to put more letters in it than were counted.

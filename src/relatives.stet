@@ -1,26 +1,43 @@
 // Finds words such as WIFE OF and ERECTED BY, after which a name isn't the owner's.
 import ./dates
 import ./inscription { Mark, could_be, has_clear_words_at, has_whole_words_at, outline }
+import ./profile { could_be_read_as }
 import ./wordings
 
 // These may stand between a given name and its surname, as in MARY WIFE OF JOHN SMITH.
 const close_kin =
   "WIFE HUSBAND WIDOW RELICT CONSORT SON DAUGHTER DAU CHILD MOTHER FATHER SISTER BROTHER"
 
+// So may these, and any kinship with STEP or IN-LAW, but only where an OF or the like follows.
+const linked_kin = "GRANDMOTHER GRANDFATHER GRANDCHILD AUNT UNCLE COUSIN INFANT HEIR HEIRESS DAUGHR"
+
 const other_kin = "SPOUSE SONS DAUGHTERS DAUR CHILDREN GRANDSON GRANDDAUGHTER NIECE NEPHEW"
 
-const kinships: List<Text> = "{close_kin} {other_kin}".words().map(word => "{word}")
+const kinships: List<Text> =
+  "{close_kin} {linked_kin} {other_kin}".words().list().flat_map(word => ["{word}", "STEP{word}"])
+
+const in_law: List<Text> = [" IN LAW", " INLAW", "INLAW"]
 const kin_links = "OF TO UNTO"
-const clear_relations: List<Text> = kinships.map(kinship => "{kinship} OF")
-const erected: List<Text> = ["ERECTED"]
+const erected = "ERECTED"
 
 const least_clear_letters = 3
 
 // Gaps that touch are one mark, so no word here has more than a gap on each side of each letter.
-const most_marks = 2 * ((kinships + erected).max_by(word => word.size)?.size else 0) + 1
+const most_marks = 2 * (kinships.max_by(word => word.size)?.size else 0) + 1
 
-pub fn is_kinship(word: Str) -> Bool { kinships.any(kinship => kinship == word) }
-pub fn is_close_kin(word: Str) -> Bool { close_kin.words().has(word) }
+// STEP by itself is the start of one, as in STEP-SON.
+pub fn is_kinship(word: Str) -> Bool {
+  word == "STEP" or kinships.any(kinship => kinship == word.trim_suffix("INLAW"))
+}
+
+// Whether these marks may stand between a given name and its surname.
+pub fn has_close_kin(marks: [Mark]) -> Bool {
+  text = outline(marks)
+  text.words().any(word => close_kin.words().has(word))
+    or (has_relation(marks) and text.words().any(word => {
+      word is "LAW" | "INLAW" or (is_kinship(word) and not other_kin.words().has(word))
+    }))
+}
 
 // Whether each mark is about a relative. Those are the marks from a clear, whole WIFE OF or the
 // like to the last word before the next clear opening.
@@ -30,52 +47,115 @@ pub fn marks_about_relatives(marks: [Mark]) -> List<Bool> {
     if is_about {
       is_about = not begins_opening(marks, past_space(marks, at))
     } else if at == 0 or marks[at - 1].is_space() {
-      is_about = clear_relations.any(words => has_whole_words_at(marks, at, words))
+      is_about = begins_clear_relation(marks[at..])
     }
 
     is_about
   })
 }
 
+fn begins_clear_relation(marks: [Mark]) -> Bool {
+  end = marks.find_where(mark => mark.is_space()) else return false
+  ["OF", "IN LAW OF", "INLAW OF"].any(words => has_whole_words_at(marks, end + 1, words))
+    and outline(marks[..end]) != "STEP"
+    and is_kinship(outline(marks[..end]))
+}
+
 fn begins_opening(marks: [Mark], at: Size) -> Bool {
   wordings.openings.any(words => has_clear_words_at(marks, at, words))
 }
 
+// Whether the marks have WIFE OF or the like, worn or clear.
 pub fn has_relation(marks: [Mark]) -> Bool {
-  has_word(marks, kinships, end => begins_with_link(marks[end..], kin_links))
+  any first in 0..marks.size { not relation_ends(marks, first).is_empty() }
 }
 
-// Whether each WIFE OF or the like, worn or clear, goes on with a clear THE ABOVE. One way of
-// reading it is enough, since the gap in DAU[5] OF THE ABOVE could be an OF too.
+pub fn ends_with_relation(marks: [Mark]) -> Bool {
+  any first in 0..marks.size { relation_ends(marks, first).has(marks.size) }
+}
+
+// Whether each one goes on with a clear THE ABOVE. One way of reading it is enough, since the gap
+// in DAU[5] OF THE ABOVE could be an OF too.
 pub fn relates_only_to_the_above(marks: [Mark]) -> Bool {
   every first in 0..marks.size {
-    not has_word_at(marks, first, kinships, end => not link_ends(marks, end).is_empty())
-      or has_word_at(marks, first, kinships, end => {
-        link_ends(marks, end)
-          .any(at => has_clear_words_at(marks, past_space(marks, at), "THE ABOVE"))
-      })
+    ends = relation_ends(marks, first)
+    ends.is_empty() or ends.any(at => has_clear_words_at(marks, past_space(marks, at), "THE ABOVE"))
   }
+}
+
+// Where WIFE OF or the like may end, if it begins at this mark. A gap may hide a space, so it may
+// begin or end at one. A clear IN LAW is a kinship, however little is left before it.
+fn relation_ends(marks: [Mark], first: Size) -> List<Size> {
+  var ends = List<Size>()
+  if first > 0 and marks[first - 1].is_letter() { return ends }
+  if has_clear_words_at(marks, first, "IN LAW") { return link_ends(marks, first + "IN LAW".size) }
+
+  for end in first + 1..min(marks.size, first + most_marks + 1) {
+    if marks[end - 1].is_space() { break }
+
+    word = marks[first..end]
+    if not has_enough_letters(word) { continue }
+    found = link_ends(marks, end) + in_law_ends(marks, end).flat_map(at => link_ends(marks, at))
+    if not found.is_empty() and kinships.any(kinship => resembles(word, kinship)) {
+      ends.extend(found)
+    }
+  }
+
+  ends
+}
+
+// Where IN LAW may end, after a kinship that ends here. A gap may hold some of both.
+fn in_law_ends(marks: [Mark], end: Size) -> List<Size> {
+  first = end - Int(marks[end - 1].is_gap())
+  rest = marks[first..].first_items(most_marks)
+  var ends = List<Size>()
+  for at in 0..rest.size {
+    if not " INLAW".bytes.any(letter => could_be_read_as([letter], rest[at..=at])) { break }
+    if first + at >= end and in_law.any(letters => could_be_read_as(letters, rest[..=at])) {
+      ends.push(first + at + 1)
+    }
+  }
+
+  ends
 }
 
 // Where a link may end, after a kinship that ends here. If any of an OF is left, a gap may also
 // join it to the word on either side, as in WIF[2]OF[1]JOHN.
 fn link_ends(marks: [Mark], end: Size) -> List<Size> {
   var ends = List<Size>()
-  if marks[end].is_letter() and not marks[end - 1].is_gap() { return ends }
+  next = marks.get(end) else return ends
+  if next.is_letter() and not marks[end - 1].is_gap() { return ends }
 
-  first = if marks[end].is_letter() { end - 1 } else { past_space(marks, end) }
+  first = if next.is_letter() { end - 1 } else { past_space(marks, end) }
   word =
     marks[first..][..marks[first..].find_where(mark => mark.is_space()) else marks.size - first]
-  if begins_with_link(marks[end..], kin_links) { ends.push(first + word.size) }
+  if not next.is_letter() and kin_links.words().any(link => could_be_link(word, link)) {
+    ends.push(first + word.size)
+  }
+
   for at, mark in word.first_items("?O?F?".size) {
     link = word[..=at]
     may_end = mark.is_gap() or link.size == word.size
-    if may_end and link.any(own => own.is_letter()) and could_be(link, "OF") {
+    if may_end and link.any(own => own.is_letter()) and could_be_link(link, "OF") {
       ends.push(first + link.size)
     }
   }
 
   ends
+}
+
+// A link is so short that it needs all of its letters, if one only looks alike. Otherwise the D[3]
+// of DIED would be OF.
+fn could_be_link(word: [Mark], link: Str) -> Bool {
+  could_be(word, link)
+    or (word.count(mark => mark.is_letter()) == link.size and resembles(word, link))
+}
+
+// Half of what was read has to be right, or the O[4]LO[3] of OUR BELOVED would be CHILD.
+fn resembles(word: [Mark], letters: Str) -> Bool {
+  could_be_read_as(letters, word)
+    and 2 * word.count(mark => letters.bytes.any(letter => mark.shows(letter)))
+      >= word.count(mark => mark.is_letter())
 }
 
 fn past_space(marks: [Mark], at: Size) -> Size { at + Int(marks.get(at)?.is_space() == true) }
@@ -98,8 +178,7 @@ pub fn Credit.after(self, marks: [Mark], opening_end: Size) -> Credit {
   for at in 0..marks.size {
     if has_word_at(marks, at, erected, end => may_be_by(marks, end)) {
       credit = :open
-    } else if has_clear_words_at(marks, at, erected[0])
-        or has_word_at(marks, at, erected, _ => true) {
+    } else if has_clear_words_at(marks, at, erected) or has_word_at(marks, at, erected, _ => true) {
       credit = :awaits_by
     } else if credit == :awaits_by and has_clear_words_at(marks, at, "BY") {
       credit = :open
@@ -121,8 +200,7 @@ pub fn Credit.carried_into(self, marks: [Mark]) -> Credit {
 
 // A gap at the end of ERECTED may have taken some of BY too.
 fn may_be_by(marks: [Mark], end: Size) -> Bool {
-  begins_with_link(marks[end..], "BY")
-    or (marks[end - 1].is_gap() and begins_with_link(marks[end - 1..], "BY"))
+  begins_with_by(marks[end..]) or (marks[end - 1].is_gap() and begins_with_by(marks[end - 1..]))
 }
 
 // Whether the first clear BY after an ERECTED comes at `start` or later.
@@ -138,35 +216,34 @@ fn has_later_by(marks: [Mark], start: Size) -> Bool {
   false
 }
 
-// Whether the marks could have one of these words, at a place where its end is wanted. A gap may
+// Whether the marks could have this word, at a place where its end is wanted. A gap may
 // hide a space, so a word may begin or end at one.
-fn has_word(marks: [Mark], words: [Text], is_wanted: fn(Size) -> Bool) -> Bool {
+fn has_word(marks: [Mark], letters: Str, is_wanted: fn(Size) -> Bool) -> Bool {
   for first in 0..marks.size {
-    if has_word_at(marks, first, words, is_wanted) { return true }
+    if has_word_at(marks, first, letters, is_wanted) { return true }
   }
 
   false
 }
 
-fn has_word_at(marks: [Mark], first: Size, words: [Text], is_wanted: fn(Size) -> Bool) -> Bool {
+fn has_word_at(marks: [Mark], first: Size, letters: Str, is_wanted: fn(Size) -> Bool) -> Bool {
   if first > 0 and marks[first - 1].is_letter() { return false }
   for end in first + 1..min(marks.size, first + most_marks + 1) {
     if marks[end - 1].is_space() { break }
-    if is_wanted(end) and is_one_of(marks[first..end], words) { return true }
+    word = marks[first..end]
+    if is_wanted(end) and has_enough_letters(word) and could_be(word, letters) { return true }
   }
 
   false
 }
 
-fn is_one_of(word: [Mark], words: [Text]) -> Bool {
+fn has_enough_letters(word: [Mark]) -> Bool {
   word.count(mark => not mark.is_worn()) >= least_clear_letters
-    and words.any(letters => could_be(word, letters))
 }
 
-fn begins_with_link(marks: [Mark], links: Str) -> Bool {
+fn begins_with_by(marks: [Mark]) -> Bool {
   if marks[0].is_letter() { return false }
 
   rest = if marks[0].is_space() { marks[1..] } else { marks }
-  word = rest[..rest.find_where(mark => mark.is_space()) else rest.size]
-  links.words().any(link => could_be(word, link))
+  could_be(rest[..rest.find_where(mark => mark.is_space()) else rest.size], "BY")
 }

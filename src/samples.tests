@@ -63,7 +63,7 @@ pub table Word | text: Str {
 
 pub fn stone_of(pieces: [Piece]) -> List<Mark> { marks(pieces.map(piece => piece.text).join("")) }
 
-pub type Clause = plain(Piece) | relation | opening
+pub type Clause = plain(Piece) | relation | in_law | opening
 
 pub fn stone_with(clauses: [Clause]) -> List<Mark> {
   marks(
@@ -71,6 +71,7 @@ pub fn stone_with(clauses: [Clause]) -> List<Mark> {
       .map(clause => match clause {
         :plain(piece) => piece.text
         :relation => " SON OF "
+        :in_law => " AUNT IN LAW OF "
         :opening => " HERE LIES "
       })
       .join("")

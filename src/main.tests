@@ -1102,3 +1102,29 @@ test "a WIFE OF that has lost its space, or has weathered alike, raises a doubt"
     ("SARAH AUN? OF RICHARD WHITLOCK", relative, richard),
   ])
 }
+
+test "a relative's surname doesn't override the owner's" with scenarios {
+  entries = """
+    id,given,surname,died
+    A,Ann,Cole,1850
+    B,Ann,Thackeray,1850
+    C,Ann,Cole,1872
+    D,Jane,Cole,1850
+    """
+
+  (cole, thackeray) = ("A: Ann Cole, died 1850", "B: Ann Thackeray, died 1850")
+  expect_verdicts(entries, [
+    ("ANN COLE DAUGHTER OF WILLIAM THACKERAY DIED 1850", between_two, "{thackeray}; {cole}"),
+    ("ANN DAUGHTER OF WILLIAM THACKERAY DIED 1850", confident, thackeray),
+    ("ANN THACKERAY DAUGHTER OF WILLIAM THACKERAY DIED 1850", confident, thackeray),
+  ])
+}
+
+test "a surname that may be just a relative's is doubted" with scenarios {
+  expect_verdicts(village, [
+    ("ANN JONES SISTER OF JOHN MARSH DIED 1850", relative, ann_marsh),
+    ("ANN WIFE OF JOHN COLE AND DAUGHTER OF JOHN MARSH DIED 1850", relative, ann_marsh),
+    ("ANN ELDEST DAUGHTER OF JOHN MARSH DIED 1850", confident, ann_marsh),
+    ("ANN THE BELOVED WIFE OF JOHN MARSH DIED 1850", confident, ann_marsh),
+  ])
+}

@@ -93,7 +93,16 @@ Any of them may have `STEP` before it or `IN-LAW` after it, with or without hyph
 A worn one only raises a doubt about the name after it. It may have lost letters, as in `WIF? OF`,
 or its space, as in `WIF[2]OF`, or have letters that weathered alike, as in `WIEE OF` and `WIFE OE`.
 
+A surname that's found only after a kinship and `OF` may be just the relative's, and is doubted if:
+- The word after the given names is clear, and isn't a kinship, a number or ordinary wording such as
+  `THE`, `BELOVED`, `ELDEST` or `DIED`. Every uncontradicted entry with the same first given name and
+  that word for a surname is then shown too, whatever its score. So
+  `ANN COLE DAUGHTER OF WILLIAM THACKERAY` shows both Ann Thackeray and Ann Cole.
+- It's only after a second one, as in `ANN WIFE OF JOHN COLE AND DAUGHTER OF JOHN MARSH`.
+
 These are its limits, so check such a stone yourself:
+- A worn surname isn't noticed, so `ANN C?LE DAUGHTER OF WILLIAM THACKERAY` can be a confident Ann
+  Thackeray. So can `ANN DAUGHTER OF WILLIAM THACKERAY AND WIFE OF JOHN COLE`.
 - A kinship that isn't listed, or has fewer than three clear letters, as in `S?N OF`, isn't noticed.
 - In `JOHN SON OF JOHN MARSH`, only the dates and the age can tell the son's entry from the father's.
 
@@ -258,6 +267,8 @@ Tested, and not proved:
 - A name that a listed kinship and `OF`, or `ERECTED BY`, leads up to is never a confident match,
   except as listed under Relatives. An `ALSO` may come between `ERECTED BY` and the name, as NOTES.md
   describes.
+- A surname that may be just a relative's is doubted, and the entries that have the stone's own are
+  shown beside it.
 - A confident match needs no digit between two that were read side by side.
 - A person's dates are held against nobody else on the stone.
 - The other reasons for doubt, and the choice of a spot.

@@ -52,12 +52,12 @@ const filler_phrases: List<List<Text>> = ["IN YEAR OUR LORD", "IN YEAR", "ANNO D
   phrase => phrase.words().map(word => "{word}")
 )
 
-fn is_death_word(word: Str) -> Bool {
+pub fn is_death_word(word: Str) -> Bool {
   word is "DIED" | "DEPARTED" | "DECEASED" | "OB" | "OBIT" | "OBIIT" | "ASLEEP" | "KILLED"
     | "DROWNED" | "DYED" | "PASSED"
 }
 
-fn is_age_word(word: Str) -> Bool { word is "AGED" | "AGE" | "AET" }
+pub fn is_age_word(word: Str) -> Bool { word is "AGED" | "AGE" | "AET" }
 
 const wish_words = "HE SHE THEY HIS HER THEIR GOD LORD"
 

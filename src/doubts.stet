@@ -3,10 +3,10 @@
 import ./align { Alignment, Step }
 import ./dates { ClearDate }
 import ./inscription { Mark, has_clear_words_at, outline }
-import ./profile
+import ./profile { Profile }
 import ./register { Entry, Life, Register }
 import ./relatives { Credit }
-import ./wordings { Role }
+import ./wordings { Role, Wordings }
 import ./worn_years
 
 pub table Doubt | reason: Str {
@@ -41,6 +41,8 @@ pub fn find(
   if not alignment.leading().is_empty() and not marks[0].is_gap() { return :name_differs }
   if differs(marks, steps, given) or differs(marks, steps, surname) { return :name_differs }
 
+  if may_be_relatives_surname(marks, steps, given, surname, entry) { return :relative }
+
   // MARY ANN SMITH isn't Mary Jane Smith, but MARY WIFE OF JOHN SMITH may be.
   between = marks[min(given.end, surname.first)..surname.first]
   if outline(between).bytes.any(byte => byte.is_letter()) and not relatives.has_close_kin(between) {
@@ -65,6 +67,48 @@ pub fn find(
     or worn_years.has_misfit(marks, clear_dates, entry.life)
     or has_unchecked_birth(clear_dates, entry.life)
   if is_stray { :stray_number } else { none }
+}
+
+fn may_be_relatives_surname(
+  marks: [Mark],
+  steps: [[Step]],
+  given: Stretch,
+  surname: Stretch,
+  entry: Entry,
+) -> Bool {
+  if not is_only_after(1, marks, given, surname, entry) { return false }
+
+  // In ANN WIFE OF JOHN COLE AND DAUGHTER OF JOHN MARSH, she's no longer Marsh.
+  if is_only_after(2, marks, given, surname, entry) { return true }
+
+  // A worn word is let off, unless the relative has the entry's whole name.
+  word = clear_word_after(marks, steps, given) else return is_named_as_relative(marks, entry)
+  not relatives.is_ordinary(word)
+}
+
+// The word after the given names, if it may be a surname and the entry's is only a relative's.
+pub fn other_surname(marks: [Mark], entry: Entry, alignment: Alignment) -> Text? {
+  steps = alignment.by_mark()
+  (given, surname) = (try stretch_of(steps, :given), try stretch_of(steps, :surname))
+  if not is_only_after(1, marks, given, surname, entry) { return none }
+
+  word = try clear_word_after(marks, steps, given)
+  if relatives.is_ordinary(word) { none } else { word }
+}
+
+// Whether it takes this many of WIFE OF or the like to get from the given names to the surname. If
+// that's on the stone twice, the alignment may have passed over the first.
+fn is_only_after(
+  count: Int,
+  marks: [Mark],
+  given: Stretch,
+  surname: Stretch,
+  entry: Entry,
+) -> Bool {
+  between = marks[min(given.end, surname.first)..surname.first]
+  earlier = between[..relatives.relation_starts(between).get(count - 1) else return false]
+  alignment = align.trace_best(Profile.of(earlier), Wordings.of_surname(entry))
+  not is_surname_sure(earlier, entry, alignment)
 }
 
 // Whether the entry's first given name, in any of its forms, is clear after a clear WIFE OF.

@@ -1,6 +1,7 @@
 // Finds words such as WIFE OF and ERECTED BY, after which a name isn't the owner's.
 import ./dates
 import ./inscription { Mark, could_be, has_clear_words_at, has_whole_words_at, outline }
+import ./ordinals
 import ./profile { could_be_read_as }
 import ./wordings
 
@@ -28,6 +29,24 @@ const most_marks = 2 * (kinships.max_by(word => word.size)?.size else 0) + 1
 // STEP by itself is the start of one, as in STEP-SON.
 pub fn is_kinship(word: Str) -> Bool {
   word == "STEP" or kinships.any(kinship => kinship == word.trim_suffix("INLAW"))
+}
+
+// A word that's often a surname too, such as YOUNG, LITTLE or DARLING, isn't one of these.
+const ordinary_words = """
+  THE YE A AN AND OF IN AT TO FOR BY HIS HER THEIR OUR MY HE SHE WHO WAS IS BORN NEE LATE FORMERLY
+  BELOVED LOVED LOVING DEAR DEARLY DEAREST MUCH WELL VERY AFFECTIONATE DEVOTED FAITHFUL DUTIFUL
+  ELDEST OLDEST YOUNGEST ELDER OLDER YOUNGER ONLY LAST SOLE SURVIVING TWIN ADOPTED BABY GREAT GRAND
+  HALF SPINSTER JUNIOR JUNR SENIOR SENR
+  """
+
+// Whether this word may lead from a given name up to WIFE OF or the like, and be no surname.
+pub fn is_ordinary(word: Str) -> Bool {
+  word[0].is_digit()
+    or is_kinship(word)
+    or ordinary_words.words().has(word)
+    or ordinals.read(word) is not none
+    or dates.is_death_word(word)
+    or dates.is_age_word(word)
 }
 
 // Whether these marks may stand between a given name and its surname.
@@ -65,10 +84,19 @@ fn begins_opening(marks: [Mark], at: Size) -> Bool {
   wordings.openings.any(words => has_clear_words_at(marks, at, words))
 }
 
-// Whether the marks have WIFE OF or the like, worn or clear.
-pub fn has_relation(marks: [Mark]) -> Bool {
-  any first in 0..marks.size { not relation_ends(marks, first).is_empty() }
+// Where each WIFE OF or the like begins, worn or clear.
+pub fn relation_starts(marks: [Mark]) -> List<Size> {
+  var starts = List<Size>(), at: Size = 0
+  while at < marks.size {
+    end = relation_ends(marks, at).max()
+    if end is not none { starts.push(at) }
+    at = end else at + 1
+  }
+
+  starts
 }
+
+pub fn has_relation(marks: [Mark]) -> Bool { not relation_starts(marks).is_empty() }
 
 pub fn ends_with_relation(marks: [Mark]) -> Bool {
   any first in 0..marks.size { relation_ends(marks, first).has(marks.size) }

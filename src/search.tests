@@ -1,4 +1,6 @@
 import ./align { Alignment }
+import ./alphabet
+import ./doubts
 import ./family_surnames { no_family }
 import ./inscription
 import ./plain
@@ -20,7 +22,24 @@ fn plain_finding(
     Match { index, alignment: Frozen.of(align.trace_best(stone, own)) }
   })
 
-  verdict.judge(marks, StoneDates.of(marks), register, family, base, everyone, margin)
+  stone_dates = StoneDates.of(marks)
+  finding = verdict.judge(marks, stone_dates, register, family, base, everyone, margin)
+
+  // Beside anyone who may have only a relative's surname is everyone who has the stone's.
+  shown = everyone.filter(other => {
+    entry = register.entry(other.index)
+    finding.candidates.any(candidate => {
+      own = register.entry(candidate.index)
+      candidate.index == other.index
+        or (doubts.other_surname(marks, own, candidate.alignment) is some(word)
+          and family_surnames.are_one(alphabet.spell(word), entry.surname)
+          and alphabet.text_of(own.given).cut(' ').0 == alphabet.text_of(entry.given).cut(' ').0
+          and conflicts.is_possible(stone_dates.for_entry(register, other.index), entry.life))
+    })
+  })
+
+  if shown.size == finding.candidates.size { return finding }
+  verdict.judge(marks, stone_dates, register, family, base, shown, Int.max_value())
 }
 
 fn expect_plain_findings(
@@ -66,6 +85,19 @@ test "so it does on generated stones" (
     verdict.usual_margin + (widening else 0),
     family_bits else 0,
   )
+}
+
+test "so it does when a relative's surname may hide the owner's" (
+  owner: Person,
+  others: FewPeople,
+  year: u8,
+  family_bits: u8?,
+) {
+  namesake = Person { ..owner, surname: :long, year }
+  register = samples.register_with(others + [owner, namesake])
+  name = "{owner.given.text} {owner.surname.text} SON OF PETER {namesake.surname.text}"
+  stones = ["", "DIED {owner.death_year()}"].map(date => samples.marks("{name} {date}"))
+  expect_plain_findings(stones, register, verdict.usual_margin, family_bits else 0)
 }
 
 test "a real entry is shown with the plain version's score" (

@@ -153,19 +153,9 @@ pub fn judge(
     )
   )
   shown = shortlist(scores, is_possible, base + points_to_name, margin)
-  candidates = shown.map(at => Candidate {
-    index: matches[at].index,
-    alignment: matches[at].alignment,
-    conflict: if is_possible[at] {
-      conflict_beside_surname(marks, stone_dates, register, family, matches[at])
-    } else {
-      first_conflict(
-        stone_dates.for_entry(register, matches[at].index),
-        register.life(matches[at].index),
-      )
-    },
-    understood_from: understood_from(register, family, matches[at]),
-  })
+  candidates = shown.map(
+    at => candidate_of(marks, stone_dates, register, family, matches[at], is_possible[at])
+  )
 
   // These carry shortlist's claims from positions over to entries, which is slow to prove without.
   prove every at in 0..matches.size {
@@ -186,6 +176,27 @@ pub fn judge(
   }
 
   Finding { verdict, candidates }
+}
+
+// An entry `is_possible` if none of its dates contradicts it.
+pub fn candidate_of(
+  marks: [Mark],
+  stone_dates: StoneDates,
+  register: Register,
+  family: FamilySurnames,
+  entry: Match,
+  is_possible: Bool,
+) -> Candidate {
+  Candidate {
+    index: entry.index,
+    alignment: entry.alignment,
+    conflict: if is_possible {
+      conflict_beside_surname(marks, stone_dates, register, family, entry)
+    } else {
+      first_conflict(stone_dates.for_entry(register, entry.index), register.life(entry.index))
+    },
+    understood_from: understood_from(register, family, entry),
+  }
 }
 
 fn understood_from(register: Register, family: FamilySurnames, entry: Match) -> Int? {

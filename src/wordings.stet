@@ -57,6 +57,12 @@ pub fn Wordings.of(entry: Entry, has_family_surname: Bool = false) -> Wordings {
   Wordings { slots: Role.all.map(role => phrases_of(forms_of(entry, role))), has_family_surname }
 }
 
+// Just the entry's surname, to look for in a part of a stone.
+pub fn Wordings.of_surname(entry: Entry) -> Wordings {
+  surnames = phrases_of(surname_forms(entry.surname))
+  Wordings { slots: Role.all.map(role => if role is :surname { surnames } else { [] }) }
+}
+
 fn phrases_of(families: [Family]) -> List<Phrase> {
   var phrases = List<Phrase>()
   for family in families {

@@ -30,6 +30,8 @@
 14. A confident match never needs a digit put between two that I read side by side.
 15. The relative named after a clear kinship and OF is never a confident match, for any kinship that
     README.md lists. An entry can still match the owner's own name, if the two share it.
+16. An age in months, weeks or days is never taken for that many years. This is only kept where the
+    word for them is clear, or has three clear letters.
 
 ## Other rules
 Family stones
@@ -112,6 +114,15 @@ Dates
   or is no day, so `F?VE AND TWENTIETH` is the 20th.
 - 3.4.1843 fits both March and April.
 - `died` is the day of death. If a register gives the burial, give only its month or year.
+
+Ages
+- Months, weeks and days add up, so 11 MONTHS 5 WEEKS is one year. A year is 365 days, so 52 WEEKS
+  is none. If the register has a birth and no age, either age that the years allow will do.
+- A worn number fits any age that it could make, with up to two digits, or three for days. A gap of
+  five letters or more may hold YRS, so the 61 of `AGED 61[9]MONTHS` is years.
+- `AGED 61 AND 3 MONTHS` and `AGED 61 [5] 3 MONTHS` have an age in years.
+- A singular counts anywhere after AGED, AGE or AET, until BORN, DIED or the like. The DAY of
+  `14 DAY OF JUNE` never does.
 
 Candidates
 - An entry that can't be shown needn't be aligned in full, and only some candidates are aligned again.

@@ -145,6 +145,17 @@ These can still be misjudged, so check the date on such a stone yourself:
 - a worn `MAY HE REST`, as in `DIED 19 AUGUST 18[2] MAY [2] REST`
 - a Roman year with spaces in it, as in `M DCC XCIX`
 
+## Ages
+A number before a clear `MONTHS`, `MTHS`, `MOS`, `WEEKS`, `WKS` or `DAYS` earns no points as an age.
+Nor does one before their singulars, after `AGED`. An entry accounts for it if its age is the whole
+years that it makes: 0 for 11 months, and 1 for 18. After an age in years, as in
+`61 YEARS AND 3 MONTHS`, only the years are checked.
+
+A worn word such as `MON?HS` takes no points away, but an entry that needs the number to be years is
+doubted. These can still be misjudged, so check the age on such a stone yourself:
+- a word that has fewer than three clear letters, as in `AGED 11 MO[4]`
+- an age in words, as in `AGED ELEVEN MONTHS`, which isn't checked
+
 ## Reading the answer
 Only what's outside brackets was clearly read. `[ohn]` is restored from the register or from common
 wording, `[...]` is unexplained, `[c/g]` is still in doubt, `E[=f]` was read as E where the wording
@@ -251,8 +262,8 @@ Checked on every run, which stops if a check fails:
 Tested, and not proved:
 - The scalar aligner gives the scores of a plain version that has its own copy of the costs. That
   spells out every wording of small entries, and goes slot by slot for real ones. Both take their
-  phrases from src/wordings.stet, which is tested by examples. That covers understood surnames, and
-  the given names that aren't matched after `WIFE OF` or `SON OF`.
+  phrases from src/wordings.stet, which is tested by examples. That covers understood surnames,
+  the given names that aren't matched after `WIFE OF` or the like, and a number before `DAYS`.
 - The search gives the same answer as aligning every entry with the scalar aligner. That's tested on
   the demo, on generated stones, and through the built program on 111 stones, 17 of them for four
   people, and registers of 2,000 to 100,000 entries (test/every_entry.stet). On 1,300 more, it's
@@ -269,6 +280,8 @@ Tested, and not proved:
   describes.
 - A surname that may be just a relative's is doubted, and the entries that have the stone's own are
   shown beside it.
+- An age in months, weeks or days fits just the whole years that it makes, and isn't taken for that
+  many years, except as listed under Ages.
 - A confident match needs no digit between two that were read side by side.
 - A person's dates are held against nobody else on the stone.
 - The other reasons for doubt, and the choice of a spot.

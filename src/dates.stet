@@ -118,6 +118,12 @@ pub fn leads_to_death(marks: [Mark]) -> Bool {
   tokens_of(marks).last_where(token => token.is_event_word()) is some(last) and last.text != "BORN"
 }
 
+// Whether AGED or the like stands in these marks, with no BORN or DIED after it.
+pub fn leads_to_age(marks: [Mark]) -> Bool {
+  last = tokens_of(marks).last_where(token => token.is_event_word() or is_age_word(token.text))
+  last is some(word) and is_age_word(word.text)
+}
+
 // No year in digits is overlooked, whatever stands around it.
 pub spec fn has_every_year(marks: [Mark], dates: [ClearDate]) -> Bool {
   every at in 0..marks.size {

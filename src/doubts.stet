@@ -1,5 +1,6 @@
 // Reasons not to trust an entry that has no rival. The true owner may be missing from the register,
 // and then the best entry can be far ahead and still be wrong.
+import ./ages
 import ./align { Alignment, Step }
 import ./dates { ClearDate }
 import ./inscription { Mark, has_clear_words_at, outline }
@@ -64,6 +65,7 @@ pub fn find(
   }
 
   is_stray = has_stray_number(marks, steps, clear_dates, entry)
+    or may_not_be_years(marks, steps, clear_dates)
     or worn_years.has_misfit(marks, clear_dates, entry.life)
     or has_unchecked_birth(clear_dates, entry.life)
   if is_stray { :stray_number } else { none }
@@ -239,6 +241,8 @@ fn has_stray_number(
   entry: Entry,
 ) -> Bool {
   has_no_age = entry.life.birth_years() is none
+  counts = ages.counts(marks)
+  are_accounted_for = ages.are_accounted_for(marks, counts, entry.life)
   var is_in_age = false
   for at, mark in marks {
     // An age can't be checked if the register has neither an age nor a birth.
@@ -249,6 +253,11 @@ fn has_stray_number(
 
     if not mark.may_be_digit() or is_in_age { continue }
     if clear_dates.any(date => date.first <= at < date.end) { continue }
+    if counts.find_where(count => count.covers(at)) is some(index) {
+      if are_accounted_for[index] { continue }
+      return true
+    }
+
     if mark.is_digit() and not is_as_read(mark, steps[at]) { return true }
 
     // A wording can have every digit of 18[2] and still be another number, as 1[+7]8[7] is.
@@ -257,6 +266,13 @@ fn has_stray_number(
   }
 
   false
+}
+
+// A word such as MON?HS takes no points from the number before it, but that isn't sure to be years.
+fn may_not_be_years(marks: [Mark], steps: [[Step]], clear_dates: [ClearDate]) -> Bool {
+  age = stretch_of(steps, :age) else return false
+  ages.may_begin_with_unit(marks[age.end - Int(marks[age.end - 1].is_gap())..])
+    and not clear_dates.any(date => date.first <= age.first < date.end)
 }
 
 // Any earlier year passes as a birth if the register has neither an age nor a birth. But it may be

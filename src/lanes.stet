@@ -63,12 +63,15 @@ pub data Site {
   skip: Cost = 0,
   can_part: Bool = false,
   is_about_relative: Bool,
+  is_in_count: Bool,
   extra: Cost,
   edge: Cost,
 }
 
 // Whether this slot's phrases can't start, end or pass here.
-inline fn Site.bars(self, role: Role) -> Bool { @is_about_relative and role is :given }
+inline fn Site.bars(self, role: Role) -> Bool {
+  (@is_about_relative and role is :given) or (@is_in_count and role is :age)
+}
 
 pub type Cost = i16 where 0 <= it <= 24
 
@@ -89,6 +92,7 @@ pub simd fn Surface.of(stone: Profile) -> Surface {
   for at, seam in stone.seams {
     var site = Site {
       is_about_relative: seam.is_about_relative,
+      is_in_count: seam.is_in_count,
       extra: i16(seam.extra),
       edge: i16(seam.edge),
     }

@@ -123,3 +123,32 @@ test "a given name doesn't reach across a relative, however much that would earn
   expect lane_scores(Profile.of(marks), [wordings]) == [expected]
   expect align.score(Profile.of(marks), wordings) == expected
 }
+
+table AgePiece | text: Str {
+  nine         | " 9 "
+  days         | " 9 DAYS "
+  more_days    | " 99 DAYS "
+  letter       | " E "
+  lost         | " [2] "
+}
+
+type FewAgePieces = List<AgePiece> where it.size <= 5
+
+test "both aligners keep an age away from a number of days, as the plain version does" (
+  pieces: FewAgePieces,
+  roles: [Bool; 2],
+) {
+  marks = samples.marks(pieces.map(piece => piece.text).join(""))
+  register = ["9", "99", "E 9", "9 DAYS"].map(number => {
+    var slots = samples.wordings_of([]).slots
+    if roles[0] { slots[Int(Role.death_day)].push(alphabet.spell("9")) }
+    if roles[1] { slots[Int(Role.years)].push(alphabet.spell("DAYS")) }
+    slots[Int(Role.age)].push(alphabet.spell(number))
+    Wordings { slots }
+  })
+
+  stone = Profile.of(marks)
+  expected = register.map(wordings => plain.score(marks, wordings))
+  expect lane_scores(stone, register) == expected
+  expect register.map(wordings => align.score(stone, wordings)) == expected
+}

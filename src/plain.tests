@@ -89,9 +89,13 @@ fn placings(spaces: [Space], role: Role, phrase: [Symbol]) -> Placings {
       }
     }
 
-    // Given names neither cover what's about a relative, nor start straight after any of it.
+    // Given names neither cover what's about a relative, nor start straight after any of it. Nor
+    // does an age with a number of days.
     first = max(start - 1, 0)
-    barred = spaces[first..].find_where(space => role == :given and space.is_about_relative)
+    barred = spaces[first..].find_where(space => {
+      (role == :given and space.is_about_relative) or (role == :age and space.counts_days)
+    })
+
     List.filled_by(row.size, width => {
       if barred is some(at) and first + at < start + width { return impossible }
       row[width] - edges[start] - edges[start + width]
@@ -103,20 +107,34 @@ const impossible = -1_000_000_000
 
 // Room for one symbol. A gap has one for each letter that it may hold, and may do without those
 // beyond its least width.
-data Space { reading: Reading, is_spare: Bool, is_about_relative: Bool }
+data Space { reading: Reading, is_spare: Bool, is_about_relative: Bool, counts_days: Bool }
 
 fn spaces_of(marks: [Mark]) -> List<Space> {
   var spaces = List<Space>()
   for at, mark in marks {
     is_about_relative = is_after_relation(marks, at)
+    counts_days = is_number_of_days(marks, at)
     (least, most) = if mark.reading is :gap(a, b) { (a, b) } else { (1, 1) }
     for count in 1..=most {
-      spaces.push(Space { reading: mark.reading, is_spare: count > least, is_about_relative })
+      spaces.push(Space {
+        reading: mark.reading,
+        is_spare: count > least,
+        is_about_relative,
+        counts_days,
+      })
     }
   }
 
   spaces
 }
+
+// The tests carve no other unit for this version, and no wear in its number.
+fn is_number_of_days(marks: [Mark], at: Size) -> Bool {
+  rest = inscription.outline(marks[at..])
+  marks[at].is_digit() and rest.trim_chars(digits).starts_with(" DAYS")
+}
+
+const digits = ascii_set("0123456789")
 
 // These are the only kinships that the tests carve for this version.
 const relations = [" WIFE OF ", " SON OF ", " AUNT IN LAW OF "]

@@ -1,6 +1,7 @@
 // Turns a stone's marks into the numbers that an alignment adds up. The stone becomes a row of
 // cells, each with room for one symbol, and there's a seam before, between and after them.
 import masks
+import ./ages
 import ./alphabet { Symbol }
 import ./inscription { Mark, Reading }
 import ./relatives
@@ -29,10 +30,13 @@ pub data Seam {
   extra: Cost,  // The cost of a symbol that's put here, with no cell of its own.
   edge: Cost,  // The cost of starting or ending a phrase here.
   is_about_relative: Bool = false,  // Whether the cell before it is, as after WIFE OF.
+  is_in_count: Bool = false,  // Whether that cell is a digit of 11 MONTHS or the like.
 }
 
 // Whether this slot's phrases can't start, end or pass here.
-pub fn Seam.bars(self, role: Role) -> Bool { @is_about_relative and role is :given }
+pub fn Seam.bars(self, role: Role) -> Bool {
+  (@is_about_relative and role is :given) or (@is_in_count and role is :age)
+}
 
 pub data Profile { cells: List<Cell>, seams: List<Seam> } where seams.size == cells.size + 1
 
@@ -46,6 +50,11 @@ pub fn Profile.of(marks: [Mark]) -> Profile {
   for index, mark in marks { add_cells(edit cells, mark.reading, index) }
 
   about_relatives = relatives.marks_about_relatives(marks)
+  var in_counts = List.filled(marks.size, false)
+  for count in ages.counts(marks) {
+    for at in count.first..count.end { in_counts[at] = not marks[at].is_gap() }
+  }
+
   seams = List.filled_by(cells.size + 1, at => {
     right = if cells.get(at) is some(cell) { edge_cost(marks[cell.mark].reading) } else { 0 }
     before = cells.get(at - 1) else return Seam { extra: mistake_cost, edge: 0 }
@@ -54,6 +63,7 @@ pub fn Profile.of(marks: [Mark]) -> Profile {
       extra: extra_cost(left),
       edge: min(edge_cost(left), right),
       is_about_relative: about_relatives[before.mark],
+      is_in_count: in_counts[before.mark],
     }
   })
 
@@ -135,6 +145,14 @@ pub fn could_be_read_as(letters: [u8], word: [Mark]) -> Bool {
     :doubtful(choices) =>
       can_be_read_as(letter, choices) and could_be_read_as(letters[1..], word[1..])
   }
+}
+
+// The same, where half of what was read is right. Otherwise the O[4]LO[3] of OUR BELOVED would be
+// CHILD.
+pub fn resembles(word: [Mark], letters: Str) -> Bool {
+  could_be_read_as(letters, word)
+    and 2 * word.count(mark => letters.bytes.any(letter => mark.shows(letter)))
+      >= word.count(mark => mark.is_letter())
 }
 
 // A gap's width is rough, so it's cheap to put more letters in it than were counted.

@@ -2,7 +2,7 @@
 import ./dates
 import ./inscription { Mark, could_be, has_clear_words_at, has_whole_words_at, outline }
 import ./ordinals
-import ./profile { could_be_read_as }
+import ./profile { could_be_read_as, resembles }
 import ./wordings
 
 // These may stand between a given name and its surname, as in MARY WIFE OF JOHN SMITH.
@@ -177,13 +177,6 @@ fn link_ends(marks: [Mark], end: Size) -> List<Size> {
 fn could_be_link(word: [Mark], link: Str) -> Bool {
   could_be(word, link)
     or (word.count(mark => mark.is_letter()) == link.size and resembles(word, link))
-}
-
-// Half of what was read has to be right, or the O[4]LO[3] of OUR BELOVED would be CHILD.
-fn resembles(word: [Mark], letters: Str) -> Bool {
-  could_be_read_as(letters, word)
-    and 2 * word.count(mark => letters.bytes.any(letter => mark.shows(letter)))
-      >= word.count(mark => mark.is_letter())
 }
 
 fn past_space(marks: [Mark], at: Size) -> Size { at + Int(marks.get(at)?.is_space() == true) }

@@ -172,3 +172,19 @@ test "a score that's too high is caught, and so is one that's too low if it's al
   inquiry = Inquiry { catalog, stone, family: no_family }
   expect are_scores_right(inquiry, [candidate], rescored) == is_right
 }
+
+test "a search finds what aligning every entry does when an age is in months" (
+  owner: Person,
+  others: FewPeople,
+  widening: u8?,
+) {
+  name = "{owner.given.text} {owner.surname.text}"
+  years = (owner.age else 70) % 80
+  stones = [
+    "AGED {years} MONTHS",
+    "DIED 18[2] AGED {years} YRS 3 WKS",
+    "[9] {years}?MOS {years}",
+  ].map(rest => samples.marks("{name} {rest}"))
+  register = samples.register_with(others + [owner])
+  expect_plain_findings(stones, register, verdict.usual_margin + (widening else 0))
+}

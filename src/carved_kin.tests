@@ -112,6 +112,10 @@ test "ordinary wording, a kinship, a number or a worn word isn't taken for a sur
   expect verdict_on("ANN {words} DAUGHTER OF JOHN PEMBERTON") == expected
 }
 
+test "nor is a kinship that has weathered alike" {
+  expect verdict_on("ANN WIEE OF JOHN PEMBERTON") == verdict_on("ANN WIF? OF JOHN PEMBERTON")
+}
+
 test "a surname that's only after a second kinship is doubted, and no other" (
   first: Relation,
   second: Relation,

@@ -84,8 +84,8 @@ fn may_be_relatives_surname(
   if is_only_after(2, marks, given, surname, entry) { return true }
 
   // A worn word is let off, unless the relative has the entry's whole name.
-  word = clear_word_after(marks, steps, given) else return is_named_as_relative(marks, entry)
-  not relatives.is_ordinary(word)
+  if clear_word_after(marks, steps, given) is none { return is_named_as_relative(marks, entry) }
+  surname_after(marks, steps, given) is not none
 }
 
 // The word after the given names, if it may be a surname and the entry's is only a relative's.
@@ -93,9 +93,14 @@ pub fn other_surname(marks: [Mark], entry: Entry, alignment: Alignment) -> Text?
   steps = alignment.by_mark()
   (given, surname) = (try stretch_of(steps, :given), try stretch_of(steps, :surname))
   if not is_only_after(1, marks, given, surname, entry) { return none }
+  surname_after(marks, steps, given)
+}
 
+fn surname_after(marks: [Mark], steps: [[Step]], given: Stretch) -> Text? {
   word = try clear_word_after(marks, steps, given)
-  if relatives.is_ordinary(word) { none } else { word }
+  is_ordinary =
+    relatives.is_ordinary(word) or relatives.begins_with_relation(marks[given.end + 1..])
+  if is_ordinary { none } else { word }
 }
 
 // Whether it takes this many of WIFE OF or the like to get from the given names to the surname. If

@@ -98,6 +98,8 @@ pub fn relation_starts(marks: [Mark]) -> List<Size> {
 
 pub fn has_relation(marks: [Mark]) -> Bool { not relation_starts(marks).is_empty() }
 
+pub fn begins_with_relation(marks: [Mark]) -> Bool { not relation_ends(marks, 0).is_empty() }
+
 pub fn ends_with_relation(marks: [Mark]) -> Bool {
   any first in 0..marks.size { relation_ends(marks, first).has(marks.size) }
 }

@@ -1,5 +1,6 @@
 // In ANN COLE DAUGHTER OF WILLIAM THACKERAY, Ann Thackeray earns more than Ann Cole, just because
 // her name is longer. This finds the entries that have the stone's own surname, however far behind.
+import ./align { Alignment }
 import ./alphabet { Symbol }
 import ./conflicts
 import ./doubts
@@ -23,6 +24,9 @@ pub fn entries_beside(
 
   var names = List<Name>(), found = List<Size>()
   for candidate in candidates {
+    // A stone can have thousands of candidates, and this passes over most of them quickly.
+    if not has_text_before_surname(candidate.alignment) { continue }
+
     entry = register.entry(candidate.index)
     word = doubts.other_surname(marks, entry, candidate.alignment) else continue
     names.push_unique(Name { first: first_name(entry.given), surname: alphabet.symbols_of(word) })
@@ -45,6 +49,11 @@ pub fn entries_beside(
   }
 
   found
+}
+
+fn has_text_before_surname(alignment: Alignment) -> Bool {
+  first = alignment.steps.find_where(step => step.role() == :surname) else return false
+  alignment.steps.get(first - 1) == :aside
 }
 
 fn first_name(given: [Symbol]) -> [Symbol] { given[..given.find(' ') else given.size] }

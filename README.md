@@ -265,7 +265,7 @@ Tested, and not proved:
   phrases from src/wordings.stet, which is tested by examples. That covers understood surnames,
   the given names that aren't matched after `WIFE OF` or the like, and a number before `DAYS`.
 - The search gives the same answer as aligning every entry with the scalar aligner. That's tested on
-  the demo, on generated stones, and through the built program on 111 stones, 17 of them for four
+  the demo, on generated stones, and through the built program on 122 stones, 17 of them for four
   people, and registers of 2,000 to 100,000 entries (test/every_entry.stet). On 1,300 more, it's
   compared with a search that has a wider margin, and so skips less (test/survey.py).
 - Dates drawn in the forms above, with the month clear or worn, never contradict their owner, and

@@ -111,9 +111,16 @@ def muddle(rng, p, relative):
     return [weather(rng, f"{p['given']} {p['surname']}".upper(), 0.05), f"{label} {date} {end}"]
 
 
+def misattribute(rng, p, namesake):
+    """A stone that gives a relative the surname of its owner's namesake, and has an age in months."""
+    lines = [f"{p['given']} {p['surname']}", f"DAUGHTER OF JOHN {namesake['surname']}"]
+    date = f"DIED {p['died'][0] // 100}[2] AGED {namesake['age']} MONTHS"
+    return [weather(rng, line.upper(), 0.02) for line in lines] + [date]
+
+
 def write_trial(entries, stones, families):
     """Writes register.csv and stones.txt. Half the stones are worn, and half are muddled. The
-    family stones come after those."""
+    family stones come after those, and then one in eight more that name a relative."""
     rng = random.Random(entries)
     people = [person(rng, number) for number in range(entries)]
     write_register("register.csv", people)
@@ -123,6 +130,10 @@ def write_trial(entries, stones, families):
             relative = rng.choice([other for other in people if other["surname"] == p["surname"]])
             out.write("\n".join([f"== {p['id']}"] + muddle(rng, p, relative)) + "\n")
         write_families(out, rng, people, families, 4)
+        for p in rng.sample(people, stones // 8):
+            namesakes = [other for other in people if other["given"] == p["given"]]
+            namesake = max(namesakes, key=lambda other: len(other["surname"]))
+            out.write("\n".join([f"== {p['id']}"] + misattribute(rng, p, namesake)) + "\n")
 
 
 if __name__ == "__main__":

@@ -6,12 +6,13 @@ import io
 import parallel
 import system
 import ../src/align
+import ../src/alphabet
 import ../src/conflicts
 import ../src/doubts
 import ../src/inscription { Mark }
 import ../src/people
 import ../src/profile { Profile }
-import ../src/register { Register }
+import ../src/register { Entry, Register }
 import ../src/restore
 import ../src/stone_dates { StoneDates }
 import ../src/wordings { Wordings }
@@ -41,6 +42,17 @@ fn expected_candidates(marks: [Mark], register: Register, edit family: Set<u32>)
     }
   }
 
+  // Beside anyone who may have only a relative's surname is everyone who has the stone's.
+  for index in shown.keys() {
+    entry = register.entry(index)
+    alignment = align.trace_best(stone, wordings_of(register, index, family))
+    word = doubts.other_surname(marks, entry, alignment) else continue
+    shown.extend(possible.filter(other => {
+      own = register.entry(other)
+      alphabet.text_of(own.surname) == word and first_name(own) == first_name(entry)
+    }))
+  }
+
   order = shown.keys().sorted_by(index => (-scores[index], index))
   alignments = order.map(index => align.trace_best(stone, wordings_of(register, index, family)))
   if order.first() is some(best) {
@@ -58,6 +70,8 @@ fn expected_candidates(marks: [Mark], register: Register, edit family: Set<u32>)
     "{register.id(order[at])} {scores[order[at]]} {restored}"
   })
 }
+
+fn first_name(entry: Entry) -> Text { alphabet.text_of(entry.given).cut(' ').0 }
 
 fn wordings_of(register: Register, index: Size, family: Set<u32>) -> Wordings {
   Wordings.of(register.entry(index), family.has(register.rows[index].surname))

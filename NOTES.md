@@ -1,11 +1,12 @@
 # Notes
 
 ## Open questions
-- **Whose stone does a summary name when it's undecided?** The ticket shows only one entry or none.
-  Naming just the first would hide its rivals, against rule 4. So the third field has every
-  candidate, in the report's order, parted by `; `.
-- **Should a summary say that a surname was only understood?** The ticket's third field has no place
-  for it, but rule 11 says always. So such a candidate ends with `(Surname understood from person 1)`.
+- **Should a son who has his father's name ever be a confident match?** In `JOHN SON OF JOHN MARSH`,
+  the entry for John Marsh may be the father's, against rule 15. It's confident, since the stone
+  gives its owner that name too. With just an initial, or a worn word after the JOHN, it's doubted.
+- **Should a worn word after the given names raise the doubt too?** The ticket says a clear one, so
+  `ANN C?LE DAUGHTER OF WILLIAM THACKERAY` is still a confident Ann Thackeray. Doubting it would
+  also doubt `ANN ELD?ST DAUGHTER OF`.
 
 ## Rules that must always hold
 1. The fast search shows exactly the entries, with the scores, that a plain alignment of every entry
@@ -110,6 +111,8 @@ Dates
   after the date.
 - A day between two months belongs to the second, unless that's the MAY of MAY SHE REST or the like.
   A month between two days takes the second if a year follows, and otherwise the first.
+- A month after a year of death isn't that year's if another year follows it. A year only has a
+  month already if that's clear, as in `DIED JUNE [2] 1843`.
 - A day in words is never taken for an age. It's read even where it ends a longer number that's worn
   or is no day, so `F?VE AND TWENTIETH` is the 20th.
 - 3.4.1843 fits both March and April.
@@ -151,8 +154,8 @@ Candidates
   `ERECTED IN MEMORY OF ANN BY JOHN SMITH`. A name just before ERECTED THIS is doubted too. With no
   more left than `?ERE[7]`, it's taken for HERE LIES.
 - A confident match has to account for every digit outside the clear dates, except for an age that
-  the register can't check. It doesn't if its wording puts a digit between two of them, even doubtful
-  ones.
+  the register can't check. It doesn't if its wording puts a digit between two of them, even
+  doubtful ones.
 - If the register has no birth or age, and no clear year is the death's, a year that's taken for a
   birth isn't accounted for. That's unless its date comes straight after the whole word BORN, with
   or without IN or ON. A worn part comes between, so `BORN ? MAY 1790` is doubted.

@@ -81,7 +81,8 @@ These are its limits, so check such a stone yourself:
 
 ## Relatives
 After a clear kinship and `OF`, given names aren't matched until the next clear opening, such as
-`IN MEMORY OF`. A surname is, so `MARY WIFE OF WILLIAM HOLLOWAY` finds Mary Holloway. The kinships are:
+`IN MEMORY OF`. A surname is, so `MARY WIFE OF WILLIAM HOLLOWAY` finds Mary Holloway. The kinships
+are:
 
     WIFE HUSBAND WIDOW RELICT CONSORT SPOUSE
     SON SONS DAUGHTER DAUGHTERS DAU DAUR DAUGHR CHILD CHILDREN INFANT HEIR HEIRESS
@@ -95,8 +96,8 @@ or its space, as in `WIF[2]OF`, or have letters that weathered alike, as in `WIE
 
 A surname that's found only after a kinship and `OF` may be just the relative's, and is doubted if:
 - The word after the given names is clear, and isn't a kinship, a number or ordinary wording such as
-  `THE`, `BELOVED`, `ELDEST` or `DIED`. Every uncontradicted entry with the same first given name and
-  that word for a surname is then shown too, whatever its score. So
+  `THE`, `BELOVED`, `ELDEST` or `DIED`. Every uncontradicted entry with the same first given name
+  and that word for a surname is then shown too, whatever its score. So
   `ANN COLE DAUGHTER OF WILLIAM THACKERAY` shows both Ann Thackeray and Ann Cole.
 - It's only after a second one, as in `ANN WIFE OF JOHN COLE AND DAUGHTER OF JOHN MARSH`.
 
@@ -104,7 +105,8 @@ These are its limits, so check such a stone yourself:
 - A worn surname isn't noticed, so `ANN C?LE DAUGHTER OF WILLIAM THACKERAY` can be a confident Ann
   Thackeray. So can `ANN DAUGHTER OF WILLIAM THACKERAY AND WIFE OF JOHN COLE`.
 - A kinship that isn't listed, or has fewer than three clear letters, as in `S?N OF`, isn't noticed.
-- In `JOHN SON OF JOHN MARSH`, only the dates and the age can tell the son's entry from the father's.
+- In `JOHN SON OF JOHN MARSH`, only the dates and the age can tell the son's entry from the
+  father's.
 
 ## Dates
 A date in a person's text is held against their entry if it's written in one of these ways. Any
@@ -276,8 +278,8 @@ Tested, and not proved:
 - A worn Roman year is doubted just if it can't be the entry's, and a surname that spells a month
   gets the verdict that another surname would.
 - A name that a listed kinship and `OF`, or `ERECTED BY`, leads up to is never a confident match,
-  except as listed under Relatives. An `ALSO` may come between `ERECTED BY` and the name, as NOTES.md
-  describes.
+  except as listed under Relatives. An `ALSO` may come between `ERECTED BY` and the name, as
+  NOTES.md describes.
 - A surname that may be just a relative's is doubted, and the entries that have the stone's own are
   shown beside it.
 - An age in months, weeks or days fits just the whole years that it makes, and isn't taken for that

@@ -1,4 +1,7 @@
 # Reviews
+Bugs 1 to 3 of the first review, and 1 and 2 of the second, have since been mended. What's left of
+them is `ANN THACKERAY COLE` and `JOHN MARSH-SMITH`, which name no relative, and that a doubted
+entry can hide the owner.
 
 ## 2027-01-09, of d558fb4
 I tried some 200 handwritten stones, odd CSV files, huge margins, long stones, and up to 100,000

@@ -139,8 +139,11 @@ Candidates
   weather can't explain, and no other given name just before it.
 - Nor may WIFE OF or the like stand anywhere before the name, unless an opening follows it. That
   counts even if it's worn, as long as the kinship has three clear letters or is a clear IN LAW.
-- Up to half the letters read of a kinship or its OF may only look alike, but then no letter of the
-  OF may be lost. In `MOTHER IN [3] OF`, the gap is LAW, unless it has room for MEMORY.
+- ERECTED BY counts in the same way. A clear BY may come later, even after an opening, as in
+  `ERECTED IN MEMORY OF ANN BY JOHN SMITH`. A name just before ERECTED THIS is doubted too. With no
+  more left than `?ERE[7]`, it's taken for HERE LIES.
+- Up to half the letters read of a kinship may only look alike. So may one letter of its OF, if the
+  other is there. In `MOTHER IN [3] OF`, the gap is LAW, unless it has room for MEMORY.
 - One letter of a given name isn't enough if the entry's first given name is clear after a clear
   kinship and OF, so `J SON OF JOHN MARSH` isn't a confident John Marsh.
 - A surname is only a relative's if it isn't also between the given names and that kinship, half
@@ -150,9 +153,6 @@ Candidates
   a word that's often a surname, such as YOUNG. MC and MAC count as one for the entries shown.
 - Other words may only part the given names from the surname if they have a kinship. A plain SPOUSE,
   SONS, DAUGHTERS, DAUR, CHILDREN, GRANDSON, GRANDDAUGHTER, NIECE or NEPHEW won't do.
-- ERECTED BY counts in the same way. A clear BY may come later, even after an opening, as in
-  `ERECTED IN MEMORY OF ANN BY JOHN SMITH`. A name just before ERECTED THIS is doubted too. With no
-  more left than `?ERE[7]`, it's taken for HERE LIES.
 - A confident match has to account for every digit outside the clear dates, except for an age that
   the register can't check. It doesn't if its wording puts a digit between two of them, even
   doubtful ones.

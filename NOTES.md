@@ -1,13 +1,5 @@
 # Notes
 
-## Open questions
-- **Should a son who has his father's name ever be a confident match?** In `JOHN SON OF JOHN MARSH`,
-  the entry for John Marsh may be the father's, against rule 15. It's confident, since the stone
-  gives its owner that name too. With just an initial, or a worn word after the JOHN, it's doubted.
-- **Should a worn word after the given names raise the doubt too?** The ticket says a clear one, so
-  `ANN C?LE DAUGHTER OF WILLIAM THACKERAY` is still a confident Ann Thackeray. Doubting it would
-  also doubt `ANN ELD?ST DAUGHTER OF`.
-
 ## Rules that must always hold
 1. The fast search shows exactly the entries, with the scores, that a plain alignment of every entry
    would.
@@ -18,7 +10,9 @@
 4. If the best candidate has close rivals, I see all of them, and none is called confident.
 5. A transcription or a register row that can't be understood is refused, with its line. It's never
    guessed at or skipped.
-6. An entry's own date, in any form that README.md lists, is never held against it.
+6. An entry's own date, in any form that README.md lists, is never held against it. The exception is
+   a date that's misread, as README.md's limits describe: the birth in
+   `ASLEEP IN JESUS THOMAS COLE 1790 - 1832` is taken for a death.
 7. A worn month that can't be the entry's, by README.md's rule, never leaves a match confident.
 8. Whoever is named only as having erected the stone is never a confident match. This is only kept
    where the stone says ERECTED, in the ways listed below.
@@ -136,7 +130,8 @@ Candidates
   uncontradicted rivals, if it earns those 24 points. A contradicted entry still counts as a rival.
   Nobody more is shown if the date only counts because the surname was found in another word.
 - A confident match needs a letter of the given name and half of the surname, with no letter that
-  weather can't explain, and no other given name just before it.
+  weather can't explain. Nor may a whole first given name from the register stand just before it.
+  A middle name or a short form isn't noticed there.
 - Nor may WIFE OF or the like stand anywhere before the name, unless an opening follows it. That
   counts even if it's worn, as long as the kinship has three clear letters or is a clear IN LAW.
 - ERECTED BY counts in the same way. A clear BY may come later, even after an opening, as in

@@ -125,7 +125,8 @@ After `DIED` or the like, a month straight after a year that has none belongs to
 without `IN` or `ON`, as in `DIED 1843 DECEMBER`. By itself, it counts before a gap, a worn word,
 `AGED` or the end, and `MAY` only before the last two.
 
-Digits straight after `AGED`, `AGE` or `AET` are an age, and never a day.
+Digits straight after `AGED`, `AGE` or `AET` are never held against an entry as a day. They can
+still be matched with its day, so `THOMAS COLE AGED 19 AUGUST 1832` is confident for a man of 42.
 
 For an entry whose surname spells a month, as in `ELIZABETH MARCH 1843`, the first such word is the
 name and no month. That's unless a day stands straight before it, or `BORN`, `DIED` or the like

@@ -44,8 +44,10 @@ test "reports come in the stones' order, and a late mistake stops them all" with
 test "bad input is refused before anything is printed" with scenarios {
   with_tool(() => {
     write_file("bad", "given,surname,died\nA,B,")
+    write_file("late", "id,given,surname,born,died\nA,Ann,Cole,1790,1850\nB,John,Cole,1851,1850\n")
     write_file("binary", [u8(0xff)])
     expect run_command("bad stones") == refusal(1, "bad:2: died needs at least a year")
+    expect run_command("late stones") == refusal(1, "late:3: born is after the death")
     expect run_command("register binary") == refusal(1, "binary: this isn't UTF-8 text")
     expect run_command("register") == refusal(1, "standard input: there's no inscription")
     expect run_command("register", input: "JOHN\n== B\nJO]")

@@ -1,6 +1,6 @@
 // Runs the command on stones that give an age in months, weeks or days.
 import server/scenarios
-import ./parish { between_two, confident, expect_verdicts, john, stray_number }
+import ./parish { between_two, confident, expect_verdicts, john, stray_number, walter }
 
 test "a baby's stone doesn't go to an older child" with scenarios {
   entries = """
@@ -29,5 +29,22 @@ test "days aren't years, and only the years are checked if there are both" with 
     ("JOHN MARSH DIED 1843 AGED 61 DAYS", stray_number, john),
     ("JOHN MARSH DIED 1843 AGED 61 YEARS AND 3 MONTHS", confident, john),
     ("JOHN MARSH DIED 1843 AGED 16 YEARS AND 3 MONTHS", stray_number, john),
+  ])
+}
+
+test "months and weeks make whole years, even if the number is worn" with scenarios {
+  set_max_claim_steps(20_000_000)
+  expect_verdicts([
+    ("WALTER PEMBERTON DIED 1861 AGED 11 MONTHS 5 WEEKS", confident, walter),
+    ("WALTER PEMBERTON DIED 1861 AGED 52 WEEKS", stray_number, walter),
+    ("WALTER PEMBERTON DIED 1861 AGED 1? MONTHS", confident, walter),
+  ])
+}
+
+test "a worn MONTHS isn't years, but a number before AND 3 MONTHS is" with scenarios {
+  set_max_claim_steps(20_000_000)
+  expect_verdicts([
+    ("JOHN MARSH DIED 1843 AGED 61 MON?HS", stray_number, john),
+    ("JOHN MARSH DIED 1843 AGED 61 AND 3 MONTHS", confident, john),
   ])
 }

@@ -1,8 +1,8 @@
 // Runs the command on stones whose dates fit an entry, or don't.
 import server/scenarios
 import ./parish {
-  burials, confident, contradicted, expect_report, expect_verdicts, john, richard, stray_number,
-  worn_month,
+  burials, confident, contradicted, expect_report, expect_verdicts, hannah, john, richard,
+  stray_number, thomas, worn_month,
 }
 
 test "a shortened month contradicts an entry" with scenarios {
@@ -208,6 +208,7 @@ test "a month after the year of death belongs to it" with scenarios {
   expect_verdicts([
     ("JOHN MARSH DIED 1843 DECEMBER", contradicted, john),
     ("JOHN MARSH DIED 1843 IN JULY AGED 61", contradicted, john),
+    ("JOHN MARSH DIED 1843 ON JULY 14", contradicted, john),
     ("JOHN MARSH DIED 1843 DECEMBER [2]", contradicted, john),
     ("JOHN MARSH DIED 1843 IN DEC?MBER AGED 61", worn_month, john),
     ("JOHN MARSH DIED 1843 IN JUNE AGED 61", confident, john),
@@ -469,9 +470,27 @@ test "a birth that the register can't check raises a doubt" with scenarios {
 test "a digit isn't put between two that were read side by side" with scenarios {
   expect_verdicts([
     ("RICHARD WHITLOCK DIED 18[2]", stray_number, richard),
-    ("HANNAH FELL DIED 19[2]", stray_number, "B09: Hannah Fell, died 21 February 1799, aged 33"),
+    ("HANNAH FELL DIED 19[2]", stray_number, hannah),
     ("SAMUEL O'NEILL DIED 182?", stray_number, "B10: Samuel O'Neill, died 1812"),
     ("RICHARD WHITLOCK DIED 17[2]", confident, richard),
     ("RICHARD WHITLOCK DIED 1[2]7", confident, richard),
+  ])
+}
+
+test "words or their order tell a birth from a death" with scenarios {
+  set_max_claim_steps(20_000_000)
+  expect_verdicts([
+    ("THOMAS COLE 1790 - 1832", confident, thomas),
+    ("THOMAS COLE 1832 - 1790", contradicted, thomas),
+    ("THOMAS COLE BORN ON 5 MAY 1790", confident, thomas),
+    ("THOMAS COLE DIED 8.19.1832", confident, thomas),
+  ])
+}
+
+test "a gap before FIRST makes it the 21st just if it has room for TWENTY" with scenarios {
+  set_max_claim_steps(20_000_000)
+  expect_verdicts([
+    ("HANNAH FELL DIED [6] FIRST OF FEBRUARY 1799", confident, hannah),
+    ("HANNAH FELL DIED [2] FIRST OF FEBRUARY 1799", contradicted, hannah),
   ])
 }

@@ -1,7 +1,10 @@
 // Runs the command on stones for several people.
 import server/scenarios { run_command, write_file }
 import ../main { with_tool }
-import ./parish { burials, expect_report }
+import ./parish {
+  ann_marsh, burials, confident, expect_report, expect_summary, hannah, john, name_unread, relative,
+  walter,
+}
 
 // Only her surname tells her from Ann Marsh.
 const with_ann_cole = "{burials}\nB23,Ann,Cole,,1850-01-09,64"
@@ -255,4 +258,49 @@ test "a family surname isn't carried over to the next stone" with scenarios {
     stones = "== A\nJOHN MARSH 1843 ALSO A CHILD\n== B\nALSO SARAH HIS DAUGHTER DIED 1860"
     expect not run_command("parish", input: stones).stdout.contains("understood")
   })
+}
+
+test "THEIR lets an understood surname count as read, but ELDEST doesn't" with scenarios {
+  set_max_claim_steps(20_000_000)
+  stones = """
+    == One
+    JOHN MARSH DIED 1843
+    ALSO ANN THEIR DAUGHTER DIED JAN 9 1850
+    == Two
+    JOHN MARSH DIED 1843
+    ALSO ANN ELDEST DAUGHTER OF THE ABOVE DIED JAN 9 1850
+    """
+
+  ann = "{ann_marsh} (Surname understood from person 1)"
+  expect_summary(stones, [
+    "One (person 1 of 2)\t{confident}\t{john}",
+    "One (person 2 of 2)\t{confident}\t{ann}",
+    "Two (person 1 of 2)\t{confident}\t{john}",
+    "Two (person 2 of 2)\t{name_unread}\t{ann}",
+  ])
+}
+
+test "ERECTED BY reaches past an ALSO, but not to someone who died, or past a --" with scenarios {
+  set_max_claim_steps(20_000_000)
+  stones = """
+    == One
+    ERECTED BY HANNAH FELL
+    ALSO WALTER PEMBERTON
+    == Two
+    ERECTED BY HANNAH FELL
+    ALSO WALTER PEMBERTON DIED 1861
+    == Three
+    ERECTED BY HANNAH FELL
+    --
+    WALTER PEMBERTON
+    """
+
+  expect_summary(stones, [
+    "One (person 1 of 2)\t{relative}\t{hannah}",
+    "One (person 2 of 2)\t{relative}\t{walter}",
+    "Two (person 1 of 2)\t{relative}\t{hannah}",
+    "Two (person 2 of 2)\t{confident}\t{walter}",
+    "Three (person 1 of 2)\t{relative}\t{hannah}",
+    "Three (person 2 of 2)\t{confident}\t{walter}",
+  ])
 }

@@ -28,13 +28,18 @@ pub const burials = """
 // Some of the parish's entries, as they're printed.
 pub const john = "B03: John Marsh, died 14 June 1843, aged 61"
 pub const ann_marsh = "B05: Ann Marsh, died 9 January 1850, aged 64"
+pub const thomas = "B06: Thomas Cole, born 5 May 1790, died 19 August 1832, aged 42"
+pub const hannah = "B09: Hannah Fell, died 21 February 1799, aged 33"
 pub const richard = "B12: Richard Whitlock, died 7 July 1787, aged 71"
+pub const walter = "B13: Walter Pemberton, died 2 April 1861, aged 1"
 pub const nathaniel = "B14: Nathaniel Pemberton, died 30 December 1799, aged 55"
 
 pub const confident = "Confident match."
 pub const between_two = "Undecided between 2 candidates."
 pub const no_candidate = "No candidate: too little of what was read fits any entry."
 pub const contradicted = "Not confident: a date contradicts the only candidate."
+pub const name_unread = "Not confident: too little of the name was read."
+pub const name_differs = "Not confident: the name isn't quite what was read."
 pub const relative = "Not confident: the name may be a relative's."
 pub const stray_number = "Not confident: the entry doesn't account for a number on the stone."
 pub const worn_month = "Not confident: a worn month doesn't fit the entry."

@@ -1,7 +1,8 @@
 // Runs the command on stones that name a relative, or whoever erected them.
 import server/scenarios
 import ./parish {
-  ann_marsh, between_two, confident, expect_report, expect_verdicts, relative, richard,
+  ann_marsh, between_two, confident, expect_report, expect_verdicts, john, name_differs, relative,
+  richard, walter,
 }
 
 test "a wife is found, and not the husband whose name follows hers" with scenarios {
@@ -148,4 +149,50 @@ test "an opening leads up to the owner, with or without SACRED" with scenarios {
     """
 
   expect_report(stones, expected)
+}
+
+test "a kinship may part a given name from its surname always, only with OF, or never"
+    with scenarios {
+  set_max_claim_steps(20_000_000)
+  expect_verdicts([
+    ("ANN SISTER OF PETER MARSH DIED 1850", confident, ann_marsh),
+    ("ANN COUSIN OF PETER MARSH DIED 1850", confident, ann_marsh),
+    ("ANN NIECE OF PETER MARSH DIED 1850", name_differs, ann_marsh),
+    ("ANN HIS SISTER MARSH DIED 1850", confident, ann_marsh),
+    ("ANN HIS COUSIN MARSH DIED 1850", name_differs, ann_marsh),
+  ])
+}
+
+test "a namesake of the relative is confident, and so is someone whose own surname is worn"
+    with scenarios {
+  set_max_claim_steps(20_000_000)
+  expect_verdicts([
+    ("JOHN SON OF JOHN MARSH DIED 1843", confident, john),
+    ("J SON OF JOHN MARSH DIED 1843", relative, john),
+    ("ANN C?LE DAUGHTER OF PETER MARSH DIED 1850", confident, ann_marsh),
+  ])
+}
+
+test "whoever erected a stone is doubted, before ERECTED THIS or after a later BY" with scenarios {
+  set_max_claim_steps(20_000_000)
+  expect_verdicts([
+    ("ERECTED IN MEMORY OF PETER BY WALTER PEMBERTON", relative, walter),
+    ("WALTER PEMBERTON ERECTED THIS STONE", relative, walter),
+    ("EREC[3] BY WALTER PEMBERTON", relative, walter),
+  ])
+}
+
+test "the entry that has the stone's own surname is reported, however far behind" with scenarios {
+  entries = "id,given,surname,died\nA,Ann,Cole,1850\nB,Ann,Thackeray,1850\n"
+  expected = """
+    == unnamed stone
+    Undecided between 2 candidates.
+      B: Ann Thackeray, died 1850 (score 142)
+        ANN COLE DAUGHTER OF WILLIAM THACKERAY DIED 1850
+      A: Ann Cole, died 1850 (score 110)
+        ANN COLE DAUGHTER OF WILLIAM THACKERAY DIED 1850
+      Nothing on the stone is likely to tell them apart.
+    """
+
+  expect_report("ANN COLE DAUGHTER OF WILLIAM THACKERAY DIED 1850\n", expected, entries)
 }

@@ -2,7 +2,10 @@
 import server/scenarios { run_command, write_file }
 import ../inscription
 import ../main { refusal, with_tool }
-import ./parish { ann_marsh, burials, expect_summary, john, nathaniel, no_candidate }
+import ./parish {
+  ann_marsh, burials, contradicted, expect_summary, expect_verdicts, john, name_differs, nathaniel,
+  no_candidate, relative, stray_number, worn_month,
+}
 
 test "a summary has a heading, a verdict and an entry, and no key" with scenarios {
   set_max_claim_steps(20_000_000)
@@ -122,4 +125,15 @@ test "the help lists --summary" with scenarios {
   with_tool(() => {
     expect run_command("--help").stdout.contains("\n  --summary ")
   })
+}
+
+test "of several reasons for doubt, the first in a fixed order is given" with scenarios {
+  set_max_claim_steps(20_000_000)
+  expect_verdicts([
+    ("JOAN MARSH DIED 14 JUNE 1843 AGED 12", name_differs, john),
+    ("ERECTED BY JOHN MARSH 1843 AGED 12", relative, john),
+    ("JOHN MARSH DIED ?ANUARY 1843 AGED 12", stray_number, john),
+    ("JOHN MARSH DIED ?ANUARY 1843 AGED 61", worn_month, john),
+    ("JOAN MARSH DIED 14 JULY 1843 AGED 61", contradicted, john),
+  ])
 }

@@ -1,9 +1,9 @@
 // Finds an age in months, weeks or days, and says whether it can be an entry's.
 import ./dates
-import ./inscription { Mark, could_be, outline }
+import ./inscription { Mark, outline }
 import ./months
-import ./profile { resembles }
 import ./register { Life }
+import ./words { could_be, resembles }
 
 // A length is in twelfths of a day, so that a month's is whole. Wear is never taken to hide more
 // than the usual number of digits, or the 1[1] of a baby's 11 months could be 132.

@@ -4,6 +4,9 @@ import unicode
 // A capital letter, a digit or the space between two words.
 pub type Symbol = u8 where it == ' ' or '0' <= it <= '9' or 'A' <= it <= 'Z'
 
+// A number below 64 for each symbol.
+pub fn code(symbol: Symbol) -> u8 { symbol - ' ' }
+
 // A character that has no spelling in symbols.
 pub data Foreign { char: Char }
 

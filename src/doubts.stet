@@ -3,11 +3,12 @@
 import ./ages
 import ./align { Alignment, Step }
 import ./dates { ClearDate }
-import ./inscription { Mark, has_clear_words_at, outline }
+import ./inscription { Mark, outline }
 import ./profile { Profile }
 import ./register { Entry, Life, Register }
 import ./relatives { Credit }
 import ./wordings { Role, Wordings }
+import ./words { has_clear_words_at }
 import ./worn_years
 
 pub table Doubt | reason: Str {
@@ -224,10 +225,7 @@ fn differs(marks: [Mark], steps: [[Step]], stretch: Stretch) -> Bool {
     if marks[at].is_gap() { continue }
     for step in steps[at] {
       match step {
-        :paired(_, symbol) => if not marks[at].shows(symbol)
-            and not profile.can_be_read_as(symbol, marks[at].choices()) {
-          return true
-        }
+        :paired(_, symbol) => if not marks[at].may_have_been(symbol) { return true }
         :added(_, symbol) => if symbol != ' ' { return true }
         :dropped(_) => if marks[at].is_letter() { return true }
         :parting | :aside => {}

@@ -1,6 +1,7 @@
 // Reads the volunteers' transcriptions. README.md describes the notation.
 import printf
 import ./alphabet { Symbol }
+import ./look_alikes
 import ./printable { Printable }
 
 // A gap's width, in letters and spaces. Nobody can count a wider one, so that's written as [...].
@@ -71,6 +72,15 @@ pub fn Mark.shows(self, symbol: u8) -> Bool {
   }
 }
 
+// Whether this symbol was seen here, or could have weathered into one that was.
+pub fn Mark.may_have_been(self, symbol: Symbol) -> Bool {
+  match @reading {
+    :clear(seen) => look_alikes.can_be_read_as(symbol, seen)
+    :doubtful(choices) => choices.any(choice => look_alikes.can_be_read_as(symbol, choice))
+    :gap(_, _) | :open_gap => false
+  }
+}
+
 // The symbols that were seen here. A gap has none.
 pub fn Mark.choices(self) -> List<Symbol> {
   match @reading {
@@ -88,33 +98,6 @@ pub fn outline(marks: [Mark]) -> Text {
   }
 
   text
-}
-
-// Whether a word could have had these letters. A gap may be any number of them, whatever its width.
-pub fn could_be(word: [Mark], letters: [u8]) -> Bool {
-  mark = word.first() else return letters.is_empty()
-  if mark.is_gap() and could_be(word[1..], letters) { return true }
-
-  letter = letters.first() else return false
-  if mark.is_gap() { return could_be(word, letters[1..]) }
-  mark.shows(letter) and could_be(word[1..], letters[1..])
-}
-
-// Whether these words were clearly read from this mark on, with no other letter joined to them.
-pub fn has_clear_words_at(marks: [Mark], at: Size, words: Str) -> Bool {
-  at + words.size <= marks.size
-    and (every k in 0..words.size {
-      marks[at + k].reading is :clear(symbol) and symbol == words[k]
-    })
-    and marks.get(at - 1)?.is_letter() != true
-    and marks.get(at + words.size)?.is_letter() != true
-}
-
-// The same, where no gap touches them either.
-pub fn has_whole_words_at(marks: [Mark], at: Size, words: Str) -> Bool {
-  has_clear_words_at(marks, at, words)
-    and marks.get(at - 1)?.is_gap() != true
-    and marks.get(at + words.size)?.is_gap() != true
 }
 
 // Cuts a file into its stones.

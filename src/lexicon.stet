@@ -3,7 +3,6 @@
 import time { Day, Month }
 import ./alphabet { Symbol }
 import ./pieces { Collector, Lead, Node, Pieces, Sum, padding }
-import ./profile
 import ./register { PackedDate, Register, Row }
 import ./wordings { Family, Role }
 
@@ -251,7 +250,7 @@ fn Lexicon.add_symbols(edit self, head: Str, tail: Str) {
   for at in first..end by 4 {
     var quad: u32 = 0
     for k in 0..4 {
-      quad |= u32(if at + k < end { profile.code(@symbols[at + k]) } else { padding }) << (8 * k)
+      quad |= u32(if at + k < end { alphabet.code(@symbols[at + k]) } else { padding }) << (8 * k)
     }
 
     @quads.push(quad)

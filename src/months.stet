@@ -1,7 +1,8 @@
 // The words that are read as months. Wordings only use the usual ones, in abbreviations.stet.
 import ./abbreviations
 import ./alphabet { Symbol }
-import ./inscription { Mark, could_be }
+import ./inscription { Mark }
+import ./words { could_be }
 
 // Every spelling, with its month's number.
 const spellings: Map<Text, Int> = all_spellings()

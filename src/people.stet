@@ -1,5 +1,6 @@
 // Cuts a family stone into a stone for each person.
-import ./inscription { Mark, Stone, has_whole_words_at }
+import ./inscription { Mark, Stone }
+import ./words { has_whole_words_at }
 
 // A stone that has one person, or no text at all, keeps its name.
 pub fn of_stone(take stone: Stone) -> List<Stone> {

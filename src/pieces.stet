@@ -1,7 +1,7 @@
 // The pieces that phrases are made of, such as WM, 27TH and " OF MARCH". There are far fewer of
 // them than there are phrases, so every one can be aligned with every stone (bounds.stet).
 import ./byte_lanes { Codes, most_symbols, width }
-import ./profile
+import ./alphabet
 
 // Each piece, and each set of pieces, is a node that has a gain on a given stone.
 pub type Node = u32
@@ -79,7 +79,7 @@ pub fn Collector.finish(take self) -> Pieces {
     for members in pieces.chunks(width) {
       var codes = List.filled(members[0].key.size, [padding; width])
       for lane, piece in members {
-        for at, byte in piece.key.bytes { codes[at][lane] = profile.code(byte) }
+        for at, byte in piece.key.bytes { codes[at][lane] = alphabet.code(byte) }
       }
 
       panels.push(Panel { lead, nodes: members.map(piece => piece.value), codes })

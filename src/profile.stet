@@ -2,8 +2,9 @@
 // cells, each with room for one symbol, and there's a seam before, between and after them.
 import masks
 import ./ages
-import ./alphabet { Symbol }
+import ./alphabet { Symbol, code }
 import ./inscription { Mark, Reading }
+import ./look_alikes
 import ./relatives
 import ./wordings { Cost, Role }
 
@@ -12,10 +13,6 @@ pub const letter_points = 8
 
 // What it costs to have a wrong letter, or one too many or too few.
 pub const mistake_cost = 12
-
-// Symbols that weather alike, such as an E that loses its foot and becomes an F.
-const look_alike_groups =
-  "CGOQ0 DO EF EL FP BPR IJLT1 IY HN MN UV VW VY KR KX S5 B8 Z2 0689 358 56 17 14"
 
 pub type Fit = i8 where -24 <= it <= letter_points
 
@@ -39,8 +36,6 @@ pub fn Seam.bars(self, role: Role) -> Bool {
 }
 
 pub data Profile { cells: List<Cell>, seams: List<Seam> } where seams.size == cells.size + 1
-
-pub fn code(symbol: Symbol) -> u8 { symbol - ' ' }
 
 pub fn Cell.fit(self, symbol: Symbol) -> Int { @fits[Int(code(symbol))] }
 
@@ -96,24 +91,13 @@ fn add_cells(edit cells: List<Cell>, reading: Reading, mark: Size) {
   }
 }
 
-// For each symbol's code, a bit for the code of each symbol that's in a group with it.
-const look_alikes: List<u64> = List.filled_by(64, own => {
-  var bits: u64 = 0
-  for group in look_alike_groups.words() {
-    if not group.bytes.any(byte => code(byte) == own) { continue }
-    for byte in group.bytes { bits |= u64(1) << code(byte) }
-  }
-
-  bits
-})
-
 const clear_fits: List<[Fit; 64]> =
   List.filled_by(64, own => { fits_of([Symbol.of(own + ' ') else ' '], letter_points, 0) })
 
 fn fits_of(choices: [Symbol], if_same: Fit, if_alike: Fit) -> [Fit; 64] {
   var fits: [Fit; 64] = [-mistake_cost; 64]
   for choice in choices {
-    var alike = look_alikes[Int(code(choice))]
+    var alike = look_alikes.of(choice)
     while alike != 0 {
       fits[masks.first_set_bit(alike)] = if_alike
       alike = masks.clear_first_set_bit(alike)
@@ -122,37 +106,6 @@ fn fits_of(choices: [Symbol], if_same: Fit, if_alike: Fit) -> [Fit; 64] {
 
   for choice in choices { fits[Int(code(choice))] = if_same }
   fits
-}
-
-// Whether a symbol is one of these, or could have weathered into one.
-pub fn can_be_read_as(symbol: Symbol, choices: [Symbol]) -> Bool {
-  choices.any(choice => is_alike(symbol, choice))
-}
-
-fn is_alike(symbol: Symbol, seen: Symbol) -> Bool {
-  seen == symbol or (look_alikes[Int(code(seen))] >> code(symbol)) & 1 == 1
-}
-
-// Whether these letters could have weathered into this word. A gap may be any number of them.
-pub fn could_be_read_as(letters: [u8], word: [Mark]) -> Bool {
-  mark = word.first() else return letters.is_empty()
-  if mark.is_gap() and could_be_read_as(letters, word[1..]) { return true }
-
-  letter = Symbol(letters.first() else return false)
-  match mark.reading {
-    :gap(_, _) | :open_gap => could_be_read_as(letters[1..], word)
-    :clear(seen) => is_alike(letter, seen) and could_be_read_as(letters[1..], word[1..])
-    :doubtful(choices) =>
-      can_be_read_as(letter, choices) and could_be_read_as(letters[1..], word[1..])
-  }
-}
-
-// The same, where half of what was read is right. Otherwise the O[4]LO[3] of OUR BELOVED would be
-// CHILD.
-pub fn resembles(word: [Mark], letters: Str) -> Bool {
-  could_be_read_as(letters, word)
-    and 2 * word.count(mark => letters.bytes.any(letter => mark.shows(letter)))
-      >= word.count(mark => mark.is_letter())
 }
 
 // A gap's width is rough, so it's cheap to put more letters in it than were counted.

@@ -1,9 +1,9 @@
 // Finds words such as WIFE OF and ERECTED BY, after which a name isn't the owner's.
 import ./dates
-import ./inscription { Mark, could_be, has_clear_words_at, has_whole_words_at, outline }
+import ./inscription { Mark, outline }
 import ./ordinals
-import ./profile { could_be_read_as, resembles }
 import ./wordings
+import ./words { could_be, could_have_been, has_clear_words_at, has_whole_words_at, resembles }
 
 // These may stand between a given name and its surname, as in MARY WIFE OF JOHN SMITH.
 const close_kin =
@@ -75,13 +75,13 @@ pub fn marks_about_relatives(marks: [Mark]) -> List<Bool> {
 
 fn begins_clear_relation(marks: [Mark]) -> Bool {
   end = marks.find_where(mark => mark.is_space()) else return false
-  ["OF", "IN LAW OF", "INLAW OF"].any(words => has_whole_words_at(marks, end + 1, words))
+  ["OF", "IN LAW OF", "INLAW OF"].any(link => has_whole_words_at(marks, end + 1, link))
     and outline(marks[..end]) != "STEP"
     and is_kinship(outline(marks[..end]))
 }
 
 fn begins_opening(marks: [Mark], at: Size) -> Bool {
-  wordings.openings.any(words => has_clear_words_at(marks, at, words))
+  wordings.openings.any(opening => has_clear_words_at(marks, at, opening))
 }
 
 // Where each WIFE OF or the like begins, worn or clear.
@@ -140,8 +140,8 @@ fn in_law_ends(marks: [Mark], end: Size) -> List<Size> {
   rest = marks[first..].first_items(most_marks)
   var ends = List<Size>()
   for at in 0..rest.size {
-    if not " INLAW".bytes.any(letter => could_be_read_as([letter], rest[at..=at])) { break }
-    if first + at >= end and in_law.any(letters => could_be_read_as(letters, rest[..=at])) {
+    if not " INLAW".bytes.any(letter => could_have_been(rest[at..=at], [letter])) { break }
+    if first + at >= end and in_law.any(letters => could_have_been(rest[..=at], letters)) {
       ends.push(first + at + 1)
     }
   }

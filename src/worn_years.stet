@@ -1,9 +1,10 @@
 // Finds a worn word that looks like a Roman year, but can't be one of the entry's. This doesn't use
 // the alignment, which knows only one spelling of a year, and may fit MDCCC[2] to MDCCXCIX.
 import ./dates { ClearDate }
-import ./inscription { Mark, could_be, outline }
+import ./inscription { Mark, outline }
 import ./register { Life }
 import ./roman
+import ./words { could_be }
 
 // Every spelling that begins with MDC, even a longer one such as MDCCCCXXXXIIII, with its year.
 const spellings: Map<Text, Int> = all_spellings()

@@ -3,7 +3,7 @@ import ./dates
 import ./inscription { Mark, outline }
 import ./months
 import ./register { Life }
-import ./words { could_be, resembles }
+import ./words { Cut, could_be, find_words, possible_ends, resembles }
 
 // A length is in twelfths of a day, so that a month's is whole. Wear is never taken to hide more
 // than the usual number of digits, or the 1[1] of a baby's 11 months could be 132.
@@ -25,20 +25,16 @@ pub fn Count.covers(self, at: Size) -> Bool { @first <= at < @end }
 
 pub fn counts(marks: [Mark]) -> List<Count> {
   var found = List<Count>()
-  for at in 1..marks.size {
-    if not is_in_word(marks[at]) or is_in_word(marks[at - 1]) { continue }
-
-    end = at - Int(marks[at - 1].is_space())
+  for word in find_words(marks, :at_gap) {
+    end = word.first - Int(marks.get(word.first - 1)?.is_space() == true)
     first = number_start(marks[..end]) else continue
-    word = marks[at..][..marks[at..].find_where(mark => not is_in_word(mark)) else marks.size - at]
-    unit = unit_of(marks[..first], outline(word), marks[at + word.size..]) else continue
-    found.push(Count { first, end, unit, word_end: at + word.size })
+    letters = outline(marks[word.first..word.end])
+    unit = unit_of(marks[..first], letters, marks[word.end..]) else continue
+    found.push(Count { first, end, unit, word_end: word.end })
   }
 
   found
 }
-
-fn is_in_word(mark: Mark) -> Bool { mark.is_letter() and not mark.may_be_digit() }
 
 // Where the number that ends these marks begins. It may begin or end in a gap, and run on through
 // one that has no room for a word.
@@ -79,18 +75,12 @@ pub fn may_begin_with_unit(marks: [Mark]) -> Bool {
   first = marks.find_where(mark => not mark.is_space()) else return false
   is_lost = marks[first..] is [gap, space, ..] and gap.is_gap() and space.is_space()
   rest = marks[first + if is_lost and not holds_years(marks[first]) { 2 } else { 0 }..]
-  for at, mark in rest.first_items(2 * "MONTHS".size + 1) {
-    if mark.is_space() or (at == 0 and holds_years(mark)) { break }
+  if rest.first() is some(mark) and holds_years(mark) { return false }
 
-    word = rest[..=at]
-    may_end = mark.is_gap() or rest.get(at + 1).map(is_in_word) != true
-    has_enough_letters = word.count(own => not own.is_worn()) >= 3
-    if may_end and has_enough_letters and may_be_unit(word) and not may_be_years(word) {
-      return true
-    }
-  }
-
-  false
+  possible_ends(rest, 0, "MONTHS".size).any(end => {
+    may_end = rest[end - 1].is_gap() or end == rest.size or Cut.at_gap.ends_word(rest[end])
+    may_end and may_be_unit(rest[..end]) and not may_be_years(rest[..end])
+  })
 }
 
 fn may_be_unit(word: [Mark]) -> Bool {
@@ -132,7 +122,7 @@ fn first_run(marks: [Mark], found: [Count]) -> [Count] {
 }
 
 fn words_of(marks: [Mark]) -> List<[Mark]> {
-  marks.split_where(mark => mark.is_space()).filter(word => not word.is_empty())
+  find_words(marks, :at_space).map(word => marks[word.first..word.end])
 }
 
 // Whether an age in years leads up to this count, as 61 YEARS AND or AGED 61 does. With no YEARS,

@@ -3,12 +3,12 @@
 import ./ages
 import ./align { Alignment, Step }
 import ./dates { ClearDate }
-import ./inscription { Mark, outline }
+import ./inscription { Mark, Stretch, outline }
 import ./profile { Profile }
 import ./register { Entry, Life, Register }
 import ./relatives { Credit }
 import ./wordings { Role, Wordings }
-import ./words { has_clear_words_at }
+import ./words { first_word, has_clear_words_at }
 import ./worn_years
 
 pub table Doubt | reason: Str {
@@ -155,8 +155,7 @@ fn clear_word_after(marks: [Mark], steps: [[Step]], given: Stretch) -> Text? {
   if steps[given.end - 1].last()?.role() != :given { return none }
   if not (try marks.get(given.end)).is_space() { return none }
 
-  rest = marks[given.end + 1..]
-  word = rest[..rest.find_where(mark => mark.is_space()) else rest.size]
+  word = first_word(marks[given.end + 1..], :at_space)
   if word.any(mark => mark.is_worn()) { none } else { outline(word) }
 }
 
@@ -185,9 +184,7 @@ fn is_given_name(word: Str, register: Register) -> Bool {
   word.size > 1 and register.first_names.has(word)
 }
 
-// The marks that a phrase touches, from `first` up to `end`.
-data Stretch { first: Size, end: Size }
-
+// The marks that a phrase touches.
 fn stretch_of(steps: [[Step]], role: Role) -> Stretch? {
   first = try steps.find_where(of_mark => of_mark.any(step => step.role() == role))
   last = try steps.find_last_where(of_mark => of_mark.any(step => step.role() == role))

@@ -22,6 +22,9 @@ pub type Joint = plain | stop | slash
 
 pub data Mark { reading: Reading, place: Place, joint: Joint = :plain }
 
+// The marks from `first` up to `end`.
+pub data Stretch { first: Size, end: Size }
+
 // One stone's lines, from its == onward. It's kept like this until it's needed, since its marks
 // take far more room.
 pub data Transcript { first_line: Int, lines: List<Str> }

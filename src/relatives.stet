@@ -3,7 +3,10 @@ import ./dates
 import ./inscription { Mark, outline }
 import ./ordinals
 import ./wordings
-import ./words { could_be, could_have_been, has_clear_words_at, has_whole_words_at, resembles }
+import ./words {
+  could_be, could_have_been, first_word, has_clear_words_at, has_whole_words_at, most_marks,
+  past_space, possible_ends, resembles,
+}
 
 // These may stand between a given name and its surname, as in MARY WIFE OF JOHN SMITH.
 const close_kin =
@@ -17,14 +20,11 @@ const other_kin = "SPOUSE SONS DAUGHTERS DAUR CHILDREN GRANDSON GRANDDAUGHTER NI
 const kinships: List<Text> =
   "{close_kin} {linked_kin} {other_kin}".words().list().flat_map(word => ["{word}", "STEP{word}"])
 
+const longest_kinship = kinships.max_by(word => word.size)?.size else 0
+
 const in_law: List<Text> = [" IN LAW", " INLAW", "INLAW"]
 const kin_links = "OF TO UNTO"
 const erected = "ERECTED"
-
-const least_clear_letters = 3
-
-// Gaps that touch are one mark, so no word here has more than a gap on each side of each letter.
-const most_marks = 2 * (kinships.max_by(word => word.size)?.size else 0) + 1
 
 // STEP by itself is the start of one, as in STEP-SON.
 pub fn is_kinship(word: Str) -> Bool {
@@ -74,10 +74,10 @@ pub fn marks_about_relatives(marks: [Mark]) -> List<Bool> {
 }
 
 fn begins_clear_relation(marks: [Mark]) -> Bool {
-  end = marks.find_where(mark => mark.is_space()) else return false
-  ["OF", "IN LAW OF", "INLAW OF"].any(link => has_whole_words_at(marks, end + 1, link))
-    and outline(marks[..end]) != "STEP"
-    and is_kinship(outline(marks[..end]))
+  word = first_word(marks, :at_space)
+  ["OF", "IN LAW OF", "INLAW OF"].any(link => has_whole_words_at(marks, word.size + 1, link))
+    and outline(word) != "STEP"
+    and is_kinship(outline(word))
 }
 
 fn begins_opening(marks: [Mark], at: Size) -> Bool {
@@ -116,17 +116,12 @@ pub fn relates_only_to_the_above(marks: [Mark]) -> Bool {
 // Where WIFE OF or the like may end, if it begins at this mark. A gap may hide a space, so it may
 // begin or end at one. A clear IN LAW is a kinship, however little is left before it.
 fn relation_ends(marks: [Mark], first: Size) -> List<Size> {
-  var ends = List<Size>()
-  if first > 0 and marks[first - 1].is_letter() { return ends }
   if has_clear_words_at(marks, first, "IN LAW") { return link_ends(marks, first + "IN LAW".size) }
 
-  for end in first + 1..min(marks.size, first + most_marks + 1) {
-    if marks[end - 1].is_space() { break }
-
-    word = marks[first..end]
-    if not has_enough_letters(word) { continue }
+  var ends = List<Size>()
+  for end in possible_ends(marks, first, longest_kinship) {
     found = link_ends(marks, end) + in_law_ends(marks, end).flat_map(at => link_ends(marks, at))
-    if not found.is_empty() and kinships.any(kinship => resembles(word, kinship)) {
+    if not found.is_empty() and kinships.any(kinship => resembles(marks[first..end], kinship)) {
       ends.extend(found)
     }
   }
@@ -137,7 +132,7 @@ fn relation_ends(marks: [Mark], first: Size) -> List<Size> {
 // Where IN LAW may end, after a kinship that ends here. A gap may hold some of both.
 fn in_law_ends(marks: [Mark], end: Size) -> List<Size> {
   first = end - Int(marks[end - 1].is_gap())
-  rest = marks[first..].first_items(most_marks)
+  rest = marks[first..].first_items(most_marks(" IN LAW".size))
   var ends = List<Size>()
   for at in 0..rest.size {
     if not " INLAW".bytes.any(letter => could_have_been(rest[at..=at], [letter])) { break }
@@ -157,13 +152,12 @@ fn link_ends(marks: [Mark], end: Size) -> List<Size> {
   if next.is_letter() and not marks[end - 1].is_gap() { return ends }
 
   first = if next.is_letter() { end - 1 } else { past_space(marks, end) }
-  word =
-    marks[first..][..marks[first..].find_where(mark => mark.is_space()) else marks.size - first]
+  word = first_word(marks[first..], :at_space)
   if not next.is_letter() and kin_links.words().any(link => could_be_link(word, link)) {
     ends.push(first + word.size)
   }
 
-  for at, mark in word.first_items("?O?F?".size) {
+  for at, mark in word.first_items(most_marks("OF".size)) {
     link = word[..=at]
     may_end = mark.is_gap() or link.size == word.size
     if may_end and link.any(own => own.is_letter()) and could_be_link(link, "OF") {
@@ -180,8 +174,6 @@ fn could_be_link(word: [Mark], link: Str) -> Bool {
   could_be(word, link)
     or (word.count(mark => mark.is_letter()) == link.size and resembles(word, link))
 }
-
-fn past_space(marks: [Mark], at: Size) -> Size { at + Int(marks.get(at)?.is_space() == true) }
 
 // Whether the name between these marks is that of whoever erected the stone. `start` is where an
 // opening ends, which may be before BY, as in ERECTED IN MEMORY OF ANN BY JOHN SMITH.
@@ -250,23 +242,10 @@ fn has_word(marks: [Mark], letters: Str, is_wanted: fn(Size) -> Bool) -> Bool {
 }
 
 fn has_word_at(marks: [Mark], first: Size, letters: Str, is_wanted: fn(Size) -> Bool) -> Bool {
-  if first > 0 and marks[first - 1].is_letter() { return false }
-  for end in first + 1..min(marks.size, first + most_marks + 1) {
-    if marks[end - 1].is_space() { break }
-    word = marks[first..end]
-    if is_wanted(end) and has_enough_letters(word) and could_be(word, letters) { return true }
-  }
-
-  false
-}
-
-fn has_enough_letters(word: [Mark]) -> Bool {
-  word.count(mark => not mark.is_worn()) >= least_clear_letters
+  possible_ends(marks, first, letters.size)
+    .any(end => end < marks.size and is_wanted(end) and could_be(marks[first..end], letters))
 }
 
 fn begins_with_by(marks: [Mark]) -> Bool {
-  if marks[0].is_letter() { return false }
-
-  rest = if marks[0].is_space() { marks[1..] } else { marks }
-  could_be(rest[..rest.find_where(mark => mark.is_space()) else rest.size], "BY")
+  not marks[0].is_letter() and could_be(first_word(marks[past_space(marks, 0)..], :at_space), "BY")
 }

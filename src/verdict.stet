@@ -4,11 +4,11 @@ import ./conflicts { contradicts }
 import ./dates { ClearDate }
 import ./doubts { Doubt }
 import ./family_surnames { FamilySurnames }
-import ./inscription { Mark }
+import ./inscription { Mark, Stretch }
 import ./profile { letter_points, mistake_cost }
 import ./register { Life, Register }
 import ./stone_dates { StoneDates }
-import ./worn_months { Word, is_misfit }
+import ./worn_months { is_misfit }
 
 // Entries within this many points of the best are its rivals. One slip of a volunteer's could
 // make up that much.
@@ -27,7 +27,13 @@ pub data Candidate {
   understood_from: Int? = none,  // The person who gave the family surname, if it's left out.
 }
 
-pub type Verdict = nobody | rivals | contradicted | doubtful(Doubt) | worn_month(Word) | confident
+pub type Verdict =
+  | nobody
+  | rivals
+  | contradicted
+  | doubtful(Doubt)
+  | worn_month(Stretch)
+  | confident
 
 pub data Finding { verdict: Verdict, candidates: List<Candidate> }
 

@@ -1,6 +1,67 @@
-// Says what a word on a stone could be.
+// Says where a word on a stone begins and ends, and what it could be.
 import ./alphabet { Symbol }
-import ./inscription { Mark }
+import ./inscription { Mark, Stretch }
+
+// A worn word needs this many to be told from others.
+const least_clear_letters = 3
+
+// What ends a word. A space always does.
+pub type Cut =
+  | at_space  // Nothing else does, so 9TH and C?LE are words.
+  | at_digit  // So does a digit, even if it's doubtful which, as around the month in 14?PRIL1843.
+  | at_gap    // So does a gap, and whatever may be a digit, as before the unit in 1[1]MONTHS.
+
+pub fn Cut.ends_word(self, mark: Mark) -> Bool {
+  mark.is_space() or match self {
+    :at_space => false
+    :at_digit => mark.is_digit()
+    :at_gap => mark.is_gap() or mark.may_be_digit()
+  }
+}
+
+pub fn find_words(marks: [Mark], cut: Cut) -> List<Stretch> {
+  var found = List<Stretch>(), first: Size = 0
+  while first < marks.size {
+    end = first + first_word(marks[first..], cut).size
+    if end > first { found.push(Stretch { first, end }) }
+    first = end + 1
+  }
+
+  found
+}
+
+// This is empty unless the marks begin with a word.
+pub fn first_word(marks: [Mark], cut: Cut) -> [Mark] {
+  marks[..marks.find_where(mark => cut.ends_word(mark)) else marks.size]
+}
+
+// A gap may hide a space, so there's no one way to cut out a worn word. This gives each place where
+// one that begins at `first` could end, with enough letters and at most `longest`. It's for the
+// caller to say whether what follows leaves room for a space.
+pub fn possible_ends(marks: [Mark], first: Size, longest: Size) -> List<Size> {
+  var ends = List<Size>()
+  if follows_letter(marks, first) { return ends }
+
+  word = first_word(marks[first..].first_items(most_marks(longest)), :at_space)
+  for size in least_clear_letters..=word.size {
+    if has_enough_letters(word[..size]) { ends.push(first + size) }
+  }
+
+  ends
+}
+
+// Gaps that touch are one mark, so a word has at most a gap on each side of each letter.
+pub fn most_marks(letter_count: Size) -> Size { 2 * letter_count + 1 }
+
+pub fn has_enough_letters(word: [Mark]) -> Bool {
+  word.count(mark => not mark.is_worn()) >= least_clear_letters
+}
+
+// No word can begin here if so.
+pub fn follows_letter(marks: [Mark], at: Size) -> Bool { marks.get(at - 1)?.is_letter() == true }
+
+// Steps over the space at this mark, if it is one.
+pub fn past_space(marks: [Mark], at: Size) -> Size { at + Int(marks.get(at)?.is_space() == true) }
 
 // Whether this phrase was clearly read from this mark on, with no other letter joined to it.
 pub fn has_clear_words_at(marks: [Mark], at: Size, phrase: Str) -> Bool {
@@ -8,7 +69,7 @@ pub fn has_clear_words_at(marks: [Mark], at: Size, phrase: Str) -> Bool {
     and (every k in 0..phrase.size {
       marks[at + k].reading is :clear(symbol) and symbol == phrase[k]
     })
-    and marks.get(at - 1)?.is_letter() != true
+    and not follows_letter(marks, at)
     and marks.get(at + phrase.size)?.is_letter() != true
 }
 

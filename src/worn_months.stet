@@ -2,33 +2,17 @@
 import ./align { Alignment }
 import ./conflicts { contradicts }
 import ./dates { ClearDate }
-import ./inscription { Mark }
+import ./inscription { Mark, Stretch }
 import ./months
 import ./register { Life }
+import ./words { find_words, has_enough_letters }
 
-const least_clear_letters = 3
+// The words that might be months.
+pub fn words(marks: [Mark]) -> List<Stretch> { find_words(marks, :at_digit) }
 
-// The marks from `first` up to `end`, which are letters and gaps.
-pub data Word { first: Size, end: Size }
-
-pub fn words(marks: [Mark]) -> List<Word> {
-  var found = List<Word>()
-  for at, mark in marks {
-    if mark.is_space() or mark.is_digit() { continue }
-    if edit found.last() is some(last) and last.end == at {
-      last.end = at + 1
-    } else {
-      found.push(Word { first: at, end: at + 1 })
-    }
-  }
-
-  found
-}
-
-pub fn is_misfit(marks: [Mark], word: Word, life: Life, alignment: Alignment) -> Bool {
+pub fn is_misfit(marks: [Mark], word: Stretch, life: Life, alignment: Alignment) -> Bool {
   letters = marks[word.first..word.end]
-  clear_count = letters.count(mark => not mark.is_worn())
-  if clear_count < least_clear_letters or clear_count == letters.size { return false }
+  if not has_enough_letters(letters) or not letters.any(mark => mark.is_worn()) { return false }
   if is_in_name(marks, word, alignment) { return false }
 
   possible = months.that_fit(letters)
@@ -39,7 +23,7 @@ pub fn is_misfit(marks: [Mark], word: Word, life: Life, alignment: Alignment) ->
 }
 
 // Only the letters decide, since a gap may hold both the end of a name and what follows it.
-fn is_in_name(marks: [Mark], word: Word, alignment: Alignment) -> Bool {
+fn is_in_name(marks: [Mark], word: Stretch, alignment: Alignment) -> Bool {
   for at in word.first..word.end {
     is_named = alignment.at(at).any(step => step.role() is some(:given | :surname))
     if not marks[at].is_gap() and not is_named { return false }
@@ -49,7 +33,7 @@ fn is_in_name(marks: [Mark], word: Word, alignment: Alignment) -> Bool {
 }
 
 // The date that the word would be part of, if it were clearly read as this month.
-fn date_with(marks: [Mark], word: Word, month: Int, alignment: Alignment) -> ClearDate? {
+fn date_with(marks: [Mark], word: Stretch, month: Int, alignment: Alignment) -> ClearDate? {
   name = months.name(month).map(letter => Mark { ..marks[word.first], reading: :clear(letter) })
 
   // If a surname such as March were taken for a later date, this one would be taken for the birth.

@@ -4,7 +4,7 @@ import ./dates { ClearDate }
 import ./inscription { Mark, outline }
 import ./register { Life }
 import ./roman
-import ./words { could_be }
+import ./words { Cut, could_be, follows_letter }
 
 // Every spelling that begins with MDC, even a longer one such as MDCCCCXXXXIIII, with its year.
 const spellings: Map<Text, Int> = all_spellings()
@@ -28,7 +28,7 @@ fn all_spellings() -> Map<Text, Int> {
 
 pub fn has_misfit(marks: [Mark], clear_dates: [ClearDate], life: Life) -> Bool {
   for first, mark in marks {
-    if mark.reading is not :clear('M') or (first > 0 and marks[first - 1].is_letter()) { continue }
+    if mark.reading is not :clear('M') or follows_letter(marks, first) { continue }
     if clear_dates.any(date => date.first <= first < date.end) { continue }
 
     years = years_that_fit(marks[first..])
@@ -47,7 +47,7 @@ fn years_that_fit(marks: [Mark]) -> List<Int> {
   var word = List<Mark>(), years = List<Int>()
   for at, mark in marks {
     if mark.joint == :stop or (mark.is_gap() and word.last()?.is_gap() == true) { continue }
-    if mark.is_space() or mark.is_digit() or word.size == most_marks { break }
+    if Cut.at_digit.ends_word(mark) or word.size == most_marks { break }
     word.push(mark)
     if not "MDC".starts_with(outline(word.first_items(3))) { break }
 

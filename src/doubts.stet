@@ -3,10 +3,11 @@
 import ./ages
 import ./align { Alignment, Step }
 import ./dates { ClearDate }
+import ./erectors { Credit }
 import ./inscription { Mark, Stretch, outline }
 import ./profile { Profile }
 import ./register { Entry, Life, Register }
-import ./relatives { Credit }
+import ./relatives
 import ./wordings { Role, Wordings }
 import ./words { first_word, has_clear_words_at }
 import ./worn_years
@@ -58,7 +59,7 @@ pub fn find(
   start = min(after_opening(marks, steps), given.first)
   if relatives.has_relation(marks[start..given.first]) { return :relative }
   if is_opening_forced(steps) and relatives.ends_with_relation(marks[..start]) { return :relative }
-  if relatives.is_erector(marks[..given.first], start, marks[surname.end..]) { return :relative }
+  if erectors.is_erector(marks[..given.first], start, marks[surname.end..]) { return :relative }
 
   // One letter doesn't make the owner a namesake of the relative in A SON OF ALFRED SMITH.
   if count_read(marks, steps, given) == 1 and is_named_as_relative(marks, entry) {

@@ -1,11 +1,11 @@
 // Matches the people on one stone, and settles what depends on more than one of them.
 import ./catalog { Catalog }
 import ./doubts
+import ./erectors { Credit }
 import ./family_surnames { FamilySurnames }
 import ./inscription { Mark, Stone }
 import ./profile { Profile }
 import ./register { Register }
-import ./relatives { Credit }
 import ./scorer { Inquiry }
 import ./search { Searcher }
 import ./stone_dates { StoneDates }

@@ -1,11 +1,10 @@
-// Finds words such as WIFE OF and ERECTED BY, after which a name isn't the owner's.
+// Finds words such as WIFE OF, after which a name isn't the owner's.
 import ./dates
 import ./inscription { Mark, outline }
 import ./ordinals
-import ./wordings
 import ./words {
-  could_be, could_have_been, first_word, has_clear_words_at, has_whole_words_at, most_marks,
-  past_space, possible_ends, resembles,
+  begins_opening, could_be, could_have_been, first_word, has_clear_words_at, has_whole_words_at,
+  most_marks, past_space, possible_ends, resembles,
 }
 
 // These may stand between a given name and its surname, as in MARY WIFE OF JOHN SMITH.
@@ -24,7 +23,6 @@ const longest_kinship = kinships.max_by(word => word.size)?.size else 0
 
 const in_law: List<Text> = [" IN LAW", " INLAW", "INLAW"]
 const kin_links = "OF TO UNTO"
-const erected = "ERECTED"
 
 // STEP by itself is the start of one, as in STEP-SON.
 pub fn is_kinship(word: Str) -> Bool {
@@ -78,10 +76,6 @@ fn begins_clear_relation(marks: [Mark]) -> Bool {
   ["OF", "IN LAW OF", "INLAW OF"].any(link => has_whole_words_at(marks, word.size + 1, link))
     and outline(word) != "STEP"
     and is_kinship(outline(word))
-}
-
-fn begins_opening(marks: [Mark], at: Size) -> Bool {
-  wordings.openings.any(opening => has_clear_words_at(marks, at, opening))
 }
 
 // Where each WIFE OF or the like begins, worn or clear.
@@ -173,79 +167,4 @@ fn link_ends(marks: [Mark], end: Size) -> List<Size> {
 fn could_be_link(word: [Mark], link: Str) -> Bool {
   could_be(word, link)
     or (word.count(mark => mark.is_letter()) == link.size and resembles(word, link))
-}
-
-// Whether the name between these marks is that of whoever erected the stone. `start` is where an
-// opening ends, which may be before BY, as in ERECTED IN MEMORY OF ANN BY JOHN SMITH.
-pub fn is_erector(before: [Mark], start: Size, after: [Mark]) -> Bool {
-  rest = before[start..]
-  has_word(rest, erected, end => may_be_by(rest, end))
-    or has_later_by(before, start)
-    or outline(after).starts_with(" ERECTED THIS")
-}
-
-// Whether the text so far is saying who erected the stone, or has said ERECTED and is yet to.
-pub type Credit = closed | awaits_by | open
-
-// `opening_end` is where an alignment ends an opening, which may be worn, or else it's 0.
-pub fn Credit.after(self, marks: [Mark], opening_end: Size) -> Credit {
-  var credit = self
-  for at in 0..marks.size {
-    if has_word_at(marks, at, erected, end => may_be_by(marks, end)) {
-      credit = :open
-    } else if has_clear_words_at(marks, at, erected) or has_word_at(marks, at, erected, _ => true) {
-      credit = :awaits_by
-    } else if credit == :awaits_by and has_clear_words_at(marks, at, "BY") {
-      credit = :open
-    } else if credit == :open and (at + 1 == opening_end or begins_opening(marks, at)) {
-      credit = :closed
-    }
-  }
-
-  credit
-}
-
-// What's left of it as the next person's text begins. It runs on into ALSO JOHN SMITH, but not into
-// ALSO JOHN SMITH DIED 1843.
-pub fn Credit.carried_into(self, marks: [Mark]) -> Credit {
-  if self == :closed or not has_whole_words_at(marks, 0, "ALSO") { return :closed }
-  if self == :awaits_by or has_clear_words_at(marks, 0, "ALSO BY") { return self }
-  if marks.any(mark => mark.is_digit()) or dates.leads_to_death(marks) { :closed } else { :open }
-}
-
-// A gap at the end of ERECTED may have taken some of BY too.
-fn may_be_by(marks: [Mark], end: Size) -> Bool {
-  begins_with_by(marks[end..]) or (marks[end - 1].is_gap() and begins_with_by(marks[end - 1..]))
-}
-
-// Whether the first clear BY after an ERECTED comes at `start` or later.
-fn has_later_by(marks: [Mark], start: Size) -> Bool {
-  var from: Size = 0
-  for at in 1..marks.size - 2 {
-    if marks[at - 1].is_letter() or marks[at + 2].is_letter() { continue }
-    if outline(marks[at..at + 2]) != "BY" { continue }
-    if at >= start and has_word(marks[from..=at], erected, _ => true) { return true }
-    from = at
-  }
-
-  false
-}
-
-// Whether the marks could have this word, at a place where its end is wanted. A gap may
-// hide a space, so a word may begin or end at one.
-fn has_word(marks: [Mark], letters: Str, is_wanted: fn(Size) -> Bool) -> Bool {
-  for first in 0..marks.size {
-    if has_word_at(marks, first, letters, is_wanted) { return true }
-  }
-
-  false
-}
-
-fn has_word_at(marks: [Mark], first: Size, letters: Str, is_wanted: fn(Size) -> Bool) -> Bool {
-  possible_ends(marks, first, letters.size)
-    .any(end => end < marks.size and is_wanted(end) and could_be(marks[first..end], letters))
-}
-
-fn begins_with_by(marks: [Mark]) -> Bool {
-  not marks[0].is_letter() and could_be(first_word(marks[past_space(marks, 0)..], :at_space), "BY")
 }

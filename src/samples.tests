@@ -5,7 +5,7 @@ import ./family_surnames { FamilySurnames, no_family }
 import ./inscription { Mark }
 import ./register { Entry, Register }
 import ./search { Searcher }
-import ./verdict { Finding, Margin }
+import ./verdict { Finding, Margin, Verdict }
 import ./wordings { Phrase, Role, Wordings }
 
 // Takes rows with the columns given, surname, born, died and age.
@@ -27,6 +27,21 @@ pub fn finding(
 ) -> Finding {
   var searcher = Searcher.new()
   searcher.finding(Catalog.of(register), marks, family, margin, register.rows.size)
+}
+
+pub fn finding_on(
+  transcription: Str,
+  rows: [Str],
+  margin: Margin = verdict.usual_margin,
+  family_bits: u8 = 0,
+) -> Finding {
+  register = register_of(rows)
+  finding(marks(transcription), register, margin, family_of(register, family_bits))
+}
+
+// The verdict if this is the register's only row.
+pub fn verdict_on(transcription: Str, row: Str = "John,Pemberton,,1843,") -> Verdict {
+  finding_on(transcription, [row]).verdict
 }
 
 // Bit i says whether the register's surname i is the family's.
@@ -142,6 +157,17 @@ pub table Opening | text: Str {
   other           | "OUR DEAR"
   wife            | "JOAN WIFE OF"
   son             | "J SON OF MARY ANN TO THE MEMORY OF"
+}
+
+// What may stand before the name of someone who isn't the owner.
+pub table Title | text: Str {
+  nothing       | ""
+  late          | "THE LATE"
+  mister        | "MR."
+  captain       | "THE ABOVE NAMED\nCAPT."
+  both          | "MARY AND"
+  ampersand     | "MARY &"
+  lost          | "[8]"
 }
 
 pub table Layout | text: Str {

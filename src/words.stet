@@ -1,6 +1,7 @@
 // Says where a word on a stone begins and ends, and what it could be.
 import ./alphabet { Symbol }
 import ./inscription { Mark, Stretch }
+import ./wordings
 
 // A worn word needs this many to be told from others.
 const least_clear_letters = 3
@@ -78,6 +79,10 @@ pub fn has_whole_words_at(marks: [Mark], at: Size, phrase: Str) -> Bool {
   has_clear_words_at(marks, at, phrase)
     and marks.get(at - 1)?.is_gap() != true
     and marks.get(at + phrase.size)?.is_gap() != true
+}
+
+pub fn begins_opening(marks: [Mark], at: Size) -> Bool {
+  wordings.openings.any(opening => has_clear_words_at(marks, at, opening))
 }
 
 // Whether a word could have had these letters, if all that was read of it is right.

@@ -48,7 +48,8 @@ pub fn find(
 
   // MARY ANN SMITH isn't Mary Jane Smith, but MARY WIFE OF JOHN SMITH may be.
   between = marks[min(given.end, surname.first)..surname.first]
-  if outline(between).bytes.any(byte => byte.is_letter()) and not relatives.has_close_kin(between) {
+  if outline(between).bytes.any(byte => byte.is_letter())
+      and not relatives.may_share_surname(between) {
     return :name_differs
   }
 

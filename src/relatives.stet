@@ -7,17 +7,24 @@ import ./words {
   most_marks, past_space, possible_ends, resembles,
 }
 
-// These may stand between a given name and its surname, as in MARY WIFE OF JOHN SMITH.
-const close_kin =
+// The kinships come in three kinds, by whether they let the surname after them be the owner's.
+// These always do, as in ANN HIS SISTER MARSH and ANN SISTER OF PETER MARSH.
+const always_share_surname =
   "WIFE HUSBAND WIDOW RELICT CONSORT SON DAUGHTER DAU CHILD MOTHER FATHER SISTER BROTHER"
 
-// So may these, and any kinship with STEP or IN-LAW, but only where an OF or the like follows.
-const linked_kin = "GRANDMOTHER GRANDFATHER GRANDCHILD AUNT UNCLE COUSIN INFANT HEIR HEIRESS DAUGHR"
+// These only do with an OF or the like, as in ANN COUSIN OF PETER MARSH. So does any kinship that
+// has STEP or IN-LAW.
+const share_surname_if_linked =
+  "GRANDMOTHER GRANDFATHER GRANDCHILD AUNT UNCLE COUSIN INFANT HEIR HEIRESS DAUGHR"
 
-const other_kin = "SPOUSE SONS DAUGHTERS DAUR CHILDREN GRANDSON GRANDDAUGHTER NIECE NEPHEW"
+// These never do, so ANN NIECE OF PETER MARSH isn't a confident Ann Marsh.
+const never_share_surname =
+  "SPOUSE SONS DAUGHTERS DAUR CHILDREN GRANDSON GRANDDAUGHTER NIECE NEPHEW"
 
 const kinships: List<Text> =
-  "{close_kin} {linked_kin} {other_kin}".words().list().flat_map(word => ["{word}", "STEP{word}"])
+  "{always_share_surname} {share_surname_if_linked} {never_share_surname}".words()
+    .list()
+    .flat_map(word => ["{word}", "STEP{word}"])
 
 const longest_kinship = kinships.max_by(word => word.size)?.size else 0
 
@@ -47,12 +54,13 @@ pub fn is_ordinary(word: Str) -> Bool {
     or dates.is_age_word(word)
 }
 
-// Whether these marks may stand between a given name and its surname.
-pub fn has_close_kin(marks: [Mark]) -> Bool {
+// Whether these marks, between a given name and a surname, have a kinship that lets the two belong
+// together.
+pub fn may_share_surname(marks: [Mark]) -> Bool {
   text = outline(marks)
-  text.words().any(word => close_kin.words().has(word))
+  text.words().any(word => always_share_surname.words().has(word))
     or (has_relation(marks) and text.words().any(word => {
-      word is "LAW" | "INLAW" or (is_kinship(word) and not other_kin.words().has(word))
+      word is "LAW" | "INLAW" or (is_kinship(word) and not never_share_surname.words().has(word))
     }))
 }
 

@@ -4,6 +4,7 @@ import ./doubts
 import ./erectors { Credit }
 import ./family_surnames { FamilySurnames }
 import ./inscription { Mark, Stone }
+import ./overlay { Overlay }
 import ./profile { Profile }
 import ./register { Register }
 import ./scorer { Inquiry }
@@ -165,7 +166,7 @@ fn with_erectors_doubted(take found: List<Finding>, people: [Stone]) -> List<Fin
 
 fn opening_end(marks: [Mark], finding: Finding) -> Size {
   first = finding.candidates.first() else return 0
-  doubts.after_opening(marks, first.alignment.by_mark())
+  Overlay.of(marks, first.alignment).opening_end()
 }
 
 fn with_repeats_doubted(take found: List<Finding>) -> List<Finding> {

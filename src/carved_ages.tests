@@ -1,10 +1,8 @@
 // Carves ages in months, weeks and days, and tries them on children of every age. The words here
 // are kept apart from the program's own lists, so that a gap in those shows.
 import ./align
-import ./dates
-import ./doubts { Doubt }
 import ./profile { Profile }
-import ./samples
+import ./samples { doubt }
 import ./wordings { Wordings }
 
 table Unit | text: Str | in_a_year: F64 {
@@ -36,18 +34,10 @@ fn score(text: Str, age: Int) -> Int {
   align.score(Profile.of(samples.marks(text)), Wordings.of(samples.entry("John,Smith,,1843,{age}")))
 }
 
-// `life` has the entry's birth, death and age.
-fn doubt(text: Str, life: Str) -> Doubt? {
-  (marks, register) = (samples.marks(text), samples.register_of(["John,Smith,{life}"]))
-  entry = register.entry(0)
-  alignment = align.trace_best(Profile.of(marks), Wordings.of(entry))
-  doubts.find(marks, dates.find(marks), entry, alignment, register)
-}
-
 // Which ages up to 12, and which of these others, account for the stone's.
 fn ages_that_fit(age: Str, others: [Int] = []) -> List<Int> {
   (List.filled_by(13, years => Int(years)) + others.filter(years => years > 12)).filter(
-    years => doubt(stone(age), ",1843,{years}") is none
+    years => doubt(stone(age), "John,Smith,,1843,{years}") is none
   )
 }
 
@@ -60,7 +50,7 @@ test "an age in months, weeks or days earns nothing, and fits just the years tha
   whole_years = (F64(number) / unit.in_a_year).floor().to_int_clamped(0, 150)
   expect (age, ages_that_fit(age, [number - 1, number])) == (age, [whole_years])
   expect score(stone(age), number) == score(stone(age), 150 - number)
-  expect doubt(stone(age), ",1843,") is none
+  expect doubt(stone(age), "John,Smith,,1843,") is none
 }
 
 test "it's never taken for that many years, however it's worn" (
@@ -79,7 +69,7 @@ test "it's never taken for that many years, however it's worn" (
 
   // A lost digit may leave no number, and 2?MONTHS may well be two years.
   if number < 10 and at <= 1 { return }
-  expect (age, doubt(stone(age), ",1843,{number}")) == (age, :stray_number)
+  expect (age, doubt(stone(age), "John,Smith,,1843,{number}")) == (age, :stray_number)
 }
 
 test "nor is it if a letter has weathered alike, a gap comes between, or it has no AGED" {
@@ -91,7 +81,7 @@ test "nor is it if a letter has weathered alike, a gap comes between, or it has 
     "11 MONTHS",
     "11 MONTH OLD",
   )
-  expect doubt(stone(age), ",1843,11") == :stray_number
+  expect doubt(stone(age), "John,Smith,,1843,11") == :stray_number
 }
 
 test "a worn number fits the years that it may make" {
@@ -128,11 +118,11 @@ test "after an age in years, only the years are checked" (
   words =
     each(" YEARS AND", " YEARS &", " YRS", " YEAR,", " YE?RS A?D", " AND", " YEARS [1] MONTHS")
   age = "AGED {years}{words} {number} {unit.text}"
-  expect (age, doubt(stone(age), ",1843,{years}")) == (age, none)
-  expect (age, doubt(stone(age), ",1843,")) == (age, none)
+  expect (age, doubt(stone(age), "John,Smith,,1843,{years}")) == (age, none)
+  expect (age, doubt(stone(age), "John,Smith,,1843,")) == (age, none)
   for other in [0, Int(number)] {
     if other != years {
-      expect (age, doubt(stone(age), ",1843,{other}")) == (age, :stray_number)
+      expect (age, doubt(stone(age), "John,Smith,,1843,{other}")) == (age, :stray_number)
     }
   }
 }
@@ -145,8 +135,9 @@ test "a lost word is only taken for YEARS before months" {
 }
 
 test "a birth gives the age to within a year" {
-  fits =
-    [1843, 1842, 1841, 1840].map(born => doubt(stone("AGED 18 MONTHS"), "{born},1843,") is none)
+  fits = [1843, 1842, 1841, 1840].map(
+    born => doubt(stone("AGED 18 MONTHS"), "John,Smith,{born},1843,") is none
+  )
   expect fits == [false, true, true, false]
 }
 
@@ -164,7 +155,7 @@ test "a date isn't taken for an age in days" {
   )
 
   // An age that comes before the date earns less than the date, and is left unexplained.
-  expected = doubt("JOHN SMITH {text.replace("DAY ", "")}", ",1843-06-14,61")
-  expect doubt("JOHN SMITH {text}", ",1843-06-14,61") == expected
+  expected = doubt("JOHN SMITH {text.replace("DAY ", "")}", "John,Smith,,1843-06-14,61")
+  expect doubt("JOHN SMITH {text}", "John,Smith,,1843-06-14,61") == expected
   expect expected is none or text.starts_with("AGED")
 }

@@ -1,16 +1,12 @@
 // Carves dates in the forms that README.md lists, and checks the verdict on each. The words here
 // are kept apart from the program's own lists, so that a gap in those shows.
 import time { Day, Month }
-import ./align
 import ./conflicts
 import ./dates
-import ./doubts
 import ./inscription { Mark }
-import ./profile { Profile }
 import ./register { Date, Entry, Life, Register }
 import ./samples
 import ./verdict { Finding, Verdict }
-import ./wordings { Wordings }
 
 const month_names =
   "JANUARY FEBRUARY MARCH APRIL MAY JUNE JULY AUGUST SEPTEMBER OCTOBER NOVEMBER DECEMBER"
@@ -271,9 +267,7 @@ fn could_be(word: [Mark], month: Month) -> Bool {
 
 // A day of one digit beside a worn month may earn too little to be aligned, and is then doubted.
 fn has_stray_number(marks: [Mark], died: Date) -> Bool {
-  entry = dying(died)
-  alignment = align.trace_best(Profile.of(marks), Wordings.of(entry))
-  doubts.find(marks, dates.find(marks), entry, alignment, register_with(died)) == :stray_number
+  samples.doubt_about_first(marks, register_with(died)) == :stray_number
 }
 
 test "three clear letters of a month rule out each month that it can't be, and no other" (

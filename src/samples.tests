@@ -1,8 +1,12 @@
 // Helpers that the tests share.
+import ./align
 import ./alphabet
 import ./catalog { Catalog }
+import ./dates
+import ./doubts { Doubt }
 import ./family_surnames { FamilySurnames, no_family }
 import ./inscription { Mark }
+import ./profile { Profile }
 import ./register { Entry, Register }
 import ./search { Searcher }
 import ./verdict { Finding, Margin, Verdict }
@@ -42,6 +46,18 @@ pub fn finding_on(
 // The verdict if this is the register's only row.
 pub fn verdict_on(transcription: Str, row: Str = "John,Pemberton,,1843,") -> Verdict {
   finding_on(transcription, [row]).verdict
+}
+
+// Why the register's first entry would be doubted, if it were the only candidate.
+pub fn doubt_about_first(marks: [Mark], register: Register) -> Doubt? {
+  first = register.entry(0)
+  alignment = align.trace_best(Profile.of(marks), Wordings.of(first))
+  doubts.find(marks, dates.find(marks), first, alignment, register)
+}
+
+// The register has a Paul too, so that PAUL is known for a given name.
+pub fn doubt(transcription: Str, row: Str = "John,Smith,,1843-03-27,67") -> Doubt? {
+  doubt_about_first(marks(transcription), register_of([row, "Paul,Fox,,1800,"]))
 }
 
 // Bit i says whether the register's surname i is the family's.

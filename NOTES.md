@@ -144,7 +144,7 @@ Candidates
 - A surname is only a relative's if it isn't also between the given names and that kinship, half
   read and with no letter that weather can't explain. A worn kinship counts, and so do TO and UNTO.
   If the relative has the entry's first given name, even a worn word after the owner's is doubted.
-- The ordinary words are listed in src/relatives.stet. An initial other than A isn't one, and nor is
+- The ordinary words are listed in src/own_surnames.stet. An initial other than A isn't one, and nor is
   a word that's often a surname, such as YOUNG. MC and MAC count as one for the entries shown.
 - Other words may only part the given names from the surname if they have a kinship. A plain SPOUSE,
   SONS, DAUGHTERS, DAUR, CHILDREN, GRANDSON, GRANDDAUGHTER, NIECE or NEPHEW won't do.

@@ -5,6 +5,7 @@ import ./erectors { Credit }
 import ./family_surnames { FamilySurnames }
 import ./inscription { Mark, Stone }
 import ./overlay { Overlay }
+import ./own_surnames
 import ./profile { Profile }
 import ./register { Register }
 import ./scorer { Inquiry }
@@ -142,7 +143,7 @@ fn surname_given(marks: [Mark], finding: Finding, register: Register) -> u32? {
       )
   })
 
-  is_given = is_shared and doubts.is_surname_sure(marks, entry, first.alignment)
+  is_given = is_shared and own_surnames.is_sure(marks, entry, first.alignment)
   if is_given { register.rows[first.index].surname } else { none }
 }
 

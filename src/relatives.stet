@@ -1,7 +1,7 @@
 // Finds words such as WIFE OF, after which a name isn't the owner's.
-import ./dates
+import ./alphabet { Symbol }
 import ./inscription { Mark, outline }
-import ./ordinals
+import ./wordings
 import ./words {
   begins_opening, could_be, could_have_been, first_word, has_clear_words_at, has_whole_words_at,
   most_marks, past_space, possible_ends, resembles,
@@ -36,24 +36,6 @@ pub fn is_kinship(word: Str) -> Bool {
   word == "STEP" or kinships.any(kinship => kinship == word.trim_suffix("INLAW"))
 }
 
-// A word that's often a surname too, such as YOUNG, LITTLE or DARLING, isn't one of these.
-const ordinary_words = """
-  THE YE A AN AND OF IN AT TO FOR BY HIS HER THEIR OUR MY HE SHE WHO WAS IS BORN NEE LATE FORMERLY
-  BELOVED LOVED LOVING DEAR DEARLY DEAREST MUCH WELL VERY AFFECTIONATE DEVOTED FAITHFUL DUTIFUL
-  ELDEST OLDEST YOUNGEST ELDER OLDER YOUNGER ONLY LAST SOLE SURVIVING TWIN ADOPTED BABY GREAT GRAND
-  HALF SPINSTER JUNIOR JUNR SENIOR SENR
-  """
-
-// Whether this word may lead from a given name up to WIFE OF or the like, and be no surname.
-pub fn is_ordinary(word: Str) -> Bool {
-  word[0].is_digit()
-    or is_kinship(word)
-    or ordinary_words.words().has(word)
-    or ordinals.read(word) is not none
-    or dates.is_death_word(word)
-    or dates.is_age_word(word)
-}
-
 // Whether these marks, between a given name and a surname, have a kinship that lets the two belong
 // together.
 pub fn may_share_surname(marks: [Mark]) -> Bool {
@@ -84,6 +66,14 @@ fn begins_clear_relation(marks: [Mark]) -> Bool {
   ["OF", "IN LAW OF", "INLAW OF"].any(link => has_whole_words_at(marks, word.size + 1, link))
     and outline(word) != "STEP"
     and is_kinship(outline(word))
+}
+
+// Whether this first given name, in any of its forms, is clear after a clear WIFE OF or the like.
+pub fn has_namesake(marks: [Mark], given: [Symbol]) -> Bool {
+  names = wordings.given_forms(given).flat_map(family => family.heads)
+  any at, is_about in marks_about_relatives(marks) {
+    is_about and names.any(name => has_clear_words_at(marks, at, name))
+  }
 }
 
 // Where each WIFE OF or the like begins, worn or clear.

@@ -7,7 +7,6 @@ import ./course { Course }
 import ./family_surnames { FamilySurnames }
 import ./inscription { Mark }
 import ./near_best { Query, Thresholds, are_true, has_entry }
-import ./own_surnames
 import ./profile { Profile }
 import ./scorer { Inquiry, Scorer, has_true_bounds }
 import ./stone_dates { StoneDates, no_dates }
@@ -156,28 +155,14 @@ fn Searcher.unchecked_finding(
     if finding.verdict == :confident { is_alone(undated, found, finding.candidates[0].index) }
   }
 
-  with_own_surnames(finding, inquiry, marks, stone_dates)
-}
-
-// Adds the entries that a relative's surname may have hidden. They're further behind than any of
-// the candidates, or they'd be among them.
-fn with_own_surnames(
-  take finding: Finding,
-  inquiry: Inquiry,
-  marks: [Mark],
-  stone_dates: StoneDates,
-) -> Finding {
-  register = inquiry.catalog.register
-  entries = own_surnames.entries_beside(finding.candidates, marks, stone_dates, register)
-  if entries.is_empty() { return finding }
-
-  others = entries.map(index => {
-    entry = Match { index, alignment: Frozen.of(inquiry.trace_plainly(index)) }
-    verdict.candidate_of(marks, stone_dates, register, inquiry.family, entry, true)
-  })
-
-  candidates = finding.candidates + others.sorted_by(other => -other.alignment.score)
-  Finding { verdict: :rivals, candidates }
+  verdict.with_own_surnames(
+    finding,
+    marks,
+    stone_dates,
+    inquiry.catalog.register,
+    inquiry.family,
+    index => inquiry.trace_plainly(index),
+  )
 }
 
 // The entries that are close to the best, in the register's order. If a date contradicts the best,

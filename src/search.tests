@@ -1,8 +1,8 @@
 import ./align { Alignment }
 import ./alphabet
-import ./doubts
 import ./family_surnames { no_family }
 import ./inscription
+import ./own_surnames
 import ./plain
 import ./register { Register }
 import ./samples { Carving, Person }
@@ -31,7 +31,7 @@ fn plain_finding(
     finding.candidates.any(candidate => {
       own = register.entry(candidate.index)
       candidate.index == other.index
-        or (doubts.other_surname(marks, own, candidate.alignment) is some(word)
+        or (own_surnames.other_surname(marks, own, candidate.alignment) is some(word)
           and family_surnames.are_one(alphabet.spell(word), entry.surname)
           and alphabet.text_of(own.given).cut(' ').0 == alphabet.text_of(entry.given).cut(' ').0
           and conflicts.is_possible(stone_dates.for_entry(register, other.index), entry.life))

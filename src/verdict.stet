@@ -1,10 +1,13 @@
-// Chooses the candidates to show for a stone, and says how far to trust them.
+// Chooses the candidates to show for a stone, and says how far to trust them. `judge` goes by the
+// entries that are near the best, and isn't the last word: `with_own_surnames` may add rivals from
+// further behind, and family.stet may doubt a match because of the other people on the stone.
 import ./align { Alignment }
 import ./conflicts { contradicts }
 import ./dates { ClearDate }
 import ./doubts { Doubt }
 import ./family_surnames { FamilySurnames }
 import ./inscription { Mark, Stretch }
+import ./own_surnames { Name }
 import ./profile { letter_points, mistake_cost }
 import ./register { Life, Register }
 import ./stone_dates { StoneDates }
@@ -184,8 +187,52 @@ pub fn judge(
   Finding { verdict, candidates }
 }
 
+// Adds the entries that a relative's surname may have hidden, which leaves the stone undecided
+// whatever `judge` found. They're further behind than any of the candidates, or they'd be among
+// them, so no search has aligned them and `trace` has to.
+pub fn with_own_surnames(
+  take finding: Finding,
+  marks: [Mark],
+  stone_dates: StoneDates,
+  register: Register,
+  family: FamilySurnames,
+  trace: fn(Size) -> Alignment,
+) -> Finding {
+  entries = hidden_entries(finding.candidates, marks, stone_dates, register)
+  if entries.is_empty() { return finding }
+
+  others = entries.map(index => {
+    entry = Match { index, alignment: Frozen.of(trace(index)) }
+    candidate_of(marks, stone_dates, register, family, entry, true)
+  })
+
+  candidates = finding.candidates + others.sorted_by(other => -other.alignment.score)
+  Finding { verdict: :rivals, candidates }
+}
+
+fn hidden_entries(
+  candidates: [Candidate],
+  marks: [Mark],
+  stone_dates: StoneDates,
+  register: Register,
+) -> List<Size> {
+  claim every index in result { conflicts.allows(stone_dates, register, index) }
+
+  var names = List<Name>()
+  for candidate in candidates {
+    name =
+      own_surnames.hidden_name(marks, register, candidate.index, candidate.alignment) else continue
+    names.push_unique(name)
+  }
+
+  if names.is_empty() { return [] }
+
+  shown = Set.of(candidates.map(candidate => candidate.index))
+  own_surnames.entries_named(names, stone_dates, register).filter(index => not shown.has(index))
+}
+
 // An entry `is_possible` if none of its dates contradicts it.
-pub fn candidate_of(
+fn candidate_of(
   marks: [Mark],
   stone_dates: StoneDates,
   register: Register,

@@ -8,8 +8,8 @@ import system
 import ../src/align
 import ../src/alphabet
 import ../src/conflicts
-import ../src/doubts
 import ../src/inscription { Mark }
+import ../src/own_surnames
 import ../src/people
 import ../src/profile { Profile }
 import ../src/register { Entry, Register }
@@ -46,7 +46,7 @@ fn expected_candidates(marks: [Mark], register: Register, edit family: Set<u32>)
   for index in shown.keys() {
     entry = register.entry(index)
     alignment = align.trace_best(stone, wordings_of(register, index, family))
-    word = doubts.other_surname(marks, entry, alignment) else continue
+    word = own_surnames.other_surname(marks, entry, alignment) else continue
     shown.extend(possible.filter(other => {
       own = register.entry(other)
       alphabet.text_of(own.surname) == word and first_name(own) == first_name(entry)
@@ -60,7 +60,7 @@ fn expected_candidates(marks: [Mark], register: Register, edit family: Set<u32>)
     is_shared = everyone.all(
       index => scores[index] < scores[best] - 12 or register.rows[index].surname == surname
     )
-    if is_shared and doubts.is_surname_sure(marks, register.entry(best), alignments[0]) {
+    if is_shared and own_surnames.is_sure(marks, register.entry(best), alignments[0]) {
       family.add(surname)
     }
   }

@@ -19,6 +19,8 @@ pub table Doubt | reason: Str {
   repeated      | "the entry also fits another person on this stone"
 }
 
+// Only one reason is printed, so the order of these tests matters. JOAN MARSH AGED 12 has the wrong
+// name and the wrong age for John Marsh, and it's the name that's reported.
 pub fn find(
   marks: [Mark],
   clear_dates: [ClearDate],
@@ -39,36 +41,50 @@ pub fn find(
   }
 
   if overlay.count_read(given) == 0 or not is_surname_read { return :name_unread }
-  if not alignment.leading().is_empty() and not marks[0].is_gap() { return :name_differs }
-  if overlay.differs(given) or overlay.differs(surname) { return :name_differs }
-
+  if has_other_letters(overlay, given, surname) { return :name_differs }
   if own_surnames.may_be_relatives(overlay, given, surname, entry) { return :relative }
+  if has_other_name(overlay, given, surname, register) { return :name_differs }
+  if may_be_someone_else(overlay, given, surname, entry) { return :relative }
+  if stray_numbers.has_any(overlay, clear_dates, entry.life) { return :stray_number }
+  none
+}
 
+// Whether the name needs letters before the stone begins, or has one that weather can't explain.
+fn has_other_letters(overlay: Overlay, given: Stretch, surname: Stretch) -> Bool {
+  (not overlay.leading.is_empty() and not overlay.marks[0].is_gap())
+    or overlay.differs(given)
+    or overlay.differs(surname)
+}
+
+fn has_other_name(overlay: Overlay, given: Stretch, surname: Stretch, register: Register) -> Bool {
   // MARY ANN SMITH isn't Mary Jane Smith, but MARY WIFE OF JOHN SMITH may be.
   between = overlay.between(given, surname)
   if outline(between).bytes.any(byte => byte.is_letter())
       and not relatives.may_share_surname(between) {
-    return :name_differs
+    return true
   }
 
-  // Nor is MARY ANN SMITH Ann Smith, though any other word may come before her name.
-  before = outline(marks[..given.first])
-  if before.words().last() is some(word) and is_given_name(word, register) { return :name_differs }
+  // Nor is it Ann Smith, if the register has a Mary. Any other word may come before her name.
+  before = outline(overlay.marks[..given.first])
+  before.words().last() is some(word) and word.size > 1 and register.first_names.has(word)
+}
 
+// Whether the name may be that of a relative, or of whoever erected the stone.
+fn may_be_someone_else(overlay: Overlay, given: Stretch, surname: Stretch, entry: Entry) -> Bool {
+  before = overlay.marks[..given.first]
   start = min(overlay.opening_end(), given.first)
-  if relatives.has_relation(marks[start..given.first]) { return :relative }
-  if is_opening_forced(overlay) and relatives.ends_with_relation(marks[..start]) {
-    return :relative
-  }
-
-  if erectors.is_erector(marks[..given.first], start, marks[surname.end..]) { return :relative }
 
   // One letter doesn't make the owner a namesake of the relative in A SON OF ALFRED SMITH.
-  if overlay.count_read(given) == 1 and relatives.has_namesake(marks, entry.given) {
-    return :relative
-  }
+  is_initial = overlay.count_read(given) == 1
+  relatives.has_relation(before[start..])
+    or (is_opening_forced(overlay) and relatives.ends_with_relation(before[..start]))
+    or (is_initial and relatives.has_namesake(overlay.marks, entry.given))
+    or erectors.is_erector(before, start, overlay.marks[surname.end..])
+}
 
-  if stray_numbers.has_any(overlay, clear_dates, entry.life) { :stray_number } else { none }
+// IN MEMORY OF can be fitted to the end of MOTHER IN [3] OF, by adding letters that have no room.
+fn is_opening_forced(overlay: Overlay) -> Bool {
+  overlay.steps.any(of_mark => of_mark.any(step => step is :added(:opening, _)))
 }
 
 // Whether an earlier person's ERECTED leads up to this name.
@@ -78,13 +94,4 @@ pub fn is_credited(marks: [Mark], alignment: Alignment, credit: Credit) -> Bool 
   overlay = Overlay.of(marks, alignment)
   given = overlay.stretch_of(:given) else return false
   credit.after(marks[..given.first], overlay.opening_end()) == :open
-}
-
-// IN MEMORY OF can be fitted to the end of MOTHER IN [3] OF, by adding letters that have no room.
-fn is_opening_forced(overlay: Overlay) -> Bool {
-  overlay.steps.any(of_mark => of_mark.any(step => step is :added(:opening, _)))
-}
-
-fn is_given_name(word: Str, register: Register) -> Bool {
-  word.size > 1 and register.first_names.has(word)
 }

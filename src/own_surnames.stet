@@ -31,7 +31,7 @@ const words_that_vouch = "HIS HER THEIR THE BELOVED WHO BORN DIED AGED"
 pub fn is_sure(marks: [Mark], entry: Entry, alignment: Alignment) -> Bool {
   overlay = Overlay.of(marks, alignment)
   surname = overlay.stretch_of(:surname) else return false
-  lacks_start = alignment.leading().any(step => step.role() == :surname) and not marks[0].is_gap()
+  lacks_start = overlay.leading.any(step => step.role() == :surname) and not marks[0].is_gap()
   is_half_read(overlay, surname, entry) and not lacks_start and not overlay.differs(surname)
 }
 

@@ -1,4 +1,5 @@
 // Finds an age in months, weeks or days, and says whether it can be an entry's.
+import ./date_tokens
 import ./dates
 import ./inscription { Mark, outline }
 import ./months
@@ -134,7 +135,7 @@ fn follows_years(marks: [Mark], count: Count, own: [Int]) -> Bool {
     earlier = outline(words.last() else [])
     if letters.all(mark => mark.is_gap()) and letters.size < word.size {
       // The lost word may be MONTHS in AGED 11 [6] 3 DAYS. And 2.5 is one number.
-      return dates.is_age_word(earlier)
+      return date_tokens.is_age_word(earlier)
         and (own.is_empty() or own.any(years => could_be(word, "{years}")))
         and (count.unit == :month or not has_lost_word)
         and marks[count.first - 1].joint == :plain

@@ -1,4 +1,5 @@
 // Decides whether a clearly read date contradicts an entry.
+import ./clear_years
 import ./dates { ClearDate }
 import ./inscription { Mark }
 import ./register { Date, Life, Register, Row }
@@ -23,8 +24,8 @@ pub spec fn allows(stone_dates: StoneDates, register: Register, index: Int) -> B
 // second year is.
 pub spec fn has_no_wrong_year(marks: [Mark], row: Row) -> Bool {
   every at in 0..marks.size {
-    if dates.year_at(marks, at) is some(year) {
-      is_own_year(year, row) or (dates.is_dual_at(marks, at) and is_own_year(year + 1, row))
+    if clear_years.year_at(marks, at) is some(year) {
+      is_own_year(year, row) or (clear_years.is_dual_at(marks, at) and is_own_year(year + 1, row))
     }
   }
 }

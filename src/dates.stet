@@ -1,10 +1,10 @@
 // Finds the dates that were read clearly on a stone. This doesn't use any alignment, since an
 // alignment is free to pass over a date that doesn't suit it.
 import ./alphabet { Symbol }
+import ./clear_years { is_dual_at, year_at }
+import ./date_tokens { Token, is_age_word, is_death_word, joined_tokens, tokens_of }
 import ./inscription { Mark }
-import ./months
 import ./ordinals
-import ./roman
 
 pub type Event = birth | death | either
 
@@ -31,34 +31,6 @@ pub fn ClearDate.may_be_in(self, year: Int) -> Bool {
 // a D stands just before it, that has to be one of their initials too.
 pub data Surname { letters: List<Symbol>, first: Size, initial: u8? }
 
-// A run of clear letters, a run of clear digits, or a worn mark, which has no text.
-// Where wear touches it, it may be part of something longer.
-data Token {
-  text: Text,
-  may_start_earlier: Bool,
-  may_go_on: Bool,
-  is_surname: Bool = false,
-  is_dual: Bool = false,
-  first: Size,
-  end: Size,
-}
-
-// These are passed over. Phrases are written without their fillers, and tried in order.
-fn is_filler(word: Str) -> Bool {
-  word is "ST" | "ND" | "RD" | "TH" | "THE" | "YE" | "DAY" | "OF" | "AD"
-}
-
-const filler_phrases: List<List<Text>> = ["IN YEAR OUR LORD", "IN YEAR", "ANNO DOMINI", "A D"].map(
-  phrase => phrase.words().map(word => "{word}")
-)
-
-pub fn is_death_word(word: Str) -> Bool {
-  word is "DIED" | "DEPARTED" | "DECEASED" | "OB" | "OBIT" | "OBIIT" | "ASLEEP" | "KILLED"
-    | "DROWNED" | "DYED" | "PASSED"
-}
-
-pub fn is_age_word(word: Str) -> Bool { word is "AGED" | "AGE" | "AET" }
-
 const wish_words = "HE SHE THEY HIS HER THEIR GOD LORD"
 
 // A word that starts at the mark `surname_at` is no month.
@@ -75,10 +47,6 @@ pub fn find(marks: [Mark], surname_at: Size? = none) -> List<ClearDate> {
   List.filled_by(dates.size, index => {
     ClearDate { ..dates[index], event: event_of(dates, index, tokens, marks) }
   })
-}
-
-fn joined_tokens(marks: [Mark]) -> List<Token> {
-  with_numerals_joined(marks, without_fillers(with_parts_joined(tokens_of(marks))))
 }
 
 // Only the first of each word can be a surname, and none that comes after BORN, DIED or the like.
@@ -133,60 +101,8 @@ pub spec fn has_every_year(marks: [Mark], dates: [ClearDate]) -> Bool {
   }
 }
 
-// The number that starts at this mark, if it's just four clear digits.
-pub spec fn year_at(marks: [Mark], at: Int) -> Int? {
-  if digit_at(marks, at - 1) is not none or digit_at(marks, at + 4) is not none { return none }
-  1000 * (try digit_at(marks, at))
-    + 100 * (try digit_at(marks, at + 1))
-    + 10 * (try digit_at(marks, at + 2))
-    + (try digit_at(marks, at + 3))
-}
-
-// Whether this is a year before 1752, then a slash, and just the last one or two digits of the
-// next.
-pub spec fn is_dual_at(marks: [Mark], at: Int) -> Bool {
-  year = year_at(marks, at) else return false
-  first = digit_at(marks, at + 5) else return false
-  year < 1752 and marks.get(at + 4)?.joint == :slash and match digit_at(marks, at + 6) {
-    none => first == (year + 1) % 10
-    some(second) => 10 * first + second == (year + 1) % 100 and digit_at(marks, at + 7) is none
-  }
-}
-
-pub spec fn digit_at(marks: [Mark], at: Int) -> Int? {
-  if marks.get(at)?.reading is some(:clear(symbol)) and '0' <= symbol <= '9' {
-    Int(symbol) - 48
-  } else {
-    none
-  }
-}
-
-spec fn Token.is_year(self) -> Bool {
-  @text.size == 4 and every k in 0..4 { '0' <= @text[k] <= '9' }
-}
-
-spec fn Token.value(self) -> Int {
-  if not @is_year() { return 0 }
-  1000 * (Int(@text[0]) - 48)
-    + 100 * (Int(@text[1]) - 48)
-    + 10 * (Int(@text[2]) - 48)
-    + (Int(@text[3]) - 48)
-}
-
-spec fn has_year(tokens: [Token], year: Int, is_dual: Bool) -> Bool {
-  any token in tokens {
-    token.is_year() and token.value() == year and token.is_dual == is_dual
-  }
-}
-
 spec fn ClearDate.has_year_of(self, token: Token) -> Bool {
   @year == token.value() and @is_dual == token.is_dual
-}
-
-spec fn keeps_years(tokens: [Token], earlier: [Token]) -> Bool {
-  every token in earlier {
-    if token.is_year() { has_year(tokens, token.value(), token.is_dual) }
-  }
 }
 
 // A date's event is only the one that words give it, so far.
@@ -265,281 +181,6 @@ fn other_days(marks: [Mark], first: Token, date: ClearDate) -> List<Int> {
   if first.is_ordinal() { ordinals.with_lost_tens(marks[..first.first], day) } else { [] }
 }
 
-fn tokens_of(marks: [Mark]) -> List<Token> {
-  claim every at in 0..marks.size {
-    if year_at(marks, at) is some(year) { has_year(result, year, is_dual_at(marks, at)) }
-  }
-
-  var tokens = List<Token>()
-  tokens.reserve(marks.size)
-  for at, mark in marks {
-    invariant if tokens.last() is some(last) {
-      last.end <= at
-        and if last.end == at and last.text.size > 0 and '0' <= last.text[0] <= '9' {
-          digit_at(marks, at - 1) is not none
-        }
-    }
-
-    // Each year that has begun has a token of its own, with all of its digits so far.
-    invariant every start in 0..at {
-      if year_at(marks, start) is not none {
-        if start + 4 < at {
-          any token in tokens { token.has_digits(marks, start, start + 4) }
-        } else {
-          tokens.last() is some(last) and last.has_digits(marks, start, at)
-        }
-      }
-    }
-
-    if mark.is_space() { continue }
-    :clear(symbol) = mark.reading else {
-      // Wear after FIRST can't make it another day, any more than wear after 1ST can.
-      if edit tokens.last() is some(last) and last.end == at and not last.is_ordinal() {
-        last.may_go_on = true
-      }
-
-      tokens.push(Token {
-        text: "",
-        may_start_earlier: true,
-        may_go_on: true,
-        first: at,
-        end: at + 1,
-      })
-
-      continue
-    }
-
-    if edit tokens.last() is some(last)
-        and last.end == at
-        and not last.is_worn()
-        and last.is_number() == symbol.is_digit() {
-      last.text.push(symbol)
-      last.end = at + 1
-    } else {
-      tokens.push(Token {
-        text: "{Char(symbol)}",
-        may_start_earlier: at > 0 and marks[at - 1].is_worn(),
-        may_go_on: false,
-        is_dual: begins_dual_year(marks, at),
-        first: at,
-        end: at + 1,
-      })
-    }
-  }
-
-  tokens
-}
-
-spec fn Token.has_digits(self, marks: [Mark], start: Int, end: Int) -> Bool {
-  @end == end
-    and @is_dual == is_dual_at(marks, start)
-    and @text.size == end - start
-    and every k in 0..@text.size { digit_at(marks, start + k) == Int(@text[k]) - 48 }
-}
-
-// Until 1752 the year began on 25 March, so a date before that day was often given both years.
-fn begins_dual_year(marks: [Mark], at: Size) -> Bool {
-  claim if year_at(marks, at) is not none { result == is_dual_at(marks, at) }
-
-  if marks.get(at + 4)?.joint != :slash { return false }
-  (year, size) = number_at(marks, at)
-  (ending, ending_size) = number_at(marks, at + 5)
-  size == 4 and year < 1752 and match ending_size {
-    1 => ending == (year + 1) % 10
-    2 => ending == (year + 1) % 100
-    else => false
-  }
-}
-
-// The value and the size of up to four clear digits.
-fn number_at(marks: [Mark], at: Int) -> (Int, Size) {
-  var number = 0
-  for size in 0..4 {
-    some(:clear(symbol)) = marks.get(at + size)?.reading else return (number, size)
-    if not symbol.is_digit() { return (number, size) }
-    number = 10 * number + symbol - '0'
-  }
-
-  (number, 4)
-}
-
-// Makes one token of TWENTY FIRST, of ONE AND TWENTIETH, or of 1749/50.
-fn with_parts_joined(take tokens: List<Token>) -> List<Token> {
-  claim keeps_years(result, old tokens)
-
-  var joined = List<Token>()
-  joined.reserve(tokens.size)
-  for token in take tokens {
-    if token.is_ordinal() and ordinal_ending(joined, token) is some((first, ordinal)) {
-      joined.truncate(first)
-      joined.push(ordinal)
-    } else if edit joined.last() is some(last)
-        and last.is_dual
-        and token.first == last.first + 5
-        and token.text.size <= 2 {
-      last.end = token.end
-    } else {
-      joined.push(token)
-    }
-  }
-
-  joined
-}
-
-// The longer ordinal that this one ends, and where it starts among the tokens before it.
-fn ordinal_ending(before: [Token], last: Token) -> (Size, Token)? {
-  claim if result is some((first, _)) {
-    every token in before[first..] { not token.is_year() }
-  }
-
-  first = try Size.of(before.size - if before.last()?.text == "AND" { 2 } else { 1 })
-  if before[first..].any(token => token.is_worn() or token.is_number()) { return none }
-  text = before[first..].map(token => token.text).join("") + last.text
-  if ordinals.read(text) is none { return none }
-  (first, Token { ..before[first], text, end: last.end })
-}
-
-fn without_fillers(take tokens: List<Token>) -> List<Token> {
-  claim keeps_years(result, old tokens)
-
-  tokens.retain(token => not is_filler(token.text))
-  spec words = tokens
-  var kept: Size = 0, at: Size = 0
-  while at < tokens.size {
-    invariant kept <= at <= tokens.size == words.size
-    invariant every later in at..tokens.size { identical(tokens[later], words[later]) }
-    invariant keeps_years(tokens[..kept], words[..at])
-
-    if filler_phrases.first_where(phrase => starts_with(tokens[at..], phrase)) is some(phrase) {
-      at += phrase.size
-    } else {
-      tokens.swap(kept, at)
-      (kept, at) = (kept + 1, at + 1)
-    }
-  }
-
-  tokens.truncate(kept)
-  tokens
-}
-
-fn starts_with(tokens: [Token], phrase: [Text]) -> Bool {
-  tokens.size >= phrase.size
-    and every at in 0..phrase.size { not tokens[at].is_number() and tokens[at].text == phrase[at] }
-}
-
-// Makes one token of M.DCC.XCIX.
-fn with_numerals_joined(marks: [Mark], take tokens: List<Token>) -> List<Token> {
-  claim keeps_years(result, old tokens)
-
-  if not marks.any(mark => mark.joint == :stop) { return tokens }
-
-  var joined = List<Token>(), at: Size = 0
-  while at < tokens.size {
-    run = dotted_run(marks, tokens[at..])
-    if numeral_of(marks, run, joined) is some(numeral) {
-      joined.push(numeral)
-    } else {
-      joined.extend(run)
-    }
-
-    at += run.size
-  }
-
-  joined
-}
-
-// The first token, and those that only stops part from it. A word such as DIED stands apart.
-fn dotted_run(marks: [Mark], tokens: [Token]) -> [Token] {
-  for at in 1..tokens.size {
-    (last, next) = (tokens[at - 1], tokens[at])
-    is_dotted = next.first == last.end + 1 and marks[last.end].joint == :stop
-    if not is_dotted or last.stands_apart() or next.stands_apart() { return tokens[..at] }
-  }
-
-  tokens
-}
-
-// One token for the run, if all of it spells a Roman year.
-fn numeral_of(marks: [Mark], run: [Token], before: [Token]) -> Token? {
-  claim if result is not none {
-    every token in run { not token.is_year() }
-  }
-
-  if run.any(token => token.is_number()) { return none }
-  text = run.map(token => token.text).join("")
-  if roman.read_year(text) is none { return none }
-
-  // Beside a name, M.M. is a medal or two initials.
-  if run.size > 1 and text == "MM" and not before.any(token => token.is_event_word()) {
-    return none
-  }
-
-  last = run[run.size - 1]
-  is_worn_after_stop =
-    marks[last.end..] is [stop, next, ..] and stop.joint == :stop and next.is_worn()
-  Token { ..run[0], text, may_go_on: last.may_go_on or is_worn_after_stop, end: last.end }
-}
-
-fn Token.stands_apart(self) -> Bool {
-  is_date_part = @is_number() or @is_ordinal() or @month() is not none
-  @is_worn() or is_date_part or @is_event_word() or is_age_word(@text)
-}
-
-fn Token.is_worn(self) -> Bool { @text.is_empty() }
-fn Token.is_whole(self) -> Bool { not (@may_start_earlier or @may_go_on) }
-fn Token.is_number(self) -> Bool { @text.get(0) is some(first) and first.is_digit() }
-
-// An OB that wear touches may be what's left of JACOB or ROBERT.
-fn Token.is_event_word(self) -> Bool {
-  (@text == "BORN" or is_death_word(@text)) and (@is_whole() or @text != "OB")
-}
-
-// The most letters that this may stand for, or none if there's no telling.
-fn Token.room(self, marks: [Mark]) -> Int? {
-  match marks[@first].reading {
-    :open_gap => none
-    :gap(_, most) => most
-    :clear(_) | :doubtful(_) => @end - @first
-  }
-}
-
-fn Token.is_ordinal(self) -> Bool {
-  claim if @is_year() { not result }
-
-  ordinals.read(@text) is not none
-}
-
-fn Token.day(self) -> Int? {
-  claim if @is_year() { result is none }
-
-  day = try if @text.size <= 2 { @text.to_int() } else { ordinals.read(@text) }
-  if @is_whole() and 1 <= day <= 31 { day } else { none }
-}
-
-// A rarer spelling that wear touches may be a piece of another word, as MARH is of MARHAM.
-fn Token.month(self) -> Int? {
-  claim if @is_year() { result is none }
-
-  if @is_surname { return none }
-  month = try months.read(@text)
-  if @is_whole() or months.is_usual(@text) { month } else { none }
-}
-
-// MAR[1] may be MARY. [1]MAR may be LAMAR, unless BORN or DIED has left the name behind.
-fn Token.may_be_name(self, event: Event) -> Bool {
-  @text.size <= 3 and (@may_go_on or (@may_start_earlier and event == :either))
-}
-
-// Four digits are a whole year even if wear touches them, but a Roman numeral may have gone on.
-fn Token.year(self) -> Int? {
-  claim if @is_year() { result == @value() }
-
-  if @is_number() and @text.size == 4 { return @text.to_int() }
-  if @may_start_earlier and not roman.is_sure_start(@text) { return none }
-  if @may_go_on and not roman.is_sure_end(@text) { return none }
-  roman.read_year(@text)
-}
-
 // Returns the date that starts at this token, and how many tokens it takes.
 fn date_at(tokens: [Token], at: Size, event: Event) -> (ClearDate, Size)? {
   claim if tokens[at].is_year() { result is not none }
@@ -581,7 +222,7 @@ fn day_and_month(tokens: [Token], event: Event) -> (ClearDate, Size)? {
   // Without a day before it, a word has to earn its place as a month. In ANN MAY 3 JUNE, the day
   // belongs to June.
   month = try first.month()
-  if first.may_be_name(event) { return none }
+  if may_be_name(first, event) { return none }
   if second.day() is some(day) {
     is_before_month = tokens.get(2)?.month() is not none and not is_wish(tokens[2..])
     return if is_before_month { none } else { (ClearDate { day, month }, 2) }
@@ -590,6 +231,11 @@ fn day_and_month(tokens: [Token], event: Event) -> (ClearDate, Size)? {
   next = try tokens[1..].first_where(token => not token.is_worn())
   is_day_or_year = next.is_number() or next.is_ordinal() or next.year() is not none
   if is_day_or_year { (ClearDate { month }, 1) } else { none }
+}
+
+// MAR[1] may be MARY. [1]MAR may be LAMAR, unless BORN or DIED has left the name behind.
+fn may_be_name(token: Token, event: Event) -> Bool {
+  token.text.size <= 3 and (token.may_go_on or (token.may_start_earlier and event == :either))
 }
 
 // Whether these begin like MAY SHE REST, whose MAY isn't a month.
@@ -613,7 +259,8 @@ fn lone_month_at(tokens: [Token], at: Size, event: Event, is_late: Bool) -> (Cle
   } else {
     // Further on, MAY H? is more likely to begin MAY HE REST.
     may_be_wish = token.text == "MAY" and not is_labeled
-    not token.may_be_name(event) and (is_last or (begins_with_worn_word(after) and not may_be_wish))
+    not may_be_name(token, event)
+      and (is_last or (begins_with_worn_word(after) and not may_be_wish))
   }
 
   if is_date { (ClearDate { month }, 1) } else { none }
@@ -631,12 +278,7 @@ fn ends_with_born(tokens: [Token]) -> Bool {
 
 // This passes over the clear start of a worn phrase or day, as in IN THE YE?R and TWENTY F?RST.
 fn begins_with_worn_word(tokens: [Token]) -> Bool {
-  tokens.first_where(token => not (token.is_whole() and may_lead_on(token.text)))?.is_whole()
-    == false
-}
-
-fn may_lead_on(word: Text) -> Bool {
-  word is "TWENTY" | "THIRTY" or filler_phrases.any(phrase => phrase.has(word))
+  tokens.first_where(token => not token.may_lead_on())?.is_whole() == false
 }
 
 // Which event the next date belongs to, going by the words up to this token.

@@ -3,7 +3,7 @@
 import ./align { Alignment }
 import ./alphabet { Symbol }
 import ./conflicts
-import ./dates
+import ./date_tokens
 import ./family_surnames { are_one }
 import ./inscription { Mark, Stretch }
 import ./ordinals
@@ -83,8 +83,8 @@ fn is_ordinary(word: Str) -> Bool {
     or relatives.is_kinship(word)
     or ordinary_words.words().has(word)
     or ordinals.read(word) is not none
-    or dates.is_death_word(word)
-    or dates.is_age_word(word)
+    or date_tokens.is_death_word(word)
+    or date_tokens.is_age_word(word)
 }
 
 // Whether it takes this many of WIFE OF or the like to get from the given names to the surname. If

@@ -15,13 +15,16 @@ pub fn leads_to_age(marks: [Mark]) -> Bool {
   last is some(word) and is_age_word(word.text)
 }
 
+// This passes over the rest of DEPARTED THIS LIFE and PASSED AWAY too.
 fn ends_with_event_word(tokens: [Token]) -> Bool {
-  last = tokens.last_where(token => token.text is not "ON" | "IN" | "THIS" | "LIFE" | "AWAY")
+  last = tokens.last_where(
+    token => not token.is_in_or_on() and token.text is not "THIS" | "LIFE" | "AWAY"
+  )
   last?.is_event_word() == true
 }
 
 fn ends_with_born(tokens: [Token]) -> Bool {
-  last = tokens.last_where(token => token.text is not "ON" | "IN") else return false
+  last = last_word(tokens) else return false
   last.text == "BORN" and last.is_whole()
 }
 
@@ -110,7 +113,7 @@ fn is_sure_birth(dates: [ClearDate], index: Size, tokens: [Token], marks: [Mark]
 fn is_at_most_a_day(tokens: [Token], marks: [Mark]) -> Bool {
   var room = 0
   for token in tokens {
-    if token.is_whole() and not token.is_number() and token.text is not "ON" | "IN" { return false }
+    if token.is_whole() and not token.is_number() and not token.is_in_or_on() { return false }
     room += token.room(marks) else return false
   }
 

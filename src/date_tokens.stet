@@ -37,6 +37,15 @@ pub fn Token.is_worn(self) -> Bool { @text.is_empty() }
 pub fn Token.is_whole(self) -> Bool { not (@may_start_earlier or @may_go_on) }
 pub fn Token.is_number(self) -> Bool { @text.get(0) is some(first) and first.is_digit() }
 
+// These don't part a date from what leads up to it. They aren't fillers, since they do part a day
+// from a month.
+pub fn Token.is_in_or_on(self) -> Bool { @text is "IN" | "ON" }
+
+// What leads up to a date that comes after these tokens.
+pub fn last_word(tokens: [Token]) -> read Token? {
+  tokens.last_where(token => not token.is_in_or_on())
+}
+
 // An OB that wear touches may be what's left of JACOB or ROBERT.
 pub fn Token.is_event_word(self) -> Bool {
   (@text == "BORN" or is_death_word(@text)) and (@is_whole() or @text != "OB")

@@ -4,7 +4,7 @@ part date_events
 
 import ./alphabet { Symbol }
 import ./clear_years { is_dual_at, year_at }
-import ./date_tokens { Token, is_age_word, is_death_word, joined_tokens, tokens_of }
+import ./date_tokens { Token, is_age_word, is_death_word, joined_tokens, last_word, tokens_of }
 import ./inscription { Mark }
 import ./ordinals
 
@@ -144,9 +144,7 @@ fn awaits_month(dates: [ClearDate], before: [Token]) -> Bool {
   // Wear parts the month from its year in DIED JUNE [2] 1843.
   has_month = last.month is not none
     or (dates is [.., earlier, _] and earlier.event == :death and earlier.year is none)
-  last.event == :death
-    and not has_month
-    and before.last_where(token => token.text is not "ON" | "IN")?.end == last.end
+  last.event == :death and not has_month and last_word(before)?.end == last.end
 }
 
 // A date only fits another day if the wear before it has room for the rest of that day.

@@ -31,8 +31,6 @@ pub fn ClearDate.may_be_in(self, year: Int) -> Bool {
 // a D stands just before it, that has to be one of their initials too.
 pub data Surname { letters: List<Symbol>, first: Size, initial: u8? }
 
-const wish_words = "HE SHE THEY HIS HER THEIR GOD LORD"
-
 // A word that starts at the mark `surname_at` is no month.
 pub fn find(marks: [Mark], surname_at: Size? = none) -> List<ClearDate> {
   claim every date in result { has_fair_other_days(marks, date) }
@@ -112,15 +110,16 @@ fn dates_in(marks: [Mark], tokens: [Token]) -> List<ClearDate> {
       }
     }
 
-    is_late_month = tokens[at].month() is not none and awaits_month(dates, tokens[..at])
-    found = date_at(tokens, at, event) else lone_month_at(tokens, at, event, is_late_month)
+    found = late_month_at(tokens, at, dates)
+      else date_at(tokens, at, event)
+      else lone_month_at(tokens, at, event)
     if found is some((date, size)) {
       if is_second_month_of_birth(date, event, dates) { event = :either }
 
       dates.push(ClearDate {
         ..date,
         other_days: other_days(marks, tokens[at], date),
-        event: if is_late_month and date.year is none { :death } else { event },
+        event: if date.event == :either { event } else { date.event },
         follows_born: ends_with_born(tokens[..at]),
         first: tokens[at].first,
         end: tokens[at + size - 1].end,
@@ -135,16 +134,6 @@ fn dates_in(marks: [Mark], tokens: [Token]) -> List<ClearDate> {
   }
 
   dates
-}
-
-// Whether these tokens end with a year of death that has no month, as in DIED 1843 IN.
-fn awaits_month(dates: [ClearDate], before: [Token]) -> Bool {
-  [.., last] = dates else return false
-
-  // Wear parts the month from its year in DIED JUNE [2] 1843.
-  has_month = last.month is not none
-    or (dates is [.., earlier, _] and earlier.event == :death and earlier.year is none)
-  last.event == :death and not has_month and last_word(before)?.end == last.end
 }
 
 // A date only fits another day if the wear before it has room for the rest of that day.
@@ -218,35 +207,88 @@ fn may_be_name(token: Token, event: Event) -> Bool {
   token.text.size <= 3 and (token.may_go_on or (token.may_start_earlier and event == :either))
 }
 
+const wish_words = "HE SHE THEY HIS HER THEIR GOD LORD"
+
 // Whether these begin like MAY SHE REST, whose MAY isn't a month.
 fn is_wish(tokens: [Token]) -> Bool {
   tokens is [first, second, ..] and first.text == "MAY" and wish_words.words().has(second.text)
 }
 
-// A month that has no clear day beside it or year after it, as in DIED [2] JUNE [4]. One that
-// `is_late` comes after its year, as in DIED 1843 JUNE.
-fn lone_month_at(tokens: [Token], at: Size, event: Event, is_late: Bool) -> (ClearDate, Size)? {
-  (before, token, after) = (tokens[..at], tokens[at], tokens[at + 1..])
-  month = try token.month()
-  is_labeled = ends_with_event_word(before)
-  is_last = after.is_empty() or after[0].is_worn() or is_age_word(after[0].text)
-  is_date = if is_labeled and token.is_whole() {
-    true
-  } else if is_late and token.text == "MAY" {
-    after.is_empty() or is_age_word(after[0].text)
-  } else if event == :either and not is_late {
-    is_last and token.is_whole() and before.last()?.is_worn() == true
-  } else {
-    // Further on, MAY H? is more likely to begin MAY HE REST.
-    may_be_wish = token.text == "MAY" and not is_labeled
-    not may_be_name(token, event)
-      and (is_last or (begins_with_worn_word(after) and not may_be_wish))
-  }
+// What leads up to a month that has no clear day beside it or year after it.
+type Lead =
+  | event_word     // DIED JUNE, where no wear touches the month
+  | earlier_event  // DIED AT YORK JUNE
+  | year_of_death  // DIED 1843 JUNE
+  | wear           // D[3] JUNE, where no wear touches the month
 
-  if is_date { (ClearDate { month }, 1) } else { none }
+type Sequel =
+  | end_or_age  // JUNE AGED 9
+  | wear        // JUNE [4]
+  | worn_word   // JUNE IN THE YE?R
+  | clear_word  // JUNE IN PEACE
+
+// Whether such a month is a date. MAY has stricter rules, since it may begin a worn MAY HE REST.
+table is_date_alone(lead: Lead, sequel: Sequel, is_may: Bool) -> Bool {
+  :event_word    | _                    | _     => true
+  :earlier_event | :end_or_age or :wear | _     => true
+  :earlier_event | :worn_word           | false => true
+  :year_of_death | :end_or_age          | _     => true
+  :year_of_death | :wear or :worn_word  | false => true
+  :wear          | :end_or_age or :wear | _     => true
+  _              | _                    | _     => false
 }
 
-// This passes over the clear start of a worn phrase or day, as in IN THE YE?R and TWENTY F?RST.
-fn begins_with_worn_word(tokens: [Token]) -> Bool {
-  tokens.first_where(token => not token.may_lead_on())?.is_whole() == false
+// A month that's a date by itself, as in DIED [2] JUNE [4].
+fn lone_month_at(tokens: [Token], at: Size, event: Event) -> (ClearDate, Size)? {
+  (before, token) = (tokens[..at], tokens[at])
+  if token.month() is none { return none }
+
+  lead: Lead = if token.is_whole() and ends_with_event_word(before) {
+    :event_word
+  } else if event != :either {
+    :earlier_event
+  } else if token.is_whole() and before.last()?.is_worn() == true {
+    :wear
+  } else {
+    return none
+  }
+
+  month_after(lead, tokens[at..], event)
+}
+
+// A month that comes after its year of death, as in DIED 1843 JUNE and DIED 1843 ON JUNE 14. It's
+// part of the death, unless a year of its own follows.
+fn late_month_at(tokens: [Token], at: Size, earlier: [ClearDate]) -> (ClearDate, Size)? {
+  if tokens[at].month() is none or not awaits_month(earlier, tokens[..at]) { return none }
+
+  (date, size) =
+    try (date_at(tokens, at, :either) else month_after(:year_of_death, tokens[at..], :either))
+  (ClearDate { ..date, event: if date.year is none { :death } else { :either } }, size)
+}
+
+// Whether these tokens end with a year of death that has no month, as in DIED 1843 IN.
+fn awaits_month(dates: [ClearDate], before: [Token]) -> Bool {
+  [.., last] = dates else return false
+
+  // Wear parts the month from its year in DIED JUNE [2] 1843.
+  has_month = last.month is not none
+    or (dates is [.., earlier, _] and earlier.event == :death and earlier.year is none)
+  last.event == :death and not has_month and last_word(before)?.end == last.end
+}
+
+// The month that begins these tokens, if it's a date after this lead.
+fn month_after(lead: Lead, tokens: [Token], event: Event) -> (ClearDate, Size)? {
+  token = tokens[0]
+  is_date = not may_be_name(token, event)
+    and is_date_alone(lead, sequel_of(tokens[1..]), token.text == "MAY")
+  if is_date { (ClearDate { month: try token.month() }, 1) } else { none }
+}
+
+fn sequel_of(after: [Token]) -> Sequel {
+  if after.is_empty() or is_age_word(after[0].text) { return :end_or_age }
+  if after[0].is_worn() { return :wear }
+
+  // This passes over the clear start of a worn phrase or day, as in IN THE YE?R and TWENTY F?RST.
+  next = after.first_where(token => not token.may_lead_on())
+  if next?.is_whole() == false { :worn_word } else { :clear_word }
 }

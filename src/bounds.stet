@@ -35,7 +35,7 @@ pub fn Bounds.of(sites: [PricedSite], stock: Stock, lexicon: Lexicon) -> Bounds 
   for sum in lexicon.pieces.sums { by_node[sum.to] = max(by_node[sum.to], total(sum, by_node)) }
 
   var by_choice = List.filled(lexicon.choices.size, hopeless)
-  for sum in lexicon.families {
+  for sum in lexicon.phrase_sets {
     by_choice[sum.to] = max(by_choice[sum.to], total(sum, by_node))
   }
 

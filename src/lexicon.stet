@@ -4,7 +4,7 @@ import time { Day, Month }
 import ./alphabet { Symbol }
 import ./pieces { Collector, Lead, Node, Pieces, Sum, padding }
 import ./register { PackedDate, Register, Row }
-import ./wordings { Family, Role }
+import ./wordings { PhraseSet, Role }
 
 // No wording here has more symbols than this, so that its scores fit the lanes. A name that has a
 // longer phrase is left out, and its entries are `oversized`. The other slots add under 200.
@@ -39,7 +39,7 @@ pub type Lexicon {
   pub readonly choices: List<Span> = [],  // The phrases that one key offers for one slot.
   pub readonly choices_by_role: [Span; 18] = [Span { first: 0, end: 0 }; 18],
   pub readonly pieces: Pieces = Pieces {},
-  pub readonly families: List<Sum> = [],  // A choice, with the best head and tail of one family.
+  pub readonly phrase_sets: List<Sum> = [],  // A choice, with the best head and tail of one set.
   collector: Collector = Collector.new(),
   pub readonly days: Numbering = Numbering.new(),
   birth_years: Numbering = Numbering.new(),
@@ -200,7 +200,7 @@ pub fn Lexicon.of(register: Register) -> Lexicon {
 fn Lexicon.finish(edit self) { @pieces = replace(edit @collector, Collector.new()).finish() }
 
 // Adds a choice for each key of a field, which all of these slots use.
-fn Lexicon.add_choices<T>(edit self, roles: [Role], keys: [T], forms_of: fn(T) -> List<Family>) {
+fn Lexicon.add_choices<T>(edit self, roles: [Role], keys: [T], forms_of: fn(T) -> List<PhraseSet>) {
   first = u32(@choices.size)
   lead: Lead = if roles == [:given] { :opening } else { :slot }
   for key in keys { @add_choice(lead, forms_of(key)) }
@@ -209,11 +209,11 @@ fn Lexicon.add_choices<T>(edit self, roles: [Role], keys: [T], forms_of: fn(T) -
   }
 }
 
-fn Lexicon.add_choice(edit self, lead: Lead, families: [Family]) {
+fn Lexicon.add_choice(edit self, lead: Lead, sets: [PhraseSet]) {
   first = u32(@phrases.size)
-  if families.all(family => longest(family.heads) + longest(family.tails) <= longest_phrase) {
-    for family in families {
-      if not family.heads.is_empty() { @add_family(lead, family) }
+  if sets.all(set => longest(set.heads) + longest(set.tails) <= longest_phrase) {
+    for set in sets {
+      if not set.heads.is_empty() { @add_phrase_set(lead, set) }
     }
   }
 
@@ -222,11 +222,11 @@ fn Lexicon.add_choice(edit self, lead: Lead, families: [Family]) {
 
 fn longest(texts: [Text]) -> Size { texts.max_by(text => text.size)?.size else 0 }
 
-fn Lexicon.add_family(edit self, lead: Lead, family: Family) {
-  heads = family.heads.map(head => @collector.node(lead, head))
-  tails = family.tails.map(tail => @collector.node(:piece, tail))
-  for head_at, head in family.heads {
-    for tail_at, tail in family.tails {
+fn Lexicon.add_phrase_set(edit self, lead: Lead, set: PhraseSet) {
+  heads = set.heads.map(head => @collector.node(lead, head))
+  tails = set.tails.map(tail => @collector.node(:piece, tail))
+  for head_at, head in set.heads {
+    for tail_at, tail in set.tails {
       @phrases.push(Spelling {
         first_quad: u32(@quads.size),
         size: u32(head.size + tail.size),
@@ -239,7 +239,7 @@ fn Lexicon.add_family(edit self, lead: Lead, family: Family) {
   }
 
   first = @collector.best_of(heads)
-  @families.push(Sum { to: u32(@choices.size), first, second: @collector.best_of(tails) })
+  @phrase_sets.push(Sum { to: u32(@choices.size), first, second: @collector.best_of(tails) })
 }
 
 fn Lexicon.add_symbols(edit self, head: Str, tail: Str) {

@@ -37,7 +37,7 @@ pub fn of_wordings(entries: [Wordings]) -> Lexicon {
   var lexicon = Lexicon {}
   for role in Role.all {
     lexicon.add_choices([role], entries, entry => [
-      Family { heads: entry.phrases(role).map(phrase => alphabet.text_of(phrase)) },
+      PhraseSet { heads: entry.phrases(role).map(phrase => alphabet.text_of(phrase)) },
     ])
   }
 

@@ -70,7 +70,7 @@ fn begins_clear_relation(marks: [Mark]) -> Bool {
 
 // Whether this first given name, in any of its forms, is clear after a clear WIFE OF or the like.
 pub fn has_namesake(marks: [Mark], given: [Symbol]) -> Bool {
-  names = wordings.given_forms(given).flat_map(family => family.heads)
+  names = wordings.given_forms(given).flat_map(set => set.heads)
   any at, is_about in marks_about_relatives(marks) {
     is_about and names.any(name => has_clear_words_at(marks, at, name))
   }

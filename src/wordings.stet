@@ -46,7 +46,7 @@ pub fn Wordings.unused(self, role: Role) -> Cost {
 }
 
 // The phrases that are any of these heads and then any of these tails. A tail has its own space.
-pub data Family { heads: List<Text>, tails: List<Text> = [""] }
+pub data PhraseSet { heads: List<Text>, tails: List<Text> = [""] }
 
 // The words that any stone might have, whoever lies under it.
 pub fn Wordings.of_nobody() -> Wordings {
@@ -63,11 +63,11 @@ pub fn Wordings.of_surname(entry: Entry) -> Wordings {
   Wordings { slots: Role.all.map(role => if role is :surname { surnames } else { [] }) }
 }
 
-fn phrases_of(families: [Family]) -> List<Phrase> {
+fn phrases_of(sets: [PhraseSet]) -> List<Phrase> {
   var phrases = List<Phrase>()
-  for family in families {
-    for head in family.heads {
-      for tail in family.tails { phrases.push_unique(alphabet.symbols_of(head + tail)) }
+  for set in sets {
+    for head in set.heads {
+      for tail in set.tails { phrases.push_unique(alphabet.symbols_of(head + tail)) }
     }
   }
 
@@ -87,7 +87,7 @@ pub const openings: List<Text> = [
   "TO THE MEMORY OF",
 ]
 
-pub fn stock_forms(role: Role) -> List<Family> {
+pub fn stock_forms(role: Role) -> List<PhraseSet> {
   match role {
     :opening => any_of(openings)
     :born => any_of(["BORN"])
@@ -98,9 +98,9 @@ pub fn stock_forms(role: Role) -> List<Family> {
   }
 }
 
-fn any_of(take heads: List<Text>) -> List<Family> { [Family { heads }] }
+fn any_of(take heads: List<Text>) -> List<PhraseSet> { [PhraseSet { heads }] }
 
-fn forms_of(entry: Entry, role: Role) -> List<Family> {
+fn forms_of(entry: Entry, role: Role) -> List<PhraseSet> {
   life = entry.life
   match role {
     :given => given_forms(entry.given)
@@ -120,7 +120,7 @@ fn forms_of(entry: Entry, role: Role) -> List<Family> {
 
 // The first name may be whole, shortened or an initial. The others may be whole, initials or
 // absent.
-pub fn given_forms(symbols: [Symbol]) -> List<Family> {
+pub fn given_forms(symbols: [Symbol]) -> List<PhraseSet> {
   if symbols.is_empty() { return [] }
 
   given = alphabet.text_of(symbols)
@@ -134,10 +134,10 @@ pub fn given_forms(symbols: [Symbol]) -> List<Family> {
   for name in middle.words() { initials.add(" {name[..1]}") }
   tails.push_unique(initials)
   tails.push("")
-  [Family { heads, tails }]
+  [PhraseSet { heads, tails }]
 }
 
-pub fn surname_forms(symbols: [Symbol]) -> List<Family> {
+pub fn surname_forms(symbols: [Symbol]) -> List<PhraseSet> {
   surname = alphabet.text_of(symbols)
   if surname.strip_prefix("MC") is some(rest) { return any_of([surname, "MAC{rest}"]) }
   if surname.strip_prefix("MAC") is some(rest) { return any_of([surname, "MC{rest}"]) }
@@ -145,39 +145,39 @@ pub fn surname_forms(symbols: [Symbol]) -> List<Family> {
   any_of([surname])
 }
 
-pub fn day_forms(date: Date?) -> List<Family> {
+pub fn day_forms(date: Date?) -> List<PhraseSet> {
   day = date?.day else return []
   any_of(["{day}", ordinal(day)])
 }
 
 // The forms with OF include the day, so that neither half is restored without the other.
-pub fn month_forms(date: Date?) -> List<Family> {
+pub fn month_forms(date: Date?) -> List<PhraseSet> {
   month = date?.month else return []
   heads = abbreviations.month_spellings[month - 1].words().map(word => "{word}")
   day = date?.day else return any_of(heads)
-  with_day = Family { heads: [ordinal(day)], tails: [" OF {heads[0]}", " DAY OF {heads[0]}"] }
-  [Family { heads }, with_day]
+  with_day = PhraseSet { heads: [ordinal(day)], tails: [" OF {heads[0]}", " DAY OF {heads[0]}"] }
+  [PhraseSet { heads }, with_day]
 }
 
-pub fn year_forms(date: Date) -> List<Family> { any_of(["{date.year}", roman.write(date.year)]) }
+pub fn year_forms(date: Date) -> List<PhraseSet> { any_of(["{date.year}", roman.write(date.year)]) }
 
-pub fn birth_year_forms(life: Life) -> List<Family> {
+pub fn birth_year_forms(life: Life) -> List<PhraseSet> {
   if life.born is some(born) { return year_forms(born) }
   (earliest, latest) = life.birth_years() else return []
   any_of(["{latest}", "{earliest}"])
 }
 
 // The 27.3 of 27.3.1843. It's one phrase, or its month would match any stray digit.
-pub fn number_forms(date: Date?) -> List<Family> {
+pub fn number_forms(date: Date?) -> List<PhraseSet> {
   (some(day), some(month)) = (date?.day, date?.month) else return []
-  var forms: List<Family> = [Family { heads: ["{day}"], tails: [" {month}"] }]
-  forms.push_unique(Family { heads: ["{month}"], tails: [" {day}"] })
-  forms.push_unique(Family { heads: [day.zero_pad(2)], tails: [" {month.zero_pad(2)}"] })
+  var forms: List<PhraseSet> = [PhraseSet { heads: ["{day}"], tails: [" {month}"] }]
+  forms.push_unique(PhraseSet { heads: ["{month}"], tails: [" {day}"] })
+  forms.push_unique(PhraseSet { heads: [day.zero_pad(2)], tails: [" {month.zero_pad(2)}"] })
   forms
 }
 
 // Someone who is 67 is in their 68th year.
-pub fn age_forms(life: Life) -> List<Family> {
+pub fn age_forms(life: Life) -> List<PhraseSet> {
   if life.age is some(age) { return any_of(["{age}", ordinal(age + 1)]) }
   years = life.died.year - (life.born else return []).year
   if years > 0 {

@@ -15,9 +15,8 @@ pub data Date { year: Year, month: Month? = none, day: Day? = none }
 
 pub data Life { born: Date? = none, died: Date, age: Age? = none }
 
+// What's compared with a stone. The id and the names to print stay in the Register.
 pub data Entry {
-  id: Text,
-  name: Text,           // The name as the register writes it.
   given: List<Symbol>,  // This is empty for someone whose given name wasn't recorded.
   surname: List<Symbol>,
   life: Life,
@@ -29,7 +28,7 @@ pub data Name { text: Printable, symbols: List<Symbol> }
 // A Date in four bytes, with 0 for each part that's missing.
 pub data PackedDate { year: u16 = 0, month: u8 = 0, day: u8 = 0 } where day <= 31
 
-// An Entry without its id. The names are positions in the register's lists.
+// An Entry as it's stored. The names are positions in the register's lists.
 pub data Row { given: u32, surname: u32, born: PackedDate, died: PackedDate, age: u8? }
   where 1000 <= died.year <= 9999 and (age else 0) <= 150
 
@@ -83,13 +82,9 @@ pub fn Register.life(self, index: Size) -> Life { @rows[index].life() }
 
 pub fn Register.entry(self, index: Size) -> Entry {
   row = @rows[index]
-  given = @given_names[row.given]
-  surname = @surnames[row.surname]
   Entry {
-    id: @id(index),
-    name: "{given.text} {surname.text}".trim(),
-    given: given.symbols,
-    surname: surname.symbols,
+    given: @given_names[row.given].symbols,
+    surname: @surnames[row.surname].symbols,
     life: row.life(),
   }
 }

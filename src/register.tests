@@ -1,8 +1,18 @@
 const header = "given,surname,born,died,age\n"
 
-fn entries_of(text: Str, part_size: Size = 1 << 16) -> List<Entry> {
+// All that's kept of a row.
+data Listed { id: Text, names: (Text, Text), entry: Entry }
+
+fn entries_of(text: Str, part_size: Size = 1 << 16) -> List<Listed> {
   register = parse_in_parts(text, part_size)
-  List.filled_by(register.rows.size, at => register.entry(at))
+  List.filled_by(register.rows.size, at => {
+    row = register.rows[at]
+    Listed {
+      id: register.id(at),
+      names: (register.given_names[row.given].text, register.surnames[row.surname].text),
+      entry: register.entry(at),
+    }
+  })
 }
 
 pub fn with_death(take register: Register, index: Size, died: Date) -> Register {
@@ -16,19 +26,23 @@ test "columns are found by name, and others are ignored" {
     "Plot, Surname ,DIED,given,id\n7,O'Neill,1843-03,\"Zoë, Ann\",B1\n,,,,\n8,Fox,1850,,"
   )
   expect entries == [
-    Entry {
+    Listed {
       id: "B1",
-      name: "Zoë, Ann O'Neill",
-      given: alphabet.spell("ZOE ANN"),
-      surname: alphabet.spell("ONEILL"),
-      life: Life { died: Date { year: 1843, month: 3 } },
+      names: ("Zoë, Ann", "O'Neill"),
+      entry: Entry {
+        given: alphabet.spell("ZOE ANN"),
+        surname: alphabet.spell("ONEILL"),
+        life: Life { died: Date { year: 1843, month: 3 } },
+      },
     },
-    Entry {
+    Listed {
       id: "line 4",
-      name: "Fox",
-      given: [],
-      surname: ['F', 'O', 'X'],
-      life: Life { died: Date { year: 1850 } },
+      names: ("", "Fox"),
+      entry: Entry {
+        given: [],
+        surname: ['F', 'O', 'X'],
+        life: Life { died: Date { year: 1850 } },
+      },
     },
   ]
 }
@@ -45,9 +59,10 @@ test "columns that are ignored may share a name, but those that are read may not
 }
 
 test "a birth is known from its date, or else from the age" {
-  entries = entries_of("{header}A,B,1700-02-29,1743,40\nA,B,,1743,40\nA,B,,1743,")
-  expect entries.map(entry => entry.life.birth_years()) == [(1700, 1700), (1702, 1703), none]
-  expect entries[0].life.born == Date { year: 1700, month: 2, day: 29 }
+  rows = "A,B,1700-02-29,1743,40\nA,B,,1743,40\nA,B,,1743,"
+  lives = entries_of("{header}{rows}").map(listed => listed.entry.life)
+  expect lives.map(life => life.birth_years()) == [(1700, 1700), (1702, 1703), none]
+  expect lives[0].born == Date { year: 1700, month: 2, day: 29 }
 }
 
 test "a bad row is refused, with its line" {
@@ -98,7 +113,7 @@ table Fault    | text: Str {
   bad_date     | "A,B,,43,\n"
 }
 
-fn outcome(text: Str, part_size: Size) -> (List<Entry>, BadRegister?) {
+fn outcome(text: Str, part_size: Size) -> (List<Listed>, BadRegister?) {
   (entries_of(text, part_size) catch e { return ([], e) }, none)
 }
 

@@ -197,7 +197,7 @@ is only tested, and REVIEWS.md has stones where they don't. For all the rules he
 only tested too: reading the register and the transcriptions, cutting a stone into its people, and
 passing the text on to the terminal. Below, a stone means one person's text.
 
-Proved of each person's report (`report.of_stone`, and `reports_on` in main):
+Proved of each person's report (`report.of_person`, and `reports_on` in main):
 - Every candidate is printed with its id, its score and a line of restored text. Outside its
   brackets, that line has exactly the symbols that were clearly read, in order. What goes inside the
   brackets, and the rest of the report, are only tested.
@@ -212,7 +212,7 @@ Proved of each person's report (`report.of_stone`, and `reports_on` in main):
   understood from an earlier person. Which surnames are the family's, who gave each, and when one
   counts as read, are only tested.
 
-Proved of each person's summary (`summary.of_stone`, `reports_on`, and `verdicts_agree` in
+Proved of each person's summary (`summary.of_person`, `reports_on`, and `verdicts_agree` in
 src/proofs/main.stet):
 - It has the heading, the verdict and a third field, with just two tabs and no line break. That no
   name has a tab or a line break is checked on every run. Ending the line is only tested.

@@ -3,9 +3,10 @@ import ./catalog { Catalog }
 import ./doubts
 import ./erectors { Credit }
 import ./family_surnames { FamilySurnames }
-import ./inscription { Mark, Stone }
+import ./inscription { Mark }
 import ./overlay { Overlay }
 import ./own_surnames
+import ./people { PersonText }
 import ./profile { Profile }
 import ./register { Register }
 import ./scorer { Inquiry }
@@ -15,7 +16,7 @@ import ./verdict { Finding, Margin }
 
 // A finding for each person. `rescored` says how many of each one's candidates are aligned again.
 pub fn findings(
-  people: [Stone],
+  people: [PersonText],
   catalog: Catalog,
   margin: Margin,
   rescored: [Size],
@@ -33,7 +34,7 @@ pub fn findings(
 }
 
 fn search_in_turn(
-  people: [Stone],
+  people: [PersonText],
   catalog: Catalog,
   margin: Margin,
   rescored: [Size],
@@ -61,7 +62,7 @@ fn search_in_turn(
 // Each person's finding is right for some family surnames, all of which come from earlier people.
 pub spec fn are_right(
   found: [Finding],
-  people: [Stone],
+  people: [PersonText],
   catalog: Catalog,
   margin: Int,
   is_sound: Bool,
@@ -81,7 +82,7 @@ spec fn is_from_first(family: FamilySurnames, count: Int) -> Bool {
 // tested claims.
 spec fn is_right(
   finding: Finding,
-  person: Stone,
+  person: PersonText,
   family: FamilySurnames,
   catalog: Catalog,
   margin: Int,
@@ -111,7 +112,7 @@ spec fn are_no_surer(found: [Finding], earlier: [Finding]) -> Bool {
 proof fn stay_right(
   found: [Finding],
   earlier: [Finding],
-  people: [Stone],
+  people: [PersonText],
   catalog: Catalog,
   margin: Int,
   is_sound: Bool,
@@ -148,7 +149,7 @@ fn surname_given(marks: [Mark], finding: Finding, register: Register) -> u32? {
 }
 
 // An earlier person's ERECTED BY may run on into a later one's text.
-fn with_erectors_doubted(take found: List<Finding>, people: [Stone]) -> List<Finding> {
+fn with_erectors_doubted(take found: List<Finding>, people: [PersonText]) -> List<Finding> {
   claim are_no_surer(result, old found)
 
   var credit = Credit.closed

@@ -1,11 +1,16 @@
-import ./people
 import ./samples
 import ./verdict { Verdict }
 
 fn findings_on(text: Str, rows: [Str], margin: Margin = verdict.usual_margin) -> List<Finding> {
-  stones = people.of_stone(inscription.transcripts("== A\n{text}")[0].parse())
+  persons = people.of_stone(inscription.transcripts("== A\n{text}")[0].parse())
   var searcher = Searcher.new()
-  findings(stones, Catalog.of(samples.register_of(rows)), margin, stones.map(_ => 8), edit searcher)
+  findings(
+    persons,
+    Catalog.of(samples.register_of(rows)),
+    margin,
+    persons.map(_ => 8),
+    edit searcher,
+  )
 }
 
 // Each has the verdict that it would get on a stone of its own.

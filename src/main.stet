@@ -9,8 +9,8 @@ import system
 import ./catalog { Catalog }
 import ./desk { Desk, Jobs }
 import ./family
-import ./inscription { Stone, Transcript }
-import ./people
+import ./inscription { Transcript }
+import ./people { PersonText }
 import ./register { Register }
 import ./report
 import ./search { Searcher }
@@ -96,7 +96,7 @@ fn work(jobs: [[Transcript]], stone_count: Size, catalog: Catalog, options: Opti
 // All that's printed for each person on one stone.
 fn reports_on(
   transcript: Transcript,
-  persons: [Stone],
+  persons: [PersonText],
   catalog: Catalog,
   options: Options,
   rescored: [Size],
@@ -118,9 +118,9 @@ fn reports_on(
   found = family.findings(persons, catalog, options.margin, rescored, edit searcher)
   List.filled_by(persons.size, at => {
     if options.summary {
-      summary.of_stone(persons[at], catalog.register, found[at])
+      summary.of_person(persons[at], catalog.register, found[at])
     } else {
-      report.of_stone(transcript, persons[at], catalog.register, found[at])
+      report.of_person(transcript, persons[at], catalog.register, found[at])
     }
   })
 }

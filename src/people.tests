@@ -1,6 +1,6 @@
 import ./inscription { outline }
 
-fn people_on(text: Str) -> List<Stone> {
+fn people_on(text: Str) -> List<PersonText> {
   of_stone(inscription.transcripts("== A\n{text}")[0].parse())
 }
 

@@ -3,7 +3,8 @@ part proofs/report
 
 import time
 import unicode
-import ./inscription { Stone, Transcript }
+import ./inscription { Transcript }
+import ./people { PersonText }
 import ./printable { is_printable }
 import ./register { Date, Register }
 import ./restore
@@ -15,39 +16,44 @@ pub const legend = """
   [=a] is what the register has in place of the letter before, and [+a] is missing on the stone.
   """
 
-pub fn of_stone(
+pub fn of_person(
   transcript: Transcript,
-  stone: Stone,
+  person: PersonText,
   register: Register,
   finding: Finding,
 ) -> List<u8> {
-  claim is_report(result, stone, register, finding)
+  claim is_report(result, person, register, finding)
 
-  var out = heading(stone, finding)
+  var out = heading(person, finding)
   for candidate in finding.candidates { register.prefetch_id(candidate.index) }
   for at, candidate in finding.candidates {
-    lines = listing(stone, register, candidate)
-    proof stays_printed(out, lines, stone, register, finding.candidates[..at])
-    proof is_printed(out + lines, out.size, out.size + lines.size, stone, register, candidate)
+    lines = listing(person, register, candidate)
+    proof stays_printed(out, lines, person, register, finding.candidates[..at])
+    proof is_printed(out + lines, out.size, out.size + lines.size, person, register, candidate)
     out.extend(lines)
   }
 
-  ending = advice(transcript, stone, register, finding)
-  proof stays_printed(out, ending.bytes, stone, register, finding.candidates)
+  ending = advice(transcript, person, register, finding)
+  proof stays_printed(out, ending.bytes, person, register, finding.candidates)
   out.extend(ending)
   out
 }
 
 // A report calls a match confident just if the finding does, and prints every candidate.
-pub spec fn is_report(report: [u8], stone: Stone, register: Register, finding: Finding) -> Bool {
-  has_verdict(report, stone, finding)
-    and every candidate in finding.candidates { prints(report, stone, register, candidate) }
+pub spec fn is_report(
+  report: [u8],
+  person: PersonText,
+  register: Register,
+  finding: Finding,
+) -> Bool {
+  has_verdict(report, person, finding)
+    and every candidate in finding.candidates { prints(report, person, register, candidate) }
 }
 
-// The line after the stone's name is the headline. That's "Confident match.", or else doesn't even
+// The line after the heading is the headline. That's "Confident match.", or else doesn't even
 // begin like it.
-pub spec fn has_verdict(report: [u8], stone: Stone, finding: Finding) -> Bool {
-  start = "== \n".size + stone.label.size
+pub spec fn has_verdict(report: [u8], person: PersonText, finding: Finding) -> Bool {
+  start = "== \n".size + person.label.size
   start < report.size
     and headline(finding) returns _
     and appears_at(report, headline(finding).bytes + ['\n'], start)
@@ -58,10 +64,15 @@ pub spec fn has_verdict(report: [u8], stone: Stone, finding: Finding) -> Bool {
     }
 }
 
-pub spec fn prints(report: [u8], stone: Stone, register: Register, candidate: Candidate) -> Bool {
+pub spec fn prints(
+  report: [u8],
+  person: PersonText,
+  register: Register,
+  candidate: Candidate,
+) -> Bool {
   opaque
   any end in 0..=report.size {
-    any start in 0..=end { is_listing(report[start..end], stone, register, candidate) }
+    any start in 0..=end { is_listing(report[start..end], person, register, candidate) }
   }
 }
 
@@ -69,7 +80,7 @@ pub spec fn prints(report: [u8], stone: Stone, register: Register, candidate: Ca
 // what was clearly read outside its brackets. The next line says if its surname was understood.
 pub spec fn is_listing(
   lines: [u8],
-  stone: Stone,
+  person: PersonText,
   register: Register,
   candidate: Candidate,
 ) -> Bool {
@@ -78,35 +89,46 @@ pub spec fn is_listing(
     and ("  ".bytes + register.id(candidate.index).bytes + ": ".bytes).is_prefix_of(lines)
     and any end in 0..lines.size {
       any start in 0..=end {
-        is_restored_at(lines, start, end, stone, candidate.alignment.score)
-          and if candidate.understood_from is some(person) {
-            appears_at(lines, understood_line(person), end + 1)
+        is_restored_at(lines, start, end, person, candidate.alignment.score)
+          and if candidate.understood_from is some(giver) {
+            appears_at(lines, understood_line(giver), end + 1)
           }
       }
     }
 }
 
-pub spec fn is_restored_at(lines: [u8], start: Int, end: Int, stone: Stone, score: Int) -> Bool {
+pub spec fn is_restored_at(
+  lines: [u8],
+  start: Int,
+  end: Int,
+  person: PersonText,
+  score: Int,
+) -> Bool {
   before = " (score ".bytes + signed_decimal(score) + ")\n    ".bytes
   before.size <= start <= end < lines.size
     and lines[start - before.size..start] == before
-    and restore.is_faithful(lines[start..end], stone.marks)
+    and restore.is_faithful(lines[start..end], person.marks)
     and lines[end] == '\n'
 }
 
-pub spec fn understood_line(person: Int) -> [u8] {
-  "    Surname understood from person ".bytes + signed_decimal(person) + ".\n".bytes
+pub spec fn understood_line(giver: Int) -> [u8] {
+  "    Surname understood from person ".bytes + signed_decimal(giver) + ".\n".bytes
 }
 
-fn heading(stone: Stone, finding: Finding) -> List<u8> {
-  claim has_verdict(result, stone, finding)
+fn heading(person: PersonText, finding: Finding) -> List<u8> {
+  claim has_verdict(result, person, finding)
 
-  concat(["== ", stone.label, "\n", headline(finding), "\n"])
+  concat(["== ", person.label, "\n", headline(finding), "\n"])
 }
 
-fn advice(transcript: Transcript, stone: Stone, register: Register, finding: Finding) -> Text {
-  if spots.choose(stone.marks, finding) is some(spot) {
-    return of_spot(transcript, stone, register, spot)
+fn advice(
+  transcript: Transcript,
+  person: PersonText,
+  register: Register,
+  finding: Finding,
+) -> Text {
+  if spots.choose(person.marks, finding) is some(spot) {
+    return of_spot(transcript, person, register, spot)
   }
 
   if finding.verdict is :rivals {
@@ -129,33 +151,33 @@ pub fn headline(finding: Finding) -> Text {
   }
 }
 
-fn listing(stone: Stone, register: Register, candidate: Candidate) -> List<u8> {
-  claim is_listing(result, stone, register, candidate)
+fn listing(person: PersonText, register: Register, candidate: Candidate) -> List<u8> {
+  claim is_listing(result, person, register, candidate)
 
-  restored = restore.restored_text(stone.marks, candidate.alignment)
+  restored = restore.restored_text(person.marks, candidate.alignment)
   var out = List<u8>()
   out.reserve(restored.size + 128)
   out.extend("  ")
   out.extend(register.id(candidate.index))
   out.extend(": ")
   add_person(edit out, register, candidate.index)
-  spec person = out
+  spec named = out
   out.extend(" (score ")
   out.extend_number(candidate.alignment.score, 10)
   out.extend(")\n    ")
   spec before = out
   prove before
-    == person + (" (score ".bytes + signed_decimal(candidate.alignment.score) + ")\n    ".bytes)
+    == named + (" (score ".bytes + signed_decimal(candidate.alignment.score) + ")\n    ".bytes)
   out.extend(restored)
   out.push('\n')
-  if candidate.understood_from is some(person) {
+  if candidate.understood_from is some(giver) {
     out.extend("    Surname understood from person ")
-    out.extend_number(person, 10)
+    out.extend_number(giver, 10)
     out.extend(".\n")
   }
 
   if candidate.conflict is some(date) {
-    read = inscription.outline(stone.marks[date.first..date.end])
+    read = inscription.outline(person.marks[date.first..date.end])
     out.extend("    Contradicted: the stone clearly reads {read}.\n")
   }
 
@@ -200,9 +222,9 @@ inline fn add_date(edit out: List<u8>, label: Str, date: Date) {
 }
 
 // Quotes the line of the transcription, and underlines the spot.
-fn of_spot(transcript: Transcript, stone: Stone, register: Register, spot: Spot) -> Text {
-  start = stone.marks[spot.first].place
-  last = stone.marks[spot.last].place
+fn of_spot(transcript: Transcript, person: PersonText, register: Register, spot: Spot) -> Text {
+  start = person.marks[spot.first].place
+  last = person.marks[spot.last].place
 
   // The break at a line's end is a space on the stone, and may be the spot.
   line = transcript.line(start.line) + [' ']

@@ -29,8 +29,8 @@ const rows: [Str; 4] = [
 fn printed(transcription: Str, entries: Register) -> Text {
   file = "== A\n{transcription}"
   transcript = inscription.transcripts(file)[0]
-  stone = transcript.parse()
-  of_stone(transcript, stone, entries, samples.finding(stone.marks, entries)).utf8_lossy()
+  person = people.of_stone(transcript.parse())[0]
+  of_person(transcript, person, entries, samples.finding(person.marks, entries)).utf8_lossy()
 }
 
 fn without_brackets(line: Str) -> Text {

@@ -1,30 +1,30 @@
 // Words a finding as one line for a spreadsheet.
 part proofs/summary
 
-import ./inscription { Stone }
+import ./people { PersonText }
 import ./printable { is_printable }
 import ./register { Register }
 import ./report
 import ./verdict { Candidate, Finding }
 
 // The heading, the verdict and the candidates, parted by tabs, with no line break at the end.
-pub fn of_stone(stone: Stone, register: Register, finding: Finding) -> List<u8> {
-  claim is_summary(result, stone, finding)
+pub fn of_person(person: PersonText, register: Register, finding: Finding) -> List<u8> {
+  claim is_summary(result, person, finding)
   claim names_all(result, register, finding.candidates)
 
-  start = concat([stone.label, "\t", report.headline(finding), "\t"])
+  start = concat([person.label, "\t", report.headline(finding), "\t"])
   field = owners(register, finding.candidates)
   proof stay_named(start, field, [], register, finding.candidates)
   start + field
 }
 
 // A summary has just two tabs, and no line break. Its first fields are the heading and the verdict.
-pub spec fn is_summary(line: [u8], stone: Stone, finding: Finding) -> Bool {
+pub spec fn is_summary(line: [u8], person: PersonText, finding: Finding) -> Bool {
   report.headline(finding) returns _ and {
     verdict_line = report.headline(finding).bytes
-    start = stone.label.bytes + ['\t'] + verdict_line + ['\t']
+    start = person.label.bytes + ['\t'] + verdict_line + ['\t']
     start.is_prefix_of(line)
-      and is_printable(stone.label.bytes)
+      and is_printable(person.label.bytes)
       and is_printable(verdict_line)
       and is_printable(line[start.size..])
   }
@@ -46,8 +46,8 @@ pub spec fn is_owner(part: [u8], register: Register, candidate: Candidate) -> Bo
   opaque
   register.id(candidate.index) returns _
     and (register.id(candidate.index).bytes + ": ".bytes).is_prefix_of(part)
-    and if candidate.understood_from is some(person) {
-      ending = " (Surname understood from person ".bytes + signed_decimal(person) + [')']
+    and if candidate.understood_from is some(giver) {
+      ending = " (Surname understood from person ".bytes + signed_decimal(giver) + [')']
       appears_at(part, ending, part.size - ending.size)
     }
 }
@@ -78,9 +78,9 @@ fn owner(register: Register, candidate: Candidate) -> List<u8> {
 
   var out = concat([register.id(candidate.index), ": "])
   report.add_person(edit out, register, candidate.index)
-  if candidate.understood_from is some(person) {
+  if candidate.understood_from is some(giver) {
     out.extend(" (Surname understood from person ")
-    out.extend_number(person, 10)
+    out.extend_number(giver, 10)
     out.push(')')
   }
 

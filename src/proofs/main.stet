@@ -4,7 +4,7 @@ part of main
 // Each person's summary has the verdict that their full report has.
 pub fn verdicts_agree(
   transcript: Transcript,
-  persons: [Stone],
+  persons: [PersonText],
   catalog: Catalog,
   options: Options,
   rescored: [Size],

@@ -5,23 +5,23 @@ proof fn is_printed(
   report: [u8],
   start: Int,
   end: Int,
-  stone: Stone,
+  person: PersonText,
   register: Register,
   candidate: Candidate,
 ) {
   require 0 <= start <= end <= report.size,
-    is_listing(report[start..end], stone, register, candidate)
-  claim prints(report, stone, register, candidate)
+    is_listing(report[start..end], person, register, candidate)
+  claim prints(report, person, register, candidate)
 }
 
 proof fn stays_printed(
   report: [u8],
   more: [u8],
-  stone: Stone,
+  person: PersonText,
   register: Register,
   candidates: [Candidate],
 ) {
-  require every candidate in candidates { prints(report, stone, register, candidate) }
+  require every candidate in candidates { prints(report, person, register, candidate) }
 
-  claim every candidate in candidates { prints(report + more, stone, register, candidate) }
+  claim every candidate in candidates { prints(report + more, person, register, candidate) }
 }

@@ -1,7 +1,7 @@
 // Carves stones that name a relative, and checks that the relative is never a confident match. The
 // words here are kept apart from the program's own lists, so that a gap in those shows.
-import ./samples { Title, verdict_on }
-import ./verdict { Finding, Verdict }
+import ./samples { Title, finding_on, verdict_on }
+import ./verdict { Verdict }
 
 const kin_words = """
   WIFE HUSBAND WIDOW RELICT CONSORT SPOUSE SON SONS DAUGHTER DAUGHTERS DAUR DAU CHILD CHILDREN
@@ -10,6 +10,10 @@ const kin_words = """
 
 const kin_like_mother =
   "GRANDMOTHER GRANDFATHER GRANDCHILD AUNT UNCLE COUSIN INFANT HEIR HEIRESS DAUGHR"
+
+const weathered = "CG DO EF FE GC HN IL LE MN NH OC PR RB S5 TI UV WV"
+
+const couple = ["John,Pemberton,,1851,", "Ann,Pemberton,,1850,"]
 
 table Owner | text: Str {
   named     | "ANN"
@@ -21,6 +25,31 @@ table Link | text: Str {
   of       | "OF"
   to       | "TO"
   unto     | "UNTO"
+}
+
+table Form    | text: Str {
+  plain       | "<>"
+  step        | "STEP<>"
+  step_apart  | "STEP-<>"
+  in_law      | "<>-IN-LAW"
+  inlaw       | "<> INLAW"
+  one_word    | "<>INLAW"
+  step_in_law | "STEP<> IN\nLAW"
+}
+
+fn Form.of(self, kin: u8) -> Text {
+  words = kin_words.words().list()
+  @text.replace("<>", words[kin % words.size])
+}
+
+fn about_relatives(text: Str) -> Text {
+  marks = samples.marks(text)
+  var found = ""
+  for at, is_about in marks_about_relatives(marks) {
+    if is_about { found.add(outline(marks[at..=at])) }
+  }
+
+  found
 }
 
 test "whoever is named after WIFE OF or the like is doubted, even if it has lost a letter" (
@@ -44,27 +73,6 @@ test "whoever is named after WIFE OF or the like is doubted, even if it has lost
   expect verdict_on("{owner.text} {relation} {title.text} JOHN PEMBERTON") == expected
 }
 
-table Form    | text: Str {
-  plain       | "<>"
-  step        | "STEP<>"
-  step_apart  | "STEP-<>"
-  in_law      | "<>-IN-LAW"
-  inlaw       | "<> INLAW"
-  one_word    | "<>INLAW"
-  step_in_law | "STEP<> IN\nLAW"
-}
-
-fn Form.of(self, kin: u8) -> Text {
-  words = kin_words.words().list()
-  @text.replace("<>", words[kin % words.size])
-}
-
-fn finding_on(text: Str, family_bits: u8) -> Finding {
-  register = samples.register_of(["John,Pemberton,,1851,", "Ann,Pemberton,,1850,"])
-  family = samples.family_of(register, family_bits)
-  samples.finding(samples.marks("{text} DIED 185?"), register, family: family)
-}
-
 test "a rarer kinship, or any with STEP or IN-LAW, is read as MOTHER OF is" (
   kin: u8,
   form: Form,
@@ -75,7 +83,8 @@ test "a rarer kinship, or any with STEP or IN-LAW, is read as MOTHER OF is" (
 
   for text in ["ANN <> OF JOHN PEMBERTON", "ANN FOX <> OF JOHN PEMBERTON", "ANN <> OF THE ABOVE"] {
     [found, expected] = [kinship[..], "MOTHER"].map(words => {
-      finding = finding_on(text.replace("<>", words), family_bits)
+      finding =
+        finding_on("{text.replace("<>", words)} DIED 185?", couple, family_bits: family_bits)
       (finding.verdict, finding.candidates.map(shown => (shown.index, shown.alignment.score)))
     }) else panic("there are two")
 
@@ -84,8 +93,10 @@ test "a rarer kinship, or any with STEP or IN-LAW, is read as MOTHER OF is" (
 }
 
 // A kinship that doesn't lead on to a relative may be about someone else.
-expect finding_on("ANN FOX AND HER {each("INFANT", "COUSIN", "STEPSON")} PEMBERTON", 0).verdict
-  == :doubtful(:name_differs)
+expect finding_on(
+  "ANN FOX AND HER {each("INFANT", "COUSIN", "STEPSON")} PEMBERTON DIED 185?",
+  couple,
+).verdict == :doubtful(:name_differs)
 
 test "whoever is named after a clear kinship and OF isn't confident, whatever is left before it" (
   kin: u8,
@@ -102,8 +113,6 @@ test "whoever is named after a clear kinship and OF isn't confident, whatever is
 
 expect verdict_on("{each("JOHN", "JNO", "J?HN")} SON OF JOHN PEMBERTON 1843") == :confident
 expect verdict_on("J SON OF PETER PEMBERTON 1843") == :confident
-
-const weathered = "CG DO EF FE GC HN IL LE MN NH OC PR RB S5 TI UV WV"
 
 test "so they're doubted if any letter of it or of its OF has weathered alike" (
   kin: u8,
@@ -148,20 +157,8 @@ expect verdict_on("ERECTED BY HIS MOTHER IN [6] OF JOHN PEMBERTON") == :confiden
 
 test "what follows a kinship isn't taken for an OF just because some of it looks alike" {
   rest = each("D[3] JAN 1850", "10 JAN 1850", "[2]E[1] JAN 1850")
-  register = samples.register_of(["Harriet,Pemberton,,1850-01-10,"])
-  marks = samples.marks("HARRIET HIS WIFE {rest}")
-  expect samples.finding(marks, register, family: samples.family_of(register, 1)).verdict
-    == :confident
-}
-
-fn about_relatives(text: Str) -> Text {
-  marks = samples.marks(text)
-  var found = ""
-  for at, is_about in marks_about_relatives(marks) {
-    if is_about { found.add(outline(marks[at..=at])) }
-  }
-
-  found
+  rows = ["Harriet,Pemberton,,1850-01-10,"]
+  expect finding_on("HARRIET HIS WIFE {rest}", rows, family_bits: 1).verdict == :confident
 }
 
 test "what's about a relative runs from a clear kinship and OF to the next clear opening" {
@@ -185,8 +182,8 @@ test "a kinship or an OF that's worn, or may be part of another word, doesn't be
 
 test "no given name is matched or restored there, but a surname is" {
   name = each("JOHN", "J", "[4]", "[...]", "THE LATE JOHN")
-  marks = samples.marks("IN MEMORY OF ANN WIFE OF {name} PEMBERTON DIED 1843")
-  finding = samples.finding(marks, samples.register_of(["John,Pemberton,,1843,"]))
+  text = "IN MEMORY OF ANN WIFE OF {name} PEMBERTON DIED 1843"
+  finding = finding_on(text, ["John,Pemberton,,1843,"])
   steps = finding.candidates[0].alignment.by_mark()["IN MEMORY OF ANN ".size..]
   expect not steps.any(own => own.any(step => step.role() == :given))
   expect steps.any(own => own.has(:paired(:surname, 'P')))

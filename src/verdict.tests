@@ -6,7 +6,7 @@ fn outcome(
   rows: [Str],
   margin: Margin = usual_margin,
 ) -> (Verdict, List<Size>) {
-  finding = samples.finding(samples.marks(transcription), samples.register_of(rows), margin)
+  finding = samples.finding_on(transcription, rows, margin)
   (finding.verdict, finding.candidates.map(candidate => candidate.index))
 }
 
@@ -121,9 +121,7 @@ test "a wrong date is never a confident match, however well the rest fits" {
 
 // The verdict on someone whose surname is the family's.
 fn in_family(transcription: Str, row: Str = "Harriet,Smith,,1850-01-09,70") -> Verdict {
-  register = samples.register_of([row])
-  family = samples.family_of(register, 1)
-  finding = samples.finding(samples.marks(transcription), register, family: family)
+  finding = samples.finding_on(transcription, [row], family_bits: 1)
   expect finding.candidates[0].understood_from == 1
   finding.verdict
 }

@@ -3,18 +3,18 @@ import time { Month }
 import ./samples
 import ./verdict { Verdict }
 
-table Surname | text: Str | month: Month {
-  march       | "March"   | 3
-  mar         | "Mar"     | 3
-  may         | "May"     | 5
-  june        | "June"    | 6
-  august      | "August"  | 8
+table MonthName | text: Str | month: Month {
+  march         | "March"   | 3
+  mar           | "Mar"     | 3
+  may           | "May"     | 5
+  june          | "June"    | 6
+  august        | "August"  | 8
 }
 
-// The entry is for a death on the 2nd of this month in 1843.
-fn verdict_on(text: Str, surname: Str, died: Month, given: Str = "Elizabeth") -> Verdict {
-  register = samples.register_of(["{given},{surname},,1843-{died}-02,70"])
-  samples.finding(samples.marks(text.replace("<>", surname)), register).verdict
+// The verdict for someone who has the surname that's at each <>, and a death on the 2nd of this
+// month in 1843.
+fn verdict_for(text: Str, surname: Str, died: Month, given: Str = "Elizabeth") -> Verdict {
+  samples.verdict_on(text.replace("<>", surname), "{given},{surname},,1843-{died}-02,70")
 }
 
 table Layout  | text: Str {
@@ -35,12 +35,12 @@ table Layout  | text: Str {
 fn kind(verdict: Verdict) -> Text { "{verdict}".cut('(').0 }
 
 test "a surname that spells a month gets the verdict that any other would" (
-  surname: Surname,
+  surname: MonthName,
   layout: Layout,
   died: Month,
 ) {
-  expect kind(verdict_on(layout.text, surname.text, died))
-    == kind(verdict_on(layout.text, "Pocock"[..surname.text.size], died))
+  expect kind(verdict_for(layout.text, surname.text, died))
+    == kind(verdict_for(layout.text, "Pocock"[..surname.text.size], died))
 }
 
 table Dated   | text: Str {
@@ -54,21 +54,21 @@ table Dated   | text: Str {
 }
 
 test "the same word is a month beside the surname, or after a day, BORN or DIED" (
-  surname: Surname,
+  surname: MonthName,
   dated: Dated,
   died: Month,
 ) {
   text = dated.text.replace("<worn>", "({surname.text[..1]}/Z){surname.text[1..]}")
-  expect (verdict_on(text, surname.text, died) == :contradicted) == (died != surname.month)
+  expect (verdict_for(text, surname.text, died) == :contradicted) == (died != surname.month)
 }
 
 test "a surname that's misread doesn't let the month after it pass" {
   name = each("ELIZABETHMARCH", "ELIZABETH MARGH", "ELIZABETH M?R?H")
-  expect verdict_on("{name} MARCH 1843", "March", 8) != :confident
+  expect verdict_for("{name} MARCH 1843", "March", 8) != :confident
 }
 
-test "it's a month for anyone else" (surname: Surname, died: Month) {
-  expect verdict_on("ELIZABETH <> {surname.text} 1843", "Underwood", died)
+test "it's a month for anyone else" (surname: MonthName, died: Month) {
+  expect verdict_for("ELIZABETH <> {surname.text} 1843", "Underwood", died)
     == if died == surname.month { :confident } else { :contradicted }
 }
 
@@ -80,13 +80,12 @@ test "a given name isn't taken for the surname, or for BORN or DIED" {
     ("?OB[3]", "Robert"),
   )
 
-  expect verdict_on("{written} <> 1843 AGED 70", "March", 8, given) == :confident
+  expect verdict_for("{written} <> 1843 AGED 70", "March", 8, given) == :confident
 }
 
 test "whoever a date is only a name for is shown, though it contradicts the best" {
   rows = ["Nathaniel,Pemberton,,1843-08,", "Ann,March,,1843-08,", "Ann,Marsh,,1843-08,"]
-  finding =
-    samples.finding(samples.marks("NATHANIEL PEMBERTON ANN MARCH 1843"), samples.register_of(rows))
+  finding = samples.finding_on("NATHANIEL PEMBERTON ANN MARCH 1843", rows)
   expect finding.candidates.map(shown => (shown.index, shown.conflict is none))
     == [(0, false), (1, true)]
 }

@@ -1,6 +1,10 @@
 // Carves stones that give their owner one surname and a relative another, and checks who's shown.
-import ./samples
-import ./verdict { Finding, Verdict }
+import ./samples { finding_on, verdict_on }
+import ./verdict { Verdict }
+
+// Every stone here ends with this date, which is Ann Pemberton's.
+const died = "DIED 9 JANUARY 1850"
+const ann = "Ann,Pemberton,,1850-01-09,"
 
 table Surname | text: Str {
   cole        | "Cole"
@@ -35,12 +39,8 @@ data Person { given: Given, surname: Surname, is_contradicted: Bool, has_day: Bo
 type FewPeople = List<Person> where it.size <= 6
 
 fn Person.row(self) -> Text {
-  died = if @is_contradicted { "1872" } else if @has_day { "1850-01-09" } else { "1850" }
-  "{@given.text},{@surname.text},,{died},"
-}
-
-fn finding_on(text: Str, rows: [Str]) -> Finding {
-  samples.finding(samples.marks("{text} DIED 9 JANUARY 1850"), samples.register_of(rows))
+  date = if @is_contradicted { "1872" } else if @has_day { "1850-01-09" } else { "1850" }
+  "{@given.text},{@surname.text},,{date},"
 }
 
 test "whoever has only the relative's surname isn't confident, and doesn't hide the owner" (
@@ -52,7 +52,7 @@ test "whoever has only the relative's surname isn't confident, and doesn't hide 
   if own.is_like(other) { return }
 
   people = others + [Person { given: :ann, surname: other, is_contradicted: false, has_day: true }]
-  text = "ANN {own.text} {relation.text} WILLIAM {other.text}"
+  text = "ANN {own.text} {relation.text} WILLIAM {other.text} {died}"
   finding = finding_on(text, [people.map(person => person.row()).join("\n")])
   shown = finding.candidates.map(candidate => candidate.index)
   scores = finding.candidates.map(candidate => candidate.alignment.score)
@@ -72,16 +72,12 @@ test "nobody else is shown beside them" {
   rows = [
     "Ann,Featherstonehaugh", "Jane,Cole", "Jane Ann,Cole", "Anna,Cole", "Ann,Coles", "Ann,Fox",
   ].map(name => "{name},,1850,")
-  finding = finding_on("ANN COLE {each(Relation.all).text} JOHN FEATHERSTONEHAUGH", [
+  finding = finding_on("ANN COLE {each(Relation.all).text} JOHN FEATHERSTONEHAUGH {died}", [
     rows.join("\n"),
     "Ann,Cole,,1850-02,",
   ])
 
   expect (finding.verdict, finding.candidates.size) == (:doubtful(:relative), 1)
-}
-
-fn verdict_on(text: Str, row: Str = "Ann,Pemberton,,1850-01-09,") -> Verdict {
-  finding_on(text, [row]).verdict
 }
 
 test "ordinary wording, a kinship, a number or a worn word isn't taken for a surname" {
@@ -109,35 +105,37 @@ test "ordinary wording, a kinship, a number or a worn word isn't taken for a sur
 
   // The 2 of 2ND is still a number that the entry doesn't account for.
   expected = if words == "2ND" { Verdict.doubtful(:stray_number) } else { Verdict.confident }
-  expect verdict_on("ANN {words} DAUGHTER OF JOHN PEMBERTON") == expected
+  expect verdict_on("ANN {words} DAUGHTER OF JOHN PEMBERTON {died}", ann) == expected
 }
 
 test "nor is a kinship that has weathered alike" {
-  expect verdict_on("ANN WIEE OF JOHN PEMBERTON") == verdict_on("ANN WIF? OF JOHN PEMBERTON")
+  expect verdict_on("ANN WIEE OF JOHN PEMBERTON {died}", ann)
+    == verdict_on("ANN WIF? OF JOHN PEMBERTON {died}", ann)
 }
 
 test "a surname that's only after a second kinship is doubted, and no other" (
   first: Relation,
   second: Relation,
 ) {
-  text = "ANN {first.text} JOHN <> AND {second.text} PETER PEMBERTON"
+  text = "ANN {first.text} JOHN <> AND {second.text} PETER PEMBERTON {died}"
   for name in ["COLE", "", "[9]", "PEMBERTONS"] {
-    expect (text, name, verdict_on(text.replace("<>", name))) == (text, name, :doubtful(:relative))
+    expect (text, name, verdict_on(text.replace("<>", name), ann))
+      == (text, name, :doubtful(:relative))
   }
 
   // NIECE OF by itself doesn't pass a surname on.
   if first is :niece { return }
   for name in ["PEMBERTON", "PEMB[3]ON", "PFMBERTON"] {
-    expect (text, name, verdict_on(text.replace("<>", name))) == (text, name, :confident)
+    expect (text, name, verdict_on(text.replace("<>", name), ann)) == (text, name, :confident)
   }
 }
 
 test "a surname that the owner has too isn't doubted" {
   name = each("PEMBERTON", "PFMBFRTON", "PEMB[3]ON", "COLE PEMBERTON", "COLE-PEMBERTON")
-  expect verdict_on("ANN {name} DAUGHTER OF JOHN PEMBERTON") == :confident
+  expect verdict_on("ANN {name} DAUGHTER OF JOHN PEMBERTON {died}", ann) == :confident
 }
 
 test "a relative who has the owner's given name isn't confident if a worn word may be a surname" {
   (word, verdict) = each(("C?LE", Verdict.doubtful(:relative)), ("ELDEST", Verdict.confident))
-  expect verdict_on("ANN {word} DAUGHTER OF ANN PEMBERTON") == verdict
+  expect verdict_on("ANN {word} DAUGHTER OF ANN PEMBERTON {died}", ann) == verdict
 }

@@ -17,13 +17,13 @@ test "the score is the plain version's" (
   expect plain.score_by_slots(marks, own) == expected
 }
 
-test "so it is when all of a real entry's wordings are spelled out" {
+test "the score is the plain version's when all of a real entry's wordings are spelled out" {
   marks = samples.marks(each("J? F(O/C/Q)X D[3] 18?8", "[...]IES JO EOX AET"))
   own = Wordings.of(samples.entry("Jo,Fox,,1843,"))
   expect score(Profile.of(marks), own) == plain.score(marks, own)
 }
 
-test "so it is for every symbol, read as any other" {
+test "the score is the plain version's for every symbol, read as any other" {
   symbols = alphabet.spell("ABCDEFGHIJKLMNOPQRSTUVWXYZ 0123456789")
   var slots = samples.wordings_of([]).slots
   for seen in symbols {
@@ -36,7 +36,7 @@ test "so it is for every symbol, read as any other" {
   }
 }
 
-test "so it is for every slot, used or not, and after other text" {
+test "the score is the plain version's for every slot, used or not, and after other text" {
   (role, transcription) = (each(Role.all), each("X", "EFZ ZEFFE9E", "EFZ XX ZEFFE9E"))
   marks = samples.marks(transcription)
   own = samples.wordings_of([(Role.all[max(Int(role) - 1, 0)], :efz), (role, :long)])
@@ -47,7 +47,7 @@ fn name_score(transcription: Str, name: Str) -> Int {
   score(Profile.of(samples.marks(transcription)), Wordings.of(samples.entry("{name},,1843,")))
 }
 
-test "scores that were worked out by hand" {
+test "simple stones get the scores that were worked out by hand" {
   expect name_score("JOHN FOX", "John,Fox") == 7 * 8
   expect name_score("JNO FOX", "John,Fox") == 6 * 8
   expect name_score("JOHN EOX", "John,Fox") == 6 * 8

@@ -53,7 +53,7 @@ test "an age in months, weeks or days earns nothing, and fits just the years tha
   expect doubt(stone(age), "John,Smith,,1843,") is none
 }
 
-test "it's never taken for that many years, however it's worn" (
+test "an age in months, weeks or days isn't taken for years, however it's worn" (
   number: Number,
   unit: Unit,
   spot: u8,
@@ -72,7 +72,7 @@ test "it's never taken for that many years, however it's worn" (
   expect (age, doubt(stone(age), "John,Smith,,1843,{number}")) == (age, :stray_number)
 }
 
-test "nor is it if a letter has weathered alike, a gap comes between, or it has no AGED" {
+test "11 MONTHS isn't years if it has weathered alike, has a gap in it, or has no AGED" {
   age = each(
     "AGED 11 MONTH5",
     "AGED 11 WEFKS",
@@ -84,7 +84,7 @@ test "nor is it if a letter has weathered alike, a gap comes between, or it has 
   expect doubt(stone(age), "John,Smith,,1843,11") == :stray_number
 }
 
-test "a worn number fits the years that it may make" {
+test "a worn number of months, weeks or days fits the years that it may make" {
   (age, years) = each(
     ("1? MONTHS", "[0, 1]"),
     ("2? MONTHS", "[1, 2]"),

@@ -515,7 +515,7 @@ test "a month straight after the year of death fits that month and no other" (
   }
 }
 
-test "a worn one rules out each month that it can't be" (
+test "a worn month after the year of death rules out each month that it can't be" (
   carved: Month,
   lost: u8,
   month: Month,

@@ -6,7 +6,7 @@ fn is_contradicted(transcription: Str, known: Str) -> Bool {
   dates.find(samples.marks(transcription)).any(date => contradicts(date, entry.life))
 }
 
-test "dates that fit" {
+test "a date that may be the entry's doesn't contradict it" {
   (transcription, known) = each(
     ("3 MARCH 1843", ",1843,"),
     ("1843", ",1843-03-03,"),
@@ -27,7 +27,7 @@ test "dates that fit" {
   expect not is_contradicted(transcription, known)
 }
 
-test "dates that contradict" {
+test "a date that can't be the entry's contradicts it" {
   (transcription, known) = each(
     ("1848", ",1843,"),
     ("9999", ",1843,"),
@@ -75,7 +75,7 @@ test "a year before 1752, a slash and the end of the next year fit those two, an
   }
 }
 
-test "such a year may be the birth, whether the register gives that or an age" {
+test "a year such as 1749/50 may be the birth, whether the register gives that or an age" {
   stone = each("BORN 1749/50 DIED 1800", "1749/50 - 1800", "10.2.1749/50 [...]")
   expect not is_contradicted(stone, each("1749,1800,", "1750,1800,", ",1800,49", ",1800,51"))
   expect is_contradicted(stone, each("1748,1800,", "1751,1800,", ",1800,48", ",1800,52"))

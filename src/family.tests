@@ -26,7 +26,7 @@ table Epitaph  | text: Str                       | entry: Int? | alone: Verdict 
 
 type FewEpitaphs = List<(Epitaph, Bool)> where 1 <= it.size <= 5
 
-test "each is judged by their own dates, and doubted just if their entry is confident twice" (
+test "a person is judged by their own dates, and doubted just if their entry is confident twice" (
   carved: FewEpitaphs,
 ) {
   text = carved.map(((own, has_also)) => "{if has_also { "ALSO" } else { "--\n" }} {own.text}")
@@ -57,19 +57,19 @@ fn giver(earlier: Str, rows: Str = marshes, margin: Margin = verdict.usual_margi
   found[found.size - 1].candidates[0].understood_from
 }
 
-test "a surname is given if half of it is read, whatever the verdict and the margin" {
+test "a surname is the family's if half of it is read, whatever the verdict and the margin" {
   first =
     each("JOHN MARSH", "JOHN MAR[2]", "JOHN MARSN", "JOAN MARSH", "JOHN MARSH 1799", "MARSH 1843")
   expect giver(first, margin: each(12, 1000)) == 1
 }
 
-test "it isn't if less is read, or a letter is wrong, missing or left over" {
+test "a surname isn't the family's if under half is read, or a letter is wrong, missing or extra" {
   first =
     each("JOHN MA[3]", "JOHN MARZH", "JOHN MARSHY", "JOHN MASH", "ARSH 1843", "JOHN 1843", "RIP")
   expect giver(first) is none
 }
 
-test "nor is it if an entry within 12 points has another" {
+test "a surname isn't the family's if an entry within 12 points has another" {
   // Each letter that only weathers alike leaves an entry 8 points behind, and one too many 12.
   rows = "John,Marsh,,1843,\nJohn,<>,,1843,\nElizabeth,Marsh,,1850,"
   margin = each(12, 1000)
@@ -111,7 +111,7 @@ test "an ALSO doesn't hide that someone only erected the stone" {
   expect last_verdict(text) == :doubtful(:relative)
 }
 
-test "but a later person isn't doubted just because someone did" {
+test "a later person isn't doubted just because someone erected the stone" {
   text = each(
     "ERECTED BY ANN FOX ALSO JOHN PEMBERTON 1843",
     "ERECTED BY ANN FOX ALSO JOHN PEMBERTON DIED [4]",

@@ -15,7 +15,7 @@ pub fn refusal(exit_code: u8, message: Str) -> CommandResult {
   CommandResult { exit_code, stderr: "headstone: {message}\n" }
 }
 
-test "the demo" with scenarios {
+test "the demo prints demo/expected.txt" with scenarios {
   with_tool(() => {
     expect run_command("register stones") == CommandResult { stdout: demo_output.utf8_lossy() }
   })

@@ -1,4 +1,5 @@
-// Carves stones that give their owner one surname and a relative another, and checks who's shown.
+// Carves stones that give their owner one surname and a relative another, or that leave the
+// family's to be understood, and checks who's shown.
 import ./samples { finding_on, verdict_on }
 import ./verdict { Verdict }
 
@@ -68,7 +69,7 @@ test "whoever has only the relative's surname isn't confident, and doesn't hide 
   }
 }
 
-test "nobody else is shown beside them" {
+test "only entries with the stone's own name are shown beside one with a relative's surname" {
   rows = [
     "Ann,Featherstonehaugh", "Jane,Cole", "Jane Ann,Cole", "Anna,Cole", "Ann,Coles", "Ann,Fox",
   ].map(name => "{name},,1850,")
@@ -108,7 +109,7 @@ test "ordinary wording, a kinship, a number or a worn word isn't taken for a sur
   expect verdict_on("ANN {words} DAUGHTER OF JOHN PEMBERTON {died}", ann) == expected
 }
 
-test "nor is a kinship that has weathered alike" {
+test "a kinship that has weathered alike isn't taken for a surname" {
   expect verdict_on("ANN WIEE OF JOHN PEMBERTON {died}", ann)
     == verdict_on("ANN WIF? OF JOHN PEMBERTON {died}", ann)
 }
@@ -138,4 +139,55 @@ test "a surname that the owner has too isn't doubted" {
 test "a relative who has the owner's given name isn't confident if a worn word may be a surname" {
   (word, verdict) = each(("C?LE", Verdict.doubtful(:relative)), ("ELDEST", Verdict.confident))
   expect verdict_on("ANN {word} DAUGHTER OF ANN PEMBERTON {died}", ann) == verdict
+}
+
+// The verdict on someone whose surname is the family's.
+fn in_family(transcription: Str, row: Str = "Harriet,Smith,,1850-01-09,70") -> Verdict {
+  finding = finding_on(transcription, [row], family_bits: 1)
+  expect finding.candidates[0].understood_from == 1
+  finding.verdict
+}
+
+test "an understood surname counts as read before a clear word that can't be another" {
+  word = each("HIS HER THEIR THE BELOVED WHO BORN DIED AGED WIFE NIECE".words().list())
+  expect in_family("{each("HARRIET", "HARR[3]")} {word} AND DIED JAN 1850") == :confident
+}
+
+expect in_family("HARRIET {each("1850", "9 JAN 1850", "9TH JAN 1850")}") == :confident
+
+test "an understood surname doesn't count as read before an unlisted, worn or lost word" {
+  rest = each(" JONES", " HERBERT", " HER[4]", " H?S WIFE", " (H)IS", " [2]", "[2] HIS", "[1]HIS")
+  expect in_family("HARRIET{rest} DIED JAN 9 1850") == :doubtful(:name_unread)
+  expect in_family("HARR[12] HIS WIFE DIED JAN 9 1850", "Harriet,Featherstonehaugh,,1850-01-09,")
+    == :doubtful(:name_unread)
+}
+
+test "an understood surname doesn't count as read if WIFE OF goes on with anything but THE ABOVE" {
+  relation = each(
+    "WIFE OF ",
+    "W?FE OF ",
+    "WIFE O? ",
+    "WIFE [2] ",
+    "WIFE TO ",
+    "DAU[5] OF ",
+    "WIF[2]OF ",
+    "WIFE OF[1]",
+    "WIFE[1]O[2]",
+  )
+
+  text = "HARRIET THE {relation}<> DIED JAN 9 1850"
+  expect in_family(text.replace("<>", "THE ABOVE")) == :confident
+  other = each("PETER JONES", "THE AB?VE", "THE LATE PETER", "THE ABOVE AND WIDOW OF PETER")
+  expect in_family(text.replace("<>", other)) == :doubtful(:name_unread)
+}
+
+test "the other doubts still hold for someone whose surname is understood" {
+  expect in_family("HARRIAT HIS WIFE DIED JAN 9 1850") == :doubtful(:name_differs)
+  expect in_family("HARRIET HIS WIFE DIED 1850 AGED 12") == :doubtful(:stray_number)
+  expect in_family("ERECTED BY HARRIET HIS WIFE 1850") == :doubtful(:relative)
+  expect in_family("HIS WIFE DIED JANUARY 9 1850 AGED 70") == :doubtful(:name_unread)
+}
+
+test "a word that spells an understood surname is a month" {
+  expect in_family("MARCH 1850 ELIZABETH HIS WIFE", "Elizabeth,March,,1850-08-02,") == :contradicted
 }

@@ -114,7 +114,7 @@ test "whoever is named after a clear kinship and OF isn't confident, whatever is
 expect verdict_on("{each("JOHN", "JNO", "J?HN")} SON OF JOHN PEMBERTON 1843") == :confident
 expect verdict_on("J SON OF PETER PEMBERTON 1843") == :confident
 
-test "so they're doubted if any letter of it or of its OF has weathered alike" (
+test "a relative is doubted if any letter of the kinship or of its OF has weathered alike" (
   kin: u8,
   form: Form,
   title: Title,
@@ -131,7 +131,7 @@ test "so they're doubted if any letter of it or of its OF has weathered alike" (
   }
 }
 
-test "or if a gap takes a space beside the OF, and leaves three letters of the kinship" (
+test "a relative is doubted if a gap beside OF takes a space, and leaves 3 letters of the kinship" (
   kin: u8,
   form: Form,
   title: Title,
@@ -170,17 +170,17 @@ test "what's about a relative runs from a clear kinship and OF to the next clear
   }
 }
 
-test "a worn opening doesn't end it" {
+test "a worn opening doesn't end what's about a relative" {
   text = "SON OF JOHN {each("IN MEM?RY OF", "HERE LIE", "WHERE LIES", "MEMORY OF")} ANN"
   expect about_relatives(text) == text
 }
 
-test "a kinship or an OF that's worn, or may be part of another word, doesn't begin it" {
+test "a kinship or an OF that's worn, or may be in another word, doesn't begin a relative's text" {
   words = each("W?FE OF", "WIFE O(F)", "[4]SON OF", "JOHNSON OF", "SON OF[2]", "SON OFT", "WIFE TO")
   expect about_relatives("ANN {words} JOHN").is_empty()
 }
 
-test "no given name is matched or restored there, but a surname is" {
+test "after a clear WIFE OF, no given name is matched or restored, but a surname is" {
   name = each("JOHN", "J", "[4]", "[...]", "THE LATE JOHN")
   text = "IN MEMORY OF ANN WIFE OF {name} PEMBERTON DIED 1843"
   finding = finding_on(text, ["John,Pemberton,,1843,"])

@@ -34,7 +34,7 @@ fn people(count: Size) -> List<Person> {
 }
 
 // A generated test has too few steps for these claims, so this one makes its own stones.
-test "the answers are right for every layout and every kind of wear" {
+test "the scorer's answers are right for every layout and every kind of wear" {
   set_max_claim_steps(100_000_000)
   (layout, wear) = (each(Layout.all), each(Wear.all))
   turn = Int(layout) + Int(wear)
@@ -48,14 +48,14 @@ test "the answers are right for every layout and every kind of wear" {
   ask_all(without_surname, samples.register_with(entries), 3 * turn, turn % 2 == 0, u8(turn))
 }
 
-test "and when the lanes are full" {
+test "the scorer's answers are right when the lanes are full" {
   set_max_claim_steps(1_000_000_000)
   marks = samples.marks("J[3] MAR[2] 3.3.18[2] D[3] 27 MAR[2] 184?")
   (is_tightened, family_bits) = each((false, u8(0)), (true, u8(0)), (true, u8(0b1100)))
   ask_all(marks, samples.register_with(people(70)), 60, is_tightened, family_bits)
 }
 
-test "and when there are many panels of pieces, and more runners than start at once" {
+test "the scorer's answers are right with many panels, and more runners than start at once" {
   set_max_claim_steps(2_000_000_000)
   rows = List.filled_by(runners_at_once + 9, at => "A,B{at},,1843,")
   catalog = Catalog.of(samples.register_of([rows.join("\n")]))

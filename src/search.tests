@@ -69,7 +69,7 @@ test "a search finds what aligning every entry does, on the demo" {
 
 type FewPeople = List<Person> where it.size <= 8
 
-test "so it does on generated stones" (
+test "a search finds what aligning every entry does, on generated stones" (
   owner: Person,
   others: FewPeople,
   carvings: [Carving; 2],
@@ -87,7 +87,7 @@ test "so it does on generated stones" (
   )
 }
 
-test "so it does when a relative's surname may hide the owner's" (
+test "a search finds what aligning every entry does when a relative's surname may hide the owner" (
   owner: Person,
   others: FewPeople,
   year: u8,
@@ -134,7 +134,7 @@ test "a search finds what aligning every entry does when hundreds are close" {
   expect_plain_findings([samples.marks(transcription)], register, margin, u8(family_bits))
 }
 
-test "so it does when the best is contradicted, whatever a date is taken for" {
+test "a search finds what aligning every entry does when any kind of date contradicts the best" {
   register = samples.register_of([
     "Christopher Nathaniel,Pemberton,,1760-02-03,",
     "John,Pemberton,1770-06-05,1843-12-09,",

@@ -28,7 +28,7 @@ fn expect_plain_picks(stone: Profile, register: Register, step: Int) {
   }
 }
 
-test "just the entries with those bounds are picked" (
+test "the sieve picks just the entries that have the bounds that it's asked for" (
   owner: Person,
   others: List<Person>,
   carving: Carving,

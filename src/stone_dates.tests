@@ -53,7 +53,7 @@ table Dated   | text: Str {
   after_born  | "BORN 1773 ELIZABETH <> 1843"
 }
 
-test "the same word is a month beside the surname, or after a day, BORN or DIED" (
+test "a word that spells the surname is a month beside it, or after a day, BORN or DIED" (
   surname: MonthName,
   dated: Dated,
   died: Month,
@@ -67,7 +67,10 @@ test "a surname that's misread doesn't let the month after it pass" {
   expect verdict_for("{name} MARCH 1843", "March", 8) != :confident
 }
 
-test "it's a month for anyone else" (surname: MonthName, died: Month) {
+test "a word such as MARCH is a month for anyone who has another surname" (
+  surname: MonthName,
+  died: Month,
+) {
   expect verdict_for("ELIZABETH <> {surname.text} 1843", "Underwood", died)
     == if died == surname.month { :confident } else { :contradicted }
 }

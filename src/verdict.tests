@@ -85,7 +85,7 @@ test "a contradicted entry doesn't hide one that's still possible" {
   expect outcome("ANN WIFE OF CHRISTOPHER SMITH 1850", [mother, husband]) == (:confident, [0])
 }
 
-test "nor does it hide one whose birth is on the stone" {
+test "a contradicted entry doesn't hide one whose birth is on the stone" {
   rows = ["Nathaniel,Pemberton,,1760-02-03,", "John,Pemberton,1770-06-05,1843-12-09,"]
   expect outcome("NATHANIEL PEMBERTON 5 JUNE 1770 [...]", rows) == (:rivals, [0, 1])
 }
@@ -117,55 +117,4 @@ test "a wrong date is never a confident match, however well the rest fits" {
   rest = each("", "AGED 67 YEARS", "[...]")
   expect outcome("JOHN SMITH {label} 27 MARCH 1843 {rest}", [father]) == (:confident, [0])
   expect outcome("JOHN SMITH {label} {wrong.text} {rest}", [father]).0 != :confident
-}
-
-// The verdict on someone whose surname is the family's.
-fn in_family(transcription: Str, row: Str = "Harriet,Smith,,1850-01-09,70") -> Verdict {
-  finding = samples.finding_on(transcription, [row], family_bits: 1)
-  expect finding.candidates[0].understood_from == 1
-  finding.verdict
-}
-
-test "an understood surname counts as read before a clear word that can't be another" {
-  word = each("HIS HER THEIR THE BELOVED WHO BORN DIED AGED WIFE NIECE".words().list())
-  expect in_family("{each("HARRIET", "HARR[3]")} {word} AND DIED JAN 1850") == :confident
-}
-
-expect in_family("HARRIET {each("1850", "9 JAN 1850", "9TH JAN 1850")}") == :confident
-
-test "it doesn't before any other word, or one that's worn or may be lost" {
-  rest = each(" JONES", " HERBERT", " HER[4]", " H?S WIFE", " (H)IS", " [2]", "[2] HIS", "[1]HIS")
-  expect in_family("HARRIET{rest} DIED JAN 9 1850") == :doubtful(:name_unread)
-  expect in_family("HARR[12] HIS WIFE DIED JAN 9 1850", "Harriet,Featherstonehaugh,,1850-01-09,")
-    == :doubtful(:name_unread)
-}
-
-test "nor does it if a WIFE OF goes on with anything but a clear THE ABOVE" {
-  relation = each(
-    "WIFE OF ",
-    "W?FE OF ",
-    "WIFE O? ",
-    "WIFE [2] ",
-    "WIFE TO ",
-    "DAU[5] OF ",
-    "WIF[2]OF ",
-    "WIFE OF[1]",
-    "WIFE[1]O[2]",
-  )
-
-  text = "HARRIET THE {relation}<> DIED JAN 9 1850"
-  expect in_family(text.replace("<>", "THE ABOVE")) == :confident
-  other = each("PETER JONES", "THE AB?VE", "THE LATE PETER", "THE ABOVE AND WIDOW OF PETER")
-  expect in_family(text.replace("<>", other)) == :doubtful(:name_unread)
-}
-
-test "the other doubts still hold for someone whose surname is understood" {
-  expect in_family("HARRIAT HIS WIFE DIED JAN 9 1850") == :doubtful(:name_differs)
-  expect in_family("HARRIET HIS WIFE DIED 1850 AGED 12") == :doubtful(:stray_number)
-  expect in_family("ERECTED BY HARRIET HIS WIFE 1850") == :doubtful(:relative)
-  expect in_family("HIS WIFE DIED JANUARY 9 1850 AGED 70") == :doubtful(:name_unread)
-}
-
-test "a word that spells an understood surname is a month" {
-  expect in_family("MARCH 1850 ELIZABETH HIS WIFE", "Elizabeth,March,,1850-08-02,") == :contradicted
 }

@@ -316,7 +316,7 @@ test "a worn month that can't be the entry's raises a doubt" with scenarios {
   expect_report(stones, expected)
 }
 
-test "a worn word that may be the entry's month or name raises none" with scenarios {
+test "a worn word that may be the entry's month or name raises no doubt" with scenarios {
   set_max_claim_steps(20_000_000)
   stones = """
     == One

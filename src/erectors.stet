@@ -3,8 +3,8 @@
 import ./dates
 import ./inscription { Mark, outline }
 import ./words {
-  begins_opening, could_be, first_word, has_clear_words_at, has_whole_words_at, past_space,
-  possible_ends,
+  begins_opening, could_be, first_word, follows_letter, has_clear_words_at, has_whole_words_at,
+  past_space, possible_ends,
 }
 
 // ERECTED may be worn, and so may a BY that comes straight after it. A later BY has to be clear.
@@ -22,6 +22,7 @@ fn cues_in(marks: [Mark]) -> List<Cue> {
 }
 
 fn cue_at(marks: [Mark], first: Size) -> CueKind? {
+  if follows_letter(marks, first) { return none }
   if has_clear_words_at(marks, first, "BY") { return :by }
 
   // A worn ERECTED only counts if the text goes on.

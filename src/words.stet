@@ -20,7 +20,7 @@ pub fn Cut.ends_word(self, mark: Mark) -> Bool {
   }
 }
 
-pub fn find_words(marks: [Mark], cut: Cut) -> List<Stretch> {
+pub inline fn find_words(marks: [Mark], cut: Cut) -> List<Stretch> {
   var found = List<Stretch>(), first: Size = 0
   while first < marks.size {
     end = first + first_word(marks[first..], cut).size
@@ -32,7 +32,7 @@ pub fn find_words(marks: [Mark], cut: Cut) -> List<Stretch> {
 }
 
 // This is empty unless the marks begin with a word.
-pub fn first_word(marks: [Mark], cut: Cut) -> [Mark] {
+pub inline fn first_word(marks: [Mark], cut: Cut) -> [Mark] {
   marks[..marks.find_where(mark => cut.ends_word(mark)) else marks.size]
 }
 
@@ -43,9 +43,11 @@ pub fn possible_ends(marks: [Mark], first: Size, longest: Size) -> List<Size> {
   var ends = List<Size>()
   if follows_letter(marks, first) { return ends }
 
-  word = first_word(marks[first..].first_items(most_marks(longest)), :at_space)
-  for size in least_clear_letters..=word.size {
-    if has_enough_letters(word[..size]) { ends.push(first + size) }
+  var clear_count = 0
+  for at, mark in marks[first..].first_items(most_marks(longest)) {
+    if Cut.at_space.ends_word(mark) { break }
+    if not mark.is_worn() { clear_count += 1 }
+    if clear_count >= least_clear_letters { ends.push(first + at + 1) }
   }
 
   ends
@@ -105,10 +107,13 @@ pub fn resembles(word: [Mark], letters: Str) -> Bool {
 
 // A gap may be any number of letters, whatever its width.
 fn fits(word: [Mark], letters: [u8], may_be: fn(Mark, u8) -> Bool) -> Bool {
-  mark = word.first() else return letters.is_empty()
-  if mark.is_gap() and fits(word[1..], letters, may_be) { return true }
+  for at, mark in word {
+    if mark.is_gap() {
+      return any next in at..=letters.size { fits(word[at + 1..], letters[next..], may_be) }
+    }
 
-  letter = letters.first() else return false
-  if mark.is_gap() { return fits(word, letters[1..], may_be) }
-  may_be(mark, letter) and fits(word[1..], letters[1..], may_be)
+    if at == letters.size or not may_be(mark, letters[at]) { return false }
+  }
+
+  word.size == letters.size
 }

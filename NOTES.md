@@ -1,56 +1,49 @@
 # Notes
 
 ## Rules that must always hold
+README.md's limits are in its section "When to check a stone yourself".
+
 1. The fast search shows exactly the entries, with the scores, that a plain alignment of every entry
    would.
-2. I can always tell a restored letter from one that was read, and nothing that was clearly read is
-   changed or left out. A summary has no restored text at all.
-3. If a clearly read date contradicts an entry, in any form that README.md lists, I'm never told
-   that it's a confident match.
-4. If the best candidate has close rivals, I see all of them, and none is called confident.
-5. A transcription or a register row that can't be understood is refused, with its line. It's never
-   guessed at or skipped.
-6. An entry's own date, in any form that README.md lists, is never held against it. The exception is
-   a date that's misread, as README.md's limits describe: the birth in
-   `ASLEEP IN JESUS THOMAS COLE 1790 - 1832` is taken for a death.
-7. A worn month that can't be the entry's, by README.md's rule, never leaves a match confident.
+2. I can always tell a restored letter from one that was read, and I'm told when a surname was only
+   understood. Nothing that was clearly read is changed or left out. A summary has no restored text.
+3. If a clear date in a person's text contradicts an entry, in any form that README.md lists, I'm
+   never told that it's a confident match. Nor am I if a worn month can't be the entry's, by
+   README.md's rule. The only exceptions are the missed dates among its limits, such as `BO?N 1832`.
+4. An entry's own date, in any form that README.md lists, is never held against it. The only
+   exceptions are the misread dates among its limits, such as the birth in
+   `ASLEEP IN JESUS THOMAS COLE 1790 - 1832`.
+5. A date is never held against anyone but the person in whose text it stands.
+6. If the best candidate has close rivals, I see all of them, and none is called confident.
+7. One entry is never a confident match for two people on the same stone.
 8. Whoever is named only as having erected the stone is never a confident match. This is only kept
    where the stone says ERECTED, in the ways listed below.
-9. One entry is never a confident match for two people on the same stone.
-10. A clear date is held against the candidates of the person in whose text it stands, and against
-    nobody else's.
-11. I'm always told when a surname was only understood, and it never appears as if it was read.
-12. In a summary, each person has exactly one line, with exactly three fields.
-13. The verdict in a summary is always the one that the full report gives.
-14. A confident match never needs a digit put between two that I read side by side.
-15. The relative named after a clear kinship and OF is never a confident match, for any kinship that
-    README.md lists. An entry can still match the owner's own name, if the two share it.
-16. An age in months, weeks or days is never taken for that many years. This is only kept where the
+9. The relative named after a clear kinship and OF is never a confident match, for any kinship that
+   README.md lists. The exception is a relative who has the owner's name, as in
+   `JOHN SON OF JOHN MARSH`.
+10. A confident match never needs a digit put between two that I read side by side, even doubtfully.
+11. An age in months, weeks or days is never taken for that many years. This is only kept where the
     word for them is clear, or has three clear letters.
+12. A transcription or a register row that can't be understood is refused, with its line, and is
+    never guessed at or skipped. The exceptions are ditto marks, which are valid CSV, and a line
+    such as `---`, which is punctuation.
+13. In a summary, each person has exactly one line, with exactly three fields and the verdict that
+    the full report gives.
 
 ## Other rules
+These add to README.md's. Except under the first heading, a stone means one person's text.
+
 Family stones
-- A person's text begins at each ALSO that's a clear word by itself, and after each line of just
-  `--`. A person with no text is skipped, but a stone with none is still reported. In the rules
-  under the other headings, a stone means one person's text.
-- A person gives the stone a family surname if all entries within 12 points of their best share it,
-  whatever the margin, and half of it is read for the first candidate, with no letter that weather
-  can't explain. It needn't be a confident match. MC and MAC count as one, and case and accents
-  don't matter.
-- For later people, an entry with a family surname may leave it out for free. It's written if any
-  wording that has it scores as much.
-- An understood surname counts as read if the word after the given names is a clear HIS, HER, THEIR,
-  THE, BELOVED, WHO, BORN, DIED, AGED, kinship or number, and every WIFE OF or the like, even a worn
-  one, goes on with a clear THE ABOVE. A number begins with a digit, as `1850` and `9TH` do. If the
-  given names end in a gap that they don't fill, the next word may be in it, and isn't clear.
-- Where a surname such as March is understood, the word MARCH is a month.
-- An entry that would be a confident match for several people is doubted for each of them.
-- ERECTED BY reaches past an ALSO, so in `ERECTED BY ANN FOX ALSO JOHN SMITH` John is doubted, unless
-  an opening comes between, or his text has a digit or DIED or the like. Those two don't help after
-  the BY of `ALSO BY` or `ERECTED TO ANN ALSO JANE BY`. A `--` with no ALSO always starts afresh.
-- Wear may touch a clear opening or THE ABOVE, which stay what they are. It may not touch the word
-  after the given names, since `HER[4]` may be Herbert, or a kinship and its OF, since `[4]SON OF`
-  may be Johnson.
+- A person with no text is skipped, but a stone with none is still reported.
+- A person can give the stone a family surname whatever the verdict and the margin. It's the first
+  candidate's surname that has to be half read, with no letter that weather can't explain.
+- A later person's family surname is written if any wording that has it scores as much.
+- The words that let an understood surname count as read are HIS, HER, THEIR, THE, BELOVED, WHO,
+  BORN, DIED, AGED, a kinship, and any that begins with a digit. Even a worn WIFE OF or the like has
+  to go on with THE ABOVE. If the given names end in a gap that they don't fill, the next word may
+  be in it, and isn't clear.
+- Wear may touch a clear opening or THE ABOVE. It may not touch the word after the given names,
+  since `HER[4]` may be Herbert, or a clear kinship and its OF, since `[4]SON OF` may be Johnson.
 
 Wordings
 - Wordings are English, and letters are Latin. A name in another script is refused.
@@ -58,18 +51,17 @@ Wordings
   and the age, in that order. Any part may be missing, and other text may stand between them.
 - The openings are IN MEMORY OF, IN LOVING MEMORY OF, TO THE MEMORY OF with or without SACRED, HERE
   LIES, HERE RESTS and HERE LIETH THE BODY OF.
-- From a clear, whole kinship and OF up to the next clear opening, no given names are matched or
-  restored. A surname may be. WIFE TO, WIFE UNTO and a worn WIFE OF only raise a doubt.
-- Given names may be shortened (WM, ELIZTH) or be initials, and middle names may be left out. MC and
-  MAC stand for each other. Dates may be in words or numbers, and years in Roman numerals.
+- Given names may be shortened (WM, ELIZTH) or be initials, and middle names may be left out. A
+  month may be a word or a number, and a year may be in Roman numerals.
+- MC and MAC count as one, in wordings, in family surnames and for the entries shown beside a
+  relative's surname.
 - If the register has only one of the birth and the age, the other is worked out, to within a year.
 - A gap of about n letters may be 1 + n/6 wider or narrower for free, and more at a small cost.
 
 Dates
-- Every clear date in a person's text is held against the entry, even if it's a spouse's or the day
-  when the stone was put up.
-- The first MARCH of `MARCH 1843 ELIZABETH MARCH` is a month, as it is wherever the alignment finds
-  her surname in another word, even a worn one.
+- The word MARCH is a month for Elizabeth March if her surname is understood, or is found in another
+  word, even a worn one. A B or a D just before it means BORN or DIED, unless it's one of her
+  initials.
 - `M.M.` is only the year 2000 after BORN, DIED or the like.
 - A year is clear if all of it was read. A Roman one isn't if wear that touches it may hide more of
   it, as after any ending but IV, IX or IIII, or before MM. Wear just after a stop touches it too.
@@ -83,18 +75,13 @@ Dates
 - A month that wear touches is clear only in a spelling that wordings use, such as SEPT, and not in
   a rarer one, such as SEPTR. One of three letters also needs a day before it, or else an earlier
   BORN or DIED and no wear straight after it.
-- MAY before a worn word is only a month straight after BORN or DIED, so `DIED 18[2] MAY H? REST`
-  has no date. Straight after them it always is, even in `DIED MAY HE REST`.
-- A worn day in words doesn't count. A month just before a worn word is only a date after a clear
-  BORN or DIED, so only the year of `D?ED JUNE THE THIRT[4] 1799` is checked.
-- A B or a D just before a surname such as March means BORN or DIED, unless it's one of the entry's
-  initials.
-- A worn word could be a month in any spelling that a clear one may have, and a gap in it may be no
-  letters at all. It's part of the name only if all its letters are. An apostrophe doesn't end it,
-  and a doubtful digit does.
-- A worn month's gap holds only letters of the month, and doesn't part it from the word beside it. So
-  `BORN [12]ECEMBER 30 1799` is tried as a birth, and `DIE[2]MAY` is no month. A digit that the gap
-  touches is no clear day, as in `3[2]ECEMBER`, where rule 6 comes before rule 7.
+- A worn day in words doesn't count, but a clear ordinal at the end of a longer number does, so
+  `F?VE AND TWENTIETH` is the 20th. A day in words is never taken for an age.
+- A worn word could be a month in any spelling that a clear one may have. It's part of the name only
+  if all its letters are. An apostrophe doesn't end it, and a doubtful digit does.
+- A worn month's gap holds only letters of the month, and doesn't part it from the word beside it.
+  So `BORN [12]ECEMBER 30 1799` is tried as a birth, and `DIE[2]MAY` is no month. A digit that the
+  gap touches is no clear day, as in `3[2]ECEMBER`, where rule 4 comes before rule 3.
 - BORN, DIED and similar words say which event a date is. Otherwise the first of two years or two
   months is the birth, and any other date with no wear after it is the death. The rest have to fit
   the death, or a birth that the register gives or implies.
@@ -107,8 +94,6 @@ Dates
   A month between two days takes the second if a year follows, and otherwise the first.
 - A month after a year of death isn't that year's if another year follows it. A year only has a
   month already if that's clear, as in `DIED JUNE [2] 1843`.
-- A day in words is never taken for an age. It's read even where it ends a longer number that's worn
-  or is no day, so `F?VE AND TWENTIETH` is the 20th.
 - 3.4.1843 fits both March and April.
 - `died` is the day of death. If a register gives the burial, give only its month or year.
 
@@ -122,45 +107,63 @@ Ages
   `14 DAY OF JUNE` never does.
 
 Candidates
-- An entry that can't be shown needn't be aligned in full, and only some candidates are aligned again.
-- A close rival is within a fixed margin of the best score, which a user can widen but not narrow.
-- Nobody is named unless the best entry earns 24 points beyond the stock words, and a confident match
-  needs 64.
+- Nobody is named unless the best entry earns 24 points beyond the stock words, and a confident
+  match needs 64.
 - If a date contradicts the best entry, the best that isn't contradicted is shown too, with its own
   uncontradicted rivals, if it earns those 24 points. A contradicted entry still counts as a rival.
   Nobody more is shown if the date only counts because the surname was found in another word.
+- Only one reason for doubt is given. A contradicting date comes first, then too few points, the
+  name, a number and a worn month. The other people on the stone come last.
+- The spot to look at is the worn one that parts the most pairs of rivals. For a lone candidate it's
+  the contradicting date, the first worn month that doesn't fit, or the spot that hides most of a
+  name. A confident match gets none.
+
+Names
 - A confident match needs a letter of the given name and half of the surname, with no letter that
-  weather can't explain. Nor may a whole first given name from the register stand just before it.
-  A middle name or a short form isn't noticed there.
-- Nor may WIFE OF or the like stand anywhere before the name, unless an opening follows it. That
-  counts even if it's worn, as long as the kinship has three clear letters or is a clear IN LAW.
-- ERECTED BY counts in the same way. A clear BY may come later, even after an opening, as in
-  `ERECTED IN MEMORY OF ANN BY JOHN SMITH`. A name just before ERECTED THIS is doubted too. With no
-  more left than `?ERE[7]`, it's taken for HERE LIES.
-- Up to half the letters read of a kinship may only look alike. So may one letter of its OF, if the
-  other is there. In `MOTHER IN [3] OF`, the gap is LAW, unless it has room for MEMORY.
-- One letter of a given name isn't enough if the entry's first given name is clear after a clear
-  kinship and OF, so `J SON OF JOHN MARSH` isn't a confident John Marsh.
+  weather can't explain. Letters beyond a gap may be taken for another word, as the LYD of `LYD?A`
+  is.
+- It's doubted if the word just before it is a whole first given name from the register. A short
+  form such as WM isn't noticed there, nor a name that nobody in the register has first.
+- Other words may only part the given names from the surname if they have a kinship. A plain
+  GRANDMOTHER, GRANDFATHER, GRANDCHILD, AUNT, UNCLE, COUSIN, INFANT, HEIR, HEIRESS or DAUGHR needs
+  an OF or the like too. A plain SPOUSE, SONS, DAUGHTERS, DAUR, CHILDREN, GRANDSON, GRANDDAUGHTER,
+  NIECE or NEPHEW won't do at all.
+
+Relatives
+- A name is doubted if WIFE OF or the like stands anywhere before it, unless an opening comes
+  between. WIFE TO and WIFE UNTO count, though they don't keep given names from being matched.
+- A worn kinship needs three clear letters or a clear IN LAW, and up to half the letters read of it
+  may only look alike. So may one letter of its OF, if the other is there. In `MOTHER IN [3] OF`,
+  the gap is LAW, unless it has room for MEMORY.
+- If the entry's first given name is clear after a clear kinship and OF, one letter of the owner's
+  isn't enough, as in `J SON OF JOHN MARSH`. A worn word after the owner's given names is then
+  doubted as a surname too.
 - A surname is only a relative's if it isn't also between the given names and that kinship, half
   read and with no letter that weather can't explain. A worn kinship counts, and so do TO and UNTO.
-  If the relative has the entry's first given name, even a worn word after the owner's is doubted.
-- The ordinary words are listed in src/own_surnames.stet. An initial other than A isn't one, and nor is
-  a word that's often a surname, such as YOUNG. MC and MAC count as one for the entries shown.
-- Other words may only part the given names from the surname if they have a kinship. A plain SPOUSE,
-  SONS, DAUGHTERS, DAUR, CHILDREN, GRANDSON, GRANDDAUGHTER, NIECE or NEPHEW won't do.
+- The ordinary words that aren't taken for a surname are listed in src/own_surnames.stet. An initial
+  other than A isn't one, and nor is a word that's often a surname, such as YOUNG.
+
+Whoever erected the stone
+- A name is doubted if ERECTED BY stands anywhere before it, unless an opening comes between. A
+  clear BY may come later, even after an opening, as in `ERECTED IN MEMORY OF ANN BY JOHN SMITH`. A
+  name just before ERECTED THIS is doubted too.
+- A worn ERECTED needs three clear letters. With no more left than `?ERE[7]`, it's taken for HERE
+  LIES.
+- ERECTED BY reaches past an ALSO, so in `ERECTED BY ANN FOX ALSO JOHN SMITH` John is doubted,
+  unless an opening comes between, or his text has a digit or DIED or the like. Those two don't help
+  after the BY of `ALSO BY` or `ERECTED TO ANN ALSO JANE BY`. A `--` with no ALSO always starts
+  afresh.
+
+Numbers
 - A confident match has to account for every digit outside the clear dates, except for an age that
-  the register can't check. It doesn't if its wording puts a digit between two of them, even
-  doubtful ones.
+  the register can't check, and a doubtful digit that might be a letter. Any of the entry's numbers
+  may do, as the year of death does in `BORN 183?`.
 - If the register has no birth or age, and no clear year is the death's, a year that's taken for a
   birth isn't accounted for. That's unless its date comes straight after the whole word BORN, with
   or without IN or ON. A worn part comes between, so `BORN ? MAY 1790` is doubted.
 - A worn Roman year is accounted for if it could be the year of death, or of birth unless it follows
   DIED or the like. Longer forms such as XXXX count, and a gap may be any number of letters or part
   it from the next word.
-- The spot to look at is the worn one that parts the most pairs of rivals. For a lone candidate it's
-  the contradicting date, the first worn month that doesn't fit, or the spot that hides most of a
-  name. A confident match gets none.
-- A worn month is only reported if there's no other reason for doubt.
 
 Input
 - A row needs a surname and a year of death from 1000 to 9999. An age is whole years, up to 150, and

@@ -95,7 +95,8 @@ read in and each stone has been divided among its people:
 - If a candidate's surname was taken for the family's and isn't in their text, you're told. Choosing
   the family's surnames is only tested.
 - A summary has three fields for each person, the verdict of the full report, and every candidate's
-  id. That two whole runs agree, with and without `--summary`, is only tested.
+  id. That two whole runs agree, with and without `--summary`, is only tested. That no name
+  holds a tab or a line break is checked on every run.
 
 **Two more are proved if the fast scoring is right,** which is only tested. If anyone fits well
 enough to be named, every entry within the margin of the best is shown. And a confident match has no
@@ -168,7 +169,7 @@ These are the known ways in which an answer can mislead you. Most examples use t
 
 **The owner may not be shown.** If in doubt, try a wider margin.
 - A doubt takes no points away, so a doubted entry can leave the owner's more than the margin
-  behind. That happens if whoever erected the stone has the longer name.
+  behind. That can happen if whoever erected the stone has the longer name.
 - A fuller row beats a bare one that fits. `JOHN MARSH DIED JUNE 18[2]` goes to a John Marsh whose
   row has June, over one whose row has just a year. A row for William hides one for Wm. likewise.
 - A surname that spells a month can hide an entry that fits. `MARCH 1843 ELIZABETH MARCH` may show

@@ -210,7 +210,7 @@ just `--`. Each person is matched and reported as a separate stone would be, wit
     printf '== North wall\nJOHN MARSH DIED 1843\nALSO ANN HIS WIFE DIED JAN 9 1850\n' |
       tmp/headstone demo/register.csv
 
-That prints:
+That prints this, and then the key to the brackets:
 
     == North wall (person 1 of 2)
     Confident match.

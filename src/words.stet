@@ -37,8 +37,8 @@ pub inline fn first_word(marks: [Mark], cut: Cut) -> [Mark] {
 }
 
 // A gap may hide a space, so there's no one way to cut out a worn word. This gives each place where
-// one that begins at `first` could end, with enough letters and at most `longest`. It's for the
-// caller to say whether what follows leaves room for a space.
+// one that begins at `first` could end, if it has enough clear letters and was at most `longest`
+// letters long. It's for the caller to say whether what follows leaves room for a space.
 pub fn possible_ends(marks: [Mark], first: Size, longest: Size) -> List<Size> {
   var ends = List<Size>()
   if follows_letter(marks, first) { return ends }
@@ -60,7 +60,7 @@ pub fn has_enough_letters(word: [Mark]) -> Bool {
   word.count(mark => not mark.is_worn()) >= least_clear_letters
 }
 
-// No word can begin here if so.
+// A word can begin after a space or a gap, but not straight after a letter.
 pub fn follows_letter(marks: [Mark], at: Size) -> Bool { marks.get(at - 1)?.is_letter() == true }
 
 // Steps over the space at this mark, if it is one.
